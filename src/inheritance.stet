@@ -1,0 +1,81 @@
+// The rule of inheritance at one marker: a plant has one value from each side of its cross.
+
+// Plants are numbered with the sampled ones first, so that a plant's number is its row of calls.
+pub type Plant = Size
+
+// One of a marker's values. Only whether two are equal matters.
+pub type Allele = u32
+
+// What the laboratory read for one sample at one marker.
+pub type Call = missing | pair(Allele, Allele)
+
+// A sample's calls, one for each marker.
+pub type Row = List<Call>
+
+// The sampled plants that one of a child's values has to come from. That's the parent if it has a
+// sample, and otherwise the parent's nearest sampled ancestors. It's empty if they aren't known.
+pub type Side = List<Plant>
+
+// If `is_selfed`, the child isn't the first plant of the cross, but descends from it by selfing.
+pub data Cross { child: Plant, first: Side, second: Side, is_selfed: Bool }
+
+pub type Outcome =
+  | agrees
+  | conflicts
+  | silent  // The calls were read, but no call of the parent's could have conflicted.
+  | unread
+
+// The child compared with each side alone, and with both together.
+pub data Comparison { first: Outcome, second: Outcome, both: Outcome }
+
+pub fn Comparison.has_conflict(self) -> Bool {
+  @first is :conflicts or @second is :conflicts or @both is :conflicts
+}
+
+// Which of a child's two values a side could have passed on.
+data Supply { has_a: Bool, has_b: Bool }
+
+// Returns none unless every plant on this side was read at the marker.
+fn supply(rows: [Row], side: [Plant], marker: Size, a: Allele, b: Allele) -> Supply? {
+  if side.is_empty() { return none }
+  var has_a = false, has_b = false
+  for plant in side {
+    :pair(x, y) = rows[plant][marker] else return none
+    if x == a or y == a { has_a = true }
+    if x == b or y == b { has_b = true }
+  }
+
+  Supply { has_a, has_b }
+}
+
+fn one_side(side: Supply?, may_have_lost_a_value: Bool) -> Outcome {
+  found = side else return :unread
+  if may_have_lost_a_value { return :silent }
+  if found.has_a or found.has_b { :agrees } else { :conflicts }
+}
+
+fn both_sides(first: Supply?, second: Supply?, may_have_lost_a_value: Bool) -> Outcome {
+  (some(one), some(other)) = (first, second) else return :unread
+  fits = if may_have_lost_a_value {
+    one.has_a or other.has_a
+  } else {
+    (one.has_a and other.has_b) or (one.has_b and other.has_a)
+  }
+
+  if fits { :agrees } else { :conflicts }
+}
+
+pub fn compare(rows: [Row], cross: Cross, marker: Size) -> Comparison {
+  :pair(a, b) = rows[cross.child][marker]
+    else return Comparison { first: :unread, second: :unread, both: :unread }
+
+  // Selfing can replace the value from one side with a second copy of the value from the other.
+  may_have_lost_a_value = cross.is_selfed and a == b
+  first = supply(rows, cross.first, marker, a, b)
+  second = supply(rows, cross.second, marker, a, b)
+  Comparison {
+    first: one_side(first, may_have_lost_a_value),
+    second: one_side(second, may_have_lost_a_value),
+    both: both_sides(first, second, may_have_lost_a_value),
+  }
+}
