@@ -1,0 +1,48 @@
+fn only_call(cell: Str, missing_codes: [Text] = []) -> Call {
+  read("sample,m\nAda,{cell}\n", missing_codes).rows[0][0]
+}
+
+fn mistake(text: Str) -> Text {
+  _ = read(text) catch e { return "{e.line}: {e.message}" }
+  "none"
+}
+
+test "equal values get equal numbers" {
+  expect read("Sample, m1, m2\nAda, A/G, 152/156\nBo, GA, 156 / 156\n") == Results {
+    markers: ["m1", "m2"],
+    samples: ["Ada", "Bo"],
+    rows: [[:pair(0, 1), :pair(2, 3)], [:pair(1, 0), :pair(3, 3)]],
+  }
+}
+
+test "the ways to write two values" {
+  expect only_call(each("A/G", "A|G", "A:G", "AG", "Aa", "0/1")) == :pair(0, 1)
+}
+
+test "the ways to write a missing call, or half of one" {
+  cell = each("", "-", "--", "?", "./.", "NA", "n/a", "NN", "#N/A", "A/-", "/G", "A?")
+  expect only_call(cell) == :missing
+  expect only_call(each("0", "0/0", "152/0"), ["0"]) == :missing
+}
+
+test "a spreadsheet's semicolons, tabs, byte-order mark and empty rows are accepted" {
+  text = "\u{feff}sample,m1,m2\r\nAda,A|G,A|A\r\n,,\r\n".replace(",", each(",", ";", "\t"))
+  expect read(text).rows == [[:pair(0, 1), :pair(0, 0)]]
+}
+
+test "a cell needs exactly two values" {
+  cell = each("A", "152", "12", "A/G/T", "AGT", "é")
+  expect mistake("sample,m\nAda,{cell}\n")
+    == "2: m should have two values, such as A/G, but has \"{cell}\""
+}
+
+test "a mistake comes with its line" {
+  expect mistake("") == "1: expected a header row"
+  expect mistake("plant,m\n") == `1: expected the column "sample", and then one for each marker`
+  expect mistake("sample,m,m\n") == "1: the marker m has two columns"
+  expect mistake("sample,m\nAda,AA\n\nAda,AA\n") == "4: the sample Ada has two rows"
+  expect mistake("sample,m\n,AA\n") == "2: a sample has no name"
+  expect mistake("sample,m\n\"A\nda\",AA\n") == "2: a sample's name has a control character"
+  expect mistake("sample,m\nAda,AA,AA\n") == "2: expected 2 cells, but found 3"
+  expect mistake("sample,m\n\"Ada,AA\n") == "2: a quote isn't closed"
+}
