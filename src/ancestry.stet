@@ -1,0 +1,38 @@
+// Who descends from whom. An Ancestry can't be made with a plant that is its own ancestor.
+import graph
+import ./inheritance { Plant }
+
+pub data Link { child: Plant, parent: Plant }
+
+// Each plant has the next as a parent, and the last has the first.
+pub data Loop { plants: List<Plant> }
+
+pub type Ancestry { pub readonly links: List<Link>, parents: graph.Graph, oldest_first: List<u32> }
+
+pub fn Ancestry.of(plant_count: Size, take links: List<Link>) -> Ancestry {
+  edges: List<(Int, Int)> = links.map(link => (Int(link.child), Int(link.parent)))
+  parents = graph.Graph.from_edges(plant_count, edges) else panic("links join known plants")
+  oldest_first = parents.reverse_toposort() catch cycle {
+    fail Loop { plants: cycle.nodes.map(node => Plant(node)) }
+  }
+
+  Ancestry { links, parents, oldest_first }
+}
+
+// Returns none if the new links would make a plant its own ancestor.
+pub fn Ancestry.with_links(self, more: [Link]) -> Ancestry? {
+  Ancestry.of(@parents.node_count, @links + more) catch _ { return none }
+}
+
+// A flag for each plant, which is set for `ancestor` itself and for all that descend from it.
+pub fn Ancestry.line_of(self, ancestor: Plant) -> List<Bool> {
+  @parents.ancestors(List.filled_by(@parents.node_count, plant => plant == ancestor))
+}
+
+test "a link is refused if it closes a loop" {
+  family = Ancestry.of(4, [Link { child: 1, parent: 0 }, Link { child: 2, parent: 1 }])
+  expect family.line_of(1) == [false, true, true, false]
+  expect family.with_links([Link { child: 0, parent: each(0, 1, 2) }]) is none
+  expect family.with_links([Link { child: 0, parent: 3 }]) is not none
+  expect family.with_links([Link { child: 0, parent: 3 }, Link { child: 3, parent: 2 }]) is none
+}

@@ -1,0 +1,113 @@
+// The breeders' declarations, and the file that they come in.
+import ./ancestry { Ancestry, Link }
+import ./inheritance { Plant }
+import ./sheet { Mistake }
+
+// `selfings` is the number of generations of selfing between the cross and the plant.
+pub data Parentage { first: Plant? = none, second: Plant? = none, selfings: Size = 0 }
+
+pub fn Parentage.parents(self) -> List<Plant> { [@first, @second].filter_map(parent => parent) }
+
+pub fn Parentage.is_declared(self) -> Bool { @first is not none or @second is not none }
+
+// The parent, if it was bred with itself.
+pub fn Parentage.selfed_parent(self) -> Plant? {
+  if @first == @second { @first } else { none }
+}
+
+pub data Pedigree {
+  names: List<Text>,
+  parentages: List<Parentage>,
+  sample_count: Size,   // The plants with lower numbers have samples.
+  listed: List<Plant>,  // The plants that have a row, in the file's order.
+  ancestry: Ancestry,
+}
+
+data Columns { plant: Size, first: Size, second: Size, selfings: Size? }
+
+const column_names: List<Text> = ["plant", "parent1", "parent2", "selfings", "notes"]
+
+// An unknown column is refused, since a misspelled "selfings" would condemn every selfed line.
+fn read_header(cells: [Str], line: Size) -> Columns {
+  names = cells.map(cell => cell.lower_ascii())
+  for at, name in names {
+    if not column_names.has(name) {
+      fail Mistake { line, message: "the column \"{name}\" isn't one of {column_names.join(", ")}" }
+    }
+
+    if names[..at].has(name) {
+      fail Mistake { line, message: "two columns are called {name}" }
+    }
+  }
+
+  column = ["plant", "parent1", "parent2"].map(name => names.find_where(each => each == name))
+  [some(plant), some(first), some(second)] = column
+    else fail Mistake { line, message: "expected the columns plant, parent1 and parent2" }
+
+  Columns { plant, first, second, selfings: names.find_where(name => name == "selfings") }
+}
+
+fn read_selfings(cell: Str, line: Size) -> Size {
+  if cell.is_empty() { return 0 }
+  if cell.to_int() is some(count) and Size.of(count) is some(selfings) { return selfings }
+  fail Mistake { line, message: "selfings should be a number of generations, but is \"{cell}\"" }
+}
+
+// Returns the plant's number, and gives it the next one if it's new.
+fn number(edit numbers: Map<Text, Plant>, name: Str, line: Size) -> Plant {
+  sheet.check_name(name, "plant", line)
+  next = numbers.size
+  numbers.get_or_insert(name, next)
+}
+
+fn read_parent(edit numbers: Map<Text, Plant>, cell: Str, line: Size) -> Plant? {
+  if cell.is_empty() { none } else { number(edit numbers, cell, line) }
+}
+
+data Declaration { line: Size, parentage: Parentage }
+
+fn assemble(take names: List<Text>, sample_count: Size, rows: Map<Plant, Declaration>) -> Pedigree {
+  var parentages = List.filled(names.size, Parentage {}), links = List<Link>()
+  for child, row in rows {
+    parentages[child] = row.parentage
+    for parent in row.parentage.parents() { links.push(Link { child, parent }) }
+  }
+
+  ancestry = Ancestry.of(names.size, links) catch found {
+    start = found.plants[0]
+    row = rows.get(start) else panic("a plant with a parent has a row")
+    path = (found.plants + [start]).map(plant => names[plant]).join(" from ")
+    fail Mistake { line: row.line, message: "{names[start]} is its own ancestor: {path}" }
+  }
+
+  Pedigree { names, parentages, sample_count, listed: rows.keys(), ancestry }
+}
+
+// `samples` are the names in the laboratory's file, which are all different.
+pub fn read(text: Str, samples: [Text]) -> Pedigree {
+  var numbers = Map<Text, Plant>(), rows = Map<Plant, Declaration>(), header: Columns? = none
+  for plant, name in samples { numbers[name] = plant }
+
+  sheet.each_row(text, (line, cells) => {
+    columns = header else {
+      header = read_header(cells, line)
+      return
+    }
+
+    name = cells[columns.plant]
+    plant = number(edit numbers, name, line)
+    if rows.has(plant) {
+      fail Mistake { line, message: "the plant {name} has two rows" }
+    }
+
+    parentage = Parentage {
+      first: read_parent(edit numbers, cells[columns.first], line),
+      second: read_parent(edit numbers, cells[columns.second], line),
+      selfings: if columns.selfings is some(at) { read_selfings(cells[at], line) } else { 0 },
+    }
+
+    rows[plant] = Declaration { line, parentage }
+  })
+
+  assemble(numbers.keys(), samples.size, rows)
+}
