@@ -1,0 +1,74 @@
+// Adds up a cross's comparisons over all the markers, and judges the totals.
+import ./inheritance { Cross, Outcome, Row }
+
+pub data Tally { agreed: Size = 0, conflicts: Size = 0, silent: Size = 0 }
+
+fn Tally.add(edit self, outcome: Outcome) {
+  match outcome {
+    :agrees => @agreed += 1
+    :conflicts => @conflicts += 1
+    :silent => @silent += 1
+    :unread => {}
+  }
+}
+
+pub fn Tally.read(self) -> Size { @agreed + @conflicts + @silent }
+
+// The three comparisons are tallied apart, so that markers that were read in only one parent
+// neither confirm a cross nor dilute its conflicts.
+pub data Evidence {
+  first: Tally = Tally {},
+  second: Tally = Tally {},
+  both: Tally = Tally {},
+  conflicts: Size = 0,  // The markers at which any of the three conflicts.
+}
+
+pub fn gather(rows: [Row], cross: Cross) -> Evidence {
+  var evidence = Evidence {}
+  for marker in 0..rows[cross.child].size {
+    comparison = inheritance.compare(rows, cross, marker)
+    evidence.first.add(comparison.first)
+    evidence.second.add(comparison.second)
+    evidence.both.add(comparison.both)
+    if comparison.has_conflict() { evidence.conflicts += 1 }
+  }
+
+  evidence
+}
+
+pub type Percent = Decimal(2) where 0 <= it <= 100, "should be from 0 to 100"
+pub type MarkerCount = Int where it >= 1, "should be at least 1"
+
+// What the office accepts.
+pub data Standard { tolerance: Percent = 3, min_markers: MarkerCount = 10 }
+
+// The most conflicts that are put down to reading errors. It's rounded up, so that one misreading
+// doesn't condemn a pedigree that has few markers.
+pub fn Standard.allowance(self, markers_read: Size) -> Int {
+  (markers_read * @tolerance.units).ceil_div(10_000)
+}
+
+pub fn Standard.rejects(self, tally: Tally) -> Bool { tally.conflicts > @allowance(tally.read()) }
+
+pub fn Standard.accepts(self, tally: Tally) -> Bool {
+  tally.agreed >= @min_markers and not @rejects(tally)
+}
+
+pub table Verdict | text: Str {
+  consistent      | "consistent"
+  reading_errors  | "reading errors"
+  in_conflict     | "in conflict"
+  unproven        | "not enough evidence"
+}
+
+pub fn Standard.verdict(self, evidence: Evidence) -> Verdict {
+  if @rejects(evidence.first) or @rejects(evidence.second) or @rejects(evidence.both) {
+    :in_conflict
+  } else if not @accepts(evidence.both) {
+    :unproven
+  } else if evidence.conflicts > 0 {
+    :reading_errors
+  } else {
+    :consistent
+  }
+}

@@ -1,0 +1,55 @@
+import ./inheritance { Call }
+
+// The calls of a child and its two parents at one marker.
+type Marker = agreeing | conflicting | child_missing | one_parent_missing | conflicts_with_one
+
+fn Marker.calls(self) -> List<Call> {
+  match self {
+    :agreeing => [:pair(0, 1), :pair(0, 0), :pair(1, 1)]
+    :conflicting => [:pair(0, 1), :pair(0, 0), :pair(0, 0)]
+    :child_missing => [:missing, :pair(0, 0), :pair(1, 1)]
+    :one_parent_missing => [:pair(0, 1), :pair(0, 0), :missing]
+    :conflicts_with_one => [:pair(1, 1), :pair(0, 0), :missing]
+  }
+}
+
+fn evidence_of(runs: [(Marker, Size)]) -> Evidence {
+  markers = runs.flat_map(((marker, count)) => List.filled(count, marker))
+  rows = List.filled_by(3, plant => markers.map(marker => marker.calls()[plant]))
+  gather(rows, Cross { child: 0, first: [1], second: [2], is_selfed: false })
+}
+
+fn verdict_of(runs: [(Marker, Size)]) -> Verdict { Standard {}.verdict(evidence_of(runs)) }
+
+test "each comparison has its own tally" {
+  expect evidence_of(Marker.all.map(marker => (marker, Size(2)))) == Evidence {
+    first: Tally { agreed: 6, conflicts: 2 },
+    second: Tally { agreed: 4 },
+    both: Tally { agreed: 2, conflicts: 2 },
+    conflicts: 4,
+  }
+}
+
+test "a cross needs ten agreeing markers" {
+  expect verdict_of([(:agreeing, 10)]) == :consistent
+  expect verdict_of([(:agreeing, 9), (:conflicting, 1)]) == :unproven
+  expect verdict_of([]) == :unproven
+}
+
+test "the tolerance is rounded up" {
+  expect verdict_of([(:agreeing, 10), (:conflicting, 1)]) == :reading_errors
+  expect verdict_of([(:agreeing, 10), (:conflicting, 2)]) == :in_conflict
+  expect verdict_of([(:agreeing, 97), (:conflicting, 3)]) == :reading_errors
+  expect verdict_of([(:agreeing, 96), (:conflicting, 4)]) == :in_conflict
+  expect Standard { tolerance: 0 }.allowance(1000) == 0
+}
+
+test "missing calls neither confirm a cross nor dilute its conflicts" {
+  gap = each(Marker.child_missing, Marker.one_parent_missing)
+  expect verdict_of([(:agreeing, 9), (gap, 1000)]) == :unproven
+  expect verdict_of([(:agreeing, 20), (:conflicting, 5), (gap, 1000)]) == :in_conflict
+}
+
+test "one parent can be ruled out where the other wasn't read" {
+  expect verdict_of([(:agreeing, 20), (:conflicts_with_one, 5)]) == :in_conflict
+}
