@@ -1,0 +1,129 @@
+// Puts the results into words.
+import unicode
+import ./evidence { Standard, Tally, Verdict }
+import ./inheritance { Plant, Side }
+import ./pedigree { Parentage, Pedigree }
+import ./study { Study }
+
+pub data Report { pedigree: read Pedigree, markers: [Text], study: read Study, standard: Standard }
+
+fn Report.name(self, plant: Plant) -> Str { @pedigree.names[plant] }
+
+// Lists them as in "Ada, Bo and Cy".
+fn Report.names(self, plants: [Plant]) -> Text {
+  names: List<Text> = plants.map(plant => @name(plant))
+  last = names.last() else return ""
+  if names.size == 1 { last } else { "{names[..names.size - 1].join(", ")} and {last}" }
+}
+
+fn Report.parent_name(self, parent: Plant?) -> Str {
+  if parent is some(plant) { @name(plant) } else { "?" }
+}
+
+fn Report.parentage(self, parentage: Parentage) -> Text {
+  cross = if parentage.selfed_parent() is some(parent) {
+    "{@name(parent)} selfed"
+  } else {
+    "{@parent_name(parentage.first)} x {@parent_name(parentage.second)}"
+  }
+
+  if parentage.selfings == 0 { return cross }
+  "{cross}, then {parentage.selfings.with_noun("selfing", "selfings")}"
+}
+
+fn Report.is_sampled(self, plant: Plant) -> Bool { plant < @pedigree.sample_count }
+
+fn Report.verdict(self, plant: Plant) -> Verdict {
+  if @is_sampled(plant) { @standard.verdict(@study.evidence[plant]) } else { :unproven }
+}
+
+// The plants that have a declared parent.
+fn Report.declared(self) -> List<Plant> {
+  @pedigree.listed.filter(plant => @pedigree.parentages[plant].is_declared())
+}
+
+fn Report.with_verdict(self, verdict: Verdict) -> List<Plant> {
+  @declared().filter(plant => @verdict(plant) == verdict)
+}
+
+pub fn Report.has_conflicts(self) -> Bool { not @with_verdict(:in_conflict).is_empty() }
+
+fn markers(count: Int) -> Text { count.with_noun("marker", "markers") }
+
+fn section(title: Str, lines: [Text]) -> Text {
+  if lines.is_empty() { return "" }
+  "\n{title}\n{lines.map(line => "  {line}\n").join("")}"
+}
+
+fn Report.summary(self) -> Text {
+  pedigrees = @declared().size.with_noun("pedigree", "pedigrees")
+  samples = @pedigree.sample_count.with_noun("sample", "samples")
+  counts: List<List<Text>> =
+    Verdict.all.map(verdict => { ["  {verdict.text}", "{@with_verdict(verdict).size}"] })
+  table = unicode.format_table(counts, [:left, :right])
+  "Checked {pedigrees} against {samples} and {markers(@markers.size)}.\n{table}"
+}
+
+// Says how the plant compares with the one side that it could be compared with.
+fn Report.half_result(self, side: Side, tally: Tally) -> Text {
+  if tally.agreed == 0 { return "" }
+  " It agrees with {@names(side)} at {markers(tally.agreed)}."
+}
+
+fn Report.gap(self, parent: Plant?) -> Text {
+  if parent is some(plant) { "{@name(plant)} has no sample." } else { "one parent is unknown." }
+}
+
+fn Report.why_unproven(self, plant: Plant) -> Text {
+  if not @is_sampled(plant) { return "it has no sample." }
+  parentage = @pedigree.parentages[plant]
+  cross = @study.crosses[plant]
+  found = @study.evidence[plant]
+  match (cross.first.is_empty(), cross.second.is_empty()) {
+    (true, true) => "no parent has a sample."
+    (true, false) => @gap(parentage.first) + @half_result(cross.second, found.second)
+    (false, true) => @gap(parentage.second) + @half_result(cross.first, found.first)
+    (false, false) => {
+      agreed = markers(found.both.agreed)
+      "it agrees with both parents at only {agreed}, and needs {@standard.min_markers}."
+    }
+  }
+}
+
+fn Report.unproven(self) -> Text {
+  lines = @with_verdict(:unproven).map(plant => "{@name(plant)}: {@why_unproven(plant)}")
+  section("Not enough evidence", lines)
+}
+
+// These are often misspellings of a name in the other file.
+fn Report.stray_samples(self) -> Text {
+  var named = Set.of(@pedigree.listed)
+  for link in @pedigree.ancestry.links { named.add(link.parent) }
+  var lines = List<Text>()
+  for plant in 0..@pedigree.sample_count {
+    if not named.has(plant) { lines.push(@name(plant)) }
+  }
+
+  section("Samples that no pedigree names", lines)
+}
+
+fn Report.table_row(self, plant: Plant) -> List<Text> {
+  counts: List<Text> = if @is_sampled(plant) {
+    ["{@study.evidence[plant].both.agreed}", "{@study.evidence[plant].conflicts}"]
+  } else {
+    ["-", "-"]
+  }
+
+  parents = @parentage(@pedigree.parentages[plant])
+  [@name(plant), parents, counts[0], counts[1], @verdict(plant).text]
+}
+
+fn Report.table(self) -> Text {
+  var rows: List<List<Text>> = [["plant", "parents", "agree", "conflict", "verdict"]]
+  for plant in @declared() { rows.push(@table_row(plant)) }
+  if rows.size == 1 { return "" }
+  table = unicode.format_table(rows, [:left, :left, :right, :right])
+  section("Pedigrees as declared", table.lines().map(line => "{line}"))
+}
+
+pub fn Report.text(self) -> Text { @summary() + @unproven() + @stray_samples() + @table() }

@@ -1,0 +1,20 @@
+// The samples and the declared parents, with the evidence on each sampled plant's cross.
+import parallel
+import ./evidence { Evidence }
+import ./inheritance { Cross, Row }
+import ./pedigree { Parentage }
+import ./tracing
+
+// `crosses` and `evidence` have an item for each sampled plant, as `rows` has.
+pub type Study {
+  pub readonly rows: List<Row>,
+  pub readonly parentages: List<Parentage>,
+  pub readonly crosses: List<Cross>,
+  pub readonly evidence: List<Evidence>,
+}
+
+pub fn Study.new(take rows: List<Row>, take parentages: List<Parentage>) -> Study {
+  crosses = tracing.crosses(parentages, rows.size)
+  gathered = parallel.map(crosses, cross => evidence.gather(rows, cross))
+  Study { rows, parentages, crosses, evidence: gathered }
+}
