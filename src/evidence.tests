@@ -15,7 +15,7 @@ fn Marker.calls(self) -> List<Call> {
 
 fn evidence_of(runs: [(Marker, Size)]) -> Evidence {
   markers = runs.flat_map(((marker, count)) => List.filled(count, marker))
-  rows = List.filled_by(3, plant => markers.map(marker => marker.calls()[plant]))
+  rows = List.filled_by(3, plant => Frozen.of(markers.map(marker => marker.calls()[plant])))
   gather(rows, Cross { child: 0, first: [1], second: [2], is_selfed: false })
 }
 

@@ -9,8 +9,8 @@ pub type Allele = u32
 // What the laboratory read for one sample at one marker.
 pub type Call = missing | pair(Allele, Allele)
 
-// A sample's calls, one for each marker.
-pub type Row = List<Call>
+// A sample's calls, one for each marker. They're shared, so that trying out a swap copies none.
+pub type Row = Frozen<List<Call>>
 
 // The sampled plants that one of a child's values has to come from. That's the parent if it has a
 // sample, and otherwise the parent's nearest sampled ancestors. It's empty if they aren't known.
@@ -18,6 +18,10 @@ pub type Side = List<Plant>
 
 // If `is_selfed`, the child isn't the first plant of the cross, but descends from it by selfing.
 pub data Cross { child: Plant, first: Side, second: Side, is_selfed: Bool }
+
+pub fn Cross.involves(self, plant: Plant) -> Bool {
+  @child == plant or @first.has(plant) or @second.has(plant)
+}
 
 pub type Outcome =
   | agrees

@@ -3,8 +3,11 @@ fn call(letters: Str) -> Call {
   if letters == "--" { :missing } else { :pair(letters[0], letters[1]) }
 }
 
+fn one_marker(calls: [Call]) -> List<Row> { calls.map(each => Frozen.of(List.filled(1, each))) }
+
 fn compare_calls(child: Call, first: Call, second: Call, is_selfed: Bool) -> Comparison {
-  compare([[child], [first], [second]], Cross { child: 0, first: [1], second: [2], is_selfed }, 0)
+  cross = Cross { child: 0, first: [1], second: [2], is_selfed }
+  compare(one_marker([child, first, second]), cross, 0)
 }
 
 fn trio(child: Str, first: Str, second: Str, is_selfed: Bool = false) -> Comparison {
@@ -33,8 +36,8 @@ test "a missing call is in no comparison" {
 
 test "a side with several plants can give a value of any of them, once all are read" {
   cross = Cross { child: 0, first: [1, 2], second: [3], is_selfed: false }
-  expect compare([[call("BC")], [call("AA")], [call("BB")], [call("CC")]], cross, 0).both == :agrees
-  expect compare([[call("BC")], [call("AA")], [call("--")], [call("CC")]], cross, 0).both == :unread
+  expect compare(one_marker(["BC", "AA", "BB", "CC"].map(call)), cross, 0).both == :agrees
+  expect compare(one_marker(["BC", "AA", "--", "CC"].map(call)), cross, 0).both == :unread
 }
 
 fn offspring(first: Call, second: Call) -> List<Call> {

@@ -81,18 +81,18 @@ pub fn read(text: Str, missing_codes: [Text] = []) -> Results {
 
     samples.add(name)
 
-    var row = Row()
-    row.reserve(markers.size)
+    var found = List<Call>()
+    found.reserve(markers.size)
     for marker, cell in cells[1..] {
       call = calls.read(cell) else fail Mistake {
         line,
         message: "{markers[marker]} should have two values, such as A/G, but has \"{cell}\"",
       }
 
-      row.push(call)
+      found.push(call)
     }
 
-    rows.push(row)
+    rows.push(Frozen.of(found))
   })
 
   Results { markers, samples: samples.keys(), rows }

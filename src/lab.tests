@@ -2,6 +2,8 @@ fn only_call(cell: Str, missing_codes: [Text] = []) -> Call {
   read("sample,m\nAda,{cell}\n", missing_codes).rows[0][0]
 }
 
+fn row(take calls: List<Call>) -> Row { Frozen.of(calls) }
+
 fn mistake(text: Str) -> Text {
   _ = read(text) catch e { return "{e.line}: {e.message}" }
   "none"
@@ -11,7 +13,7 @@ test "equal values get equal numbers" {
   expect read("Sample, m1, m2\nAda, A/G, 152/156\nBo, GA, 156 / 156\n") == Results {
     markers: ["m1", "m2"],
     samples: ["Ada", "Bo"],
-    rows: [[:pair(0, 1), :pair(2, 3)], [:pair(1, 0), :pair(3, 3)]],
+    rows: [row([:pair(0, 1), :pair(2, 3)]), row([:pair(1, 0), :pair(3, 3)])],
   }
 }
 
@@ -27,7 +29,7 @@ test "the ways to write a missing call, or half of one" {
 
 test "a spreadsheet's semicolons, tabs, byte-order mark and empty rows are accepted" {
   text = "\u{feff}sample,m1,m2\r\nAda,A|G,A|A\r\n,,\r\n".replace(",", each(",", ";", "\t"))
-  expect read(text).rows == [[:pair(0, 1), :pair(0, 0)]]
+  expect read(text).rows == [row([:pair(0, 1), :pair(0, 0)])]
 }
 
 test "a cell needs exactly two values" {

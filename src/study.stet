@@ -1,7 +1,7 @@
 // The samples and the declared parents, with the evidence on each sampled plant's cross.
 import parallel
 import ./evidence { Evidence }
-import ./inheritance { Cross, Row }
+import ./inheritance { Cross, Plant, Row }
 import ./pedigree { Parentage }
 import ./tracing
 
@@ -17,4 +17,17 @@ pub fn Study.new(take rows: List<Row>, take parentages: List<Parentage>) -> Stud
   crosses = tracing.crosses(parentages, rows.size)
   gathered = parallel.map(crosses, cross => evidence.gather(rows, cross))
   Study { rows, parentages, crosses, evidence: gathered }
+}
+
+pub fn Study.total_conflicts(self) -> Int { @evidence.sum(found => found.conflicts) }
+
+// The study as it would be if these two plants had each other's samples.
+pub fn Study.swapped(self, a: Plant, b: Plant) -> Study {
+  var rows = @rows, gathered = @evidence
+  rows.swap(a, b)
+  for plant, cross in @crosses {
+    if cross.involves(a) or cross.involves(b) { gathered[plant] = evidence.gather(rows, cross) }
+  }
+
+  Study { rows, parentages: @parentages, crosses: @crosses, evidence: gathered }
 }

@@ -1,0 +1,33 @@
+import ./lab
+import ./nursery { Nursery }
+import ./pedigree
+
+fn study_of(plants: Nursery) -> Study {
+  results = lab.read(plants.marker_file())
+  Study(results.rows, pedigree.read(plants.pedigree_file(), results.samples).parentages)
+}
+
+const sampled: List<Text> = ["A", "B", "C", "Line", "Kid", "Selfed"]
+
+fn three_generations() -> Nursery {
+  var plants = Nursery()
+  plants.founders("A B C")
+  plants.cross("F1", "A", "B")
+  plants.cross("Line", "F1", "F1", selfings: 3)
+  plants.cross("Kid", "F1", "C")
+  plants.cross("Selfed", "Kid", "Kid")
+  plants.withhold("F1")
+  plants
+}
+
+test "true pedigrees have no conflicts" {
+  expect study_of(three_generations()).total_conflicts() == 0
+}
+
+test "a swap gives the evidence that exchanging the two rows in the file would" {
+  (a, b) = (each(0..6), each(0..6))
+  var plants = three_generations()
+  before = study_of(plants)
+  plants.exchange(sampled[a], sampled[b])
+  expect before.swapped(a, b).evidence == study_of(plants).evidence
+}
