@@ -1,5 +1,5 @@
 // Adds up a cross's comparisons over all the markers, and judges the totals.
-import ./inheritance { Cross, Outcome, Row }
+import ./inheritance { Comparison, Cross, Outcome, Row }
 
 pub data Tally { agreed: Size = 0, conflicts: Size = 0, silent: Size = 0 }
 
@@ -23,16 +23,16 @@ pub data Evidence {
   conflicts: Size = 0,  // The markers at which any of the three conflicts.
 }
 
+pub fn Evidence.add(edit self, comparison: Comparison) {
+  @first.add(comparison.first)
+  @second.add(comparison.second)
+  @both.add(comparison.both)
+  if comparison.has_conflict() { @conflicts += 1 }
+}
+
 pub fn gather(rows: [Row], cross: Cross) -> Evidence {
   var evidence = Evidence {}
-  for marker in 0..rows[cross.child].size {
-    comparison = inheritance.compare(rows, cross, marker)
-    evidence.first.add(comparison.first)
-    evidence.second.add(comparison.second)
-    evidence.both.add(comparison.both)
-    if comparison.has_conflict() { evidence.conflicts += 1 }
-  }
-
+  for marker in 0..rows[cross.child].size { evidence.add(inheritance.compare(rows, cross, marker)) }
   evidence
 }
 
@@ -61,8 +61,12 @@ pub table Verdict | text: Str {
   unproven        | "not enough evidence"
 }
 
+pub fn Standard.is_in_conflict(self, evidence: Evidence) -> Bool {
+  @rejects(evidence.first) or @rejects(evidence.second) or @rejects(evidence.both)
+}
+
 pub fn Standard.verdict(self, evidence: Evidence) -> Verdict {
-  if @rejects(evidence.first) or @rejects(evidence.second) or @rejects(evidence.both) {
+  if @is_in_conflict(evidence) {
     :in_conflict
   } else if not @accepts(evidence.both) {
     :unproven

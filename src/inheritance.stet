@@ -23,6 +23,22 @@ pub fn Cross.involves(self, plant: Plant) -> Bool {
   @child == plant or @first.has(plant) or @second.has(plant)
 }
 
+pub fn Cross.plants(self) -> List<Plant> { [@child] + @first + @second }
+
+// The cross with `a` in place of `b`, and `b` in place of `a`.
+pub fn Cross.exchanged(self, a: Plant, b: Plant) -> Cross {
+  Cross {
+    child: exchange(@child, a, b),
+    first: @first.map(plant => exchange(plant, a, b)),
+    second: @second.map(plant => exchange(plant, a, b)),
+    is_selfed: @is_selfed,
+  }
+}
+
+fn exchange(plant: Plant, a: Plant, b: Plant) -> Plant {
+  if plant == a { b } else if plant == b { a } else { plant }
+}
+
 pub type Outcome =
   | agrees
   | conflicts

@@ -1,6 +1,6 @@
 // The samples and the declared parents, with the evidence on each sampled plant's cross.
 import parallel
-import ./evidence { Evidence }
+import ./evidence { Evidence, Standard }
 import ./inheritance { Cross, Plant, Row }
 import ./pedigree { Parentage }
 import ./tracing
@@ -21,8 +21,21 @@ pub fn Study.new(take rows: List<Row>, take parentages: List<Parentage>) -> Stud
 
 pub fn Study.total_conflicts(self) -> Int { @evidence.sum(found => found.conflicts) }
 
+// The plants whose crosses have more conflicts than reading errors explain.
+pub fn Study.in_conflict(self, standard: Standard) -> List<Plant> {
+  @crosses.map(cross => cross.child).filter(plant => standard.is_in_conflict(@evidence[plant]))
+}
+
+pub type Change = swap(Plant, Plant)
+
+pub fn Study.after(self, change: Change) -> Study {
+  match change {
+    :swap(a, b) => @swapped(a, b)
+  }
+}
+
 // The study as it would be if these two plants had each other's samples.
-pub fn Study.swapped(self, a: Plant, b: Plant) -> Study {
+fn Study.swapped(self, a: Plant, b: Plant) -> Study {
   var rows = @rows, gathered = @evidence
   rows.swap(a, b)
   for plant, cross in @crosses {

@@ -1,11 +1,5 @@
-import ./lab
+import ./fixtures { study_of }
 import ./nursery { Nursery }
-import ./pedigree
-
-fn study_of(plants: Nursery) -> Study {
-  results = lab.read(plants.marker_file())
-  Study(results.rows, pedigree.read(plants.pedigree_file(), results.samples).parentages)
-}
 
 const sampled: List<Text> = ["A", "B", "C", "Line", "Kid", "Selfed"]
 

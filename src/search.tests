@@ -1,0 +1,72 @@
+import ./fixtures { pedigree_of, study_of }
+import ./nursery { Nursery }
+
+// Describes each proposal, best first.
+fn proposed(plants: Nursery) -> List<Text> {
+  names = pedigree_of(plants).names
+  proposals(study_of(plants), Standard {}).map(proposal => {
+    change = match proposal.change {
+      :swap(a, b) => "swap {names[a]} {names[b]}"
+    }
+
+    "{change} repairs {proposal.repaired.map(plant => names[plant]).join(" ")}"
+  })
+}
+
+fn two_families() -> Nursery {
+  var plants = Nursery()
+  plants.founders("A B C D")
+  plants.cross("X1 X2", "A", "B")
+  plants.cross("Y1 Y2", "C", "D")
+  plants
+}
+
+test "nothing is proposed for true pedigrees, or for reading errors" {
+  var plants = two_families()
+  plants.misread("X1", 0, each(0, 3))
+  expect proposed(plants).is_empty()
+}
+
+test "two offspring's samples were exchanged" {
+  var plants = two_families()
+  plants.exchange("X1", "Y2")
+  expect proposed(plants) == ["swap X1 Y2 repairs X1 Y2"]
+}
+
+test "two parents' samples were exchanged" {
+  var plants = two_families()
+  plants.exchange("B", "C")
+  expect proposed(plants)[0] == "swap B C repairs X1 X2 Y1 Y2"
+}
+
+test "a swap isn't proposed if it spoils another cross, even a smaller family's" {
+  var plants = two_families()
+  plants.cross("Z1 Z2 Z3 Z4 Z5 Z6", "A", "C")
+  plants.declare("Z1 Z2 Z3 Z4 Z5 Z6", "A", "B")
+  given = study_of(plants)
+  expect given.after(:swap(1, 2)).total_conflicts() < given.total_conflicts()
+  expect assess(given, Standard {}, :swap(1, 2)) is none
+}
+
+test "a swap isn't proposed if it repairs one cross, but adds more conflicts to others" {
+  var plants = two_families()
+  plants.cross("Z", "A", "C")
+  plants.declare("Z", "A", "D")
+  plants.cross("W1 W2 W3", "D", "D")
+  for name in ["W1", "W2", "W3"] { plants.misread(name, 0, 5) }  // They're in conflict already.
+  given = study_of(plants)
+  expect given.after(:swap(2, 3)).in_conflict(Standard {}).size
+    < given.in_conflict(Standard {}).size
+  expect assess(given, Standard {}, :swap(2, 3)) is none
+}
+
+test "a sample with few calls repairs nothing" {
+  var plants = two_families()
+  plants.founders("Blank Stranger")
+  plants.cross("Faint", "A", "B")
+  plants.declare("Faint", "", "")
+  plants.misread("Blank", 0, 100, "-")
+  plants.misread("Faint", 15, 100, "-")
+  plants.mislabel("X1", "Stranger")
+  expect proposed(plants).is_empty()
+}
