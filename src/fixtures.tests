@@ -1,4 +1,6 @@
 // Loads a nursery's files as the program would.
+import ./advice { Advice }
+import ./evidence { Standard }
 import ./lab
 import ./nursery { Nursery }
 import ./pedigree { Pedigree }
@@ -10,4 +12,15 @@ pub fn pedigree_of(plants: Nursery) -> Pedigree {
 
 pub fn study_of(plants: Nursery) -> Study {
   Study(lab.read(plants.marker_file()).rows, pedigree_of(plants).parentages)
+}
+
+pub fn advice_of(plants: Nursery) -> Advice { advice.advise(study_of(plants), Standard {}) }
+
+// The founders A, B, C and D, with X1 and X2 from A x B, and Y1 and Y2 from C x D.
+pub fn two_families() -> Nursery {
+  var plants = Nursery()
+  plants.founders("A B C D")
+  plants.cross("X1 X2", "A", "B")
+  plants.cross("Y1 Y2", "C", "D")
+  plants
 }

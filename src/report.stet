@@ -1,40 +1,25 @@
 // Puts the results into words.
 import unicode
+import ./advice { Advice }
 import ./evidence { Standard, Tally, Verdict }
+import ./findings
 import ./inheritance { Plant, Side }
-import ./pedigree { Parentage, Pedigree }
-import ./study { Study }
+import ./pedigree { Pedigree }
+import ./wording { markers, names }
 
-pub data Report { pedigree: read Pedigree, markers: [Text], study: read Study, standard: Standard }
+pub data Report {
+  pedigree: read Pedigree,
+  markers: [Text],
+  advice: read Advice,
+  standard: Standard,
+}
 
 fn Report.name(self, plant: Plant) -> Str { @pedigree.names[plant] }
-
-// Lists them as in "Ada, Bo and Cy".
-fn Report.names(self, plants: [Plant]) -> Text {
-  names: List<Text> = plants.map(plant => @name(plant))
-  last = names.last() else return ""
-  if names.size == 1 { last } else { "{names[..names.size - 1].join(", ")} and {last}" }
-}
-
-fn Report.parent_name(self, parent: Plant?) -> Str {
-  if parent is some(plant) { @name(plant) } else { "?" }
-}
-
-fn Report.parentage(self, parentage: Parentage) -> Text {
-  cross = if parentage.selfed_parent() is some(parent) {
-    "{@name(parent)} selfed"
-  } else {
-    "{@parent_name(parentage.first)} x {@parent_name(parentage.second)}"
-  }
-
-  if parentage.selfings == 0 { return cross }
-  "{cross}, then {parentage.selfings.with_noun("selfing", "selfings")}"
-}
 
 fn Report.is_sampled(self, plant: Plant) -> Bool { plant < @pedigree.sample_count }
 
 fn Report.verdict(self, plant: Plant) -> Verdict {
-  if @is_sampled(plant) { @standard.verdict(@study.evidence[plant]) } else { :unproven }
+  if @is_sampled(plant) { @standard.verdict(@advice.given.evidence[plant]) } else { :unproven }
 }
 
 // The plants that have a declared parent.
@@ -47,8 +32,6 @@ fn Report.with_verdict(self, verdict: Verdict) -> List<Plant> {
 }
 
 pub fn Report.has_conflicts(self) -> Bool { not @with_verdict(:in_conflict).is_empty() }
-
-fn markers(count: Int) -> Text { count.with_noun("marker", "markers") }
 
 fn section(title: Str, lines: [Text]) -> Text {
   if lines.is_empty() { return "" }
@@ -64,10 +47,21 @@ fn Report.summary(self) -> Text {
   "Checked {pedigrees} against {samples} and {markers(@markers.size)}.\n{table}"
 }
 
+fn Report.explanations(self) -> Text {
+  var lines = List<Text>()
+  for at, finding in findings.all(@pedigree, @advice) {
+    number = "{at + 1}. "
+    lines.push(number + finding.title)
+    for detail in finding.details { lines.push(" ".repeat(number.size) + detail) }
+  }
+
+  section("Explanations (each assumes the first suggestion of those above it)", lines)
+}
+
 // Says how the plant compares with the one side that it could be compared with.
 fn Report.half_result(self, side: Side, tally: Tally) -> Text {
   if tally.agreed == 0 { return "" }
-  " It agrees with {@names(side)} at {markers(tally.agreed)}."
+  " It agrees with {names(@pedigree, side)} at {markers(tally.agreed)}."
 }
 
 fn Report.gap(self, parent: Plant?) -> Text {
@@ -77,8 +71,8 @@ fn Report.gap(self, parent: Plant?) -> Text {
 fn Report.why_unproven(self, plant: Plant) -> Text {
   if not @is_sampled(plant) { return "it has no sample." }
   parentage = @pedigree.parentages[plant]
-  cross = @study.crosses[plant]
-  found = @study.evidence[plant]
+  cross = @advice.given.crosses[plant]
+  found = @advice.given.evidence[plant]
   match (cross.first.is_empty(), cross.second.is_empty()) {
     (true, true) => "no parent has a sample."
     (true, false) => @gap(parentage.first) + @half_result(cross.second, found.second)
@@ -109,12 +103,12 @@ fn Report.stray_samples(self) -> Text {
 
 fn Report.table_row(self, plant: Plant) -> List<Text> {
   counts: List<Text> = if @is_sampled(plant) {
-    ["{@study.evidence[plant].both.agreed}", "{@study.evidence[plant].conflicts}"]
+    ["{@advice.given.evidence[plant].both.agreed}", "{@advice.given.evidence[plant].conflicts}"]
   } else {
     ["-", "-"]
   }
 
-  parents = @parentage(@pedigree.parentages[plant])
+  parents = wording.parents(@pedigree, @pedigree.parentages[plant])
   [@name(plant), parents, counts[0], counts[1], @verdict(plant).text]
 }
 
@@ -126,4 +120,6 @@ fn Report.table(self) -> Text {
   section("Pedigrees as declared", table.lines().map(line => "{line}"))
 }
 
-pub fn Report.text(self) -> Text { @summary() + @unproven() + @stray_samples() + @table() }
+pub fn Report.text(self) -> Text {
+  @summary() + @explanations() + @unproven() + @stray_samples() + @table()
+}

@@ -1,4 +1,4 @@
-import ./fixtures { pedigree_of, study_of }
+import ./fixtures { pedigree_of, study_of, two_families }
 import ./nursery { Nursery }
 
 // Describes each proposal, best first.
@@ -11,14 +11,6 @@ fn proposed(plants: Nursery) -> List<Text> {
 
     "{change} repairs {proposal.repaired.map(plant => names[plant]).join(" ")}"
   })
-}
-
-fn two_families() -> Nursery {
-  var plants = Nursery()
-  plants.founders("A B C D")
-  plants.cross("X1 X2", "A", "B")
-  plants.cross("Y1 Y2", "C", "D")
-  plants
 }
 
 test "nothing is proposed for true pedigrees, or for reading errors" {
