@@ -1,5 +1,6 @@
 // The changes that are suggested to the office. Only this module can add one, so the rules about
 // what may be suggested are kept here.
+import ./ancestry { Ancestry, Link }
 import ./evidence { Standard }
 import ./inheritance { Plant }
 import ./search { Proposal }
@@ -13,23 +14,33 @@ pub data Explanation { plants: List<Plant>, conflicts_before: Int, choices: List
 
 pub type Advice {
   standard: Standard,
+
+  // The declared links and all the suggested ones. None is ever removed, so that there's no loop
+  // whichever suggestions the office accepts.
+  lineage: Ancestry,
   pub readonly given: Study,
   pub readonly corrected: Study,  // The study after the first choice of each explanation.
   pub readonly explanations: List<Explanation>,
 }
 
-// Nobody has to accept the earlier suggestions, so a swap also has to help without them.
-fn Advice.may_suggest(self, change: Change) -> Bool {
+// Returns whether the change may be suggested, and if so records its links. Nobody has to accept
+// the earlier suggestions, so a swap also has to help without them.
+fn Advice.admit(edit self, change: Change) -> Bool {
   match change {
     :swap(_, _) => @given.after(change).total_conflicts() < @given.total_conflicts()
+    :reparent(plants, substitute) => {
+      links = plants.map(child => Link { child, parent: substitute.to })
+      @lineage = @lineage.with_links(links) else return false
+      true
+    }
   }
 }
 
 // Returns none if the proposal may not be suggested, or if suggestions that were made since the
 // search have changed what it repairs.
-fn Advice.choice_for(self, proposal: Proposal) -> Choice? {
+fn Advice.choice_for(edit self, proposal: Proposal) -> Choice? {
   fresh = try search.assess(@corrected, @standard, proposal.change)
-  if fresh.repaired != proposal.repaired or not @may_suggest(proposal.change) { return none }
+  if fresh.repaired != proposal.repaired or not @admit(proposal.change) { return none }
   Choice { change: proposal.change, conflicts_after: fresh.conflicts_after }
 }
 
@@ -38,10 +49,10 @@ fn is_rival(best: Proposal, other: Proposal) -> Bool {
     and other.repaired.any(plant => best.repaired.has(plant))
 }
 
-// Suggests `best` if it still holds, along with its rivals among the `lesser` proposals.
-fn Advice.consider(edit self, best: Proposal, lesser: [Proposal]) {
-  if not best.repaired.all(plant => @standard.is_in_conflict(@corrected.evidence[plant])) { return }
-  first = @choice_for(best) else return
+// Suggests `best` if it still holds, along with its rivals among the `lesser` proposals. Returns
+// whether it did.
+fn Advice.consider(edit self, best: Proposal, lesser: [Proposal]) -> Bool {
+  first = @choice_for(best) else return false
   var choices: List<Choice> = [first]
   for other in lesser {
     if is_rival(best, other) and @choice_for(other) is some(choice) { choices.push(choice) }
@@ -57,15 +68,36 @@ fn Advice.consider(edit self, best: Proposal, lesser: [Proposal]) {
   })
 
   @corrected = after
+  true
+}
+
+// Searches once, and suggests what it can. A proposal waits for the next search if a better one may
+// have appeared meanwhile: if its cross has changed, or if a sample that has moved might now suit
+// it.
+fn Advice.search_once(edit self) {
+  searched = copy @corrected.evidence
+  proposals = search.proposals(@corrected, @standard, @lineage)
+  var waiting = Set<Plant>(), has_swapped = false
+  for rank, proposal in proposals {
+    is_swap = proposal.change is :swap(_, _)
+    is_stale = proposal.repaired.any(plant => {
+      waiting.has(plant) or @corrected.evidence[plant] != searched[plant]
+    })
+
+    if is_stale or (has_swapped and not is_swap) {
+      waiting.extend(proposal.repaired)
+    } else if @consider(proposal, proposals[rank + 1..]) and is_swap {
+      has_swapped = true
+    }
+  }
 }
 
 // One mistake can hide another in the same cross, so this searches until it finds nothing new.
-pub fn advise(take given: Study, standard: Standard) -> Advice {
-  var advice = Advice { standard, given, corrected: given, explanations: [] }
+pub fn advise(take given: Study, take lineage: Ancestry, standard: Standard) -> Advice {
+  var advice = Advice { standard, lineage, given, corrected: given, explanations: [] }
   loop {
     count = advice.explanations.size
-    proposals = search.proposals(advice.corrected, standard)
-    for rank, proposal in proposals { advice.consider(proposal, proposals[rank + 1..]) }
+    advice.search_once()
     if advice.explanations.size == count { return advice }
   }
 }

@@ -21,7 +21,7 @@ pub fn Ancestry.of(plant_count: Size, take links: List<Link>) -> Ancestry {
 
 // Returns none if the new links would make a plant its own ancestor.
 pub fn Ancestry.with_links(self, more: [Link]) -> Ancestry? {
-  Ancestry.of(@parents.node_count, @links + more) catch _ { return none }
+  Ancestry.of(@parents.node_count, copy @links + more) catch _ { return none }
 }
 
 // A flag for each plant, which is set for `ancestor` itself and for all that descend from it.

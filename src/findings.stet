@@ -1,14 +1,29 @@
 // Puts each explanation of the conflicts into words.
 import ./advice { Advice, Explanation }
-import ./pedigree { Pedigree }
+import ./pedigree { Pedigree, Substitute }
 import ./study { Change }
 import ./wording { names }
 
-pub data Finding { title: Text, details: List<Text> }
+pub table Cause     | title: Str {
+  exchanged_samples | "Exchanged samples"
+  wrong_parent      | "Wrong parent"
+  undecided         | "Wrong parent or mislabeled sample"
+}
+
+pub data Finding { cause: Cause, details: List<Text> }
 
 fn instruction(family: Pedigree, change: Change) -> Text {
   match change {
     :swap(a, b) => "Exchange the samples of {names(family, [a, b])}."
+    :reparent(plants, Substitute { from, to, role }) => {
+      place = match role {
+        :parent => "as a parent"
+        :selfed_parent => "as the selfed parent"
+        :half_of_selfing => "on one side of the selfing"
+      }
+
+      "Replace {family.names[from]} with {family.names[to]} {place} of {names(family, plants)}."
+    }
   }
 }
 
@@ -26,7 +41,16 @@ fn of_explanation(family: Pedigree, explanation: Explanation) -> Finding {
     )
   }
 
-  Finding { title: "Exchanged samples", details }
+  swaps = explanation.choices.count(choice => choice.change is :swap(_, _))
+  cause: Cause = if swaps == explanation.choices.size {
+    :exchanged_samples
+  } else if swaps == 0 {
+    :wrong_parent
+  } else {
+    :undecided
+  }
+
+  Finding { cause, details }
 }
 
 pub fn all(family: Pedigree, suggested: Advice) -> List<Finding> {

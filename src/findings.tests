@@ -4,7 +4,7 @@ import ./nursery { Nursery }
 // Each finding's title and details, one to a line, without the numbers of conflicts.
 fn found(plants: Nursery) -> Text {
   all(pedigree_of(plants), advice_of(plants))
-    .flat_map(finding => [finding.title] + finding.details)
+    .flat_map(finding => ["{finding.cause.title}"] + finding.details)
     .map(line => line.cut_text(" Total conflicts").0)
     .join("\n")
 }
@@ -50,4 +50,64 @@ test "swaps that the markers can't tell apart are all listed" {
     In conflict: X2 and Y2.
     Exchange the samples of X2 and Y2.
     """
+}
+
+test "a wrong parent is replaced for the whole family at once" {
+  var plants = two_families()
+  plants.cross("Z1 Z2", "A", "C", selfings: 5)
+  plants.declare("Z1 Z2", "A", "B", selfings: 5)
+  expect found(plants) == """
+    Wrong parent
+    In conflict: Z1 and Z2.
+    Replace B with C as a parent of Z1 and Z2.
+    """
+}
+
+test "a wrong parent of an unsampled hybrid shows in its offspring" {
+  var plants = two_families()
+  plants.cross("F1", "A", "C")
+  plants.cross("Z1 Z2", "F1", "F1")
+  plants.declare("F1", "A", "B")
+  plants.withhold("F1")
+  expect found(plants).ends_with("Z1 and Z2.\nReplace B with C as a parent of F1.")
+}
+
+test "a selfing may have been of another plant, or a cross, and a cross may have been a selfing" {
+  var plants = two_families()
+  plants.cross("Other", "C", "C")
+  plants.cross("Crossed", "A", "D")
+  plants.cross("Selfed", "B", "B")
+  plants.declare("Other Crossed", "A", "A")
+  plants.declare("Selfed", "B", "D")
+  lines = found(plants)
+  expect lines.contains("Replace A with C as the selfed parent of Other.")
+  expect lines.contains("Replace A with D on one side of the selfing of Crossed.")
+  expect lines.contains("Replace D with B as a parent of Selfed.")
+}
+
+test "without other relatives, a wrong parent looks just like a swap" {
+  var plants = Nursery()
+  plants.founders("A B C")
+  plants.cross("X", "A", "B")
+  plants.exchange("B", "C")
+  expect found(plants) == """
+    Wrong parent or mislabeled sample
+    In conflict: X.
+    The markers allow any one of these. The first fits best.
+    - Exchange the samples of B and C.
+    - Replace B with C as a parent of X.
+    """
+}
+
+test "two suggestions don't make a loop between them" {
+  var plants = Nursery()
+  plants.founders("A B Hidden")
+  plants.cross("P", "Hidden", "Hidden")
+  plants.cross("Q", "P", "P")
+  plants.cross("A1", "A", "B")
+  plants.withhold("Hidden")
+  plants.declare("P", "A", "")
+  plants.declare("Q", "B", "")
+  lines = found(plants)
+  expect lines.contains("with Q as a parent of P") != lines.contains("with P as a parent of Q")
 }

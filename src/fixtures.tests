@@ -14,7 +14,9 @@ pub fn study_of(plants: Nursery) -> Study {
   Study(lab.read(plants.marker_file()).rows, pedigree_of(plants).parentages)
 }
 
-pub fn advice_of(plants: Nursery) -> Advice { advice.advise(study_of(plants), Standard {}) }
+pub fn advice_of(plants: Nursery) -> Advice {
+  advice.advise(study_of(plants), pedigree_of(plants).ancestry, Standard {})
+}
 
 // The founders A, B, C and D, with X1 and X2 from A x B, and Y1 and Y2 from C x D.
 pub fn two_families() -> Nursery {

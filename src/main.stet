@@ -42,7 +42,8 @@ fn run(options: Options) -> Bool {
   results = load(options.markers, text => lab.read(text, options.missing))
   declared = load(options.pedigrees, text => pedigree.read(text, results.samples))
   standard = Standard { tolerance: options.tolerance, min_markers: options.min_markers }
-  suggested = advice.advise(Study(take results.rows, declared.parentages), standard)
+  given = Study(take results.rows, declared.parentages)
+  suggested = advice.advise(given, declared.ancestry, standard)
   outcome = Report { pedigree: declared, markers: results.markers, advice: suggested, standard }
   io.with_stdout(add => add(outcome.text())) catch e {
     fail Failure.lost_output("the report is incomplete: {e.text()}")

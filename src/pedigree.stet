@@ -15,6 +15,27 @@ pub fn Parentage.selfed_parent(self) -> Plant? {
   if @first == @second { @first } else { none }
 }
 
+pub type Role =
+  | parent           // One of two different parents.
+  | selfed_parent    // Both parents of a selfing.
+  | half_of_selfing  // One parent of a selfing, which was really a cross.
+
+// Another plant in place of a declared parent.
+pub data Substitute { from: Plant, to: Plant, role: Role }
+
+pub fn Parentage.roles(self) -> List<Role> {
+  if @selfed_parent() is none { [:parent] } else { [:selfed_parent, :half_of_selfing] }
+}
+
+pub fn Parentage.with_substitute(self, substitute: Substitute) -> Parentage {
+  Substitute { from, to, role } = substitute
+  Parentage {
+    first: if @first == from and role is not :half_of_selfing { to } else { @first },
+    second: if @second == from { to } else { @second },
+    selfings: @selfings,
+  }
+}
+
 pub data Pedigree {
   names: List<Text>,
   parentages: List<Parentage>,

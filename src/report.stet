@@ -51,7 +51,7 @@ fn Report.explanations(self) -> Text {
   var lines = List<Text>()
   for at, finding in findings.all(@pedigree, @advice) {
     number = "{at + 1}. "
-    lines.push(number + finding.title)
+    lines.push(number + finding.cause.title)
     for detail in finding.details { lines.push(" ".repeat(number.size) + detail) }
   }
 

@@ -1,9 +1,12 @@
 // Looks for single changes that would repair the crosses that are in conflict.
 import parallel
+import ./ancestry { Ancestry }
 import ./evidence { Standard }
 import ./fault { Fault }
-import ./inheritance { Plant }
+import ./inheritance { Cross, Plant }
+import ./pedigree { Substitute }
 import ./study { Change, Study }
+import ./tracing
 
 // `repaired` are the plants whose crosses the change would repair.
 pub data Proposal { change: Change, repaired: List<Plant>, conflicts_after: Int }
@@ -44,13 +47,82 @@ fn swaps_for(current: Study, standard: Standard, plant: Plant) -> List<Change> {
   swaps
 }
 
+fn swap_proposals(current: Study, standard: Standard) -> List<Proposal> {
+  found = parallel.map(current.in_conflict(standard), plant => swaps_for(current, standard, plant))
+  swaps = Set.of(found.flat_map(each => each)).keys()
+  parallel.map(swaps, swap => assess(current, standard, swap)).filter_map(proposal => proposal)
+}
+
+// A correction to the parents that were declared for `plant`.
+data Correction { plant: Plant, substitute: Substitute }
+
+fn Correction.applied_to(self, current: Study, child: Plant) -> Cross {
+  tracing.cross_of(child, current.rows.size, plant => {
+    declared = current.parentages[plant]
+    if plant == @plant { declared.with_substitute(@substitute) } else { declared }
+  })
+}
+
+// The corrections that would repair the child's cross, whatever they'd do to others.
+fn corrections_for(
+  current: Study,
+  standard: Standard,
+  lineage: Ancestry,
+  child: Plant,
+) -> List<Correction> {
+  problem = Fault(current.rows, current.crosses[child], standard)
+  var corrections = List<Correction>()
+  for plant in tracing.declarations_behind(child, current.parentages, current.rows.size) {
+    declared = current.parentages[plant]
+    is_in_line = lineage.line_of(plant)
+    for from in Set.of(declared.parents()) {
+      for role in declared.roles() {
+        for to in 0..current.rows.size {
+          if is_in_line[to] { continue }
+          correction = Correction { plant, substitute: Substitute { from, to, role } }
+          cross = correction.applied_to(current, child)
+          if problem.is_repaired_by(current.rows, cross) { corrections.push(correction) }
+        }
+      }
+    }
+  }
+
+  corrections
+}
+
+// One wrong parent often has many offspring, so a substitute is proposed for all that it suits at
+// once. Only if that spoils a cross is it tried for each alone.
+fn assess_substitute(
+  current: Study,
+  standard: Standard,
+  plants: [Plant],
+  substitute: Substitute,
+) -> List<Proposal> {
+  if assess(current, standard, :reparent(plants, substitute)) is some(proposal) {
+    return [proposal]
+  }
+
+  plants.filter_map(plant => assess(current, standard, :reparent([plant], substitute)))
+}
+
+fn parent_proposals(current: Study, standard: Standard, lineage: Ancestry) -> List<Proposal> {
+  children = current.in_conflict(standard)
+  found = parallel.map(children, child => corrections_for(current, standard, lineage, child))
+  var suited = Map<Substitute, Set<Plant>>()
+  for correction in found.flat_map(each => each) {
+    suited.get_or_insert(correction.substitute, Set()).add(correction.plant)
+  }
+
+  assessed = parallel.map(suited.entry_list(), entry => {
+    assess_substitute(current, standard, entry.value.keys(), entry.key)
+  })
+
+  assessed.flat_map(each => each)
+}
+
 // The best come first. They're ranked by the crosses that they repair before the conflicts that
 // they leave, since a few conflicts more or less may be reading errors.
-pub fn proposals(current: Study, standard: Standard) -> List<Proposal> {
-  found = parallel.map(current.in_conflict(standard), plant => swaps_for(current, standard, plant))
-  changes = Set.of(found.flat_map(swaps => swaps)).keys()
-  assessed = parallel.map(changes, change => assess(current, standard, change))
-  assessed
-    .filter_map(proposal => proposal)
-    .sorted_by(proposal => (-proposal.repaired.size, proposal.conflicts_after))
+pub fn proposals(current: Study, standard: Standard, lineage: Ancestry) -> List<Proposal> {
+  found = swap_proposals(current, standard) + parent_proposals(current, standard, lineage)
+  found.sorted_by(proposal => (-proposal.repaired.size, proposal.conflicts_after))
 }

@@ -4,9 +4,10 @@ import ./nursery { Nursery }
 // Describes each proposal, best first.
 fn proposed(plants: Nursery) -> List<Text> {
   names = pedigree_of(plants).names
-  proposals(study_of(plants), Standard {}).map(proposal => {
+  proposals(study_of(plants), Standard {}, pedigree_of(plants).ancestry).map(proposal => {
     change = match proposal.change {
       :swap(a, b) => "swap {names[a]} {names[b]}"
+      :reparent(_, substitute) => "{names[substitute.to]} for {names[substitute.from]}"
     }
 
     "{change} repairs {proposal.repaired.map(plant => names[plant]).join(" ")}"
@@ -61,4 +62,13 @@ test "a sample with few calls repairs nothing" {
   plants.misread("Faint", 15, 100, "-")
   plants.mislabel("X1", "Stranger")
   expect proposed(plants).is_empty()
+}
+
+test "a plant's own offspring isn't proposed as its parent, though it fits" {
+  var plants = two_families()
+  plants.cross("Lone", "A", "A", selfings: 20)
+  plants.cross("Kid", "Lone", "Lone")
+  plants.declare("Lone", "B", "B", selfings: 20)
+  expect proposed(plants).has("A for B repairs Lone")
+  expect not proposed(plants).any(line => line.starts_with("Kid for"))
 }

@@ -2,7 +2,7 @@
 import parallel
 import ./evidence { Evidence, Standard }
 import ./inheritance { Cross, Plant, Row }
-import ./pedigree { Parentage }
+import ./pedigree { Parentage, Substitute }
 import ./tracing
 
 // `crosses` and `evidence` have an item for each sampled plant, as `rows` has.
@@ -26,11 +26,12 @@ pub fn Study.in_conflict(self, standard: Standard) -> List<Plant> {
   @crosses.map(cross => cross.child).filter(plant => standard.is_in_conflict(@evidence[plant]))
 }
 
-pub type Change = swap(Plant, Plant)
+pub type Change = swap(Plant, Plant) | reparent(List<Plant>, Substitute)
 
 pub fn Study.after(self, change: Change) -> Study {
   match change {
     :swap(a, b) => @swapped(a, b)
+    :reparent(plants, substitute) => @reparented(plants, substitute)
   }
 }
 
@@ -43,4 +44,19 @@ fn Study.swapped(self, a: Plant, b: Plant) -> Study {
   }
 
   Study { rows, parentages: @parentages, crosses: @crosses, evidence: gathered }
+}
+
+// The study as it would be if these plants had been declared with the substitute.
+fn Study.reparented(self, plants: [Plant], substitute: Substitute) -> Study {
+  var parentages = @parentages, gathered = @evidence
+  for plant in plants {
+    parentages[plant] = parentages[plant].with_substitute(substitute)
+  }
+
+  crosses = tracing.crosses(parentages, @rows.size)
+  for plant, cross in crosses {
+    if cross != @crosses[plant] { gathered[plant] = evidence.gather(@rows, cross) }
+  }
+
+  Study { rows: @rows, parentages, crosses, evidence: gathered }
 }

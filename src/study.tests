@@ -25,3 +25,11 @@ test "a swap gives the evidence that exchanging the two rows in the file would" 
   plants.exchange(sampled[a], sampled[b])
   expect before.swapped(a, b).evidence == study_of(plants).evidence
 }
+
+test "a new parent gives the evidence that declaring it would, through an unsampled plant too" {
+  var plants = three_generations()
+  before = study_of(plants)
+  plants.declare("F1", "A", "C")
+  change = Change.reparent([6], Substitute { from: 1, to: 2, role: :parent })
+  expect before.after(change).evidence == study_of(plants).evidence
+}

@@ -46,6 +46,23 @@ pub fn cross_of(child: Plant, sample_count: Size, parentage_of: fn(Plant) -> Par
   }
 }
 
+// Returns the plants whose declared parents went into the child's cross, starting with the child.
+pub fn declarations_behind(
+  child: Plant,
+  parentages: [Parentage],
+  sample_count: Size,
+) -> List<Plant> {
+  behind = graph.reachable([child], plant => {
+    is_selfing = parentages[plant].selfed_parent() is not none
+    parentages[plant].parents().filter(parent => {
+      parent >= sample_count
+        and (is_selfing or not side_of(parent, sample_count, each => parentages[each]).is_empty())
+    })
+  })
+
+  behind.keys()
+}
+
 // Returns the cross of each sampled plant. A founder's has two empty sides.
 pub fn crosses(parentages: [Parentage], sample_count: Size) -> List<Cross> {
   List.filled_by(sample_count, child => cross_of(child, sample_count, plant => parentages[plant]))

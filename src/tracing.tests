@@ -25,3 +25,10 @@ test "a side with an unknown ancestor is empty" {
   rows = each("X,A,,", "X,A,Old,", "X,A,F1,\nF1,B,,", "X,A,F1,\nF1,B,Old,")
   expect traced(rows) == Cross { child: 0, first: [1], second: [], is_selfed: false }
 }
+
+test "the declarations behind a cross stop at samples, and at a side that's unknown" {
+  rows = "X,F2,F2\nF2,F1,Old\nF1,A,B\nOld,C,\nA,B,C"
+  family = pedigree.read("plant,parent1,parent2\n{rows}", ["X", "A", "B", "C"])
+  behind = declarations_behind(0, family.parentages, 4)
+  expect behind.map(plant => family.names[plant]) == ["X", "F2", "F1"]
+}
