@@ -5,6 +5,7 @@ import ./evidence { Standard }
 import ./fault { Fault }
 import ./inheritance { Cross, Plant }
 import ./pedigree { Substitute }
+import ./standing { Standing }
 import ./study { Change, Study }
 import ./tracing
 
@@ -105,11 +106,20 @@ fn assess_substitute(
   plants.filter_map(plant => assess(current, standard, :reparent([plant], substitute)))
 }
 
+// Whether new parents would explain only a part of the conflicts around a suspect sample. Then one
+// mislabeled sample is the simpler explanation.
+fn is_partial(proposal: Proposal, suspect: Standing) -> Bool {
+  answered = suspect.accusers.count(family => family.any(plant => proposal.repaired.has(plant)))
+  0 < answered < suspect.accusers.size
+}
+
 fn parent_proposals(current: Study, standard: Standard, lineage: Ancestry) -> List<Proposal> {
   children = current.in_conflict(standard)
   found = parallel.map(children, child => corrections_for(current, standard, lineage, child))
   var suited = Map<Substitute, Set<Plant>>()
+  standings = standing.of_samples(current, standard)
   for correction in found.flat_map(each => each) {
+    if standings[correction.substitute.to].is_suspect() { continue }
     suited.get_or_insert(correction.substitute, Set()).add(correction.plant)
   }
 
@@ -117,7 +127,10 @@ fn parent_proposals(current: Study, standard: Standard, lineage: Ancestry) -> Li
     assess_substitute(current, standard, entry.value.keys(), entry.key)
   })
 
-  assessed.flat_map(each => each)
+  suspects = standings.filter(each => each.is_suspect())
+  assessed
+    .flat_map(each => each)
+    .filter(proposal => not suspects.any(suspect => is_partial(proposal, suspect)))
 }
 
 // The best come first. They're ranked by the crosses that they repair before the conflicts that

@@ -72,3 +72,13 @@ test "a plant's own offspring isn't proposed as its parent, though it fits" {
   expect proposed(plants).has("A for B repairs Lone")
   expect not proposed(plants).any(line => line.starts_with("Kid for"))
 }
+
+test "a sample that its offspring also reject gets no new parent, though one fits" {
+  var plants = two_families()
+  plants.cross("Stray", "A", "C")
+  plants.mislabel("X1", "Stray")
+  plants.withhold("Stray")
+  expect proposed(plants) == ["C for B repairs X1"]
+  plants.cross("Kid", "X1", "D")
+  expect proposed(plants).is_empty()
+}

@@ -1,0 +1,85 @@
+// What a plant's relatives say about its sample. A wrong parent spoils one family, but a mislabeled
+// sample spoils the plant's own cross and every family that it's a parent of.
+import ./evidence { Evidence, Standard, Tally }
+import ./inheritance { Cross, Plant, Side }
+import ./study { Study }
+
+// Full siblings have the same Family, whichever parent was declared first.
+pub type Family = (Side, Side)
+
+pub fn family_of(cross: Cross) -> Family {
+  if cross.first < cross.second { (cross.first, cross.second) } else { (cross.second, cross.first) }
+}
+
+type Stance = accuses | supports | neutral
+
+fn child_stance(standard: Standard, found: Evidence) -> Stance {
+  if standard.is_in_conflict(found) { return :accuses }
+  is_accepted = [found.both, found.first, found.second].any(tally => standard.accepts(tally))
+  if is_accepted { :supports } else { :neutral }
+}
+
+// `own` is the tally of the parent's side, and `other` that of its mate's.
+fn parent_stance(
+  standard: Standard,
+  found: Evidence,
+  side: Side,
+  own: Tally,
+  other: Tally,
+) -> Stance {
+  if standard.is_in_conflict(found) {
+    is_mate_at_fault = standard.rejects(other) and not standard.rejects(own)
+    return if is_mate_at_fault { :neutral } else { :accuses }
+  }
+
+  // On a side with several plants, the others may have given all the values.
+  is_accepted = standard.accepts(found.both) or standard.accepts(own)
+  if is_accepted and side.size == 1 { :supports } else { :neutral }
+}
+
+fn parent_stances(standard: Standard, cross: Cross, found: Evidence) -> List<(Plant, Stance)> {
+  first = parent_stance(standard, found, cross.first, found.first, found.second)
+  second = parent_stance(standard, found, cross.second, found.second, found.first)
+  cross.first.map(plant => (plant, first)) + cross.second.map(plant => (plant, second))
+}
+
+// What the crosses of one family say about one sample.
+data Votes { accusers: Set<Plant> = Set(), supporters: Set<Plant> = Set() }
+
+fn Votes.add(edit self, child: Plant, stance: Stance) {
+  match stance {
+    :accuses => { @accusers.add(child) }
+    :supports => { @supporters.add(child) }
+    :neutral => {}
+  }
+}
+
+// A family speaks by its majority. `accusers` has a list for each family that's against the sample,
+// of the plants in it whose crosses are in conflict.
+pub data Standing { accusers: List<List<Plant>>, is_confirmed: Bool }
+
+pub fn Standing.is_suspect(self) -> Bool { @accusers.size >= 2 and not @is_confirmed }
+
+fn standing_from(families: [Votes]) -> Standing {
+  Standing {
+    accusers: families
+      .filter(votes => votes.accusers.size > votes.supporters.size)
+      .map(votes => votes.accusers.keys()),
+    is_confirmed: families.any(votes => votes.supporters.size > votes.accusers.size),
+  }
+}
+
+// Returns the standing of each sampled plant.
+pub fn of_samples(current: Study, standard: Standard) -> List<Standing> {
+  var votes = List.filled(current.rows.size, Map<Family, Votes>())
+  for child, cross in current.crosses {
+    found = current.evidence[child]
+    family = family_of(cross)
+    votes[child].get_or_insert(family, Votes {}).add(child, child_stance(standard, found))
+    for (parent, stance) in parent_stances(standard, cross, found) {
+      votes[parent].get_or_insert(family, Votes {}).add(child, stance)
+    }
+  }
+
+  votes.map(families => standing_from(families.values()))
+}
