@@ -13,7 +13,7 @@ pub data Choice { change: Change, conflicts_after: Int }
 pub data Explanation { plants: List<Plant>, conflicts_before: Int, choices: List<Choice> }
 
 pub type Advice {
-  standard: Standard,
+  pub readonly standard: Standard,
 
   // The declared links and all the suggested ones. None is ever removed, so that there's no loop
   // whichever suggestions the office accepts.

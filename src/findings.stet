@@ -1,16 +1,20 @@
 // Puts each explanation of the conflicts into words.
 import ./advice { Advice, Explanation }
+import ./clusters { FamilyCluster, SampleCluster }
+import ./inheritance { Plant }
 import ./pedigree { Pedigree, Substitute }
 import ./study { Change }
 import ./wording { names }
 
 pub table Cause     | title: Str {
   exchanged_samples | "Exchanged samples"
+  mislabeled_sample | "Mislabeled sample"
   wrong_parent      | "Wrong parent"
   undecided         | "Wrong parent or mislabeled sample"
 }
 
-pub data Finding { cause: Cause, details: List<Text> }
+// `plants` are those whose crosses are in conflict.
+pub data Finding { cause: Cause, plants: List<Plant>, details: List<Text> }
 
 fn instruction(family: Pedigree, change: Change) -> Text {
   match change {
@@ -28,7 +32,7 @@ fn instruction(family: Pedigree, change: Change) -> Text {
 }
 
 fn of_explanation(family: Pedigree, explanation: Explanation) -> Finding {
-  var details: List<Text> = ["In conflict: {names(family, explanation.plants)}."]
+  var details = List<Text>()
   has_rivals = explanation.choices.size > 1
   if has_rivals {
     details.push("The markers allow any one of these. The first fits best.")
@@ -50,9 +54,52 @@ fn of_explanation(family: Pedigree, explanation: Explanation) -> Finding {
     :undecided
   }
 
-  Finding { cause, details }
+  Finding { cause, plants: explanation.plants, details }
+}
+
+fn of_sample(family: Pedigree, cluster: SampleCluster) -> Finding {
+  relatives = if cluster.plants.has(cluster.sample) {
+    "both its parents and its offspring"
+  } else {
+    "its offspring in several families"
+  }
+
+  details: List<Text> = [
+    "The sample of {family.names[cluster.sample]} conflicts with {relatives}.",
+    "No relative confirms it, and no exchange explains it. Take a new sample.",
+  ]
+  Finding { cause: :mislabeled_sample, plants: cluster.plants, details }
+}
+
+fn of_family(family: Pedigree, cluster: FamilyCluster) -> Finding {
+  evidence = if cluster.ruled_out.is_empty() {
+    "The markers rule out the cross, but neither parent alone."
+  } else {
+    "The markers rule out {names(family, cluster.ruled_out)}."
+  }
+
+  // One stray sample is likelier than two wrong parents.
+  is_stray = cluster.are_both_sides_ruled_out and cluster.doubtful == cluster.plants
+  doubtful = names(family, cluster.doubtful)
+  (cause, conclusion) = if cluster.doubtful.is_empty() {
+    (Cause.wrong_parent, "Relatives confirm the samples. Ask the breeder.")
+  } else if is_stray {
+    (Cause.mislabeled_sample, "Unless both parents are wrong, take a new sample of {doubtful}.")
+  } else {
+    (Cause.undecided, "No relative confirms {doubtful}. To tell which it is, sample again.")
+  }
+
+  details: List<Text> = ["{evidence} No exchange or other parent explains it.", conclusion]
+  Finding { cause, plants: cluster.plants, details }
 }
 
 pub fn all(family: Pedigree, suggested: Advice) -> List<Finding> {
-  suggested.explanations.map(explanation => of_explanation(family, explanation))
+  unrepaired = clusters.of_conflicts(suggested.corrected, suggested.standard).map(cluster => {
+    match cluster {
+      :sample(around) => of_sample(family, around)
+      :family(within) => of_family(family, within)
+    }
+  })
+
+  suggested.explanations.map(explanation => of_explanation(family, explanation)) + unrepaired
 }

@@ -3,8 +3,11 @@ import ./nursery { Nursery }
 
 // Each finding's title and details, one to a line, without the numbers of conflicts.
 fn found(plants: Nursery) -> Text {
-  all(pedigree_of(plants), advice_of(plants))
-    .flat_map(finding => ["{finding.cause.title}"] + finding.details)
+  family = pedigree_of(plants)
+  all(family, advice_of(plants))
+    .flat_map(finding => {
+      ["{finding.cause.title}", "In conflict: {names(family, finding.plants)}."] + finding.details
+    })
     .map(line => line.cut_text(" Total conflicts").0)
     .join("\n")
 }
@@ -110,4 +113,56 @@ test "two suggestions don't make a loop between them" {
   plants.declare("Q", "B", "")
   lines = found(plants)
   expect lines.contains("with Q as a parent of P") != lines.contains("with P as a parent of Q")
+}
+
+// Two families with a grandchild of both. Stranger is unrelated to all, and has no sample.
+fn with_stranger_as(name: Str) -> Nursery {
+  var plants = two_families()
+  plants.cross("Kid", "X1", "Y1")
+  plants.founders("Stranger")
+  plants.mislabel(name, "Stranger")
+  plants.withhold("Stranger")
+  plants
+}
+
+test "conflicts on all sides of a sample show that it's mislabeled" {
+  expect found(with_stranger_as("X1")) == """
+    Mislabeled sample
+    In conflict: X1 and Kid.
+    The sample of X1 conflicts with both its parents and its offspring.
+    No relative confirms it, and no exchange explains it. Take a new sample.
+    """
+}
+
+test "a sample that fits neither of two confirmed parents is taken to be mislabeled" {
+  expect found(with_stranger_as("X2")) == """
+    Mislabeled sample
+    In conflict: X2.
+    The markers rule out A and B. No exchange or other parent explains it.
+    Unless both parents are wrong, take a new sample of X2.
+    """
+}
+
+test "a parent with one family can't be told from its sample" {
+  expect found(with_stranger_as("B")) == """
+    Wrong parent or mislabeled sample
+    In conflict: X1 and X2.
+    The markers rule out B. No exchange or other parent explains it.
+    No relative confirms B. To tell which it is, sample again.
+    """
+}
+
+test "confirmed samples show a wrong parent, even if the true one has no sample" {
+  var plants = two_families()
+  plants.founders("Stranger")
+  plants.cross("Z", "A", "Stranger")
+  plants.cross("Kid", "Z", "Z")
+  plants.declare("Z", "A", "B")
+  plants.withhold("Stranger")
+  expect found(plants) == """
+    Wrong parent
+    In conflict: Z.
+    The markers rule out B. No exchange or other parent explains it.
+    Relatives confirm the samples. Ask the breeder.
+    """
 }

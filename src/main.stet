@@ -44,7 +44,7 @@ fn run(options: Options) -> Bool {
   standard = Standard { tolerance: options.tolerance, min_markers: options.min_markers }
   given = Study(take results.rows, declared.parentages)
   suggested = advice.advise(given, declared.ancestry, standard)
-  outcome = Report { pedigree: declared, markers: results.markers, advice: suggested, standard }
+  outcome = Report { pedigree: declared, markers: results.markers, advice: suggested }
   io.with_stdout(add => add(outcome.text())) catch e {
     fail Failure.lost_output("the report is incomplete: {e.text()}")
   }

@@ -1,25 +1,24 @@
 // Puts the results into words.
 import unicode
 import ./advice { Advice }
-import ./evidence { Standard, Tally, Verdict }
+import ./evidence { Tally, Verdict }
 import ./findings
 import ./inheritance { Plant, Side }
 import ./pedigree { Pedigree }
 import ./wording { markers, names }
 
-pub data Report {
-  pedigree: read Pedigree,
-  markers: [Text],
-  advice: read Advice,
-  standard: Standard,
-}
+pub data Report { pedigree: read Pedigree, markers: [Text], advice: read Advice }
 
 fn Report.name(self, plant: Plant) -> Str { @pedigree.names[plant] }
 
 fn Report.is_sampled(self, plant: Plant) -> Bool { plant < @pedigree.sample_count }
 
 fn Report.verdict(self, plant: Plant) -> Verdict {
-  if @is_sampled(plant) { @standard.verdict(@advice.given.evidence[plant]) } else { :unproven }
+  if @is_sampled(plant) {
+    @advice.standard.verdict(@advice.given.evidence[plant])
+  } else {
+    :unproven
+  }
 }
 
 // The plants that have a declared parent.
@@ -52,7 +51,9 @@ fn Report.explanations(self) -> Text {
   for at, finding in findings.all(@pedigree, @advice) {
     number = "{at + 1}. "
     lines.push(number + finding.cause.title)
-    for detail in finding.details { lines.push(" ".repeat(number.size) + detail) }
+    for detail in ["In conflict: {names(@pedigree, finding.plants)}."] + finding.details {
+      lines.push(" ".repeat(number.size) + detail)
+    }
   }
 
   section("Explanations (each assumes the first suggestion of those above it)", lines)
@@ -79,7 +80,7 @@ fn Report.why_unproven(self, plant: Plant) -> Text {
     (false, true) => @gap(parentage.second) + @half_result(cross.first, found.first)
     (false, false) => {
       agreed = markers(found.both.agreed)
-      "it agrees with both parents at only {agreed}, and needs {@standard.min_markers}."
+      "it agrees with both parents at only {agreed}, and needs {@advice.standard.min_markers}."
     }
   }
 }

@@ -54,8 +54,9 @@ fn Votes.add(edit self, child: Plant, stance: Stance) {
   }
 }
 
-// A family speaks by its majority. `accusers` has a list for each family that's against the sample,
-// of the plants in it whose crosses are in conflict.
+// A family speaks by its majority. A tie confirms the sample, since a stray one rarely fits by
+// chance. `accusers` has a list for each family that's against the sample, of the plants in it
+// whose crosses are in conflict.
 pub data Standing { accusers: List<List<Plant>>, is_confirmed: Bool }
 
 pub fn Standing.is_suspect(self) -> Bool { @accusers.size >= 2 and not @is_confirmed }
@@ -65,7 +66,7 @@ fn standing_from(families: [Votes]) -> Standing {
     accusers: families
       .filter(votes => votes.accusers.size > votes.supporters.size)
       .map(votes => votes.accusers.keys()),
-    is_confirmed: families.any(votes => votes.supporters.size > votes.accusers.size),
+    is_confirmed: families.any(votes => votes.supporters.size >= max(votes.accusers.size, 1)),
   }
 }
 
