@@ -1,8 +1,10 @@
 // Puts each explanation of the conflicts into words.
 import ./advice { Advice, Explanation }
 import ./clusters { FamilyCluster, SampleCluster }
+import ./duplicates
 import ./inheritance { Plant }
 import ./pedigree { Pedigree, Substitute }
+import ./standing { Standing }
 import ./study { Change }
 import ./wording { names }
 
@@ -13,8 +15,12 @@ pub table Cause     | title: Str {
   undecided         | "Wrong parent or mislabeled sample"
 }
 
-// `plants` are those whose crosses are in conflict.
-pub data Finding { cause: Cause, plants: List<Plant>, details: List<Text> }
+pub data Finding {
+  cause: Cause,
+  plants: List<Plant>,    // The plants whose crosses are in conflict.
+  doubtful: List<Plant>,  // The plants whose samples may be mislabeled.
+  details: List<Text>,
+}
 
 fn instruction(family: Pedigree, change: Change) -> Text {
   match change {
@@ -31,7 +37,7 @@ fn instruction(family: Pedigree, change: Change) -> Text {
   }
 }
 
-fn of_explanation(family: Pedigree, explanation: Explanation) -> Finding {
+fn of_explanation(family: Pedigree, explanation: Explanation, standings: [Standing]) -> Finding {
   var details = List<Text>()
   has_rivals = explanation.choices.size > 1
   if has_rivals {
@@ -54,7 +60,12 @@ fn of_explanation(family: Pedigree, explanation: Explanation) -> Finding {
     :undecided
   }
 
-  Finding { cause, plants: explanation.plants, details }
+  // A second sample of another plant can pass for that plant's sibling or offspring.
+  doubtful = explanation.plants.filter(plant => {
+    cause is not :exchanged_samples and not standings[plant].is_confirmed
+  })
+
+  Finding { cause, plants: explanation.plants, doubtful, details }
 }
 
 fn of_sample(family: Pedigree, cluster: SampleCluster) -> Finding {
@@ -68,7 +79,7 @@ fn of_sample(family: Pedigree, cluster: SampleCluster) -> Finding {
     "The sample of {family.names[cluster.sample]} conflicts with {relatives}.",
     "No relative confirms it, and no exchange explains it. Take a new sample.",
   ]
-  Finding { cause: :mislabeled_sample, plants: cluster.plants, details }
+  Finding { cause: :mislabeled_sample, plants: cluster.plants, doubtful: [cluster.sample], details }
 }
 
 fn of_family(family: Pedigree, cluster: FamilyCluster) -> Finding {
@@ -90,7 +101,19 @@ fn of_family(family: Pedigree, cluster: FamilyCluster) -> Finding {
   }
 
   details: List<Text> = ["{evidence} No exchange or other parent explains it.", conclusion]
-  Finding { cause, plants: cluster.plants, details }
+  Finding { cause, plants: cluster.plants, doubtful: cluster.doubtful, details }
+}
+
+// Plants of the same finding aren't counted as duplicates, since sister lines can be that alike.
+fn Finding.note_duplicates(edit self, family: Pedigree, suggested: Advice) {
+  for plant in @doubtful {
+    matches = duplicates.of(suggested.corrected.rows, plant, suggested.standard)
+      .filter(other => not @plants.has(other))
+    if matches.is_empty() { continue }
+    name = family.names[plant]
+    @details.push("The sample of {name} matches {names(family, matches)}, and may be a duplicate.")
+    if @cause is :wrong_parent { @cause = :undecided }
+  }
 }
 
 pub fn all(family: Pedigree, suggested: Advice) -> List<Finding> {
@@ -101,5 +124,9 @@ pub fn all(family: Pedigree, suggested: Advice) -> List<Finding> {
     }
   })
 
-  suggested.explanations.map(explanation => of_explanation(family, explanation)) + unrepaired
+  standings = standing.of_samples(suggested.given, suggested.standard)
+  var found =
+    suggested.explanations.map(each => of_explanation(family, each, standings)) + unrepaired
+  for edit finding in found { finding.note_duplicates(family, suggested) }
+  found
 }

@@ -166,3 +166,17 @@ test "confirmed samples show a wrong parent, even if the true one has no sample"
     Relatives confirm the samples. Ask the breeder.
     """
 }
+
+test "a second sample of a half sibling isn't taken for a wrong parent" {
+  var plants = two_families()
+  plants.cross("Z", "A", "C")
+  plants.mislabel("X1", "Z")
+  expect found(plants) == """
+    Wrong parent or mislabeled sample
+    In conflict: X1.
+    The markers allow any one of these. The first fits best.
+    - Replace B with C as a parent of X1.
+    - Replace B with Z as a parent of X1.
+    The sample of X1 matches Z, and may be a duplicate.
+    """
+}

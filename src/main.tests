@@ -75,6 +75,14 @@ test "the exit code is 1 if there are more conflicts than the tolerance allows" 
   })
 }
 
+test "scattered conflicts are listed by marker" with scenarios {
+  with_tool(() => {
+    write_file("p", "plant,parent1,parent2\nLine,Ada,Bo\n")
+    expect run_command("p m --tolerance 50 --min-markers 1").stdout
+      .contains("again\n  Line: m1 and m2\n")
+  })
+}
+
 test "bad input is refused, with its file and line" with scenarios {
   with_tool(() => {
     expect run_command("p x") == refusal("x: no such file or folder")

@@ -4,6 +4,7 @@ import ./advice { Advice }
 import ./evidence { Tally, Verdict }
 import ./findings
 import ./inheritance { Plant, Side }
+import ./misreadings
 import ./pedigree { Pedigree }
 import ./wording { markers, names }
 
@@ -57,6 +58,25 @@ fn Report.explanations(self) -> Text {
   }
 
   section("Explanations (each assumes the first suggestion of those above it)", lines)
+}
+
+fn Report.reading_errors(self) -> Text {
+  given = @advice.given
+  lines = @with_verdict(:reading_errors).map(plant => {
+    conflicting = misreadings.conflicting_markers(given.rows, given.crosses[plant])
+    "{@name(plant)}: {wording.listed(conflicting.map(marker => @markers[marker]))}"
+  })
+
+  section("Scattered reading errors, and the markers to read again", lines)
+}
+
+fn Report.unreliable_markers(self) -> Text {
+  records = misreadings.unreliable_markers(@advice.given, @advice.standard, @markers.size)
+  lines = records.map(record => {
+    "{@markers[record.marker]} conflicts in {record.conflicting} of {record.checked} families."
+  })
+
+  section("Unreliable markers", lines)
 }
 
 // Says how the plant compares with the one side that it could be compared with.
@@ -122,5 +142,11 @@ fn Report.table(self) -> Text {
 }
 
 pub fn Report.text(self) -> Text {
-  @summary() + @explanations() + @unproven() + @stray_samples() + @table()
+  @summary()
+    + @explanations()
+    + @reading_errors()
+    + @unreliable_markers()
+    + @unproven()
+    + @stray_samples()
+    + @table()
 }

@@ -1,0 +1,31 @@
+// Finds samples that seem to come from one plant, as when a tube was filled from the wrong pot.
+import ./evidence { Standard, Tally }
+import ./inheritance { Call, Plant, Row }
+
+// A match has to cover most of the sample's calls, or a nearly blank one would match by chance.
+fn is_match(sample: [Call], other: [Call], standard: Standard) -> Bool {
+  allowance = standard.allowance(sample.size)
+  var tally = Tally {}, unread = 0
+  for marker, call in sample {
+    :pair(a, b) = call else continue
+    match other[marker] {
+      :missing => unread += 1
+      :pair(x, y) if (x, y) == (a, b) or (x, y) == (b, a) => tally.agreed += 1
+      :pair(_, _) => tally.conflicts += 1
+    }
+
+    if tally.conflicts > allowance { return false }
+  }
+
+  standard.accepts(tally) and tally.agreed > unread
+}
+
+// The other plants whose samples differ from this one's by no more than reading errors.
+pub fn of(rows: [Row], plant: Plant, standard: Standard) -> List<Plant> {
+  var matches = List<Plant>()
+  for other, row in rows {
+    if other != plant and is_match(rows[plant], row, standard) { matches.push(other) }
+  }
+
+  matches
+}
