@@ -3,7 +3,7 @@
 ## Open questions
 - SPEC.md gives no file formats. README.md describes the ones that were chosen.
 - SPEC.md doesn't say how many conflicts are "scattered", or how much evidence is "enough". The
-  defaults, 3% and 10 markers, are guesses that the office should check against its laboratory.
+  defaults, an error rate of 1% and 10 markers, are guesses to check against the laboratory.
 
 ## Rules that must always hold
 1. A true offspring, read without errors, never conflicts with its parents, even after selfing.

@@ -6,12 +6,12 @@ test "a second sample matches despite a few errors, unless it's mostly blank" {
   plants.mislabel("B", "A")
   plants.mislabel("C", "A")
   plants.mislabel("D", "A")
-  plants.misread("B", 0, 3)
-  plants.misread("C", 0, 4)
+  plants.misread("B", 0, 4)
+  plants.misread("C", 0, 5)
   plants.misread("D", 0, 50, "-")
   expect of(study_of(plants).rows, 0, Standard {}) == [1]
 }
 
 test "the order of two values doesn't matter" {
-  expect is_match([:pair(1, 2)], [:pair(2, 1)], Standard { tolerance: 0, min_markers: 1 })
+  expect is_match([:pair(1, 2)], [:pair(2, 1)], Standard { error_rate: 0, min_markers: 1 })
 }

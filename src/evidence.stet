@@ -39,13 +39,15 @@ pub fn gather(rows: [Row], cross: Cross) -> Evidence {
 pub type Percent = Decimal(2) where 0 <= it <= 100, "should be from 0 to 100"
 pub type MarkerCount = Int where it >= 1, "should be at least 1"
 
-// What the office accepts.
-pub data Standard { tolerance: Percent = 3, min_markers: MarkerCount = 10 }
+// `error_rate` is the share of markers that reading errors make conflict, on average.
+pub data Standard { error_rate: Percent = 1, min_markers: MarkerCount = 10 }
 
-// The most conflicts that are put down to reading errors. It's rounded up, so that one misreading
-// doesn't condemn a pedigree that has few markers.
+// The most conflicts that are put down to reading errors: the expected number, and three standard
+// deviations. A flat share would be too strict for a few markers, and too lax for thousands.
 pub fn Standard.allowance(self, markers_read: Size) -> Int {
-  (markers_read * @tolerance.units).ceil_div(10_000)
+  expected = markers_read * @error_rate.units  // This is in ten-thousandths of a conflict.
+  if expected == 0 { return 0 }
+  max(1, (expected + 300 * expected.isqrt()) / 10_000)
 }
 
 pub fn Standard.rejects(self, tally: Tally) -> Bool { tally.conflicts > @allowance(tally.read()) }

@@ -36,12 +36,13 @@ test "a cross needs ten agreeing markers" {
   expect verdict_of([]) == :unproven
 }
 
-test "the tolerance is rounded up" {
+test "the allowance for reading errors is a smaller share of more markers" {
   expect verdict_of([(:agreeing, 10), (:conflicting, 1)]) == :reading_errors
   expect verdict_of([(:agreeing, 10), (:conflicting, 2)]) == :in_conflict
-  expect verdict_of([(:agreeing, 97), (:conflicting, 3)]) == :reading_errors
-  expect verdict_of([(:agreeing, 96), (:conflicting, 4)]) == :in_conflict
-  expect Standard { tolerance: 0 }.allowance(1000) == 0
+  expect verdict_of([(:agreeing, 96), (:conflicting, 4)]) == :reading_errors
+  expect verdict_of([(:agreeing, 95), (:conflicting, 5)]) == :in_conflict
+  expect Standard {}.allowance(1000) == 19 and Standard {}.allowance(10_000) == 130
+  expect Standard { error_rate: 0 }.allowance(1000) == 0
 }
 
 test "missing calls neither confirm a cross nor dilute its conflicts" {

@@ -16,7 +16,7 @@ import ./study { Study }
 data Options {
   pedigrees: cli.File,  // CSV with the columns plant, parent1, parent2 and perhaps selfings
   markers: cli.File,  // CSV with the column sample, and then one for each marker
-  tolerance: Percent = 3,  // how many markers in 100 may conflict through reading errors
+  error_rate: Percent = 1,  // how many markers in 100 conflict through reading errors
   min_markers: MarkerCount = 10,  // how many markers have to agree to confirm a pedigree
   missing: List<Text> = [],  // another way that the laboratory writes a missing value
 }
@@ -24,7 +24,7 @@ data Options {
 Options is cli.Cli {
   pedigrees as "PEDIGREES"
   markers as "MARKERS"
-  tolerance as "--tolerance PERCENT"
+  error_rate as "--error-rate PERCENT"
   min_markers as "--min-markers N"
   missing as "--missing CODE"
 }
@@ -41,7 +41,7 @@ fn load<T: Owned>(file: cli.File, parse: fn(Str) -> T fails sheet.Mistake) -> T 
 fn run(options: Options) -> Bool {
   results = load(options.markers, text => lab.read(text, options.missing))
   declared = load(options.pedigrees, text => pedigree.read(text, results.samples))
-  standard = Standard { tolerance: options.tolerance, min_markers: options.min_markers }
+  standard = Standard { error_rate: options.error_rate, min_markers: options.min_markers }
   given = Study(take results.rows, declared.parentages)
   suggested = advice.advise(given, declared.ancestry, standard)
   outcome = Report { pedigree: declared, markers: results.markers, advice: suggested }

@@ -66,11 +66,11 @@ test "a report without conflicts says which pedigrees lack evidence" with scenar
   })
 }
 
-test "the exit code is 1 if there are more conflicts than the tolerance allows" with scenarios {
+test "the exit code is 1 if there are more conflicts than reading errors explain" with scenarios {
   with_tool(() => {
     write_file("p", "plant,parent1,parent2\nLine,Ada,Bo\n")
     expect run_command("p m").exit_code == 1
-    expect run_command("p m --tolerance 33.34").exit_code == 0
+    expect run_command("p m --error-rate 12.5").exit_code == 0
     expect run_command("p m --missing A --missing C").exit_code == 0
   })
 }
@@ -78,7 +78,7 @@ test "the exit code is 1 if there are more conflicts than the tolerance allows" 
 test "scattered conflicts are listed by marker" with scenarios {
   with_tool(() => {
     write_file("p", "plant,parent1,parent2\nLine,Ada,Bo\n")
-    expect run_command("p m --tolerance 50 --min-markers 1").stdout
+    expect run_command("p m --error-rate 50 --min-markers 1").stdout
       .contains("again\n  Line: m1 and m2\n")
   })
 }
@@ -90,7 +90,7 @@ test "bad input is refused, with its file and line" with scenarios {
       == refusal(`p: line 1: expected the column "sample", and then one for each marker`)
     write_file("p", "plant,parent1,parent2\nAda,Bo,\nBo,Ada,\n")
     expect run_command("p m") == refusal("p: line 2: Ada is its own ancestor: Ada from Bo from Ada")
-    expect run_command("p m --tolerance 101").stderr.contains("should be from 0 to 100")
+    expect run_command("p m --error-rate 101").stderr.contains("should be from 0 to 100")
     expect run_command("p m --min-markers 0").stderr.contains("should be at least 1")
   })
 }
