@@ -44,18 +44,13 @@ fn Advice.choice_for(edit self, proposal: Proposal) -> Choice? {
   Choice { change: proposal.change, conflicts_after: fresh.conflicts_after }
 }
 
-fn is_rival(best: Proposal, other: Proposal) -> Bool {
-  other.repaired.size == best.repaired.size
-    and other.repaired.any(plant => best.repaired.has(plant))
-}
-
 // Suggests `best` if it still holds, along with its rivals among the `lesser` proposals. Returns
 // whether it did.
 fn Advice.consider(edit self, best: Proposal, lesser: [Proposal]) -> Bool {
   first = @choice_for(best) else return false
   var choices: List<Choice> = [first]
   for other in lesser {
-    if is_rival(best, other) and @choice_for(other) is some(choice) { choices.push(choice) }
+    if other.rivals(best) and @choice_for(other) is some(choice) { choices.push(choice) }
   }
 
   after = @corrected.after(best.change)

@@ -180,3 +180,15 @@ test "a second sample of a half sibling isn't taken for a wrong parent" {
     The sample of X1 matches Z, and may be a duplicate.
     """
 }
+
+test "a parent that fits clearly worse isn't listed beside the best" {
+  (misread, is_listed) = each((2, true), (3, false))
+  var plants = two_families()
+  plants.founders("Twin")
+  plants.cross("Z", "A", "C")
+  plants.declare("Z", "A", "B")
+  plants.mislabel("Twin", "C")
+  plants.misread("Twin", 0, Size(misread))
+  expect found(plants).contains("Replace B with C")
+  expect found(plants).contains("Replace B with Twin") == is_listed
+}

@@ -9,8 +9,20 @@ import ./standing { Standing }
 import ./study { Change, Study }
 import ./tracing
 
-// `repaired` are the plants whose crosses the change would repair.
-pub data Proposal { change: Change, repaired: List<Plant>, conflicts_after: Int }
+pub data Proposal {
+  change: Change,
+  repaired: List<Plant>,  // The plants whose crosses the change would repair.
+  conflicts_left: Int,    // In those crosses.
+  conflicts_after: Int,   // In all crosses.
+}
+
+// Whether the markers give no good reason to prefer `best`. Its own leftover conflicts show how
+// many reading errors there are, and so by how much two equally good fits may differ.
+pub fn Proposal.rivals(self, best: Proposal) -> Bool {
+  @repaired.size == best.repaired.size
+    and @repaired.any(plant => best.repaired.has(plant))
+    and @conflicts_left <= best.conflicts_left + 2 + 3 * best.conflicts_left.isqrt()
+}
 
 // Returns none unless the change reduces the total conflicts, repairs a cross and spoils none.
 pub fn assess(before: Study, standard: Standard, change: Change) -> Proposal? {
@@ -29,7 +41,9 @@ pub fn assess(before: Study, standard: Standard, change: Change) -> Proposal? {
     }
   }
 
-  if repaired.is_empty() { none } else { Proposal { change, repaired, conflicts_after } }
+  if repaired.is_empty() { return none }
+  conflicts_left = repaired.sum(plant => after.evidence[plant].conflicts)
+  Proposal { change, repaired, conflicts_left, conflicts_after }
 }
 
 // The swaps that would repair this plant's cross, whatever they'd do to others.
