@@ -47,14 +47,14 @@ pub fn assess(before: Study, standard: Standard, change: Change) -> Proposal? {
 }
 
 // The swaps that would repair this plant's cross, whatever they'd do to others.
-fn swaps_for(current: Study, standard: Standard, plant: Plant) -> List<Change> {
+fn swaps_for(current: Study, standard: Standard, plant: Plant) -> List<(Plant, Plant)> {
   cross = current.crosses[plant]
   problem = Fault(current.rows, cross, standard)
-  var swaps = List<Change>()
+  var swaps = List<(Plant, Plant)>()
   for member in Set.of(cross.plants()) {
     for other in 0..current.rows.size {
       if problem.is_repaired_by(current.rows, cross.exchanged(member, other)) {
-        swaps.push(:swap(min(member, other), max(member, other)))
+        swaps.push((min(member, other), max(member, other)))
       }
     }
   }
@@ -62,10 +62,27 @@ fn swaps_for(current: Study, standard: Standard, plant: Plant) -> List<Change> {
   swaps
 }
 
-fn swap_proposals(current: Study, standard: Standard) -> List<Proposal> {
+// Whether one of the two plants ends up with a sample that its relatives no longer reject. Without
+// this, a stray sample would be swapped with any that happens to suit a few of its offspring.
+fn clears_a_sample(
+  current: Study,
+  standard: Standard,
+  standings: [Standing],
+  a: Plant,
+  b: Plant,
+) -> Bool {
+  after = standing.of_samples(current.after(:swap(a, b)), standard)
+  [a, b].any(plant => not standings[plant].accusers.is_empty() and after[plant].accusers.is_empty())
+}
+
+fn swap_proposals(current: Study, standard: Standard, standings: [Standing]) -> List<Proposal> {
   found = parallel.map(current.in_conflict(standard), plant => swaps_for(current, standard, plant))
-  swaps = Set.of(found.flat_map(each => each)).keys()
-  parallel.map(swaps, swap => assess(current, standard, swap)).filter_map(proposal => proposal)
+  assessed = parallel.map(Set.of(found.flat_map(each => each)).keys(), ((a, b)) => {
+    proposal = try assess(current, standard, :swap(a, b))
+    if clears_a_sample(current, standard, standings, a, b) { proposal } else { none }
+  })
+
+  assessed.filter_map(proposal => proposal)
 }
 
 // A correction to the parents that were declared for `plant`.
@@ -127,11 +144,15 @@ fn is_partial(proposal: Proposal, suspect: Standing) -> Bool {
   0 < answered < suspect.accusers.size
 }
 
-fn parent_proposals(current: Study, standard: Standard, lineage: Ancestry) -> List<Proposal> {
+fn parent_proposals(
+  current: Study,
+  standard: Standard,
+  standings: [Standing],
+  lineage: Ancestry,
+) -> List<Proposal> {
   children = current.in_conflict(standard)
   found = parallel.map(children, child => corrections_for(current, standard, lineage, child))
   var suited = Map<Substitute, Set<Plant>>()
-  standings = standing.of_samples(current, standard)
   for correction in found.flat_map(each => each) {
     if standings[correction.substitute.to].is_suspect() { continue }
     suited.get_or_insert(correction.substitute, Set()).add(correction.plant)
@@ -150,6 +171,8 @@ fn parent_proposals(current: Study, standard: Standard, lineage: Ancestry) -> Li
 // The best come first. They're ranked by the crosses that they repair before the conflicts that
 // they leave, since a few conflicts more or less may be reading errors.
 pub fn proposals(current: Study, standard: Standard, lineage: Ancestry) -> List<Proposal> {
-  found = swap_proposals(current, standard) + parent_proposals(current, standard, lineage)
+  standings = standing.of_samples(current, standard)
+  found = swap_proposals(current, standard, standings)
+    + parent_proposals(current, standard, standings, lineage)
   found.sorted_by(proposal => (-proposal.repaired.size, proposal.conflicts_after))
 }

@@ -82,3 +82,13 @@ test "a sample that its offspring also reject gets no new parent, though one fit
   plants.cross("Kid", "X1", "D")
   expect proposed(plants).is_empty()
 }
+
+test "a swap isn't proposed if neither sample ends up where it belongs" {
+  var plants = two_families()
+  plants.founders("Stranger Loose")
+  plants.cross("K1 K2", "Loose", "D")
+  plants.declare("K1 K2", "X1", "D")
+  plants.mislabel("X1", "Stranger")
+  expect assess(study_of(plants), Standard {}, :swap(4, 9)) is not none
+  expect not proposed(plants).any(line => line.starts_with("swap"))
+}

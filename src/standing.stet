@@ -54,19 +54,23 @@ fn Votes.add(edit self, child: Plant, stance: Stance) {
   }
 }
 
-// A family speaks by its majority. A tie confirms the sample, since a stray one rarely fits by
-// chance. `accusers` has a list for each family that's against the sample, of the plants in it
-// whose crosses are in conflict.
+// A stray sample can fit many of a family by chance, if they're selfed, so a quarter of the votes
+// are enough. But a lone accuser is more likely to be at fault itself.
+fn Votes.is_against(self) -> Bool {
+  if @supporters.is_empty() { return not @accusers.is_empty() }
+  @accusers.size >= 2 and 3 * @accusers.size >= @supporters.size
+}
+
+// `accusers` has a list for each family that's against the sample, of the plants in it whose
+// crosses are in conflict.
 pub data Standing { accusers: List<List<Plant>>, is_confirmed: Bool }
 
 pub fn Standing.is_suspect(self) -> Bool { @accusers.size >= 2 and not @is_confirmed }
 
 fn standing_from(families: [Votes]) -> Standing {
   Standing {
-    accusers: families
-      .filter(votes => votes.accusers.size > votes.supporters.size)
-      .map(votes => votes.accusers.keys()),
-    is_confirmed: families.any(votes => votes.supporters.size >= max(votes.accusers.size, 1)),
+    accusers: families.filter(votes => votes.is_against()).map(votes => votes.accusers.keys()),
+    is_confirmed: families.any(votes => not votes.supporters.is_empty() and not votes.is_against()),
   }
 }
 

@@ -43,3 +43,13 @@ test "one family isn't enough to make a suspect, however large" {
   plants.cross("Z", "D", "B")
   expect suspects(plants) == "B"
 }
+
+test "a quarter of a family can speak against a sample, but not a lone plant" {
+  expect Votes { accusers: Set.of([0]) }.is_against()
+  expect not Votes { accusers: Set.of([0]), supporters: Set.of([1]) }.is_against()
+  expect Votes { accusers: Set.of([0, 1]), supporters: Set.of([2, 3, 4, 5, 6, 7]) }.is_against()
+  expect not Votes {
+    accusers: Set.of([0, 1]),
+    supporters: Set.of([2, 3, 4, 5, 6, 7, 8]),
+  }.is_against()
+}
