@@ -9,8 +9,13 @@ import ./study { Change, Study }
 pub data Choice { change: Change, conflicts_after: Int }
 
 // The first choice fits best, and takes `plants` out of conflict. The markers don't rule out the
-// others, which repair as many crosses.
-pub data Explanation { plants: List<Plant>, conflicts_before: Int, choices: List<Choice> }
+// others, which repair as many crosses, nor that one of `suspects` is mislabeled instead.
+pub data Explanation {
+  plants: List<Plant>,
+  conflicts_before: Int,
+  choices: List<Choice>,
+  suspects: List<Plant>,
+}
 
 pub type Advice {
   pub readonly standard: Standard,
@@ -60,6 +65,7 @@ fn Advice.consider(edit self, best: Proposal, lesser: [Proposal]) -> Bool {
     plants,
     conflicts_before: @corrected.total_conflicts(),
     choices,
+    suspects: best.suspects,
   })
 
   @corrected = after

@@ -51,10 +51,16 @@ fn of_explanation(family: Pedigree, explanation: Explanation, standings: [Standi
     )
   }
 
+  for suspect in explanation.suspects {
+    details.push(
+      "Or the sample of {family.names[suspect]} is mislabeled. It has other conflicts too."
+    )
+  }
+
   swaps = explanation.choices.count(choice => choice.change is :swap(_, _))
   cause: Cause = if swaps == explanation.choices.size {
     :exchanged_samples
-  } else if swaps == 0 {
+  } else if swaps == 0 and explanation.suspects.is_empty() {
     :wrong_parent
   } else {
     :undecided

@@ -192,3 +192,15 @@ test "a parent that fits clearly worse isn't listed beside the best" {
   expect found(plants).contains("Replace B with C")
   expect found(plants).contains("Replace B with Twin") == is_listed
 }
+
+test "a parent that was wrongly declared twice is replaced twice, with a word of doubt" {
+  var plants = two_families()
+  plants.founders("E")
+  plants.declare("X1", "A", "E")
+  plants.declare("Y1", "C", "E")
+  lines = found(plants)
+  doubt = "Or the sample of E is mislabeled. It has other conflicts too."
+  expect lines.contains("Replace E with B as a parent of X1.\n{doubt}")
+  expect lines.contains("Replace E with D as a parent of Y1.\n{doubt}")
+  expect lines.count("Wrong parent or mislabeled sample") == 2
+}

@@ -11,16 +11,17 @@ import ./tracing
 
 pub data Proposal {
   change: Change,
-  repaired: List<Plant>,  // The plants whose crosses the change would repair.
-  conflicts_left: Int,    // In those crosses.
-  conflicts_after: Int,   // In all crosses.
+  repaired: List<Plant>,       // The plants whose crosses the change would repair.
+  conflicts_left: Int,         // In those crosses.
+  conflicts_after: Int,        // In all crosses.
+  suspects: List<Plant> = [],  // Samples that would explain these conflicts and more.
 }
 
 // Whether the markers give no good reason to prefer `best`. Its own leftover conflicts show how
 // many reading errors there are, and so by how much two equally good fits may differ.
 pub fn Proposal.rivals(self, best: Proposal) -> Bool {
   @repaired.size == best.repaired.size
-    and @repaired.any(plant => best.repaired.has(plant))
+    and @repairs_any(best.repaired)
     and @conflicts_left <= best.conflicts_left + 2 + 3 * best.conflicts_left.isqrt()
 }
 
@@ -137,11 +138,27 @@ fn assess_substitute(
   plants.filter_map(plant => assess(current, standard, :reparent([plant], substitute)))
 }
 
-// Whether new parents would explain only a part of the conflicts around a suspect sample. Then one
-// mislabeled sample is the simpler explanation.
-fn is_partial(proposal: Proposal, suspect: Standing) -> Bool {
-  answered = suspect.accusers.count(family => family.any(plant => proposal.repaired.has(plant)))
-  0 < answered < suspect.accusers.size
+fn Proposal.repairs_any(self, plants: [Plant]) -> Bool { plants.any(plant => @repaired.has(plant)) }
+
+// Where new parents would explain only a part of the conflicts around a suspect sample, one
+// mislabeled sample is the simpler explanation. So those proposals are dropped, unless others
+// explain the rest. Then the markers allow either, and the proposals name the suspect.
+fn weigh_against_suspects(take found: List<Proposal>, standings: [Standing]) -> List<Proposal> {
+  all = copy found
+  for sample, suspect in standings {
+    if not suspect.is_suspect() { continue }
+    families = suspect.accusers
+    if not families.all(family => all.any(proposal => proposal.repairs_any(family))) {
+      found.retain(proposal => not families.any(family => proposal.repairs_any(family)))
+    }
+
+    for edit proposal in found {
+      answered = families.count(family => proposal.repairs_any(family))
+      if 0 < answered < families.size { proposal.suspects.push(sample) }
+    }
+  }
+
+  found
 }
 
 fn parent_proposals(
@@ -162,10 +179,7 @@ fn parent_proposals(
     assess_substitute(current, standard, entry.value.keys(), entry.key)
   })
 
-  suspects = standings.filter(each => each.is_suspect())
-  assessed
-    .flat_map(each => each)
-    .filter(proposal => not suspects.any(suspect => is_partial(proposal, suspect)))
+  weigh_against_suspects(assessed.flat_map(each => each), standings)
 }
 
 // The best come first. They're ranked by the crosses that they repair before the conflicts that
