@@ -123,8 +123,8 @@ fn corrections_for(
   corrections
 }
 
-// One wrong parent often has many offspring, so a substitute is proposed for all that it suits at
-// once. Only if that spoils a cross is it tried for each alone.
+// A wrong cross often has many offspring, so a substitute is proposed for all the siblings that it
+// suits at once. Only if that spoils a cross is it tried for each alone.
 fn assess_substitute(
   current: Study,
   standard: Standard,
@@ -169,14 +169,15 @@ fn parent_proposals(
 ) -> List<Proposal> {
   children = current.in_conflict(standard)
   found = parallel.map(children, child => corrections_for(current, standard, lineage, child))
-  var suited = Map<Substitute, Set<Plant>>()
+  var suited = Map<(Substitute, List<Plant>), Set<Plant>>()
   for correction in found.flat_map(each => each) {
     if standings[correction.substitute.to].is_suspect() { continue }
-    suited.get_or_insert(correction.substitute, Set()).add(correction.plant)
+    parents = current.parentages[correction.plant].parents().sorted()
+    suited.get_or_insert((correction.substitute, parents), Set()).add(correction.plant)
   }
 
   assessed = parallel.map(suited.entry_list(), entry => {
-    assess_substitute(current, standard, entry.value.keys(), entry.key)
+    assess_substitute(current, standard, entry.value.keys(), entry.key.0)
   })
 
   weigh_against_suspects(assessed.flat_map(each => each), standings)

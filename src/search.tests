@@ -92,3 +92,11 @@ test "a swap isn't proposed if neither sample ends up where it belongs" {
   expect assess(study_of(plants), Standard {}, :swap(4, 9)) is not none
   expect not proposed(plants).any(line => line.starts_with("swap"))
 }
+
+test "a substitute for two families is two proposals, since it may suit one by chance" {
+  var plants = two_families()
+  plants.cross("Z1 Z2", "A", "C")
+  plants.declare("Z1 Z2", "A", "B")
+  plants.declare("Y1", "B", "D")
+  expect proposed(plants) == ["C for B repairs Z1 Z2", "C for B repairs Y1"]
+}
