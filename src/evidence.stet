@@ -30,6 +30,8 @@ pub fn Evidence.add(edit self, comparison: Comparison) {
   if comparison.has_conflict() { @conflicts += 1 }
 }
 
+pub fn Evidence.most_read(self) -> Size { max(@first.read(), @second.read()) }
+
 pub fn gather(rows: [Row], cross: Cross) -> Evidence {
   var evidence = Evidence {}
   for marker in 0..rows[cross.child].size { evidence.add(inheritance.compare(rows, cross, marker)) }
@@ -41,6 +43,10 @@ pub type MarkerCount = Int where it >= 1, "should be at least 1"
 
 // `error_rate` is the share of markers that reading errors make conflict, on average.
 pub data Standard { error_rate: Percent = 1, min_markers: MarkerCount = 10 }
+
+pub fn Standard.expected_errors(self, markers_read: Size) -> Int {
+  markers_read * @error_rate.units / 10_000
+}
 
 // The most conflicts that are put down to reading errors: the expected number, and three standard
 // deviations. A flat share would be too strict for a few markers, and too lax for thousands.

@@ -204,3 +204,14 @@ test "a parent that was wrongly declared twice is replaced twice, with a word of
   expect lines.contains("Replace E with D as a parent of Y1.\n{doubt}")
   expect lines.count("Wrong parent or mislabeled sample") == 2
 }
+
+test "a parent that leaves only the usual reading errors is listed, however good the best" {
+  var plants = Nursery(marker_count: 1000)
+  plants.founders("A B C Twin")
+  plants.cross("X", "A", "B")
+  plants.cross("Z", "A", "C")
+  plants.declare("Z", "A", "B")
+  plants.mislabel("Twin", "C")
+  plants.misread("Twin", 0, 10)
+  expect found(plants).contains("Replace B with Twin")
+}

@@ -13,16 +13,19 @@ pub data Proposal {
   change: Change,
   repaired: List<Plant>,       // The plants whose crosses the change would repair.
   conflicts_left: Int,         // In those crosses.
+  errors_expected: Int,        // In those crosses.
   conflicts_after: Int,        // In all crosses.
   suspects: List<Plant> = [],  // Samples that would explain these conflicts and more.
 }
 
-// Whether the markers give no good reason to prefer `best`. Its own leftover conflicts show how
-// many reading errors there are, and so by how much two equally good fits may differ.
+// Whether the markers give no good reason to prefer `best`. A parent with two different values at
+// many markers hides reading errors, so a rival may leave the usual number of those, however few
+// `best` leaves.
 pub fn Proposal.rivals(self, best: Proposal) -> Bool {
+  is_close = @conflicts_left <= best.conflicts_left + 2 + 3 * best.conflicts_left.isqrt()
   @repaired.size == best.repaired.size
     and @repairs_any(best.repaired)
-    and @conflicts_left <= best.conflicts_left + 2 + 3 * best.conflicts_left.isqrt()
+    and (is_close or @conflicts_left <= @errors_expected)
 }
 
 // Returns none unless the change reduces the total conflicts, repairs a cross and spoils none.
@@ -44,7 +47,9 @@ pub fn assess(before: Study, standard: Standard, change: Change) -> Proposal? {
 
   if repaired.is_empty() { return none }
   conflicts_left = repaired.sum(plant => after.evidence[plant].conflicts)
-  Proposal { change, repaired, conflicts_left, conflicts_after }
+  errors_expected =
+    standard.expected_errors(repaired.sum(plant => after.evidence[plant].most_read()))
+  Proposal { change, repaired, conflicts_left, errors_expected, conflicts_after }
 }
 
 // The swaps that would repair this plant's cross, whatever they'd do to others.
