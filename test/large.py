@@ -1,0 +1,102 @@
+#!/usr/bin/env python3
+"""Plants known mistakes in a large simulated breeding program, and checks that $PROGRAM finds them.
+
+usage: large.py [FAMILIES MARKERS MISTAKES [SEED]]
+"""
+import os
+import random
+import re
+import subprocess
+import sys
+import time
+
+FAMILY_SIZE = 10
+FOUNDERS = 40
+MISREAD, MISSING = 0.003, 0.03
+
+arguments = [int(word) for word in sys.argv[1:]]
+family_count, marker_count, mistake_count = arguments[:3] or (100, 1000, 10)
+rng = random.Random(arguments[3] if len(arguments) > 3 else 1)
+
+
+def gamete(plant):
+    """A plant is two strands, each a number with one bit for each marker."""
+    mask = rng.getrandbits(marker_count)
+    return (plant[0] & mask) | (plant[1] & ~mask)
+
+
+def breed(first, second, selfings):
+    plant = (gamete(first), gamete(second))
+    for _ in range(selfings):
+        plant = (gamete(plant), gamete(plant))
+    return plant
+
+
+def cell(a, b):
+    chance = rng.random()
+    if chance < MISSING:
+        return "-"
+    if chance < MISSING + MISREAD:
+        return rng.choice(["A/A", "A/G", "G/G"])
+    return "AG"[a == "1"] + "/" + "AG"[b == "1"]
+
+
+def stranger():
+    """An inbred variety that's unrelated to the rest."""
+    strand = rng.getrandbits(marker_count)
+    return (strand, strand)
+
+
+samples = {f"F{n}": stranger() for n in range(FOUNDERS)}
+declared = {}
+for family in range(family_count):
+    first, second = rng.sample(list(samples), 2)
+    selfings = rng.choice([0, 0, 5])
+    for n in range(FAMILY_SIZE):
+        samples[f"P{family}_{n}"] = breed(samples[first], samples[second], selfings)
+        declared[f"P{family}_{n}"] = (first, second, selfings)
+
+# No two mistakes share a cross, so that each has one right answer.
+chosen = []
+for name in rng.sample(list(declared), len(declared)):
+    relatives = {name, *declared[name][:2]}
+    if all(relatives.isdisjoint({other, *declared[other][:2]} & declared.keys()) and declared[name] != declared[other] for other in chosen):
+        chosen.append(name)
+    if len(chosen) == 4 * mistake_count:
+        break
+victims = iter(chosen)
+expected = []
+for _ in range(mistake_count):
+    a, b = sorted([next(victims), next(victims)], key=list(samples).index)
+    samples[a], samples[b] = samples[b], samples[a]
+    expected.append(rf"Exchange the samples of {a} and {b}\.")
+
+    child = next(victims)
+    first, second, selfings = declared[child]
+    wrong = rng.choice([f"F{n}" for n in range(FOUNDERS) if f"F{n}" not in (first, second)])
+    declared[child] = (first, wrong, selfings)
+    expected.append(rf"Replace {wrong} with {second} as a parent of {child}\.")
+
+    stray = next(victims)
+    samples[stray] = stranger()
+    expected.append(rf"(?i)mislabeled sample\n +In conflict: {stray}\b")
+
+with open("pedigrees.csv", "w") as out:
+    out.write("plant,parent1,parent2,selfings\n")
+    for name, (first, second, selfings) in declared.items():
+        out.write(f"{name},{first},{second},{selfings}\n")
+with open("markers.csv", "w") as out:
+    out.write(",".join(["sample"] + [f"m{n}" for n in range(marker_count)]) + "\n")
+    for name, plant in samples.items():
+        strands = [format(strand, f"0{marker_count}b") for strand in plant]
+        out.write(",".join([name] + [cell(a, b) for a, b in zip(*strands)]) + "\n")
+
+start = time.monotonic()
+run = subprocess.run([os.environ["PROGRAM"], "pedigrees.csv", "markers.csv"], capture_output=True, text=True)
+print(f"{len(samples)} samples and {marker_count} markers took {time.monotonic() - start:.1f} s")
+assert (run.returncode, run.stderr) == (1, ""), run.stderr
+
+missed = [pattern for pattern in expected if not re.search(pattern, run.stdout)]
+assert not missed, missed
+findings = re.findall(r"^  \d+\. ", run.stdout, re.MULTILINE)
+assert len(findings) == len(expected), f"{len(findings)} findings for {len(expected)} mistakes"
