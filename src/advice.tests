@@ -1,0 +1,142 @@
+// The rules in NOTES.md, tried on small nurseries that are full of mistakes.
+import random
+import ./findings
+import ./fixtures { advice_of, pedigree_of }
+import ./lab
+import ./model { Model }
+import ./nursery { Nursery }
+import ./pedigree
+import ./report { Report }
+
+const plant_count = 12
+const marker_count = 24
+
+fn plant_below(edit rng: random.Rng, limit: Int) -> Text { "P{rng.below(limit)}" }
+
+// Some samples are absent or have gaps, but all that's declared or read is true.
+fn honest_nursery(seed: u16) -> Nursery {
+  var rng = random.stream(seed, 0), plants = Nursery(seed, marker_count, allele_count: 3)
+  plants.founders("P0 P1 P2 P3")
+  for n in 4..plant_count {
+    first = plant_below(edit rng, n)
+    second = if rng.chance(0.2) { first } else { plant_below(edit rng, n) }
+    plants.cross("P{n}", first, second, selfings: if rng.chance(0.3) { 2 } else { 0 })
+  }
+
+  for _ in 0..2 {
+    plants.withhold(plant_below(edit rng, plant_count))
+    plants.misread(plant_below(edit rng, plant_count), 0, rng.below(marker_count + 1), "-")
+  }
+
+  plants
+}
+
+fn careless_nursery(seed: u16) -> Nursery {
+  var rng = random.stream(seed, 1), plants = honest_nursery(seed)
+  for _ in 0..rng.between(1, 5) {
+    n = 1 + rng.below(plant_count - 1)
+    (name, earlier) = ("P{n}", plant_below(edit rng, n))
+    match rng.below(6) {
+      0 | 1 => plants.exchange(name, earlier)
+      2 => plants.mislabel(name, earlier)
+      3 => plants.declare(name, earlier, plant_below(edit rng, n))
+      4 => plants.declare(name, earlier, "")
+      else => plants.misread(name, n, n + 1)
+    }
+  }
+
+  plants
+}
+
+fn report_on(pedigree_file: Str, marker_file: Str) -> Text {
+  results = lab.read(marker_file)
+  declared = pedigree.read(pedigree_file, results.samples)
+  suggested = advise(Study(results.rows, declared.parentages), declared.ancestry, Standard {})
+  Report { pedigree: declared, markers: results.markers, advice: suggested }.text()
+}
+
+test "true pedigrees never conflict" (seed: u16) {
+  expect advice_of(honest_nursery(seed)).given.total_conflicts() == 0
+}
+
+test "the model counts the same conflicts, and fewer after each suggested swap" (seed: u16) {
+  plants = careless_nursery(seed)
+  names = pedigree_of(plants).names
+  suggested = advice_of(plants)
+  plain = Model(plants.pedigree_file(), plants.marker_file())
+  conflicts = plain.conflicts()
+  expect suggested.given.total_conflicts() == conflicts
+  for at, explanation in suggested.explanations {
+    for choice in explanation.choices {
+      expect choice.conflicts_after < explanation.conflicts_before
+      :swap(a, b) = choice.change else continue
+      after = plain.exchanged(names[a], names[b]).conflicts()
+      expect after < conflicts
+      if at == 0 { expect after == choice.conflicts_after }
+    }
+  }
+}
+
+test "accepting every suggested parent makes no plant its own ancestor" (seed: u16) {
+  plants = careless_nursery(seed)
+  var ancestors = pedigree_of(plants).parentages.map(parentage => Set.of(parentage.parents()))
+  for choice in advice_of(plants).explanations.flat_map(explanation => explanation.choices) {
+    :reparent(children, substitute) = choice.change else continue
+    for child in children { ancestors[child].add(substitute.to) }
+  }
+
+  for between in 0..plant_count {
+    above = copy ancestors[between]
+    for edit known in ancestors {
+      if known.has(between) { known.add_all(above) }
+    }
+  }
+
+  for plant, known in ancestors { expect not known.has(plant) }
+}
+
+test "each pedigree in conflict is in exactly one finding" (seed: u16) {
+  plants = careless_nursery(seed)
+  suggested = advice_of(plants)
+  explained = findings.all(pedigree_of(plants), suggested).flat_map(finding => finding.plants)
+  expect explained.sorted() == suggested.given.in_conflict(Standard {})
+}
+
+test "reversing calls doesn't change the report" (seed: u16) {
+  plants = careless_nursery(seed)
+  var rng = random.stream(seed, 2), lines = List<Text>()
+  for line in plants.marker_file().lines() {
+    var cells = List<Text>()
+    for cell in line.split(',') {
+      cells.push(if cell.cut('/') is (a, some(b)) and rng.chance(0.5) { "{b}/{a}" } else { cell })
+    }
+
+    lines.push(cells.join(","))
+  }
+
+  expect report_on(plants.pedigree_file(), lines.join("\n"))
+    == report_on(plants.pedigree_file(), plants.marker_file())
+}
+
+test "markers that are missing everywhere change only the report's first line" (seed: u16) {
+  plants = careless_nursery(seed)
+  var padded = ""
+  for at, line in plants.marker_file().lines() {
+    extra = List.filled_by(100, n => if at == 0 { "extra{n}" } else { "-" })
+    padded.add("{line},{extra.join(",")}\n")
+  }
+
+  expect report_on(plants.pedigree_file(), padded).lines()[1..]
+    == report_on(plants.pedigree_file(), plants.marker_file()).lines()[1..]
+}
+
+test "those nurseries get suggestions of both kinds" {
+  var changes = List<Change>()
+  for seed in 0..40 {
+    explanations = advice_of(careless_nursery(u16(seed))).explanations
+    changes.extend(explanations.map(explanation => explanation.choices[0].change))
+  }
+
+  swaps = changes.count(change => change is :swap(_, _))
+  expect swaps >= 5 and changes.size - swaps >= 5
+}
