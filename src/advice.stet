@@ -53,9 +53,12 @@ fn Advice.choice_for(edit self, proposal: Proposal) -> Choice? {
 // whether it did.
 fn Advice.consider(edit self, best: Proposal, lesser: [Proposal]) -> Bool {
   first = @choice_for(best) else return false
-  var choices: List<Choice> = [first]
+  var choices: List<Choice> = [first], suspects = Set.of(best.suspects)
   for other in lesser {
-    if other.rivals(best) and @choice_for(other) is some(choice) { choices.push(choice) }
+    if other.rivals(best) and @choice_for(other) is some(choice) {
+      choices.push(choice)
+      suspects.extend(other.suspects)
+    }
   }
 
   after = @corrected.after(best.change)
@@ -65,7 +68,7 @@ fn Advice.consider(edit self, best: Proposal, lesser: [Proposal]) -> Bool {
     plants,
     conflicts_before: @corrected.total_conflicts(),
     choices,
-    suspects: best.suspects,
+    suspects: suspects.keys(),
   })
 
   @corrected = after

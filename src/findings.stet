@@ -53,7 +53,7 @@ fn of_explanation(family: Pedigree, explanation: Explanation, standings: [Standi
 
   for suspect in explanation.suspects {
     details.push(
-      "Or the sample of {family.names[suspect]} is mislabeled. It has other conflicts too."
+      "Or the sample of {family.names[suspect]} is a stray, since this leaves it in conflict."
     )
   }
 

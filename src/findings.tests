@@ -199,7 +199,7 @@ test "a parent that was wrongly declared twice is replaced twice, with a word of
   plants.declare("X1", "A", "E")
   plants.declare("Y1", "C", "E")
   lines = found(plants)
-  doubt = "Or the sample of E is mislabeled. It has other conflicts too."
+  doubt = "Or the sample of E is a stray, since this leaves it in conflict."
   expect lines.contains("Replace E with B as a parent of X1.\n{doubt}")
   expect lines.contains("Replace E with D as a parent of Y1.\n{doubt}")
   expect lines.count("Wrong parent or mislabeled sample") == 2
@@ -214,4 +214,13 @@ test "a parent that leaves only the usual reading errors is listed, however good
   plants.mislabel("Twin", "C")
   plants.misread("Twin", 0, 10)
   expect found(plants).contains("Replace B with Twin")
+}
+
+test "a swap that repairs only one of its two plants comes with a word of doubt" {
+  var plants = with_stranger_as("X2")
+  plants.declare("X1", "A", "D")
+  plants.withhold("Kid")
+  plants.cross("X3", "A", "B")
+  expect found(plants).contains("Exchange the samples of X1 and X2.")
+  expect found(plants).contains("Or the sample of X2 is a stray, since this leaves it in conflict.")
 }

@@ -68,24 +68,29 @@ fn swaps_for(current: Study, standard: Standard, plant: Plant) -> List<(Plant, P
   swaps
 }
 
-// Whether one of the two plants ends up with a sample that its relatives no longer reject. Without
-// this, a stray sample would be swapped with any that happens to suit a few of its offspring.
-fn clears_a_sample(
+// One of the two plants has to end up with a sample that its relatives no longer reject, or a stray
+// sample would be swapped with any that happens to suit a few of its offspring.
+fn assess_swap(
   current: Study,
   standard: Standard,
   standings: [Standing],
   a: Plant,
   b: Plant,
-) -> Bool {
+) -> Proposal? {
+  proposal = try assess(current, standard, :swap(a, b))
   after = standing.of_samples(current.after(:swap(a, b)), standard)
-  [a, b].any(plant => not standings[plant].accusers.is_empty() and after[plant].accusers.is_empty())
+  cleared = [a, b].filter(plant => standings[plant].is_accused() and not after[plant].is_accused())
+  if cleared.is_empty() { return none }
+
+  // If the cleared plant's old sample doesn't fit its new place either, it may belong to neither.
+  is_complete = not after[a].is_accused() and not after[b].is_accused()
+  Proposal { ..proposal, suspects: if is_complete { [] } else { cleared } }
 }
 
 fn swap_proposals(current: Study, standard: Standard, standings: [Standing]) -> List<Proposal> {
   found = parallel.map(current.in_conflict(standard), plant => swaps_for(current, standard, plant))
   assessed = parallel.map(Set.of(found.flat_map(each => each)).keys(), ((a, b)) => {
-    proposal = try assess(current, standard, :swap(a, b))
-    if clears_a_sample(current, standard, standings, a, b) { proposal } else { none }
+    assess_swap(current, standard, standings, a, b)
   })
 
   assessed.filter_map(proposal => proposal)

@@ -65,6 +65,8 @@ fn Votes.is_against(self) -> Bool {
 // crosses are in conflict.
 pub data Standing { accusers: List<List<Plant>>, is_confirmed: Bool }
 
+pub fn Standing.is_accused(self) -> Bool { not @accusers.is_empty() }
+
 pub fn Standing.is_suspect(self) -> Bool { @accusers.size >= 2 and not @is_confirmed }
 
 fn standing_from(families: [Votes]) -> Standing {
