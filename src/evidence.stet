@@ -32,7 +32,25 @@ pub fn Evidence.add(edit self, comparison: Comparison) {
 
 pub fn Evidence.most_read(self) -> Size { max(@first.read(), @second.read()) }
 
+pub spec fn conflict_count(rows: [Row], cross: Cross) -> Int {
+  if cross.child >= rows.size { return 0 }
+  range_list(0, rows[cross.child].size)
+    .count(marker => inheritance.is_conflict(rows, cross, marker))
+}
+
+// Whether the child and both of its sides were read, and fit.
+pub spec fn is_agreement(rows: [Row], cross: Cross, marker: Int) -> Bool {
+  inheritance.call_at(rows, cross.child, marker) is not :missing
+    and inheritance.is_read(rows, cross.first, marker)
+    and inheritance.is_read(rows, cross.second, marker)
+    and not inheritance.is_conflict(rows, cross, marker)
+}
+
 pub fn gather(rows: [Row], cross: Cross) -> Evidence {
+  claim result.conflicts == conflict_count(rows, cross)
+  claim result.both.agreed
+    == range_list(0, rows[cross.child].size).count(marker => is_agreement(rows, cross, marker))
+
   var evidence = Evidence {}
   for marker in 0..rows[cross.child].size { evidence.add(inheritance.compare(rows, cross, marker)) }
   evidence
@@ -74,6 +92,9 @@ pub fn Standard.is_in_conflict(self, evidence: Evidence) -> Bool {
 }
 
 pub fn Standard.verdict(self, evidence: Evidence) -> Verdict {
+  claim if result is :consistent | :reading_errors { evidence.both.agreed >= @min_markers }
+  claim if result is :consistent { evidence.conflicts == 0 }
+
   if @is_in_conflict(evidence) {
     :in_conflict
   } else if not @accepts(evidence.both) {

@@ -57,6 +57,11 @@ data Supply { has_a: Bool, has_b: Bool }
 
 // Returns none unless every plant on this side was read at the marker.
 fn supply(rows: [Row], side: [Plant], marker: Size, a: Allele, b: Allele) -> Supply? {
+  claim (result is not none) == is_read(rows, side, marker)
+  claim if result is some(found) {
+    found.has_a == carries(rows, side, marker, a) and found.has_b == carries(rows, side, marker, b)
+  }
+
   if side.is_empty() { return none }
   var has_a = false, has_b = false
   for plant in side {
@@ -86,6 +91,17 @@ fn both_sides(first: Supply?, second: Supply?, may_have_lost_a_value: Bool) -> O
 }
 
 pub fn compare(rows: [Row], cross: Cross, marker: Size) -> Comparison {
+  claim result.has_conflict() == is_conflict(rows, cross, marker)
+
+  // A comparison counts, either way, only if every plant in it was read.
+  spec has_child = call_at(rows, cross.child, marker) is not :missing
+  spec has_first = has_child and is_read(rows, cross.first, marker)
+  spec has_second = has_child and is_read(rows, cross.second, marker)
+  claim (result.first is not :unread) == has_first
+  claim (result.second is not :unread) == has_second
+  claim (result.both is not :unread) == (has_first and has_second)
+  claim (result.both is :agrees) == (has_first and has_second and not result.has_conflict())
+
   :pair(a, b) = rows[cross.child][marker]
     else return Comparison { first: :unread, second: :unread, both: :unread }
 
@@ -97,5 +113,74 @@ pub fn compare(rows: [Row], cross: Cross, marker: Size) -> Comparison {
     first: one_side(first, may_have_lost_a_value),
     second: one_side(second, may_have_lost_a_value),
     both: both_sides(first, second, may_have_lost_a_value),
+  }
+}
+
+// ## What the claims mean
+
+pub spec fn call_at(rows: [Row], plant: Int, marker: Int) -> Call {
+  if 0 <= plant < rows.size and 0 <= marker < rows[plant].size {
+    rows[plant][marker]
+  } else {
+    :missing
+  }
+}
+
+pub spec fn is_read(rows: [Row], side: [Plant], marker: Int) -> Bool {
+  side.size > 0 and every plant in side { call_at(rows, plant, marker) is not :missing }
+}
+
+pub spec fn carries(rows: [Row], side: [Plant], marker: Int, value: Allele) -> Bool {
+  any plant in side {
+    call_at(rows, plant, marker) is :pair(x, y) and (x == value or y == value)
+  }
+}
+
+// A side that wasn't read could have given anything.
+pub spec fn could_give(rows: [Row], side: [Plant], marker: Int, value: Allele) -> Bool {
+  not is_read(rows, side, marker) or carries(rows, side, marker, value)
+}
+
+pub spec fn is_conflict(rows: [Row], cross: Cross, marker: Int) -> Bool {
+  :pair(a, b) = call_at(rows, cross.child, marker) else return false
+  first_a = could_give(rows, cross.first, marker, a)
+  first_b = could_give(rows, cross.first, marker, b)
+  second_a = could_give(rows, cross.second, marker, a)
+  second_b = could_give(rows, cross.second, marker, b)
+  is_fixed = cross.is_selfed and a == b and (first_a or second_a)
+  not ((first_a and second_b) or (first_b and second_a) or is_fixed)
+}
+
+// The cross gave a plant the values x and y, and any selfing since has kept one of them or both.
+pub proof fn true_offspring_never_conflicts(
+  rows: [Row],
+  cross: Cross,
+  marker: Size,
+  x: Allele,
+  y: Allele,
+) {
+  require could_give(rows, cross.first, marker, x), could_give(rows, cross.second, marker, y)
+  require if call_at(rows, cross.child, marker) is :pair(a, b) {
+    if cross.is_selfed {
+      (a == x or a == y) and (b == x or b == y)
+    } else {
+      (a == x and b == y) or (a == y and b == x)
+    }
+  }
+
+  claim if compare(rows, cross, marker) returns comparison { not comparison.has_conflict() }
+}
+
+spec fn is_same_or_reversed(one: Call, other: Call) -> Bool {
+  one == other or (one is :pair(a, b) and other is :pair(x, y) and a == y and b == x)
+}
+
+pub proof fn order_is_ignored(rows: [Row], reordered: [Row], cross: Cross, marker: Size) {
+  require every plant: Plant {
+    is_same_or_reversed(call_at(rows, plant, marker), call_at(reordered, plant, marker))
+  }
+
+  claim if compare(rows, cross, marker) returns one {
+    if compare(reordered, cross, marker) returns other { one == other }
   }
 }
