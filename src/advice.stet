@@ -27,10 +27,25 @@ pub type Advice {
   pub readonly corrected: Study,  // The study after the first choice of each explanation.
   pub readonly explanations: List<Explanation>,
 }
+  claim every explanation in @explanations {
+    every choice in explanation.choices { is_allowed(choice.change, @given, @lineage.links) }
+  }
+
+spec fn is_allowed(change: Change, given: Study, links: [Link]) -> Bool {
+  match change {
+    :swap(a, b) => given.is_helped_by_swap(a, b)
+    :reparent(plants, substitute) => every child in plants {
+      links.has(Link { child, parent: substitute.to })
+    }
+  }
+}
 
 // Returns whether the change may be suggested, and if so records its links. Nobody has to accept
 // the earlier suggestions, so a swap also has to help without them.
 fn Advice.admit(edit self, change: Change) -> Bool {
+  claim if result { is_allowed(change, @given, @lineage.links) }
+  claim (old @lineage.links).is_prefix_of(@lineage.links)
+
   match change {
     :swap(_, _) => @given.after(change).total_conflicts() < @given.total_conflicts()
     :reparent(plants, substitute) => {
@@ -52,6 +67,8 @@ fn Advice.choice_for(edit self, proposal: Proposal) -> Choice? {
 // Suggests `best` if it still holds, along with its rivals among the `lesser` proposals. Returns
 // whether it did.
 fn Advice.consider(edit self, best: Proposal, lesser: [Proposal]) -> Bool {
+  claim (old @lineage.links).is_prefix_of(@lineage.links)
+
   first = @choice_for(best) else return false
   var choices: List<Choice> = [first], suspects = Set.of(best.suspects)
   for other in lesser {
@@ -79,6 +96,8 @@ fn Advice.consider(edit self, best: Proposal, lesser: [Proposal]) -> Bool {
 // have appeared meanwhile: if its cross has changed, or if a sample that has moved might now suit
 // it.
 fn Advice.search_once(edit self) {
+  claim (old @lineage.links).is_prefix_of(@lineage.links)
+
   searched = copy @corrected.evidence
   proposals = search.proposals(@corrected, @standard, @lineage)
   var waiting = Set<Plant>(), has_swapped = false
@@ -98,6 +117,9 @@ fn Advice.search_once(edit self) {
 
 // One mistake can hide another in the same cross, so this searches until it finds nothing new.
 pub fn advise(take given: Study, take lineage: Ancestry, standard: Standard) -> Advice {
+  claim identical(result.given, old given)
+  claim (old lineage.links).is_prefix_of(result.lineage.links)
+
   var advice = Advice { standard, lineage, given, corrected: given, explanations: [] }
   loop {
     count = advice.explanations.size

@@ -8,19 +8,68 @@ pub data Link { child: Plant, parent: Plant }
 pub data Loop { plants: List<Plant> }
 
 pub type Ancestry { pub readonly links: List<Link>, parents: graph.Graph, oldest_first: List<u32> }
+  claim every link in @links {
+    place(@oldest_first, link.parent) < place(@oldest_first, link.child)
+  }
+
+spec fn place(order: [u32], plant: Plant) -> Int {
+  order.find_where(each => each == plant) else order.size
+}
+
+// Going from a plant to a parent, and on to a parent of that, never leads back to the plant.
+pub proof fn has_no_loop(ancestry: Ancestry, path: [Plant]) {
+  require path.size >= 2
+  require every i in 1..path.size {
+    ancestry.links.has(Link { child: path[i - 1], parent: path[i] })
+  }
+
+  claim path[0] != path[path.size - 1]
+
+  prove every i in 1..path.size {
+    place(ancestry.oldest_first, path[i]) < place(ancestry.oldest_first, path[0])
+  }
+}
 
 pub fn Ancestry.of(plant_count: Size, take links: List<Link>) -> Ancestry {
+  claim if succeeds { result.links == old links }
+
   edges: List<(Int, Int)> = links.map(link => (Int(link.child), Int(link.parent)))
   parents = graph.Graph.from_edges(plant_count, edges) else panic("links join known plants")
   oldest_first = parents.reverse_toposort() catch cycle {
     fail Loop { plants: cycle.nodes.map(node => Plant(node)) }
   }
 
+  prove every i in 0..links.size {
+    place(oldest_first, links[i].parent) < place(oldest_first, links[i].child)
+  } by {
+    prove edges[i] == (Int(links[i].child), Int(links[i].parent))
+    prove links[i].child < plant_count and links[i].parent < plant_count
+    prove parents.has_edge(links[i].child, u32.wrap(links[i].parent))
+    prove oldest_first.has(u32.wrap(links[i].child))
+    parent_comes_first(parents, oldest_first, links[i])
+  }
+
   Ancestry { links, parents, oldest_first }
+}
+
+proof fn parent_comes_first(parents: graph.Graph, order: [u32], link: Link) {
+  require link.child < parents.node_count and link.parent < parents.node_count
+  require parents.has_edge(link.child, u32.wrap(link.parent))
+  require order.has(u32.wrap(link.child))
+  require every i in 0..order.size { parents.all_successors_in(Int(order[i]), order, i) }
+
+  claim place(order, link.parent) < place(order, link.child)
+
+  spec at = place(order, link.child)
+  prove at < order.size and order[at] == link.child
+  prove parents.all_successors_in(link.child, order, at)
+  prove any i in 0..at { order[i] == link.parent }
 }
 
 // Returns none if the new links would make a plant its own ancestor.
 pub fn Ancestry.with_links(self, more: [Link]) -> Ancestry? {
+  claim if result is some(larger) { larger.links == @links + more }
+
   Ancestry.of(@parents.node_count, copy @links + more) catch _ { return none }
 }
 

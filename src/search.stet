@@ -30,6 +30,8 @@ pub fn Proposal.rivals(self, best: Proposal) -> Bool {
 
 // Returns none unless the change reduces the total conflicts, repairs a cross and spoils none.
 pub fn assess(before: Study, standard: Standard, change: Change) -> Proposal? {
+  claim if result is not none and change is :swap(a, b) { before.is_helped_by_swap(a, b) }
+
   after = before.after(change)
   conflicts_after = after.total_conflicts()
   if conflicts_after >= before.total_conflicts() { return none }

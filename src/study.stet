@@ -12,6 +12,25 @@ pub type Study {
   pub readonly crosses: List<Cross>,
   pub readonly evidence: List<Evidence>,
 }
+  // A change gathers evidence again only for the crosses that it affects, and misses none.
+  claim @crosses.size == @rows.size and @evidence.size == @crosses.size
+  claim every plant in 0..@crosses.size {
+    @evidence[plant].conflicts == evidence.conflict_count(@rows, @crosses[plant])
+  }
+
+pub spec fn total(rows: [Row], crosses: [Cross]) -> Int {
+  crosses.sum(cross => evidence.conflict_count(rows, cross))
+}
+
+pub spec fn exchanged(rows: [Row], a: Plant, b: Plant) -> [Row] {
+  if a >= rows.size or b >= rows.size { return rows }
+  rows.with_item_at(a, rows[b]).with_item_at(b, rows[a])
+}
+
+// Whether exchanging two samples leaves fewer conflicts, when every cross is counted afresh.
+pub spec fn Study.is_helped_by_swap(self, a: Plant, b: Plant) -> Bool {
+  total(exchanged(@rows, a, b), @crosses) < total(@rows, @crosses)
+}
 
 pub fn Study.new(take rows: List<Row>, take parentages: List<Parentage>) -> Study {
   crosses = tracing.crosses(parentages, rows.size)
@@ -19,7 +38,11 @@ pub fn Study.new(take rows: List<Row>, take parentages: List<Parentage>) -> Stud
   Study { rows, parentages, crosses, evidence: gathered }
 }
 
-pub fn Study.total_conflicts(self) -> Int { @evidence.sum(found => found.conflicts) }
+pub fn Study.total_conflicts(self) -> Int {
+  claim result == total(@rows, @crosses)
+
+  @evidence.sum(found => found.conflicts)
+}
 
 // The plants whose crosses have more conflicts than reading errors explain.
 pub fn Study.in_conflict(self, standard: Standard) -> List<Plant> {
@@ -29,6 +52,10 @@ pub fn Study.in_conflict(self, standard: Standard) -> List<Plant> {
 pub type Change = swap(Plant, Plant) | reparent(List<Plant>, Substitute)
 
 pub fn Study.after(self, change: Change) -> Study {
+  claim if change is :swap(a, b) {
+    result.rows == exchanged(@rows, a, b) and result.crosses == @crosses
+  }
+
   match change {
     :swap(a, b) => @swapped(a, b)
     :reparent(plants, substitute) => @reparented(plants, substitute)
@@ -37,10 +64,23 @@ pub fn Study.after(self, change: Change) -> Study {
 
 // The study as it would be if these two plants had each other's samples.
 fn Study.swapped(self, a: Plant, b: Plant) -> Study {
+  claim result.rows == exchanged(@rows, a, b) and result.crosses == @crosses
+
   var rows = @rows, gathered = @evidence
   rows.swap(a, b)
   for plant, cross in @crosses {
-    if cross.involves(a) or cross.involves(b) { gathered[plant] = evidence.gather(rows, cross) }
+    invariant gathered.size == @evidence.size
+    invariant every i in 0..plant {
+      gathered[i].conflicts == evidence.conflict_count(rows, @crosses[i])
+    }
+
+    invariant every i in plant..gathered.size { gathered[i] == @evidence[i] }
+
+    if cross.involves(a) or cross.involves(b) {
+      gathered[plant] = evidence.gather(rows, cross)
+    } else {
+      proof others_are_unaffected(@rows, cross, a, b)
+    }
   }
 
   Study { rows, parentages: @parentages, crosses: @crosses, evidence: gathered }
@@ -59,4 +99,17 @@ fn Study.reparented(self, plants: [Plant], substitute: Substitute) -> Study {
   }
 
   Study { rows: @rows, parentages, crosses, evidence: gathered }
+}
+
+proof fn others_are_unaffected(rows: [Row], cross: Cross, a: Plant, b: Plant) {
+  require cross.child != a and not cross.first.has(a) and not cross.second.has(a)
+  require cross.child != b and not cross.first.has(b) and not cross.second.has(b)
+
+  claim evidence.conflict_count(exchanged(rows, a, b), cross)
+    == evidence.conflict_count(rows, cross)
+
+  prove every marker: Int {
+    inheritance.is_conflict(exchanged(rows, a, b), cross, marker)
+      == inheritance.is_conflict(rows, cross, marker)
+  }
 }
