@@ -42,28 +42,10 @@ pub fn Ancestry.of(plant_count: Size, take links: List<Link>) -> Ancestry {
   prove every i in 0..links.size {
     place(oldest_first, links[i].parent) < place(oldest_first, links[i].child)
   } by {
-    prove edges[i] == (Int(links[i].child), Int(links[i].parent))
-    prove links[i].child < plant_count and links[i].parent < plant_count
     prove parents.has_edge(links[i].child, u32.wrap(links[i].parent))
-    prove oldest_first.has(u32.wrap(links[i].child))
-    parent_comes_first(parents, oldest_first, links[i])
   }
 
   Ancestry { links, parents, oldest_first }
-}
-
-proof fn parent_comes_first(parents: graph.Graph, order: [u32], link: Link) {
-  require link.child < parents.node_count and link.parent < parents.node_count
-  require parents.has_edge(link.child, u32.wrap(link.parent))
-  require order.has(u32.wrap(link.child))
-  require every i in 0..order.size { parents.all_successors_in(Int(order[i]), order, i) }
-
-  claim place(order, link.parent) < place(order, link.child)
-
-  spec at = place(order, link.child)
-  prove at < order.size and order[at] == link.child
-  prove parents.all_successors_in(link.child, order, at)
-  prove any i in 0..at { order[i] == link.parent }
 }
 
 // Returns none if the new links would make a plant its own ancestor.

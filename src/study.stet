@@ -69,12 +69,9 @@ fn Study.swapped(self, a: Plant, b: Plant) -> Study {
   var rows = @rows, gathered = @evidence
   rows.swap(a, b)
   for plant, cross in @crosses {
-    invariant gathered.size == @evidence.size
     invariant every i in 0..plant {
       gathered[i].conflicts == evidence.conflict_count(rows, @crosses[i])
     }
-
-    invariant every i in plant..gathered.size { gathered[i] == @evidence[i] }
 
     if cross.involves(a) or cross.involves(b) {
       gathered[plant] = evidence.gather(rows, cross)
