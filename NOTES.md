@@ -4,6 +4,11 @@
 - SPEC.md gives no file formats. README.md describes the ones that were chosen.
 - SPEC.md doesn't say how many conflicts are "scattered", or how much evidence is "enough". The
   defaults, an error rate of 1% and 10 markers, are guesses to check against the laboratory.
+- Where one parent is missing at a marker, the plant can still conflict with the other parent, and
+  that counts, since no value of the missing call would help. Agreeing with one parent never
+  confirms a pedigree. Should such a marker be left out altogether?
+- Some laboratories write a missing value as 0, and others use 0 as a value. It's a value unless
+  `--missing 0` is given.
 
 ## Rules that must always hold
 1. A true offspring, read without errors, never conflicts with its parents, even after selfing.
@@ -12,3 +17,27 @@
 4. A sample swap is suggested only if it reduces total conflicts across all affected relatives.
 5. No suggestion makes a plant its own ancestor.
 6. No pedigree is called consistent without enough markers read in the plant and both parents.
+
+## Other rules
+- Names and values are compared exactly, with their case, after spaces around them are trimmed.
+- A repeated plant, sample or marker is refused, and so are an unknown pedigree column, a name with
+  a control character, and a pedigree that makes a plant its own ancestor.
+- A sample that no pedigree names is listed, and can still be a swap's partner or a new parent.
+- A plant is compared with each parent and with both, and any of the three can put it in conflict.
+  The allowance is the expected errors plus three standard deviations, and at least 1 unless the
+  error rate is 0.
+- The table's "agree" counts markers that agree with both parents, and its "conflict" those that
+  conflict with either or both. Verdicts and reading errors are for the data as given.
+- A change repairs a cross only if most of its conflicts become agreements, not missing calls. No
+  suggestion puts another cross in conflict.
+- Changes are ranked by the crosses that they repair, and then by the total conflicts left. Those
+  that repair as many, and fit about as well, are all listed.
+- A swap has to help both with and without the suggestions above it, and has to leave at least one
+  of its two plants with a sample that no family rejects.
+- A new parent always has a sample, and replaces one declared parent, for one family at a time.
+- A sample that two families reject and none confirms is suspect. The plant's own cross counts as a
+  family. A suspect isn't offered as a parent, and new parents are suggested around it only if each
+  of those families has one that fits.
+- A doubtful sample that matches another plant's is reported as a possible duplicate.
+- A marker is listed as unreliable if, leaving out the pedigrees in conflict, it conflicts in at
+  least three families and a fifth of those that checked it. It still counts.

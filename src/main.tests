@@ -66,6 +66,19 @@ test "a report without conflicts says which pedigrees lack evidence" with scenar
   })
 }
 
+const example_pedigrees: [u8] = embed "../example/pedigrees.csv"
+const example_markers: [u8] = embed "../example/markers.csv"
+const example_report: [u8] = embed "../example/report.txt"
+
+test "the example tells a swap, a wrong parent, a stray sample and a misreading apart"
+    with scenarios {
+  with_tool(() => {
+    write_file("p", example_pedigrees)
+    write_file("m", example_markers)
+    expect run_command("p m") == CommandResult { exit_code: 1, stdout: example_report.utf8_lossy() }
+  })
+}
+
 test "the exit code is 1 if there are more conflicts than reading errors explain" with scenarios {
   with_tool(() => {
     write_file("p", "plant,parent1,parent2\nLine,Ada,Bo\n")

@@ -59,8 +59,9 @@ for family in range(family_count):
 # No two mistakes share a cross, so that each has one right answer.
 chosen = []
 for name in rng.sample(list(declared), len(declared)):
-    relatives = {name, *declared[name][:2]}
-    if all(relatives.isdisjoint({other, *declared[other][:2]} & declared.keys()) and declared[name] != declared[other] for other in chosen):
+    bred = {name, *declared[name][:2]} & declared.keys()
+    is_apart = all(bred.isdisjoint({other, *declared[other][:2]}) for other in chosen)
+    if is_apart and all(declared[name] != declared[other] for other in chosen):
         chosen.append(name)
     if len(chosen) == 4 * mistake_count:
         break
@@ -92,7 +93,8 @@ with open("markers.csv", "w") as out:
         out.write(",".join([name] + [cell(a, b) for a, b in zip(*strands)]) + "\n")
 
 start = time.monotonic()
-run = subprocess.run([os.environ["PROGRAM"], "pedigrees.csv", "markers.csv"], capture_output=True, text=True)
+command = [os.environ["PROGRAM"], "pedigrees.csv", "markers.csv"]
+run = subprocess.run(command, capture_output=True, text=True)
 print(f"{len(samples)} samples and {marker_count} markers took {time.monotonic() - start:.1f} s")
 assert (run.returncode, run.stderr) == (1, ""), run.stderr
 
