@@ -79,7 +79,8 @@ looks just like a wrong parent.
 
 ## What's proved
 - A true offspring that's read correctly never conflicts with its parents, even after selfing.
-- A comparison counts as agreement or conflict only if every plant in it was read at that marker.
+- A marker counts as agreement or conflict in a comparison only if every plant in that comparison
+  was read there.
 - The order of a call's two values makes no difference to a comparison.
 - Each suggested swap lowers the total conflicts in the data as given, counted over every cross.
 - The declared parents and all the suggested ones together make no plant its own ancestor.

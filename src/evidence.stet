@@ -1,5 +1,5 @@
 // Adds up a cross's comparisons over all the markers, and judges the totals.
-import ./inheritance { Comparison, Cross, Outcome, Row }
+import ./inheritance { Comparison, Cross, Outcome, Plant, Row }
 
 pub data Tally { agreed: Size = 0, conflicts: Size = 0, silent: Size = 0 }
 
@@ -38,16 +38,33 @@ pub spec fn conflict_count(rows: [Row], cross: Cross) -> Int {
     .count(marker => inheritance.is_conflict(rows, cross, marker))
 }
 
+spec fn Tally.size(self) -> Int { @agreed + @conflicts + @silent }
+
+spec fn is_all_read(rows: [Row], child: Plant, one: [Plant], other: [Plant], marker: Int) -> Bool {
+  inheritance.call_at(rows, child, marker) is not :missing
+    and inheritance.is_read(rows, one, marker)
+    and inheritance.is_read(rows, other, marker)
+}
+
+// Whether each tally holds just those of the first `count` markers that were read in all its
+// plants.
+spec fn Evidence.leaves_out_missing(self, rows: [Row], cross: Cross, count: Int) -> Bool {
+  Cross { child, first, second, .. } = cross
+  markers = range_list(0, count)
+  @first.size() == markers.count(marker => is_all_read(rows, child, first, first, marker))
+    and @second.size() == markers.count(marker => is_all_read(rows, child, second, second, marker))
+    and @both.size() == markers.count(marker => is_all_read(rows, child, first, second, marker))
+}
+
 // Whether the child and both of its sides were read, and fit.
 pub spec fn is_agreement(rows: [Row], cross: Cross, marker: Int) -> Bool {
-  inheritance.call_at(rows, cross.child, marker) is not :missing
-    and inheritance.is_read(rows, cross.first, marker)
-    and inheritance.is_read(rows, cross.second, marker)
+  is_all_read(rows, cross.child, cross.first, cross.second, marker)
     and not inheritance.is_conflict(rows, cross, marker)
 }
 
 pub fn gather(rows: [Row], cross: Cross) -> Evidence {
   claim result.conflicts == conflict_count(rows, cross)
+  claim result.leaves_out_missing(rows, cross, rows[cross.child].size)
   claim result.both.agreed
     == range_list(0, rows[cross.child].size).count(marker => is_agreement(rows, cross, marker))
 

@@ -33,6 +33,10 @@ pub spec fn Study.is_helped_by_swap(self, a: Plant, b: Plant) -> Bool {
 }
 
 pub fn Study.new(take rows: List<Row>, take parentages: List<Parentage>) -> Study {
+  claim every plant in 0..result.crosses.size {
+    result.evidence[plant] == evidence.gather(result.rows, result.crosses[plant])
+  }
+
   crosses = tracing.crosses(parentages, rows.size)
   gathered = parallel.map(crosses, cross => evidence.gather(rows, cross))
   Study { rows, parentages, crosses, evidence: gathered }
