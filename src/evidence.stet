@@ -69,7 +69,13 @@ pub fn gather(rows: [Row], cross: Cross) -> Evidence {
     == range_list(0, rows[cross.child].size).count(marker => is_agreement(rows, cross, marker))
 
   var evidence = Evidence {}
-  for marker in 0..rows[cross.child].size { evidence.add(inheritance.compare(rows, cross, marker)) }
+  for marker in 0..rows[cross.child].size {
+    // The proof takes a long search without this.
+    invariant evidence.leaves_out_missing(rows, cross, marker)
+
+    evidence.add(inheritance.compare(rows, cross, marker))
+  }
+
   evidence
 }
 

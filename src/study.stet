@@ -73,6 +73,7 @@ fn Study.swapped(self, a: Plant, b: Plant) -> Study {
   var rows = @rows, gathered = @evidence
   rows.swap(a, b)
   for plant, cross in @crosses {
+    // The crosses so far are up to date, whether or not they were gathered again.
     invariant every i in 0..plant {
       gathered[i].conflicts == evidence.conflict_count(rows, @crosses[i])
     }
