@@ -1,5 +1,5 @@
 // Adds up a cross's comparisons over all the markers, and judges the totals.
-import ./inheritance { Comparison, Cross, Outcome, Plant, Row }
+import ./inheritance { Against, Comparison, Cross, Outcome, Plant, Row }
 
 pub data Tally { agreed: Size = 0, conflicts: Size = 0, silent: Size = 0 }
 
@@ -62,7 +62,43 @@ pub spec fn is_agreement(rows: [Row], cross: Cross, marker: Int) -> Bool {
     and not inheritance.is_conflict(rows, cross, marker)
 }
 
+// How many of the first `count` markers have this outcome in one of the three comparisons.
+pub spec fn outcome_count(
+  rows: [Row],
+  cross: Cross,
+  against: Against,
+  outcome: Outcome,
+  count: Int,
+) -> Int {
+  range_list(0, count)
+    .count(marker => inheritance.outcome_at(rows, cross, against, marker) == outcome)
+}
+
+spec fn Tally.counts(self, rows: [Row], cross: Cross, against: Against, count: Int) -> Bool {
+  @agreed == outcome_count(rows, cross, against, :agrees, count)
+    and @conflicts == outcome_count(rows, cross, against, :conflicts, count)
+    and @silent == outcome_count(rows, cross, against, :silent, count)
+}
+
+// Whether every number is what the first `count` markers give.
+pub spec fn Evidence.counts(self, rows: [Row], cross: Cross, count: Int) -> Bool {
+  @first.counts(rows, cross, :first, count)
+    and @second.counts(rows, cross, :second, count)
+    and @both.counts(rows, cross, :both, count)
+    and @conflicts
+      == range_list(0, count).count(marker => inheritance.is_conflict(rows, cross, marker))
+}
+
+pub spec fn marker_count(rows: [Row], cross: Cross) -> Int {
+  if cross.child < rows.size { rows[cross.child].size } else { 0 }
+}
+
+pub spec fn Evidence.is_for(self, rows: [Row], cross: Cross) -> Bool {
+  @counts(rows, cross, marker_count(rows, cross))
+}
+
 pub fn gather(rows: [Row], cross: Cross) -> Evidence {
+  claim result.is_for(rows, cross)
   claim result.conflicts == conflict_count(rows, cross)
   claim result.leaves_out_missing(rows, cross, rows[cross.child].size)
   claim result.both.agreed
@@ -70,8 +106,9 @@ pub fn gather(rows: [Row], cross: Cross) -> Evidence {
 
   var evidence = Evidence {}
   for marker in 0..rows[cross.child].size {
-    // The proof takes a long search without this.
+    // The proof takes a long search without these.
     invariant evidence.leaves_out_missing(rows, cross, marker)
+    invariant evidence.counts(rows, cross, marker)
 
     evidence.add(inheritance.compare(rows, cross, marker))
   }
@@ -127,4 +164,23 @@ pub fn Standard.verdict(self, evidence: Evidence) -> Verdict {
   } else {
     :consistent
   }
+}
+
+// Where no marker breaks the rule of inheritance, the pedigree is never accused of anything, and
+// it's confirmed as soon as enough markers were read.
+pub proof fn true_pedigree_is_never_accused(
+  rows: [Row],
+  cross: Cross,
+  found: Evidence,
+  standard: Standard,
+) {
+  require found.is_for(rows, cross)
+  require every marker in 0..marker_count(rows, cross) {
+    not inheritance.is_conflict(rows, cross, marker)
+  }
+
+  spec fully_read = range_list(0, marker_count(rows, cross))
+    .count(marker => is_all_read(rows, cross.child, cross.first, cross.second, marker))
+  claim standard.verdict(found)
+    == if fully_read >= standard.min_markers { Verdict.consistent } else { Verdict.unproven }
 }

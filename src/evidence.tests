@@ -30,6 +30,18 @@ test "each comparison has its own tally" {
   }
 }
 
+test "a selfed line's fixed markers are silent about each parent, and agree with the two" {
+  rows = [Call.pair(0, 0), :pair(0, 0), :pair(1, 1)].map(call => Frozen.of(List.filled(12, call)))
+  found = gather(rows, Cross { child: 0, first: [1], second: [2], is_selfed: true })
+  expect found == Evidence {
+    first: Tally { silent: 12 },
+    second: Tally { silent: 12 },
+    both: Tally { agreed: 12 },
+  }
+
+  expect Standard {}.verdict(found) == :consistent
+}
+
 test "a cross needs ten agreeing markers" {
   expect verdict_of([(:agreeing, 10)]) == :consistent
   expect verdict_of([(:agreeing, 9), (:conflicting, 1)]) == :unproven

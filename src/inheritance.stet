@@ -92,6 +92,9 @@ fn both_sides(first: Supply?, second: Supply?, may_have_lost_a_value: Bool) -> O
 
 pub fn compare(rows: [Row], cross: Cross, marker: Size) -> Comparison {
   claim result.has_conflict() == is_conflict(rows, cross, marker)
+  claim result.first == outcome_at(rows, cross, :first, marker)
+  claim result.second == outcome_at(rows, cross, :second, marker)
+  claim result.both == outcome_at(rows, cross, :both, marker)
 
   // A comparison counts, either way, only if every plant in it was read.
   spec has_child = call_at(rows, cross.child, marker) is not :missing
@@ -149,6 +152,29 @@ pub spec fn is_conflict(rows: [Row], cross: Cross, marker: Int) -> Bool {
   second_b = could_give(rows, cross.second, marker, b)
   is_fixed = cross.is_selfed and a == b and (first_a or second_a)
   not ((first_a and second_b) or (first_b and second_a) or is_fixed)
+}
+
+// Which of its sides a child is compared with.
+pub type Against = first | second | both
+
+pub spec fn outcome_at(rows: [Row], cross: Cross, against: Against, marker: Int) -> Outcome {
+  :pair(a, b) = call_at(rows, cross.child, marker) else return :unread
+  if against is :both {
+    if not is_read(rows, cross.first, marker) or not is_read(rows, cross.second, marker) {
+      return :unread
+    }
+
+    return if is_conflict(rows, cross, marker) { :conflicts } else { :agrees }
+  }
+
+  side = if against is :first { cross.first } else { cross.second }
+  if not is_read(rows, side, marker) { return :unread }
+  if cross.is_selfed and a == b { return :silent }
+  if carries(rows, side, marker, a) or carries(rows, side, marker, b) {
+    :agrees
+  } else {
+    :conflicts
+  }
 }
 
 // The cross gave a plant the values x and y, and any selfing since has kept one of them or both.
