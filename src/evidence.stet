@@ -129,12 +129,46 @@ pub fn Standard.expected_errors(self, markers_read: Size) -> Int {
 // The most conflicts that are put down to reading errors: the expected number, and three standard
 // deviations. A flat share would be too strict for a few markers, and too lax for thousands.
 pub fn Standard.allowance(self, markers_read: Size) -> Int {
+  claim every conflicts: Int {
+    (conflicts > result) == @is_too_many(conflicts, markers_read)
+  }
+
   expected = markers_read * @error_rate.units  // This is in ten-thousandths of a conflict.
   if expected == 0 { return 0 }
-  max(1, (expected + 300 * expected.isqrt()) / 10_000)
+  margin = (90_000 * expected).isqrt()
+  prove every conflicts: Int {
+    (10_000 * conflicts - expected > margin)
+      == is_above_root(10_000 * conflicts - expected, 90_000 * expected)
+  } by {
+    above_rounded_root(10_000 * conflicts - expected, 90_000 * expected, margin)
+  }
+
+  max(1, (expected + margin) / 10_000)
 }
 
-pub fn Standard.rejects(self, tally: Tally) -> Bool { tally.conflicts > @allowance(tally.read()) }
+// The same rule with no rounding. The variance of a count of rare errors is their expected number.
+pub spec fn Standard.is_too_many(self, conflicts: Int, markers_read: Int) -> Bool {
+  expected = markers_read * @error_rate.units
+  if expected == 0 { return conflicts > 0 }
+  conflicts > 1 and is_above_root(10_000 * conflicts - expected, 9 * 10_000 * expected)
+}
+
+spec fn is_above_root(number: Int, square: Int) -> Bool {
+  opaque
+  number > 0 and number * number > square
+}
+
+proof fn above_rounded_root(number: Int, square: Int, root: Int) {
+  require root >= 0, root * root <= square < (root + 1) * (root + 1)
+
+  claim (number > root) == is_above_root(number, square)
+}
+
+pub fn Standard.rejects(self, tally: Tally) -> Bool {
+  claim result == @is_too_many(tally.conflicts, tally.size())
+
+  tally.conflicts > @allowance(tally.read())
+}
 
 pub fn Standard.accepts(self, tally: Tally) -> Bool {
   tally.agreed >= @min_markers and not @rejects(tally)
@@ -181,6 +215,14 @@ pub proof fn true_pedigree_is_never_accused(
 
   spec fully_read = range_list(0, marker_count(rows, cross))
     .count(marker => is_all_read(rows, cross.child, cross.first, cross.second, marker))
-  claim standard.verdict(found)
-    == if fully_read >= standard.min_markers { Verdict.consistent } else { Verdict.unproven }
+  claim if standard.verdict(found) returns verdict {
+    if fully_read >= standard.min_markers { verdict is :consistent } else { verdict is :unproven }
+  }
+
+  prove every against: Against {
+    outcome_count(rows, cross, against, :conflicts, marker_count(rows, cross)) == 0
+  }
+
+  prove found.conflicts == 0
+  prove found.both.agreed == fully_read
 }

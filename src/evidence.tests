@@ -57,6 +57,11 @@ test "the allowance for reading errors is a smaller share of more markers" {
   expect Standard { error_rate: 0 }.allowance(1000) == 0
 }
 
+test "the allowance is rounded only once" {
+  // 3.44 errors are expected in 344 markers, and three standard deviations make that 9.004.
+  expect Standard {}.allowance(343) == 8 and Standard {}.allowance(344) == 9
+}
+
 test "missing calls neither confirm a cross nor dilute its conflicts" {
   gap = each(Marker.child_missing, Marker.one_parent_missing)
   expect verdict_of([(:agreeing, 9), (gap, 1000)]) == :unproven
