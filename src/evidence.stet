@@ -165,12 +165,14 @@ proof fn above_rounded_root(number: Int, square: Int, root: Int) {
 }
 
 pub fn Standard.rejects(self, tally: Tally) -> Bool {
-  claim result == @is_too_many(tally.conflicts, tally.size())
+  claim result == @rules_out(tally)
 
   tally.conflicts > @allowance(tally.read())
 }
 
 pub fn Standard.accepts(self, tally: Tally) -> Bool {
+  claim result == @confirms(tally)
+
   tally.agreed >= @min_markers and not @rejects(tally)
 }
 
@@ -181,13 +183,31 @@ pub table Verdict | text: Str {
   unproven        | "not enough evidence"
 }
 
+pub spec fn Standard.rules_out(self, tally: Tally) -> Bool {
+  @is_too_many(tally.conflicts, tally.size())
+}
+
+pub spec fn Standard.confirms(self, tally: Tally) -> Bool {
+  tally.agreed >= @min_markers and not @rules_out(tally)
+}
+
+// Any one of the three comparisons is enough.
+pub spec fn Standard.condemns(self, evidence: Evidence) -> Bool {
+  @rules_out(evidence.first) or @rules_out(evidence.second) or @rules_out(evidence.both)
+}
+
 pub fn Standard.is_in_conflict(self, evidence: Evidence) -> Bool {
+  claim result == @condemns(evidence)
+
   @rejects(evidence.first) or @rejects(evidence.second) or @rejects(evidence.both)
 }
 
 pub fn Standard.verdict(self, evidence: Evidence) -> Verdict {
   claim if result is :consistent | :reading_errors { evidence.both.agreed >= @min_markers }
   claim if result is :consistent { evidence.conflicts == 0 }
+  claim if result is :reading_errors { evidence.conflicts > 0 }
+  claim (result is :in_conflict) == @condemns(evidence)
+  claim if result is :unproven { evidence.both.agreed < @min_markers }
 
   if @is_in_conflict(evidence) {
     :in_conflict
@@ -225,4 +245,32 @@ pub proof fn true_pedigree_is_never_accused(
 
   prove found.conflicts == 0
   prove found.both.agreed == fully_read
+}
+
+// Which parent is written first changes neither the verdict nor the numbers beside it.
+pub proof fn parents_order_is_ignored(
+  rows: [Row],
+  cross: Cross,
+  found: Evidence,
+  reversed: Evidence,
+  standard: Standard,
+) {
+  spec other = Cross { ..cross, first: cross.second, second: cross.first }
+
+  require found.is_for(rows, cross), reversed.is_for(rows, other)
+
+  claim reversed == Evidence { ..found, first: found.second, second: found.first }
+  claim if standard.verdict(found) returns one {
+    if standard.verdict(reversed) returns same { one == same }
+  }
+
+  prove every marker: Int {
+    inheritance.is_conflict(rows, cross, marker) == inheritance.is_conflict(rows, other, marker)
+      and inheritance.outcome_at(rows, cross, :first, marker)
+        == inheritance.outcome_at(rows, other, :second, marker)
+      and inheritance.outcome_at(rows, cross, :second, marker)
+        == inheritance.outcome_at(rows, other, :first, marker)
+      and inheritance.outcome_at(rows, cross, :both, marker)
+        == inheritance.outcome_at(rows, other, :both, marker)
+  }
 }

@@ -13,13 +13,19 @@ fn Marker.calls(self) -> List<Call> {
   }
 }
 
-fn evidence_of(runs: [(Marker, Size)]) -> Evidence {
+fn evidence_of(runs: [(Marker, Size)], is_reversed: Bool = false) -> Evidence {
   markers = runs.flat_map(((marker, count)) => List.filled(count, marker))
   rows = List.filled_by(3, plant => Frozen.of(markers.map(marker => marker.calls()[plant])))
-  gather(rows, Cross { child: 0, first: [1], second: [2], is_selfed: false })
+  (first, second) = if is_reversed { (Plant(2), Plant(1)) } else { (Plant(1), Plant(2)) }
+  gather(rows, Cross { child: 0, first: [first], second: [second], is_selfed: false })
 }
 
-fn verdict_of(runs: [(Marker, Size)]) -> Verdict { Standard {}.verdict(evidence_of(runs)) }
+// Each case is tried with the parents in both orders.
+fn verdict_of(runs: [(Marker, Size)]) -> Verdict {
+  verdict = Standard {}.verdict(evidence_of(runs))
+  expect Standard {}.verdict(evidence_of(runs, is_reversed: true)) == verdict
+  verdict
+}
 
 test "each comparison has its own tally" {
   expect evidence_of(Marker.all.map(marker => (marker, Size(2)))) == Evidence {

@@ -88,6 +88,15 @@ test "the exit code is 1 if there are more conflicts than reading errors explain
   })
 }
 
+test "a parent is ruled out in either column, where the other is unknown" with scenarios {
+  parents = each("Ada,", ",Ada", "Ada,Lost", "Lost,Ada")
+  with_tool(() => {
+    write_file("p", "plant,parent1,parent2\nBo,{parents}\n")
+    outcome = run_command("p m")
+    expect outcome.exit_code == 1 and outcome.stdout.contains("The markers rule out Ada.")
+  })
+}
+
 test "scattered conflicts are listed by marker" with scenarios {
   with_tool(() => {
     write_file("p", "plant,parent1,parent2\nLine,Ada,Bo\n")
