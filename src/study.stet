@@ -1,7 +1,7 @@
 // The samples and the declared parents, with the evidence on each sampled plant's cross.
 import parallel
 import ./evidence { Evidence, Standard }
-import ./inheritance { Cross, Plant, Row }
+import ./inheritance { Against, Cross, Outcome, Plant, Row }
 import ./pedigree { Parentage, Substitute }
 import ./tracing
 
@@ -17,6 +17,9 @@ pub type Study {
   claim every plant in 0..@crosses.size {
     @evidence[plant].conflicts == evidence.conflict_count(@rows, @crosses[plant])
   }
+
+  claim every plant in 0..@crosses.size { @evidence[plant].is_for(@rows, @crosses[plant]) }
+  claim every plant in 0..@crosses.size { @crosses[plant].child == plant }
 
 pub spec fn total(rows: [Row], crosses: [Cross]) -> Int {
   crosses.sum(cross => evidence.conflict_count(rows, cross))
@@ -50,6 +53,10 @@ pub fn Study.total_conflicts(self) -> Int {
 
 // The plants whose crosses have more conflicts than reading errors explain.
 pub fn Study.in_conflict(self, standard: Standard) -> List<Plant> {
+  claim every plant: Plant {
+    result.has(plant) == (plant < @evidence.size and standard.condemns(@evidence[plant]))
+  }
+
   @crosses.map(cross => cross.child).filter(plant => standard.is_in_conflict(@evidence[plant]))
 }
 
@@ -77,6 +84,8 @@ fn Study.swapped(self, a: Plant, b: Plant) -> Study {
     invariant every i in 0..plant {
       gathered[i].conflicts == evidence.conflict_count(rows, @crosses[i])
     }
+
+    invariant every i in 0..plant { gathered[i].is_for(rows, @crosses[i]) }
 
     if cross.involves(a) or cross.involves(b) {
       gathered[plant] = evidence.gather(rows, cross)
@@ -109,9 +118,22 @@ proof fn others_are_unaffected(rows: [Row], cross: Cross, a: Plant, b: Plant) {
 
   claim evidence.conflict_count(exchanged(rows, a, b), cross)
     == evidence.conflict_count(rows, cross)
+  claim every found: Evidence {
+    found.is_for(exchanged(rows, a, b), cross) == found.is_for(rows, cross)
+  }
 
   prove every marker: Int {
     inheritance.is_conflict(exchanged(rows, a, b), cross, marker)
       == inheritance.is_conflict(rows, cross, marker)
+  }
+
+  prove every against: Against, marker: Int {
+    inheritance.outcome_at(exchanged(rows, a, b), cross, against, marker)
+      == inheritance.outcome_at(rows, cross, against, marker)
+  }
+
+  prove every against: Against, outcome: Outcome, count: Int {
+    evidence.outcome_count(exchanged(rows, a, b), cross, against, outcome, count)
+      == evidence.outcome_count(rows, cross, against, outcome, count)
   }
 }
