@@ -30,6 +30,7 @@
   conflict with either or both. Verdicts and reading errors are for the data as given.
 - A change repairs a cross only if most of its conflicts become agreements, not missing calls. No
   suggestion puts another cross in conflict.
+- A selfing is turned into a cross only if both of its new sides can be compared.
 - Changes are ranked by the crosses that they repair, and then by the total conflicts left. Those
   that repair as many, and fit about as well, are all listed.
 - A swap has to help both with and without the suggestions above it, and has to leave at least one

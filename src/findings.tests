@@ -88,6 +88,17 @@ test "a selfing may have been of another plant, or a cross, and a cross may have
   expect lines.contains("Replace D with B as a parent of Selfed.")
 }
 
+test "a selfing of an unsampled plant becomes a cross only if both its sides can be compared" {
+  (first, second) = each(("B", ""), ("", "B"))
+  var plants = two_families()
+  plants.cross("F1", "C", "C")
+  plants.cross("Z", "F1", "F1")
+  plants.declare("F1", first, second)
+  plants.withhold("F1 Y1 Y2")
+  expect found(plants).contains("Replace B with C as a parent of F1.")
+  expect not found(plants).contains("on one side of the selfing")
+}
+
 test "without other relatives, a wrong parent looks just like a swap" {
   var plants = Nursery()
   plants.founders("A B C")

@@ -17,7 +17,8 @@ pub type Row = Frozen<List<Call>>
 pub type Side = List<Plant>
 
 // If `is_selfed`, the child isn't the first plant of the cross, but descends from it by selfing.
-pub data Cross { child: Plant, first: Side, second: Side, is_selfed: Bool }
+// If that first plant is named but has no sample, it's `via`, and the sides are its parents.
+pub data Cross { child: Plant, first: Side, second: Side, is_selfed: Bool, via: Plant? = none }
 
 pub fn Cross.involves(self, plant: Plant) -> Bool {
   @child == plant or @first.has(plant) or @second.has(plant)
@@ -32,6 +33,7 @@ pub fn Cross.exchanged(self, a: Plant, b: Plant) -> Cross {
     first: @first.map(plant => exchange(plant, a, b)),
     second: @second.map(plant => exchange(plant, a, b)),
     is_selfed: @is_selfed,
+    via: @via,
   }
 }
 

@@ -32,17 +32,18 @@ fn up_to_samples(
 }
 
 pub fn cross_of(child: Plant, sample_count: Size, parentage_of: fn(Plant) -> Parentage) -> Cross {
-  var parentage = parentage_of(child), is_selfed = parentage.selfings > 0
+  var parentage = parentage_of(child), via: Plant? = none
   while parentage.selfed_parent() is some(parent) and parent >= sample_count {
     parentage = parentage_of(parent)
-    is_selfed = true
+    via = parent
   }
 
   Cross {
     child,
     first: side_of(parentage.first, sample_count, parentage_of),
     second: side_of(parentage.second, sample_count, parentage_of),
-    is_selfed,
+    is_selfed: parentage_of(child).selfings > 0 or via is not none,
+    via,
   }
 }
 

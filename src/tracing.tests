@@ -12,8 +12,10 @@ test "sampled parents are the sides" {
 }
 
 test "selfings can be counted or written out" {
-  rows = each("X,A,B,2", "X,F2,F2,\nF2,F1,F1,\nF1,A,B,", "X,F2,F2,0\nF2,A,B,1")
-  expect traced(rows) == Cross { child: 0, first: [1], second: [2], is_selfed: true }
+  line = Cross { child: 0, first: [1], second: [2], is_selfed: true }
+  expect traced("X,A,B,2") == line
+  expect traced("X,F2,F2,\nF2,F1,F1,\nF1,A,B,") == Cross { ..line, via: 5 }
+  expect traced("X,F2,F2,0\nF2,A,B,1") == Cross { ..line, via: 4 }
 }
 
 test "an unsampled parent stands for its own parents" {
