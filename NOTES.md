@@ -22,6 +22,7 @@
 - Names and values are compared exactly, with their case, after spaces around them are trimmed.
 - A repeated plant, sample or marker is refused, and so are an unknown pedigree column, a name with
   a control character, and a pedigree that makes a plant its own ancestor.
+- Which parent is written first changes nothing in the report, but for the table's "parents".
 - A sample that no pedigree names is listed, and can still be a swap's partner or a new parent.
 - A plant is compared with each parent and with both, and any of the three can put it in conflict.
   The allowance is the expected errors plus three standard deviations, and at least 1 unless the

@@ -118,6 +118,19 @@ test "reversing calls doesn't change the report" (seed: u16) {
     == report_on(plants.pedigree_file(), plants.marker_file())
 }
 
+// The table at the end is left out, since it shows the parents as they were written.
+test "reversing parents doesn't change the report" (seed: u16) {
+  plants = careless_nursery(seed)
+  var rng = random.stream(seed, 3), lines = List<Text>()
+  for at, line in plants.pedigree_file().lines() {
+    [name, first, second, selfings] = line.split(',').list() else panic("a row has four cells")
+    lines.push(if at > 0 and rng.chance(0.5) { "{name},{second},{first},{selfings}" } else { line })
+  }
+
+  expect report_on(lines.join("\n"), plants.marker_file()).cut_text("Pedigrees as declared").0
+    == report_on(plants.pedigree_file(), plants.marker_file()).cut_text("Pedigrees as declared").0
+}
+
 test "markers that are missing everywhere change only the report's first line" (seed: u16) {
   plants = careless_nursery(seed)
   var padded = ""

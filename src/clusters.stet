@@ -52,7 +52,7 @@ fn in_family(
   cross = current.crosses[plants[0]]
   found = current.evidence[plants[0]]
   excluded = ruled_out(standard, cross, found)
-  parents = if excluded.is_empty() { Set.of(cross.first + cross.second).keys() } else { excluded }
+  parents = if excluded.is_empty() { cross.parents() } else { excluded }
 
   // If a whole family fails, it's unlikely that each of its samples is mislabeled.
   family = standing.family_of(cross)

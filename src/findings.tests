@@ -113,6 +113,20 @@ test "without other relatives, a wrong parent looks just like a swap" {
     """
 }
 
+test "a tie between two parents isn't settled by which is written first" {
+  (first, second) = each(("A", "B"), ("B", "A"))
+  var plants = Nursery()
+  plants.founders("A B C")
+  plants.cross("X", "A", "C")
+  plants.declare("X", first, second)
+  plants.mislabel("B", "A")
+  plants.cross("Y1", "A", "A")
+  plants.cross("Y2", "A", "A")
+  plants.declare("Y2", "B", "B")
+  expect found(plants)
+    .contains("- Replace A with C as a parent of X.\n- Replace B with C as a parent of X.")
+}
+
 test "two suggestions don't make a loop between them" {
   var plants = Nursery()
   plants.founders("A B Hidden")

@@ -24,7 +24,8 @@ pub fn Cross.involves(self, plant: Plant) -> Bool {
   @child == plant or @first.has(plant) or @second.has(plant)
 }
 
-pub fn Cross.plants(self) -> List<Plant> { [@child] + @first + @second }
+// The plants on either side, each once, in an order that doesn't depend on which side is first.
+pub fn Cross.parents(self) -> List<Plant> { Set.of(@first + @second).keys().sorted() }
 
 // The cross with `a` in place of `b`, and `b` in place of `a`.
 pub fn Cross.exchanged(self, a: Plant, b: Plant) -> Cross {

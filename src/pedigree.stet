@@ -6,7 +6,14 @@ import ./sheet { Mistake }
 // `selfings` is the number of generations of selfing between the cross and the plant.
 pub data Parentage { first: Plant? = none, second: Plant? = none, selfings: Size = 0 }
 
-pub fn Parentage.parents(self) -> List<Plant> { [@first, @second].filter_map(parent => parent) }
+// They're sorted, so that no search or tie depends on which was written first.
+pub fn Parentage.parents(self) -> List<Plant> {
+  match (@first, @second) {
+    (some(one), some(other)) => [min(one, other), max(one, other)]
+    (some(only), none) | (none, some(only)) => [only]
+    (none, none) => []
+  }
+}
 
 pub fn Parentage.is_declared(self) -> Bool { @first is not none or @second is not none }
 
@@ -121,9 +128,12 @@ pub fn read(text: Str, samples: [Text]) -> Pedigree {
       fail Mistake { line, message: "the plant {name} has two rows" }
     }
 
+    // New parents are numbered by name, since numbers settle ties and the columns' order mustn't.
+    (first, second) = (cells[columns.first], cells[columns.second])
+    if second < first { _ = read_parent(edit numbers, second, line) }
     parentage = Parentage {
-      first: read_parent(edit numbers, cells[columns.first], line),
-      second: read_parent(edit numbers, cells[columns.second], line),
+      first: read_parent(edit numbers, first, line),
+      second: read_parent(edit numbers, second, line),
       selfings: if columns.selfings is some(at) { read_selfings(cells[at], line) } else { 0 },
     }
 

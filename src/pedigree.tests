@@ -13,6 +13,10 @@ test "sampled plants come first, and a parent needs no row" {
     == [Parentage { first: 2 }, Parentage {}, Parentage { first: 3, second: 1 }, Parentage {}]
 }
 
+test "a plant's number doesn't depend on its column" {
+  expect read("{header}Cy,{each("Ada,Bo", "Bo,Ada")},\n", []).names == ["Cy", "Ada", "Bo"]
+}
+
 test "selfings may be left blank" {
   family = read("{header}Cy,Ada,Bo,5\nDi,Cy,Cy,\n", ["Cy", "Di"])
   expect family.parentages[0].selfings == 5 and family.parentages[0].selfed_parent() is none

@@ -59,7 +59,7 @@ fn swaps_for(current: Study, standard: Standard, plant: Plant) -> List<(Plant, P
   cross = current.crosses[plant]
   problem = Fault(current.rows, cross, standard)
   var swaps = List<(Plant, Plant)>()
-  for member in Set.of(cross.plants()) {
+  for member in [cross.child] + cross.parents() {
     for other in 0..current.rows.size {
       if problem.is_repaired_by(current.rows, cross.exchanged(member, other)) {
         swaps.push((min(member, other), max(member, other)))
@@ -184,7 +184,7 @@ fn parent_proposals(
   var suited = Map<(Substitute, List<Plant>), Set<Plant>>()
   for correction in found.flat_map(each => each) {
     if standings[correction.substitute.to].is_suspect() { continue }
-    parents = current.parentages[correction.plant].parents().sorted()
+    parents = current.parentages[correction.plant].parents()
     suited.get_or_insert((correction.substitute, parents), Set()).add(correction.plant)
   }
 
