@@ -196,6 +196,24 @@ pub spec fn Standard.condemns(self, evidence: Evidence) -> Bool {
   @rules_out(evidence.first) or @rules_out(evidence.second) or @rules_out(evidence.both)
 }
 
+// The next three say the same of a cross's calls, with no tallies in between.
+pub spec fn Standard.is_ruled_out(self, rows: [Row], cross: Cross, against: Against) -> Bool {
+  count = marker_count(rows, cross)
+  agreed = outcome_count(rows, cross, against, :agrees, count)
+  conflicts = outcome_count(rows, cross, against, :conflicts, count)
+  @is_too_many(conflicts, agreed + conflicts + outcome_count(rows, cross, against, :silent, count))
+}
+
+pub spec fn Standard.has_enough(self, rows: [Row], cross: Cross, against: Against) -> Bool {
+  outcome_count(rows, cross, against, :agrees, marker_count(rows, cross)) >= @min_markers
+}
+
+pub spec fn Standard.is_condemned(self, rows: [Row], cross: Cross) -> Bool {
+  @is_ruled_out(rows, cross, :first)
+    or @is_ruled_out(rows, cross, :second)
+    or @is_ruled_out(rows, cross, :both)
+}
+
 pub fn Standard.is_in_conflict(self, evidence: Evidence) -> Bool {
   claim result == @condemns(evidence)
 
@@ -272,5 +290,14 @@ pub proof fn parents_order_is_ignored(
         == inheritance.outcome_at(rows, other, :first, marker)
       and inheritance.outcome_at(rows, cross, :both, marker)
         == inheritance.outcome_at(rows, other, :both, marker)
+  }
+}
+
+pub proof fn condemned_cross_has_a_conflict(rows: [Row], cross: Cross, standard: Standard) {
+  claim if standard.is_condemned(rows, cross) { conflict_count(rows, cross) > 0 }
+
+  prove every against: Against {
+    outcome_count(rows, cross, against, :conflicts, marker_count(rows, cross))
+      <= conflict_count(rows, cross)
   }
 }

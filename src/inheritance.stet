@@ -95,9 +95,7 @@ fn both_sides(first: Supply?, second: Supply?, may_have_lost_a_value: Bool) -> O
 
 pub fn compare(rows: [Row], cross: Cross, marker: Size) -> Comparison {
   claim result.has_conflict() == is_conflict(rows, cross, marker)
-  claim result.first == outcome_at(rows, cross, :first, marker)
-  claim result.second == outcome_at(rows, cross, :second, marker)
-  claim result.both == outcome_at(rows, cross, :both, marker)
+  claim result.is_at(rows, cross, marker)
 
   // A comparison counts, either way, only if every plant in it was read.
   spec has_child = call_at(rows, cross.child, marker) is not :missing
@@ -178,6 +176,12 @@ pub spec fn outcome_at(rows: [Row], cross: Cross, against: Against, marker: Int)
   } else {
     :conflicts
   }
+}
+
+pub spec fn Comparison.is_at(self, rows: [Row], cross: Cross, marker: Int) -> Bool {
+  @first == outcome_at(rows, cross, :first, marker)
+    and @second == outcome_at(rows, cross, :second, marker)
+    and @both == outcome_at(rows, cross, :both, marker)
 }
 
 // The cross gave a plant the values x and y, and any selfing since has kept one of them or both.
