@@ -15,6 +15,7 @@ pub data Explanation {
   conflicts_before: Int,
   choices: List<Choice>,
   suspects: List<Plant>,
+  before: ProofOnly<Study>,  // The study after the first choice of each explanation above.
 }
 
 pub type Advice {
@@ -30,6 +31,27 @@ pub type Advice {
   claim every explanation in @explanations {
     every choice in explanation.choices { is_allowed(choice.change, @given, @lineage.links) }
   }
+
+  // Each explanation starts where the one above it ends, and each choice improves on that.
+  claim every explanation in @explanations { explanation.is_sound(@standard) }
+  claim leads_to(@given, @explanations, @corrected)
+
+spec fn Explanation.is_sound(self, standard: Standard) -> Bool {
+  @conflicts_before == study.total(@before.rows, @before.crosses)
+    and every choice in @choices { choice.improves(@before, standard) }
+}
+
+spec fn Choice.improves(self, before: Study, standard: Standard) -> Bool {
+  search.is_improvement(standard, before, @change, @conflicts_after)
+}
+
+spec fn leads_to(given: Study, explanations: [Explanation], corrected: Study) -> Bool {
+  last = explanations.last() else return identical(corrected, given)
+  last.choices.size > 0
+    and last.before.after(last.choices[0].change) returns _
+    and identical(last.before.after(last.choices[0].change), corrected)
+    and leads_to(given, explanations[..explanations.size - 1], last.before)
+}
 
 spec fn is_allowed(change: Change, given: Study, links: [Link]) -> Bool {
   match change {
@@ -59,6 +81,14 @@ fn Advice.admit(edit self, change: Change) -> Bool {
 // Returns none if the proposal may not be suggested, or if suggestions that were made since the
 // search have changed what it repairs.
 fn Advice.choice_for(edit self, proposal: Proposal) -> Choice? {
+  claim if result is some(choice) {
+    choice.change == proposal.change
+      and choice.improves(@corrected, @standard)
+      and is_allowed(choice.change, @given, @lineage.links)
+  }
+
+  claim (old @lineage.links).is_prefix_of(@lineage.links)
+
   fresh = try search.assess(@corrected, @standard, proposal.change)
   if fresh.repaired != proposal.repaired or not @admit(proposal.change) { return none }
   Choice { change: proposal.change, conflicts_after: fresh.conflicts_after }
@@ -72,6 +102,8 @@ fn Advice.consider(edit self, best: Proposal, lesser: [Proposal]) -> Bool {
   first = @choice_for(best) else return false
   var choices: List<Choice> = [first], suspects = Set.of(best.suspects)
   for other in lesser {
+    invariant every choice in choices { is_allowed(choice.change, @given, @lineage.links) }
+
     if other.rivals(best) and @choice_for(other) is some(choice) {
       choices.push(choice)
       suspects.extend(other.suspects)
@@ -86,6 +118,7 @@ fn Advice.consider(edit self, best: Proposal, lesser: [Proposal]) -> Bool {
     conflicts_before: @corrected.total_conflicts(),
     choices,
     suspects: suspects.keys(),
+    before: proof_only(@corrected),
   })
 
   @corrected = after

@@ -28,9 +28,48 @@ pub fn Proposal.rivals(self, best: Proposal) -> Bool {
     and (is_close or @conflicts_left <= @errors_expected)
 }
 
+pub spec fn is_in_conflict(standard: Standard, current: Study, plant: Int) -> Bool {
+  0 <= plant < current.crosses.size and standard.is_condemned(current.rows, current.crosses[plant])
+}
+
+spec fn is_spoiled(standard: Standard, before: Study, after: Study, plant: Int) -> Bool {
+  is_in_conflict(standard, after, plant) and not is_in_conflict(standard, before, plant)
+}
+
+spec fn is_repaired(standard: Standard, before: Study, after: Study, plant: Int) -> Bool {
+  is_in_conflict(standard, before, plant)
+    and plant < after.crosses.size
+    and fault.is_repair(
+      standard,
+      before.rows,
+      before.crosses[plant],
+      after.rows,
+      after.crosses[plant],
+    )
+}
+
+// Whether the change lowers the total to `conflicts_after`, repairs a cross and spoils none.
+pub spec fn is_improvement(
+  standard: Standard,
+  before: Study,
+  change: Change,
+  conflicts_after: Int,
+) -> Bool {
+  opaque
+  if not (before.after(change) returns _) { return false }
+  after = before.after(change)
+  conflicts_after == study.total(after.rows, after.crosses)
+    and conflicts_after < study.total(before.rows, before.crosses)
+    and (any plant in 0..after.crosses.size { is_repaired(standard, before, after, plant) })
+    and (every plant in 0..after.crosses.size { not is_spoiled(standard, before, after, plant) })
+}
+
 // Returns none unless the change reduces the total conflicts, repairs a cross and spoils none.
 pub fn assess(before: Study, standard: Standard, change: Change) -> Proposal? {
   claim if result is not none and change is :swap(a, b) { before.is_helped_by_swap(a, b) }
+  claim if result is some(proposal) {
+    is_improvement(standard, before, change, proposal.conflicts_after)
+  }
 
   after = before.after(change)
   conflicts_after = after.total_conflicts()
@@ -38,6 +77,9 @@ pub fn assess(before: Study, standard: Standard, change: Change) -> Proposal? {
 
   var repaired = List<Plant>()
   for plant, found in before.evidence {
+    invariant every i in 0..plant { not is_spoiled(standard, before, after, i) }
+    invariant every i in repaired { is_repaired(standard, before, after, i) }
+
     if found == after.evidence[plant] { continue }
     if standard.is_in_conflict(found) {
       problem = Fault(before.rows, before.crosses[plant], standard)
@@ -48,6 +90,7 @@ pub fn assess(before: Study, standard: Standard, change: Change) -> Proposal? {
   }
 
   if repaired.is_empty() { return none }
+  prove is_repaired(standard, before, after, repaired[0])
   conflicts_left = repaired.sum(plant => after.evidence[plant].conflicts)
   errors_expected =
     standard.expected_errors(repaired.sum(plant => after.evidence[plant].most_read()))

@@ -32,6 +32,7 @@ pub spec fn exchanged(rows: [Row], a: Plant, b: Plant) -> [Row] {
 
 // Whether exchanging two samples leaves fewer conflicts, when every cross is counted afresh.
 pub spec fn Study.is_helped_by_swap(self, a: Plant, b: Plant) -> Bool {
+  opaque
   total(exchanged(@rows, a, b), @crosses) < total(@rows, @crosses)
 }
 
@@ -63,6 +64,7 @@ pub fn Study.in_conflict(self, standard: Standard) -> List<Plant> {
 pub type Change = swap(Plant, Plant) | reparent(List<Plant>, Substitute)
 
 pub fn Study.after(self, change: Change) -> Study {
+  claim result.rows.size == @rows.size
   claim if change is :swap(a, b) {
     result.rows == exchanged(@rows, a, b) and result.crosses == @crosses
   }
