@@ -3,6 +3,7 @@
 import ./ancestry { Ancestry, Link }
 import ./evidence { Standard }
 import ./inheritance { Plant }
+import ./pedigree
 import ./search { Proposal }
 import ./study { Change, Study }
 
@@ -31,6 +32,9 @@ pub type Advice {
   claim every explanation in @explanations {
     every choice in explanation.choices { is_allowed(choice.change, @given, @lineage.links) }
   }
+
+  claim pedigree.are_linked(@given.parentages, @lineage.links)
+  claim pedigree.are_linked(@corrected.parentages, @lineage.links)
 
   // Each explanation starts where the one above it ends, and each choice improves on that.
   claim every explanation in @explanations { explanation.is_sound(@standard) }
@@ -150,7 +154,9 @@ fn Advice.search_once(edit self) {
 
 // One mistake can hide another in the same cross, so this searches until it finds nothing new.
 pub fn advise(take given: Study, take lineage: Ancestry, standard: Standard) -> Advice {
-  claim identical(result.given, old given)
+  proved require pedigree.are_linked(given.parentages, lineage.links)
+
+  claim identical(result.given, old given) and result.standard == standard
   claim (old lineage.links).is_prefix_of(result.lineage.links)
 
   var advice = Advice { standard, lineage, given, corrected: given, explanations: [] }

@@ -6,8 +6,19 @@ import ./sheet { Mistake }
 // `selfings` is the number of generations of selfing between the cross and the plant.
 pub data Parentage { first: Plant? = none, second: Plant? = none, selfings: Size = 0 }
 
+pub spec fn Parentage.names(self, parent: Plant) -> Bool { @first == parent or @second == parent }
+
+// Whether there's a link from each plant to each of its parents.
+pub spec fn are_linked(parentages: [Parentage], links: [Link]) -> Bool {
+  every child in 0..parentages.size, parent: Plant {
+    if parentages[child].names(parent) { links.has(Link { child, parent }) }
+  }
+}
+
 // They're sorted, so that no search or tie depends on which was written first.
 pub fn Parentage.parents(self) -> List<Plant> {
+  claim every plant: Plant { result.has(plant) == @names(plant) }
+
   match (@first, @second) {
     (some(one), some(other)) => [min(one, other), max(one, other)]
     (some(only), none) | (none, some(only)) => [only]
@@ -35,6 +46,10 @@ pub fn Parentage.roles(self) -> List<Role> {
 }
 
 pub fn Parentage.with_substitute(self, substitute: Substitute) -> Parentage {
+  claim every parent: Plant {
+    if result.names(parent) { @names(parent) or parent == substitute.to }
+  }
+
   Substitute { from, to, role } = substitute
   Parentage {
     first: if @first == from and role is not :half_of_selfing { to } else { @first },
@@ -43,13 +58,14 @@ pub fn Parentage.with_substitute(self, substitute: Substitute) -> Parentage {
   }
 }
 
-pub data Pedigree {
-  names: List<Text>,
-  parentages: List<Parentage>,
-  sample_count: Size,   // The plants with lower numbers have samples.
-  listed: List<Plant>,  // The plants that have a row, in the file's order.
-  ancestry: Ancestry,
+pub type Pedigree {
+  pub readonly names: List<Text>,
+  pub readonly parentages: List<Parentage>,
+  pub readonly sample_count: Size,   // The plants with lower numbers have samples.
+  pub readonly listed: List<Plant>,  // The plants that have a row, in the file's order.
+  pub readonly ancestry: Ancestry,
 }
+  claim are_linked(@parentages, @ancestry.links)
 
 data Columns { plant: Size, first: Size, second: Size, selfings: Size? }
 
@@ -97,8 +113,10 @@ data Declaration { line: Size, parentage: Parentage }
 fn assemble(take names: List<Text>, sample_count: Size, rows: Map<Plant, Declaration>) -> Pedigree {
   var parentages = List.filled(names.size, Parentage {}), links = List<Link>()
   for child, row in rows {
+    invariant are_linked(parentages, links)
+
     parentages[child] = row.parentage
-    for parent in row.parentage.parents() { links.push(Link { child, parent }) }
+    links.extend(row.parentage.parents().map(parent => Link { child, parent }))
   }
 
   ancestry = Ancestry.of(names.size, links) catch found {

@@ -20,6 +20,7 @@ pub type Study {
 
   claim every plant in 0..@crosses.size { @evidence[plant].is_for(@rows, @crosses[plant]) }
   claim every plant in 0..@crosses.size { @crosses[plant].child == plant }
+  claim @crosses == tracing.crosses(@parentages, @rows.size)
 
 pub spec fn total(rows: [Row], crosses: [Cross]) -> Int {
   crosses.sum(cross => evidence.conflict_count(rows, cross))
@@ -37,6 +38,7 @@ pub spec fn Study.is_helped_by_swap(self, a: Plant, b: Plant) -> Bool {
 }
 
 pub fn Study.new(take rows: List<Row>, take parentages: List<Parentage>) -> Study {
+  claim result.rows == old rows and result.parentages == old parentages
   claim every plant in 0..result.crosses.size {
     result.evidence[plant] == evidence.gather(result.rows, result.crosses[plant])
   }
@@ -63,10 +65,30 @@ pub fn Study.in_conflict(self, standard: Standard) -> List<Plant> {
 
 pub type Change = swap(Plant, Plant) | reparent(List<Plant>, Substitute)
 
+// Whether the only new parent is `parent`, and only `plants` have it.
+pub spec fn gain_only(
+  before: [Parentage],
+  after: [Parentage],
+  plants: [Plant],
+  parent: Plant,
+) -> Bool {
+  after.size == before.size and every child in 0..after.size, named: Plant {
+    if after[child].names(named) {
+      before[child].names(named) or (named == parent and plants.has(child))
+    }
+  }
+}
+
 pub fn Study.after(self, change: Change) -> Study {
   claim result.rows.size == @rows.size
   claim if change is :swap(a, b) {
-    result.rows == exchanged(@rows, a, b) and result.crosses == @crosses
+    result.rows == exchanged(@rows, a, b)
+      and result.crosses == @crosses
+      and result.parentages == @parentages
+  }
+
+  claim if change is :reparent(plants, substitute) {
+    result.rows == @rows and gain_only(@parentages, result.parentages, plants, substitute.to)
   }
 
   match change {
@@ -78,6 +100,7 @@ pub fn Study.after(self, change: Change) -> Study {
 // The study as it would be if these two plants had each other's samples.
 fn Study.swapped(self, a: Plant, b: Plant) -> Study {
   claim result.rows == exchanged(@rows, a, b) and result.crosses == @crosses
+  claim result.parentages == @parentages
 
   var rows = @rows, gathered = @evidence
   rows.swap(a, b)
@@ -101,8 +124,12 @@ fn Study.swapped(self, a: Plant, b: Plant) -> Study {
 
 // The study as it would be if these plants had been declared with the substitute.
 fn Study.reparented(self, plants: [Plant], substitute: Substitute) -> Study {
+  claim result.rows == @rows and gain_only(@parentages, result.parentages, plants, substitute.to)
+
   var parentages = @parentages, gathered = @evidence
   for plant in plants {
+    invariant gain_only(@parentages, parentages, plants, substitute.to)
+
     parentages[plant] = parentages[plant].with_substitute(substitute)
   }
 
