@@ -145,10 +145,9 @@ fn swap_proposals(current: Study, standard: Standard, standings: [Standing]) -> 
 data Correction { plant: Plant, substitute: Substitute }
 
 fn Correction.applied_to(self, current: Study, child: Plant) -> Cross {
-  tracing.cross_of(child, current.rows.size, plant => {
-    declared = current.parentages[plant]
-    if plant == @plant { declared.with_substitute(@substitute) } else { declared }
-  })
+  trial = (@plant, current.parentages[@plant].with_substitute(@substitute))
+  tree = tracing.Tree { parentages: current.parentages, sample_count: current.rows.size, trial }
+  tree.cross_of(child)
 }
 
 // The corrections that would repair the child's cross, whatever they'd do to others.

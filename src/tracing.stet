@@ -1,48 +1,114 @@
 // Turns a declared parentage into a cross between sampled plants, by looking past those without a
-// sample. Each function asks `parentage_of`, so that a caller can try out a change.
+// sample.
 import graph
-import ./inheritance { Cross, Plant, Side }
+import ./breeding { Genes }
+import ./inheritance { Allele, Cross, Plant, Row, Side }
 import ./pedigree { Parentage }
 
-fn side_of(declared: Plant?, sample_count: Size, parentage_of: fn(Plant) -> Parentage) -> Side {
+// `trial` replaces one plant's parentage, so that a caller can try out a change without a copy.
+pub data Tree { parentages: [Parentage], sample_count: Size, trial: (Plant, Parentage)? = none }
+
+spec fn Tree.all(self) -> [Parentage] {
+  (plant, parentage) = @trial else return @parentages
+  if plant < @parentages.size { @parentages.with_item_at(plant, parentage) } else { @parentages }
+}
+
+fn Tree.parentage_of(self, plant: Plant) -> Parentage {
+  claim plant < @all().size and result == @all()[plant]
+
+  declared = @parentages[plant]
+  if @trial is some((changed, parentage)) and changed == plant { parentage } else { declared }
+}
+
+// A sampled parent is a side by itself, and an unknown one has none.
+spec fn is_direct(side: [Plant], declared: Plant?, sample_count: Int) -> Bool {
+  parent = declared else return side.is_empty()
+  parent >= sample_count or side == [parent]
+}
+
+spec fn follows(cross: Cross, declared: Parentage, sample_count: Int) -> Bool {
+  if declared.first == declared.second
+      and declared.first is some(parent)
+      and parent >= sample_count {
+    return true
+  }
+
+  is_direct(cross.first, declared.first, sample_count)
+    and is_direct(cross.second, declared.second, sample_count)
+    and cross.is_selfed == (declared.selfings > 0)
+}
+
+fn Tree.side_of(self, declared: Plant?) -> Side {
+  claim every plant in result { plant < @sample_count }
+  claim is_direct(result, declared, @sample_count)
+  claim if declared is some(parent) {
+    every genes: [Genes] { breeding.stands_for(genes, @all(), result, parent) }
+  }
+
   parent = declared else return []
-  if parent < sample_count { return [parent] }
+  if parent < @sample_count { return [parent] }
 
   var side = Side()
-  for plant in up_to_samples([parent], sample_count, parentage_of) {
-    if plant < sample_count {
+  behind = @up_to_samples(parent)
+  for at, plant in behind {
+    invariant every each in behind[..at] { breeding.is_covered(each, @all(), behind, side) }
+
+    if plant < @sample_count {
       side.push(plant)
-    } else if parentage_of(plant).parents().size < 2 {
+    } else if @parentage_of(plant).parents().size < 2 {
       return []  // An unknown ancestor could have given any value.
     }
+  }
+
+  prove every genes: [Genes] { breeding.stands_for(genes, @all(), side, parent) } by {
+    breeding.side_stands_for(genes, @all(), behind, side, parent)
   }
 
   side
 }
 
-// Returns `starts` and their ancestors, as far as the first sampled plant on each path.
-fn up_to_samples(
-  starts: [Plant],
-  sample_count: Size,
-  parentage_of: fn(Plant) -> Parentage,
-) -> Set<Plant> {
-  graph.reachable(starts, plant => {
-    if plant < sample_count { List<Plant>() } else { parentage_of(plant).parents() }
-  })
+// Returns `start` and its ancestors, as far as the first sampled plant on each path.
+fn Tree.up_to_samples(self, start: Plant) -> List<Plant> {
+  claim result.has(start)
+  claim every plant in result {
+    every parent: Plant {
+      if @sample_count <= plant < @all().size and @all()[plant].names(parent) { result.has(parent) }
+    }
+  }
+
+  graph
+    .reachable([start], plant => {
+      is_unsampled = @sample_count <= plant < @parentages.size
+      if is_unsampled { @parentage_of(plant).parents() } else { List<Plant>() }
+    })
+    .keys()
 }
 
-pub fn cross_of(child: Plant, sample_count: Size, parentage_of: fn(Plant) -> Parentage) -> Cross {
-  var parentage = parentage_of(child), via: Plant? = none
-  while parentage.selfed_parent() is some(parent) and parent >= sample_count {
-    parentage = parentage_of(parent)
+pub fn Tree.cross_of(self, child: Plant) -> Cross {
+  claim result.child == child and follows(result, @all()[child], @sample_count)
+  claim every plant in result.first + result.second { plant < @sample_count }
+  claim every genes: [Genes] {
+    if breeding.is_true(genes, @all()) { breeding.explains(genes, result) }
+  }
+
+  var parentage = @parentage_of(child), via: Plant? = none
+  while parentage.selfed_parent() is some(parent) and parent >= @sample_count {
+    invariant via is none
+      or (@all()[child].selfed_parent() is some(first) and first >= @sample_count)
+    invariant (via else child) < @all().size and parentage == @all()[via else child]
+    invariant every genes: [Genes] {
+      if breeding.is_true(genes, @all()) { breeding.is_kept_from(genes, child, via else child) }
+    }
+
+    parentage = @parentage_of(parent)
     via = parent
   }
 
   Cross {
     child,
-    first: side_of(parentage.first, sample_count, parentage_of),
-    second: side_of(parentage.second, sample_count, parentage_of),
-    is_selfed: parentage_of(child).selfings > 0 or via is not none,
+    first: @side_of(parentage.first),
+    second: @side_of(parentage.second),
+    is_selfed: @parentage_of(child).selfings > 0 or via is not none,
     via,
   }
 }
@@ -53,11 +119,11 @@ pub fn declarations_behind(
   parentages: [Parentage],
   sample_count: Size,
 ) -> List<Plant> {
+  tree = Tree { parentages, sample_count }
   behind = graph.reachable([child], plant => {
     is_selfing = parentages[plant].selfed_parent() is not none
     parentages[plant].parents().filter(parent => {
-      parent >= sample_count
-        and (is_selfing or not side_of(parent, sample_count, each => parentages[each]).is_empty())
+      parent >= sample_count and (is_selfing or not tree.side_of(parent).is_empty())
     })
   })
 
@@ -66,5 +132,38 @@ pub fn declarations_behind(
 
 // Returns the cross of each sampled plant. A founder's has two empty sides.
 pub fn crosses(parentages: [Parentage], sample_count: Size) -> List<Cross> {
-  List.filled_by(sample_count, child => cross_of(child, sample_count, plant => parentages[plant]))
+  claim result.size == sample_count
+  claim every child, cross in result {
+    cross.child == child and follows(cross, parentages[child], sample_count)
+  }
+
+  claim every genes: [Genes] {
+    if breeding.is_true(genes, parentages) {
+      every cross in result { breeding.explains(genes, cross) }
+    }
+  }
+
+  tree = Tree { parentages, sample_count }
+  List.filled_by(sample_count, child => tree.cross_of(child))
+}
+
+// If every plant was bred as it's declared, and the calls that were read are right, then no cross
+// conflicts, however many plants it was traced through.
+pub proof fn true_family_never_conflicts(
+  parentages: [Parentage],
+  genes: [Genes],
+  rows: [Row],
+  marker: Size,
+) {
+  require breeding.is_true(genes, parentages), breeding.is_read_right(genes, rows, marker)
+
+  claim if crosses(parentages, rows.size) returns traced {
+    every cross in traced { not inheritance.is_conflict(rows, cross, marker) }
+  }
+
+  prove every cross: Cross {
+    if breeding.explains(genes, cross) { not inheritance.is_conflict(rows, cross, marker) }
+  } by {
+    breeding.explained_cross_never_conflicts(genes, rows, cross, marker)
+  }
 }
