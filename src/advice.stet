@@ -7,16 +7,20 @@ import ./pedigree
 import ./search { Proposal }
 import ./study { Change, Study }
 
-pub data Choice { change: Change, conflicts_after: Int }
+// The markers don't rule out that one of `suspects` is mislabeled instead.
+pub data Choice { change: Change, conflicts_after: Int, suspects: List<Plant> }
 
 // The first choice fits best, and takes `plants` out of conflict. The markers don't rule out the
-// others, which repair as many crosses, nor that one of `suspects` is mislabeled instead.
+// others, which repair as many crosses.
 pub data Explanation {
   plants: List<Plant>,
   conflicts_before: Int,
   choices: List<Choice>,
-  suspects: List<Plant>,
   before: ProofOnly<Study>,  // The study after the first choice of each explanation above.
+}
+
+pub fn Explanation.suspects(self) -> List<Plant> {
+  Set.of(@choices.flat_map(choice => choice.suspects)).keys()
 }
 
 pub type Advice {
@@ -93,9 +97,13 @@ fn Advice.choice_for(edit self, proposal: Proposal) -> Choice? {
 
   claim (old @lineage.links).is_prefix_of(@lineage.links)
 
-  fresh = try search.assess(@corrected, @standard, proposal.change)
+  fresh = try search.reassess(@corrected, @standard, proposal)
   if fresh.repaired != proposal.repaired or not @admit(proposal.change) { return none }
-  Choice { change: proposal.change, conflicts_after: fresh.conflicts_after }
+  Choice {
+    change: proposal.change,
+    conflicts_after: fresh.conflicts_after,
+    suspects: fresh.suspects,
+  }
 }
 
 // Suggests `best` if it still holds, along with its rivals among the `lesser` proposals. Returns
@@ -104,14 +112,11 @@ fn Advice.consider(edit self, best: Proposal, lesser: [Proposal]) -> Bool {
   claim (old @lineage.links).is_prefix_of(@lineage.links)
 
   first = @choice_for(best) else return false
-  var choices: List<Choice> = [first], suspects = Set.of(best.suspects)
+  var choices: List<Choice> = [first]
   for other in lesser {
     invariant every choice in choices { is_allowed(choice.change, @given, @lineage.links) }
 
-    if other.rivals(best) and @choice_for(other) is some(choice) {
-      choices.push(choice)
-      suspects.extend(other.suspects)
-    }
+    if other.rivals(best) and @choice_for(other) is some(choice) { choices.push(choice) }
   }
 
   after = @corrected.after(best.change)
@@ -121,7 +126,6 @@ fn Advice.consider(edit self, best: Proposal, lesser: [Proposal]) -> Bool {
     plants,
     conflicts_before: @corrected.total_conflicts(),
     choices,
-    suspects: suspects.keys(),
     before: proof_only(@corrected),
   })
 

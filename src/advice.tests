@@ -7,6 +7,7 @@ import ./model { Model }
 import ./nursery { Nursery }
 import ./pedigree
 import ./report { Report }
+import ./standing
 
 const plant_count = 12
 const marker_count = 24
@@ -93,6 +94,40 @@ test "accepting every suggested parent makes no plant its own ancestor" (seed: u
   }
 
   for plant, known in ancestors { expect not known.has(plant) }
+}
+
+// Each choice is judged on the study that the explanations above it leave.
+fn expect_sound_choices(seed: u16) {
+  suggested = advice_of(careless_nursery(seed))
+  var current = suggested.given
+  for explanation in suggested.explanations {
+    standings = standing.of_samples(current, Standard {})
+    for choice in explanation.choices {
+      match choice.change {
+        :swap(a, b) => {
+          after = standing.of_samples(current.after(choice.change), Standard {})
+          expect not after[a].is_accused() or not after[b].is_accused()
+          expect choice.suspects.is_empty() == not (after[a].is_accused() or after[b].is_accused())
+        }
+        :reparent(children, substitute) => {
+          expect substitute.to < current.rows.size and not standings[substitute.to].is_suspect()
+          parents = current.parentages[children[0]].parents()
+          expect parents.has(substitute.from)
+          expect children.all(child => current.parentages[child].parents() == parents)
+        }
+      }
+    }
+
+    current = current.after(explanation.choices[0].change)
+  }
+}
+
+test "each choice keeps the rules about samples and parents" (seed: u16) {
+  expect_sound_choices(seed)
+}
+
+test "even if a suggestion above it has changed what the relatives say" {
+  expect_sound_choices(each(1166, 1819, 11651, 14049))
 }
 
 test "each pedigree in conflict is in exactly one finding" (seed: u16) {

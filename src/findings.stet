@@ -51,7 +51,7 @@ fn of_explanation(family: Pedigree, explanation: Explanation, standings: [Standi
     )
   }
 
-  for suspect in explanation.suspects {
+  for suspect in explanation.suspects() {
     details.push(
       "Or the sample of {family.names[suspect]} is a stray, since this leaves it in conflict."
     )
@@ -60,7 +60,7 @@ fn of_explanation(family: Pedigree, explanation: Explanation, standings: [Standi
   swaps = explanation.choices.count(choice => choice.change is :swap(_, _))
   cause: Cause = if swaps == explanation.choices.size {
     :exchanged_samples
-  } else if swaps == 0 and explanation.suspects.is_empty() {
+  } else if swaps == 0 and explanation.suspects().is_empty() {
     :wrong_parent
   } else {
     :undecided

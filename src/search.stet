@@ -65,10 +65,10 @@ pub spec fn is_improvement(
 }
 
 // Returns none unless the change reduces the total conflicts, repairs a cross and spoils none.
-pub fn assess(before: Study, standard: Standard, change: Change) -> Proposal? {
+fn assess(before: Study, standard: Standard, change: Change) -> Proposal? {
   claim if result is not none and change is :swap(a, b) { before.is_helped_by_swap(a, b) }
   claim if result is some(proposal) {
-    is_improvement(standard, before, change, proposal.conflicts_after)
+    proposal.change == change and is_improvement(standard, before, change, proposal.conflicts_after)
   }
 
   after = before.after(change)
@@ -139,6 +139,25 @@ fn swap_proposals(current: Study, standard: Standard, standings: [Standing]) -> 
   })
 
   assessed.filter_map(proposal => proposal)
+}
+
+// Assesses a proposal again, since the suggestions that were made after the search may have changed
+// what it repairs, or what the relatives say about its samples.
+pub fn reassess(current: Study, standard: Standard, proposal: Proposal) -> Proposal? {
+  claim if result is some(fresh) {
+    fresh.change == proposal.change
+      and is_improvement(standard, current, fresh.change, fresh.conflicts_after)
+  }
+
+  standings = standing.of_samples(current, standard)
+  match proposal.change {
+    :swap(a, b) => assess_swap(current, standard, standings, a, b)
+    :reparent(_, substitute) => {
+      if standings[substitute.to].is_suspect() { return none }
+      fresh = try assess(current, standard, proposal.change)
+      Proposal { ..fresh, suspects: proposal.suspects }
+    }
+  }
 }
 
 // A correction to the parents that were declared for `plant`.
