@@ -78,6 +78,19 @@ test "the model counts the same conflicts, and fewer after each suggested swap" 
   }
 }
 
+test "the report's table has the model's numbers and verdicts" (seed: u16) {
+  plants = careless_nursery(seed)
+  plain = Model(plants.pedigree_file(), plants.marker_file())
+  printed = report_on(plants.pedigree_file(), plants.marker_file())
+  (_, some(table)) = printed.cut_text("verdict\n") else panic("the report ends with a table")
+  expect table.lines().size
+    == plain.pedigrees.count((_, cells) => not cells[0].is_empty() or not cells[1].is_empty())
+  for line in table.lines() {
+    words = line.words().list()
+    expect words.join(" ").ends_with(" {plain.judged(words[0])}")
+  }
+}
+
 test "accepting every suggested parent makes no plant its own ancestor" (seed: u16) {
   plants = careless_nursery(seed)
   var ancestors = pedigree_of(plants).parentages.map(parentage => Set.of(parentage.parents()))

@@ -1,5 +1,5 @@
-// A slow, plain count of conflicts, from the text of a nursery's two files. It breeds every call
-// that a pedigree could produce, and calls nothing of the program's.
+// A slow, plain count of conflicts and verdicts, from the text of a nursery's two files. It breeds
+// every call that a pedigree could produce, and calls nothing of the program's.
 
 const values: List<Text> = ["0", "1", "2", "X"]
 
@@ -67,6 +67,65 @@ pub fn Model.conflicts(self) -> Int {
   }
 
   total
+}
+
+// Whether the plant was read at the marker, or has no sample but both of its parents were.
+fn Model.is_read(self, name: Str, marker: Size) -> Bool {
+  if @samples.get(name) is some(cells) { return call_in(cells[marker]) is not none }
+  some([first, second, _]) = @pedigrees.get(name) else return false
+  @is_read(first, marker) and @is_read(second, marker)
+}
+
+// The two parents of the cross that the plant comes from, looking past unsampled selfings.
+fn Model.crossed_parents(self, name: Str) -> (Text, Text) {
+  some([first, second, _]) = @pedigrees.get(name) else return ("", "")
+  if first == second and not @samples.has(first) {
+    @crossed_parents(first)
+  } else {
+    (first, second)
+  }
+}
+
+// Whether the plant could have this call if `parent` were right, whatever its mate was.
+fn Model.fits_alone(self, name: Str, call: Call, parent: Str, marker: Size) -> Bool {
+  some([first, second, selfings]) = @pedigrees.get(name) else panic("every plant has a row")
+  is_selfed = selfings is not "" | "0" or (first == second and not @samples.has(first))
+  hybrids = offspring(@could_be(parent, marker), @could_be("", marker))
+  hybrids.has(call) or (is_selfed and hybrids.any(each => offspring([each], [each]).has(call)))
+}
+
+// `fits` has an item for each marker that was compared. The error rate is 1%.
+fn has_too_many_conflicts(fits: [Bool]) -> Bool {
+  expected = F64(fits.size) / 100.0
+  F64(fits.count(fit => not fit)) > max(1.0, expected + 3.0 * expected.sqrt())
+}
+
+// The last three cells of the plant's row in the report's table, with one space between them.
+pub fn Model.judged(self, name: Str) -> Text {
+  cells = @samples.get(name) else return "- - not enough evidence"
+  (first, second) = @crossed_parents(name)
+  var with_first = List<Bool>(), with_second = List<Bool>(), with_both = List<Bool>(), conflicts = 0
+  for marker, cell in cells {
+    call = call_in(cell) else continue
+    fits = @could_be_bred(name, marker).has(call)
+    if not fits { conflicts += 1 }
+    if @is_read(first, marker) { with_first.push(@fits_alone(name, call, first, marker)) }
+    if @is_read(second, marker) { with_second.push(@fits_alone(name, call, second, marker)) }
+    if @is_read(first, marker) and @is_read(second, marker) { with_both.push(fits) }
+  }
+
+  agreed = with_both.count(fit => fit)
+  verdict = if [with_first, with_second, with_both].any(fits => has_too_many_conflicts(fits)) {
+    "in conflict"
+  } else if agreed < 10 {
+    "not enough evidence"
+  } else if conflicts > 0 {
+    "reading errors"
+  } else {
+    "consistent"
+  }
+
+  "{agreed} {conflicts} {verdict}"
 }
 
 pub fn Model.exchanged(self, a: Str, b: Str) -> Model {

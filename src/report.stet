@@ -15,6 +15,16 @@ fn Report.name(self, plant: Plant) -> Str { @pedigree.names[plant] }
 fn Report.is_sampled(self, plant: Plant) -> Bool { plant < @pedigree.sample_count }
 
 fn Report.verdict(self, plant: Plant) -> Verdict {
+  // The verdict that's printed is about the calls as they were given.
+  spec given = @advice.given
+  claim if plant < @pedigree.sample_count {
+    (result is :in_conflict) == @advice.standard.is_condemned(given.rows, given.crosses[plant])
+  }
+
+  claim if result is :consistent | :reading_errors {
+    @advice.standard.has_enough(given.rows, given.crosses[plant], :both)
+  }
+
   if @is_sampled(plant) {
     @advice.standard.verdict(@advice.given.evidence[plant])
   } else {
