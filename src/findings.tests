@@ -249,3 +249,67 @@ test "a swap that repairs only one of its two plants comes with a word of doubt"
   expect found(plants).contains("Exchange the samples of X1 and X2.")
   expect found(plants).contains("Or the sample of X2 is a stray, since this leaves it in conflict.")
 }
+
+test "a plant that fits one of its parents isn't taken for a stray, on either side" {
+  (first, second) = each(("A", "B"), ("B", "A"))
+  var plants = two_families()
+  plants.founders("Stranger")
+  plants.cross("Z", "A", "Stranger")
+  plants.declare("Z", first, second)
+  plants.withhold("Stranger")
+  expect found(plants) == """
+    Wrong parent or mislabeled sample
+    In conflict: Z.
+    The markers rule out B. No exchange or other parent explains it.
+    No relative confirms Z. To tell which it is, sample again.
+    """
+}
+
+test "siblings' samples are doubted if the rest of their family fits, and not if it all fails" {
+  has_true_siblings = each(true, false)
+  var plants = two_families()
+  plants.founders("Stranger")
+  plants.cross("Z1 Z2", "A", "Stranger")
+  plants.declare("Z1 Z2", "A", "D")
+  plants.withhold("Stranger")
+  if has_true_siblings { plants.cross("T1 T2 T3 T4 T5 T6 T7", "A", "D") }
+  expect found(plants).ends_with(
+    if has_true_siblings {
+      "No relative confirms Z1 and Z2. To tell which it is, sample again."
+    } else {
+      "Relatives confirm the samples. Ask the breeder."
+    }
+  )
+}
+
+test "a lone plant's sample is doubted, though it's the whole of its family" {
+  var plants = two_families()
+  plants.founders("Stranger Z")
+  plants.declare("Z", "A", "D")
+  expect found(plants).ends_with("take a new sample of Z.")
+}
+
+test "a sample isn't called a duplicate if an exchange or its offspring account for it" {
+  var plants = two_families()
+  plants.founders("Copy")
+  plants.mislabel("Copy", "X1")
+  plants.withhold("X2")
+  if each(true, false) {
+    plants.cross("Kid", "X1", "X1")
+    plants.declare("X1", "A", "D")
+    plants.cross("X3", "A", "B")
+  } else {
+    plants.exchange("X1", "Y1")
+  }
+
+  expect not found(plants).is_empty() and not found(plants).contains("duplicate")
+}
+
+test "a duplicate is named by the plant that it belongs to, after an exchange" {
+  var plants = two_families()
+  plants.cross("Z", "A", "D")
+  plants.cross("Kid", "Z", "Z")
+  plants.mislabel("Z", "X1")
+  plants.exchange("X1", "Y1")
+  expect found(plants).contains("The sample of Z matches X1, and may be a duplicate.")
+}

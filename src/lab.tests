@@ -33,7 +33,7 @@ test "a spreadsheet's semicolons, tabs, byte-order mark and empty rows are accep
 }
 
 test "a cell needs exactly two values" {
-  cell = each("A", "152", "12", "A/G/T", "AGT", "é")
+  cell = each("A", "152", "12", "A1", "A/G/T", "AGT", "é")
   expect mistake("sample,m\nAda,{cell}\n")
     == "2: m should have two values, such as A/G, but has \"{cell}\""
 }

@@ -105,6 +105,14 @@ test "scattered conflicts are listed by marker" with scenarios {
   })
 }
 
+test "a file with no pedigrees has no table" with scenarios {
+  with_tool(() => {
+    write_file("p", "plant,parent1,parent2\n")
+    outcome = run_command("p m")
+    expect outcome.exit_code == 0 and outcome.stdout.ends_with("  Spare\n")
+  })
+}
+
 test "bad input is refused, with its file and line" with scenarios {
   with_tool(() => {
     expect run_command("p x") == refusal("x: no such file or folder")

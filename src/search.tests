@@ -100,3 +100,31 @@ test "a substitute for two families is two proposals, since it may suit one by c
   plants.declare("Y1", "B", "D")
   expect proposed(plants) == ["C for B repairs Z1 Z2", "C for B repairs Y1"]
 }
+
+test "a rival may leave two more conflicts than the best, and three standard deviations" {
+  best = Proposal {
+    change: :swap(0, 1),
+    repaired: [0],
+    conflicts_left: 9,
+    errors_expected: 0,
+    conflicts_after: 9,
+  }
+
+  expect Proposal { ..best, conflicts_left: 20 }.rivals(best)
+  expect not Proposal { ..best, conflicts_left: 21 }.rivals(best)
+}
+
+test "a new parent leaves a suspect in doubt only if it answers some of its families, and not all" {
+  (repaired, suspects): (List<Plant>, List<Plant>) = each(([1], [0]), ([1, 2], []))
+  other = Proposal {
+    change: :swap(0, 1),
+    repaired: [2],
+    conflicts_left: 0,
+    errors_expected: 0,
+    conflicts_after: 0,
+  }
+
+  suspect = Standing { accusers: [[1], [2]], is_confirmed: false }
+  weighed = weigh_against_suspects([Proposal { ..other, repaired }, other], [suspect])
+  expect weighed[0].suspects == suspects
+}

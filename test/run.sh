@@ -23,6 +23,12 @@ printf 'sample,m1,m2\nAda,AA,CC\nBo,TT,GG\nCy,TA,CG\n' > markers.csv
 expect_exit 0 "$PROGRAM" pedigrees.csv markers.csv --min-markers 2
 expect_text out 'Cy     Ada x Bo      2         0  consistent'
 
+# A report that's lost mustn't pass for one with no conflicts.
+if [ -w /dev/full ]; then
+  expect_exit 3 sh -c '"$PROGRAM" pedigrees.csv markers.csv > /dev/full'
+  expect_text err 'the report is incomplete'
+fi
+
 expect_exit 2 "$PROGRAM" pedigrees.csv missing
 expect_text err 'no such file or folder'
 

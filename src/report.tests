@@ -1,0 +1,47 @@
+import ./fixtures { advice_of, pedigree_of, two_families }
+import ./lab
+import ./nursery { Nursery }
+
+fn report_on(plants: Nursery) -> Text {
+  markers = lab.read(plants.marker_file()).markers
+  Report { pedigree: pedigree_of(plants), markers, advice: advice_of(plants) }.text()
+}
+
+test "reading errors and gaps are for the samples as given, and not as exchanged" {
+  var plants = two_families()
+  plants.cross("Slip Half", "Y1", "Y1")
+  plants.declare("Slip", "X1", "X1")
+  plants.declare("Half", "X1", "")
+  plants.misread("X1", 0, 12, "-")
+  for name in ["Slip", "Half"] { plants.misread(name, 12, 100, "-") }
+  plants.misread("Slip", 3, 4)
+  plants.exchange("X1", "Y1")
+
+  // After the exchange, Slip and Half would have no marker in common with X1.
+  text = report_on(plants)
+  expect text.contains("Exchange the samples of X1 and Y1.")
+  expect text.contains("again\n  Slip: m3\n")
+  expect text.contains("Half: one parent is unknown. It agrees with X1 at 12 markers.")
+}
+
+test "a marker is judged only by pedigrees that aren't in conflict as given" {
+  is_exchanged = each(false, true)
+  var plants = two_families()
+  plants.cross("Z", "A", "D")
+  for name in ["X1", "Y1", "Z"] { plants.misread(name, 7, 8) }
+  if is_exchanged { plants.exchange("X1", "Y1") }
+  expect report_on(plants).contains("m7 conflicts in 3 of 3 families.") == not is_exchanged
+}
+
+test "a gap names the declared parent's side, and not one that's suggested" {
+  var plants = two_families()
+  plants.cross("F1", "A", "C")
+  plants.cross("Z1 Z2", "F1", "F1")
+  plants.cross("Half", "A", "D")
+  plants.declare("F1", "A", "B")
+  plants.declare("Half", "F1", "")
+  plants.withhold("F1")
+  text = report_on(plants)
+  expect text.contains("Replace B with C as a parent of F1.")
+  expect text.contains("Half: one parent is unknown. It agrees with A and B at 100 markers.")
+}
