@@ -7,6 +7,8 @@
 - Where one parent is missing at a marker, the plant can still conflict with the other parent, and
   that counts, since no value of the missing call would help. Agreeing with one parent never
   confirms a pedigree. Should such a marker be left out altogether?
+- In rule 6, a parent that has no sample counts as read where all its nearest sampled ancestors
+  were. That's weaker evidence than its own sample. Should such a pedigree be called consistent?
 - Some laboratories write a missing value as 0, and others use 0 as a value. It's a value unless
   `--missing 0` is given.
 
@@ -19,7 +21,8 @@
 6. No pedigree is called consistent without enough markers read in the plant and both parents.
 
 ## Other rules
-- Names and values are compared exactly, with their case, after spaces around them are trimmed.
+- Names and values are compared exactly, with their case, after spaces around them are trimmed. But
+  README.md's codes for a missing value may be in either case, so `n` is never a value.
 - A repeated plant, sample or marker is refused, and so are an unknown pedigree column, a name with
   a control character, and a pedigree that makes a plant its own ancestor.
 - Which parent is written first changes nothing in the report, but for the table's "parents".

@@ -78,19 +78,40 @@ selfed line. And if a plant has no sampled offspring, a stray sample from an unt
 looks just like a wrong parent.
 
 ## What's proved
-- A true offspring that's read correctly never conflicts with its parents, even after selfing.
-- A marker counts as agreement or conflict in a comparison only if every plant in that comparison
-  was read there.
-- The order of a call's two values makes no difference to a comparison.
-- Each suggested swap lowers the total conflicts in the data as given, counted over every cross.
-- The declared parents and all the suggested ones together make no plant its own ancestor.
-- A pedigree gets the verdict "consistent" or "reading errors" only if the required number of
-  markers were read in the plant and on both sides of its cross, and agree.
+**Verdicts**
+- If every plant was bred as it's declared and read correctly, no marker conflicts, even after
+  selfing or through ancestors that have no sample. Such a pedigree is "consistent" if enough
+  markers were read in the plant and on both sides of its cross, and otherwise lacks evidence.
+- A plant is compared with each side of its cross, and with both. A marker counts as agreement or
+  conflict in a comparison only if every plant in it was read there.
+- A pedigree is "in conflict" exactly if one of those three comparisons has more conflicts than the
+  allowance in NOTES.md.
+- It is "consistent" or has "reading errors" only if the required number of markers were read in
+  the plant and on both sides, and agree. A parent that has a sample is its side of the cross.
+- The order of a call's two values makes no difference to a comparison. The order of a cross's two
+  sides makes none to its verdict or its numbers.
 
-The proofs start from the files' contents once they're read and traced past unsampled plants, and
-end before the report is worded. Those three jobs are only tested. So is whether the search finds
-the right explanation: the tests plant known mistakes in simulated breeding programs, and recount
-conflicts with a plain model. Indexes and arithmetic are checked at run time.
+**Suggestions**
+- Each suggested swap lowers the total conflicts in the data as given, counted over every cross.
+- Once the first suggestion of each explanation above it is accepted, every suggestion lowers that
+  total by the amount that it gives, puts no other cross in conflict, and repairs at least one. A
+  repaired cross is out of conflict, more than half of its conflicts have become agreements, and
+  the required number of markers agree: with both sides, or with each one that alone was ruled out.
+- The declared parents and all the suggested ones together make no plant its own ancestor.
+
+The proofs start from the calls and the parents once the files are read, and end before the report
+is worded. They cover the runs that finish: indexes and arithmetic are checked at run time.
+
+## What's only tested
+- Reading the files, including which cells are missing. Wording the report, and the exit code.
+- That tracing past an unsampled parent finds its nearest sampled ancestors, and no others. The
+  report's table is compared with a plain model's on random breeding programs.
+- That the search finds the right explanation, or any. The tests plant known mistakes in simulated
+  breeding programs.
+- What relatives say about a sample, and so each explanation's title, and that no suspect sample is
+  offered as a parent. Also duplicates and unreliable markers.
+- That the explanations stay the same if calls or parents are written in the other order, or if
+  markers are added that are missing everywhere.
 
 On four cores, 1,000 samples with 1,000 markers and 30 mistakes take about a second. 5,000 samples
 with 5,000 markers and 150 mistakes take about 35 seconds and 320 MB.
