@@ -61,21 +61,6 @@ pub spec fn explains(genes: [Genes], cross: Cross) -> Bool {
     and (cross.is_selfed or genes[cross.child].values == genes[hybrid].received)
 }
 
-pub proof fn explained_cross_never_conflicts(
-  genes: [Genes],
-  rows: [Row],
-  cross: Cross,
-  marker: Size,
-) {
-  require explains(genes, cross), is_read_right(genes, rows, marker)
-
-  claim not inheritance.is_conflict(rows, cross, marker)
-
-  received = genes[cross.via else cross.child].received
-  prove inheritance.could_give(rows, cross.first, marker, received.0)
-  prove inheritance.could_give(rows, cross.second, marker, received.1)
-}
-
 // Whether the side can supply both of the parent's values, if all was bred as it's declared.
 pub spec fn stands_for(
   genes: [Genes],

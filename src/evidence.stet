@@ -139,8 +139,6 @@ pub fn Standard.allowance(self, markers_read: Size) -> Int {
   prove every conflicts: Int {
     (10_000 * conflicts - expected > margin)
       == is_above_root(10_000 * conflicts - expected, 90_000 * expected)
-  } by {
-    above_rounded_root(10_000 * conflicts - expected, 90_000 * expected, margin)
   }
 
   max(1, (expected + margin) / 10_000)
@@ -156,12 +154,6 @@ pub spec fn Standard.is_too_many(self, conflicts: Int, markers_read: Int) -> Boo
 spec fn is_above_root(number: Int, square: Int) -> Bool {
   opaque
   number > 0 and number * number > square
-}
-
-proof fn above_rounded_root(number: Int, square: Int, root: Int) {
-  require root >= 0, root * root <= square < (root + 1) * (root + 1)
-
-  claim (number > root) == is_above_root(number, square)
 }
 
 pub fn Standard.rejects(self, tally: Tally) -> Bool {

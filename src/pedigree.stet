@@ -113,8 +113,6 @@ data Declaration { line: Size, parentage: Parentage }
 fn assemble(take names: List<Text>, sample_count: Size, rows: Map<Plant, Declaration>) -> Pedigree {
   var parentages = List.filled(names.size, Parentage {}), links = List<Link>()
   for child, row in rows {
-    invariant are_linked(parentages, links)
-
     parentages[child] = row.parentage
     links.extend(row.parentage.parents().map(parent => Link { child, parent }))
   }

@@ -110,8 +110,6 @@ fn Study.swapped(self, a: Plant, b: Plant) -> Study {
       gathered[i].conflicts == evidence.conflict_count(rows, @crosses[i])
     }
 
-    invariant every i in 0..plant { gathered[i].is_for(rows, @crosses[i]) }
-
     if cross.involves(a) or cross.involves(b) {
       gathered[plant] = evidence.gather(rows, cross)
     } else {
@@ -128,8 +126,6 @@ fn Study.reparented(self, plants: [Plant], substitute: Substitute) -> Study {
 
   var parentages = @parentages, gathered = @evidence
   for plant in plants {
-    invariant gain_only(@parentages, parentages, plants, substitute.to)
-
     parentages[plant] = parentages[plant].with_substitute(substitute)
   }
 

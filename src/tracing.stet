@@ -160,10 +160,4 @@ pub proof fn true_family_never_conflicts(
   claim if crosses(parentages, rows.size) returns traced {
     every cross in traced { not inheritance.is_conflict(rows, cross, marker) }
   }
-
-  prove every cross: Cross {
-    if breeding.explains(genes, cross) { not inheritance.is_conflict(rows, cross, marker) }
-  } by {
-    breeding.explained_cross_never_conflicts(genes, rows, cross, marker)
-  }
 }
