@@ -114,4 +114,4 @@ is worded. They cover the runs that finish: indexes and arithmetic are checked a
   markers are added that are missing everywhere.
 
 On four cores, 1,000 samples with 1,000 markers and 30 mistakes take about a second. 5,000 samples
-with 5,000 markers and 150 mistakes take about 35 seconds and 320 MB.
+with 5,000 markers and 150 mistakes take about 40 seconds and 320 MB.
