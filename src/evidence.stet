@@ -24,6 +24,12 @@ pub data Evidence {
 }
 
 pub fn Evidence.add(edit self, comparison: Comparison) {
+  claim every rows: [Row], cross: Cross, marker: Size {
+    if (old self).counts(rows, cross, marker) and comparison.is_at(rows, cross, marker) {
+      @counts(rows, cross, marker + 1)
+    }
+  }
+
   @first.add(comparison.first)
   @second.add(comparison.second)
   @both.add(comparison.both)
