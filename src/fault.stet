@@ -22,7 +22,13 @@ pub fn Fault.new(rows: [Row], cross: Cross, standard: Standard) -> Fault {
 
   var found = Evidence {}, conflicts = List<Conflict>()
   for marker in 0..rows[cross.child].size {
+    // The proof takes a long search without these.
     invariant found.counts(rows, cross, marker)
+    invariant conflicts.map(conflict => Int(conflict.marker))
+      == conflicting_markers(rows, cross, marker)
+    invariant every conflict in conflicts {
+      conflict.comparison.is_at(rows, cross, conflict.marker)
+    }
 
     comparison = inheritance.compare(rows, cross, marker)
     found.add(comparison)
