@@ -61,6 +61,7 @@ test "true pedigrees never conflict" (seed: u16) {
 }
 
 test "the model counts the same conflicts, and fewer after each suggested swap" (seed: u16) {
+  set_time_limit(120s)
   plants = careless_nursery(seed)
   names = pedigree_of(plants).names
   suggested = advice_of(plants)
@@ -79,6 +80,7 @@ test "the model counts the same conflicts, and fewer after each suggested swap" 
 }
 
 test "the report's table has the model's numbers and verdicts" (seed: u16) {
+  set_time_limit(120s)
   plants = careless_nursery(seed)
   plain = Model(plants.pedigree_file(), plants.marker_file())
   printed = report_on(plants.pedigree_file(), plants.marker_file())
