@@ -313,3 +313,29 @@ test "a duplicate is named by the plant that it belongs to, after an exchange" {
   plants.exchange("X1", "Y1")
   expect found(plants).contains("The sample of Z matches X1, and may be a duplicate.")
 }
+
+test "two strays among half siblings that fit aren't put down to a wrong parent" {
+  var plants = Nursery()
+  plants.founders("A Pollen Z1 Z2")
+  plants.cross("T1 T2 T3 T4 T5 T6 T7", "A", "Pollen")
+  plants.declare("T1 T2 T3 T4 T5 T6 T7 Z1 Z2", "A", "")
+  plants.withhold("Pollen")
+  expect found(plants) == """
+    Wrong parent or mislabeled sample
+    In conflict: Z1 and Z2.
+    The markers rule out A. No exchange or other parent explains it.
+    No relative confirms Z1 and Z2. To tell which it is, sample again.
+    """
+}
+
+test "a family that all fails isn't said to have confirmed samples" {
+  var plants = two_families()
+  plants.founders("Z1 Z2")
+  plants.declare("Z1 Z2", "A", "D")
+  expect found(plants) == """
+    Wrong parent
+    In conflict: Z1 and Z2.
+    The markers rule out A and D. No exchange or other parent explains it.
+    The whole family fails, so its samples are unlikely to be at fault. Ask the breeder.
+    """
+}
