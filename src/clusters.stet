@@ -12,6 +12,7 @@ pub data FamilyCluster {
   ruled_out: List<Plant>,  // The parents that don't fit, whatever the other parent is.
   doubtful: List<Plant>,   // The samples that could be to blame, and that no relative confirms.
   are_both_sides_ruled_out: Bool,
+  is_whole_family: Bool,
 }
 
 pub type Cluster = sample(SampleCluster) | family(FamilyCluster)
@@ -42,6 +43,11 @@ fn ruled_out(standard: Standard, cross: Cross, found: Evidence) -> List<Plant> {
   parents.keys().sorted()
 }
 
+// This asks less than a verdict does, since a family with one known parent is never consistent.
+fn passes(standard: Standard, found: Evidence) -> Bool {
+  found.most_read() >= standard.min_markers and not standard.is_in_conflict(found)
+}
+
 // `plants` are siblings that rule out the same parents.
 fn in_family(
   current: Study,
@@ -57,8 +63,7 @@ fn in_family(
   // If a whole family fails, it's unlikely that each of its samples is mislabeled.
   family = standing.family_of(cross)
   is_whole_family = plants.size >= 2 and not current.crosses.any(other => {
-    standing.family_of(other) == family
-      and standard.verdict(current.evidence[other.child]) is :consistent | :reading_errors
+    standing.family_of(other) == family and passes(standard, current.evidence[other.child])
   })
 
   accused: List<Plant> = if is_whole_family { parents } else { plants + parents }
@@ -69,6 +74,7 @@ fn in_family(
     are_both_sides_ruled_out: cross.first != cross.second
       and standard.rejects(found.first)
       and standard.rejects(found.second),
+    is_whole_family,
   })
 }
 

@@ -98,7 +98,12 @@ fn of_family(family: Pedigree, cluster: FamilyCluster) -> Finding {
   // One stray sample is likelier than two wrong parents.
   is_stray = cluster.are_both_sides_ruled_out and cluster.doubtful == cluster.plants
   doubtful = names(family, cluster.doubtful)
-  (cause, conclusion) = if cluster.doubtful.is_empty() {
+  (cause, conclusion) = if cluster.doubtful.is_empty() and cluster.is_whole_family {
+    (
+      Cause.wrong_parent,
+      "The whole family fails, so its samples are unlikely to be at fault. Ask the breeder.",
+    )
+  } else if cluster.doubtful.is_empty() {
     (Cause.wrong_parent, "Relatives confirm the samples. Ask the breeder.")
   } else if is_stray {
     (Cause.mislabeled_sample, "Unless both parents are wrong, take a new sample of {doubtful}.")

@@ -277,7 +277,7 @@ test "siblings' samples are doubted if the rest of their family fits, and not if
     if has_true_siblings {
       "No relative confirms Z1 and Z2. To tell which it is, sample again."
     } else {
-      "Relatives confirm the samples. Ask the breeder."
+      "The whole family fails, so its samples are unlikely to be at fault. Ask the breeder."
     }
   )
 }
