@@ -339,3 +339,45 @@ test "a family that all fails isn't said to have confirmed samples" {
     The whole family fails, so its samples are unlikely to be at fault. Ask the breeder.
     """
 }
+
+// F1 is from A x B and has no sample. Its offspring are X, with C, and Y, with D.
+fn with_unsampled_hybrid(second: Str = "B") -> Nursery {
+  var plants = Nursery()
+  plants.founders("A B C D Stranger")
+  plants.cross("F1", "A", second)
+  plants.cross("X", "F1", "C")
+  plants.cross("Y", "F1", "D")
+  plants.cross("Z", "C", "D")
+  plants.declare("F1", "A", "B")
+  plants
+}
+
+test "conflicts that all go back to one unsampled hybrid don't single out one of its parents" {
+  mistake = each("A", "B", "parent")
+  var plants = with_unsampled_hybrid(if mistake == "parent" { "Stranger" } else { "B" })
+  if mistake != "parent" { plants.mislabel(mistake, "Stranger") }
+  plants.withhold("F1 Stranger")
+  expect found(plants) == """
+    Wrong parent or mislabeled sample
+    In conflict: X and Y.
+    The samples of A and B are in all of these crosses, and any one may be mislabeled.
+    No relative confirms them, and no exchange explains it. Take new samples.
+    Or a parent of F1 is wrong, since all these conflicts go back to that cross.
+    """
+}
+
+test "a line and the parent that it was crossed back to are both doubted" {
+  var plants = Nursery()
+  plants.founders("A B Stranger")
+  plants.cross("Line", "A", "B", selfings: 30)
+  plants.cross("Back", "Line", "A", selfings: 30)
+  plants.cross("Other", "B", "B")
+  plants.mislabel(each("A", "Line"), "Stranger")
+  plants.withhold("Stranger")
+  expect found(plants) == """
+    Mislabeled sample
+    In conflict: Line and Back.
+    The samples of A and Line are in all of these crosses, and any one may be mislabeled.
+    No relative confirms them, and no exchange explains it. Take new samples.
+    """
+}
