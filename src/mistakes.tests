@@ -34,3 +34,44 @@ test "a stray is doubted if a sibling fits, whatever is known of the second pare
   found = findings_on(plants)
   for name in strays.words() { expect found.any(finding => doubts(plants, finding, name)) }
 }
+
+// Three founders, and then families of one or two. The first has no sample, and some others have
+// none. Later families mostly descend from it, so that one mistake shows in several of them.
+fn breeding_program(seed: u16) -> Nursery {
+  var rng = random.stream(seed, 1), plants = Nursery(seed)
+  var names: List<Text> = ["A", "B", "C", "Hybrid"]
+  plants.founders("A B C Stranger")
+  plants.cross("Hybrid", "A", "B")
+  for family in 0..4 {
+    (first, second) = (names[3 + rng.below(names.size - 3)], names[rng.below(names.size)])
+    siblings = List.filled_by(Size(1 + rng.below(2)), n => "P{family}_{n}")
+    plants.cross(siblings.join(" "), first, second, selfings: if rng.chance(0.3) { 5 } else { 0 })
+    if rng.chance(0.2) { plants.withhold(siblings[0]) }
+    names.extend(siblings)
+  }
+
+  plants.withhold("Hybrid")
+  plants
+}
+
+// The findings that blame a sample for conflicts in several families.
+fn blaming_a_sample(plants: Nursery) -> List<Finding> {
+  findings_on(plants).filter(finding => {
+    finding.cause is :mislabeled_sample and finding.details.any(line => line.contains("Take "))
+  })
+}
+
+test "a stray is among the samples that are blamed for its conflicts" (seed: u16) {
+  stray = each("A", "B", "C")
+  var plants = breeding_program(seed)
+  plants.misread(stray, 0, 100, "X/Y")
+  plants.withhold("Stranger")
+  for finding in blaming_a_sample(plants) { expect doubts(plants, finding, stray) }
+}
+
+test "no sample is blamed for the conflicts that one wrong parent spreads" (seed: u16) {
+  var plants = breeding_program(seed)
+  plants.declare("Hybrid", "A", "Stranger")
+  plants.withhold("B")
+  expect blaming_a_sample(plants).is_empty()
+}
