@@ -3,9 +3,14 @@ import ./evidence { Evidence, Standard }
 import ./inheritance { Cross, Plant }
 import ./standing { Family, Standing }
 import ./study { Study }
+import ./tracing
 
 // `plants` are those whose crosses are in conflict, here and below.
-pub data SampleCluster { sample: Plant, plants: List<Plant> }
+pub data SampleCluster {
+  plants: List<Plant>,
+  samples: List<Plant>,           // Any one of these would explain all the conflicts.
+  misdeclared: List<Plant> = [],  // So would a wrong parent in the cross that these come from.
+}
 
 pub data FamilyCluster {
   plants: List<Plant>,
@@ -18,8 +23,8 @@ pub data FamilyCluster {
 pub type Cluster = sample(SampleCluster) | family(FamilyCluster)
 
 // Takes the crosses that the suspect samples account for out of `open`.
-fn around_samples(standings: [Standing], edit open: Set<Plant>) -> List<Cluster> {
-  var suspects = List<Plant>(), clusters = List<Cluster>()
+fn around_samples(standings: [Standing], edit open: Set<Plant>) -> List<SampleCluster> {
+  var suspects = List<Plant>(), clusters = List<SampleCluster>()
   for sample, each in standings {
     if each.is_suspect() { suspects.push(sample) }
   }
@@ -30,10 +35,51 @@ fn around_samples(standings: [Standing], edit open: Set<Plant>) -> List<Cluster>
     if families.count(family => not family.is_empty()) < 2 { continue }
     plants = families.flat_map(family => family).sorted()
     open = open.difference(Set.of(plants))
-    clusters.push(:sample(SampleCluster { sample, plants }))
+    clusters.push(SampleCluster { plants, samples: accused_by_all(standings, plants) })
   }
 
   clusters
+}
+
+fn accused_by_all(standings: [Standing], plants: [Plant]) -> List<Plant> {
+  var samples = List<Plant>()
+  for sample, each in standings {
+    if not each.is_confirmed and each.is_accused_by_all(plants) { samples.push(sample) }
+  }
+
+  samples
+}
+
+// The plants whose declared parents could be to blame for the child's conflicts, with their
+// families, nearest first. An ancestor has to be behind each side that's ruled out.
+fn doubtful_declarations(
+  current: Study,
+  standard: Standard,
+  child: Plant,
+) -> List<(Plant, Family)> {
+  (cross, found) = (current.crosses[child], current.evidence[child])
+  tree = tracing.Tree { parentages: current.parentages, sample_count: current.rows.size }
+  tracing.declarations_behind(child, current.parentages, current.rows.size)
+    .map(plant => (plant, standing.family_of(tree.cross_of(plant))))
+    .filter(((_, family)) => {
+      ancestors = Set.of(family.0 + family.1)
+      is_behind_first = not standard.rejects(found.first) or Set.of(cross.first).has_all(ancestors)
+      is_behind_second =
+        not standard.rejects(found.second) or Set.of(cross.second).has_all(ancestors)
+      family == standing.family_of(cross) or (is_behind_first and is_behind_second)
+    })
+}
+
+// A wrong parent spoils several families if the plant that it was declared for has no sample.
+// Returns the plants of the nearest cross that all these conflicts go back to, if there is one.
+fn common_cross(current: Study, standard: Standard, plants: [Plant]) -> List<Plant> {
+  behind = plants.map(plant => doubtful_declarations(current, standard, plant))
+  for (_, family) in behind[0] {
+    members = behind.filter_map(each => each.first_where(((_, other)) => other == family)?.0)
+    if members.size == plants.size { return Set.of(members).keys() }
+  }
+
+  []
 }
 
 fn ruled_out(standard: Standard, cross: Cross, found: Evidence) -> List<Plant> {
@@ -82,7 +128,10 @@ fn in_family(
 pub fn of_conflicts(current: Study, standard: Standard) -> List<Cluster> {
   standings = standing.of_samples(current, standard)
   var open = Set.of(current.in_conflict(standard))
-  clusters = around_samples(standings, edit open)
+  clusters = around_samples(standings, edit open).map(cluster => {
+    misdeclared = common_cross(current, standard, cluster.plants)
+    Cluster.sample(SampleCluster { ..cluster, misdeclared })
+  })
 
   var siblings = Map<(Family, List<Plant>), List<Plant>>()
   for plant in open {

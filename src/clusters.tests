@@ -4,7 +4,6 @@ test "a cross is put down to one suspect only, and a suspect needs two families 
     Standing { accusers: [[5], [6]], is_confirmed: false },
   ]
   var open = Set.of([Plant(3), 4, 5, 6])
-  expect around_samples(standings, edit open)
-    == [Cluster.sample(SampleCluster { sample: 0, plants: [3, 4, 5] })]
+  expect around_samples(standings, edit open) == [SampleCluster { plants: [3, 4, 5], samples: [0] }]
   expect open.keys() == [6]
 }

@@ -74,18 +74,34 @@ fn of_explanation(family: Pedigree, explanation: Explanation, standings: [Standi
   Finding { cause, plants: explanation.plants, doubtful, details }
 }
 
-fn of_sample(family: Pedigree, cluster: SampleCluster) -> Finding {
-  relatives = if cluster.plants.has(cluster.sample) {
+fn accusation(family: Pedigree, cluster: SampleCluster) -> List<Text> {
+  suspects = names(family, cluster.samples)
+  [sample] = cluster.samples else return [
+    "The samples of {suspects} are in all of these crosses, and any one may be mislabeled.",
+    "No relative confirms them, and no exchange explains it. Take new samples.",
+  ]
+
+  relatives = if cluster.plants.has(sample) {
     "both its parents and its offspring"
   } else {
     "its offspring in several families"
   }
 
-  details: List<Text> = [
-    "The sample of {family.names[cluster.sample]} conflicts with {relatives}.",
+  [
+    "The sample of {suspects} conflicts with {relatives}.",
     "No relative confirms it, and no exchange explains it. Take a new sample.",
   ]
-  Finding { cause: :mislabeled_sample, plants: cluster.plants, doubtful: [cluster.sample], details }
+}
+
+fn of_sample(family: Pedigree, cluster: SampleCluster) -> Finding {
+  var details = accusation(family, cluster), cause = Cause.mislabeled_sample
+  if not cluster.misdeclared.is_empty() {
+    bred = names(family, cluster.misdeclared)
+    details.push("Or a parent of {bred} is wrong, since all these conflicts go back to that cross.")
+    cause = :undecided
+  }
+
+  Finding { cause, plants: cluster.plants, doubtful: cluster.samples, details }
 }
 
 fn of_family(family: Pedigree, cluster: FamilyCluster) -> Finding {
