@@ -381,3 +381,21 @@ test "a line and the parent that it was crossed back to are both doubted" {
     No relative confirms them, and no exchange explains it. Take new samples.
     """
 }
+
+test "a stray parent isn't exchanged with an offspring, which would then be blamed" {
+  var plants = Nursery()
+  plants.founders("A B C Stranger")
+  plants.cross("Line", "A", "A", selfings: 30)
+  plants.cross("K1 K2", "Line", "B")
+  plants.cross("K3 K4", "Line", "C")
+  plants.declare("Line", "", "")
+  plants.withhold("A")
+  plants.mislabel("Line", "Stranger")
+  plants.withhold("Stranger")
+  expect found(plants) == """
+    Mislabeled sample
+    In conflict: K1, K2, K3 and K4.
+    The sample of Line conflicts with its offspring in several families.
+    No relative confirms it, and no exchange explains it. Take a new sample.
+    """
+}
