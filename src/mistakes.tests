@@ -54,24 +54,33 @@ fn breeding_program(seed: u16) -> Nursery {
   plants
 }
 
-// The findings that blame a sample for conflicts in several families.
 fn blaming_a_sample(plants: Nursery) -> List<Finding> {
-  findings_on(plants).filter(finding => {
-    finding.cause is :mislabeled_sample and finding.details.any(line => line.contains("Take "))
-  })
+  findings_on(plants).filter(finding => finding.cause is :mislabeled_sample)
 }
 
-test "a stray is among the samples that are blamed for its conflicts" (seed: u16) {
-  stray = each("A", "B", "C")
+fn expect_stray_is_blamed(seed: u16, stray: Str) {
   var plants = breeding_program(seed)
   plants.misread(stray, 0, 100, "X/Y")
   plants.withhold("Stranger")
   for finding in blaming_a_sample(plants) { expect doubts(plants, finding, stray) }
 }
 
-test "no sample is blamed for the conflicts that one wrong parent spreads" (seed: u16) {
+fn expect_no_sample_is_blamed(seed: u16) {
   var plants = breeding_program(seed)
   plants.declare("Hybrid", "A", "Stranger")
   plants.withhold("B")
   expect blaming_a_sample(plants).is_empty()
+}
+
+test "a stray is among the samples that are blamed for its conflicts" (seed: u16) {
+  expect_stray_is_blamed(seed, each("A", "B", "C"))
+}
+
+test "no sample is blamed for the conflicts that one wrong parent spreads" (seed: u16) {
+  expect_no_sample_is_blamed(seed)
+}
+
+test "even if an exchange would repair a part of them" {
+  expect_stray_is_blamed(256, "A")
+  expect_no_sample_is_blamed(47149)
 }
