@@ -382,20 +382,47 @@ test "a line and the parent that it was crossed back to are both doubted" {
     """
 }
 
-test "a stray parent isn't exchanged with an offspring, which would then be blamed" {
+// Line is inbred from A, and its sample is a stray. Any of its hybrids could pass for it.
+fn with_stray_line() -> Nursery {
   var plants = Nursery()
   plants.founders("A B C Stranger")
   plants.cross("Line", "A", "A", selfings: 30)
   plants.cross("K1 K2", "Line", "B")
   plants.cross("K3 K4", "Line", "C")
-  plants.declare("Line", "", "")
-  plants.withhold("A")
   plants.mislabel("Line", "Stranger")
   plants.withhold("Stranger")
+  plants
+}
+
+test "a stray parent isn't exchanged with an offspring, which would then be blamed" {
+  var plants = with_stray_line()
+  plants.declare("Line", "A", "")
   expect found(plants) == """
     Mislabeled sample
-    In conflict: K1, K2, K3 and K4.
-    The sample of Line conflicts with its offspring in several families.
+    In conflict: Line, K1, K2, K3 and K4.
+    The sample of Line conflicts with both its parents and its offspring.
     No relative confirms it, and no exchange explains it. Take a new sample.
+    """
+}
+
+test "nor is a stray founder, though its offspring may be offered as parents" {
+  var plants = with_stray_line()
+  plants.declare("Line", "", "")
+  plants.withhold("A")
+  expect found(plants) == """
+    Wrong parent or mislabeled sample
+    In conflict: K3 and K4.
+    The markers allow any one of these. The first fits best.
+    - Replace Line with K1 as a parent of K3 and K4.
+    - Replace Line with K2 as a parent of K3 and K4.
+    Or the sample of Line is a stray, since this leaves it in conflict.
+    Wrong parent or mislabeled sample
+    In conflict: K1.
+    Replace Line with K2 as a parent of K1.
+    Or the sample of Line is a stray, since this leaves it in conflict.
+    Wrong parent or mislabeled sample
+    In conflict: K2.
+    The markers rule out Line. No exchange or other parent explains it.
+    No relative confirms Line. To tell which it is, sample again.
     """
 }

@@ -113,6 +113,12 @@ fn swaps_for(current: Study, standard: Standard, plant: Plant) -> List<(Plant, P
   swaps
 }
 
+// Whether a single suspect sample would explain the conflicts of all these plants. That's simpler
+// than a swap which leaves a sample rejected, since it takes a second mistake to explain that.
+fn is_one_stray_enough(standings: [Standing], plants: [Plant]) -> Bool {
+  standings.any(each => each.is_suspect() and each.is_accused_by_all(plants))
+}
+
 // One of the two plants has to end up with a sample that its relatives no longer reject, or a stray
 // sample would be swapped with any that happens to suit a few of its offspring.
 fn assess_swap(
@@ -129,6 +135,8 @@ fn assess_swap(
 
   // If the cleared plant's old sample doesn't fit its new place either, it may belong to neither.
   is_complete = not after[a].is_accused() and not after[b].is_accused()
+  involved = proposal.repaired + (standings[a].accusers + standings[b].accusers).join([])
+  if not is_complete and is_one_stray_enough(standings, involved) { return none }
   Proposal { ..proposal, suspects: if is_complete { [] } else { cleared } }
 }
 
