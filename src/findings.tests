@@ -426,3 +426,20 @@ test "nor is a stray founder, though its offspring may be offered as parents" {
     No relative confirms Line. To tell which it is, sample again.
     """
 }
+
+test "a stray isn't confirmed by another that it was only suggested as the parent of" {
+  var plants = two_families()
+  plants.founders("Z1")
+  plants.cross("Z2", "Z1", "Z1")
+  plants.declare("Z1", "A", "D")
+  plants.declare("Z2", "C", "")
+  expect found(plants) == """
+    Wrong parent
+    In conflict: Z2.
+    Replace C with Z1 as a parent of Z2.
+    Mislabeled sample
+    In conflict: Z1.
+    The markers rule out A and D. No exchange or other parent explains it.
+    Unless both parents are wrong, take a new sample of Z1.
+    """
+}
