@@ -46,6 +46,7 @@
   of those families has one that fits.
 - A suspect is named along with every other unconfirmed sample that all the same crosses reject. If
   those crosses all go back to one declared cross, the report allows for a wrong parent there too.
+- The report says that relatives confirm a sample only if they do so without any suggested parent.
 - A whole family fails if two or more siblings rule out the same parents, and every other sibling
   is in conflict too, or shares fewer than `--min-markers` markers with each parent.
 - A doubtful sample that matches another plant's is reported as a possible duplicate.

@@ -1,6 +1,7 @@
 // Groups the conflicts that no suggestion removes, by the sample or the family that they surround.
 import ./evidence { Evidence, Standard }
 import ./inheritance { Cross, Plant }
+import ./pedigree { Parentage }
 import ./standing { Family, Standing }
 import ./study { Study }
 import ./tracing
@@ -95,12 +96,7 @@ fn passes(standard: Standard, found: Evidence) -> Bool {
 }
 
 // `plants` are siblings that rule out the same parents.
-fn in_family(
-  current: Study,
-  standard: Standard,
-  standings: [Standing],
-  plants: [Plant],
-) -> Cluster {
+fn in_family(current: Study, standard: Standard, is_confirmed: [Bool], plants: [Plant]) -> Cluster {
   cross = current.crosses[plants[0]]
   found = current.evidence[plants[0]]
   excluded = ruled_out(standard, cross, found)
@@ -116,7 +112,7 @@ fn in_family(
   Cluster.family(FamilyCluster {
     plants,
     ruled_out: excluded,
-    doubtful: accused.filter(plant => not standings[plant].is_confirmed),
+    doubtful: accused.filter(plant => not is_confirmed[plant]),
     are_both_sides_ruled_out: cross.first != cross.second
       and standard.rejects(found.first)
       and standard.rejects(found.second),
@@ -124,8 +120,9 @@ fn in_family(
   })
 }
 
-// Each cross that's in conflict is in exactly one cluster.
-pub fn of_conflicts(current: Study, standard: Standard) -> List<Cluster> {
+// Each cross that's in conflict is in exactly one cluster. `declared` are the parents before any
+// suggestion.
+pub fn of_conflicts(current: Study, standard: Standard, declared: [Parentage]) -> List<Cluster> {
   standings = standing.of_samples(current, standard)
   var open = Set.of(current.in_conflict(standard))
   clusters = around_samples(standings, edit open).map(cluster => {
@@ -140,5 +137,11 @@ pub fn of_conflicts(current: Study, standard: Standard) -> List<Cluster> {
     siblings.get_or_insert(key, []).push(plant)
   }
 
-  clusters + siblings.map((_, plants) => in_family(current, standard, standings, plants))
+  // A new parent was chosen because it fits, so its fit can't also confirm a sample.
+  as_declared = standing.of_samples(Study(current.rows, declared), standard)
+  is_confirmed = List.filled_by(standings.size, sample => {
+    standings[sample].is_confirmed and as_declared[sample].is_confirmed
+  })
+
+  clusters + siblings.map((_, plants) => in_family(current, standard, is_confirmed, plants))
 }

@@ -144,7 +144,8 @@ fn Finding.note_duplicates(edit self, family: Pedigree, suggested: Advice) {
 }
 
 pub fn all(family: Pedigree, suggested: Advice) -> List<Finding> {
-  unrepaired = clusters.of_conflicts(suggested.corrected, suggested.standard).map(cluster => {
+  left = clusters.of_conflicts(suggested.corrected, suggested.standard, family.parentages)
+  unrepaired = left.map(cluster => {
     match cluster {
       :sample(around) => of_sample(family, around)
       :family(within) => of_family(family, within)

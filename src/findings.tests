@@ -423,7 +423,7 @@ test "nor is a stray founder, though its offspring may be offered as parents" {
     Wrong parent or mislabeled sample
     In conflict: K2.
     The markers rule out Line. No exchange or other parent explains it.
-    No relative confirms Line. To tell which it is, sample again.
+    No relative confirms K2 and Line. To tell which it is, sample again.
     """
 }
 
