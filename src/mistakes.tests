@@ -82,5 +82,5 @@ test "no sample is blamed for the conflicts that one wrong parent spreads" (seed
 
 test "even if an exchange would repair a part of them" {
   expect_stray_is_blamed(256, "A")
-  expect_no_sample_is_blamed(47149)
+  expect_no_sample_is_blamed(each(8501, 47149))
 }
