@@ -38,8 +38,8 @@
 - Changes are ranked by the crosses that they repair, and then by the total conflicts left. Those
   that repair as many, and fit about as well, are all listed.
 - A swap has to help both with and without the suggestions above it, and has to leave at least one
-  of its two plants with a sample that no family rejects. It has to leave both so if one suspect
-  sample would explain all the conflicts that it touches.
+  of its two plants with a sample that no family rejects. It has to leave both so if a single
+  unconfirmed sample would explain all the conflicts that it touches.
 - A new parent always has a sample, and replaces one declared parent, for one family at a time.
 - A sample that two families reject and none confirms is suspect. The plant's own cross counts as a
   family. A suspect isn't offered as a parent, and new parents are suggested around it only if each

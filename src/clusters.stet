@@ -36,16 +36,16 @@ fn around_samples(standings: [Standing], edit open: Set<Plant>) -> List<SampleCl
     if families.count(family => not family.is_empty()) < 2 { continue }
     plants = families.flat_map(family => family).sorted()
     open = open.difference(Set.of(plants))
-    clusters.push(SampleCluster { plants, samples: accused_by_all(standings, plants) })
+    clusters.push(SampleCluster { plants, samples: possible_strays(standings, plants) })
   }
 
   clusters
 }
 
-fn accused_by_all(standings: [Standing], plants: [Plant]) -> List<Plant> {
+fn possible_strays(standings: [Standing], plants: [Plant]) -> List<Plant> {
   var samples = List<Plant>()
   for sample, each in standings {
-    if not each.is_confirmed and each.is_accused_by_all(plants) { samples.push(sample) }
+    if each.would_explain(plants) { samples.push(sample) }
   }
 
   samples

@@ -113,10 +113,10 @@ fn swaps_for(current: Study, standard: Standard, plant: Plant) -> List<(Plant, P
   swaps
 }
 
-// Whether a single suspect sample would explain the conflicts of all these plants. That's simpler
+// Whether a single stray sample would explain the conflicts of all these plants. That's simpler
 // than a swap which leaves a sample rejected, since it takes a second mistake to explain that.
 fn is_one_stray_enough(standings: [Standing], plants: [Plant]) -> Bool {
-  standings.any(each => each.is_suspect() and each.is_accused_by_all(plants))
+  standings.any(each => each.would_explain(plants))
 }
 
 // One of the two plants has to end up with a sample that its relatives no longer reject, or a stray
