@@ -84,3 +84,5 @@ test "even if an exchange would repair a part of them" {
   expect_stray_is_blamed(256, "A")
   expect_no_sample_is_blamed(each(8501, 47149))
 }
+
+test "even if a selfed line happens to confirm the stray" { expect_stray_is_blamed(12020, "B") }
