@@ -44,8 +44,9 @@
 - A sample that two families reject and none confirms is suspect. The plant's own cross counts as a
   family. A suspect isn't offered as a parent, and new parents are suggested around it only if each
   of those families has one that fits.
-- A suspect is named along with every other unconfirmed sample that all the same crosses reject. If
-  those crosses all go back to one declared cross, the report allows for a wrong parent there too.
+- A suspect is named along with each other sample that all the same crosses reject, if that one is
+  unconfirmed or rejected by more families. If those crosses all go back to one declared cross, the
+  report allows for a wrong parent there too.
 - The report says that relatives confirm a sample only if they do so without any suggested parent.
 - A whole family fails if two or more siblings rule out the same parents, and every other sibling
   is in conflict too, or shares fewer than `--min-markers` markers with each parent.

@@ -36,16 +36,20 @@ fn around_samples(standings: [Standing], edit open: Set<Plant>) -> List<SampleCl
     if families.count(family => not family.is_empty()) < 2 { continue }
     plants = families.flat_map(family => family).sorted()
     open = open.difference(Set.of(plants))
-    clusters.push(SampleCluster { plants, samples: possible_strays(standings, plants) })
+    samples = possible_strays(standings, standings[sample], plants)
+    clusters.push(SampleCluster { plants, samples })
   }
 
   clusters
 }
 
-fn possible_strays(standings: [Standing], plants: [Plant]) -> List<Plant> {
+// The samples that would explain these plants' conflicts as well as the suspect does. A selfed line
+// can confirm a stray by chance, so that doesn't excuse one that even more families reject.
+fn possible_strays(standings: [Standing], suspect: Standing, plants: [Plant]) -> List<Plant> {
   var samples = List<Plant>()
   for sample, each in standings {
-    if each.would_explain(plants) { samples.push(sample) }
+    is_doubtful = not each.is_confirmed or each.accusers.size > suspect.accusers.size
+    if is_doubtful and each.is_accused_by_all(plants) { samples.push(sample) }
   }
 
   samples

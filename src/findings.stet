@@ -78,7 +78,7 @@ fn accusation(family: Pedigree, cluster: SampleCluster) -> List<Text> {
   suspects = names(family, cluster.samples)
   [sample] = cluster.samples else return [
     "The samples of {suspects} are in all of these crosses, and any one may be mislabeled.",
-    "No relative confirms them, and no exchange explains it. Take new samples.",
+    "No exchange explains it. Take new samples.",
   ]
 
   relatives = if cluster.plants.has(sample) {

@@ -361,7 +361,7 @@ test "conflicts that all go back to one unsampled hybrid don't single out one of
     Wrong parent or mislabeled sample
     In conflict: X and Y.
     The samples of A and B are in all of these crosses, and any one may be mislabeled.
-    No relative confirms them, and no exchange explains it. Take new samples.
+    No exchange explains it. Take new samples.
     Or a parent of F1 is wrong, since all these conflicts go back to that cross.
     """
 }
@@ -378,7 +378,7 @@ test "a line and the parent that it was crossed back to are both doubted" {
     Mislabeled sample
     In conflict: Line and Back.
     The samples of A and Line are in all of these crosses, and any one may be mislabeled.
-    No relative confirms them, and no exchange explains it. Take new samples.
+    No exchange explains it. Take new samples.
     """
 }
 

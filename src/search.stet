@@ -116,7 +116,7 @@ fn swaps_for(current: Study, standard: Standard, plant: Plant) -> List<(Plant, P
 // Whether a single stray sample would explain the conflicts of all these plants. That's simpler
 // than a swap which leaves a sample rejected, since it takes a second mistake to explain that.
 fn is_one_stray_enough(standings: [Standing], plants: [Plant]) -> Bool {
-  standings.any(each => each.would_explain(plants))
+  standings.any(each => not each.is_confirmed and each.is_accused_by_all(plants))
 }
 
 // One of the two plants has to end up with a sample that its relatives no longer reject, or a stray

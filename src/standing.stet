@@ -67,9 +67,8 @@ pub data Standing { accusers: List<List<Plant>>, is_confirmed: Bool }
 
 pub fn Standing.is_accused(self) -> Bool { not @accusers.is_empty() }
 
-// Whether the sample could be a stray, and so account for the conflicts of all these plants.
-pub fn Standing.would_explain(self, plants: [Plant]) -> Bool {
-  not @is_confirmed and plants.all(plant => @accusers.any(family => family.has(plant)))
+pub fn Standing.is_accused_by_all(self, plants: [Plant]) -> Bool {
+  plants.all(plant => @accusers.any(family => family.has(plant)))
 }
 
 pub fn Standing.is_suspect(self) -> Bool { @accusers.size >= 2 and not @is_confirmed }
