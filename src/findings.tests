@@ -443,3 +443,19 @@ test "a stray isn't confirmed by another that it was only suggested as the paren
     Unless both parents are wrong, take a new sample of Z1.
     """
 }
+
+test "a family isn't given one of its own plants as a parent, if the declared one may be a stray" {
+  var plants = Nursery()
+  plants.founders("A B Stranger")
+  plants.cross("Line", "A", "A", selfings: 30)
+  plants.cross("K1 K2 K3", "Line", "B")
+  plants.declare("Line", "", "")
+  plants.mislabel("Line", "Stranger")
+  plants.withhold("A Stranger")
+  expect found(plants) == """
+    Wrong parent or mislabeled sample
+    In conflict: K1, K2 and K3.
+    The markers rule out Line. No exchange or other parent explains it.
+    No relative confirms Line. To tell which it is, sample again.
+    """
+}
