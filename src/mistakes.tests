@@ -86,3 +86,15 @@ test "even if an exchange would repair a part of them" {
 }
 
 test "even if a selfed line happens to confirm the stray" { expect_stray_is_blamed(12020, "B") }
+
+test "a stray parent of one family isn't put down to a wrong parent" (seed: u16) {
+  var rng = random.stream(seed, 2), plants = Nursery(seed)
+  siblings = List.filled_by(Size(2 + rng.below(5)), n => "K{n}").join(" ")
+  plants.founders("A B")
+  plants.cross("Line", "A", "A", selfings: Size(rng.below(10)))
+  plants.cross(siblings, "Line", "B")
+  plants.declare("Line", "", "")
+  plants.withhold("A")
+  plants.misread("Line", 0, 100, "X/Y")
+  expect findings_on(plants).all(finding => finding.cause is :undecided)
+}
