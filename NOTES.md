@@ -41,6 +41,7 @@
   of its two plants with a sample that no family rejects. It has to leave both so if a single
   unconfirmed sample would explain all the conflicts that it touches.
 - A new parent always has a sample, and replaces one declared parent, for one family at a time.
+  An unconfirmed sample isn't replaced by an offspring that rejects it too.
 - A sample that two families reject and none confirms is suspect. The plant's own cross counts as a
   family. A suspect isn't offered as a parent, and new parents are suggested around it only if each
   of those families has one that fits.

@@ -405,25 +405,15 @@ test "a stray parent isn't exchanged with an offspring, which would then be blam
     """
 }
 
-test "nor is a stray founder, though its offspring may be offered as parents" {
+test "nor is a stray founder" {
   var plants = with_stray_line()
   plants.declare("Line", "", "")
   plants.withhold("A")
   expect found(plants) == """
-    Wrong parent or mislabeled sample
-    In conflict: K3 and K4.
-    The markers allow any one of these. The first fits best.
-    - Replace Line with K1 as a parent of K3 and K4.
-    - Replace Line with K2 as a parent of K3 and K4.
-    Or the sample of Line is a stray, since this leaves it in conflict.
-    Wrong parent or mislabeled sample
-    In conflict: K1.
-    Replace Line with K2 as a parent of K1.
-    Or the sample of Line is a stray, since this leaves it in conflict.
-    Wrong parent or mislabeled sample
-    In conflict: K2.
-    The markers rule out Line. No exchange or other parent explains it.
-    No relative confirms K2 and Line. To tell which it is, sample again.
+    Mislabeled sample
+    In conflict: K1, K2, K3 and K4.
+    The sample of Line conflicts with its offspring in several families.
+    No relative confirms it, and no exchange explains it. Take a new sample.
     """
 }
 

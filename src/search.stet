@@ -149,6 +149,14 @@ fn swap_proposals(current: Study, standard: Standard, standings: [Standing]) -> 
   assessed.filter_map(proposal => proposal)
 }
 
+// A plant has many of its parent's values, so it can pass for that parent among its siblings. If it
+// rejects the parent's sample too, and nothing confirms that sample, a stray explains more.
+fn may_offer(standings: [Standing], substitute: Substitute) -> Bool {
+  if standings[substitute.to].is_suspect() { return false }
+  replaced = standings.get(substitute.from) else return true  // It has no sample.
+  replaced.is_confirmed or not replaced.is_accused_by_all([substitute.to])
+}
+
 // Assesses a proposal again, since the suggestions that were made after the search may have changed
 // what it repairs, or what the relatives say about its samples.
 pub fn reassess(current: Study, standard: Standard, proposal: Proposal) -> Proposal? {
@@ -161,7 +169,7 @@ pub fn reassess(current: Study, standard: Standard, proposal: Proposal) -> Propo
   match proposal.change {
     :swap(a, b) => assess_swap(current, standard, standings, a, b)
     :reparent(_, substitute) => {
-      if standings[substitute.to].is_suspect() { return none }
+      if not may_offer(standings, substitute) { return none }
       fresh = try assess(current, standard, proposal.change)
       Proposal { ..fresh, suspects: proposal.suspects }
     }
@@ -252,7 +260,7 @@ fn parent_proposals(
   found = parallel.map(children, child => corrections_for(current, standard, lineage, child))
   var suited = Map<(Substitute, List<Plant>), Set<Plant>>()
   for correction in found.flat_map(each => each) {
-    if standings[correction.substitute.to].is_suspect() { continue }
+    if not may_offer(standings, correction.substitute) { continue }
     parents = current.parentages[correction.plant].parents()
     suited.get_or_insert((correction.substitute, parents), Set()).add(correction.plant)
   }
