@@ -449,3 +449,18 @@ test "a family isn't given one of its own plants as a parent, if the declared on
     No relative confirms Line. To tell which it is, sample again.
     """
 }
+
+test "a sample that nothing can check in its new place isn't said to have been exchanged" {
+  var plants = two_families()
+  plants.founders("Stranger")
+  plants.cross("Loose", "A", "B")
+  plants.declare("Loose", "", "")
+  plants.mislabel("X1", "Stranger")
+  plants.withhold("Stranger")
+  expect found(plants) == """
+    Exchanged or mislabeled samples
+    In conflict: X1.
+    Exchange the samples of X1 and Loose.
+    Or the sample of X1 is a stray, since this doesn't show where it belongs.
+    """
+}
