@@ -203,3 +203,31 @@ test "those nurseries get suggestions of both kinds" {
   swaps = changes.count(change => change is :swap(_, _))
   expect swaps >= 5 and changes.size - swaps >= 5
 }
+
+// Whether the plant's sample shares enough markers with a relative's, in a cross that passes.
+fn fits_a_relative(current: Study, plant: Plant) -> Bool {
+  current.crosses.any(cross => {
+    found = current.evidence[cross.child]
+    cross.involves(plant) and found.most_read() >= 10 and not Standard {}.is_in_conflict(found)
+  })
+}
+
+test "samples are called exchanged only on evidence about both" (seed: u16) {
+  plants = careless_nursery(seed)
+  suggested = advice_of(plants)
+  found = findings.all(pedigree_of(plants), suggested)
+  var current = suggested.given
+  for at, explanation in suggested.explanations {
+    for choice in explanation.choices {
+      if found[at].cause is not :exchanged_samples { continue }
+      :swap(a, b) = choice.change else panic("only swaps get this title")
+      (before, after) = (standing.of_samples(current, Standard {}), current.after(choice.change))
+      for plant in [a, b] {
+        expect not standing.of_samples(after, Standard {})[plant].is_accused()
+        expect before[plant].is_accused() or fits_a_relative(after, plant)
+      }
+    }
+
+    current = current.after(explanation.choices[0].change)
+  }
+}
