@@ -69,6 +69,8 @@ A pedigree is **in conflict** if it has more conflicts than the error rate expla
 is more than 1 in 20 markers, 4 in 100, or 19 in 1,000. Each such pedigree is in one explanation.
 
 - **Exchanged samples:** two samples fit each other's places.
+- **Exchanged or mislabeled samples:** one sample fits another's place, but that one's isn't shown
+  to fit anywhere.
 - **Wrong parent:** another sampled plant fits as the parent, or relatives confirm all the samples,
   or they confirm the parents' and a whole family fails.
 - **Mislabeled sample:** the conflicts surround one sample, and no relative confirms it.

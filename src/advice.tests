@@ -122,7 +122,10 @@ fn expect_sound_choices(seed: u16) {
         :swap(a, b) => {
           after = standing.of_samples(current.after(choice.change), Standard {})
           expect not after[a].is_accused() or not after[b].is_accused()
-          expect choice.suspects.is_empty() == not (after[a].is_accused() or after[b].is_accused())
+          expect choice.suspects.is_empty() == [a, b].all(plant => {
+            not after[plant].is_accused()
+              and (standings[plant].is_accused() or after[plant].is_confirmed)
+          })
         }
         :reparent(children, substitute) => {
           expect substitute.to < current.rows.size and not standings[substitute.to].is_suspect()

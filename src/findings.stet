@@ -10,6 +10,7 @@ import ./wording { names }
 
 pub table Cause     | title: Str {
   exchanged_samples | "Exchanged samples"
+  half_exchanged    | "Exchanged or mislabeled samples"
   mislabeled_sample | "Mislabeled sample"
   wrong_parent      | "Wrong parent"
   undecided         | "Wrong parent or mislabeled sample"
@@ -52,14 +53,13 @@ fn of_explanation(family: Pedigree, explanation: Explanation, standings: [Standi
   }
 
   for suspect in explanation.suspects() {
-    details.push(
-      "Or the sample of {family.names[suspect]} is a stray, since this leaves it in conflict."
-    )
+    name = family.names[suspect]
+    details.push("Or the sample of {name} is a stray, since this doesn't show where it belongs.")
   }
 
   swaps = explanation.choices.count(choice => choice.change is :swap(_, _))
   cause: Cause = if swaps == explanation.choices.size {
-    :exchanged_samples
+    if explanation.suspects().is_empty() { :exchanged_samples } else { :half_exchanged }
   } else if swaps == 0 and explanation.suspects().is_empty() {
     :wrong_parent
   } else {

@@ -110,6 +110,7 @@ test "without other relatives, a wrong parent looks just like a swap" {
     The markers allow any one of these. The first fits best.
     - Exchange the samples of B and C.
     - Replace B with C as a parent of X.
+    Or the sample of B is a stray, since this doesn't show where it belongs.
     """
 }
 
@@ -224,7 +225,7 @@ test "a parent that was wrongly declared twice is replaced twice, with a word of
   plants.declare("X1", "A", "E")
   plants.declare("Y1", "C", "E")
   lines = found(plants)
-  doubt = "Or the sample of E is a stray, since this leaves it in conflict."
+  doubt = "Or the sample of E is a stray, since this doesn't show where it belongs."
   expect lines.contains("Replace E with B as a parent of X1.\n{doubt}")
   expect lines.contains("Replace E with D as a parent of Y1.\n{doubt}")
   expect lines.count("Wrong parent or mislabeled sample") == 2
@@ -247,7 +248,8 @@ test "a swap that repairs only one of its two plants comes with a word of doubt"
   plants.withhold("Kid")
   plants.cross("X3", "A", "B")
   expect found(plants).contains("Exchange the samples of X1 and X2.")
-  expect found(plants).contains("Or the sample of X2 is a stray, since this leaves it in conflict.")
+  expect found(plants)
+    .contains("Or the sample of X2 is a stray, since this doesn't show where it belongs.")
 }
 
 test "a plant that fits one of its parents isn't taken for a stray, on either side" {

@@ -133,10 +133,13 @@ fn assess_swap(
   cleared = [a, b].filter(plant => standings[plant].is_accused() and not after[plant].is_accused())
   if cleared.is_empty() { return none }
 
-  // If the cleared plant's old sample doesn't fit its new place either, it may belong to neither.
-  is_complete = not after[a].is_accused() and not after[b].is_accused()
+  leaves_one_rejected = after[a].is_accused() or after[b].is_accused()
   involved = proposal.repaired + (standings[a].accusers + standings[b].accusers).join([])
-  if not is_complete and is_one_stray_enough(standings, involved) { return none }
+  if leaves_one_rejected and is_one_stray_enough(standings, involved) { return none }
+
+  // Unless the cleared plant's old sample is shown to suit its new place, it may belong to neither.
+  is_complete =
+    not leaves_one_rejected and [a, b].all(plant => cleared.has(plant) or after[plant].is_confirmed)
   Proposal { ..proposal, suspects: if is_complete { [] } else { cleared } }
 }
 
