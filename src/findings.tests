@@ -466,3 +466,17 @@ test "a sample that nothing can check in its new place isn't said to have been e
     Or the sample of X1 is a stray, since this doesn't show where it belongs.
     """
 }
+
+test "a duplicate is described before the finding's own exchange, and not after it" {
+  var plants = two_families()
+  plants.founders("Loose")
+  plants.mislabel("Loose", "X2")
+  plants.mislabel("X1", "Y1")
+  expect found(plants) == """
+    Exchanged or mislabeled samples
+    In conflict: X1.
+    Exchange the samples of X1 and Loose.
+    Or the sample of X1 is a stray, since this doesn't show where it belongs.
+    The sample of X1 matches Y1, and may be a duplicate.
+    """
+}
