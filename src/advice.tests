@@ -1,5 +1,6 @@
 // The rules in NOTES.md, tried on small nurseries that are full of mistakes.
 import random
+import ./duplicates
 import ./findings
 import ./fixtures { advice_of, pedigree_of }
 import ./lab
@@ -232,5 +233,24 @@ test "samples are called exchanged only on evidence about both" (seed: u16) {
     }
 
     current = current.after(explanation.choices[0].change)
+  }
+}
+
+test "a duplicate matches once the suggestions above it are accepted" (seed: u16) {
+  plants = careless_nursery(seed)
+  (family, suggested) = (pedigree_of(plants), advice_of(plants))
+  var current = suggested.given
+  for at, finding in findings.all(family, suggested) {
+    for plant in finding.doubtful {
+      opening = "The sample of {family.names[plant]} matches "
+      line = finding.details.first_where(each => each.starts_with(opening)) else continue
+      words = line[opening.size..].replace(",", "")
+      matches = duplicates.of(current.rows, plant, Standard {}).map(other => family.names[other])
+      expect words.words().all(word => not word.starts_with("P") or matches.has(word))
+    }
+
+    if suggested.explanations.get(at) is some(explanation) {
+      current = current.after(explanation.choices[0].change)
+    }
   }
 }
