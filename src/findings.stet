@@ -2,7 +2,8 @@
 import ./advice { Advice, Explanation }
 import ./clusters { FamilyCluster, SampleCluster }
 import ./duplicates
-import ./inheritance { Plant }
+import ./evidence { Standard }
+import ./inheritance { Plant, Row }
 import ./pedigree { Pedigree, Substitute }
 import ./standing { Standing }
 import ./study { Change }
@@ -132,10 +133,9 @@ fn of_family(family: Pedigree, cluster: FamilyCluster) -> Finding {
 }
 
 // Plants of the same finding aren't counted as duplicates, since sister lines can be that alike.
-fn Finding.note_duplicates(edit self, family: Pedigree, suggested: Advice) {
+fn Finding.note_duplicates(edit self, family: Pedigree, rows: [Row], standard: Standard) {
   for plant in @doubtful {
-    matches = duplicates.of(suggested.corrected.rows, plant, suggested.standard)
-      .filter(other => not @plants.has(other))
+    matches = duplicates.of(rows, plant, standard).filter(other => not @plants.has(other))
     if matches.is_empty() { continue }
     name = family.names[plant]
     @details.push("The sample of {name} matches {names(family, matches)}, and may be a duplicate.")
@@ -143,18 +143,27 @@ fn Finding.note_duplicates(edit self, family: Pedigree, suggested: Advice) {
   }
 }
 
+// A finding's duplicates are among the samples as the suggestions above it leave them.
 pub fn all(family: Pedigree, suggested: Advice) -> List<Finding> {
-  left = clusters.of_conflicts(suggested.corrected, suggested.standard, family.parentages)
-  unrepaired = left.map(cluster => {
-    match cluster {
+  standard = suggested.standard
+  standings = standing.of_samples(suggested.given, standard)
+  var found = List<Finding>(), rows = copy suggested.given.rows
+  for explanation in suggested.explanations {
+    var finding = of_explanation(family, explanation, standings)
+    finding.note_duplicates(family, rows, standard)
+    found.push(finding)
+    if explanation.choices[0].change is :swap(a, b) { rows.swap(a, b) }
+  }
+
+  for cluster in clusters.of_conflicts(suggested.corrected, standard, family.parentages) {
+    var finding = match cluster {
       :sample(around) => of_sample(family, around)
       :family(within) => of_family(family, within)
     }
-  })
 
-  standings = standing.of_samples(suggested.given, suggested.standard)
-  var found =
-    suggested.explanations.map(each => of_explanation(family, each, standings)) + unrepaired
-  for edit finding in found { finding.note_duplicates(family, suggested) }
+    finding.note_duplicates(family, rows, standard)
+    found.push(finding)
+  }
+
   found
 }
