@@ -2,7 +2,7 @@
 import random
 import ./duplicates
 import ./findings
-import ./fixtures { advice_of, pedigree_of }
+import ./fixtures { advice_of, pedigree_of, study_of }
 import ./lab
 import ./model { Model }
 import ./nursery { Nursery }
@@ -253,4 +253,37 @@ test "a duplicate matches once the suggestions above it are accepted" (seed: u16
       current = current.after(explanation.choices[0].change)
     }
   }
+}
+
+// Two families, in which the first `count` plants have each other's samples, as when two trays are
+// mixed up.
+fn with_mixed_trays(seed: u16, size: Size, count: Size) -> Nursery {
+  var plants = Nursery(seed)
+  plants.founders("A B C D")
+  for n in 0..size {
+    plants.cross("X{n}", "A", "B")
+    plants.cross("Y{n}", "C", "D")
+    if n < count { plants.exchange("X{n}", "Y{n}") }
+  }
+
+  plants
+}
+
+// A search takes time for each pair of samples, so one for each swap would take minutes for a tray.
+fn conflicts_after_one_search(plants: Nursery) -> Int {
+  given = study_of(plants)
+  var suggested = Advice {
+    standard: Standard {},
+    lineage: pedigree_of(plants).ancestry,
+    given,
+    corrected: given,
+    explanations: [],
+  }
+
+  suggested.search_once()
+  suggested.corrected.total_conflicts()
+}
+
+test "one search sorts out two trays that were mixed up" {
+  expect conflicts_after_one_search(with_mixed_trays(1, 12, 8)) == 0
 }
