@@ -287,3 +287,20 @@ fn conflicts_after_one_search(plants: Nursery) -> Int {
 test "one search sorts out two trays that were mixed up" {
   expect conflicts_after_one_search(with_mixed_trays(1, 12, 8)) == 0
 }
+
+test "one search finds any number of swaps between plants that have no offspring" (seed: u16) {
+  var rng = random.stream(seed, 4), plants = Nursery(seed), names = List<Text>()
+  for family in 0..3 {
+    plants.founders("A{family} B{family}")
+    siblings = List.filled_by(6, n => "P{family}_{n}")
+    plants.cross(siblings.join(" "), "A{family}", "B{family}")
+    names.extend(siblings)
+  }
+
+  // Exchanges among all three families would make rings, whose swaps do depend on each other.
+  for n in 0..6 {
+    if rng.chance(0.6) { plants.exchange(names[n], names[n + 6 * rng.between(1, 2)]) }
+  }
+
+  expect conflicts_after_one_search(plants) == 0
+}
