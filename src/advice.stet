@@ -135,14 +135,16 @@ fn Advice.consider(edit self, best: Proposal, lesser: [Proposal]) -> Bool {
 
 // Searches once, and suggests what it can. A proposal waits for the next search if a better one may
 // have appeared meanwhile: if its cross has changed, or if a sample that has moved might now suit
-// it.
+// it. But a sample that has found its place suits no other, so a swap that would move it again is
+// dropped, and keeps nothing waiting. Otherwise a tray of swaps would take a search for each.
 fn Advice.search_once(edit self) {
   claim (old @lineage.links).is_prefix_of(@lineage.links)
 
   searched = copy @corrected.evidence
   proposals = search.proposals(@corrected, @standard, @lineage)
-  var waiting = Set<Plant>(), has_swapped = false
+  var waiting = Set<Plant>(), settled = Set<Plant>(), has_swapped = false
   for rank, proposal in proposals {
+    if proposal.change is :swap(a, b) and (settled.has(a) or settled.has(b)) { continue }
     is_swap = proposal.change is :swap(_, _)
     is_stale = proposal.repaired.any(plant => {
       waiting.has(plant) or @corrected.evidence[plant] != searched[plant]
@@ -150,8 +152,9 @@ fn Advice.search_once(edit self) {
 
     if is_stale or (has_swapped and not is_swap) {
       waiting.extend(proposal.repaired)
-    } else if @consider(proposal, proposals[rank + 1..]) and is_swap {
+    } else if @consider(proposal, proposals[rank + 1..]) and proposal.change is :swap(a, b) {
       has_swapped = true
+      if proposal.suspects.is_empty() { settled.extend([a, b]) }
     }
   }
 }
