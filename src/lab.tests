@@ -48,3 +48,8 @@ test "a mistake comes with its line" {
   expect mistake("sample,m\nAda,AA,AA\n") == "2: expected 2 cells, but found 3"
   expect mistake("sample,m\n\"Ada,AA\n") == "2: a quote isn't closed"
 }
+
+test "no-break spaces are trimmed like any others" {
+  expect read("sample,m1,m2\nAda\u{a0},G/G\u{a0},G\u{a0}/\u{202f}G\n")
+    == Results { markers: ["m1", "m2"], samples: ["Ada"], rows: [row([:pair(0, 0), :pair(0, 0)])] }
+}
