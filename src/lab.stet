@@ -1,4 +1,5 @@
 // Reads the laboratory's file, which has a row for each sample and a column for each marker.
+import unicode
 import ./inheritance { Allele, Call, Row }
 import ./sheet { Mistake }
 
@@ -26,7 +27,7 @@ fn CallReader.allele(edit self, value: Str) -> Allele {
 
 // Splits A/G, 152|156 or AG into its two values.
 fn split_call(cell: Str) -> (Str, Str)? {
-  if cell.split_in(value_separators).list() is [a, b] { return (a.trim(), b.trim()) }
+  if cell.split_in(value_separators).list() is [a, b] { return (unicode.trim(a), unicode.trim(b)) }
   is_two_letters = cell.size == 2 and cell.bytes.all(b => b.is_letter() or b is '-' | '.' | '?')
   if is_two_letters { (cell[..1], cell[1..]) } else { none }
 }

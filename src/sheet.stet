@@ -1,5 +1,6 @@
 // What the two input files have in common: CSV with a header row, and a plant's name in each row.
 import csv
+import unicode
 
 pub data Mistake { line: Size, message: Text }
 
@@ -10,7 +11,7 @@ pub fn each_row(text: Str, handle: fn(Size, [Str]) fails Mistake) {
   var reader = csv.reader(text, separator), width: Size? = none
   while reader.next() catch e { fail Mistake { line: e.line, message: "{e.kind.message()}" } } {
     line = reader.line
-    cells: List<Str> = reader.row.map(cell => cell.trim())
+    cells: List<Str> = reader.row.map(cell => unicode.trim(cell))
     if cells.all(cell => cell.is_empty()) { continue }
     if width is some(expected) and cells.size != expected {
       fail Mistake { line, message: "expected {expected} cells, but found {cells.size}" }
