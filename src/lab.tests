@@ -53,3 +53,8 @@ test "no-break spaces are trimmed like any others" {
   expect read("sample,m1,m2\nAda\u{a0},G/G\u{a0},G\u{a0}/\u{202f}G\n")
     == Results { markers: ["m1", "m2"], samples: ["Ada"], rows: [row([:pair(0, 0), :pair(0, 0)])] }
 }
+
+test "bars or semicolons in the markers' names aren't taken for the separator" {
+  name = each("gi|12|ref", "rs1;rs2;rs3")
+  expect read("sample,{name}\nAda,A/G\n").markers == [name]
+}
