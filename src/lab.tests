@@ -58,3 +58,11 @@ test "bars or semicolons in the markers' names aren't taken for the separator" {
   name = each("gi|12|ref", "rs1;rs2;rs3")
   expect read("sample,{name}\nAda,A/G\n").markers == [name]
 }
+
+test "a marker's name may have any punctuation but the file's separator" (picks: List<u8>) {
+  separator = each(",", ";", "\t")
+  marks = [",", ";", "|", ":", "/"].filter(mark => mark != separator)
+  name = "m" + picks.map(pick => "{marks[Int(pick) % marks.size]}x").join("")
+  opening = each("", "\u{feff}\r\n")
+  expect read("{opening}sample{separator}{name}\nAda{separator}A|G\n").markers == [name]
+}
