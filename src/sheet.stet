@@ -4,11 +4,19 @@ import unicode
 
 pub data Mistake { line: Size, message: Text }
 
+const separators = ascii_set(",;\t|")
+
+// The first column's name is a plain word, so the separator is the one that ends it. Any that come
+// later may be part of a marker's name, or of a call such as A|G.
+fn separator_of(text: Str) -> csv.Separator {
+  header = text.trim_prefix("\u{feff}").trim_start()
+  at = header.find_in(separators) else return ','
+  csv.Separator(header[at])
+}
+
 // Calls `handle` with each row's line number and trimmed cells. The header is the first row.
 pub fn each_row(text: Str, handle: fn(Size, [Str]) fails Mistake) {
-  // Only the header is asked, since the bars in calls such as A|G would pass for separators.
-  separator = csv.guess_separator(text.trim_start().cut('\n').0)
-  var reader = csv.reader(text, separator), width: Size? = none
+  var reader = csv.reader(text, separator_of(text)), width: Size? = none
   while reader.next() catch e { fail Mistake { line: e.line, message: "{e.kind.message()}" } } {
     line = reader.line
     cells: List<Str> = reader.row.map(cell => unicode.trim(cell))
