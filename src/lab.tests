@@ -66,3 +66,7 @@ test "a marker's name may have any punctuation but the file's separator" (picks:
   opening = each("", "\u{feff}\r\n")
   expect read("{opening}sample{separator}{name}\nAda{separator}A|G\n").markers == [name]
 }
+
+test "half a call may be #N/A, though that has a slash of its own" {
+  expect only_call("152/#N/A") == :missing
+}
