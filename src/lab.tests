@@ -70,3 +70,10 @@ test "a marker's name may have any punctuation but the file's separator" (picks:
 test "half a call may be #N/A, though that has a slash of its own" {
   expect only_call("152/#N/A") == :missing
 }
+
+test "every code for a missing value can stand for either value, or both" {
+  code = each("", "-", ".", "?", "N", "NA", "#N/A", "#n/a", "n:d")
+  separator = each("/", "|", ":", " / ")
+  (a, b) = each((code, "152"), ("152", code), (code, code))
+  expect only_call("{a}{separator}{b}", ["n:d"]) == :missing
+}
