@@ -25,16 +25,28 @@ fn CallReader.allele(edit self, value: Str) -> Allele {
   @alleles.get_or_insert(value, next)
 }
 
+// Only a code for a missing value, such as #N/A, may have a separator in it.
+fn CallReader.is_one_value(self, text: Str) -> Bool {
+  text.find_in(value_separators) is none or @is_missing(text)
+}
+
 // Splits A/G, 152|156 or AG into its two values.
-fn split_call(cell: Str) -> (Str, Str)? {
-  if cell.split_in(value_separators).list() is [a, b] { return (unicode.trim(a), unicode.trim(b)) }
+fn CallReader.split(self, cell: Str) -> (Str, Str)? {
+  from cell
+
+  for at, byte in cell.bytes {
+    if not value_separators.has(byte) { continue }
+    (a, b) = (unicode.trim(cell[..at]), unicode.trim(cell[at + 1..]))
+    if @is_one_value(a) and @is_one_value(b) { return (a, b) }
+  }
+
   is_two_letters = cell.size == 2 and cell.bytes.all(b => b.is_letter() or b is '-' | '.' | '?')
   if is_two_letters { (cell[..1], cell[1..]) } else { none }
 }
 
 fn CallReader.parse(edit self, cell: Str) -> Call? {
   if @is_missing(cell) { return Call.missing }
-  (a, b) = try split_call(cell)
+  (a, b) = try @split(cell)
   if @is_missing(a) or @is_missing(b) { return Call.missing }
   Call.pair(@allele(a), @allele(b))
 }
