@@ -45,7 +45,17 @@ pub fn Parentage.roles(self) -> List<Role> {
   if @selfed_parent() is none { [:parent] } else { [:selfed_parent, :half_of_selfing] }
 }
 
+// Whether `after` differs just as the report words the substitute. The other parent and the
+// selfings stay, and half of a selfing keeps the declared parent on its first side.
+pub spec fn Substitute.leads(self, before: Parentage, after: Parentage) -> Bool {
+  keeps_first = before.first != @from or @role is :half_of_selfing
+  after.selfings == before.selfings
+    and (if keeps_first { after.first == before.first } else { after.first == @to })
+    and (if before.second != @from { after.second == before.second } else { after.second == @to })
+}
+
 pub fn Parentage.with_substitute(self, substitute: Substitute) -> Parentage {
+  claim substitute.leads(self, result)
   claim every parent: Plant {
     if result.names(parent) { @names(parent) or parent == substitute.to }
   }

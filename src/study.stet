@@ -79,6 +79,22 @@ pub spec fn gain_only(
   }
 }
 
+// Whether each of `plants` has the substitute, and nothing else has changed.
+pub spec fn are_reparented(
+  before: [Parentage],
+  after: [Parentage],
+  plants: [Plant],
+  substitute: Substitute,
+) -> Bool {
+  after.size == before.size and every child in 0..after.size {
+    if plants.has(child) {
+      substitute.leads(before[child], after[child])
+    } else {
+      after[child] == before[child]
+    }
+  }
+}
+
 pub fn Study.after(self, change: Change) -> Study {
   claim result.rows.size == @rows.size
   claim if change is :swap(a, b) {
@@ -88,7 +104,9 @@ pub fn Study.after(self, change: Change) -> Study {
   }
 
   claim if change is :reparent(plants, substitute) {
-    result.rows == @rows and gain_only(@parentages, result.parentages, plants, substitute.to)
+    result.rows == @rows
+      and gain_only(@parentages, result.parentages, plants, substitute.to)
+      and are_reparented(@parentages, result.parentages, plants, substitute)
   }
 
   match change {
@@ -123,6 +141,7 @@ fn Study.swapped(self, a: Plant, b: Plant) -> Study {
 // The study as it would be if these plants had been declared with the substitute.
 fn Study.reparented(self, plants: [Plant], substitute: Substitute) -> Study {
   claim result.rows == @rows and gain_only(@parentages, result.parentages, plants, substitute.to)
+  claim are_reparented(@parentages, result.parentages, plants, substitute)
 
   var parentages = @parentages, gathered = @evidence
   for plant in plants {
