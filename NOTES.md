@@ -1,14 +1,25 @@
 # Notes
 
 ## Open questions
+- **Should a pedigree be "consistent" if ancestors stand in for an unsampled parent?** It is today,
+  and it can mean very little. With 100 two-valued markers, an unrelated sample passed 19 times in
+  100 where two grandparents stood in on each side, and every time with four ancestors on each.
+  It could be "not enough evidence" instead, but then no such cross could ever be confirmed.
+- **Should a selfed line have to show something of each parent?** If a cross of two inbreds failed,
+  the line is a copy of its mother, and it's "consistent" today, since no single marker conflicts.
+  For the same reason, a selfed line can confirm a parent's stray sample by chance.
+- **Should a sample's own parents be enough to confirm it?** They can't tell it from a sibling's. So
+  a parent's tube that was filled from its sibling is a "Wrong parent" in each of its families, and
+  no duplicate is reported. The title could be "Wrong parent or mislabeled sample" instead.
+- **Should a marker that conflicts in nearly every family be set aside?** Five such markers in 100
+  put every pedigree in conflict. Samples are then blamed, and no marker is listed as unreliable.
 - SPEC.md gives no file formats. README.md describes the ones that were chosen.
 - SPEC.md doesn't say how many conflicts are "scattered", or how much evidence is "enough". The
-  defaults, an error rate of 1% and 10 markers, are guesses to check against the laboratory.
+  defaults, an error rate of 1% and 10 markers, are guesses to check against the laboratory. A
+  selfed line's wrong parent can pass for reading errors, as with 18 conflicts in 907 markers.
 - Where one parent is missing at a marker, the plant can still conflict with the other parent, and
   that counts, since no value of the missing call would help. Agreeing with one parent never
   confirms a pedigree. Should such a marker be left out altogether?
-- In rule 6, a parent that has no sample counts as read where all its nearest sampled ancestors
-  were. That's weaker evidence than its own sample. Should such a pedigree be called consistent?
 - Some laboratories write a missing value as 0, and others use 0 as a value. It's a value unless
   `--missing 0` is given.
 
@@ -18,10 +29,11 @@
 3. The order of a marker's two values doesn't matter.
 4. A sample swap is suggested only if it reduces total conflicts across all affected relatives.
 5. No suggestion makes a plant its own ancestor.
-6. No pedigree is called consistent without enough markers read in the plant and both parents.
+6. No pedigree is called consistent without enough markers read in the plant and both parents. A
+   parent that has no sample counts as read where all its nearest sampled ancestors were.
 
 ## Other rules
-- Names and values are compared exactly, with their case, after spaces around them are trimmed. But
+- Names and values are compared exactly, with their case, after spaces of any kind are trimmed. But
   README.md's codes for a missing value may be in either case, so `n` is never a value.
 - A repeated plant, sample or marker is refused, and so are an unknown pedigree column, a name with
   a control character, and a pedigree that makes a plant its own ancestor.
@@ -40,6 +52,8 @@
 - A swap has to help both with and without the suggestions above it, and has to leave at least one
   of its two plants with a sample that no family rejects. It has to leave both so if a single
   unconfirmed sample would explain all the conflicts that it touches.
+- A swapped sample fits its new place if no family rejects it there, and either a relative confirms
+  it or the sample that it replaces was rejected.
 - A new parent always has a sample, and replaces one declared parent, for one family at a time.
   An unconfirmed sample isn't replaced by an offspring that rejects it too.
 - A sample that two families reject and none confirms is suspect. The plant's own cross counts as a

@@ -78,7 +78,10 @@ is more than 1 in 20 markers, 4 in 100, or 19 in 1,000. Each such pedigree is in
 
 Markers can rule a parent out, but can't prove one. A close relative may fit too, most of all for a
 selfed line. And if a plant has no sampled offspring, a stray sample from an untested half sibling
-looks just like a wrong parent.
+looks just like a wrong parent. So can a parent's sample that came from a close relative.
+
+"Consistent" is weak evidence where ancestors stand in for a parent that has no sample. The more of
+them there are, the more likely it is that any sample would fit.
 
 ## What's proved
 **Verdicts**
@@ -100,6 +103,8 @@ looks just like a wrong parent.
   total by the amount that it gives, puts no other cross in conflict, and repairs at least one. A
   repaired cross is out of conflict, more than half of its conflicts have become agreements, and
   the required number of markers agree: with both sides, or with each one that alone was ruled out.
+- A new parent is counted as the report words it: the named plants keep their other parent and
+  their selfings, and no other pedigree changes.
 - The declared parents and all the suggested ones together make no plant its own ancestor.
 
 The proofs start from the calls and the parents once the files are read, and end before the report
@@ -117,4 +122,5 @@ is worded. They cover the runs that finish: indexes and arithmetic are checked a
   markers are added that are missing everywhere.
 
 On four cores, 1,000 samples with 1,000 markers and 30 mistakes take about a second. 5,000 samples
-with 5,000 markers and 150 mistakes take about 40 seconds and 320 MB.
+with 5,000 markers and 150 mistakes take 40 to 60 seconds and 320 MB. Many mistakes in one family
+take longer: 96 swaps between two families of 200, with 1,000 markers, take about 7 seconds.
