@@ -132,3 +132,103 @@ test "a reader that goes away ends the tool with 141" with scenarios {
     expect process.wait_for_exit(1m) == 141
   })
 }
+
+fn expect_report(declared: Str, calls: Str, expected: Str, exit_code: u8, options: Str = "") {
+  with_tool(() => {
+    write_file("p", declared)
+    write_file("m", calls)
+    expect run_command("p m {options}") == CommandResult { exit_code, stdout: expected }
+  })
+}
+
+test "ancestors that stand in for a parent don't confirm a pedigree" with scenarios {
+  declared = """
+    plant,parent1,parent2,selfings
+    North,Amber,Birch,
+    South,Coral,Dune,
+    Elm,North,South,
+    Fern,North,North,4
+    Gale,North,Coral,
+    """
+  calls = """
+    sample,m1,m2,m3,m4,m5,m6,m7,m8,m9,m10,m11,m12
+    Amber,A/A,A/A,A/A,A/A,A/A,A/A,G/G,G/G,G/G,G/G,G/G,G/G
+    Birch,G/G,G/G,G/G,G/G,G/G,G/G,A/A,A/A,A/A,A/A,A/A,A/A
+    Coral,A/A,G/G,A/A,G/G,A/A,G/G,A/A,G/G,A/A,G/G,A/A,G/G
+    Dune,G/G,A/A,G/G,A/A,G/G,A/A,G/G,A/A,G/G,A/A,G/G,A/A
+    Elm,A/A,A/G,G/G,G/A,A/A,A/G,G/G,G/A,A/A,A/G,G/G,G/A
+    Fern,A/A,A/A,A/A,G/G,G/G,G/G,A/A,A/A,A/A,G/G,G/G,G/G
+    Gale,A/A,A/G,A/A,G/G,G/A,G/G,G/A,G/G,G/A,A/G,A/A,A/G
+    """
+  expected = """
+    Checked 5 pedigrees against 7 samples and 12 markers.
+      consistent           1
+      reading errors       0
+      in conflict          0
+      not enough evidence  4
+
+    Not enough evidence
+      North: it has no sample.
+      South: it has no sample.
+      Elm: it fits, but ancestors stand in for a parent that has no sample.
+      Gale: it fits, but ancestors stand in for a parent that has no sample.
+
+    Pedigrees as declared
+      plant  parents                        agree  conflict  verdict
+      North  Amber x Birch                      -         -  not enough evidence
+      South  Coral x Dune                       -         -  not enough evidence
+      Elm    North x South                     12         0  not enough evidence
+      Fern   North selfed, then 4 selfings     12         0  consistent
+      Gale   North x Coral                     12         0  not enough evidence
+
+    """
+  expect_report(declared, calls, expected, exit_code: 0)
+}
+
+test "they can put it in conflict, and a single one still confirms" with scenarios {
+  declared = """
+    plant,parent1,parent2,selfings
+    North,Amber,Birch,
+    West,Amber,Amber,
+    Elm,North,Coral,
+    Fern,West,Birch,
+    Gale,North,Coral,
+    """
+  calls = """
+    sample,m1,m2,m3,m4,m5,m6,m7,m8,m9,m10,m11,m12
+    Amber,A/A,A/A,A/A,A/A,A/A,A/A,A/A,A/A,A/A,A/A,A/A,A/A
+    Birch,C/C,C/C,C/C,C/C,C/C,C/C,C/C,C/C,C/C,C/C,C/C,C/C
+    Coral,G/G,G/G,G/G,G/G,G/G,G/G,G/G,G/G,G/G,G/G,G/G,G/G
+    Elm,A/G,C/G,A/G,C/G,A/G,C/G,T/G,T/G,T/G,T/G,T/G,T/G
+    Fern,A/C,A/C,A/C,A/C,A/C,A/C,A/C,A/C,A/C,A/C,A/C,A/C
+    Gale,A/G,C/G,A/G,C/G,A/G,C/G,A/G,C/G,A/G,-,-,-
+    """
+  expected = """
+    Checked 5 pedigrees against 6 samples and 12 markers.
+      consistent           1
+      reading errors       0
+      in conflict          1
+      not enough evidence  3
+
+    Explanations (each assumes the first suggestion of those above it)
+      1. Wrong parent or mislabeled sample
+         In conflict: Elm.
+         The markers rule out Amber and Birch. No exchange or other parent explains it.
+         No relative confirms Elm. To tell which it is, sample again.
+
+    Not enough evidence
+      North: it has no sample.
+      West: it has no sample.
+      Gale: it agrees with both parents at only 9 markers, and needs 10.
+
+    Pedigrees as declared
+      plant  parents        agree  conflict  verdict
+      North  Amber x Birch      -         -  not enough evidence
+      West   Amber selfed       -         -  not enough evidence
+      Elm    North x Coral      6         6  in conflict
+      Fern   West x Birch      12         0  consistent
+      Gale   North x Coral      9         0  not enough evidence
+
+    """
+  expect_report(declared, calls, expected, exit_code: 1)
+}
