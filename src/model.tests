@@ -76,6 +76,13 @@ fn Model.is_read(self, name: Str, marker: Size) -> Bool {
   @is_read(first, marker) and @is_read(second, marker)
 }
 
+// The plant if it has a sample, and otherwise its nearest ancestors that have.
+fn Model.sampled_for(self, name: Str) -> Set<Text> {
+  if @samples.has(name) { return Set.of(["{name}"]) }
+  some([first, second, _]) = @pedigrees.get(name) else return Set()
+  @sampled_for(first).union(@sampled_for(second))
+}
+
 // The two parents of the cross that the plant comes from, looking past unsampled selfings.
 fn Model.crossed_parents(self, name: Str) -> (Text, Text) {
   some([first, second, _]) = @pedigrees.get(name) else return ("", "")
@@ -117,7 +124,7 @@ pub fn Model.judged(self, name: Str) -> Text {
   agreed = with_both.count(fit => fit)
   verdict = if [with_first, with_second, with_both].any(fits => has_too_many_conflicts(fits)) {
     "in conflict"
-  } else if agreed < 10 {
+  } else if agreed < 10 or [first, second].any(parent => @sampled_for(parent).size >= 2) {
     "not enough evidence"
   } else if conflicts > 0 {
     "reading errors"

@@ -23,6 +23,8 @@ fn Report.verdict(self, plant: Plant) -> Verdict {
 
   claim if result is :consistent | :reading_errors {
     @advice.standard.has_enough(given.rows, given.crosses[plant], :both)
+      and given.crosses[plant].first.size == 1
+      and given.crosses[plant].second.size == 1
   }
 
   if @is_sampled(plant) {
