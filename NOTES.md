@@ -1,10 +1,6 @@
 # Notes
 
 ## Open questions
-- **Should a pedigree be "consistent" if ancestors stand in for an unsampled parent?** It is today,
-  and it can mean very little. With 100 two-valued markers, an unrelated sample passed 19 times in
-  100 where two grandparents stood in on each side, and every time with four ancestors on each.
-  It could be "not enough evidence" instead, but then no such cross could ever be confirmed.
 - **Should a selfed line have to show something of each parent?** If a cross of two inbreds failed,
   the line is a copy of its mother, and it's "consistent" today, since no single marker conflicts.
   For the same reason, a selfed line can confirm a parent's stray sample by chance.
@@ -29,8 +25,8 @@
 3. The order of a marker's two values doesn't matter.
 4. A sample swap is suggested only if it reduces total conflicts across all affected relatives.
 5. No suggestion makes a plant its own ancestor.
-6. No pedigree is called consistent without enough markers read in the plant and both parents. A
-   parent that has no sample counts as read where all its nearest sampled ancestors were.
+6. A pedigree is confirmed only if each side of its cross is one sampled plant, and enough markers
+   were read in the plant and on both sides.
 
 ## Other rules
 - Names and values are compared exactly, with their case, after spaces of any kind are trimmed. But

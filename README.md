@@ -80,8 +80,10 @@ Markers can rule a parent out, but can't prove one. A close relative may fit too
 selfed line. And if a plant has no sampled offspring, a stray sample from an untested half sibling
 looks just like a wrong parent. So can a parent's sample that came from a close relative.
 
-"Consistent" is weak evidence where ancestors stand in for a parent that has no sample. The more of
-them there are, the more likely it is that any sample would fit.
+A pedigree that isn't in conflict has **not enough evidence** if too few markers agree with both
+parents. So has one where two or more sampled ancestors stand in for a parent, since nearly any
+sample would fit them. A side that traces to a single sampled plant does confirm, as in a line
+selfed from an unsampled hybrid of two sampled plants.
 
 ## What's proved
 **Verdicts**

@@ -218,16 +218,32 @@ pub fn Standard.is_in_conflict(self, evidence: Evidence) -> Bool {
   @rejects(evidence.first) or @rejects(evidence.second) or @rejects(evidence.both)
 }
 
-pub fn Standard.verdict(self, evidence: Evidence) -> Verdict {
-  claim if result is :consistent | :reading_errors { evidence.both.agreed >= @min_markers }
+// Why the markers don't confirm a cross that isn't in conflict.
+pub type Shortfall =
+  | few_markers
+  | stand_ins  // Several ancestors have so many values between them that nearly any sample fits.
+
+pub fn Standard.shortfall(self, cross: Cross, evidence: Evidence) -> Shortfall? {
+  if evidence.both.agreed < @min_markers { return :few_markers }
+  if cross.first.size != 1 or cross.second.size != 1 { return :stand_ins }
+  none
+}
+
+pub spec fn has_one_plant_a_side(cross: Cross) -> Bool {
+  cross.first.size == 1 and cross.second.size == 1
+}
+
+pub fn Standard.verdict(self, cross: Cross, evidence: Evidence) -> Verdict {
+  spec is_enough = evidence.both.agreed >= @min_markers and has_one_plant_a_side(cross)
+  claim if result is :consistent | :reading_errors { is_enough }
   claim if result is :consistent { evidence.conflicts == 0 }
   claim if result is :reading_errors { evidence.conflicts > 0 }
   claim (result is :in_conflict) == @condemns(evidence)
-  claim if result is :unproven { evidence.both.agreed < @min_markers }
+  claim if result is :unproven { not is_enough }
 
   if @is_in_conflict(evidence) {
     :in_conflict
-  } else if not @accepts(evidence.both) {
+  } else if @shortfall(cross, evidence) is not none {
     :unproven
   } else if evidence.conflicts > 0 {
     :reading_errors
@@ -237,7 +253,7 @@ pub fn Standard.verdict(self, evidence: Evidence) -> Verdict {
 }
 
 // Where no marker breaks the rule of inheritance, the pedigree is never accused of anything, and
-// it's confirmed as soon as enough markers were read.
+// it's confirmed as soon as enough markers were read in one plant on each side.
 pub proof fn true_pedigree_is_never_accused(
   rows: [Row],
   cross: Cross,
@@ -251,8 +267,9 @@ pub proof fn true_pedigree_is_never_accused(
 
   spec fully_read = range_list(0, marker_count(rows, cross))
     .count(marker => is_all_read(rows, cross.child, cross.first, cross.second, marker))
-  claim if standard.verdict(found) returns verdict {
-    if fully_read >= standard.min_markers { verdict is :consistent } else { verdict is :unproven }
+  spec is_enough = fully_read >= standard.min_markers and has_one_plant_a_side(cross)
+  claim if standard.verdict(cross, found) returns verdict {
+    if is_enough { verdict is :consistent } else { verdict is :unproven }
   }
 
   prove every against: Against {
@@ -276,8 +293,8 @@ pub proof fn parents_order_is_ignored(
   require found.is_for(rows, cross), reversed.is_for(rows, other)
 
   claim reversed == Evidence { ..found, first: found.second, second: found.first }
-  claim if standard.verdict(found) returns one {
-    if standard.verdict(reversed) returns same { one == same }
+  claim if standard.verdict(cross, found) returns one {
+    if standard.verdict(other, reversed) returns same { one == same }
   }
 
   prove every marker: Int {

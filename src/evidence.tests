@@ -13,22 +13,26 @@ fn Marker.calls(self) -> List<Call> {
   }
 }
 
-fn evidence_of(runs: [(Marker, Size)], is_reversed: Bool = false) -> Evidence {
+fn rows_of(runs: [(Marker, Size)]) -> List<Row> {
   markers = runs.flat_map(((marker, count)) => List.filled(count, marker))
-  rows = List.filled_by(3, plant => Frozen.of(markers.map(marker => marker.calls()[plant])))
-  (first, second) = if is_reversed { (Plant(2), Plant(1)) } else { (Plant(1), Plant(2)) }
-  gather(rows, Cross { child: 0, first: [first], second: [second], is_selfed: false })
+  List.filled_by(3, plant => Frozen.of(markers.map(marker => marker.calls()[plant])))
+}
+
+fn hybrid() -> Cross {
+  Cross { child: 0, first: [1], second: [2], is_selfed: false }
 }
 
 // Each case is tried with the parents in both orders.
-fn verdict_of(runs: [(Marker, Size)]) -> Verdict {
-  verdict = Standard {}.verdict(evidence_of(runs))
-  expect Standard {}.verdict(evidence_of(runs, is_reversed: true)) == verdict
+fn verdict_of(runs: [(Marker, Size)], cross: Cross = hybrid()) -> Verdict {
+  rows = rows_of(runs)
+  reversed = Cross { ..cross, first: cross.second, second: cross.first }
+  verdict = Standard {}.verdict(cross, gather(rows, cross))
+  expect Standard {}.verdict(reversed, gather(rows, reversed)) == verdict
   verdict
 }
 
 test "each comparison has its own tally" {
-  expect evidence_of(Marker.all.map(marker => (marker, Size(2)))) == Evidence {
+  expect gather(rows_of(Marker.all.map(marker => (marker, Size(2)))), hybrid()) == Evidence {
     first: Tally { agreed: 6, conflicts: 2 },
     second: Tally { agreed: 4 },
     both: Tally { agreed: 2, conflicts: 2 },
@@ -38,14 +42,15 @@ test "each comparison has its own tally" {
 
 test "a selfed line's fixed markers are silent about each parent, and agree with the two" {
   rows = [Call.pair(0, 0), :pair(0, 0), :pair(1, 1)].map(call => Frozen.of(List.filled(12, call)))
-  found = gather(rows, Cross { child: 0, first: [1], second: [2], is_selfed: true })
+  line = Cross { ..hybrid(), is_selfed: true }
+  found = gather(rows, line)
   expect found == Evidence {
     first: Tally { silent: 12 },
     second: Tally { silent: 12 },
     both: Tally { agreed: 12 },
   }
 
-  expect Standard {}.verdict(found) == :consistent
+  expect Standard {}.verdict(line, found) == :consistent
 }
 
 test "a cross needs ten agreeing markers" {
@@ -76,4 +81,10 @@ test "missing calls neither confirm a cross nor dilute its conflicts" {
 
 test "one parent can be ruled out where the other wasn't read" {
   expect verdict_of([(:agreeing, 20), (:conflicts_with_one, 5)]) == :in_conflict
+}
+
+test "several plants on a side confirm nothing, with or without reading errors" {
+  cross = Cross { ..hybrid(), first: [1, 2] }
+  expect verdict_of([(:agreeing, 100), (:conflicting, Size(each(0, 4)))], cross) == :unproven
+  expect verdict_of([(:agreeing, 100), (:conflicting, 5)], cross) == :in_conflict
 }

@@ -28,7 +28,7 @@ fn Report.verdict(self, plant: Plant) -> Verdict {
   }
 
   if @is_sampled(plant) {
-    @advice.standard.verdict(@advice.given.evidence[plant])
+    @advice.standard.verdict(@advice.given.crosses[plant], @advice.given.evidence[plant])
   } else {
     :unproven
   }
@@ -101,8 +101,7 @@ fn Report.gap(self, parent: Plant?) -> Text {
   if parent is some(plant) { "{@name(plant)} has no sample." } else { "one parent is unknown." }
 }
 
-fn Report.why_unproven(self, plant: Plant) -> Text {
-  if not @is_sampled(plant) { return "it has no sample." }
+fn Report.why_few_markers(self, plant: Plant) -> Text {
   parentage = @pedigree.parentages[plant]
   cross = @advice.given.crosses[plant]
   found = @advice.given.evidence[plant]
@@ -114,6 +113,17 @@ fn Report.why_unproven(self, plant: Plant) -> Text {
       agreed = markers(found.both.agreed)
       "it agrees with both parents at only {agreed}, and needs {@advice.standard.min_markers}."
     }
+  }
+}
+
+fn Report.why_unproven(self, plant: Plant) -> Text {
+  if not @is_sampled(plant) { return "it has no sample." }
+  given = @advice.given
+  shortfall = @advice.standard.shortfall(given.crosses[plant], given.evidence[plant])
+    else panic("a pedigree that lacks evidence has a shortfall")
+  match shortfall {
+    :few_markers => @why_few_markers(plant)
+    :stand_ins => "it fits, but ancestors stand in for a parent that has no sample."
   }
 }
 
