@@ -232,3 +232,79 @@ test "they can put it in conflict, and a single one still confirms" with scenari
     """
   expect_report(declared, calls, expected, exit_code: 1)
 }
+
+test "a selfed line has to show both of its parents" with scenarios {
+  declared = """
+    plant,parent1,parent2,selfings
+    Gale,Amber,Birch,5
+    Heath,Amber,Birch,5
+    Iris,Amber,Birch,5
+    Jade,Amber,Birch,5
+    """
+  calls = """
+    sample,m1,m2,m3,m4,m5,m6,m7,m8,m9,m10,m11,m12
+    Amber,A/A,A/A,A/A,A/A,A/A,A/A,A/A,A/A,A/A,A/A,A/A,A/A
+    Birch,G/G,G/G,G/G,G/G,G/G,G/G,G/G,G/G,G/G,G/G,A/A,A/A
+    Gale,A/A,A/A,A/A,A/A,A/A,A/A,A/A,A/A,A/A,A/A,A/A,A/A
+    Heath,G/G,A/A,A/A,A/A,A/A,A/A,A/A,A/A,A/A,A/A,A/A,T/T
+    Iris,G/G,A/G,A/A,A/A,A/A,A/A,A/A,A/A,A/A,A/A,A/A,A/A
+    Jade,G/G,G/G,G/G,G/G,G/G,G/G,G/G,G/G,G/G,-,A/A,A/A
+    """
+  expected = """
+    Checked 4 pedigrees against 6 samples and 12 markers.
+      consistent           1
+      reading errors       0
+      in conflict          0
+      not enough evidence  3
+
+    Not enough evidence
+      Gale: it shows too little of Birch, so the cross may have failed.
+      Heath: it shows too little of Birch, so the cross may have failed.
+      Jade: it shows too little of Amber, so the cross may have failed.
+
+    Pedigrees as declared
+      plant  parents                         agree  conflict  verdict
+      Gale   Amber x Birch, then 5 selfings     12         0  not enough evidence
+      Heath  Amber x Birch, then 5 selfings     11         1  not enough evidence
+      Iris   Amber x Birch, then 5 selfings     12         0  consistent
+      Jade   Amber x Birch, then 5 selfings     11         0  not enough evidence
+
+    """
+  expect_report(declared, calls, expected, exit_code: 0)
+}
+
+test "with no allowance one marker shows a parent, and twins show neither" with scenarios {
+  declared = """
+    plant,parent1,parent2,selfings
+    Gale,Amber,Birch,5
+    Heath,Coral,Amber,5
+    Iris,Amber,Amber,3
+    """
+  calls = """
+    sample,m1,m2,m3,m4,m5,m6,m7,m8,m9,m10,m11,m12
+    Amber,A/A,A/A,A/A,A/A,A/A,A/A,A/A,A/A,A/A,A/A,A/A,A/A
+    Birch,G/G,G/G,A/A,A/A,A/A,A/A,A/A,A/A,A/A,A/A,A/A,A/A
+    Coral,A/A,A/A,A/A,A/A,A/A,A/A,A/A,A/A,A/A,A/A,A/A,A/A
+    Gale,G/G,A/A,A/A,A/A,A/A,A/A,A/A,A/A,A/A,A/A,A/A,A/A
+    Heath,A/A,A/A,A/A,A/A,A/A,A/A,A/A,A/A,A/A,A/A,A/A,A/A
+    Iris,A/A,A/A,A/A,A/A,A/A,A/A,A/A,A/A,A/A,A/A,A/A,A/A
+    """
+  expected = """
+    Checked 3 pedigrees against 6 samples and 12 markers.
+      consistent           2
+      reading errors       0
+      in conflict          0
+      not enough evidence  1
+
+    Not enough evidence
+      Heath: it shows too little of Amber and Coral, so the cross may have failed.
+
+    Pedigrees as declared
+      plant  parents                         agree  conflict  verdict
+      Gale   Amber x Birch, then 5 selfings     12         0  consistent
+      Heath  Coral x Amber, then 5 selfings     12         0  not enough evidence
+      Iris   Amber selfed, then 3 selfings      12         0  consistent
+
+    """
+  expect_report(declared, calls, expected, exit_code: 0, options: "--error-rate 0")
+}
