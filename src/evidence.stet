@@ -233,6 +233,30 @@ pub spec fn has_one_plant_a_side(cross: Cross) -> Bool {
   cross.first.size == 1 and cross.second.size == 1
 }
 
+// How many of the first `count` markers show the side `own`.
+spec fn showing_count(rows: [Row], cross: Cross, own: [Plant], other: [Plant], count: Int) -> Int {
+  range_list(0, count).count(marker => {
+    is_agreement(rows, cross, marker)
+      and inheritance.has_value_of_only(rows, cross.child, own, other, marker)
+  })
+}
+
+// Whether more markers show the side `own` than reading errors would.
+spec fn Standard.shows(self, rows: [Row], cross: Cross, own: [Plant], other: [Plant]) -> Bool {
+  count = marker_count(rows, cross)
+  read_in_all = range_list(0, count)
+    .count(marker => is_all_read(rows, cross.child, cross.first, cross.second, marker))
+  @is_too_many(showing_count(rows, cross, own, other, count), read_in_all)
+}
+
+// Whether the child is selfed from a cross of two different sides, and doesn't show both.
+pub spec fn Standard.may_have_failed(self, rows: [Row], cross: Cross) -> Bool {
+  Cross { first, second, .. } = cross
+  cross.is_selfed
+    and first != second
+    and not (@shows(rows, cross, first, second) and @shows(rows, cross, second, first))
+}
+
 pub fn Standard.verdict(self, cross: Cross, evidence: Evidence) -> Verdict {
   spec is_enough = evidence.both.agreed >= @min_markers and has_one_plant_a_side(cross)
   claim if result is :consistent | :reading_errors { is_enough }

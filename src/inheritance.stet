@@ -155,6 +155,19 @@ pub spec fn is_conflict(rows: [Row], cross: Cross, marker: Int) -> Bool {
   not ((first_a and second_b) or (first_b and second_a) or is_fixed)
 }
 
+// Whether the child has a value that the side `own` has, and `other` hasn't.
+pub spec fn has_value_of_only(
+  rows: [Row],
+  child: Plant,
+  own: [Plant],
+  other: [Plant],
+  marker: Int,
+) -> Bool {
+  :pair(a, b) = call_at(rows, child, marker) else return false
+  (carries(rows, own, marker, a) and not carries(rows, other, marker, a))
+    or (carries(rows, own, marker, b) and not carries(rows, other, marker, b))
+}
+
 // Which of its sides a child is compared with.
 pub type Against = first | second | both
 

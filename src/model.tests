@@ -93,18 +93,34 @@ fn Model.crossed_parents(self, name: Str) -> (Text, Text) {
   }
 }
 
-// Whether the plant could have this call if `parent` were right, whatever its mate was.
-fn Model.fits_alone(self, name: Str, call: Call, parent: Str, marker: Size) -> Bool {
+fn Model.is_selfed(self, name: Str) -> Bool {
   some([first, second, selfings]) = @pedigrees.get(name) else panic("every plant has a row")
-  is_selfed = selfings is not "" | "0" or (first == second and not @samples.has(first))
-  hybrids = offspring(@could_be(parent, marker), @could_be("", marker))
-  hybrids.has(call) or (is_selfed and hybrids.any(each => offspring([each], [each]).has(call)))
+  selfings is not "" | "0" or (first == second and not @samples.has(first))
 }
 
-// `fits` has an item for each marker that was compared. The error rate is 1%.
+// Whether the plant could have this call if `parent` were right, whatever its mate was.
+fn Model.fits_alone(self, name: Str, call: Call, parent: Str, marker: Size) -> Bool {
+  hybrids = offspring(@could_be(parent, marker), @could_be("", marker))
+  hybrids.has(call)
+    or (@is_selfed(name) and hybrids.any(each => offspring([each], [each]).has(call)))
+}
+
+// Whether the call has a value that `parent` could have given, and `mate` couldn't.
+fn Model.points_to(self, call: Call, parent: Str, mate: Str, marker: Size) -> Bool {
+  own = @could_be(parent, marker).flat_map(((a, b)) => [a, b])
+  mates = @could_be(mate, marker).flat_map(((a, b)) => [a, b])
+  [call.0, call.1].any(value => own.has(value) and not mates.has(value))
+}
+
+// The error rate is 1%.
+fn is_above_allowance(count: Int, compared: Int) -> Bool {
+  expected = F64(compared) / 100.0
+  F64(count) > max(1.0, expected + 3.0 * expected.sqrt())
+}
+
+// `fits` has an item for each marker that was compared.
 fn has_too_many_conflicts(fits: [Bool]) -> Bool {
-  expected = F64(fits.size) / 100.0
-  F64(fits.count(fit => not fit)) > max(1.0, expected + 3.0 * expected.sqrt())
+  is_above_allowance(fits.count(fit => not fit), fits.size)
 }
 
 // The last three cells of the plant's row in the report's table, with one space between them.
@@ -112,19 +128,27 @@ pub fn Model.judged(self, name: Str) -> Text {
   cells = @samples.get(name) else return "- - not enough evidence"
   (first, second) = @crossed_parents(name)
   var with_first = List<Bool>(), with_second = List<Bool>(), with_both = List<Bool>(), conflicts = 0
+  var showing_first = 0, showing_second = 0
   for marker, cell in cells {
     call = call_in(cell) else continue
     fits = @could_be_bred(name, marker).has(call)
     if not fits { conflicts += 1 }
     if @is_read(first, marker) { with_first.push(@fits_alone(name, call, first, marker)) }
     if @is_read(second, marker) { with_second.push(@fits_alone(name, call, second, marker)) }
-    if @is_read(first, marker) and @is_read(second, marker) { with_both.push(fits) }
+    if not @is_read(first, marker) or not @is_read(second, marker) { continue }
+    with_both.push(fits)
+    if fits and @points_to(call, first, second, marker) { showing_first += 1 }
+    if fits and @points_to(call, second, first, marker) { showing_second += 1 }
   }
 
   agreed = with_both.count(fit => fit)
+  has_stand_ins = [first, second].any(parent => @sampled_for(parent).size >= 2)
+  may_have_failed = @is_selfed(name)
+    and @sampled_for(first) != @sampled_for(second)
+    and not is_above_allowance(min(showing_first, showing_second), with_both.size)
   verdict = if [with_first, with_second, with_both].any(fits => has_too_many_conflicts(fits)) {
     "in conflict"
-  } else if agreed < 10 or [first, second].any(parent => @sampled_for(parent).size >= 2) {
+  } else if agreed < 10 or has_stand_ins or may_have_failed {
     "not enough evidence"
   } else if conflicts > 0 {
     "reading errors"

@@ -25,6 +25,7 @@ fn Report.verdict(self, plant: Plant) -> Verdict {
     @advice.standard.has_enough(given.rows, given.crosses[plant], :both)
       and given.crosses[plant].first.size == 1
       and given.crosses[plant].second.size == 1
+      and not @advice.standard.may_have_failed(given.rows, given.crosses[plant])
   }
 
   if @is_sampled(plant) {

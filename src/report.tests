@@ -45,3 +45,34 @@ test "a gap names the declared parent's side, and not one that's suggested" {
   expect text.contains("Replace B with C as a parent of F1.")
   expect text.contains("Half: one parent is unknown. It agrees with A and B at 100 markers.")
 }
+
+type Descent = counted | written_out | through_selfed_parents
+
+// Declares Line as selfed from a cross of the two, in one of the ways that a breeder could.
+fn declare_line(edit plants: Nursery, first: Str, second: Str, descent: Descent) {
+  plants.cross("F1", first, second)
+  plants.cross("First", first, first)
+  plants.cross("Second", second, second)
+  plants.withhold("F1 First Second")
+  match descent {
+    :counted => plants.declare("Line", first, second, selfings: 5)
+    :written_out => plants.declare("Line", "F1", "F1")
+    :through_selfed_parents => plants.declare("Line", "First", "Second", selfings: 5)
+  }
+}
+
+test "a line is confirmed if its cross took, and not if it comes from one parent" (
+  seed: u16,
+  descent: Descent,
+  has_failed: Bool,
+) {
+  (first, second) = each(("Mother", "Father"), ("Father", "Mother"))
+  var plants = Nursery(seed)
+  plants.founders("Mother Father")
+  plants.cross("Line", "Mother", if has_failed { "Mother" } else { "Father" }, selfings: 30)
+  declare_line(edit plants, first, second, descent)
+  text = report_on(plants)
+  expect text.contains("  consistent           {if has_failed { 0 } else { 1 }}\n")
+  expect text.contains("Line: it shows too little of Father, so the cross may have failed.")
+    == has_failed
+}
