@@ -1,9 +1,6 @@
 # Notes
 
 ## Open questions
-- **Should a selfed line have to show something of each parent?** If a cross of two inbreds failed,
-  the line is a copy of its mother, and it's "consistent" today, since no single marker conflicts.
-  For the same reason, a selfed line can confirm a parent's stray sample by chance.
 - **Should a sample's own parents be enough to confirm it?** They can't tell it from a sibling's. So
   a parent's tube that was filled from its sibling is a "Wrong parent" in each of its families, and
   no duplicate is reported. The title could be "Wrong parent or mislabeled sample" instead.
@@ -25,21 +22,26 @@
 3. The order of a marker's two values doesn't matter.
 4. A sample swap is suggested only if it reduces total conflicts across all affected relatives.
 5. No suggestion makes a plant its own ancestor.
-6. A pedigree is confirmed only if each side of its cross is one sampled plant, and enough markers
-   were read in the plant and on both sides.
+6. A pedigree is confirmed only if each side of its cross is one sampled plant, enough markers were
+   read in the plant and on both sides, and a line selfed from two plants shows both.
+7. Which parent is written first changes nothing but the table's "parents".
 
 ## Other rules
 - Names and values are compared exactly, with their case, after spaces of any kind are trimmed. But
   README.md's codes for a missing value may be in either case, so `n` is never a value.
 - A repeated plant, sample or marker is refused, and so are an unknown pedigree column, a name with
   a control character, and a pedigree that makes a plant its own ancestor.
-- Which parent is written first changes nothing in the report, but for the table's "parents".
 - A sample that no pedigree names is listed, and can still be a swap's partner or a new parent.
 - A plant is compared with each parent and with both, and any of the three can put it in conflict.
   The allowance is the expected errors plus three standard deviations, and at least 1 unless the
   error rate is 0.
 - The table's "agree" counts markers that agree with both parents, and its "conflict" those that
   conflict with either or both. Verdicts and reading errors are for the data as given.
+- A marker shows a line's parent if it agrees with both parents, and the line has a value there that
+  only that parent has. Each parent needs more such markers than the allowance for the markers read
+  in all three. Parents that fall short are named in the order of their samples.
+- Ancestors that stand in for a parent, and a line that doesn't show both parents, change only the
+  verdict. Such a pedigree still counts where a sample is confirmed or a cross is repaired.
 - A change repairs a cross only if most of its conflicts become agreements, not missing calls. No
   suggestion puts another cross in conflict.
 - A selfing is turned into a cross only if both of its new sides can be compared.

@@ -83,19 +83,24 @@ looks just like a wrong parent. So can a parent's sample that came from a close 
 A pedigree that isn't in conflict has **not enough evidence** if too few markers agree with both
 parents. So has one where two or more sampled ancestors stand in for a parent, since nearly any
 sample would fit them. A side that traces to a single sampled plant does confirm, as in a line
-selfed from an unsampled hybrid of two sampled plants.
+selfed from an unsampled hybrid of two sampled plants. But a line selfed from two different plants
+has to show values of each, since one from a failed cross conflicts nowhere either.
 
 ## What's proved
 **Verdicts**
 - If every plant was bred as it's declared and read correctly, no marker conflicts, even after
   selfing or through ancestors that have no sample. Such a pedigree is "consistent" if enough
-  markers were read in the plant and on both sides of its cross, and otherwise lacks evidence.
+  markers were read in the plant and on both sides of its cross, each side is one sampled plant,
+  and a line selfed from two plants shows both. Otherwise it lacks evidence.
 - A plant is compared with each side of its cross, and with both. A marker counts as agreement or
   conflict in a comparison only if every plant in it was read there.
 - A pedigree is "in conflict" exactly if one of those three comparisons has more conflicts than the
   allowance in NOTES.md.
 - It is "consistent" or has "reading errors" only if the required number of markers were read in
-  the plant and on both sides, and agree. A parent that has a sample is its side of the cross.
+  the plant and on both sides, and agree, and only if each side is one sampled plant. A parent that
+  has a sample is its side of the cross.
+- A line selfed from two different plants also has to show both, by the rule in NOTES.md. So one
+  whose values could all have come from one of them is never confirmed.
 - The order of a call's two values makes no difference to a comparison. The order of a cross's two
   sides makes none to its verdict or its numbers.
 
@@ -113,7 +118,8 @@ The proofs start from the calls and the parents once the files are read, and end
 is worded. They cover the runs that finish: indexes and arithmetic are checked at run time.
 
 ## What's only tested
-- Reading the files, including which cells are missing. Wording the report, and the exit code.
+- Reading the files, including which cells are missing. Wording the report, including the reason
+  that it gives for a lack of evidence, and the exit code.
 - That tracing past an unsampled parent finds its nearest sampled ancestors, and no others. The
   report's table is compared with a plain model's on random breeding programs.
 - That the search finds the right explanation, or any. The tests plant known mistakes in simulated

@@ -221,16 +221,47 @@ pub fn Standard.is_in_conflict(self, evidence: Evidence) -> Bool {
 // Why the markers don't confirm a cross that isn't in conflict.
 pub type Shortfall =
   | few_markers
-  | stand_ins  // Several ancestors have so many values between them that nearly any sample fits.
+  | stand_ins             // Several ancestors have so many values that nearly any sample fits.
+  | unshown(List<Plant>)  // A line with nothing of these parents would conflict nowhere either.
 
-pub fn Standard.shortfall(self, cross: Cross, evidence: Evidence) -> Shortfall? {
-  if evidence.both.agreed < @min_markers { return :few_markers }
-  if cross.first.size != 1 or cross.second.size != 1 { return :stand_ins }
-  none
+// This stops as soon as it has enough markers, which for a true line is early.
+fn is_shown(rows: [Row], cross: Cross, own: [Plant], other: [Plant], allowance: Int) -> Bool {
+  proved require (own == cross.first and other == cross.second)
+    or (own == cross.second and other == cross.first)
+
+  claim result == (showing_count(rows, cross, own, other, marker_count(rows, cross)) > allowance)
+
+  var count = 0
+  for marker in 0..rows[cross.child].size {
+    invariant count == showing_count(rows, cross, own, other, marker)
+
+    if count > allowance { return true }
+    if inheritance.shows(rows, cross, own, other, marker) { count += 1 }
+  }
+
+  count > allowance
 }
 
-pub spec fn has_one_plant_a_side(cross: Cross) -> Bool {
-  cross.first.size == 1 and cross.second.size == 1
+pub fn Standard.shortfall(self, rows: [Row], cross: Cross, evidence: Evidence) -> Shortfall? {
+  proved require evidence.is_for(rows, cross)
+
+  claim (result is none) == (evidence.both.agreed >= @min_markers and @is_telling(rows, cross))
+
+  if evidence.both.agreed < @min_markers { return :few_markers }
+  ([first], [second]) = (cross.first, cross.second) else return :stand_ins
+  if not cross.is_selfed or first == second { return none }
+
+  prove evidence.both.size() == fully_read_count(rows, cross)
+  allowance = @allowance(evidence.both.read())
+  var unshown = List<Plant>()
+  if not is_shown(rows, cross, cross.first, cross.second, allowance) { unshown.push(first) }
+  if not is_shown(rows, cross, cross.second, cross.first, allowance) { unshown.push(second) }
+  if unshown.is_empty() { none } else { :unshown(unshown.sorted()) }
+}
+
+spec fn fully_read_count(rows: [Row], cross: Cross) -> Int {
+  range_list(0, marker_count(rows, cross))
+    .count(marker => is_all_read(rows, cross.child, cross.first, cross.second, marker))
 }
 
 // How many of the first `count` markers show the side `own`.
@@ -243,22 +274,27 @@ spec fn showing_count(rows: [Row], cross: Cross, own: [Plant], other: [Plant], c
 
 // Whether more markers show the side `own` than reading errors would.
 spec fn Standard.shows(self, rows: [Row], cross: Cross, own: [Plant], other: [Plant]) -> Bool {
-  count = marker_count(rows, cross)
-  read_in_all = range_list(0, count)
-    .count(marker => is_all_read(rows, cross.child, cross.first, cross.second, marker))
-  @is_too_many(showing_count(rows, cross, own, other, count), read_in_all)
+  showing = showing_count(rows, cross, own, other, marker_count(rows, cross))
+  @is_too_many(showing, fully_read_count(rows, cross))
 }
 
 // Whether the child is selfed from a cross of two different sides, and doesn't show both.
-pub spec fn Standard.may_have_failed(self, rows: [Row], cross: Cross) -> Bool {
+spec fn Standard.may_have_failed(self, rows: [Row], cross: Cross) -> Bool {
   Cross { first, second, .. } = cross
   cross.is_selfed
     and first != second
     and not (@shows(rows, cross, first, second) and @shows(rows, cross, second, first))
 }
 
-pub fn Standard.verdict(self, cross: Cross, evidence: Evidence) -> Verdict {
-  spec is_enough = evidence.both.agreed >= @min_markers and has_one_plant_a_side(cross)
+// Whether markers that agree are enough to confirm this cross.
+pub spec fn Standard.is_telling(self, rows: [Row], cross: Cross) -> Bool {
+  cross.first.size == 1 and cross.second.size == 1 and not @may_have_failed(rows, cross)
+}
+
+pub fn Standard.verdict(self, rows: [Row], cross: Cross, evidence: Evidence) -> Verdict {
+  proved require evidence.is_for(rows, cross)
+
+  spec is_enough = evidence.both.agreed >= @min_markers and @is_telling(rows, cross)
   claim if result is :consistent | :reading_errors { is_enough }
   claim if result is :consistent { evidence.conflicts == 0 }
   claim if result is :reading_errors { evidence.conflicts > 0 }
@@ -267,7 +303,7 @@ pub fn Standard.verdict(self, cross: Cross, evidence: Evidence) -> Verdict {
 
   if @is_in_conflict(evidence) {
     :in_conflict
-  } else if @shortfall(cross, evidence) is not none {
+  } else if @shortfall(rows, cross, evidence) is not none {
     :unproven
   } else if evidence.conflicts > 0 {
     :reading_errors
@@ -277,7 +313,7 @@ pub fn Standard.verdict(self, cross: Cross, evidence: Evidence) -> Verdict {
 }
 
 // Where no marker breaks the rule of inheritance, the pedigree is never accused of anything, and
-// it's confirmed as soon as enough markers were read in one plant on each side.
+// it's confirmed as soon as enough markers were read, if they're telling.
 pub proof fn true_pedigree_is_never_accused(
   rows: [Row],
   cross: Cross,
@@ -289,10 +325,9 @@ pub proof fn true_pedigree_is_never_accused(
     not inheritance.is_conflict(rows, cross, marker)
   }
 
-  spec fully_read = range_list(0, marker_count(rows, cross))
-    .count(marker => is_all_read(rows, cross.child, cross.first, cross.second, marker))
-  spec is_enough = fully_read >= standard.min_markers and has_one_plant_a_side(cross)
-  claim if standard.verdict(cross, found) returns verdict {
+  spec fully_read = fully_read_count(rows, cross)
+  spec is_enough = fully_read >= standard.min_markers and standard.is_telling(rows, cross)
+  claim if standard.verdict(rows, cross, found) returns verdict {
     if is_enough { verdict is :consistent } else { verdict is :unproven }
   }
 
@@ -317,8 +352,8 @@ pub proof fn parents_order_is_ignored(
   require found.is_for(rows, cross), reversed.is_for(rows, other)
 
   claim reversed == Evidence { ..found, first: found.second, second: found.first }
-  claim if standard.verdict(cross, found) returns one {
-    if standard.verdict(other, reversed) returns same { one == same }
+  claim if standard.verdict(rows, cross, found) returns one {
+    if standard.verdict(rows, other, reversed) returns same { one == same }
   }
 
   prove every marker: Int {
@@ -330,6 +365,36 @@ pub proof fn parents_order_is_ignored(
       and inheritance.outcome_at(rows, cross, :both, marker)
         == inheritance.outcome_at(rows, other, :both, marker)
   }
+
+  prove fully_read_count(rows, cross) == fully_read_count(rows, other)
+  prove every own: [Plant], rest: [Plant], count: Int {
+    showing_count(rows, cross, own, rest, count) == showing_count(rows, other, own, rest, count)
+  }
+}
+
+// A line that has no value but its mother's may come from a failed cross, and is never confirmed.
+pub proof fn copy_of_a_parent_is_never_confirmed(
+  rows: [Row],
+  cross: Cross,
+  found: Evidence,
+  standard: Standard,
+  mother: [Plant],
+) {
+  require found.is_for(rows, cross), cross.is_selfed, cross.first != cross.second
+  require mother == cross.first or mother == cross.second
+  require every marker: Int {
+    if inheritance.call_at(rows, cross.child, marker) is :pair(a, b) {
+      inheritance.could_give(rows, mother, marker, a)
+        and inheritance.could_give(rows, mother, marker, b)
+    }
+  }
+
+  claim if standard.verdict(rows, cross, found) returns verdict {
+    verdict is :unproven | :in_conflict
+  }
+
+  spec father = if mother == cross.first { cross.second } else { cross.first }
+  prove showing_count(rows, cross, father, mother, marker_count(rows, cross)) == 0
 }
 
 pub proof fn condemned_cross_has_a_conflict(rows: [Row], cross: Cross, standard: Standard) {

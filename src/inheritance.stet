@@ -120,6 +120,15 @@ pub fn compare(rows: [Row], cross: Cross, marker: Size) -> Comparison {
   }
 }
 
+// Whether the marker agrees with both sides, and the child has a value there that only `own` has.
+pub fn shows(rows: [Row], cross: Cross, own: [Plant], other: [Plant], marker: Size) -> Bool {
+  :pair(a, b) = rows[cross.child][marker] else return false
+  ours = supply(rows, own, marker, a, b) else return false
+  theirs = supply(rows, other, marker, a, b) else return false
+  ((ours.has_a and not theirs.has_a) or (ours.has_b and not theirs.has_b))
+    and compare(rows, cross, marker).both is :agrees
+}
+
 // ## What the claims mean
 
 pub spec fn call_at(rows: [Row], plant: Int, marker: Int) -> Call {

@@ -36,12 +36,13 @@ fn refusal(message: Str) -> CommandResult {
 test "a report without conflicts says which pedigrees lack evidence" with scenarios {
   expected = """
     Checked 7 pedigrees against 9 samples and 3 markers.
-      consistent           3
+      consistent           2
       reading errors       0
       in conflict          0
-      not enough evidence  4
+      not enough evidence  5
 
     Not enough evidence
+      Line: it shows too little of Ada and Bo, so the cross may have failed.
       Half: one parent is unknown. It agrees with Ada at 2 markers.
       Orphan: Lost has no sample. It agrees with Bo at 3 markers.
       Faint: it agrees with both parents at only 1 marker, and needs 3.
@@ -53,7 +54,7 @@ test "a report without conflicts says which pedigrees lack evidence" with scenar
     Pedigrees as declared
       plant   parents                    agree  conflict  verdict
       Hybrid  Ada x Bo                       3         0  consistent
-      Line    Ada x Bo, then 5 selfings      3         0  consistent
+      Line    Ada x Bo, then 5 selfings      3         0  not enough evidence
       Selfed  Hybrid selfed                  3         0  consistent
       Half    Ada x ?                        0         0  not enough evidence
       Orphan  Lost x Bo                      0         0  not enough evidence

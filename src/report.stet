@@ -23,16 +23,12 @@ fn Report.verdict(self, plant: Plant) -> Verdict {
 
   claim if result is :consistent | :reading_errors {
     @advice.standard.has_enough(given.rows, given.crosses[plant], :both)
-      and given.crosses[plant].first.size == 1
-      and given.crosses[plant].second.size == 1
-      and not @advice.standard.may_have_failed(given.rows, given.crosses[plant])
+      and @advice.standard.is_telling(given.rows, given.crosses[plant])
   }
 
-  if @is_sampled(plant) {
-    @advice.standard.verdict(@advice.given.crosses[plant], @advice.given.evidence[plant])
-  } else {
-    :unproven
-  }
+  if not @is_sampled(plant) { return :unproven }
+  (cross, found) = (@advice.given.crosses[plant], @advice.given.evidence[plant])
+  @advice.standard.verdict(@advice.given.rows, cross, found)
 }
 
 // The plants that have a declared parent.
@@ -120,11 +116,14 @@ fn Report.why_few_markers(self, plant: Plant) -> Text {
 fn Report.why_unproven(self, plant: Plant) -> Text {
   if not @is_sampled(plant) { return "it has no sample." }
   given = @advice.given
-  shortfall = @advice.standard.shortfall(given.crosses[plant], given.evidence[plant])
+  shortfall = @advice.standard.shortfall(given.rows, given.crosses[plant], given.evidence[plant])
     else panic("a pedigree that lacks evidence has a shortfall")
   match shortfall {
     :few_markers => @why_few_markers(plant)
     :stand_ins => "it fits, but ancestors stand in for a parent that has no sample."
+    :unshown(parents) => {
+      "it shows too little of {names(@pedigree, parents)}, so the cross may have failed."
+    }
   }
 }
 
