@@ -309,3 +309,106 @@ test "with no allowance one marker shows a parent, and twins show neither" with 
     """
   expect_report(declared, calls, expected, exit_code: 0, options: "--error-rate 0")
 }
+
+test "a parent's tube that was filled from its sibling isn't put down to the breeder"
+    with scenarios {
+  declared = """
+    plant,parent1,parent2,selfings
+    Dune,Amber,Birch,
+    Elm,Amber,Birch,
+    Fern,Dune,Coral,
+    Gale,Dune,Coral,
+    Holly,Dune,Coral,
+    """
+  calls = """
+    sample,m1,m2,m3,m4,m5,m6,m7,m8,m9,m10,m11,m12
+    Amber,1/2,1/2,1/2,1/2,1/2,1/2,1/2,1/2,1/2,1/2,1/2,1/2
+    Birch,3/4,3/4,3/4,3/4,3/4,3/4,3/4,3/4,3/4,3/4,3/4,3/4
+    Coral,5/6,5/6,5/6,5/6,5/6,5/6,5/6,5/6,5/6,5/6,5/6,5/6
+    Dune,1/3,1/3,1/3,1/4,1/4,1/4,2/3,2/3,2/3,2/4,2/4,2/4
+    Elm,1/3,1/3,1/3,1/4,1/4,1/4,2/3,2/3,2/3,2/4,2/4,2/4
+    Fern,2/5,2/6,2/5,2/6,2/5,2/6,1/5,1/6,1/5,1/6,1/5,1/6
+    Gale,4/5,2/5,4/5,2/6,3/6,2/6,1/5,4/5,1/5,3/6,1/6,3/6
+    Holly,2/6,4/6,2/6,4/5,2/5,3/5,4/6,1/6,4/6,1/5,3/5,1/5
+    """
+  expected = """
+    Checked 5 pedigrees against 8 samples and 12 markers.
+      consistent           2
+      reading errors       0
+      in conflict          3
+      not enough evidence  0
+
+    Explanations (each assumes the first suggestion of those above it)
+      1. Wrong parent or mislabeled sample
+         In conflict: Fern.
+         Replace Dune with Amber as a parent of Fern. Total conflicts fall from 35 to 23.
+         The sample of Dune matches Elm, and may be a duplicate.
+      2. Wrong parent or mislabeled sample
+         In conflict: Gale and Holly.
+         The markers rule out Dune. No exchange or other parent explains it.
+         No relative confirms Dune. To tell which it is, sample again.
+         The sample of Dune matches Elm, and may be a duplicate.
+
+    Pedigrees as declared
+      plant  parents        agree  conflict  verdict
+      Dune   Amber x Birch     12         0  consistent
+      Elm    Amber x Birch     12         0  consistent
+      Fern   Dune x Coral       0        12  in conflict
+      Gale   Dune x Coral       0        12  in conflict
+      Holly  Dune x Coral       1        11  in conflict
+
+    """
+  expect_report(declared, calls, expected, exit_code: 1)
+}
+
+test "unless a family of its offspring confirms it" with scenarios {
+  declared = """
+    plant,parent1,parent2,selfings
+    Dune,Amber,Birch,
+    Elm,Amber,Birch,
+    Fern,Dune,Coral,
+    Gale,Dune,Coral,
+    Holly,Dune,Coral,
+    Iris,Dune,Jade,
+    """
+  calls = """
+    sample,m1,m2,m3,m4,m5,m6,m7,m8,m9,m10,m11,m12
+    Amber,1/2,1/2,1/2,1/2,1/2,1/2,1/2,1/2,1/2,1/2,1/2,1/2
+    Birch,3/4,3/4,3/4,3/4,3/4,3/4,3/4,3/4,3/4,3/4,3/4,3/4
+    Coral,5/6,5/6,5/6,5/6,5/6,5/6,5/6,5/6,5/6,5/6,5/6,5/6
+    Dune,1/3,1/3,1/3,1/4,1/4,1/4,2/3,2/3,2/3,2/4,2/4,2/4
+    Elm,1/3,1/3,1/3,1/4,1/4,1/4,2/3,2/3,2/3,2/4,2/4,2/4
+    Fern,2/5,2/6,2/5,2/6,2/5,2/6,1/5,1/6,1/5,1/6,1/5,1/6
+    Gale,4/5,2/5,4/5,2/6,3/6,2/6,1/5,4/5,1/5,3/6,1/6,3/6
+    Holly,2/6,4/6,2/6,4/5,2/5,3/5,4/6,1/6,4/6,1/5,3/5,1/5
+    Jade,7/8,7/8,7/8,7/8,7/8,7/8,7/8,7/8,7/8,7/8,7/8,7/8
+    Iris,1/7,1/8,1/7,4/8,4/7,4/8,2/7,2/8,2/7,4/8,4/7,4/8
+    """
+  expected = """
+    Checked 6 pedigrees against 10 samples and 12 markers.
+      consistent           3
+      reading errors       0
+      in conflict          3
+      not enough evidence  0
+
+    Explanations (each assumes the first suggestion of those above it)
+      1. Wrong parent
+         In conflict: Fern.
+         Replace Dune with Amber as a parent of Fern. Total conflicts fall from 35 to 23.
+      2. Wrong parent
+         In conflict: Gale and Holly.
+         The markers rule out Dune. No exchange or other parent explains it.
+         The whole family fails, so its samples are unlikely to be at fault. Ask the breeder.
+
+    Pedigrees as declared
+      plant  parents        agree  conflict  verdict
+      Dune   Amber x Birch     12         0  consistent
+      Elm    Amber x Birch     12         0  consistent
+      Fern   Dune x Coral       0        12  in conflict
+      Gale   Dune x Coral       0        12  in conflict
+      Holly  Dune x Coral       1        11  in conflict
+      Iris   Dune x Jade       12         0  consistent
+
+    """
+  expect_report(declared, calls, expected, exit_code: 1)
+}
