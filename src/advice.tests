@@ -3,6 +3,7 @@ import random
 import ./duplicates
 import ./findings
 import ./fixtures { advice_of, pedigree_of, study_of }
+import ./inheritance { Cross }
 import ./lab
 import ./model { Model }
 import ./nursery { Nursery }
@@ -253,6 +254,66 @@ test "a duplicate matches once the suggestions above it are accepted" (seed: u16
       current = current.after(explanation.choices[0].change)
     }
   }
+}
+
+// Whether the finding's words rule out the parent, or replace it.
+fn is_blamed(finding: findings.Finding, parent: Str) -> Bool {
+  finding.details.any(line => {
+    ruled_out = line.cut('.').0.strip_prefix("The markers rule out ") else ""
+    line.contains("Replace {parent} with ") or ruled_out.replace(",", "").words().has(parent)
+  })
+}
+
+fn offspring_of(current: Study, parent: Plant) -> List<Cross> {
+  current.crosses.filter(cross => cross.first == [parent] or cross.second == [parent])
+}
+
+fn is_rejected(current: Study, cross: Cross) -> Bool {
+  Standard {}.is_in_conflict(current.evidence[cross.child])
+}
+
+// Whether one of the parent's offspring agrees with it, and all that plant's siblings fit too.
+fn has_sound_family(current: Study, parent: Plant) -> Bool {
+  offspring = offspring_of(current, parent)
+  offspring.any(cross => {
+    siblings = offspring.filter(other => standing.family_of(other) == standing.family_of(cross))
+    current.evidence[cross.child].both.agreed >= 10
+      and not siblings.any(sibling => is_rejected(current, sibling))
+  })
+}
+
+// `current` has the declared parents, and the samples as the findings above leave them.
+fn expect_fair_blame(current: Study, finding: findings.Finding, parent: Plant, name: Str) {
+  is_copy =
+    duplicates.of(current.rows, parent, Standard {}).any(other => not finding.plants.has(other))
+  is_noted = finding.details.any(line => line.starts_with("The sample of {name} matches "))
+  if is_copy and offspring_of(current, parent).all(cross => is_rejected(current, cross)) {
+    expect is_noted and finding.cause is not :wrong_parent
+  } else if not is_copy or (has_sound_family(current, parent) and not finding.plants.has(parent)) {
+    expect not is_noted
+  }
+}
+
+fn expect_fair_findings(plants: Nursery) {
+  (family, suggested) = (pedigree_of(plants), advice_of(plants))
+  var current = suggested.given
+  for at, finding in findings.all(family, suggested) {
+    for parent, name in family.names[..family.sample_count] {
+      if is_blamed(finding, name) { expect_fair_blame(current, finding, parent, name) }
+    }
+
+    if suggested.explanations.get(at)?.choices[0].change is some(:swap(a, b)) {
+      current = current.after(:swap(a, b))
+    }
+  }
+}
+
+test "a blamed parent that matches another plant is doubted, unless its offspring confirm it" (
+  seed: u16,
+) {
+  var rng = random.stream(seed, 5), plants = careless_nursery(seed)
+  plants.mislabel(plant_below(edit rng, plant_count), plant_below(edit rng, plant_count))
+  expect_fair_findings(plants)
 }
 
 // Two families, in which the first `count` plants have each other's samples, as when two trays are
