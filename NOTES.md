@@ -1,9 +1,10 @@
 # Notes
 
 ## Open questions
-- **Should a sample's own parents be enough to confirm it?** They can't tell it from a sibling's. So
-  a parent's tube that was filled from its sibling is a "Wrong parent" in each of its families, and
-  no duplicate is reported. The title could be "Wrong parent or mislabeled sample" instead.
+- **Should a duplicate count where the markers rule out a cross, but neither parent alone?** Only a
+  parent that's ruled out or replaced is doubted for matching another plant. A fixed line rules out
+  neither parent alone, so a family of such lines is still a "Wrong parent", with no word of the
+  match, if a parent's tube was filled from its sibling and no new parent fits.
 - **Should a marker that conflicts in nearly every family be set aside?** Five such markers in 100
   put every pedigree in conflict. Samples are then blamed, and no marker is listed as unreliable.
 - SPEC.md gives no file formats. README.md describes the ones that were chosen.
@@ -63,6 +64,11 @@
 - The report says that relatives confirm a sample only if they do so without any suggested parent.
 - A whole family fails if two or more siblings rule out the same parents, and every other sibling
   is in conflict too, or shares fewer than `--min-markers` markers with each parent.
-- A doubtful sample that matches another plant's is reported as a possible duplicate.
+- A doubtful sample that matches another plant's is reported as a possible duplicate, unless the
+  finding lists that plant as in conflict. "Wrong parent" then becomes "Wrong parent or mislabeled
+  sample".
+- A parent that a finding rules out, or that any of its suggestions replaces, counts as unconfirmed
+  there if its sample matches another plant's, unless a family of its declared offspring confirms
+  it. Both are judged after the swaps above that finding. This changes no suggestion.
 - A marker is listed as unreliable if, leaving out the pedigrees in conflict, it conflicts in at
   least three families and a fifth of those that checked it. It still counts.

@@ -78,7 +78,9 @@ is more than 1 in 20 markers, 4 in 100, or 19 in 1,000. Each such pedigree is in
 
 Markers can rule a parent out, but can't prove one. A close relative may fit too, most of all for a
 selfed line. And if a plant has no sampled offspring, a stray sample from an untested half sibling
-looks just like a wrong parent. So can a parent's sample that came from a close relative.
+looks just like a wrong parent. So can a parent's sample that came from a close relative. If a
+parent that's ruled out or replaced matches another sample, and no family of its offspring confirms
+it, the report says so. Without a match, the markers can't tell.
 
 A pedigree that isn't in conflict has **not enough evidence** if too few markers agree with both
 parents. So has one where two or more sampled ancestors stand in for a parent, since nearly any

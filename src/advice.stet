@@ -23,6 +23,16 @@ pub fn Explanation.suspects(self) -> List<Plant> {
   Set.of(@choices.flat_map(choice => choice.suspects)).keys()
 }
 
+// The parents that any of the choices replaces, in the order of their numbers.
+pub fn Explanation.replaced(self) -> List<Plant> {
+  var parents = Set<Plant>()
+  for choice in @choices {
+    if choice.change is :reparent(_, substitute) { parents.add(substitute.from) }
+  }
+
+  parents.keys().sorted()
+}
+
 pub type Advice {
   pub readonly standard: Standard,
 

@@ -1,7 +1,7 @@
 // Groups the conflicts that no suggestion removes, by the sample or the family that they surround.
+import ./duplicates
 import ./evidence { Evidence, Standard }
 import ./inheritance { Cross, Plant }
-import ./pedigree { Parentage }
 import ./standing { Family, Standing }
 import ./study { Study }
 import ./tracing
@@ -100,7 +100,13 @@ fn passes(standard: Standard, found: Evidence) -> Bool {
 }
 
 // `plants` are siblings that rule out the same parents.
-fn in_family(current: Study, standard: Standard, is_confirmed: [Bool], plants: [Plant]) -> Cluster {
+fn in_family(
+  current: Study,
+  standard: Standard,
+  declared: Study,
+  is_confirmed: [Bool],
+  plants: [Plant],
+) -> Cluster {
   cross = current.crosses[plants[0]]
   found = current.evidence[plants[0]]
   excluded = ruled_out(standard, cross, found)
@@ -113,10 +119,11 @@ fn in_family(current: Study, standard: Standard, is_confirmed: [Bool], plants: [
   })
 
   accused: List<Plant> = if is_whole_family { parents } else { plants + parents }
+  copies = duplicates.among_parents(declared, standard, excluded)
   Cluster.family(FamilyCluster {
     plants,
     ruled_out: excluded,
-    doubtful: accused.filter(plant => not is_confirmed[plant]),
+    doubtful: accused.filter(plant => not is_confirmed[plant] or copies.has(plant)),
     are_both_sides_ruled_out: cross.first != cross.second
       and standard.rejects(found.first)
       and standard.rejects(found.second),
@@ -124,9 +131,9 @@ fn in_family(current: Study, standard: Standard, is_confirmed: [Bool], plants: [
   })
 }
 
-// Each cross that's in conflict is in exactly one cluster. `declared` are the parents before any
-// suggestion.
-pub fn of_conflicts(current: Study, standard: Standard, declared: [Parentage]) -> List<Cluster> {
+// Each cross that's in conflict is in exactly one cluster. `declared` has the same samples as
+// `current`, and the parents before any suggestion.
+pub fn of_conflicts(current: Study, standard: Standard, declared: Study) -> List<Cluster> {
   standings = standing.of_samples(current, standard)
   var open = Set.of(current.in_conflict(standard))
   clusters = around_samples(standings, edit open).map(cluster => {
@@ -142,10 +149,11 @@ pub fn of_conflicts(current: Study, standard: Standard, declared: [Parentage]) -
   }
 
   // A new parent was chosen because it fits, so its fit can't also confirm a sample.
-  as_declared = standing.of_samples(Study(current.rows, declared), standard)
+  as_declared = standing.of_samples(declared, standard)
   is_confirmed = List.filled_by(standings.size, sample => {
     standings[sample].is_confirmed and as_declared[sample].is_confirmed
   })
 
-  clusters + siblings.map((_, plants) => in_family(current, standard, is_confirmed, plants))
+  clusters
+    + siblings.map((_, plants) => in_family(current, standard, declared, is_confirmed, plants))
 }

@@ -147,21 +147,26 @@ fn Finding.note_duplicates(edit self, family: Pedigree, rows: [Row], standard: S
 pub fn all(family: Pedigree, suggested: Advice) -> List<Finding> {
   standard = suggested.standard
   standings = standing.of_samples(suggested.given, standard)
-  var found = List<Finding>(), rows = copy suggested.given.rows
+  var found = List<Finding>()
+  var declared = suggested.given  // This gets each swap, and no new parent.
   for explanation in suggested.explanations {
     var finding = of_explanation(family, explanation, standings)
-    finding.note_duplicates(family, rows, standard)
+    for parent in duplicates.among_parents(declared, standard, explanation.replaced()) {
+      finding.doubtful.push_unique(parent)
+    }
+
+    finding.note_duplicates(family, declared.rows, standard)
     found.push(finding)
-    if explanation.choices[0].change is :swap(a, b) { rows.swap(a, b) }
+    if explanation.choices[0].change is :swap(a, b) { declared = declared.after(:swap(a, b)) }
   }
 
-  for cluster in clusters.of_conflicts(suggested.corrected, standard, family.parentages) {
+  for cluster in clusters.of_conflicts(suggested.corrected, standard, declared) {
     var finding = match cluster {
       :sample(around) => of_sample(family, around)
       :family(within) => of_family(family, within)
     }
 
-    finding.note_duplicates(family, rows, standard)
+    finding.note_duplicates(family, declared.rows, standard)
     found.push(finding)
   }
 

@@ -480,3 +480,50 @@ test "a duplicate is described before the finding's own exchange, and not after 
     The sample of X1 matches Y1, and may be a duplicate.
     """
 }
+
+// Z is from A x C, but is declared from A x Spare. Spare's sample matches Twin's.
+fn with_twinned_parent() -> Nursery {
+  var plants = two_families()
+  plants.cross("Z", "A", "C")
+  plants.founders("Spare Twin")
+  plants.declare("Z", "A", "Spare")
+  plants.mislabel("Twin", "Spare")
+  plants
+}
+
+test "a replaced parent's duplicate is noted, unless an exchange above shows its offspring to fit" {
+  has_offspring = each(false, true)
+  var plants = with_twinned_parent()
+  if has_offspring {
+    plants.cross("Kid", "Spare", "D")
+    plants.exchange("Kid", "X1")
+  }
+
+  lines = found(plants)
+  expect lines.contains("Replace Spare with C as a parent of Z.")
+  expect lines.contains("The sample of Spare matches Twin, and may be") == not has_offspring
+  expect lines.contains("Wrong parent\n") == has_offspring
+}
+
+test "offspring that were only suggested for a parent don't clear its duplicate" {
+  var plants = with_twinned_parent()
+  plants.cross("K1 K2", "Spare", "D")
+  plants.declare("K1 K2", "B", "D")
+  lines = found(plants)
+  expect lines.contains("Replace B with Spare as a parent of K1 and K2.")
+  expect lines.ends_with("The sample of Spare matches Twin, and may be a duplicate.")
+}
+
+test "a plant isn't called a stray on the word of a parent whose sample may be a duplicate" {
+  var plants = two_families()
+  plants.founders("Z")
+  plants.declare("Z", "X1", "D")
+  plants.mislabel("X1", "X2")
+  expect found(plants) == """
+    Wrong parent or mislabeled sample
+    In conflict: Z.
+    The markers rule out D and X1. No exchange or other parent explains it.
+    No relative confirms Z and X1. To tell which it is, sample again.
+    The sample of X1 matches X2, and may be a duplicate.
+    """
+}

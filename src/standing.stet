@@ -61,9 +61,15 @@ fn Votes.is_against(self) -> Bool {
   @accusers.size >= 2 and 3 * @accusers.size >= @supporters.size
 }
 
+fn Votes.is_for(self) -> Bool { not @supporters.is_empty() and not @is_against() }
+
 // `accusers` has a list for each family that's against the sample, of the plants in it whose
 // crosses are in conflict.
-pub data Standing { accusers: List<List<Plant>>, is_confirmed: Bool }
+pub data Standing {
+  accusers: List<List<Plant>>,
+  is_confirmed: Bool,
+  is_confirmed_by_offspring: Bool = false,
+}
 
 pub fn Standing.is_accused(self) -> Bool { not @accusers.is_empty() }
 
@@ -73,10 +79,13 @@ pub fn Standing.is_accused_by_all(self, plants: [Plant]) -> Bool {
 
 pub fn Standing.is_suspect(self) -> Bool { @accusers.size >= 2 and not @is_confirmed }
 
-fn standing_from(families: [Votes]) -> Standing {
+// `own` is the family that the plant was bred in.
+fn standing_from(families: Map<Family, Votes>, own: Family) -> Standing {
+  against = families.values().filter(votes => votes.is_against())
   Standing {
-    accusers: families.filter(votes => votes.is_against()).map(votes => votes.accusers.keys()),
-    is_confirmed: families.any(votes => not votes.supporters.is_empty() and not votes.is_against()),
+    accusers: against.map(votes => votes.accusers.keys()),
+    is_confirmed: families.any((_, votes) => votes.is_for()),
+    is_confirmed_by_offspring: families.any((family, votes) => family != own and votes.is_for()),
   }
 }
 
@@ -92,5 +101,5 @@ pub fn of_samples(current: Study, standard: Standard) -> List<Standing> {
     }
   }
 
-  votes.map(families => standing_from(families.values()))
+  current.crosses.map(cross => standing_from(votes[cross.child], family_of(cross)))
 }

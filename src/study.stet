@@ -120,7 +120,7 @@ fn Study.swapped(self, a: Plant, b: Plant) -> Study {
   claim result.rows == exchanged(@rows, a, b) and result.crosses == @crosses
   claim result.parentages == @parentages
 
-  var rows = @rows, gathered = @evidence
+  var rows = copy @rows, gathered = copy @evidence
   rows.swap(a, b)
   for plant, cross in @crosses {
     // The crosses so far are up to date, whether or not they were gathered again.
@@ -135,7 +135,7 @@ fn Study.swapped(self, a: Plant, b: Plant) -> Study {
     }
   }
 
-  Study { rows, parentages: @parentages, crosses: @crosses, evidence: gathered }
+  Study { rows, parentages: copy @parentages, crosses: copy @crosses, evidence: gathered }
 }
 
 // The study as it would be if these plants had been declared with the substitute.
@@ -143,7 +143,7 @@ fn Study.reparented(self, plants: [Plant], substitute: Substitute) -> Study {
   claim result.rows == @rows and gain_only(@parentages, result.parentages, plants, substitute.to)
   claim are_reparented(@parentages, result.parentages, plants, substitute)
 
-  var parentages = @parentages, gathered = @evidence
+  var parentages = copy @parentages, gathered = copy @evidence
   for plant in plants {
     parentages[plant] = parentages[plant].with_substitute(substitute)
   }
@@ -153,7 +153,7 @@ fn Study.reparented(self, plants: [Plant], substitute: Substitute) -> Study {
     if cross != @crosses[plant] { gathered[plant] = evidence.gather(@rows, cross) }
   }
 
-  Study { rows: @rows, parentages, crosses, evidence: gathered }
+  Study { rows: copy @rows, parentages, crosses, evidence: gathered }
 }
 
 proof fn others_are_unaffected(rows: [Row], cross: Cross, a: Plant, b: Plant) {
