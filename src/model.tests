@@ -165,3 +165,63 @@ pub fn Model.exchanged(self, a: Str, b: Str) -> Model {
   samples[b] = @samples.get(a) else panic("only samples are exchanged")
   Model { pedigrees: @pedigrees, samples }
 }
+
+fn Model.is_in_conflict(self, name: Str) -> Bool { @judged(name).ends_with("in conflict") }
+
+// How many of these plants' families conflict at the marker, and how many checked it. A family is
+// known by its parents' names, so this is for files in which every parent has a sample.
+fn Model.family_counts(self, plants: [Text], marker: Size) -> (Int, Int) {
+  var conflicting = Set<(Text, Text)>(), checked = Set<(Text, Text)>()
+  for name in plants {
+    cells = @samples.get(name) else panic("only samples are counted")
+    call = call_in(cells[marker]) else continue
+    (first, second) = @crossed_parents(name)
+    family = if first < second { (first, second) } else { (second, first) }
+    if not @could_be_bred(name, marker).has(call) { conflicting.add(family) }
+    if @is_read(first, marker) and @is_read(second, marker) { checked.add(family) }
+  }
+
+  (conflicting.size, checked.union(conflicting).size)
+}
+
+fn Model.without(self, markers: [Size]) -> Model {
+  var samples = @samples
+  for _, edit cells in samples {
+    for marker in markers { cells[marker] = "-" }
+  }
+
+  Model { pedigrees: @pedigrees, samples }
+}
+
+// The markers that the report should say to check again without.
+pub fn Model.markers_to_leave_out(self, marker_count: Size) -> List<Size> {
+  failing = List.filled_by(marker_count, marker => Size(marker)).filter(marker => {
+    (conflicting, checked) = @family_counts(@samples.keys(), marker)
+    conflicting >= 3 and conflicting > checked - conflicting
+  })
+
+  rest = @without(failing)
+  accused = @samples.keys().filter(name => @is_in_conflict(name))
+  cleared = accused.count(name => {
+    agreed = rest.judged(name).cut(' ').0.to_int() else panic("a sample has a count")
+    agreed >= 10 and not rest.is_in_conflict(name)
+  })
+
+  if cleared > accused.size - cleared { failing } else { [] }
+}
+
+// The lines under "Unreliable markers".
+pub fn Model.unreliable_markers(self, marker_count: Size) -> List<Text> {
+  failing = @markers_to_leave_out(marker_count)
+  passing = @samples.keys().filter(name => not @is_in_conflict(name))
+  var lines = List<Text>()
+  for marker in 0..marker_count {
+    plants = if failing.has(marker) { @samples.keys() } else { passing }
+    (conflicting, checked) = @family_counts(plants, marker)
+    if failing.has(marker) or (conflicting >= 3 and F64(conflicting) / F64(checked) >= 0.2) {
+      lines.push("  m{marker} conflicts in {conflicting} of {checked} families.")
+    }
+  }
+
+  lines
+}

@@ -1,5 +1,7 @@
+import random
 import ./fixtures { advice_of, pedigree_of, two_families }
 import ./lab
+import ./model { Model }
 import ./nursery { Nursery }
 
 fn report_on(plants: Nursery) -> Text {
@@ -75,4 +77,61 @@ test "a line is confirmed if its cross took, and not if it comes from one parent
   expect text.contains("  consistent           {if has_failed { 0 } else { 1 }}\n")
   expect text.contains("Line: it shows too little of Father, so the cross may have failed.")
     == has_failed
+}
+
+const marker_count = 14
+
+// Eight plants from four founders. A few markers fail in some share of them, and there may be gaps,
+// wrong parents and a founder's bad sample too.
+fn with_bad_markers(seed: u16) -> Nursery {
+  var rng = random.stream(seed, 0), plants = Nursery(seed, marker_count, allele_count: 3)
+  plants.founders("F0 F1 F2 F3")
+  failures = List.filled_by(Size(rng.between(1, 4)), _ => (rng.below(marker_count), rng.float()))
+  for n in 0..8 {
+    first = "F{rng.below(4)}"
+    plants.cross("P{n}", first, "F{rng.below(4)}", selfings: if rng.chance(0.2) { 3 } else { 0 })
+    if rng.chance(0.15) {
+      plants.declare("P{n}", first, if rng.chance(0.3) { "" } else { "F0" })
+    }
+
+    for (marker, share) in failures {
+      if rng.chance(0.3 + share) { plants.misread("P{n}", marker, marker + 1) }
+    }
+
+    if rng.chance(0.2) { plants.misread("P{n}", 0, rng.below(6), "-") }
+  }
+
+  if rng.chance(0.4) { plants.misread("F0", 0, rng.below(marker_count)) }
+  plants
+}
+
+test "the report names the unreliable markers that the model does" (seed: u16) {
+  set_time_limit(120s)
+  plants = with_bad_markers(seed)
+  plain = Model(plants.pedigree_file(), plants.marker_file())
+  text = report_on(plants)
+  listed = text.lines().filter(line => line.starts_with("  m") and line.ends_with(" families."))
+  expect listed.join("\n") == plain.unreliable_markers(marker_count).join("\n")
+
+  failing = plain.markers_to_leave_out(marker_count).map(marker => "m{marker}")
+  warning = "Before acting on these, check again without the unreliable {wording.listed(failing)}."
+  expect text.count("Before acting") == if failing.is_empty() { 0 } else { 1 }
+  if not failing.is_empty() {
+    expect text.contains("of those above it)\n  {warning}\n  1. ")
+  }
+}
+
+test "those nurseries have markers of both kinds, and conflicts that no marker explains" {
+  var with_failing = 0, with_scattered = 0, with_unexplained = 0
+  for seed in 0..60 {
+    plants = with_bad_markers(u16(seed))
+    plain = Model(plants.pedigree_file(), plants.marker_file())
+    failing = plain.markers_to_leave_out(marker_count).size
+    listed = plain.unreliable_markers(marker_count).size
+    if failing > 0 { with_failing += 1 }
+    if listed > failing { with_scattered += 1 }
+    if failing == 0 and plain.conflicts() > 10 { with_unexplained += 1 }
+  }
+
+  expect with_failing >= 5 and with_scattered >= 5 and with_unexplained >= 5
 }
