@@ -5,8 +5,6 @@
   parent that's ruled out or replaced is doubted for matching another plant. A fixed line rules out
   neither parent alone, so a family of such lines is still a "Wrong parent", with no word of the
   match, if a parent's tube was filled from its sibling and no new parent fits.
-- **Should a marker that conflicts in nearly every family be set aside?** Five such markers in 100
-  put every pedigree in conflict. Samples are then blamed, and no marker is listed as unreliable.
 - SPEC.md gives no file formats. README.md describes the ones that were chosen.
 - SPEC.md doesn't say how many conflicts are "scattered", or how much evidence is "enough". The
   defaults, an error rate of 1% and 10 markers, are guesses to check against the laboratory. A
@@ -71,4 +69,11 @@
   there if its sample matches another plant's, unless a family of its declared offspring confirms
   it. Both are judged after the swaps above that finding. This changes no suggestion.
 - A marker is listed as unreliable if, leaving out the pedigrees in conflict, it conflicts in at
-  least three families and a fifth of those that checked it. It still counts.
+  least three families and a fifth of those that checked it. A family checked a marker if one of
+  its plants conflicts there, or agrees with both sides.
+- A marker is failing if, counting the pedigrees in conflict too, it conflicts in at least three
+  families and more than half of those that checked it. Failing markers are listed as unreliable,
+  with those counts, if leaving them all out would take more than half of the pedigrees in conflict
+  out of it, with `--min-markers` markers that agree with both sides. The explanations then begin
+  by naming them.
+- Each unreliable marker is listed once, in column order, and still counts.

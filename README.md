@@ -88,6 +88,10 @@ sample would fit them. A side that traces to a single sampled plant does confirm
 selfed from an unsampled hybrid of two sampled plants. But a line selfed from two different plants
 has to show values of each, since one from a failed cross conflicts nowhere either.
 
+**Unreliable markers** conflict in many families. If those that fail in most families account for
+most of the pedigrees in conflict, the explanations begin by naming them. They still count, so take
+their columns out and check again before you act.
+
 ## What's proved
 **Verdicts**
 - If every plant was bred as it's declared and read correctly, no marker conflicts, even after
@@ -127,7 +131,7 @@ is worded. They cover the runs that finish: indexes and arithmetic are checked a
 - That the search finds the right explanation, or any. The tests plant known mistakes in simulated
   breeding programs.
 - What relatives say about a sample, and so each explanation's title, and that no suspect sample is
-  offered as a parent. Also duplicates and unreliable markers.
+  offered as a parent. Also duplicates, and unreliable markers, which are compared with the model's.
 - That the explanations stay the same if calls or parents are written in the other order, or if
   markers are added that are missing everywhere.
 

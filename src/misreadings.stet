@@ -1,5 +1,5 @@
 // Finds where the scattered conflicts are, and the markers that have more than their share.
-import ./evidence { Standard }
+import ./evidence { Evidence, Standard }
 import ./inheritance { Cross, Row }
 import ./standing { Family }
 import ./study { Study }
@@ -17,6 +17,12 @@ pub fn conflicting_markers(rows: [Row], cross: Cross) -> List<Size> {
 pub data MarkerRecord { marker: Size, checked: Size = 0, conflicting: Size = 0 }
 
 fn MarkerRecord.is_unreliable(self) -> Bool { @conflicting >= 3 and 5 * @conflicting >= @checked }
+
+fn MarkerRecord.is_failing(self) -> Bool {
+  claim if result { @is_unreliable() }
+
+  @conflicting >= 3 and 2 * @conflicting > @checked
+}
 
 type Showing = unchecked | clean | conflicting
 
@@ -36,25 +42,52 @@ fn family_showing(rows: [Row], crosses: [Cross], marker_count: Size) -> List<Sho
   showing
 }
 
-// Crosses that are in conflict are left out, since their conflicts aren't the markers' fault.
-pub fn unreliable_markers(
-  given: Study,
-  standard: Standard,
-  marker_count: Size,
-) -> List<MarkerRecord> {
+// Returns a record for each marker, of what it shows in these crosses.
+fn records_of(rows: [Row], counted: [Cross], marker_count: Size) -> List<MarkerRecord> {
   var families = Map<Family, List<Cross>>()
-  for cross in given.crosses {
-    if standard.is_in_conflict(given.evidence[cross.child]) { continue }
+  for cross in counted {
     families.get_or_insert(standing.family_of(cross), []).push(cross)
   }
 
   var records = List.filled_by(marker_count, marker => MarkerRecord { marker })
   for _, crosses in families {
-    for marker, shown in family_showing(given.rows, crosses, marker_count) {
+    for marker, shown in family_showing(rows, crosses, marker_count) {
       if shown is not :unchecked { records[marker].checked += 1 }
       if shown is :conflicting { records[marker].conflicting += 1 }
     }
   }
 
+  records
+}
+
+// Whether the cross would be out of conflict, and have enough agreement, on just these markers.
+fn fits_at(rows: [Row], cross: Cross, standard: Standard, kept: [MarkerRecord]) -> Bool {
+  var found = Evidence {}
+  for record in kept { found.add(inheritance.compare(rows, cross, record.marker)) }
+  not standard.is_in_conflict(found) and standard.accepts(found.both)
+}
+
+// The markers that conflict in most families, if they account for most of the crosses in conflict.
+// A stray parent of several families makes markers fail too, but then too few are left that fit.
+pub fn failing_markers(given: Study, standard: Standard, marker_count: Size) -> List<MarkerRecord> {
+  accused = given.in_conflict(standard)
+  if accused.is_empty() { return [] }
+  records = records_of(given.rows, given.crosses, marker_count)
+  kept = records.filter(record => not record.is_failing())
+  cleared = accused.count(plant => fits_at(given.rows, given.crosses[plant], standard, kept))
+  if 2 * cleared > accused.size { records.filter(record => record.is_failing()) } else { [] }
+}
+
+// The `failing` markers are all listed, with their own counts. For the others, crosses that are in
+// conflict are left out, since their conflicts aren't those markers' fault.
+pub fn unreliable_markers(
+  given: Study,
+  standard: Standard,
+  marker_count: Size,
+  failing: [MarkerRecord],
+) -> List<MarkerRecord> {
+  passing = given.crosses.filter(cross => not standard.is_in_conflict(given.evidence[cross.child]))
+  var records = records_of(given.rows, passing, marker_count)
+  for record in failing { records[record.marker] = record }
   records.filter(record => record.is_unreliable())
 }

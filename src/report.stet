@@ -4,7 +4,7 @@ import ./advice { Advice }
 import ./evidence { Tally, Verdict }
 import ./findings
 import ./inheritance { Plant, Side }
-import ./misreadings
+import ./misreadings { MarkerRecord }
 import ./pedigree { Pedigree }
 import ./wording { markers, names }
 
@@ -56,8 +56,13 @@ fn Report.summary(self) -> Text {
   "Checked {pedigrees} against {samples} and {markers(@markers.size)}.\n{table}"
 }
 
-fn Report.explanations(self) -> Text {
+fn Report.explanations(self, failing: [MarkerRecord]) -> Text {
   var lines = List<Text>()
+  if not failing.is_empty() {
+    named = wording.listed(failing.map(record => @markers[record.marker]))
+    lines.push("Before acting on these, check again without the unreliable {named}.")
+  }
+
   for at, finding in findings.all(@pedigree, @advice) {
     number = "{at + 1}. "
     lines.push(number + finding.cause.title)
@@ -79,8 +84,8 @@ fn Report.reading_errors(self) -> Text {
   section("Scattered reading errors, and the markers to read again", lines)
 }
 
-fn Report.unreliable_markers(self) -> Text {
-  records = misreadings.unreliable_markers(@advice.given, @advice.standard, @markers.size)
+fn Report.unreliable_markers(self, failing: [MarkerRecord]) -> Text {
+  records = misreadings.unreliable_markers(@advice.given, @advice.standard, @markers.size, failing)
   lines = records.map(record => {
     "{@markers[record.marker]} conflicts in {record.conflicting} of {record.checked} families."
   })
@@ -164,10 +169,11 @@ fn Report.table(self) -> Text {
 }
 
 pub fn Report.text(self) -> Text {
+  failing = misreadings.failing_markers(@advice.given, @advice.standard, @markers.size)
   @summary()
-    + @explanations()
+    + @explanations(failing)
     + @reading_errors()
-    + @unreliable_markers()
+    + @unreliable_markers(failing)
     + @unproven()
     + @stray_samples()
     + @table()
