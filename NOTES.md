@@ -5,15 +5,6 @@
   parent that's ruled out or replaced is doubted for matching another plant. A fixed line rules out
   neither parent alone, so a family of such lines is still a "Wrong parent", with no word of the
   match, if a parent's tube was filled from its sibling and no new parent fits.
-- SPEC.md gives no file formats. README.md describes the ones that were chosen.
-- SPEC.md doesn't say how many conflicts are "scattered", or how much evidence is "enough". The
-  defaults, an error rate of 1% and 10 markers, are guesses to check against the laboratory. A
-  selfed line's wrong parent can pass for reading errors, as with 18 conflicts in 907 markers.
-- Where one parent is missing at a marker, the plant can still conflict with the other parent, and
-  that counts, since no value of the missing call would help. Agreeing with one parent never
-  confirms a pedigree. Should such a marker be left out altogether?
-- Some laboratories write a missing value as 0, and others use 0 as a value. It's a value unless
-  `--missing 0` is given.
 
 ## Rules that must always hold
 1. A true offspring, read without errors, never conflicts with its parents, even after selfing.
@@ -28,12 +19,15 @@
 ## Other rules
 - Names and values are compared exactly, with their case, after spaces of any kind are trimmed. But
   README.md's codes for a missing value may be in either case, so `n` is never a value.
+- 0 is a value unless `--missing 0` is given.
 - A repeated plant, sample or marker is refused, and so are an unknown pedigree column, a name with
   a control character, and a pedigree that makes a plant its own ancestor.
 - A sample that no pedigree names is listed, and can still be a swap's partner or a new parent.
 - A plant is compared with each parent and with both, and any of the three can put it in conflict.
   The allowance is the expected errors plus three standard deviations, and at least 1 unless the
   error rate is 0.
+- A conflict with one parent counts where the other is missing. Agreeing with one parent never
+  confirms a pedigree.
 - The table's "agree" counts markers that agree with both parents, and its "conflict" those that
   conflict with either or both. Verdicts and reading errors are for the data as given.
 - A marker shows a line's parent if it agrees with both parents, and the line has a value there that

@@ -82,6 +82,9 @@ looks just like a wrong parent. So can a parent's sample that came from a close 
 parent that's ruled out or replaced matches another sample, and no family of its offspring confirms
 it, the report says so. Without a match, the markers can't tell.
 
+A selfed line's wrong parent can pass for reading errors, as with 18 conflicts in 907 markers. So
+set `--error-rate` to the laboratory's own rate.
+
 A pedigree that isn't in conflict has **not enough evidence** if too few markers agree with both
 parents. So has one where two or more sampled ancestors stand in for a parent, since nearly any
 sample would fit them. A side that traces to a single sampled plant does confirm, as in a line
