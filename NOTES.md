@@ -56,9 +56,9 @@
 - The report says that relatives confirm a sample only if they do so without any suggested parent.
 - A whole family fails if two or more siblings rule out the same parents, and every other sibling
   is in conflict too, or shares fewer than `--min-markers` markers with each parent.
-- A doubtful sample that matches another plant's is reported as a possible duplicate, unless the
-  finding lists that plant as in conflict. "Wrong parent" then becomes "Wrong parent or mislabeled
-  sample".
+- A doubtful sample that matches another plant's is reported as a possible duplicate, and "Wrong
+  parent" then becomes "Wrong parent or mislabeled sample". A match with a plant that the finding
+  lists as in conflict counts only for a parent that it rules out or replaces.
 - A parent that a finding rules out, or that any of its suggestions replaces, counts as unconfirmed
   there if its sample matches another plant's, unless a family of its declared offspring confirms
   it. Both are judged after the swaps above that finding. This changes no suggestion.

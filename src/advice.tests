@@ -284,8 +284,7 @@ fn has_sound_family(current: Study, parent: Plant) -> Bool {
 
 // `current` has the declared parents, and the samples as the findings above leave them.
 fn expect_fair_blame(current: Study, finding: findings.Finding, parent: Plant, name: Str) {
-  is_copy =
-    duplicates.of(current.rows, parent, Standard {}).any(other => not finding.plants.has(other))
+  is_copy = not duplicates.of(current.rows, parent, Standard {}).is_empty()
   is_noted = finding.details.any(line => line.starts_with("The sample of {name} matches "))
   if is_copy and offspring_of(current, parent).all(cross => is_rejected(current, cross)) {
     expect is_noted and finding.cause is not :wrong_parent

@@ -22,6 +22,7 @@ pub data Finding {
   plants: List<Plant>,    // The plants whose crosses are in conflict.
   doubtful: List<Plant>,  // The plants whose samples may be mislabeled.
   details: List<Text>,
+  blamed: List<Plant> = [],  // The parents that it rules out or replaces.
 }
 
 fn instruction(family: Pedigree, change: Change) -> Text {
@@ -72,7 +73,7 @@ fn of_explanation(family: Pedigree, explanation: Explanation, standings: [Standi
     cause is not :exchanged_samples and not standings[plant].is_confirmed
   })
 
-  Finding { cause, plants: explanation.plants, doubtful, details }
+  Finding { cause, plants: explanation.plants, doubtful, details, blamed: explanation.replaced() }
 }
 
 fn accusation(family: Pedigree, cluster: SampleCluster) -> List<Text> {
@@ -129,13 +130,21 @@ fn of_family(family: Pedigree, cluster: FamilyCluster) -> Finding {
   }
 
   details: List<Text> = ["{evidence} No exchange or other parent explains it.", conclusion]
-  Finding { cause, plants: cluster.plants, doubtful: cluster.doubtful, details }
+  Finding {
+    cause,
+    plants: cluster.plants,
+    doubtful: cluster.doubtful,
+    details,
+    blamed: cluster.ruled_out,
+  }
 }
 
 // Plants of the same finding aren't counted as duplicates, since sister lines can be that alike.
+// But any match casts doubt on a parent that's blamed.
 fn Finding.note_duplicates(edit self, family: Pedigree, rows: [Row], standard: Standard) {
   for plant in @doubtful {
-    matches = duplicates.of(rows, plant, standard).filter(other => not @plants.has(other))
+    matches = duplicates.of(rows, plant, standard)
+      .filter(other => @blamed.has(plant) or not @plants.has(other))
     if matches.is_empty() { continue }
     name = family.names[plant]
     @details.push("The sample of {name} matches {names(family, matches)}, and may be a duplicate.")
@@ -151,7 +160,7 @@ pub fn all(family: Pedigree, suggested: Advice) -> List<Finding> {
   var declared = suggested.given  // This gets each swap, and no new parent.
   for explanation in suggested.explanations {
     var finding = of_explanation(family, explanation, standings)
-    for parent in duplicates.among_parents(declared, standard, explanation.replaced()) {
+    for parent in duplicates.among_parents(declared, standard, finding.blamed) {
       finding.doubtful.push_unique(parent)
     }
 
