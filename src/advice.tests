@@ -282,27 +282,37 @@ fn has_sound_family(current: Study, parent: Plant) -> Bool {
   })
 }
 
-// `current` has the declared parents, and the samples as the findings above leave them.
-fn expect_fair_blame(current: Study, finding: findings.Finding, parent: Plant, name: Str) {
-  is_copy = not duplicates.of(current.rows, parent, Standard {}).is_empty()
+// Both studies have the swaps above the finding, and `corrected` has the new parents too.
+fn expect_fair_blame(
+  declared: Study,
+  corrected: Study,
+  finding: findings.Finding,
+  parent: Plant,
+  name: Str,
+) {
+  is_copy = not duplicates.of(declared.rows, parent, Standard {}).is_empty()
+  is_cleared = has_sound_family(declared, parent) and has_sound_family(corrected, parent)
   is_noted = finding.details.any(line => line.starts_with("The sample of {name} matches "))
-  if is_copy and offspring_of(current, parent).all(cross => is_rejected(current, cross)) {
+  if is_copy and offspring_of(declared, parent).all(cross => is_rejected(declared, cross)) {
     expect is_noted and finding.cause is not :wrong_parent
-  } else if not is_copy or (has_sound_family(current, parent) and not finding.plants.has(parent)) {
+  } else if not is_copy or (is_cleared and not finding.plants.has(parent)) {
     expect not is_noted
   }
 }
 
-fn expect_fair_findings(plants: Nursery) {
+fn expect_fair_findings(seed: u16) {
+  var rng = random.stream(seed, 5), plants = careless_nursery(seed)
+  plants.mislabel(plant_below(edit rng, plant_count), plant_below(edit rng, plant_count))
   (family, suggested) = (pedigree_of(plants), advice_of(plants))
   var current = suggested.given
   for at, finding in findings.all(family, suggested) {
+    declared = Study(current.rows, family.parentages)
     for parent, name in family.names[..family.sample_count] {
-      if is_blamed(finding, name) { expect_fair_blame(current, finding, parent, name) }
+      if is_blamed(finding, name) { expect_fair_blame(declared, current, finding, parent, name) }
     }
 
-    if suggested.explanations.get(at)?.choices[0].change is some(:swap(a, b)) {
-      current = current.after(:swap(a, b))
+    if suggested.explanations.get(at) is some(explanation) {
+      current = current.after(explanation.choices[0].change)
     }
   }
 }
@@ -310,10 +320,10 @@ fn expect_fair_findings(plants: Nursery) {
 test "a blamed parent that matches another plant is doubted, unless its offspring confirm it" (
   seed: u16,
 ) {
-  var rng = random.stream(seed, 5), plants = careless_nursery(seed)
-  plants.mislabel(plant_below(edit rng, plant_count), plant_below(edit rng, plant_count))
-  expect_fair_findings(plants)
+  expect_fair_findings(seed)
 }
+
+test "even if a suggestion above it takes those offspring away" { expect_fair_findings(2078) }
 
 // Two families, in which the first `count` plants have each other's samples, as when two trays are
 // mixed up.
