@@ -139,5 +139,5 @@ is worded. They cover the runs that finish: indexes and arithmetic are checked a
   markers are added that are missing everywhere.
 
 On four cores, 1,000 samples with 1,000 markers and 30 mistakes take about a second. 5,000 samples
-with 5,000 markers and 150 mistakes take 40 to 60 seconds and 320 MB. Many mistakes in one family
+with 5,000 markers and 150 mistakes take 30 to 60 seconds and 320 MB. Many mistakes in one family
 take longer: 96 swaps between two families of 200, with 1,000 markers, take about 7 seconds.
