@@ -1,10 +1,9 @@
 # Notes
 
 ## Open questions
-- **Should a duplicate count where the markers rule out a cross, but neither parent alone?** Only a
-  parent that's ruled out or replaced is doubted for matching another plant. A fixed line rules out
-  neither parent alone, so a family of such lines is still a "Wrong parent", with no word of the
-  match, if a parent's tube was filled from its sibling and no new parent fits.
+- **Should a parent's duplicate count if a suggestion replaces its mate?** Where the markers rule
+  out a cross but neither parent alone, each parent is doubted for matching another plant only in
+  the finding that says so. If a new parent fits, just the parent that it replaces is doubted.
 
 ## Rules that must always hold
 1. A true offspring, read without errors, never conflicts with its parents, even after selfing.
@@ -15,6 +14,10 @@
 6. A pedigree is confirmed only if each side of its cross is one sampled plant, enough markers were
    read in the plant and on both sides, and a line selfed from two plants shows both.
 7. Which parent is written first changes nothing but the table's "parents".
+8. No suggestion moves a verified sample, and no finding doubts it.
+9. A new sample's calls are never mixed with earlier ones unless it verifies them.
+10. A missing reading is never a vote, a match or a difference, and the order of a reading's two
+    values doesn't matter.
 
 ## Other rules
 - Names and values are compared exactly, with their case, after spaces of any kind are trimmed. But
@@ -51,17 +54,19 @@
   family. A suspect isn't offered as a parent, and new parents are suggested around it only if each
   of those families has one that fits.
 - A suspect is named along with each other sample that all the same crosses reject, if that one is
-  unconfirmed or rejected by more families. If those crosses all go back to one declared cross, the
-  report allows for a wrong parent there too.
+  unconfirmed, or is unverified and rejected by more families. If those crosses all go back to one
+  declared cross, the report allows for a wrong parent there too.
 - The report says that relatives confirm a sample only if they do so without any suggested parent.
+  With `--resample` it says "Relatives or new samples", even if no sample was verified.
 - A whole family fails if two or more siblings rule out the same parents, and every other sibling
   is in conflict too, or shares fewer than `--min-markers` markers with each parent.
 - A doubtful sample that matches another plant's is reported as a possible duplicate, and "Wrong
   parent" then becomes "Wrong parent or mislabeled sample". A match with a plant that the finding
-  lists as in conflict counts only for a parent that it rules out or replaces.
+  lists as in conflict counts only for a parent that the next rule covers.
 - A parent that a finding rules out, or that any of its suggestions replaces, counts as unconfirmed
-  there if its sample matches another plant's, unless a family of its declared offspring confirms
-  it. Both are judged after the swaps above that finding. This changes no suggestion.
+  there if its sample matches another plant's, unless it's verified or a family of its declared
+  offspring confirms it. Both are judged after the swaps above that finding. This changes no
+  suggestion. A finding that rules out a cross, but neither parent alone, treats each parent so.
 - A marker is listed as unreliable if, leaving out the pedigrees in conflict, it conflicts in at
   least three families and a fifth of those that checked it. A family checked a marker if one of
   its plants conflicts there, or agrees with both sides.
@@ -71,3 +76,12 @@
   out of it, with `--min-markers` markers that agree with both sides. The explanations then begin
   by naming them.
 - Each unreliable marker is listed once, in column order, and still counts.
+- `--without` has to name a marker of the marker file, and may name it twice. The cells of that
+  column aren't checked in any file, and a reread or resample file may be left with no marker.
+- A reread or resample file is read as the marker file is: `--missing` applies, and a repeated
+  sample or marker is refused. A file that's given twice counts twice.
+- A name that only a resample file has is a first sample, even if no pedigree names it. A later
+  resample file can verify or replace it, but a reread file can't name it.
+- A new sample is compared with the calls that the majority gives, so a marker whose readings
+  disagree is neither compared nor counted as a call. One that isn't used leaves a verification.
+- An unverified sample that matches a verified one can still be called a duplicate of it.
