@@ -256,9 +256,10 @@ test "a duplicate matches once the suggestions above it are accepted" (seed: u16
   }
 }
 
-// Whether the finding's words rule out the parent, or replace it.
-fn is_blamed(finding: findings.Finding, parent: Str) -> Bool {
+// Whether the finding's words rule out the parent or its cross, or replace it.
+fn is_blamed(finding: findings.Finding, parent: Str, is_in_cross: Bool) -> Bool {
   finding.details.any(line => {
+    if line.starts_with("The markers rule out the cross") { return is_in_cross }
     ruled_out = line.cut('.').0.strip_prefix("The markers rule out ") else ""
     line.contains("Replace {parent} with ") or ruled_out.replace(",", "").words().has(parent)
   })
@@ -308,7 +309,10 @@ fn expect_fair_findings(seed: u16) {
   for at, finding in findings.all(family, suggested) {
     declared = Study(current.rows, family.parentages)
     for parent, name in family.names[..family.sample_count] {
-      if is_blamed(finding, name) { expect_fair_blame(declared, current, finding, parent, name) }
+      is_in_cross = finding.plants.any(plant => current.crosses[plant].parents().has(parent))
+      if is_blamed(finding, name, is_in_cross) {
+        expect_fair_blame(declared, current, finding, parent, name)
+      }
     }
 
     if suggested.explanations.get(at) is some(explanation) {

@@ -16,6 +16,7 @@ pub data SampleCluster {
 pub data FamilyCluster {
   plants: List<Plant>,
   ruled_out: List<Plant>,  // The parents that don't fit, whatever the other parent is.
+  blamed: List<Plant>,     // Those, or each parent if only the cross is ruled out.
   doubtful: List<Plant>,   // The samples that could be to blame, and that no relative confirms.
   are_both_sides_ruled_out: Bool,
   is_whole_family: Bool,
@@ -119,10 +120,11 @@ fn in_family(
   })
 
   accused: List<Plant> = if is_whole_family { parents } else { plants + parents }
-  copies = duplicates.among_parents(declared, standard, excluded)
+  copies = duplicates.among_parents(declared, standard, parents)
   Cluster.family(FamilyCluster {
     plants,
     ruled_out: excluded,
+    blamed: parents,
     doubtful: accused.filter(plant => not is_confirmed[plant] or copies.has(plant)),
     are_both_sides_ruled_out: cross.first != cross.second
       and standard.rejects(found.first)

@@ -22,7 +22,7 @@ pub data Finding {
   plants: List<Plant>,    // The plants whose crosses are in conflict.
   doubtful: List<Plant>,  // The plants whose samples may be mislabeled.
   details: List<Text>,
-  blamed: List<Plant> = [],  // The parents that it rules out or replaces.
+  blamed: List<Plant> = [],  // The parents that it rules out, alone or as a pair, or replaces.
 }
 
 fn instruction(family: Pedigree, change: Change) -> Text {
@@ -135,7 +135,7 @@ fn of_family(family: Pedigree, cluster: FamilyCluster) -> Finding {
     plants: cluster.plants,
     doubtful: cluster.doubtful,
     details,
-    blamed: cluster.ruled_out,
+    blamed: cluster.blamed,
   }
 }
 

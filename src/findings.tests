@@ -536,3 +536,22 @@ test "a match with a plant of the same finding counts only against a parent that
   finding.note_duplicates(pedigree_of(plants), advice_of(plants).given.rows, Standard {})
   expect finding.details.has("The sample of A matches X1, and may be a duplicate.") == blamed.has(0)
 }
+
+test "each parent of a cross that's ruled out as a whole is checked for a duplicate" {
+  parent = each("A", "B")
+  var plants = Nursery()
+  plants.founders("A B Twin")
+  plants.cross("L1 L2", "A", "B", selfings: 30)
+  plants.cross("Kid", "A", "B")
+  plants.mislabel("Twin", parent)
+  for name in ["L1", "L2"] { plants.misread(name, 0, 10) }
+  plants.declare("A B", "Kid", "")  // A parent confirms them, but no offspring does.
+  plants.declare("Kid", "", "")
+  expect found(plants) == """
+    Wrong parent or mislabeled sample
+    In conflict: L1 and L2.
+    The markers rule out the cross, but neither parent alone. No exchange or other parent explains it.
+    No relative confirms {parent}. To tell which it is, sample again.
+    The sample of {parent} matches Twin, and may be a duplicate.
+    """
+}

@@ -507,3 +507,49 @@ test "but not if they fail because of one stray parent" with scenarios {
     """
   expect_report(declared, calls, expected, exit_code: 1)
 }
+
+test "a cross that's ruled out as a whole casts doubt on a parent's duplicate" with scenarios {
+  declared = """
+    plant,parent1,parent2,selfings
+    Dune,Amber,Birch,6
+    Elm,Amber,Birch,6
+    Fern,Dune,Coral,6
+    Gale,Dune,Coral,6
+    Heath,Birch,Coral,6
+    """
+  calls = """
+    sample,m1,m2,m3,m4,m5,m6,m7,m8,m9,m10,m11,m12,m13,m14,m15,m16,m17,m18,m19,m20
+    Amber,A/A,A/A,A/A,A/A,A/A,A/A,A/A,A/A,A/A,A/A,A/A,A/A,A/A,A/A,A/A,A/A,A/A,A/A,A/A,A/A
+    Birch,G/G,G/G,G/G,G/G,G/G,G/G,G/G,G/G,G/G,G/G,G/G,G/G,G/G,G/G,G/G,G/G,G/G,G/G,G/G,G/G
+    Coral,A/A,A/A,A/A,A/A,G/G,G/G,G/G,G/G,A/A,A/A,A/A,A/A,G/G,G/G,G/G,G/G,T/T,T/T,T/T,T/T
+    Dune,A/A,A/A,A/A,A/A,A/A,A/A,A/A,A/A,G/G,G/G,G/G,G/G,G/G,G/G,G/G,G/G,A/A,A/A,A/A,A/A
+    Elm,A/A,A/A,A/A,A/A,A/A,A/A,A/A,A/A,G/G,G/G,G/G,G/G,G/G,G/G,G/G,G/G,A/A,A/A,A/A,A/A
+    Fern,G/G,G/G,A/A,A/A,G/G,A/A,G/G,A/A,G/G,A/A,G/G,A/A,A/A,A/A,G/G,G/G,T/T,T/T,A/A,A/A
+    Gale,A/A,A/A,G/G,G/G,A/A,G/G,A/A,G/G,A/A,G/G,A/A,G/G,G/G,G/G,A/A,A/A,A/A,A/A,T/T,T/T
+    Heath,A/A,G/G,A/A,G/G,G/G,G/G,G/G,G/G,G/G,A/A,A/A,G/G,G/G,G/G,G/G,G/G,T/T,G/G,G/G,T/T
+    """
+  expected = """
+    Checked 5 pedigrees against 8 samples and 20 markers.
+      consistent           3
+      reading errors       0
+      in conflict          2
+      not enough evidence  0
+
+    Explanations (each assumes the first suggestion of those above it)
+      1. Wrong parent or mislabeled sample
+         In conflict: Fern and Gale.
+         The markers rule out the cross, but neither parent alone. No exchange or other parent explains it.
+         No relative confirms Dune. To tell which it is, sample again.
+         The sample of Dune matches Elm, and may be a duplicate.
+
+    Pedigrees as declared
+      plant  parents                         agree  conflict  verdict
+      Dune   Amber x Birch, then 6 selfings     20         0  consistent
+      Elm    Amber x Birch, then 6 selfings     20         0  consistent
+      Fern   Dune x Coral, then 6 selfings      16         4  in conflict
+      Gale   Dune x Coral, then 6 selfings      16         4  in conflict
+      Heath  Birch x Coral, then 6 selfings     20         0  consistent
+
+    """
+  expect_report(declared, calls, expected, exit_code: 1)
+}
