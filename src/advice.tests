@@ -2,9 +2,8 @@
 import random
 import ./duplicates
 import ./findings
-import ./fixtures { advice_of, pedigree_of, study_of }
+import ./fixtures { advice_of, pedigree_of, results_in, study_of }
 import ./inheritance { Cross }
-import ./lab
 import ./model { Model }
 import ./nursery { Nursery }
 import ./pedigree
@@ -52,7 +51,7 @@ fn careless_nursery(seed: u16) -> Nursery {
 }
 
 fn report_on(pedigree_file: Str, marker_file: Str) -> Text {
-  results = lab.read(marker_file)
+  results = results_in(marker_file)
   declared = pedigree.read(pedigree_file, results.samples)
   suggested = advise(Study(results.rows, declared.parentages), declared.ancestry, Standard {})
   Report { pedigree: declared, markers: results.markers, advice: suggested }.text()

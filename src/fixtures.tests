@@ -6,12 +6,17 @@ import ./nursery { Nursery }
 import ./pedigree { Pedigree }
 import ./study { Study }
 
+pub fn results_in(marker_file: Str) -> lab.Results {
+  var reader = lab.Reader()
+  reader.read(marker_file)
+}
+
 pub fn pedigree_of(plants: Nursery) -> Pedigree {
-  pedigree.read(plants.pedigree_file(), lab.read(plants.marker_file()).samples)
+  pedigree.read(plants.pedigree_file(), results_in(plants.marker_file()).samples)
 }
 
 pub fn study_of(plants: Nursery) -> Study {
-  Study(lab.read(plants.marker_file()).rows, pedigree_of(plants).parentages)
+  Study(results_in(plants.marker_file()).rows, pedigree_of(plants).parentages)
 }
 
 pub fn advice_of(plants: Nursery) -> Advice {

@@ -3,35 +3,47 @@ import unicode
 import ./inheritance { Allele, Call, Row }
 import ./sheet { Mistake }
 
-pub data Results { markers: List<Text>, samples: List<Text>, rows: List<Row> }
+pub data Results {
+  markers: List<Text>,
+  samples: List<Text>,
+  rows: List<Row>,
+  left_out: List<Text> = [],  // The file's other markers, in its order.
+}
 
 const usual_missing_codes: List<Text> = ["", "-", ".", "?", "N", "NA", "#N/A"]
 const value_separators = ascii_set("/|:")
 
 // Gives each distinct value a number, and remembers what each distinct cell means.
-type CallReader {
-  missing_codes: [Text],
+pub type Reader {
+  missing_codes: List<Text>,
+  without: Set<Text>,
   alleles: Map<Text, Allele> = Map(),
   cells: Map<Text, Call> = Map(),
 }
 
-fn CallReader.is_missing(self, text: Str) -> Bool {
+// `missing_codes` are the laboratory's own ways to write a missing value, beside the usual ones.
+// The columns of the markers in `without` aren't read.
+pub fn Reader.new(missing_codes: [Text] = [], without: [Text] = []) -> Reader {
+  Reader { missing_codes, without: Set.of(without.map(name => "{unicode.trim(name)}")) }
+}
+
+fn Reader.is_missing(self, text: Str) -> Bool {
   usual_missing_codes.any(code => text.equals_no_case_ascii(code))
     or @missing_codes.any(code => text == code)
 }
 
-fn CallReader.allele(edit self, value: Str) -> Allele {
+fn Reader.allele(edit self, value: Str) -> Allele {
   next = Allele(@alleles.size)
   @alleles.get_or_insert(value, next)
 }
 
 // Only a code for a missing value, such as #N/A, may have a separator in it.
-fn CallReader.is_one_value(self, text: Str) -> Bool {
+fn Reader.is_one_value(self, text: Str) -> Bool {
   text.find_in(value_separators) is none or @is_missing(text)
 }
 
 // Splits A/G, 152|156 or AG into its two values.
-fn CallReader.split(self, cell: Str) -> (Str, Str)? {
+fn Reader.split(self, cell: Str) -> (Str, Str)? {
   from cell
 
   for at, byte in cell.bytes {
@@ -44,45 +56,70 @@ fn CallReader.split(self, cell: Str) -> (Str, Str)? {
   if is_two_letters { (cell[..1], cell[1..]) } else { none }
 }
 
-fn CallReader.parse(edit self, cell: Str) -> Call? {
+fn Reader.parse(edit self, cell: Str) -> Call? {
   if @is_missing(cell) { return Call.missing }
   (a, b) = try @split(cell)
   if @is_missing(a) or @is_missing(b) { return Call.missing }
   Call.pair(@allele(a), @allele(b))
 }
 
-fn CallReader.read(edit self, cell: Str) -> Call? {
+fn Reader.call(edit self, cell: Str) -> Call? {
   if @cells.get(cell) is some(known) { return known }
   call = try @parse(cell)
   @cells[cell] = call
   call
 }
 
-fn read_header(cells: [Str], line: Size) -> List<Text> {
+// The markers that are kept, and where each one's cell is in a row.
+data Header { columns: Map<Text, Size> = Map(), left_out: Set<Text> = Set() }
+
+fn Reader.header(self, cells: [Str], line: Size) -> Header {
   if cells.size < 2 or not cells[0].equals_no_case_ascii("sample") {
     fail Mistake { line, message: `expected the column "sample", and then one for each marker` }
   }
 
-  var markers = Set<Text>()
-  for name in cells[1..] {
+  var header = Header {}
+  for column in 1..cells.size {
+    name = cells[column]
     sheet.check_name(name, "marker", line)
-    if markers.has(name) {
+    if header.columns.has(name) {
       fail Mistake { line, message: "the marker {name} has two columns" }
     }
 
-    markers.add(name)
+    if @without.has(name) { header.left_out.add(name) } else { header.columns[name] = column }
   }
 
-  markers.keys()
+  for name in @without {
+    if not header.left_out.has(name) {
+      fail Mistake { line, message: "there's no marker \"{name}\" to leave out" }
+    }
+  }
+
+  if header.columns.is_empty() { fail Mistake { line, message: "every marker is left out" } }
+  header
 }
 
-// `missing_codes` are the laboratory's own ways to write a missing value, beside the usual ones.
-pub fn read(text: Str, missing_codes: [Text] = []) -> Results {
-  var markers = List<Text>(), samples = Set<Text>(), rows = List<Row>()
-  var calls = CallReader { missing_codes }
+fn Reader.row(edit self, header: Header, cells: [Str], line: Size) -> Row {
+  var found = List<Call>()
+  found.reserve(header.columns.size)
+  for marker, column in header.columns {
+    cell = cells[column]
+    call = @call(cell) else fail Mistake {
+      line,
+      message: "{marker} should have two values, such as A/G, but has \"{cell}\"",
+    }
+
+    found.push(call)
+  }
+
+  Frozen.of(found)
+}
+
+pub fn Reader.read(edit self, text: Str) -> Results {
+  var first_row: Header? = none, samples = Set<Text>(), rows = List<Row>()
   sheet.each_row(text, (line, cells) => {
-    if markers.is_empty() {
-      markers = read_header(cells, line)
+    header = first_row else {
+      first_row = @header(cells, line)
       return
     }
 
@@ -93,20 +130,14 @@ pub fn read(text: Str, missing_codes: [Text] = []) -> Results {
     }
 
     samples.add(name)
-
-    var found = List<Call>()
-    found.reserve(markers.size)
-    for marker, cell in cells[1..] {
-      call = calls.read(cell) else fail Mistake {
-        line,
-        message: "{markers[marker]} should have two values, such as A/G, but has \"{cell}\"",
-      }
-
-      found.push(call)
-    }
-
-    rows.push(Frozen.of(found))
+    rows.push(@row(header, cells, line))
   })
 
-  Results { markers, samples: samples.keys(), rows }
+  header = first_row else panic("a sheet has a header row")
+  Results {
+    markers: header.columns.keys(),
+    samples: samples.keys(),
+    rows,
+    left_out: header.left_out.keys(),
+  }
 }

@@ -1,11 +1,16 @@
+fn read(text: Str, missing_codes: [Text] = [], without: [Text] = []) -> Results {
+  var reader = Reader(missing_codes, without)
+  reader.read(text)
+}
+
 fn only_call(cell: Str, missing_codes: [Text] = []) -> Call {
   read("sample,m\nAda,{cell}\n", missing_codes).rows[0][0]
 }
 
 fn row(take calls: List<Call>) -> Row { Frozen.of(calls) }
 
-fn mistake(text: Str) -> Text {
-  _ = read(text) catch e { return "{e.line}: {e.message}" }
+fn mistake(text: Str, without: [Text] = []) -> Text {
+  _ = read(text, without: without) catch e { return "{e.line}: {e.message}" }
   "none"
 }
 
@@ -76,4 +81,15 @@ test "every code for a missing value can stand for either value, or both" {
   separator = each("/", "|", ":", " / ")
   (a, b) = each((code, "152"), ("152", code), (code, code))
   expect only_call("{a}{separator}{b}", ["n:d"]) == :missing
+}
+
+test "a marker that's left out is as good as absent, whatever its columns hold" {
+  results = read("sample,m1,m2,m3,m4,m3\nAda,junk,A/G,1/2/3,G/G,\n", without: ["m3", " m1", "m3"])
+  expect results == Results { ..read("sample,m2,m4\nAda,A/G,G/G\n"), left_out: ["m1", "m3"] }
+}
+
+test "only the file's markers can be left out, and not all of them" {
+  name = each("m3", "M1", "sample", "")
+  expect mistake("sample,m1,m2\n", [name]) == "1: there's no marker \"{name}\" to leave out"
+  expect mistake("sample,m1,m2\n", ["m2", "m1"]) == "1: every marker is left out"
 }

@@ -19,6 +19,7 @@ data Options {
   error_rate: Percent = 1,  // how many markers in 100 conflict through reading errors
   min_markers: MarkerCount = 10,  // how many markers have to agree to confirm a pedigree
   missing: List<Text> = [],  // another way that the laboratory writes a missing value
+  without: List<Text> = [],  // a marker to leave out of every file
 }
 
 Options is cli.Cli {
@@ -27,6 +28,7 @@ Options is cli.Cli {
   error_rate as "--error-rate PERCENT"
   min_markers as "--min-markers N"
   missing as "--missing CODE"
+  without as "--without MARKER"
 }
 
 type Failure = bad_input(Text) | lost_output(Text)
@@ -39,12 +41,19 @@ fn load<T: Owned>(file: cli.File, parse: fn(Str) -> T fails sheet.Mistake) -> T 
 
 // Returns whether any pedigree is in conflict.
 fn run(options: Options) -> Bool {
-  results = load(options.markers, text => lab.read(text, options.missing))
+  var reader = lab.Reader(options.missing, options.without)
+  results = load(options.markers, text => reader.read(text))
   declared = load(options.pedigrees, text => pedigree.read(text, results.samples))
   standard = Standard { error_rate: options.error_rate, min_markers: options.min_markers }
   given = Study(take results.rows, declared.parentages)
   suggested = advice.advise(given, declared.ancestry, standard)
-  outcome = Report { pedigree: declared, markers: results.markers, advice: suggested }
+  outcome = Report {
+    pedigree: declared,
+    markers: results.markers,
+    advice: suggested,
+    left_out: results.left_out,
+  }
+
   io.with_stdout(add => add(outcome.text())) catch e {
     fail Failure.lost_output("the report is incomplete: {e.text()}")
   }

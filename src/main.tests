@@ -553,3 +553,15 @@ test "a cross that's ruled out as a whole casts doubt on a parent's duplicate" w
     """
   expect_report(declared, calls, expected, exit_code: 1)
 }
+
+test "markers are left out, and named in the file's order" with scenarios {
+  with_tool(() => {
+    write_file("p", "plant,parent1,parent2\nLine,Ada,Bo\n")
+    outcome = run_command("p m --without m2 --without m1 --min-markers 1")
+    expect outcome.exit_code == 0
+    expect outcome.stdout.starts_with("Checked 1 pedigree against 9 samples and 1 marker.\n")
+    expect outcome.stdout.contains("evidence  0\n\nFollow-up\n  Left out m1 and m2.\n\n")
+    expect run_command("p m --without m4")
+      == refusal(`m: line 1: there's no marker "m4" to leave out`)
+  })
+}

@@ -8,7 +8,12 @@ import ./misreadings { MarkerRecord }
 import ./pedigree { Pedigree }
 import ./wording { markers, names }
 
-pub data Report { pedigree: read Pedigree, markers: [Text], advice: read Advice }
+pub data Report {
+  pedigree: read Pedigree,
+  markers: [Text],
+  advice: read Advice,
+  left_out: List<Text> = [],
+}
 
 fn Report.name(self, plant: Plant) -> Str { @pedigree.names[plant] }
 
@@ -54,6 +59,12 @@ fn Report.summary(self) -> Text {
     Verdict.all.map(verdict => { ["  {verdict.text}", "{@with_verdict(verdict).size}"] })
   table = unicode.format_table(counts, [:left, :right])
   "Checked {pedigrees} against {samples} and {markers(@markers.size)}.\n{table}"
+}
+
+fn Report.follow_up(self) -> Text {
+  var lines = List<Text>()
+  if not @left_out.is_empty() { lines.push("Left out {wording.listed(@left_out)}.") }
+  section("Follow-up", lines)
 }
 
 fn Report.explanations(self, failing: [MarkerRecord]) -> Text {
@@ -171,6 +182,7 @@ fn Report.table(self) -> Text {
 pub fn Report.text(self) -> Text {
   failing = misreadings.failing_markers(@advice.given, @advice.standard, @markers.size)
   @summary()
+    + @follow_up()
     + @explanations(failing)
     + @reading_errors()
     + @unreliable_markers(failing)

@@ -1,11 +1,10 @@
 import random
-import ./fixtures { advice_of, pedigree_of, two_families }
-import ./lab
+import ./fixtures { advice_of, pedigree_of, results_in, two_families }
 import ./model { Model }
 import ./nursery { Nursery }
 
 fn report_on(plants: Nursery) -> Text {
-  markers = lab.read(plants.marker_file()).markers
+  markers = results_in(plants.marker_file()).markers
   Report { pedigree: pedigree_of(plants), markers, advice: advice_of(plants) }.text()
 }
 
