@@ -1,4 +1,4 @@
-// Reads the laboratory's file, which has a row for each sample and a column for each marker.
+// Reads the laboratory's files, which have a row for each sample and a column for each marker.
 import unicode
 import ./inheritance { Allele, Call, Row }
 import ./sheet { Mistake }
@@ -13,7 +13,8 @@ pub data Results {
 const usual_missing_codes: List<Text> = ["", "-", ".", "?", "N", "NA", "#N/A"]
 const value_separators = ascii_set("/|:")
 
-// Gives each distinct value a number, and remembers what each distinct cell means.
+// Gives each distinct value a number, and remembers what each distinct cell means. One reader
+// takes all the files, so that a value has the same number in each.
 pub type Reader {
   missing_codes: List<Text>,
   without: Set<Text>,
@@ -70,6 +71,9 @@ fn Reader.call(edit self, cell: Str) -> Call? {
   call
 }
 
+// The marker file's names, which a later file has to keep to.
+data Known { markers: Set<Text>, samples: Set<Text> }
+
 // The markers that are kept, and where each one's cell is in a row.
 data Header { columns: Map<Text, Size> = Map(), left_out: Set<Text> = Set() }
 
@@ -89,6 +93,10 @@ fn Reader.header(self, cells: [Str], line: Size) -> Header {
     if @without.has(name) { header.left_out.add(name) } else { header.columns[name] = column }
   }
 
+  header
+}
+
+fn Reader.check_left_out(self, header: Header, line: Size) {
   for name in @without {
     if not header.left_out.has(name) {
       fail Mistake { line, message: "there's no marker \"{name}\" to leave out" }
@@ -96,7 +104,12 @@ fn Reader.header(self, cells: [Str], line: Size) -> Header {
   }
 
   if header.columns.is_empty() { fail Mistake { line, message: "every marker is left out" } }
-  header
+}
+
+fn check_known(name: Str, what: Str, known: Set<Text>, line: Size) {
+  if not known.has(name) {
+    fail Mistake { line, message: "the {what} {name} isn't in the marker file" }
+  }
 }
 
 fn Reader.row(edit self, header: Header, cells: [Str], line: Size) -> Row {
@@ -115,16 +128,25 @@ fn Reader.row(edit self, header: Header, cells: [Str], line: Size) -> Row {
   Frozen.of(found)
 }
 
-pub fn Reader.read(edit self, text: Str) -> Results {
+// `known` is none for the marker file itself.
+fn Reader.read_file(edit self, text: Str, known: Known?) -> Results {
   var first_row: Header? = none, samples = Set<Text>(), rows = List<Row>()
   sheet.each_row(text, (line, cells) => {
     header = first_row else {
-      first_row = @header(cells, line)
+      found = @header(cells, line)
+      if known is some(names) {
+        for marker, _ in found.columns { check_known(marker, "marker", names.markers, line) }
+      } else {
+        @check_left_out(found, line)
+      }
+
+      first_row = found
       return
     }
 
     name = cells[0]
     sheet.check_name(name, "sample", line)
+    if known is some(names) { check_known(name, "sample", names.samples, line) }
     if samples.has(name) {
       fail Mistake { line, message: "the sample {name} has two rows" }
     }
@@ -140,4 +162,11 @@ pub fn Reader.read(edit self, text: Str) -> Results {
     rows,
     left_out: header.left_out.keys(),
   }
+}
+
+pub fn Reader.read(edit self, text: Str) -> Results { @read_file(text, none) }
+
+// `given` is the marker file's results.
+pub fn Reader.read_rereads(edit self, text: Str, given: Results) -> Results {
+  @read_file(text, Known { markers: Set.of(given.markers), samples: Set.of(given.samples) })
 }

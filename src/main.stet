@@ -1,11 +1,12 @@
 // pedigree-check PEDIGREES MARKERS
 //
-// Reads the two files, and prints the report. No other module uses a file or a stream.
+// Reads the files, and prints the report. No other module uses a file or a stream.
 import cli
 import io
 import system
 import ./advice
 import ./evidence { MarkerCount, Percent, Standard }
+import ./follow_up { FollowUp, Merged }
 import ./lab
 import ./pedigree
 import ./report { Report }
@@ -20,6 +21,7 @@ data Options {
   min_markers: MarkerCount = 10,  // how many markers have to agree to confirm a pedigree
   missing: List<Text> = [],  // another way that the laboratory writes a missing value
   without: List<Text> = [],  // a marker to leave out of every file
+  reread: List<cli.File> = [],  // further readings of the samples, in the form of MARKERS
 }
 
 Options is cli.Cli {
@@ -29,6 +31,7 @@ Options is cli.Cli {
   min_markers as "--min-markers N"
   missing as "--missing CODE"
   without as "--without MARKER"
+  reread as "--reread FILE"
 }
 
 type Failure = bad_input(Text) | lost_output(Text)
@@ -39,10 +42,20 @@ fn load<T: Owned>(file: cli.File, parse: fn(Str) -> T fails sheet.Mistake) -> T 
   parse(text) catch e { fail Failure.bad_input("{path}: line {e.line}: {e.message}") }
 }
 
+fn load_results(options: Options) -> Merged {
+  var reader = lab.Reader(options.missing, options.without)
+  given = load(options.markers, text => reader.read(text))
+  var so_far = FollowUp(given)
+  for file in options.reread {
+    so_far.reread(load(file, text => reader.read_rereads(text, given)))
+  }
+
+  so_far.merged()
+}
+
 // Returns whether any pedigree is in conflict.
 fn run(options: Options) -> Bool {
-  var reader = lab.Reader(options.missing, options.without)
-  results = load(options.markers, text => reader.read(text))
+  results = load_results(options)
   declared = load(options.pedigrees, text => pedigree.read(text, results.samples))
   standard = Standard { error_rate: options.error_rate, min_markers: options.min_markers }
   given = Study(take results.rows, declared.parentages)
@@ -51,7 +64,7 @@ fn run(options: Options) -> Bool {
     pedigree: declared,
     markers: results.markers,
     advice: suggested,
-    left_out: results.left_out,
+    log: results.log,
   }
 
   io.with_stdout(add => add(outcome.text())) catch e {

@@ -134,8 +134,16 @@ test "a reader that goes away ends the tool with 141" with scenarios {
   })
 }
 
-fn expect_report(declared: Str, calls: Str, expected: Str, exit_code: u8, options: Str = "") {
+fn expect_report(
+  declared: Str,
+  calls: Str,
+  expected: Str,
+  exit_code: u8,
+  options: Str = "",
+  files: [(Str, Str)] = [],
+) {
   with_tool(() => {
+    for (name, text) in files { write_file("./{name}", text) }
     write_file("p", declared)
     write_file("m", calls)
     expect run_command("p m {options}") == CommandResult { exit_code, stdout: expected }
@@ -564,4 +572,129 @@ test "markers are left out, and named in the file's order" with scenarios {
     expect run_command("p m --without m4")
       == refusal(`m: line 1: there's no marker "m4" to leave out`)
   })
+}
+
+test "a reread file has only the marker file's samples and markers" with scenarios {
+  with_tool(() => {
+    write_file("r", "sample,m1\nAda,A/A\nFren,A/T\n")
+    expect run_command("p m --reread r")
+      == refusal("r: line 3: the sample Fren isn't in the marker file")
+    write_file("r", "sample,m1,m4\n")
+    expect run_command("p m --reread r")
+      == refusal("r: line 1: the marker m4 isn't in the marker file")
+    write_file("r", "sample,m1\nAda,A/A\nAda,A/A\n")
+    expect run_command("p m --reread r") == refusal("r: line 3: the sample Ada has two rows")
+    expect run_command("p m --reread x") == refusal("x: no such file or folder")
+  })
+}
+
+test "the options for reading the marker file apply to a reread file too" with scenarios {
+  with_tool(() => {
+    write_file("r", "sample;m3\nAda;junk\n")
+    expect run_command("p m --without m3 --reread r") == run_command("p m --without m3")
+    write_file("r", "sample,m1\nAda,0/0\n")
+    expect run_command("p m --missing 0 --reread r") == run_command("p m")
+  })
+}
+
+test "rereads fill gaps, outvote a misreading and leave a tie without a call" with scenarios {
+  declared = """
+    plant,parent1,parent2,selfings
+    Elm,Amber,Birch,
+    Fern,Amber,Birch,
+    """
+  calls = """
+    sample,m1,m2,m3,m4,m5,m6,m7,m8,m9,m10,m11,m12
+    Amber,1/2,1/2,1/2,1/2,1/2,1/2,1/2,1/2,1/2,1/2,1/2,1/2
+    Birch,3/4,3/4,3/4,3/4,3/4,3/4,3/4,3/4,3/4,3/4,3/4,3/4
+    Elm,1/3,9/9,2/4,2/4,1/9,2/3,2/4,-,2/3,1/4,1/3,1/3
+    Fern,2/3,2/3,1/4,2/3,9/4,1/4,2/3,2/3,1/4,1/4,2/3,2/4
+    """
+  reread1 = """
+    sample,m8,m5,m2
+    Fern,2/3,-,3/2
+    Elm,1/4,1/3,2/3
+    """
+  reread2 = """
+    sample,m2
+    Elm,3/2
+    """
+  expected = """
+    Checked 2 pedigrees against 4 samples and 12 markers.
+      consistent           1
+      reading errors       1
+      in conflict          0
+      not enough evidence  0
+
+    Follow-up
+      Elm: its readings disagree, so it has no call at m5.
+
+    Scattered reading errors, and the markers to read again
+      Fern: m5
+
+    Pedigrees as declared
+      plant  parents        agree  conflict  verdict
+      Elm    Amber x Birch     11         0  consistent
+      Fern   Amber x Birch     11         1  reading errors
+
+    """
+  expect_report(
+    declared,
+    calls,
+    expected,
+    exit_code: 0,
+    options: "--reread reread1.csv --reread reread2.csv",
+    files: [("reread1.csv", reread1), ("reread2.csv", reread2)],
+  )
+}
+
+test "markers that fail everywhere are left out of every file" with scenarios {
+  declared = """
+    plant,parent1,parent2,selfings
+    Elm,Amber,Birch,
+    Fern,Amber,Coral,
+    Gale,Birch,Dune,
+    Heath,Coral,Dune,
+    """
+  calls = """
+    sample,m1,m2,m3,m4,m5,m6,m7,m8,m9,m10,m11,m12
+    Amber,1/2,1/2,1/2,1/2,1/2,1/2,1/2,1/2,1/2,1/2,1/2,1/2
+    Birch,3/4,3/4,3/4,3/4,3/4,3/4,3/4,3/4,3/4,3/4,3/4,3/4
+    Coral,5/6,5/6,5/6,5/6,5/6,5/6,5/6,5/6,5/6,5/6,5/6,5/6
+    Dune,7/8,7/8,7/8,7/8,7/8,7/8,7/8,7/8,7/8,7/8,7/8,7/8
+    Elm,1/3,2/4,9/9,2/4,1/3,2/4,9/9,1/3,2/3,1/3,1/4,1/4
+    Fern,2/6,2/6,9/9,2/5,1/5,2/5,9/9,2/6,2/6,2/5,2/5,2/5
+    Gale,4/7,3/8,9/9,3/8,4/7,4/7,9/9,3/8,4/8,3/7,3/8,4/8
+    Heath,5/7,6/7,9/9,5/7,6/8,6/7,5/8,6/8,5/8,6/8,6/7,6/8
+    """
+  reread = """
+    sample,m3,m4
+    Elm,1/3,4/2
+    """
+  expected = """
+    Checked 4 pedigrees against 8 samples and 10 markers.
+      consistent           4
+      reading errors       0
+      in conflict          0
+      not enough evidence  0
+
+    Follow-up
+      Left out m3 and m7.
+
+    Pedigrees as declared
+      plant  parents        agree  conflict  verdict
+      Elm    Amber x Birch     10         0  consistent
+      Fern   Amber x Coral     10         0  consistent
+      Gale   Birch x Dune      10         0  consistent
+      Heath  Coral x Dune      10         0  consistent
+
+    """
+  expect_report(
+    declared,
+    calls,
+    expected,
+    exit_code: 0,
+    options: "--without m7 --without m3 --reread reread.csv",
+    files: [("reread.csv", reread)],
+  )
 }

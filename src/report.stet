@@ -3,6 +3,7 @@ import unicode
 import ./advice { Advice }
 import ./evidence { Tally, Verdict }
 import ./findings
+import ./follow_up
 import ./inheritance { Plant, Side }
 import ./misreadings { MarkerRecord }
 import ./pedigree { Pedigree }
@@ -12,7 +13,7 @@ pub data Report {
   pedigree: read Pedigree,
   markers: [Text],
   advice: read Advice,
-  left_out: List<Text> = [],
+  log: follow_up.Log = follow_up.Log {},
 }
 
 fn Report.name(self, plant: Plant) -> Str { @pedigree.names[plant] }
@@ -63,7 +64,12 @@ fn Report.summary(self) -> Text {
 
 fn Report.follow_up(self) -> Text {
   var lines = List<Text>()
-  if not @left_out.is_empty() { lines.push("Left out {wording.listed(@left_out)}.") }
+  if not @log.left_out.is_empty() { lines.push("Left out {wording.listed(@log.left_out)}.") }
+  for (plant, disputed) in @log.disputed {
+    named = wording.listed(disputed.map(marker => @markers[marker]))
+    lines.push("{@name(plant)}: its readings disagree, so it has no call at {named}.")
+  }
+
   section("Follow-up", lines)
 }
 
