@@ -1,11 +1,13 @@
 // Merges the laboratory's later files into its first, and keeps a log for the report.
-import ./inheritance { Plant, Row }
+import ./evidence { Standard }
+import ./inheritance { Row }
 import ./lab { Results }
-import ./readings { Reading, Sample }
+import ./readings { Outcome, Reading, Sample }
 
 pub data Log {
   left_out: List<Text> = [],
-  disputed: List<(Plant, List<Size>)> = [],  // The markers whose readings have no majority.
+  new_samples: List<(Text, Outcome)> = [],
+  disputed: List<(Text, List<Size>)> = [],  // The markers whose readings have no majority.
 }
 
 // What the report is about, in place of the marker file.
@@ -34,12 +36,26 @@ pub fn FollowUp.reread(edit self, later: Results) {
   }
 }
 
+pub fn FollowUp.resample(edit self, later: Results, standard: Standard) {
+  readings = @readings_in(later)
+  for at, name in later.samples {
+    outcome: Outcome = if edit @samples.get(name) is some(sample) {
+      sample.resample(readings[at], standard)
+    } else {
+      @samples[name] = Sample(readings[at].row())
+      :first_sample
+    }
+
+    @log.new_samples.push((name, outcome))
+  }
+}
+
 pub fn FollowUp.merged(self) -> Merged {
   var rows = List<Row>(), log = @log
-  for plant, sample in @samples.values() {
+  for name, sample in @samples {
     rows.push(sample.calls)
     disputed = sample.disputed()
-    if not disputed.is_empty() { log.disputed.push((plant, disputed)) }
+    if not disputed.is_empty() { log.disputed.push((name, disputed)) }
   }
 
   Merged { markers: @markers, samples: @samples.keys(), rows, log }

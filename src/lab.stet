@@ -71,8 +71,8 @@ fn Reader.call(edit self, cell: Str) -> Call? {
   call
 }
 
-// The marker file's names, which a later file has to keep to.
-data Known { markers: Set<Text>, samples: Set<Text> }
+// The marker file's names, which a later file has to keep to. `samples` is none if it may add some.
+data Known { markers: Set<Text>, samples: Set<Text>? }
 
 // The markers that are kept, and where each one's cell is in a row.
 data Header { columns: Map<Text, Size> = Map(), left_out: Set<Text> = Set() }
@@ -146,7 +146,10 @@ fn Reader.read_file(edit self, text: Str, known: Known?) -> Results {
 
     name = cells[0]
     sheet.check_name(name, "sample", line)
-    if known is some(names) { check_known(name, "sample", names.samples, line) }
+    if known is some(Known { samples: some(names), .. }) {
+      check_known(name, "sample", names, line)
+    }
+
     if samples.has(name) {
       fail Mistake { line, message: "the sample {name} has two rows" }
     }
@@ -166,7 +169,11 @@ fn Reader.read_file(edit self, text: Str, known: Known?) -> Results {
 
 pub fn Reader.read(edit self, text: Str) -> Results { @read_file(text, none) }
 
-// `given` is the marker file's results.
+// `given` is the marker file's results, here and below.
 pub fn Reader.read_rereads(edit self, text: Str, given: Results) -> Results {
   @read_file(text, Known { markers: Set.of(given.markers), samples: Set.of(given.samples) })
+}
+
+pub fn Reader.read_resamples(edit self, text: Str, given: Results) -> Results {
+  @read_file(text, Known { markers: Set.of(given.markers), samples: none })
 }

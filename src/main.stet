@@ -22,6 +22,7 @@ data Options {
   missing: List<Text> = [],  // another way that the laboratory writes a missing value
   without: List<Text> = [],  // a marker to leave out of every file
   reread: List<cli.File> = [],  // further readings of the samples, in the form of MARKERS
+  resample: List<cli.File> = [],  // samples taken afresh from the plants, in the same form
 }
 
 Options is cli.Cli {
@@ -32,6 +33,7 @@ Options is cli.Cli {
   missing as "--missing CODE"
   without as "--without MARKER"
   reread as "--reread FILE"
+  resample as "--resample FILE"
 }
 
 type Failure = bad_input(Text) | lost_output(Text)
@@ -42,7 +44,7 @@ fn load<T: Owned>(file: cli.File, parse: fn(Str) -> T fails sheet.Mistake) -> T 
   parse(text) catch e { fail Failure.bad_input("{path}: line {e.line}: {e.message}") }
 }
 
-fn load_results(options: Options) -> Merged {
+fn load_results(options: Options, standard: Standard) -> Merged {
   var reader = lab.Reader(options.missing, options.without)
   given = load(options.markers, text => reader.read(text))
   var so_far = FollowUp(given)
@@ -50,14 +52,18 @@ fn load_results(options: Options) -> Merged {
     so_far.reread(load(file, text => reader.read_rereads(text, given)))
   }
 
+  for file in options.resample {
+    so_far.resample(load(file, text => reader.read_resamples(text, given)), standard)
+  }
+
   so_far.merged()
 }
 
 // Returns whether any pedigree is in conflict.
 fn run(options: Options) -> Bool {
-  results = load_results(options)
-  declared = load(options.pedigrees, text => pedigree.read(text, results.samples))
   standard = Standard { error_rate: options.error_rate, min_markers: options.min_markers }
+  results = load_results(options, standard)
+  declared = load(options.pedigrees, text => pedigree.read(text, results.samples))
   given = Study(take results.rows, declared.parentages)
   suggested = advice.advise(given, declared.ancestry, standard)
   outcome = Report {

@@ -698,3 +698,79 @@ test "markers that fail everywhere are left out of every file" with scenarios {
     files: [("reread.csv", reread)],
   )
 }
+
+test "a resample file may bring a sample, which a later one verifies, but no marker"
+    with scenarios {
+  with_tool(() => {
+    write_file("s", "sample,m2,m1\nLost,G/G,T/T\n")
+    expect run_command("p m --min-markers 2 --resample s --resample s").stdout.contains("""
+      Follow-up
+        Lost: this is its first sample.
+        Lost: a new sample agrees at 2 markers, and verifies it.
+
+      """)
+    expect run_command("p m --resample s --reread s")
+      == refusal("s: line 2: the sample Lost isn't in the marker file")
+    write_file("s", "sample,m4\n")
+    expect run_command("p m --resample s")
+      == refusal("s: line 1: the marker m4 isn't in the marker file")
+  })
+}
+
+test "new samples come first, replace the old ones or aren't used" with scenarios {
+  declared = """
+    plant,parent1,parent2,selfings
+    Elm,Amber,Birch,
+    Fern,Amber,Birch,
+    Gale,Amber,Birch,
+    Heath,Amber,Coral,
+    """
+  calls = """
+    sample,m1,m2,m3,m4,m5,m6,m7,m8,m9,m10,m11,m12
+    Amber,1/2,1/2,1/2,1/2,1/2,1/2,1/2,1/2,1/2,1/2,1/2,1/2
+    Birch,3/4,3/4,3/4,3/4,3/4,3/4,3/4,3/4,3/4,3/4,3/4,3/4
+    Elm,7/8,8/8,8/8,7/8,8/7,8/7,7/8,8/8,8/8,8/7,7/7,8/8
+    Fern,-,-,-,-,-,-,-,-,-,-,2/3,2/3
+    Gale,2/3,1/4,2/3,1/4,2/3,2/3,2/3,1/4,2/4,1/3,1/4,-
+    Heath,1/5,2/5,1/5,1/5,2/6,2/5,1/6,2/6,1/6,2/6,2/5,2/6
+    """
+  resample1 = """
+    sample,m1,m2,m3,m4,m5,m6,m7,m8,m9,m10,m11
+    Coral,5/6,5/6,5/6,5/6,5/6,5/6,5/6,5/6,5/6,5/6,5/6
+    Elm,1/3,2/4,1/3,2/4,1/3,2/4,2/3,1/3,2/3,1/3,-
+    Fern,2/4,2/4,2/3,2/3,1/3,2/3,2/4,2/4,2/4,2/3,2/3
+    """
+  resample2 = """
+    sample,m10,m11,m12
+    Gale,1/3,1/4,2/4
+    """
+  expected = """
+    Checked 4 pedigrees against 7 samples and 12 markers.
+      consistent           4
+      reading errors       0
+      in conflict          0
+      not enough evidence  0
+
+    Follow-up
+      Coral: this is its first sample.
+      Elm: a new sample differs at 10 of 10 markers, and replaces it.
+      Fern: a new sample can't be compared, and replaces it.
+      Gale: a new sample can't be compared, and isn't used.
+
+    Pedigrees as declared
+      plant  parents        agree  conflict  verdict
+      Elm    Amber x Birch     10         0  consistent
+      Fern   Amber x Birch     11         0  consistent
+      Gale   Amber x Birch     11         0  consistent
+      Heath  Amber x Coral     11         0  consistent
+
+    """
+  expect_report(
+    declared,
+    calls,
+    expected,
+    exit_code: 0,
+    options: "--resample resample1.csv --resample resample2.csv",
+    files: [("resample1.csv", resample1), ("resample2.csv", resample2)],
+  )
+}

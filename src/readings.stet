@@ -1,4 +1,5 @@
 // All that was read of one plant's sample, and the calls that it comes to.
+import ./evidence { Standard, Tally }
 import ./inheritance { Call, Row }
 
 // A row of a later file. For each marker of the marker file, `columns` has its place in `cells`.
@@ -9,13 +10,29 @@ fn Reading.at(self, marker: Size) -> Call {
   if @columns[marker] is some(column) { @cells[column] } else { :missing }
 }
 
+pub fn Reading.row(self) -> Row {
+  Frozen.of(List.filled_by(@columns.size, marker => @at(marker)))
+}
+
 fn is_same(one: Call, other: Call) -> Bool {
   (:pair(a, b), :pair(x, y)) = (one, other) else return false
   (a == x and b == y) or (a == y and b == x)
 }
 
+fn call_count(calls: [Call]) -> Size { calls.count(call => call is not :missing) }
+
+fn compare(calls: [Call], fresh: [Call]) -> Tally {
+  var tally = Tally {}
+  for marker, call in calls {
+    if call is :missing or fresh[marker] is :missing { continue }
+    if is_same(call, fresh[marker]) { tally.agreed += 1 } else { tally.conflicts += 1 }
+  }
+
+  tally
+}
+
 fn majority(votes: [Call]) -> Call {
-  cast = votes.count(vote => vote is not :missing)
+  cast = call_count(votes)
   for candidate in votes {
     if 2 * votes.count(vote => is_same(vote, candidate)) > cast { return candidate }
   }
@@ -23,9 +40,16 @@ fn majority(votes: [Call]) -> Call {
   :missing
 }
 
-pub type Sample { first: Row, further: List<Reading>, pub readonly calls: Row }
+pub type Sample {
+  first: Row,
+  further: List<Reading>,
+  pub readonly calls: Row,
+  pub readonly is_verified: Bool,
+}
 
-pub fn Sample.new(first: Row) -> Sample { Sample { first, further: [], calls: first } }
+pub fn Sample.new(first: Row) -> Sample {
+  Sample { first, further: [], calls: first, is_verified: false }
+}
 
 pub fn Sample.reread(edit self, take reading: Reading) {
   calls = List.filled_by(@first.size, marker => {
@@ -36,6 +60,33 @@ pub fn Sample.reread(edit self, take reading: Reading) {
 
   @calls = Frozen.of(calls)
   @further.push(reading)
+}
+
+// What became of a sample that was taken afresh. The last two couldn't be compared with the old
+// one.
+pub type Outcome =
+  | first_sample
+  | verifies(agreed: Size)
+  | differs(differing: Size, compared: Size)
+  | has_more_calls
+  | unused
+
+pub fn Sample.resample(edit self, take reading: Reading, standard: Standard) -> Outcome {
+  fresh = reading.row()
+  tally = compare(@calls, fresh)
+  if standard.rejects(tally) {
+    self = Sample(fresh)
+    :differs(tally.conflicts, tally.read())
+  } else if standard.accepts(tally) {
+    @reread(reading)
+    @is_verified = true
+    :verifies(tally.agreed)
+  } else if call_count(fresh) > call_count(@calls) {
+    self = Sample(fresh)
+    :has_more_calls
+  } else {
+    :unused
+  }
 }
 
 // The markers that were read, but have no call.

@@ -36,3 +36,40 @@ test "a missing reading is no vote, and no dispute" {
 test "two values in the other order are the same vote" {
   expect sample_of("AC", ["GG", "CA"]).calls == row("AC")
 }
+
+// One marker may differ, and two have to agree.
+const standard = Standard { min_markers: 2 }
+
+test "a new sample that agrees verifies the old one, and its calls are votes" {
+  var sample = sample_of("AC AA AA -- GG", [])
+  expect sample.resample(reading("CA AA CC TT --"), standard) == :verifies(2)
+  expect sample.is_verified and sample.calls == row("AC AA -- TT GG")
+}
+
+test "one that differs replaces it, with its readings and its verification" {
+  var sample = sample_of("AA AA AA AA GG TT", ["AA AA AA AA GG CC"])
+  expect sample.resample(reading("AA AA -- -- -- --"), standard) == :verifies(2)
+  expect sample.resample(reading("AA AA CC CC -- --"), standard) == :differs(2, 4)
+  expect sample == sample_of("AA AA CC CC -- --", [])
+}
+
+test "one that can't be compared is used only if it has more calls" {
+  var sample = sample_of("AA AA -- -- --", [])
+  expect sample.resample(reading("AA AA -- -- --"), standard) == :verifies(2)
+  before = sample
+  expect sample.resample(reading("AA -- CC -- --"), standard) == :unused and sample == before
+  expect sample.resample(reading("AA -- CC CC --"), standard) == :has_more_calls
+  expect sample == sample_of("AA -- CC CC --", [])
+}
+
+test "a marker whose readings disagree is neither compared nor counted as a call" {
+  var sample = sample_of("AA AA AA", ["AA CC CC"])
+  expect sample.resample(reading("AA AA --"), standard) == :has_more_calls
+}
+
+test "the allowance is for the markers that were read in both" {
+  var sample = sample_of("AA ".repeat(100), [])
+  expect sample.resample(reading("CC ".repeat(4) + "AA ".repeat(96)), standard) == :verifies(96)
+  expect sample.resample(reading("-- ".repeat(80) + "CC CC " + "AA ".repeat(18)), standard)
+    == :differs(2, 20)
+}

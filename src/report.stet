@@ -7,6 +7,7 @@ import ./follow_up
 import ./inheritance { Plant, Side }
 import ./misreadings { MarkerRecord }
 import ./pedigree { Pedigree }
+import ./readings { Outcome }
 import ./wording { markers, names }
 
 pub data Report {
@@ -62,12 +63,25 @@ fn Report.summary(self) -> Text {
   "Checked {pedigrees} against {samples} and {markers(@markers.size)}.\n{table}"
 }
 
+fn new_sample(outcome: Outcome) -> Text {
+  match outcome {
+    :first_sample => "this is its first sample."
+    :verifies(agreed) => "a new sample agrees at {markers(agreed)}, and verifies it."
+    :differs(differing, compared) => {
+      "a new sample differs at {differing} of {markers(compared)}, and replaces it."
+    }
+    :has_more_calls => "a new sample can't be compared, and replaces it."
+    :unused => "a new sample can't be compared, and isn't used."
+  }
+}
+
 fn Report.follow_up(self) -> Text {
   var lines = List<Text>()
   if not @log.left_out.is_empty() { lines.push("Left out {wording.listed(@log.left_out)}.") }
-  for (plant, disputed) in @log.disputed {
+  for (name, outcome) in @log.new_samples { lines.push("{name}: {new_sample(outcome)}") }
+  for (name, disputed) in @log.disputed {
     named = wording.listed(disputed.map(marker => @markers[marker]))
-    lines.push("{@name(plant)}: its readings disagree, so it has no call at {named}.")
+    lines.push("{name}: its readings disagree, so it has no call at {named}.")
   }
 
   section("Follow-up", lines)
