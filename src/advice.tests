@@ -328,6 +328,47 @@ test "a blamed parent that matches another plant is doubted, unless its offsprin
 
 test "even if a suggestion above it takes those offspring away" { expect_fair_findings(2078) }
 
+// The names of some of the sampled plants, from a few to nearly all.
+fn some_samples(plants: Nursery, seed: u16) -> List<Text> {
+  var rng = random.stream(seed, 6)
+  share = rng.float()
+  results_in(plants.marker_file()).samples.filter(_ => rng.chance(share))
+}
+
+// The words of a finding that say whose samples to move, distrust or take again.
+fn doubting_words(finding: findings.Finding) -> List<Text> {
+  var words = List<Text>()
+  for line in finding.details {
+    doubt = line.cut_text(" matches ").0
+    named = doubt.cut_text("sample of ").1
+      else doubt.cut_text("samples of ").1
+      else doubt.cut_text("No relative confirms ").1
+      else ""
+    words.extend(named.replace(",", "").replace(".", "").words().map(word => "{word}"))
+  }
+
+  words
+}
+
+test "no finding moves or doubts a verified sample, and each conflict is still explained" (
+  seed: u16,
+) {
+  set_time_limit(120s)
+  var rng = random.stream(seed, 5), plants = careless_nursery(seed)
+  plants.mislabel(plant_below(edit rng, plant_count), plant_below(edit rng, plant_count))
+  verified = some_samples(plants, seed)
+  suggested = advice_of(plants, verified.join(" "))
+  found = findings.all(pedigree_of(plants), suggested)
+  for finding in found {
+    doubted = doubting_words(finding)
+    expect not doubted.any(word => verified.has(word))
+    expect doubted.is_empty() == (finding.cause is :wrong_parent)
+  }
+
+  expect found.flat_map(finding => finding.plants).sorted()
+    == study_of(plants).in_conflict(Standard {})
+}
+
 // Two families, in which the first `count` plants have each other's samples, as when two trays are
 // mixed up.
 fn with_mixed_trays(seed: u16, size: Size, count: Size) -> Nursery {

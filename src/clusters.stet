@@ -49,6 +49,7 @@ fn around_samples(standings: [Standing], edit open: Set<Plant>) -> List<SampleCl
 fn possible_strays(standings: [Standing], suspect: Standing, plants: [Plant]) -> List<Plant> {
   var samples = List<Plant>()
   for sample, each in standings {
+    if each.is_verified { continue }
     is_doubtful = not each.is_confirmed or each.accusers.size > suspect.accusers.size
     if is_doubtful and each.is_accused_by_all(plants) { samples.push(sample) }
   }

@@ -33,11 +33,13 @@ pub fn of(rows: [Row], plant: Plant, standard: Standard) -> List<Plant> {
 }
 
 // The parents whose samples may be duplicates. A plant's own parents can't tell its sample from a
-// sibling's, so only its offspring can clear it. `declared` has no suggested parent in it.
+// sibling's, so only its offspring or a new sample can clear it. `declared` has no suggested parent
+// in it.
 pub fn among_parents(declared: Study, standard: Standard, parents: [Plant]) -> List<Plant> {
   standings = standing.of_samples(declared, standard)
   parents.filter(parent => {
     parent < declared.rows.size
+      and not standings[parent].is_verified
       and not standings[parent].is_confirmed_by_offspring
       and not of(declared.rows, parent, standard).is_empty()
   })

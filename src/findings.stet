@@ -106,7 +106,7 @@ fn of_sample(family: Pedigree, cluster: SampleCluster) -> Finding {
   Finding { cause, plants: cluster.plants, doubtful: cluster.samples, details }
 }
 
-fn of_family(family: Pedigree, cluster: FamilyCluster) -> Finding {
+fn of_family(family: Pedigree, cluster: FamilyCluster, has_resample_file: Bool) -> Finding {
   evidence = if cluster.ruled_out.is_empty() {
     "The markers rule out the cross, but neither parent alone."
   } else {
@@ -122,7 +122,8 @@ fn of_family(family: Pedigree, cluster: FamilyCluster) -> Finding {
       "The whole family fails, so its samples are unlikely to be at fault. Ask the breeder.",
     )
   } else if cluster.doubtful.is_empty() {
-    (Cause.wrong_parent, "Relatives confirm the samples. Ask the breeder.")
+    witnesses = if has_resample_file { "Relatives or new samples" } else { "Relatives" }
+    (Cause.wrong_parent, "{witnesses} confirm the samples. Ask the breeder.")
   } else if is_stray {
     (Cause.mislabeled_sample, "Unless both parents are wrong, take a new sample of {doubtful}.")
   } else {
@@ -153,7 +154,7 @@ fn Finding.note_duplicates(edit self, family: Pedigree, rows: [Row], standard: S
 }
 
 // A finding's duplicates are among the samples as the suggestions above it leave them.
-pub fn all(family: Pedigree, suggested: Advice) -> List<Finding> {
+pub fn all(family: Pedigree, suggested: Advice, has_resample_file: Bool = false) -> List<Finding> {
   standard = suggested.standard
   standings = standing.of_samples(suggested.given, standard)
   var found = List<Finding>()
@@ -172,7 +173,7 @@ pub fn all(family: Pedigree, suggested: Advice) -> List<Finding> {
   for cluster in clusters.of_conflicts(suggested.corrected, standard, declared) {
     var finding = match cluster {
       :sample(around) => of_sample(family, around)
-      :family(within) => of_family(family, within)
+      :family(within) => of_family(family, within, has_resample_file)
     }
 
     finding.note_duplicates(family, declared.rows, standard)

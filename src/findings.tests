@@ -2,9 +2,9 @@ import ./fixtures { advice_of, pedigree_of, two_families }
 import ./nursery { Nursery }
 
 // Each finding's title and details, one to a line, without the numbers of conflicts.
-fn found(plants: Nursery) -> Text {
+fn found(plants: Nursery, verified: Str = "") -> Text {
   family = pedigree_of(plants)
-  all(family, advice_of(plants))
+  all(family, advice_of(plants, verified), has_resample_file: not verified.is_empty())
     .flat_map(finding => {
       ["{finding.cause.title}", "In conflict: {names(family, finding.plants)}."] + finding.details
     })
@@ -554,4 +554,44 @@ test "each parent of a cross that's ruled out as a whole is checked for a duplic
     No relative confirms {parent}. To tell which it is, sample again.
     The sample of {parent} matches Twin, and may be a duplicate.
     """
+}
+
+test "a verified sample that all its relatives reject has wrong parents on both sides" {
+  expect found(with_stranger_as("X1"), verified: "X1 Kid") == """
+    Wrong parent
+    In conflict: X1.
+    The markers rule out A and B. No exchange or other parent explains it.
+    Relatives or new samples confirm the samples. Ask the breeder.
+    Wrong parent
+    In conflict: Kid.
+    The markers rule out X1. No exchange or other parent explains it.
+    Relatives or new samples confirm the samples. Ask the breeder.
+    """
+}
+
+test "a verified sample isn't named beside a suspect, though more families reject it" {
+  var plants = Nursery()
+  plants.founders("A B C Stranger")
+  plants.cross("Line", "A", "B", selfings: 30)
+  plants.cross("Back", "Line", "A", selfings: 30)
+  plants.cross("Third", "A", "C")
+  plants.cross("Other", "B", "B")
+  plants.mislabel("A", "Stranger")
+  plants.withhold("Stranger")
+  expect found(plants).contains("The sample of A conflicts with")
+  expect found(plants, verified: "A").contains("Back.\nThe sample of Line conflicts with")
+}
+
+test "a verified parent is no duplicate, but another sample may be a duplicate of it" {
+  plants = with_twinned_parent()
+  expect found(plants, verified: "Spare Z").starts_with("Wrong parent\n")
+  expect not found(plants, verified: "Spare Z").contains("duplicate")
+  expect found(plants, verified: "Twin").contains("The sample of Spare matches Twin, and may be")
+}
+
+test "a verified plant's parents can still have been exchanged" {
+  var plants = two_families()
+  plants.exchange("B", "C")
+  expect found(plants, verified: "X1 X2 Y1 Y2").ends_with("Exchange the samples of B and C.")
+  expect not found(plants, verified: each("B", "C")).contains("samples of B and C")
 }

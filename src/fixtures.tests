@@ -15,12 +15,18 @@ pub fn pedigree_of(plants: Nursery) -> Pedigree {
   pedigree.read(plants.pedigree_file(), results_in(plants.marker_file()).samples)
 }
 
-pub fn study_of(plants: Nursery) -> Study {
-  Study(results_in(plants.marker_file()).rows, pedigree_of(plants).parentages)
+// `verified` has names that are separated by spaces, here and below.
+pub fn study_of(plants: Nursery, verified: Str = "") -> Study {
+  results = results_in(plants.marker_file())
+  numbers: List<Size> = verified.words().map(name => {
+    results.samples.find_where(each => each == name) else panic("{name} has no sample")
+  })
+
+  Study(results.rows, pedigree_of(plants).parentages, Set.of(numbers))
 }
 
-pub fn advice_of(plants: Nursery) -> Advice {
-  advice.advise(study_of(plants), pedigree_of(plants).ancestry, Standard {})
+pub fn advice_of(plants: Nursery, verified: Str = "") -> Advice {
+  advice.advise(study_of(plants, verified), pedigree_of(plants).ancestry, Standard {})
 }
 
 // The founders A, B, C and D, with X1 and X2 from A x B, and Y1 and Y2 from C x D.

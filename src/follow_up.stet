@@ -1,17 +1,24 @@
 // Merges the laboratory's later files into its first, and keeps a log for the report.
 import ./evidence { Standard }
-import ./inheritance { Row }
+import ./inheritance { Plant, Row }
 import ./lab { Results }
 import ./readings { Outcome, Reading, Sample }
 
 pub data Log {
   left_out: List<Text> = [],
+  has_resample_file: Bool = false,
   new_samples: List<(Text, Outcome)> = [],
   disputed: List<(Text, List<Size>)> = [],  // The markers whose readings have no majority.
 }
 
 // What the report is about, in place of the marker file.
-pub data Merged { markers: List<Text>, samples: List<Text>, rows: List<Row>, log: Log }
+pub data Merged {
+  markers: List<Text>,
+  samples: List<Text>,
+  rows: List<Row>,
+  verified: Set<Plant>,
+  log: Log,
+}
 
 pub type FollowUp { markers: List<Text>, samples: Map<Text, Sample>, log: Log }
 
@@ -37,6 +44,7 @@ pub fn FollowUp.reread(edit self, later: Results) {
 }
 
 pub fn FollowUp.resample(edit self, later: Results, standard: Standard) {
+  @log.has_resample_file = true
   readings = @readings_in(later)
   for at, name in later.samples {
     outcome: Outcome = if edit @samples.get(name) is some(sample) {
@@ -51,12 +59,13 @@ pub fn FollowUp.resample(edit self, later: Results, standard: Standard) {
 }
 
 pub fn FollowUp.merged(self) -> Merged {
-  var rows = List<Row>(), log = @log
+  var rows = List<Row>(), verified = Set<Plant>(), log = @log
   for name, sample in @samples {
+    if sample.is_verified { verified.add(rows.size) }
     rows.push(sample.calls)
     disputed = sample.disputed()
     if not disputed.is_empty() { log.disputed.push((name, disputed)) }
   }
 
-  Merged { markers: @markers, samples: @samples.keys(), rows, log }
+  Merged { markers: @markers, samples: @samples.keys(), rows, verified, log }
 }

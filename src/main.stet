@@ -64,7 +64,7 @@ fn run(options: Options) -> Bool {
   standard = Standard { error_rate: options.error_rate, min_markers: options.min_markers }
   results = load_results(options, standard)
   declared = load(options.pedigrees, text => pedigree.read(text, results.samples))
-  given = Study(take results.rows, declared.parentages)
+  given = Study(take results.rows, declared.parentages, results.verified)
   suggested = advice.advise(given, declared.ancestry, standard)
   outcome = Report {
     pedigree: declared,

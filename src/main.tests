@@ -774,3 +774,163 @@ test "new samples come first, replace the old ones or aren't used" with scenario
     files: [("resample1.csv", resample1), ("resample2.csv", resample2)],
   )
 }
+
+test "a verified sample's conflicts are put down to the breeder" with scenarios {
+  declared = """
+    plant,parent1,parent2,selfings
+    Elm,Amber,Birch,
+    Fern,Amber,Birch,
+    """
+  calls = """
+    sample,m1,m2,m3,m4,m5,m6,m7,m8,m9,m10,m11,m12
+    Amber,1/2,1/2,1/2,1/2,1/2,1/2,1/2,1/2,1/2,1/2,1/2,1/2
+    Birch,3/4,3/4,3/4,3/4,3/4,3/4,3/4,3/4,3/4,3/4,3/4,3/4
+    Elm,1/5,1/6,1/6,2/5,1/5,2/6,2/6,2/5,1/6,2/6,2/6,-
+    Fern,1/3,1/3,2/3,1/4,1/4,2/4,2/4,2/3,2/4,1/4,2/4,2/4
+    """
+  resample = """
+    sample,m1,m2,m3,m4,m5,m6,m7,m8,m9,m10,m11,m12
+    Elm,5/1,6/1,9/9,5/2,5/1,6/2,6/2,5/2,6/1,6/2,6/2,5/1
+    """
+  expected = """
+    Checked 2 pedigrees against 4 samples and 12 markers.
+      consistent           1
+      reading errors       0
+      in conflict          1
+      not enough evidence  0
+
+    Follow-up
+      Elm: a new sample agrees at 10 markers, and verifies it.
+      Elm: its readings disagree, so it has no call at m3.
+
+    Explanations (each assumes the first suggestion of those above it)
+      1. Wrong parent
+         In conflict: Elm.
+         The markers rule out Birch. No exchange or other parent explains it.
+         Relatives or new samples confirm the samples. Ask the breeder.
+
+    Pedigrees as declared
+      plant  parents        agree  conflict  verdict
+      Elm    Amber x Birch      0        11  in conflict
+      Fern   Amber x Birch     12         0  consistent
+
+    """
+  expect_report(
+    declared,
+    calls,
+    expected,
+    exit_code: 1,
+    options: "--resample resample.csv",
+    files: [("resample.csv", resample)],
+  )
+}
+
+test "a verified sample isn't exchanged" with scenarios {
+  declared = """
+    plant,parent1,parent2,selfings
+    Heath,Amber,Birch,
+    Iris,Amber,Coral,
+    """
+  calls = """
+    sample,m1,m2,m3,m4,m5,m6,m7,m8,m9,m10,m11,m12
+    Amber,1/2,1/2,1/2,1/2,1/2,1/2,1/2,1/2,1/2,1/2,1/2,1/2
+    Birch,3/4,3/4,3/4,3/4,3/4,3/4,3/4,3/4,3/4,3/4,3/4,3/4
+    Coral,5/6,5/6,5/6,5/6,5/6,5/6,5/6,5/6,5/6,5/6,5/6,5/6
+    Heath,1/6,1/6,2/5,1/5,1/6,2/5,1/6,2/5,1/6,1/5,2/6,1/5
+    Iris,-,2/3,2/4,1/3,1/4,2/3,2/3,2/4,1/4,2/4,2/4,1/3
+    """
+  resample = """
+    sample,m1,m2,m3,m4,m5,m6,m7,m8,m9,m10,m11,m12
+    Heath,1/6,1/6,2/5,1/5,1/6,2/5,1/6,2/5,1/6,1/5,2/6,1/5
+    Birch,3/4,3/4,3/4,3/4,3/4,3/4,3/4,3/4,3/4,3/4,3/4,3/4
+    """
+  expected = """
+    Checked 2 pedigrees against 5 samples and 12 markers.
+      consistent           0
+      reading errors       0
+      in conflict          2
+      not enough evidence  0
+
+    Follow-up
+      Heath: a new sample agrees at 12 markers, and verifies it.
+      Birch: a new sample agrees at 12 markers, and verifies it.
+
+    Explanations (each assumes the first suggestion of those above it)
+      1. Wrong parent
+         In conflict: Heath.
+         Replace Birch with Coral as a parent of Heath. Total conflicts fall from 23 to 11.
+      2. Wrong parent
+         In conflict: Iris.
+         Replace Coral with Birch as a parent of Iris. Total conflicts fall from 11 to 0.
+
+    Pedigrees as declared
+      plant  parents        agree  conflict  verdict
+      Heath  Amber x Birch      0        12  in conflict
+      Iris   Amber x Coral      0        11  in conflict
+
+    """
+  expect_report(
+    declared,
+    calls,
+    expected,
+    exit_code: 1,
+    options: "--resample resample.csv",
+    files: [("resample.csv", resample)],
+  )
+}
+
+test "a verified parent isn't suspect, however many families reject it" with scenarios {
+  declared = """
+    plant,parent1,parent2,selfings
+    Elm,Amber,Birch,
+    Fern,Amber,Coral,
+    """
+  calls = """
+    sample,m1,m2,m3,m4,m5,m6,m7,m8,m9,m10,m11,m12
+    Amber,1/2,1/2,1/2,1/2,1/2,1/2,1/2,1/2,1/2,1/2,1/2,1/2
+    Birch,3/4,3/4,3/4,3/4,3/4,3/4,3/4,3/4,3/4,3/4,3/4,3/4
+    Coral,5/6,5/6,5/6,5/6,5/6,5/6,5/6,5/6,5/6,5/6,5/6,5/6
+    Elm,8/4,7/4,7/3,7/3,8/4,7/4,7/3,7/3,8/4,7/4,7/3,7/4
+    Fern,9/5,9/5,9/5,9/5,10/6,9/5,9/5,10/6,9/6,10/5,9/6,9/6
+    """
+  resample = """
+    sample,m1,m2,m3,m4,m5,m6,m7,m8,m9,m10,m11,m12
+    Amber,1/2,1/2,1/2,1/2,1/2,1/2,1/2,1/2,1/2,1/2,1/2,1/2
+    Fern,9/5,9/5,9/5,9/5,10/6,9/5,9/5,10/6,9/6,10/5,9/6,9/6
+    """
+  expected = """
+    Checked 2 pedigrees against 5 samples and 12 markers.
+      consistent           0
+      reading errors       0
+      in conflict          2
+      not enough evidence  0
+
+    Follow-up
+      Amber: a new sample agrees at 12 markers, and verifies it.
+      Fern: a new sample agrees at 12 markers, and verifies it.
+
+    Explanations (each assumes the first suggestion of those above it)
+      1. Wrong parent or mislabeled sample
+         In conflict: Elm.
+         The markers rule out Amber. No exchange or other parent explains it.
+         No relative confirms Elm. To tell which it is, sample again.
+      2. Wrong parent
+         In conflict: Fern.
+         The markers rule out Amber. No exchange or other parent explains it.
+         Relatives or new samples confirm the samples. Ask the breeder.
+
+    Pedigrees as declared
+      plant  parents        agree  conflict  verdict
+      Elm    Amber x Birch      0        12  in conflict
+      Fern   Amber x Coral      0        12  in conflict
+
+    """
+  expect_report(
+    declared,
+    calls,
+    expected,
+    exit_code: 1,
+    options: "--resample resample.csv",
+    files: [("resample.csv", resample)],
+  )
+}

@@ -94,7 +94,7 @@ fn Report.explanations(self, failing: [MarkerRecord]) -> Text {
     lines.push("Before acting on these, check again without the unreliable {named}.")
   }
 
-  for at, finding in findings.all(@pedigree, @advice) {
+  for at, finding in findings.all(@pedigree, @advice, @log.has_resample_file) {
     number = "{at + 1}. "
     lines.push(number + finding.cause.title)
     for detail in ["In conflict: {names(@pedigree, finding.plants)}."] + finding.details {

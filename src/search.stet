@@ -64,13 +64,15 @@ pub spec fn is_improvement(
     and (every plant in 0..after.crosses.size { not is_spoiled(standard, before, after, plant) })
 }
 
-// Returns none unless the change reduces the total conflicts, repairs a cross and spoils none.
+// Returns none unless the change reduces the total conflicts, repairs a cross and spoils none. A
+// verified sample stays where it is.
 fn assess(before: Study, standard: Standard, change: Change) -> Proposal? {
   claim if result is not none and change is :swap(a, b) { before.is_helped_by_swap(a, b) }
   claim if result is some(proposal) {
     proposal.change == change and is_improvement(standard, before, change, proposal.conflicts_after)
   }
 
+  if before.moves_verified(change) { return none }
   after = before.after(change)
   conflicts_after = after.total_conflicts()
   if conflicts_after >= before.total_conflicts() { return none }

@@ -64,11 +64,12 @@ fn Votes.is_against(self) -> Bool {
 fn Votes.is_for(self) -> Bool { not @supporters.is_empty() and not @is_against() }
 
 // `accusers` has a list for each family that's against the sample, of the plants in it whose
-// crosses are in conflict.
+// crosses are in conflict. A verified sample is confirmed, whatever they say.
 pub data Standing {
   accusers: List<List<Plant>>,
   is_confirmed: Bool,
   is_confirmed_by_offspring: Bool = false,
+  is_verified: Bool = false,
 }
 
 pub fn Standing.is_accused(self) -> Bool { not @accusers.is_empty() }
@@ -80,12 +81,13 @@ pub fn Standing.is_accused_by_all(self, plants: [Plant]) -> Bool {
 pub fn Standing.is_suspect(self) -> Bool { @accusers.size >= 2 and not @is_confirmed }
 
 // `own` is the family that the plant was bred in.
-fn standing_from(families: Map<Family, Votes>, own: Family) -> Standing {
+fn standing_from(families: Map<Family, Votes>, own: Family, is_verified: Bool) -> Standing {
   against = families.values().filter(votes => votes.is_against())
   Standing {
     accusers: against.map(votes => votes.accusers.keys()),
-    is_confirmed: families.any((_, votes) => votes.is_for()),
+    is_confirmed: is_verified or families.any((_, votes) => votes.is_for()),
     is_confirmed_by_offspring: families.any((family, votes) => family != own and votes.is_for()),
+    is_verified,
   }
 }
 
@@ -101,5 +103,7 @@ pub fn of_samples(current: Study, standard: Standard) -> List<Standing> {
     }
   }
 
-  current.crosses.map(cross => standing_from(votes[cross.child], family_of(cross)))
+  current.crosses.map(cross => {
+    standing_from(votes[cross.child], family_of(cross), current.verified.has(cross.child))
+  })
 }

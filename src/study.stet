@@ -11,6 +11,7 @@ pub type Study {
   pub readonly parentages: List<Parentage>,
   pub readonly crosses: List<Cross>,
   pub readonly evidence: List<Evidence>,
+  pub readonly verified: Set<Plant>,  // The plants whose samples a new one has verified.
 }
   // A change gathers evidence again only for the crosses that it affects, and misses none.
   claim @crosses.size == @rows.size and @evidence.size == @crosses.size
@@ -37,7 +38,11 @@ pub spec fn Study.is_helped_by_swap(self, a: Plant, b: Plant) -> Bool {
   total(exchanged(@rows, a, b), @crosses) < total(@rows, @crosses)
 }
 
-pub fn Study.new(take rows: List<Row>, take parentages: List<Parentage>) -> Study {
+pub fn Study.new(
+  take rows: List<Row>,
+  take parentages: List<Parentage>,
+  take verified: Set<Plant> = Set(),
+) -> Study {
   claim result.rows == old rows and result.parentages == old parentages
   claim every plant in 0..result.crosses.size {
     result.evidence[plant] == evidence.gather(result.rows, result.crosses[plant])
@@ -45,7 +50,7 @@ pub fn Study.new(take rows: List<Row>, take parentages: List<Parentage>) -> Stud
 
   crosses = tracing.crosses(parentages, rows.size)
   gathered = parallel.map(crosses, cross => evidence.gather(rows, cross))
-  Study { rows, parentages, crosses, evidence: gathered }
+  Study { rows, parentages, crosses, evidence: gathered, verified }
 }
 
 pub fn Study.total_conflicts(self) -> Int {
@@ -64,6 +69,10 @@ pub fn Study.in_conflict(self, standard: Standard) -> List<Plant> {
 }
 
 pub type Change = swap(Plant, Plant) | reparent(List<Plant>, Substitute)
+
+pub fn Study.moves_verified(self, change: Change) -> Bool {
+  change is :swap(a, b) and (@verified.has(a) or @verified.has(b))
+}
 
 // Whether the only new parent is `parent`, and only `plants` have it.
 pub spec fn gain_only(
@@ -135,7 +144,13 @@ fn Study.swapped(self, a: Plant, b: Plant) -> Study {
     }
   }
 
-  Study { rows, parentages: copy @parentages, crosses: copy @crosses, evidence: gathered }
+  Study {
+    rows,
+    parentages: copy @parentages,
+    crosses: copy @crosses,
+    evidence: gathered,
+    verified: copy @verified,
+  }
 }
 
 // The study as it would be if these plants had been declared with the substitute.
@@ -153,7 +168,7 @@ fn Study.reparented(self, plants: [Plant], substitute: Substitute) -> Study {
     if cross != @crosses[plant] { gathered[plant] = evidence.gather(@rows, cross) }
   }
 
-  Study { rows: copy @rows, parentages, crosses, evidence: gathered }
+  Study { rows: copy @rows, parentages, crosses, evidence: gathered, verified: copy @verified }
 }
 
 proof fn others_are_unaffected(rows: [Row], cross: Cross, a: Plant, b: Plant) {
