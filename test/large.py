@@ -67,6 +67,7 @@ for name in rng.sample(list(declared), len(declared)):
         break
 victims = iter(chosen)
 expected = []
+in_the_field = dict(samples)
 for _ in range(mistake_count):
     a, b = sorted([next(victims), next(victims)], key=list(samples).index)
     samples[a], samples[b] = samples[b], samples[a]
@@ -86,19 +87,39 @@ with open("pedigrees.csv", "w") as out:
     out.write("plant,parent1,parent2,selfings\n")
     for name, (first, second, selfings) in declared.items():
         out.write(f"{name},{first},{second},{selfings}\n")
-with open("markers.csv", "w") as out:
-    out.write(",".join(["sample"] + [f"m{n}" for n in range(marker_count)]) + "\n")
-    for name, plant in samples.items():
-        strands = [format(strand, f"0{marker_count}b") for strand in plant]
-        out.write(",".join([name] + [cell(a, b) for a, b in zip(*strands)]) + "\n")
 
-start = time.monotonic()
-command = [os.environ["PROGRAM"], "pedigrees.csv", "markers.csv"]
-run = subprocess.run(command, capture_output=True, text=True)
-print(f"{len(samples)} samples and {marker_count} markers took {time.monotonic() - start:.1f} s")
-assert (run.returncode, run.stderr) == (1, ""), run.stderr
 
-missed = [pattern for pattern in expected if not re.search(pattern, run.stdout)]
-assert not missed, missed
-findings = re.findall(r"^  \d+\. ", run.stdout, re.MULTILINE)
-assert len(findings) == len(expected), f"{len(findings)} findings for {len(expected)} mistakes"
+def write_samples(path, plants, markers):
+    with open(path, "w") as out:
+        out.write(",".join(["sample"] + [f"m{n}" for n in markers]) + "\n")
+        for name, plant in plants.items():
+            a, b = [format(strand, f"0{marker_count}b") for strand in plant]
+            out.write(",".join([name] + [cell(a[n], b[n]) for n in markers]) + "\n")
+
+
+def check(expected, *options):
+    """Returns the report, which has to have just the expected findings."""
+    start = time.monotonic()
+    command = [os.environ["PROGRAM"], "pedigrees.csv", "markers.csv", *options]
+    run = subprocess.run(command, capture_output=True, text=True)
+    print(f"{len(samples)} samples and {marker_count} markers took {time.monotonic() - start:.1f} s")
+    assert (run.returncode, run.stderr) == (1, ""), run.stderr
+
+    missed = [pattern for pattern in expected if not re.search(pattern, run.stdout)]
+    assert not missed, missed
+    findings = re.findall(r"^  \d+\. ", run.stdout, re.MULTILINE)
+    assert len(findings) == len(expected), f"{len(findings)} findings for {len(expected)} mistakes"
+    return run.stdout
+
+
+write_samples("markers.csv", samples, range(marker_count))
+check(expected)
+
+# Once every plant is sampled afresh, only the wrong parents are left.
+write_samples("reread.csv", samples, range(10))
+write_samples("resample.csv", in_the_field, range(marker_count))
+options = ["--without", "m0", "--reread", "reread.csv", "--resample", "resample.csv"]
+report = check([pattern for pattern in expected if pattern.startswith("Replace")], *options)
+replaced = re.findall(r"^  (\w+): a new sample differs", report, re.MULTILINE)
+assert replaced == [name for name in samples if samples[name] != in_the_field[name]], replaced
+assert report.count("verifies it") == len(samples) - len(replaced)
