@@ -47,6 +47,12 @@ pub type Advice {
     every choice in explanation.choices { is_allowed(choice.change, @given, @lineage.links) }
   }
 
+  // No suggestion moves a verified sample.
+  claim identical(@corrected.verified, @given.verified)
+  claim every explanation in @explanations {
+    every choice in explanation.choices { choice.spares(@given.verified) }
+  }
+
   claim pedigree.are_linked(@given.parentages, @lineage.links)
   claim pedigree.are_linked(@corrected.parentages, @lineage.links)
 
@@ -61,6 +67,10 @@ spec fn Explanation.is_sound(self, standard: Standard) -> Bool {
 
 spec fn Choice.improves(self, before: Study, standard: Standard) -> Bool {
   search.is_improvement(standard, before, @change, @conflicts_after)
+}
+
+spec fn Choice.spares(self, verified: Set<Plant>) -> Bool {
+  if @change is :swap(a, b) { not verified.has(a) and not verified.has(b) } else { true }
 }
 
 spec fn leads_to(given: Study, explanations: [Explanation], corrected: Study) -> Bool {
@@ -102,6 +112,7 @@ fn Advice.choice_for(edit self, proposal: Proposal) -> Choice? {
   claim if result is some(choice) {
     choice.change == proposal.change
       and choice.improves(@corrected, @standard)
+      and choice.spares(@given.verified)
       and is_allowed(choice.change, @given, @lineage.links)
   }
 

@@ -68,6 +68,7 @@ pub spec fn is_improvement(
 // verified sample stays where it is.
 fn assess(before: Study, standard: Standard, change: Change) -> Proposal? {
   claim if result is not none and change is :swap(a, b) { before.is_helped_by_swap(a, b) }
+  claim if result is not none { not before.moves_verified(change) }
   claim if result is some(proposal) {
     proposal.change == change and is_improvement(standard, before, change, proposal.conflicts_after)
   }
@@ -165,6 +166,7 @@ fn may_offer(standings: [Standing], substitute: Substitute) -> Bool {
 // Assesses a proposal again, since the suggestions that were made after the search may have changed
 // what it repairs, or what the relatives say about its samples.
 pub fn reassess(current: Study, standard: Standard, proposal: Proposal) -> Proposal? {
+  claim if result is not none { not current.moves_verified(proposal.change) }
   claim if result is some(fresh) {
     fresh.change == proposal.change
       and is_improvement(standard, current, fresh.change, fresh.conflicts_after)

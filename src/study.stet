@@ -44,6 +44,7 @@ pub fn Study.new(
   take verified: Set<Plant> = Set(),
 ) -> Study {
   claim result.rows == old rows and result.parentages == old parentages
+  claim identical(result.verified, old verified)
   claim every plant in 0..result.crosses.size {
     result.evidence[plant] == evidence.gather(result.rows, result.crosses[plant])
   }
@@ -105,7 +106,7 @@ pub spec fn are_reparented(
 }
 
 pub fn Study.after(self, change: Change) -> Study {
-  claim result.rows.size == @rows.size
+  claim result.rows.size == @rows.size and identical(result.verified, @verified)
   claim if change is :swap(a, b) {
     result.rows == exchanged(@rows, a, b)
       and result.crosses == @crosses
@@ -127,7 +128,7 @@ pub fn Study.after(self, change: Change) -> Study {
 // The study as it would be if these two plants had each other's samples.
 fn Study.swapped(self, a: Plant, b: Plant) -> Study {
   claim result.rows == exchanged(@rows, a, b) and result.crosses == @crosses
-  claim result.parentages == @parentages
+  claim result.parentages == @parentages and identical(result.verified, @verified)
 
   var rows = copy @rows, gathered = copy @evidence
   rows.swap(a, b)
@@ -157,6 +158,7 @@ fn Study.swapped(self, a: Plant, b: Plant) -> Study {
 fn Study.reparented(self, plants: [Plant], substitute: Substitute) -> Study {
   claim result.rows == @rows and gain_only(@parentages, result.parentages, plants, substitute.to)
   claim are_reparented(@parentages, result.parentages, plants, substitute)
+  claim identical(result.verified, @verified)
 
   var parentages = copy @parentages, gathered = copy @evidence
   for plant in plants {
