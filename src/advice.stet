@@ -47,7 +47,7 @@ pub type Advice {
     every choice in explanation.choices { is_allowed(choice.change, @given, @lineage.links) }
   }
 
-  // No suggestion moves a verified sample.
+  // No suggestion moves a verified sample, or suspects one.
   claim identical(@corrected.verified, @given.verified)
   claim every explanation in @explanations {
     every choice in explanation.choices { choice.spares(@given.verified) }
@@ -70,7 +70,8 @@ spec fn Choice.improves(self, before: Study, standard: Standard) -> Bool {
 }
 
 spec fn Choice.spares(self, verified: Set<Plant>) -> Bool {
-  if @change is :swap(a, b) { not verified.has(a) and not verified.has(b) } else { true }
+  study.are_unverified(@suspects, verified)
+    and (if @change is :swap(a, b) { not verified.has(a) and not verified.has(b) } else { true })
 }
 
 spec fn leads_to(given: Study, explanations: [Explanation], corrected: Study) -> Bool {
@@ -109,6 +110,8 @@ fn Advice.admit(edit self, change: Change) -> Bool {
 // Returns none if the proposal may not be suggested, or if suggestions that were made since the
 // search have changed what it repairs.
 fn Advice.choice_for(edit self, proposal: Proposal) -> Choice? {
+  proved require proposal.spares(@given.verified)
+
   claim if result is some(choice) {
     choice.change == proposal.change
       and choice.improves(@corrected, @standard)
@@ -130,6 +133,8 @@ fn Advice.choice_for(edit self, proposal: Proposal) -> Choice? {
 // Suggests `best` if it still holds, along with its rivals among the `lesser` proposals. Returns
 // whether it did.
 fn Advice.consider(edit self, best: Proposal, lesser: [Proposal]) -> Bool {
+  proved require best.spares(@given.verified), search.all_spare(lesser, @given.verified)
+
   claim (old @lineage.links).is_prefix_of(@lineage.links)
 
   first = @choice_for(best) else return false

@@ -24,8 +24,21 @@ pub data FamilyCluster {
 
 pub type Cluster = sample(SampleCluster) | family(FamilyCluster)
 
+pub spec fn Cluster.spares(self, verified: Set<Plant>) -> Bool {
+  match self {
+    :sample(around) => study.are_unverified(around.samples, verified)
+    :family(within) => study.are_unverified(within.doubtful, verified)
+  }
+}
+
 // Takes the crosses that the suspect samples account for out of `open`.
 fn around_samples(standings: [Standing], edit open: Set<Plant>) -> List<SampleCluster> {
+  claim every cluster in result {
+    every sample in cluster.samples {
+      sample < standings.size and not standings[sample].is_verified
+    }
+  }
+
   var suspects = List<Plant>(), clusters = List<SampleCluster>()
   for sample, each in standings {
     if each.is_suspect() { suspects.push(sample) }
@@ -47,6 +60,10 @@ fn around_samples(standings: [Standing], edit open: Set<Plant>) -> List<SampleCl
 // The samples that would explain these plants' conflicts as well as the suspect does. A selfed line
 // can confirm a stray by chance, so that doesn't excuse one that even more families reject.
 fn possible_strays(standings: [Standing], suspect: Standing, plants: [Plant]) -> List<Plant> {
+  claim every sample in result {
+    sample < standings.size and not standings[sample].is_verified
+  }
+
   var samples = List<Plant>()
   for sample, each in standings {
     if each.is_verified { continue }
@@ -109,6 +126,12 @@ fn in_family(
   is_confirmed: [Bool],
   plants: [Plant],
 ) -> Cluster {
+  proved require every plant in 0..is_confirmed.size {
+    if declared.verified.has(plant) { is_confirmed[plant] }
+  }
+
+  claim result.spares(declared.verified)
+
   cross = current.crosses[plants[0]]
   found = current.evidence[plants[0]]
   excluded = ruled_out(standard, cross, found)
@@ -137,6 +160,10 @@ fn in_family(
 // Each cross that's in conflict is in exactly one cluster. `declared` has the same samples as
 // `current`, and the parents before any suggestion.
 pub fn of_conflicts(current: Study, standard: Standard, declared: Study) -> List<Cluster> {
+  proved require identical(current.verified, declared.verified)
+
+  claim every cluster in result { cluster.spares(declared.verified) }
+
   standings = standing.of_samples(current, standard)
   var open = Set.of(current.in_conflict(standard))
   clusters = around_samples(standings, edit open).map(cluster => {

@@ -36,6 +36,8 @@ pub fn of(rows: [Row], plant: Plant, standard: Standard) -> List<Plant> {
 // sibling's, so only its offspring or a new sample can clear it. `declared` has no suggested parent
 // in it.
 pub fn among_parents(declared: Study, standard: Standard, parents: [Plant]) -> List<Plant> {
+  claim study.are_unverified(result, declared.verified)
+
   standings = standing.of_samples(declared, standard)
   parents.filter(parent => {
     parent < declared.rows.size

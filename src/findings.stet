@@ -41,6 +41,10 @@ fn instruction(family: Pedigree, change: Change) -> Text {
 }
 
 fn of_explanation(family: Pedigree, explanation: Explanation, standings: [Standing]) -> Finding {
+  claim every plant in result.doubtful {
+    plant < standings.size and not standings[plant].is_confirmed
+  }
+
   var details = List<Text>()
   has_rivals = explanation.choices.size > 1
   if has_rivals {
@@ -143,6 +147,8 @@ fn of_family(family: Pedigree, cluster: FamilyCluster, has_resample_file: Bool) 
 // Plants of the same finding aren't counted as duplicates, since sister lines can be that alike.
 // But any match casts doubt on a parent that's blamed.
 fn Finding.note_duplicates(edit self, family: Pedigree, rows: [Row], standard: Standard) {
+  claim @doubtful == old @doubtful
+
   for plant in @doubtful {
     matches = duplicates.of(rows, plant, standard)
       .filter(other => @blamed.has(plant) or not @plants.has(other))
@@ -155,6 +161,10 @@ fn Finding.note_duplicates(edit self, family: Pedigree, rows: [Row], standard: S
 
 // A finding's duplicates are among the samples as the suggestions above it leave them.
 pub fn all(family: Pedigree, suggested: Advice, has_resample_file: Bool = false) -> List<Finding> {
+  claim every finding in result {
+    study.are_unverified(finding.doubtful, suggested.given.verified)
+  }
+
   standard = suggested.standard
   standings = standing.of_samples(suggested.given, standard)
   var found = List<Finding>()

@@ -28,6 +28,14 @@ pub fn Proposal.rivals(self, best: Proposal) -> Bool {
     and (is_close or @conflicts_left <= @errors_expected)
 }
 
+pub spec fn Proposal.spares(self, verified: Set<Plant>) -> Bool {
+  study.are_unverified(@suspects, verified)
+}
+
+pub spec fn all_spare(found: [Proposal], verified: Set<Plant>) -> Bool {
+  every proposal in found { proposal.spares(verified) }
+}
+
 pub spec fn is_in_conflict(standard: Standard, current: Study, plant: Int) -> Bool {
   0 <= plant < current.crosses.size and standard.is_condemned(current.rows, current.crosses[plant])
 }
@@ -68,7 +76,10 @@ pub spec fn is_improvement(
 // verified sample stays where it is.
 fn assess(before: Study, standard: Standard, change: Change) -> Proposal? {
   claim if result is not none and change is :swap(a, b) { before.is_helped_by_swap(a, b) }
-  claim if result is not none { not before.moves_verified(change) }
+  claim if result is some(proposal) {
+    not before.moves_verified(change) and proposal.suspects.is_empty()
+  }
+
   claim if result is some(proposal) {
     proposal.change == change and is_improvement(standard, before, change, proposal.conflicts_after)
   }
@@ -131,6 +142,8 @@ fn assess_swap(
   a: Plant,
   b: Plant,
 ) -> Proposal? {
+  claim if result is some(found) { found.spares(current.verified) }
+
   proposal = try assess(current, standard, :swap(a, b))
   after = standing.of_samples(current.after(:swap(a, b)), standard)
   cleared = [a, b].filter(plant => standings[plant].is_accused() and not after[plant].is_accused())
@@ -147,6 +160,8 @@ fn assess_swap(
 }
 
 fn swap_proposals(current: Study, standard: Standard, standings: [Standing]) -> List<Proposal> {
+  claim all_spare(result, current.verified)
+
   found = parallel.map(current.in_conflict(standard), plant => swaps_for(current, standard, plant))
   assessed = parallel.map(Set.of(found.flat_map(each => each)).keys(), ((a, b)) => {
     assess_swap(current, standard, standings, a, b)
@@ -167,6 +182,10 @@ fn may_offer(standings: [Standing], substitute: Substitute) -> Bool {
 // what it repairs, or what the relatives say about its samples.
 pub fn reassess(current: Study, standard: Standard, proposal: Proposal) -> Proposal? {
   claim if result is not none { not current.moves_verified(proposal.change) }
+  claim if result is some(fresh) and proposal.spares(current.verified) {
+    fresh.spares(current.verified)
+  }
+
   claim if result is some(fresh) {
     fresh.change == proposal.change
       and is_improvement(standard, current, fresh.change, fresh.conflicts_after)
@@ -227,6 +246,8 @@ fn assess_substitute(
   plants: [Plant],
   substitute: Substitute,
 ) -> List<Proposal> {
+  claim every proposal in result { proposal.suspects.is_empty() }
+
   if assess(current, standard, :reparent(plants, substitute)) is some(proposal) {
     return [proposal]
   }
@@ -240,6 +261,12 @@ fn Proposal.repairs_any(self, plants: [Plant]) -> Bool { plants.any(plant => @re
 // mislabeled sample is the simpler explanation. So those proposals are dropped, unless others
 // explain the rest. Then the markers allow either, and the proposals name the suspect.
 fn weigh_against_suspects(take found: List<Proposal>, standings: [Standing]) -> List<Proposal> {
+  claim every verified: Set<Plant> {
+    if all_spare(old found, verified) and standing.vouch_for(standings, verified) {
+      all_spare(result, verified)
+    }
+  }
+
   all = copy found
   for sample, suspect in standings {
     if not suspect.is_suspect() { continue }
@@ -263,6 +290,10 @@ fn parent_proposals(
   standings: [Standing],
   lineage: Ancestry,
 ) -> List<Proposal> {
+  proved require standing.vouch_for(standings, current.verified)
+
+  claim all_spare(result, current.verified)
+
   children = current.in_conflict(standard)
   found = parallel.map(children, child => corrections_for(current, standard, lineage, child))
   var suited = Map<(Substitute, List<Plant>), Set<Plant>>()
@@ -282,6 +313,8 @@ fn parent_proposals(
 // The best come first. They're ranked by the crosses that they repair before the conflicts that
 // they leave, since a few conflicts more or less may be reading errors.
 pub fn proposals(current: Study, standard: Standard, lineage: Ancestry) -> List<Proposal> {
+  claim all_spare(result, current.verified)
+
   standings = standing.of_samples(current, standard)
   found = swap_proposals(current, standard, standings)
     + parent_proposals(current, standard, standings, lineage)

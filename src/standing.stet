@@ -91,8 +91,19 @@ fn standing_from(families: Map<Family, Votes>, own: Family, is_verified: Bool) -
   }
 }
 
+// Whether the standing of each plant in `verified` says so, and is confirmed.
+pub spec fn vouch_for(standings: [Standing], verified: Set<Plant>) -> Bool {
+  every plant in 0..standings.size {
+    if verified.has(plant) {
+      standings[plant].is_verified and standings[plant].is_confirmed
+    }
+  }
+}
+
 // Returns the standing of each sampled plant.
 pub fn of_samples(current: Study, standard: Standard) -> List<Standing> {
+  claim vouch_for(result, current.verified)
+
   var votes = List.filled(current.rows.size, Map<Family, Votes>())
   for child, cross in current.crosses {
     found = current.evidence[child]

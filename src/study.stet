@@ -71,6 +71,10 @@ pub fn Study.in_conflict(self, standard: Standard) -> List<Plant> {
 
 pub type Change = swap(Plant, Plant) | reparent(List<Plant>, Substitute)
 
+pub spec fn are_unverified(plants: [Plant], verified: Set<Plant>) -> Bool {
+  every plant in plants { not verified.has(plant) }
+}
+
 pub fn Study.moves_verified(self, change: Change) -> Bool {
   change is :swap(a, b) and (@verified.has(a) or @verified.has(b))
 }
