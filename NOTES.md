@@ -50,9 +50,9 @@
   it or the sample that it replaces was rejected.
 - A new parent always has a sample, and replaces one declared parent, for one family at a time.
   An unconfirmed sample isn't replaced by an offspring that rejects it too.
-- A sample that two families reject and none confirms is suspect. The plant's own cross counts as a
-  family. A suspect isn't offered as a parent, and new parents are suggested around it only if each
-  of those families has one that fits.
+- An unverified sample that two families reject and none confirms is suspect. The plant's own cross
+  counts as a family. A suspect isn't offered as a parent, and new parents are suggested around it
+  only if each of those families has one that fits.
 - A suspect is named along with each other sample that all the same crosses reject, if that one is
   unconfirmed, or is unverified and rejected by more families. If those crosses all go back to one
   declared cross, the report allows for a wrong parent there too.

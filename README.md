@@ -39,7 +39,12 @@ couldn't be written. It never changes a file.
 |-|-|-|
 | `--error-rate PERCENT` | 1 | The share of markers that reading errors make conflict, on average |
 | `--min-markers N` | 10 | How many markers have to agree to confirm a pedigree |
-| `--missing CODE` | | Another way to write a missing value, such as `0`. It can be repeated |
+| `--missing CODE` | | Another way to write a missing value, such as `0` |
+| `--without MARKER` | | A marker to leave out of every file |
+| `--reread FILE` | | Further readings of the marker file's samples |
+| `--resample FILE` | | Samples taken afresh from the plants |
+
+The last four can be repeated.
 
 ## The files
 Both are UTF-8 CSV with a header row, separated by commas, semicolons or tabs.
@@ -80,7 +85,8 @@ Markers can rule a parent out, but can't prove one. A close relative may fit too
 selfed line. And if a plant has no sampled offspring, a stray sample from an untested half sibling
 looks just like a wrong parent. So can a parent's sample that came from a close relative. If a
 parent that's ruled out or replaced matches another sample, and no family of its offspring confirms
-it, the report says so. Without a match, the markers can't tell.
+it, the report says so. The same goes for each parent of a cross that's ruled out only as a whole.
+Without a match, the markers can't tell.
 
 A selfed line's wrong parent can pass for reading errors, as with 18 conflicts in 907 markers. So
 set `--error-rate` to the laboratory's own rate.
@@ -92,8 +98,49 @@ selfed from an unsampled hybrid of two sampled plants. But a line selfed from tw
 has to show values of each, since one from a failed cross conflicts nowhere either.
 
 **Unreliable markers** conflict in many families. If those that fail in most families account for
-most of the pedigrees in conflict, the explanations begin by naming them. They still count, so take
-their columns out and check again before you act.
+most of the pedigrees in conflict, the explanations begin by naming them. They still count, so check
+again with `--without` before you act.
+
+## Following a report up
+Give the laboratory's later results along with its first. They have the marker file's form, with any
+of its samples and markers, in any order.
+
+    out/pedigree-check example/pedigrees.csv example/markers.csv \
+      --without M30 --reread example/reread.csv --resample example/resample.csv
+
+A new section follows the summary (see example/follow-up.txt), and the rest of the report treats the
+resulting calls as the marker file.
+
+    Follow-up
+      Left out M30.
+      Heath: a new sample differs at 24 of 28 markers, and replaces it.
+      Iris: a new sample differs at 24 of 28 markers, and replaces it.
+      Jade: a new sample agrees at 28 markers, and verifies it.
+      Kestrel: a new sample differs at 26 of 28 markers, and replaces it.
+      Moss: its readings disagree, so it has no call at M04.
+
+    Explanations (each assumes the first suggestion of those above it)
+      1. Wrong parent
+         In conflict: Jade.
+         Replace Dune with Coral as a parent of Jade. Total conflicts fall from 11 to 0.
+
+The options apply in this order, wherever they're written.
+1. `--without` treats a marker's column as absent from every file.
+2. `--reread` adds readings. A plant's call is the one given by more than half of its readings that
+   aren't missing, and is missing if there's none. So it takes two rereads to outvote a misreading.
+3. `--resample` may also bring a plant's first sample. Each other row in turn is compared with the
+   plant's calls so far, at the markers read in both.
+   - If more differ than the error rate explains, it **replaces** the old sample.
+   - Otherwise, if `--min-markers` agree, it **verifies** the sample, and adds further readings.
+   - Otherwise it can't be compared, and replaces the old sample only if it has more calls.
+
+Replacing drops any verification and all earlier readings, even where the new sample has no call.
+
+A verified sample counts as confirmed. It's never exchanged, called mislabeled, a stray or a
+duplicate, or asked for again, so its conflicts get another explanation. Its verdict is unchanged.
+
+**A new sample from the same mislabeled plant verifies it too.** Verifying rules out a mix-up of
+tubes, but not a wrong label in the field, which is then likely to be reported as a wrong parent.
 
 ## What's proved
 **Verdicts**
@@ -123,12 +170,27 @@ their columns out and check again before you act.
   their selfings, and no other pedigree changes.
 - The declared parents and all the suggested ones together make no plant its own ancestor.
 
+**Follow-ups**
+- A sample's call at each marker is the one that more than half of its readings give, leaving out
+  those that are missing. It's missing only if there's no such call.
+- A new sample verifies the old one, replaces it or isn't used exactly by the rules above, with the
+  right counts. Only markers that were read in both count as a match or a difference.
+- A new sample's calls are mixed with earlier ones only if it verifies them. One that replaces them
+  leaves just its own calls, unverified, and one that isn't used changes nothing.
+- The order of a reading's two values changes no vote, match or difference.
+- No suggestion moves a verified sample, and no verified sample is among those that a finding
+  doubts. That a finding's words cast doubt on no others is only tested.
+
 The proofs start from the calls and the parents once the files are read, and end before the report
-is worded. They cover the runs that finish: indexes and arithmetic are checked at run time.
+is worded. After a follow-up, "the data as given" means the resulting calls. The proofs cover
+the runs that finish: indexes and arithmetic are checked at run time.
 
 ## What's only tested
 - Reading the files, including which cells are missing. Wording the report, including the reason
   that it gives for a lack of evidence, and the exit code.
+- Leaving markers out, matching a later file's rows and columns to the marker file's, passing the
+  resulting calls and verified samples on, and the "Follow-up" section. Random follow-ups are
+  compared with a plain merge of the files.
 - That tracing past an unsampled parent finds its nearest sampled ancestors, and no others. The
   report's table is compared with a plain model's on random breeding programs.
 - That the search finds the right explanation, or any. The tests plant known mistakes in simulated
@@ -141,3 +203,4 @@ is worded. They cover the runs that finish: indexes and arithmetic are checked a
 On four cores, 1,000 samples with 1,000 markers and 30 mistakes take about a second. 5,000 samples
 with 5,000 markers and 150 mistakes take 30 to 60 seconds and 320 MB. Many mistakes in one family
 take longer: 96 swaps between two families of 200, with 1,000 markers, take about 7 seconds.
+A new sample of each of those 5,000 plants adds about 3 seconds and 450 MB.

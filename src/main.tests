@@ -83,6 +83,21 @@ test "the example tells a swap, a wrong parent, a stray sample and a misreading 
   })
 }
 
+const example_reread: [u8] = embed "../example/reread.csv"
+const example_resample: [u8] = embed "../example/resample.csv"
+const example_follow_up: [u8] = embed "../example/follow-up.txt"
+
+test "the example's follow-up leaves only the wrong parent" with scenarios {
+  with_tool(() => {
+    write_file("p", example_pedigrees)
+    write_file("m", example_markers)
+    write_file("r", example_reread)
+    write_file("s", example_resample)
+    expect run_command("p m --without M30 --reread r --resample s")
+      == CommandResult { exit_code: 1, stdout: example_follow_up.utf8_lossy() }
+  })
+}
+
 test "the exit code is 1 if there are more conflicts than reading errors explain" with scenarios {
   with_tool(() => {
     write_file("p", "plant,parent1,parent2\nLine,Ada,Bo\n")

@@ -102,7 +102,8 @@ def check(expected, *options):
     start = time.monotonic()
     command = [os.environ["PROGRAM"], "pedigrees.csv", "markers.csv", *options]
     run = subprocess.run(command, capture_output=True, text=True)
-    print(f"{len(samples)} samples and {marker_count} markers took {time.monotonic() - start:.1f} s")
+    seconds = time.monotonic() - start
+    print(f"{len(samples)} samples and {marker_count} markers took {seconds:.1f} s")
     assert (run.returncode, run.stderr) == (1, ""), run.stderr
 
     missed = [pattern for pattern in expected if not re.search(pattern, run.stdout)]

@@ -1,0 +1,2 @@
+sample,M04
+Moss,G/G
