@@ -1,16 +1,16 @@
 # Notes
 
 ## Open questions
-- **Should a parent's duplicate count if a suggestion replaces its mate?** Where the markers rule
-  out a cross but neither parent alone, each parent is doubted for matching another plant only in
-  the finding that says so. If a new parent fits, just the parent that it replaces is doubted.
+- **May two plants each be suggested as the other's blank parent?** Siblings can fit each other. But
+  accepting both would make each its own ancestor, and rule 5 has always covered all of a report's
+  suggestions together. So only the earlier line names the other, though it may be the wrong way up.
 
 ## Rules that must always hold
 1. A true offspring, read without errors, never conflicts with its parents, even after selfing.
 2. A missing marker never counts as agreement or conflict.
 3. The order of a marker's two values doesn't matter.
 4. A sample swap is suggested only if it reduces total conflicts across all affected relatives.
-5. No suggestion makes a plant its own ancestor.
+5. No suggestion makes a plant its own ancestor, whichever others are accepted with it.
 6. A pedigree is confirmed only if each side of its cross is one sampled plant, enough markers were
    read in the plant and on both sides, and a line selfed from two plants shows both.
 7. Which parent is written first changes nothing but the table's "parents".
@@ -18,6 +18,8 @@
 9. A new sample's calls are never mixed with earlier ones unless it verifies them.
 10. A missing reading is never a vote, a match or a difference, and the order of a reading's two
     values doesn't matter.
+11. Each plant that's suggested for a blank parent fits by the same rules as a declared parent.
+12. Suggesting a blank parent changes no verdict, explanation or exit code.
 
 ## Other rules
 - Names and values are compared exactly, with their case, after spaces of any kind are trimmed. But
@@ -67,6 +69,7 @@
   there if its sample matches another plant's, unless it's verified or a family of its declared
   offspring confirms it. Both are judged after the swaps above that finding. This changes no
   suggestion. A finding that rules out a cross, but neither parent alone, treats each parent so.
+  But if a new parent fits that cross, only the parent that it replaces is doubted for a match.
 - A marker is listed as unreliable if, leaving out the pedigrees in conflict, it conflicts in at
   least three families and a fifth of those that checked it. A family checked a marker if one of
   its plants conflicts there, or agrees with both sides.
@@ -85,3 +88,10 @@
 - A new sample is compared with the calls that the majority gives, so a marker whose readings
   disagree is neither compared nor counted as a call. One that isn't used leaves a verification.
 - An unverified sample that matches a verified one can still be called a duplicate of it.
+- A blank parent is suggested only if the named one has a sample of its own, even where a single
+  sampled ancestor stands in for it.
+- For a blank parent, a sample is suspect or not as the first suggestion of every explanation leaves
+  it, and the conflicts that rank the plants are those of the table's "conflict".
+- A plant isn't offered for a blank, or counted in "among others", if it descends from the plant
+  that has the blank. Descent goes through declared parents, even replaced ones, through any
+  explanation's suggestions, and through the plants that the lines above name.
