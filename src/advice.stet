@@ -1,5 +1,5 @@
-// The changes that are suggested to the office. Only this module can add one, so the rules about
-// what may be suggested are kept here.
+// The changes that are suggested to the office to remove conflicts. Only this module can add one,
+// so the rules about what may be suggested are kept here.
 import ./ancestry { Ancestry, Link }
 import ./evidence { Standard }
 import ./inheritance { Plant }
@@ -38,7 +38,7 @@ pub type Advice {
 
   // The declared links and all the suggested ones. None is ever removed, so that there's no loop
   // whichever suggestions the office accepts.
-  lineage: Ancestry,
+  pub readonly lineage: Ancestry,
   pub readonly given: Study,
   pub readonly corrected: Study,  // The study after the first choice of each explanation.
   pub readonly explanations: List<Explanation>,

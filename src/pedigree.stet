@@ -33,6 +33,11 @@ pub fn Parentage.selfed_parent(self) -> Plant? {
   if @first == @second { @first } else { none }
 }
 
+// The parentage with `parent` written where one is blank.
+pub fn Parentage.filled_with(self, parent: Plant) -> Parentage {
+  Parentage { first: @first else parent, second: @second else parent, selfings: @selfings }
+}
+
 pub type Role =
   | parent           // One of two different parents.
   | selfed_parent    // Both parents of a selfing.

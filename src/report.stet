@@ -1,6 +1,7 @@
 // Puts the results into words.
 import unicode
 import ./advice { Advice }
+import ./blanks { Offer }
 import ./evidence { Tally, Verdict }
 import ./findings
 import ./follow_up
@@ -163,8 +164,18 @@ fn Report.why_unproven(self, plant: Plant) -> Text {
   }
 }
 
+fn Report.other_parent(self, offer: Offer) -> Text {
+  if offer.named.is_empty() { return "" }
+  named = names(@pedigree, offer.named.map(fit => fit.parent))
+  " Suggested as the other parent: {named}{if offer.has_more { ", among others" } else { "" }}."
+}
+
 fn Report.unproven(self) -> Text {
-  lines = @with_verdict(:unproven).map(plant => "{@name(plant)}: {@why_unproven(plant)}")
+  offers = blanks.offers(@advice, @with_verdict(:unproven))
+  lines = offers.all.map(offer => {
+    "{@name(offer.child)}: {@why_unproven(offer.child)}{@other_parent(offer)}"
+  })
+
   section("Not enough evidence", lines)
 }
 
