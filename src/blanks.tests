@@ -1,6 +1,10 @@
+import random
 import ./fixtures { advice_of, pedigree_of, results_in, two_families }
+import ./model { Model }
 import ./nursery { Nursery }
+import ./pedigree { Parentage }
 import ./report { Report }
+import ./wording
 
 fn report_on(plants: Nursery, verified: Str = "") -> Text {
   markers = results_in(plants.marker_file()).markers
@@ -131,4 +135,111 @@ test "a plant fits with as many conflicts as reading errors explain, and no more
   plants.misread("A", 0, errors, "Y/Y")
   plants.withhold("X1 X2 Y1 Y2")
   expect suggested_in(report_on(plants), "Open") == if errors == 4 { "C." } else { "" }
+}
+
+// A dozen plants with so few markers that relatives often fit. Many have a blank parent, and there
+// are mistakes too.
+fn with_blanks(seed: u16) -> Nursery {
+  var rng = random.stream(seed, 0), plants = Nursery(seed, marker_count: 14, allele_count: 3)
+  plants.founders("P0 P1 P2")
+  for n in 3..12 {
+    (name, first) = ("P{n}", "P{rng.below(n)}")
+    selfings: Size = if rng.chance(0.2) { 1 } else { 0 }
+    plants.cross(name, first, "P{rng.below(n)}", selfings)
+    match rng.below(8) {
+      0 | 1 => plants.declare(name, first, "", selfings)
+      2 | 3 => plants.declare(name, "", first, selfings)
+      4 => plants.declare(name, first, "P{rng.below(n)}", selfings)
+      else => {}
+    }
+  }
+
+  // A stray that two families reject, and that would fit as a parent wherever its source does.
+  if rng.chance(0.3) {
+    add_twin(edit plants, "Stray", "P{rng.below(12)}")
+    for (name, mate) in [("K0", "P0"), ("K1", "P1")] {
+      plants.cross(name, "Stray", mate, selfings: 1)
+      plants.misread(name, 0, 6)
+    }
+  }
+
+  if rng.chance(0.4) { plants.exchange("P{rng.below(12)}", "P{rng.below(12)}") }
+  if rng.chance(0.3) { plants.mislabel("P{rng.below(12)}", "P{rng.below(12)}") }
+  if rng.chance(0.3) { plants.withhold("P{rng.below(12)}") }
+  plants.misread("P{rng.below(12)}", 0, rng.below(7), "-")
+  plants.misread("P{rng.below(12)}", 13, 14)
+  plants
+}
+
+fn descends(links: [(Text, Text)], name: Str, ancestor: Str) -> Bool {
+  name == ancestor
+    or links.any(((child, parent)) => child == name and descends(links, parent, ancestor))
+}
+
+// The model as the first suggestion of every explanation leaves it.
+fn corrected(given: Model, suggested: Advice, names: [Text]) -> Model {
+  var plain = given
+  for explanation in suggested.explanations {
+    if explanation.choices[0].change is :swap(a, b) { plain = plain.exchanged(names[a], names[b]) }
+  }
+
+  for plant, parentage in suggested.corrected.parentages {
+    if parentage is Parentage { first: some(first), second: some(second), .. } {
+      plain = plain.with_parents(names[plant], names[first], names[second])
+    }
+  }
+
+  plain
+}
+
+// Returns a word for each thing that decided what a line suggests. The explanations, and which
+// samples are suspect, are the program's.
+fn expect_blanks_by_hand(seed: u16) -> List<Text> {
+  plants = with_blanks(seed)
+  (names, suggested, printed) = (pedigree_of(plants).names, advice_of(plants), report_on(plants))
+  given = Model(plants.pedigree_file(), plants.marker_file())
+  plain = corrected(given, suggested, names)
+  var suspects = Set<Text>(), seen = List<Text>()
+  for plant, each in standing.of_samples(suggested.corrected, Standard {}) {
+    if each.is_suspect() { suspects.add(names[plant]) }
+  }
+
+  var links: List<(Text, Text)> =
+    suggested.lineage.links.map(link => { (names[link.child], names[link.parent]) })
+  earlier = copy links
+  for name, cells in given.pedigrees {
+    if cells[0] + cells[1] == "" or not given.judged(name).ends_with("evidence") { continue }
+    fits = if given.samples.has(name) { plain.fits_for_blank(name) } else { [] }
+    offered = fits.filter(other => not suspects.has(other) and not descends(links, other, name))
+    named = offered.first_items(3)
+    ending = if offered.size > 3 { ", among others." } else if named.size > 0 { "." } else { "" }
+    expect suggested_in(printed, name) == wording.listed(named) + ending
+
+    if offered.size > 3 { seen.push("more") }
+    if not named.is_empty() and plain != given { seen.push("corrected") }
+    for other in fits {
+      if suspects.has(other) { seen.push("suspect") }
+      if descends(links, other, name) {
+        seen.push(if descends(earlier, other, name) { "descendant" } else { "line above" })
+      }
+    }
+
+    for other in named { links.push((name, other)) }
+  }
+
+  seen
+}
+
+test "the suggestions are those that the model gets by filling each blank by hand" (seed: u16) {
+  set_time_limit(120s)
+  _ = expect_blanks_by_hand(seed)
+}
+
+test "those nurseries have every reason to name a plant or leave it out" {
+  set_time_limit(120s)
+  var seen = List<Text>()
+  for seed in 0..60 { seen.extend(expect_blanks_by_hand(u16(seed))) }
+  for reason in ["more", "corrected", "suspect", "descendant", "line above"] {
+    expect seen.count(each => each == reason) >= 3
+  }
 }

@@ -225,3 +225,30 @@ pub fn Model.unreliable_markers(self, marker_count: Size) -> List<Text> {
 
   lines
 }
+
+// The model with other parents written in the plant's row.
+pub fn Model.with_parents(self, name: Str, first: Str, second: Str) -> Model {
+  var pedigrees = @pedigrees
+  edit cells = pedigrees.get(name) else panic("every plant has a row")
+  cells[0] = first
+  cells[1] = second
+  Model { pedigrees, samples: @samples }
+}
+
+// Writes each other sample into the plant's blank, and returns those that fit, with the fewest
+// conflicts first.
+pub fn Model.fits_for_blank(self, name: Str) -> List<Text> {
+  some([first, second, _]) = @pedigrees.get(name) else panic("every plant has a row")
+  if first.is_empty() == second.is_empty() or not @samples.has(first + second) { return [] }
+  var fits = List<(Int, Text)>()
+  for other, _ in @samples {
+    if other == name { continue }
+    judged = @with_parents(name, first + second, other).judged(name)
+    if judged.ends_with("consistent") or judged.ends_with("reading errors") {
+      conflicts = judged.words().get(1)?.to_int() else panic("a sample has a count")
+      fits.push((conflicts, other))
+    }
+  }
+
+  fits.sorted_by(fit => fit.0).map(fit => fit.1)
+}
