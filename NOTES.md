@@ -3,7 +3,8 @@
 ## Open questions
 - **May two plants each be suggested as the other's blank parent?** Siblings can fit each other. But
   accepting both would make each its own ancestor, and rule 5 has always covered all of a report's
-  suggestions together. So only the earlier line names the other, though it may be the wrong way up.
+  suggestions together. So only one of them names the other, by the last rule below. That can leave
+  a true parent unnamed.
 
 ## Rules that must always hold
 1. A true offspring, read without errors, never conflicts with its parents, even after selfing.
@@ -93,5 +94,6 @@
 - For a blank parent, a sample is suspect or not as the first suggestion of every explanation leaves
   it, and the conflicts that rank the plants are those of the table's "conflict".
 - A plant isn't offered for a blank, or counted in "among others", if it descends from the plant
-  that has the blank. Descent goes through declared parents, even replaced ones, through any
-  explanation's suggestions, and through the plants that the lines above name.
+  that has the blank, through declared parents, even replaced ones, or any explanation's suggestions.
+- The lines with a blank take three turns each, from the top, and each turn names one plant. A plant
+  is passed over if it would close a loop with those named so far, but counts in "among others".

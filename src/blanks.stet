@@ -14,8 +14,10 @@ const most_named = 3
 // A plant that fits a blank, and the conflicts that it leaves the pedigree.
 pub data Fit { parent: Plant, conflicts: Size }
 
-// `named` are the best fits for the child's blank, and `has_more` says whether there are others.
-pub data Offer { child: Plant, named: List<Fit> = [], has_more: Bool = false }
+// `fits` are for the child's blank, with the best first. The report names those in `named`.
+pub data Offer { child: Plant, fits: List<Fit>, named: List<Plant> = [] }
+
+pub fn Offer.has_more(self) -> Bool { @fits.size > most_named }
 
 pub type Offers {
   // The advice's links and one for each plant that's named, so that there's no loop whichever
@@ -44,37 +46,43 @@ fn fit_of(current: Study, standard: Standard, child: Plant, parent: Plant) -> Fi
   Fit { parent, conflicts: found.conflicts }
 }
 
-fn offer_for(
-  current: Study,
-  standard: Standard,
-  standings: [Standing],
-  lineage: Ancestry,
-  child: Plant,
-) -> Offer {
-  if not has_blank(current, child) { return Offer { child } }
-  is_in_line = lineage.line_of(child)
-  tried = parallel.filled_by(current.rows.size, parent => {
-    if is_in_line[parent] or standings[parent].is_suspect() { return none }
-    fit_of(current, standard, child, parent)
-  })
+fn ranked_fits(suggested: Advice, standings: [Standing], child: Plant) -> List<Fit> {
+  if not has_blank(suggested.corrected, child) { return [] }
+  is_in_line = suggested.lineage.line_of(child)
+  var fits = List<Fit>()
+  for parent, each in standings {
+    if is_in_line[parent] or each.is_suspect() { continue }
+    if fit_of(suggested.corrected, suggested.standard, child, parent) is some(fit) {
+      fits.push(fit)
+    }
+  }
 
-  ranked = tried.filter_map(fit => fit).sorted_by(fit => fit.conflicts)
-  Offer { child, named: ranked.first_items(most_named), has_more: ranked.size > most_named }
+  fits.sorted_by(fit => fit.conflicts)
 }
 
-// Returns an offer for each of `plants`, in their order. One without a blank has nobody named.
-pub fn offers(suggested: Advice, plants: [Plant]) -> Offers {
-  (current, standard) = (suggested.corrected, suggested.standard)
-  standings = standing.of_samples(current, standard)
-  var lineage = suggested.lineage, all = List<Offer>()
-  for child in plants {
-    offer = offer_for(current, standard, standings, lineage, child)
-    if not offer.named.is_empty() {
-      lineage = lineage.with_links(offer.named.map(fit => Link { child, parent: fit.parent }))
-        else panic("no descendant is offered as a parent")
-    }
+// Names the best of the other fits that closes no loop, if there is one, and records its link.
+fn Offer.name_next(edit self, edit lineage: Ancestry) {
+  if @named.size == @fits.size { return }
+  is_in_line = lineage.line_of(@child)
+  next =
+    @fits.first_where(fit => not is_in_line[fit.parent] and not @named.has(fit.parent)) else return
+  lineage = lineage.with_links([Link { child: @child, parent: next.parent }])
+    else panic("only a descendant closes a loop")
+  @named.push(next.parent)
+}
 
-    all.push(offer)
+// Returns an offer for each of `plants`, in their order. One without a blank has no fits.
+pub fn offers(suggested: Advice, plants: [Plant]) -> Offers {
+  standings = standing.of_samples(suggested.corrected, suggested.standard)
+  var lineage = suggested.lineage
+  var all = parallel.map(plants, child => {
+    Offer { child, fits: ranked_fits(suggested, standings, child) }
+  })
+
+  // A plant's own offspring can be among its lesser fits, and naming it would keep the plant from
+  // being named as that one's parent. So each blank gets one name before any gets another.
+  for _ in 0..most_named {
+    for edit offer in all { offer.name_next(edit lineage) }
   }
 
   Offers { lineage, all }

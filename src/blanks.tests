@@ -69,6 +69,16 @@ test "plants that fit each other's blanks aren't suggested in a loop" {
   expect suggested_in(printed, "Third") == "C."
 }
 
+test "a line's best fit isn't lost to the second best of a line above it" {
+  var plants = open_pollinated()
+  add_twin(edit plants, "Kid", "Open")
+  plants.declare("Kid", "C", "")
+  plants.misread("A", 0, 1, "Y/Y")  // So Open fits Kid's blank better than A does.
+  printed = report_on(plants)
+  expect suggested_in(printed, "Open") == "C."
+  expect suggested_in(printed, "Kid") == "Open and A."
+}
+
 test "a plant that's only among the others can still have the first as its parent" {
   var plants = open_pollinated()
   for name in ["T1", "T2"] { add_twin(edit plants, name, "C") }
@@ -206,25 +216,34 @@ fn expect_blanks_by_hand(seed: u16) -> List<Text> {
 
   var links: List<(Text, Text)> =
     suggested.lineage.links.map(link => { (names[link.child], names[link.parent]) })
-  earlier = copy links
+  var offered = Map<Text, List<Text>>(), named = Map<Text, List<Text>>()
   for name, cells in given.pedigrees {
     if cells[0] + cells[1] == "" or not given.judged(name).ends_with("evidence") { continue }
     fits = if given.samples.has(name) { plain.fits_for_blank(name) } else { [] }
-    offered = fits.filter(other => not suspects.has(other) and not descends(links, other, name))
-    named = offered.first_items(3)
-    ending = if offered.size > 3 { ", among others." } else if named.size > 0 { "." } else { "" }
-    expect suggested_in(printed, name) == wording.listed(named) + ending
+    if fits.any(other => suspects.has(other)) { seen.push("suspect") }
+    if fits.any(other => descends(links, other, name)) { seen.push("descendant") }
+    offered[name] =
+      fits.filter(other => not suspects.has(other) and not descends(links, other, name))
+  }
 
-    if offered.size > 3 { seen.push("more") }
-    if not named.is_empty() and plain != given { seen.push("corrected") }
-    for other in fits {
-      if suspects.has(other) { seen.push("suspect") }
-      if descends(links, other, name) {
-        seen.push(if descends(earlier, other, name) { "descendant" } else { "line above" })
-      }
+  for _ in 0..3 {
+    for name, fits in offered {
+      edit listed = named.get_or_insert(name, [])
+      next = fits.first_where(other => not listed.has(other) and not descends(links, other, name))
+        else continue
+      listed.push(next)
+      links.push((name, next))
     }
+  }
 
-    for other in named { links.push((name, other)) }
+  for name, fits in offered {
+    listed = named.get(name) else panic("every line has had its turns")
+    ending = if listed.is_empty() { "" } else if fits.size > 3 { ", among others." } else { "." }
+    expect suggested_in(printed, name) == wording.listed(listed) + ending
+
+    if fits.size > 3 { seen.push("more") }
+    if not fits.is_empty() and plain != given { seen.push("corrected") }
+    if listed != fits.first_items(3) { seen.push("another line") }
   }
 
   seen
@@ -239,7 +258,7 @@ test "those nurseries have every reason to name a plant or leave it out" {
   set_time_limit(120s)
   var seen = List<Text>()
   for seed in 0..60 { seen.extend(expect_blanks_by_hand(u16(seed))) }
-  for reason in ["more", "corrected", "suspect", "descendant", "line above"] {
+  for reason in ["more", "corrected", "suspect", "descendant", "another line"] {
     expect seen.count(each => each == reason) >= 3
   }
 }

@@ -166,8 +166,8 @@ fn Report.why_unproven(self, plant: Plant) -> Text {
 
 fn Report.other_parent(self, offer: Offer) -> Text {
   if offer.named.is_empty() { return "" }
-  named = names(@pedigree, offer.named.map(fit => fit.parent))
-  " Suggested as the other parent: {named}{if offer.has_more { ", among others" } else { "" }}."
+  named = names(@pedigree, offer.named)
+  " Suggested as the other parent: {named}{if offer.has_more() { ", among others" } else { "" }}."
 }
 
 fn Report.unproven(self) -> Text {

@@ -68,6 +68,7 @@ for name in rng.sample(list(declared), len(declared)):
 victims = iter(chosen)
 expected = []
 in_the_field = dict(samples)
+second_parents = {name: second for name, (_, second, _) in declared.items()}
 for _ in range(mistake_count):
     a, b = sorted([next(victims), next(victims)], key=list(samples).index)
     samples[a], samples[b] = samples[b], samples[a]
@@ -97,20 +98,24 @@ def write_samples(path, plants, markers):
             out.write(",".join([name] + [cell(a[n], b[n]) for n in markers]) + "\n")
 
 
-def check(expected, *options):
-    """Returns the report, which has to have just the expected findings."""
+def run(exit_code, *args):
+    """Returns the report."""
     start = time.monotonic()
-    command = [os.environ["PROGRAM"], "pedigrees.csv", "markers.csv", *options]
-    run = subprocess.run(command, capture_output=True, text=True)
+    done = subprocess.run([os.environ["PROGRAM"], *args], capture_output=True, text=True)
     seconds = time.monotonic() - start
     print(f"{len(samples)} samples and {marker_count} markers took {seconds:.1f} s")
-    assert (run.returncode, run.stderr) == (1, ""), run.stderr
+    assert (done.returncode, done.stderr) == (exit_code, ""), done.stderr
+    return done.stdout
 
-    missed = [pattern for pattern in expected if not re.search(pattern, run.stdout)]
+
+def check(expected, *options):
+    """Returns the report, which has to have just the expected findings."""
+    report = run(1, "pedigrees.csv", "markers.csv", *options)
+    missed = [pattern for pattern in expected if not re.search(pattern, report)]
     assert not missed, missed
-    findings = re.findall(r"^  \d+\. ", run.stdout, re.MULTILINE)
+    findings = re.findall(r"^  \d+\. ", report, re.MULTILINE)
     assert len(findings) == len(expected), f"{len(findings)} findings for {len(expected)} mistakes"
-    return run.stdout
+    return report
 
 
 write_samples("markers.csv", samples, range(marker_count))
@@ -124,3 +129,18 @@ report = check([pattern for pattern in expected if pattern.startswith("Replace")
 replaced = re.findall(r"^  (\w+): a new sample differs", report, re.MULTILINE)
 assert replaced == [name for name in samples if samples[name] != in_the_field[name]], replaced
 assert report.count("verifies it") == len(samples) - len(replaced)
+
+# With every second parent left blank, the true one is suggested, unless three others fit as well.
+with open("blanks.csv", "w") as out:
+    out.write("plant,parent1,parent2,selfings\n")
+    for name, (first, _, selfings) in declared.items():
+        out.write(f"{name},{first},,{selfings}\n")
+
+report = run(0, "blanks.csv", "resample.csv")
+offers = dict(re.findall(r"^  (\w+): .* Suggested as the other parent: (.*)$", report, re.MULTILINE))
+missed = [
+    name
+    for name, second in second_parents.items()
+    if not {second, "others"} & set(re.findall(r"\w+", offers.get(name, "")))
+]
+assert not missed, missed
