@@ -38,7 +38,7 @@ fn fit_of(current: Study, standard: Standard, child: Plant, parent: Plant) -> Fi
   trial = (child, current.parentages[child].filled_with(parent))
   tree = tracing.Tree { parentages: current.parentages, sample_count: current.rows.size, trial }
   cross = tree.cross_of(child)
-  found = evidence.gather(current.rows, cross)
+  found = try standard.gather_unless_ruled_out(current.rows, cross)
   if standard.verdict(current.rows, cross, found) is not :consistent | :reading_errors {
     return none
   }

@@ -218,6 +218,19 @@ pub fn Standard.is_in_conflict(self, evidence: Evidence) -> Bool {
   @rejects(evidence.first) or @rejects(evidence.second) or @rejects(evidence.both)
 }
 
+// Gathers the evidence, but returns none as soon as it has more conflicts with both sides than all
+// the markers together would allow. For most plants that are tried as a parent, that's early.
+pub fn Standard.gather_unless_ruled_out(self, rows: [Row], cross: Cross) -> Evidence? {
+  allowance = @allowance(rows[cross.child].size)
+  var evidence = Evidence {}
+  for marker in 0..rows[cross.child].size {
+    evidence.add(inheritance.compare(rows, cross, marker))
+    if evidence.both.conflicts > allowance { return none }
+  }
+
+  evidence
+}
+
 // Why the markers don't confirm a cross that isn't in conflict.
 pub type Shortfall =
   | few_markers
