@@ -3,6 +3,7 @@
 
 usage: large.py [FAMILIES MARKERS MISTAKES [SEED]]
 """
+import graphlib
 import os
 import random
 import re
@@ -130,17 +131,29 @@ replaced = re.findall(r"^  (\w+): a new sample differs", report, re.MULTILINE)
 assert replaced == [name for name in samples if samples[name] != in_the_field[name]], replaced
 assert report.count("verifies it") == len(samples) - len(replaced)
 
-# With every second parent left blank, the true one is suggested, unless three others fit as well.
-with open("blanks.csv", "w") as out:
-    out.write("plant,parent1,parent2,selfings\n")
-    for name, (first, _, selfings) in declared.items():
-        out.write(f"{name},{first},,{selfings}\n")
 
-report = run(0, "blanks.csv", "resample.csv")
-offers = dict(re.findall(r"^  (\w+): .* Suggested as the other parent: (.*)$", report, re.MULTILINE))
-missed = [
-    name
-    for name, second in second_parents.items()
-    if not {second, "others"} & set(re.findall(r"\w+", offers.get(name, "")))
-]
+def report_with(second_parent):
+    """Returns the report on the new samples, with these second parents."""
+    with open("filled.csv", "w") as out:
+        out.write("plant,parent1,parent2,selfings\n")
+        for name, (first, _, selfings) in declared.items():
+            out.write(f"{name},{first},{second_parent.get(name, '')},{selfings}\n")
+    return run(0, "filled.csv", "resample.csv")
+
+
+# With every second parent left blank, each true one that would be confirmed is suggested, unless
+# three others fit as well or it would close a loop.
+confirmed = re.findall(r"^  (P\w+) .*(?:consistent|errors)$", report_with(second_parents), re.M)
+offers = dict(re.findall(r"^  (\w+): .* other parent: (.*)$", report_with({}), re.M))
+named = {name: re.findall(r"[FP][\d_]+", offers.get(name, "")) for name in declared}
+parents = {name: [first, *named[name]] for name, (first, _, _) in declared.items()}
+ancestors = {}
+for name in graphlib.TopologicalSorter(parents).static_order():  # This fails if there's a loop.
+    ancestors[name] = {name}.union(*(ancestors[parent] for parent in parents.get(name, [])))
+
+unnamed = [name for name in confirmed if second_parents[name] not in named[name]]
+uncrowded = [name for name in unnamed if len(named[name]) < 3 or "others" not in offers[name]]
+missed = [name for name in uncrowded if name not in ancestors.get(second_parents[name], [])]
+print(f"of {len(confirmed)} true parents, {len(uncrowded)} would close a loop")
 assert not missed, missed
+assert len(confirmed) > 0.9 * len(declared) and 1000 * len(uncrowded) < len(confirmed)
