@@ -4,7 +4,8 @@ import parallel
 import ./advice { Advice }
 import ./ancestry { Ancestry, Link }
 import ./evidence { Standard }
-import ./inheritance { Plant }
+import ./inheritance { Cross, Plant }
+import ./pedigree { Parentage }
 import ./standing { Standing }
 import ./study { Study }
 import ./tracing
@@ -25,9 +26,12 @@ pub type Offers {
   lineage: Ancestry,
   pub readonly all: List<Offer>,
 }
+  claim every offer in @all { offer.is_linked(@lineage.links) }
 
 // Whether the plant has a sample, and so has one of its parents, and the other is blank.
 fn has_blank(current: Study, child: Plant) -> Bool {
+  claim result == is_open(current, child)
+
   child < current.rows.size
     and current.parentages[child].parents() is [named]
     and named < current.rows.size
@@ -35,6 +39,13 @@ fn has_blank(current: Study, child: Plant) -> Bool {
 
 // Returns none unless the child's pedigree would be confirmed with `parent` written in its blank.
 fn fit_of(current: Study, standard: Standard, child: Plant, parent: Plant) -> Fit? {
+  proved require is_open(current, child), parent < current.rows.size
+
+  claim (result is not none) == is_confirmed_with(current, standard, child, parent)
+  claim if result is some(fit) {
+    fit.parent == parent and fit.is_true(current, standard, child)
+  }
+
   trial = (child, current.parentages[child].filled_with(parent))
   tree = tracing.Tree { parentages: current.parentages, sample_count: current.rows.size, trial }
   cross = tree.cross_of(child)
@@ -47,11 +58,13 @@ fn fit_of(current: Study, standard: Standard, child: Plant, parent: Plant) -> Fi
 }
 
 fn ranked_fits(suggested: Advice, standings: [Standing], child: Plant) -> List<Fit> {
+  claim every fit in result { fit.is_true(suggested.corrected, suggested.standard, child) }
+
   if not has_blank(suggested.corrected, child) { return [] }
   is_in_line = suggested.lineage.line_of(child)
   var fits = List<Fit>()
-  for parent, each in standings {
-    if is_in_line[parent] or each.is_suspect() { continue }
+  for parent in 0..suggested.corrected.rows.size {
+    if is_in_line[parent] or standings[parent].is_suspect() { continue }
     if fit_of(suggested.corrected, suggested.standard, child, parent) is some(fit) {
       fits.push(fit)
     }
@@ -62,6 +75,11 @@ fn ranked_fits(suggested: Advice, standings: [Standing], child: Plant) -> List<F
 
 // Names the best of the other fits that closes no loop, if there is one, and records its link.
 fn Offer.name_next(edit self, edit lineage: Ancestry) {
+  claim @child == old @child and @fits == old @fits
+  claim (old lineage.links).is_prefix_of(lineage.links)
+  claim if (old self).is_linked(old lineage.links) { @is_linked(lineage.links) }
+  claim if (old self).names_only_fits() { @names_only_fits() }
+
   if @named.size == @fits.size { return }
   is_in_line = lineage.line_of(@child)
   next =
@@ -73,6 +91,13 @@ fn Offer.name_next(edit self, edit lineage: Ancestry) {
 
 // Returns an offer for each of `plants`, in their order. One without a blank has no fits.
 pub fn offers(suggested: Advice, plants: [Plant]) -> Offers {
+  claim suggested.lineage.links.is_prefix_of(result.lineage.links)
+  claim every offer in result.all {
+    every parent in offer.named {
+      is_confirmed_with(suggested.corrected, suggested.standard, offer.child, parent)
+    }
+  }
+
   standings = standing.of_samples(suggested.corrected, suggested.standard)
   var lineage = suggested.lineage
   var all = parallel.map(plants, child => {
@@ -86,4 +111,51 @@ pub fn offers(suggested: Advice, plants: [Plant]) -> Offers {
   }
 
   Offers { lineage, all }
+}
+
+// ## What the claims mean
+
+spec fn Offer.is_linked(self, links: [Link]) -> Bool {
+  every parent in @named { links.has(Link { child: @child, parent }) }
+}
+
+spec fn Offer.names_only_fits(self) -> Bool {
+  every parent in @named {
+    any fit in @fits { fit.parent == parent }
+  }
+}
+
+spec fn is_open(current: Study, child: Plant) -> Bool {
+  if child >= current.rows.size or child >= current.parentages.size { return false }
+  match (current.parentages[child].first, current.parentages[child].second) {
+    (some(named), none) | (none, some(named)) => named < current.rows.size
+    else => false
+  }
+}
+
+// The child's cross, with `parent` in the blank, and the named parent and the selfings as they are.
+spec fn cross_with(declared: Parentage, child: Plant, parent: Plant) -> Cross {
+  Cross {
+    child,
+    first: [declared.first else parent],
+    second: [declared.second else parent],
+    is_selfed: declared.selfings > 0,
+  }
+}
+
+// Whether that cross meets the rules for "consistent" or "reading errors".
+spec fn is_confirmed_with(current: Study, standard: Standard, child: Plant, parent: Plant) -> Bool {
+  if not is_open(current, child) or parent >= current.rows.size { return false }
+  cross = cross_with(current.parentages[child], child, parent)
+  not standard.is_condemned(current.rows, cross)
+    and standard.has_enough(current.rows, cross, :both)
+    and standard.is_telling(current.rows, cross)
+}
+
+spec fn Fit.is_true(self, current: Study, standard: Standard, child: Plant) -> Bool {
+  is_confirmed_with(current, standard, child, @parent)
+    and @conflicts == evidence.conflict_count(
+      current.rows,
+      cross_with(current.parentages[child], child, @parent),
+    )
 }

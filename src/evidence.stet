@@ -221,14 +221,52 @@ pub fn Standard.is_in_conflict(self, evidence: Evidence) -> Bool {
 // Gathers the evidence, but returns none as soon as it has more conflicts with both sides than all
 // the markers together would allow. For most plants that are tried as a parent, that's early.
 pub fn Standard.gather_unless_ruled_out(self, rows: [Row], cross: Cross) -> Evidence? {
+  claim if result is some(found) { found.is_for(rows, cross) }
+  claim if result is none { @is_ruled_out(rows, cross, :both) }
+
   allowance = @allowance(rows[cross.child].size)
   var evidence = Evidence {}
   for marker in 0..rows[cross.child].size {
+    invariant evidence.counts(rows, cross, marker)
+
     evidence.add(inheritance.compare(rows, cross, marker))
-    if evidence.both.conflicts > allowance { return none }
+    if evidence.both.conflicts > allowance {
+      proof stays_ruled_out(self, rows, cross, marker + 1)
+      return none
+    }
   }
 
   evidence
+}
+
+// Later markers can't take a conflict away, and markers that weren't read only lower the allowance.
+proof fn stays_ruled_out(standard: Standard, rows: [Row], cross: Cross, seen: Int) {
+  spec count = marker_count(rows, cross)
+  spec so_far = outcome_count(rows, cross, :both, :conflicts, seen)
+
+  require 0 <= seen <= count, standard.is_too_many(so_far, count)
+
+  claim standard.is_ruled_out(rows, cross, :both)
+
+  spec conflicts = outcome_count(rows, cross, :both, :conflicts, count)
+  spec compared = outcome_count(rows, cross, :both, :agrees, count)
+    + conflicts
+    + outcome_count(rows, cross, :both, :silent, count)
+  prove so_far <= conflicts
+  prove compared <= count
+  stays_too_many(standard, so_far, count, conflicts, compared)
+}
+
+proof fn stays_too_many(standard: Standard, conflicts: Int, markers: Int, more: Int, fewer: Int) {
+  require standard.is_too_many(conflicts, markers), conflicts <= more, 0 <= fewer <= markers
+
+  claim standard.is_too_many(more, fewer)
+
+  spec (high, low) = (markers * standard.error_rate.units, fewer * standard.error_rate.units)
+  prove 0 <= low <= high
+  prove if is_above_root(10_000 * conflicts - high, 90_000 * high) {
+    is_above_root(10_000 * more - low, 90_000 * low)
+  }
 }
 
 // Why the markers don't confirm a cross that isn't in conflict.
