@@ -57,20 +57,41 @@ fn fit_of(current: Study, standard: Standard, child: Plant, parent: Plant) -> Fi
   Fit { parent, conflicts: found.conflicts }
 }
 
-fn ranked_fits(suggested: Advice, standings: [Standing], child: Plant) -> List<Fit> {
-  claim every fit in result { fit.is_true(suggested.corrected, suggested.standard, child) }
+// Tries each sampled plant in the child's blank, apart from those that `is_barred` flags.
+fn ranked_fits(current: Study, standard: Standard, child: Plant, is_barred: [Bool]) -> List<Fit> {
+  proved require is_open(current, child), is_barred.size == current.rows.size
 
-  if not has_blank(suggested.corrected, child) { return [] }
-  is_in_line = suggested.lineage.line_of(child)
-  var fits = List<Fit>()
-  for parent in 0..suggested.corrected.rows.size {
-    if is_in_line[parent] or standings[parent].is_suspect() { continue }
-    if fit_of(suggested.corrected, suggested.standard, child, parent) is some(fit) {
-      fits.push(fit)
+  claim every fit in result {
+    fit.is_true(current, standard, child) and not is_barred[fit.parent]
+  }
+
+  claim every parent in 0..is_barred.size {
+    if not is_barred[parent] and is_confirmed_with(current, standard, child, parent) {
+      any fit in result { fit.parent == parent }
     }
   }
 
+  claim every i in 1..result.size { result[i - 1].conflicts <= result[i].conflicts }
+
+  var fits = List<Fit>()
+  for parent in 0..current.rows.size {
+    if is_barred[parent] { continue }
+    if fit_of(current, standard, child, parent) is some(fit) { fits.push(fit) }
+  }
+
   fits.sorted_by(fit => fit.conflicts)
+}
+
+fn offer_for(suggested: Advice, standings: [Standing], child: Plant) -> Offer {
+  claim result.child == child and result.named.is_empty()
+  claim every fit in result.fits { fit.is_true(suggested.corrected, suggested.standard, child) }
+
+  current = suggested.corrected
+  if not has_blank(current, child) { return Offer { child, fits: [] } }
+  is_in_line = suggested.lineage.line_of(child)
+  is_barred =
+    List.filled_by(current.rows.size, plant => is_in_line[plant] or standings[plant].is_suspect())
+  Offer { child, fits: ranked_fits(current, suggested.standard, child, is_barred) }
 }
 
 // Names the best of the other fits that closes no loop, if there is one, and records its link.
@@ -100,9 +121,7 @@ pub fn offers(suggested: Advice, plants: [Plant]) -> Offers {
 
   standings = standing.of_samples(suggested.corrected, suggested.standard)
   var lineage = suggested.lineage
-  var all = parallel.map(plants, child => {
-    Offer { child, fits: ranked_fits(suggested, standings, child) }
-  })
+  var all = parallel.map(plants, child => offer_for(suggested, standings, child))
 
   // A plant's own offspring can be among its lesser fits, and naming it would keep the plant from
   // being named as that one's parent. So each blank gets one name before any gets another.
