@@ -556,6 +556,18 @@ test "each parent of a cross that's ruled out as a whole is checked for a duplic
     """
 }
 
+test "but if a new parent fits that cross, only the one that it replaces is" {
+  parent = each("A", "B")
+  var plants = Nursery()
+  plants.founders("A B C Twin")
+  plants.cross("L1 L2", "A", "C", selfings: 30)
+  plants.declare("L1 L2", "A", "B", selfings: 30)
+  plants.mislabel("Twin", parent)
+  lines = found(plants)
+  expect lines.contains("Replace B with C as a parent of L1 and L2.")
+  expect lines.contains("The sample of {parent} matches Twin") == (parent == "B")
+}
+
 test "a verified sample that all its relatives reject has wrong parents on both sides" {
   expect found(with_stranger_as("X1"), verified: "X1 Kid") == """
     Wrong parent
