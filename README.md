@@ -85,8 +85,8 @@ Markers can rule a parent out, but can't prove one. A close relative may fit too
 selfed line. And if a plant has no sampled offspring, a stray sample from an untested half sibling
 looks just like a wrong parent. So can a parent's sample that came from a close relative. If a
 parent that's ruled out or replaced matches another sample, and no family of its offspring confirms
-it, the report says so. The same goes for each parent of a cross that's ruled out only as a whole.
-Without a match, the markers can't tell.
+it, the report says so. The same goes for each parent of a cross that's ruled out only as a whole,
+if no suggestion explains it. Without a match, the markers can't tell.
 
 A selfed line's wrong parent can pass for reading errors, as with 18 conflicts in 907 markers. So
 set `--error-rate` to the laboratory's own rate.
@@ -96,6 +96,21 @@ parents. So has one where two or more sampled ancestors stand in for a parent, s
 sample would fit them. A side that traces to a single sampled plant does confirm, as in a line
 selfed from an unsampled hybrid of two sampled plants. But a line selfed from two different plants
 has to show values of each, since one from a failed cross conflicts nowhere either.
+
+**A blank parent** is suggested under "Not enough evidence", if the plant and its named parent both
+have samples.
+
+    Elm: one parent is unknown. It agrees with Amber at 12 markers. Suggested as the other parent: Dune, Coral and Birch.
+
+Every other sampled plant is tried in the blank, even the named parent, with the samples and parents
+as the first suggestion of every explanation leaves them. One fits if the pedigree would then be
+"consistent" or have "reading errors". Those that leave the fewest conflicts come first, and ties go
+in the order of the samples. Three are named at most, and if more fit, the sentence ends ", among
+others." If none fits, there's no sentence. It changes no verdict, explanation or exit code.
+
+A fit doesn't prove a parent: **a close relative, such as a sibling, can fit too, and with few
+markers many plants will.** A suspect sample isn't offered, and nor is a plant's own descendant. Of
+two plants that fit each other's blanks, only one names the other, and it may be the wrong way up.
 
 **Unreliable markers** conflict in many families. If those that fail in most families account for
 most of the pedigrees in conflict, the explanations begin by naming them. They still count, so check
@@ -169,6 +184,11 @@ tubes, but not a wrong label in the field, which is then likely to be reported a
 - A new parent is counted as the report words it: the named plants keep their other parent and
   their selfings, and no other pedigree changes.
 - The declared parents and all the suggested ones together make no plant its own ancestor.
+  That includes those suggested for blanks.
+- Each plant that's suggested for a blank fits by the same rules as a declared parent, beside the
+  named parent and the selfings, once the first suggestion of every explanation is accepted.
+- Of the plants that are tried in a blank, every one that fits is found, and they're ranked by the
+  conflicts that they leave. Which are tried, and which of the fits are named, is only tested.
 
 **Follow-ups**
 - A sample's call at each marker is the one that more than half of its readings give, leaving out
@@ -197,6 +217,9 @@ the runs that finish: indexes and arithmetic are checked at run time.
   breeding programs.
 - What relatives say about a sample, and so each explanation's title, and that no suspect sample is
   offered as a parent. Also duplicates, and unreliable markers, which are compared with the model's.
+- Which lines get a suggestion for a blank, that only suspects and descendants aren't tried, the
+  order of ties, and which fits are named. Random reports are compared with the model's, which
+  writes each sample into each blank.
 - That the explanations stay the same if calls or parents are written in the other order, or if
   markers are added that are missing everywhere.
 
@@ -204,3 +227,5 @@ On four cores, 1,000 samples with 1,000 markers and 30 mistakes take about a sec
 with 5,000 markers and 150 mistakes take 30 to 60 seconds and 320 MB. Many mistakes in one family
 take longer: 96 swaps between two families of 200, with 1,000 markers, take about 7 seconds.
 A new sample of each of those 5,000 plants adds about 3 seconds and 450 MB.
+Blank parents add about a second if all of the 1,000 plants have one, and 100 seconds if all of the
+5,000 do.
