@@ -252,8 +252,6 @@ proof fn stays_ruled_out(standard: Standard, rows: [Row], cross: Cross, seen: In
   spec compared = outcome_count(rows, cross, :both, :agrees, count)
     + conflicts
     + outcome_count(rows, cross, :both, :silent, count)
-  prove so_far <= conflicts
-  prove compared <= count
   stays_too_many(standard, so_far, count, conflicts, compared)
 }
 
@@ -261,12 +259,6 @@ proof fn stays_too_many(standard: Standard, conflicts: Int, markers: Int, more: 
   require standard.is_too_many(conflicts, markers), conflicts <= more, 0 <= fewer <= markers
 
   claim standard.is_too_many(more, fewer)
-
-  spec (high, low) = (markers * standard.error_rate.units, fewer * standard.error_rate.units)
-  prove 0 <= low <= high
-  prove if is_above_root(10_000 * conflicts - high, 90_000 * high) {
-    is_above_root(10_000 * more - low, 90_000 * low)
-  }
 }
 
 // Why the markers don't confirm a cross that isn't in conflict.
