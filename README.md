@@ -158,6 +158,13 @@ duplicate, or asked for again, so its conflicts get another explanation. Its ver
 tubes, but not a wrong label in the field, which is then likely to be reported as a wrong parent.
 
 ## What's proved
+The proofs start from the calls and the parents once the files are read, and end before the results
+are put into the report. They cover the runs that finish: indexes and arithmetic are checked at run
+time. After a follow-up, "the data as given" means the resulting calls.
+
+A cross has two *sides*, one for each parent. A side is the parent itself if that has a sample, and
+otherwise the sampled ancestors that stand in for it.
+
 **Verdicts**
 - If every plant was bred as it's declared and read correctly, no marker conflicts, even after
   selfing or through ancestors that have no sample. Such a pedigree is "consistent" if enough
@@ -176,19 +183,21 @@ tubes, but not a wrong label in the field, which is then likely to be reported a
   sides makes none to its verdict or its numbers.
 
 **Suggestions**
+
+These say that a suggestion fits the markers, and not that it's the mistake that was really made.
 - Each suggested swap lowers the total conflicts in the data as given, counted over every cross.
 - Once the first suggestion of each explanation above it is accepted, every suggestion lowers that
   total by the amount that it gives, puts no other cross in conflict, and repairs at least one. A
   repaired cross is out of conflict, more than half of its conflicts have become agreements, and
   the required number of markers agree: with both sides, or with each one that alone was ruled out.
-- A new parent is counted as the report words it: the named plants keep their other parent and
-  their selfings, and no other pedigree changes.
-- The declared parents and all the suggested ones together make no plant its own ancestor.
-  That includes those suggested for blanks.
+- A new parent's total is for just that change: the named plants keep their other parent and their
+  selfings, and no other pedigree changes.
+- The declared parents and all the suggested ones together make no plant its own ancestor. For a
+  blank, that's checked as each plant is named, and the run would stop rather than print a loop.
 - Each plant that's suggested for a blank fits by the same rules as a declared parent, beside the
   named parent and the selfings, once the first suggestion of every explanation is accepted.
-- Of the plants that are tried in a blank, every one that fits is found, and they're ranked by the
-  conflicts that they leave. Which are tried, and which of the fits are named, is only tested.
+- The search for a blank finds every plant that fits among those that it tries, and ranks them by
+  their conflicts. That the report then names the best of them, in that order, is only tested.
 
 **Follow-ups**
 - A sample's call at each marker is the one that more than half of its readings give, leaving out
@@ -198,12 +207,8 @@ tubes, but not a wrong label in the field, which is then likely to be reported a
 - A new sample's calls are mixed with earlier ones only if it verifies them. One that replaces them
   leaves just its own calls, unverified, and one that isn't used changes nothing.
 - The order of a reading's two values changes no vote, match or difference.
-- No suggestion moves a verified sample, and no verified sample is among those that a finding
-  doubts. That a finding's words cast doubt on no others is only tested.
-
-The proofs start from the calls and the parents once the files are read, and end before the report
-is worded. After a follow-up, "the data as given" means the resulting calls. The proofs cover
-the runs that finish: indexes and arithmetic are checked at run time.
+- No suggestion moves a verified sample, and no explanation counts one among its doubtful samples.
+  That the report's wording keeps to this is only tested.
 
 ## What's only tested
 - Reading the files, including which cells are missing. Wording the report, including the reason
@@ -217,9 +222,8 @@ the runs that finish: indexes and arithmetic are checked at run time.
   breeding programs.
 - What relatives say about a sample, and so each explanation's title, and that no suspect sample is
   offered as a parent. Also duplicates, and unreliable markers, which are compared with the model's.
-- Which lines get a suggestion for a blank, that only suspects and descendants aren't tried, the
-  order of ties, and which fits are named. Random reports are compared with the model's, which
-  writes each sample into each blank.
+- Which lines get a suggestion for a blank, which plants are tried, and which fits are named, in
+  what order. Random reports are compared with the model's, which writes each sample into each blank.
 - That the explanations stay the same if calls or parents are written in the other order, or if
   markers are added that are missing everywhere.
 
