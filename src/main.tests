@@ -1369,3 +1369,79 @@ test "a plant's first sample can fill a blank" with scenarios {
     ("s", fresh),
   ])
 }
+
+test "a parent's tube that was filled from its mate isn't called an exchange" with scenarios {
+  declared = """
+    plant,parent1,parent2,selfings
+    Elm,Amber,Birch,
+    Fern,Amber,Birch,
+    """
+  calls = """
+    sample,m1,m2,m3,m4,m5,m6,m7,m8,m9,m10,m11,m12
+    Amber,1/2,1/2,1/2,1/2,1/2,1/2,1/2,1/2,1/2,1/2,1/2,1/2
+    Birch,1/2,1/2,1/2,1/2,1/2,1/2,1/2,1/2,1/2,1/2,1/2,1/2
+    Elm,1/3,1/3,1/3,1/3,1/3,1/3,2/4,2/4,2/4,2/4,2/4,2/4
+    Fern,2/4,2/4,2/4,2/4,2/4,2/4,1/3,1/3,1/3,1/3,1/3,1/3
+    """
+  expected = """
+    Checked 2 pedigrees against 4 samples and 12 markers.
+      consistent           0
+      reading errors       0
+      in conflict          2
+      not enough evidence  0
+
+    Explanations (each assumes the first suggestion of those above it)
+      1. Wrong parent or mislabeled sample
+         In conflict: Elm and Fern.
+         The markers rule out the cross, but neither parent alone. No exchange or other parent explains it.
+         No relative confirms Amber and Birch. To tell which it is, sample again.
+         The sample of Amber matches Birch, and may be a duplicate.
+         The sample of Birch matches Amber, and may be a duplicate.
+
+    Pedigrees as declared
+      plant  parents        agree  conflict  verdict
+      Elm    Amber x Birch      0        12  in conflict
+      Fern   Amber x Birch      0        12  in conflict
+
+    """
+  expect_report(declared, calls, expected, exit_code: 1)
+}
+
+test "nor is it if the line was selfed from their unsampled hybrid" with scenarios {
+  declared = """
+    plant,parent1,parent2,selfings
+    North,Amber,Birch,
+    Elm,North,North,
+    """
+  calls = """
+    sample,m1,m2,m3,m4,m5,m6,m7,m8,m9,m10,m11,m12
+    Amber,1/1,1/1,1/1,1/1,1/1,1/1,1/1,1/1,1/1,1/1,1/1,1/1
+    Birch,1/1,1/1,1/1,1/1,1/1,1/1,1/1,1/1,1/1,1/1,1/1,1/1
+    Elm,1/1,1/1,1/1,1/1,1/1,1/1,2/2,2/2,2/2,2/2,2/2,2/2
+    """
+  expected = """
+    Checked 2 pedigrees against 3 samples and 12 markers.
+      consistent           0
+      reading errors       0
+      in conflict          1
+      not enough evidence  1
+
+    Explanations (each assumes the first suggestion of those above it)
+      1. Wrong parent or mislabeled sample
+         In conflict: Elm.
+         The markers rule out the cross, but neither parent alone. No exchange or other parent explains it.
+         No relative confirms Elm, Amber and Birch. To tell which it is, sample again.
+         The sample of Amber matches Birch, and may be a duplicate.
+         The sample of Birch matches Amber, and may be a duplicate.
+
+    Not enough evidence
+      North: it has no sample.
+
+    Pedigrees as declared
+      plant  parents        agree  conflict  verdict
+      North  Amber x Birch      -         -  not enough evidence
+      Elm    North selfed       6         6  in conflict
+
+    """
+  expect_report(declared, calls, expected, exit_code: 1)
+}
