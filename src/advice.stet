@@ -1,8 +1,9 @@
 // The changes that are suggested to the office to remove conflicts. Only this module can add one,
 // so the rules about what may be suggested are kept here.
 import ./ancestry { Ancestry, Link }
+import ./duplicates
 import ./evidence { Standard }
-import ./inheritance { Plant }
+import ./inheritance { Cross, Plant, Row }
 import ./pedigree
 import ./search { Proposal }
 import ./study { Change, Study }
@@ -53,6 +54,13 @@ pub type Advice {
     every choice in explanation.choices { choice.spares(@given.verified) }
   }
 
+  // No plant is exchanged with its parent when its two parents' samples match.
+  claim every explanation in @explanations {
+    every choice in explanation.choices {
+      choice.hides_no_match(@given, explanation.before, @standard)
+    }
+  }
+
   claim pedigree.are_linked(@given.parentages, @lineage.links)
   claim pedigree.are_linked(@corrected.parentages, @lineage.links)
 
@@ -72,6 +80,29 @@ spec fn Choice.improves(self, before: Study, standard: Standard) -> Bool {
 spec fn Choice.spares(self, verified: Set<Plant>) -> Bool {
   study.are_unverified(@suspects, verified)
     and (if @change is :swap(a, b) { not verified.has(a) and not verified.has(b) } else { true })
+}
+
+// The samples are as the suggestions above leave them, and the parents are either so or as
+// declared.
+spec fn Choice.hides_no_match(self, given: Study, before: Study, standard: Standard) -> Bool {
+  :swap(a, b) = @change else return true
+  every cross in given.crosses + before.crosses {
+    not is_swapped_with_twin(before.rows, cross, standard, a, b)
+  }
+}
+
+spec fn is_swapped_with_twin(
+  rows: [Row],
+  cross: Cross,
+  standard: Standard,
+  a: Plant,
+  b: Plant,
+) -> Bool {
+  ([one], [other]) = (cross.first, cross.second) else return false
+  if one == other or one >= rows.size or other >= rows.size { return false }
+  ((a == cross.child and (b == one or b == other))
+      or (b == cross.child and (a == one or a == other)))
+    and duplicates.are_alike(rows[one], rows[other], standard)
 }
 
 spec fn leads_to(given: Study, explanations: [Explanation], corrected: Study) -> Bool {

@@ -22,6 +22,11 @@ fn is_match(sample: [Call], other: [Call], standard: Standard) -> Bool {
   standard.accepts(tally) and tally.agreed > unread
 }
 
+// Whether either sample matches the other.
+pub fn are_alike(one: [Call], other: [Call], standard: Standard) -> Bool {
+  is_match(one, other, standard) or is_match(other, one, standard)
+}
+
 // The other plants whose samples differ from this one's by no more than reading errors.
 pub fn of(rows: [Row], plant: Plant, standard: Standard) -> List<Plant> {
   var matches = List<Plant>()

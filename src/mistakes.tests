@@ -98,3 +98,39 @@ test "a stray parent of one family isn't put down to a wrong parent" (seed: u16)
   plants.misread("Line", 0, 100, "X/Y")
   expect findings_on(plants).all(finding => finding.cause is :undecided)
 }
+
+fn notes_match(found: [Finding], name: Str, other: Str) -> Bool {
+  note = "The sample of {name} matches {other}, and may be a duplicate."
+  found.any(finding => finding.details.has(note))
+}
+
+// A and B, which are inbred half of the time.
+fn two_parents(seed: u16) -> Nursery {
+  var rng = random.stream(seed, 3), plants = Nursery(seed)
+  selfings: Size = if rng.chance(0.5) { 0 } else { 30 }
+  plants.founders("A B")
+  for name in ["A", "B"] { plants.cross(name, name, name, selfings) }
+  plants.declare("A B", "", "")
+  plants
+}
+
+test "a parent's tube that was filled from its mate is named, and no sample is moved" (seed: u16) {
+  var rng = random.stream(seed, 4), plants = two_parents(seed)
+  siblings = List.filled_by(Size(1 + rng.below(4)), n => "K{n}").join(" ")
+  if rng.chance(0.3) {
+    plants.cross("Hybrid", "A", "B")
+    plants.cross(siblings, "Hybrid", "Hybrid")
+    plants.withhold("Hybrid")
+  } else {
+    plants.cross(siblings, "A", "B", selfings: if rng.chance(0.5) { 0 } else { 5 })
+  }
+
+  // A copy with few calls matches the full sample, but the full one doesn't match it.
+  (copied, source) = each(("A", "B"), ("B", "A"))
+  plants.mislabel(copied, source)
+  plants.misread(copied, 0, each(0, 55), "-")
+  found = findings_on(plants)
+  expect found.all(finding => finding.cause is :undecided and doubts(plants, finding, copied))
+  expect not found.any(finding => finding.details.any(line => line.contains("Exchange the")))
+  expect found.is_empty() or notes_match(found, copied, source)
+}
