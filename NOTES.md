@@ -21,6 +21,7 @@
     values doesn't matter.
 11. Each plant that's suggested for a blank parent fits by the same rules as a declared parent.
 12. Suggesting a blank parent changes no verdict, explanation or exit code.
+13. No plant is exchanged with its parent when its two parents' samples match.
 
 ## Other rules
 - Names and values are compared exactly, with their case, after spaces of any kind are trimmed. But
@@ -49,6 +50,8 @@
 - A swap has to help both with and without the suggestions above it, and has to leave at least one
   of its two plants with a sample that no family rejects. It has to leave both so if a single
   unconfirmed sample would explain all the conflicts that it touches.
+- Rule 13 is about the two sides of the plant's cross, both as declared and as the suggestions above
+  leave them. The samples are as the swaps above leave them.
 - A swapped sample fits its new place if no family rejects it there, and either a relative confirms
   it or the sample that it replaces was rejected.
 - A new parent always has a sample, and replaces one declared parent, for one family at a time.

@@ -3,7 +3,7 @@
 import ./ancestry { Ancestry, Link }
 import ./duplicates
 import ./evidence { Standard }
-import ./inheritance { Cross, Plant, Row }
+import ./inheritance { Plant }
 import ./pedigree
 import ./search { Proposal }
 import ./study { Change, Study }
@@ -86,23 +86,8 @@ spec fn Choice.spares(self, verified: Set<Plant>) -> Bool {
 // declared.
 spec fn Choice.hides_no_match(self, given: Study, before: Study, standard: Standard) -> Bool {
   :swap(a, b) = @change else return true
-  every cross in given.crosses + before.crosses {
-    not is_swapped_with_twin(before.rows, cross, standard, a, b)
-  }
-}
-
-spec fn is_swapped_with_twin(
-  rows: [Row],
-  cross: Cross,
-  standard: Standard,
-  a: Plant,
-  b: Plant,
-) -> Bool {
-  ([one], [other]) = (cross.first, cross.second) else return false
-  if one == other or one >= rows.size or other >= rows.size { return false }
-  ((a == cross.child and (b == one or b == other))
-      or (b == cross.child and (a == one or a == other)))
-    and duplicates.are_alike(rows[one], rows[other], standard)
+  duplicates.is_fair_swap(before.rows, given.crosses, standard, a, b)
+    and duplicates.is_fair_swap(before.rows, before.crosses, standard, a, b)
 }
 
 spec fn leads_to(given: Study, explanations: [Explanation], corrected: Study) -> Bool {
@@ -123,13 +108,21 @@ spec fn is_allowed(change: Change, given: Study, links: [Link]) -> Bool {
 }
 
 // Returns whether the change may be suggested, and if so records its links. Nobody has to accept
-// the earlier suggestions, so a swap also has to help without them.
+// the earlier suggestions, so a swap also has to help without them, and a new parent doesn't excuse
+// a match between the declared ones.
 fn Advice.admit(edit self, change: Change) -> Bool {
   claim if result { is_allowed(change, @given, @lineage.links) }
+  claim if result and change is :swap(a, b) {
+    duplicates.is_fair_swap(@corrected.rows, @given.crosses, @standard, a, b)
+  }
+
   claim (old @lineage.links).is_prefix_of(@lineage.links)
 
   match change {
-    :swap(_, _) => @given.after(change).total_conflicts() < @given.total_conflicts()
+    :swap(a, b) => {
+      @given.after(change).total_conflicts() < @given.total_conflicts()
+        and not duplicates.are_hidden_by_swap(@corrected.rows, @given.crosses, @standard, a, b)
+    }
     :reparent(plants, substitute) => {
       links = plants.map(child => Link { child, parent: substitute.to })
       @lineage = @lineage.with_links(links) else return false
@@ -147,6 +140,7 @@ fn Advice.choice_for(edit self, proposal: Proposal) -> Choice? {
     choice.change == proposal.change
       and choice.improves(@corrected, @standard)
       and choice.spares(@given.verified)
+      and choice.hides_no_match(@given, @corrected, @standard)
       and is_allowed(choice.change, @given, @lineage.links)
   }
 

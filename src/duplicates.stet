@@ -1,6 +1,6 @@
 // Finds samples that seem to come from one plant, as when a tube was filled from the wrong pot.
 import ./evidence { Standard, Tally }
-import ./inheritance { Call, Plant, Row }
+import ./inheritance { Call, Cross, Plant, Row }
 import ./standing
 import ./study { Study }
 
@@ -27,6 +27,29 @@ pub fn are_alike(one: [Call], other: [Call], standard: Standard) -> Bool {
   is_match(one, other, standard) or is_match(other, one, standard)
 }
 
+// Whether the cross's sides are two plants whose samples match, and `parent` is one of them.
+fn is_matching_parent(rows: [Row], cross: Cross, standard: Standard, parent: Plant) -> Bool {
+  ([one], [other]) = (cross.first, cross.second) else return false
+  one != other
+    and (parent == one or parent == other)
+    and are_alike(rows[one], rows[other], standard)
+}
+
+// If one parent's tube was filled from the other, their offspring can pass for the missing parent,
+// and the copy for the offspring. That swap removes the conflicts, but moves a good sample.
+pub fn are_hidden_by_swap(
+  rows: [Row],
+  crosses: [Cross],
+  standard: Standard,
+  a: Plant,
+  b: Plant,
+) -> Bool {
+  claim result != is_fair_swap(rows, crosses, standard, a, b)
+
+  is_matching_parent(rows, crosses[a], standard, b)
+    or is_matching_parent(rows, crosses[b], standard, a)
+}
+
 // The other plants whose samples differ from this one's by no more than reading errors.
 pub fn of(rows: [Row], plant: Plant, standard: Standard) -> List<Plant> {
   var matches = List<Plant>()
@@ -50,4 +73,27 @@ pub fn among_parents(declared: Study, standard: Standard, parents: [Plant]) -> L
       and not standings[parent].is_confirmed_by_offspring
       and not of(declared.rows, parent, standard).is_empty()
   })
+}
+
+// ## What the claims mean
+
+// Whether neither plant is one of two parents of the other whose samples match.
+pub spec fn is_fair_swap(
+  rows: [Row],
+  crosses: [Cross],
+  standard: Standard,
+  a: Plant,
+  b: Plant,
+) -> Bool {
+  opaque
+  every (child, parent) in [(a, b), (b, a)] {
+    if child < crosses.size
+        and (crosses[child].first, crosses[child].second) is ([one], [other])
+        and one < rows.size
+        and other < rows.size {
+      if one != other and [one, other].has(parent) {
+        not are_alike(rows[one], rows[other], standard)
+      }
+    }
+  }
 }

@@ -607,3 +607,20 @@ test "a verified plant's parents can still have been exchanged" {
   expect found(plants, verified: "X1 X2 Y1 Y2").ends_with("Exchange the samples of B and C.")
   expect not found(plants, verified: each("B", "C")).contains("samples of B and C")
 }
+
+test "a new parent for a line doesn't let it be exchanged with one of two declared ones that match" {
+  var plants = Nursery(marker_count: 20)
+  plants.founders("A B C")
+  plants.cross("Line Kid", "A", "B")
+  plants.cross("Witness", "C", "C")
+  plants.declare("Line", "A", "B", selfings: 6)
+  for name in ["A", "B"] { plants.misread(name, 0, 20, "1/1") }
+  plants.misread("C", 0, 20, "2/3")
+  plants.misread("Witness", 0, 20, "3/3")
+  plants.misread("Line", 0, 20, "1/1")
+  plants.misread("Line", 0, 10, "2/2")
+  plants.misread("Kid", 0, 20, "1/1")
+  plants.misread("Kid", 0, 10, "1/2")
+  expect found(plants).contains("Replace A with C as a parent of Line.")
+  expect not found(plants).contains("Exchange the samples")
+}

@@ -1,6 +1,7 @@
 // Looks for single changes that would repair the crosses that are in conflict.
 import parallel
 import ./ancestry { Ancestry }
+import ./duplicates
 import ./evidence { Standard }
 import ./fault { Fault }
 import ./inheritance { Cross, Plant }
@@ -143,7 +144,11 @@ fn assess_swap(
   b: Plant,
 ) -> Proposal? {
   claim if result is some(found) { found.spares(current.verified) }
+  claim if result is not none {
+    duplicates.is_fair_swap(current.rows, current.crosses, standard, a, b)
+  }
 
+  if duplicates.are_hidden_by_swap(current.rows, current.crosses, standard, a, b) { return none }
   proposal = try assess(current, standard, :swap(a, b))
   after = standing.of_samples(current.after(:swap(a, b)), standard)
   cleared = [a, b].filter(plant => standings[plant].is_accused() and not after[plant].is_accused())
@@ -182,6 +187,10 @@ fn may_offer(standings: [Standing], substitute: Substitute) -> Bool {
 // what it repairs, or what the relatives say about its samples.
 pub fn reassess(current: Study, standard: Standard, proposal: Proposal) -> Proposal? {
   claim if result is not none { not current.moves_verified(proposal.change) }
+  claim if result is not none and proposal.change is :swap(a, b) {
+    duplicates.is_fair_swap(current.rows, current.crosses, standard, a, b)
+  }
+
   claim if result is some(fresh) and proposal.spares(current.verified) {
     fresh.spares(current.verified)
   }
