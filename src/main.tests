@@ -1445,3 +1445,85 @@ test "nor is it if the line was selfed from their unsampled hybrid" with scenari
     """
   expect_report(declared, calls, expected, exit_code: 1)
 }
+
+test "a line selfed from an unknown side doesn't confirm its other parent" with scenarios {
+  declared = """
+    plant,parent1,parent2,selfings
+    Elm,Amber,Birch,
+    Iris,Amber,Birch,
+    Fern,Elm,Old Red,1
+    """
+  calls = """
+    sample,m1,m2,m3,m4,m5,m6,m7,m8,m9,m10,m11,m12
+    Amber,A/A,A/A,A/A,A/A,A/A,A/A,G/G,G/G,G/G,G/G,G/G,G/G
+    Birch,A/A,A/A,A/A,A/A,A/A,A/A,A/A,A/A,A/A,A/A,A/A,A/A
+    Elm,G/G,G/G,G/G,G/G,G/G,G/G,A/A,A/A,A/A,A/A,A/A,A/A
+    Iris,A/A,A/A,A/A,A/A,A/A,A/A,A/G,A/G,A/G,A/G,A/G,A/G
+    Fern,A/G,A/G,A/G,A/G,A/G,A/G,A/G,A/G,A/G,A/G,A/G,A/G
+    """
+  expected = """
+    Checked 3 pedigrees against 5 samples and 12 markers.
+      consistent           1
+      reading errors       0
+      in conflict          1
+      not enough evidence  1
+
+    Explanations (each assumes the first suggestion of those above it)
+      1. Mislabeled sample
+         In conflict: Elm.
+         The markers rule out Amber and Birch. No exchange or other parent explains it.
+         Unless both parents are wrong, take a new sample of Elm.
+
+    Not enough evidence
+      Fern: Old Red has no sample. It agrees with Elm at 12 markers.
+
+    Pedigrees as declared
+      plant  parents                        agree  conflict  verdict
+      Elm    Amber x Birch                      0        12  in conflict
+      Iris   Amber x Birch                     12         0  consistent
+      Fern   Elm x Old Red, then 1 selfing      0         0  not enough evidence
+
+    """
+  expect_report(declared, calls, expected, exit_code: 1)
+}
+
+test "nor does that cross confirm the line's own sample" with scenarios {
+  declared = """
+    plant,parent1,parent2,selfings
+    Elm,Amber,Old Red,1
+    Fern,Elm,Coral,
+    Gale,Elm,Coral,
+    """
+  calls = """
+    sample,m1,m2,m3,m4,m5,m6,m7,m8,m9,m10,m11,m12
+    Amber,A/A,A/A,A/A,A/A,A/A,A/A,G/G,G/G,G/G,G/G,G/G,G/G
+    Coral,A/A,A/A,A/A,A/A,A/A,A/A,A/A,A/A,A/A,A/A,A/A,A/A
+    Elm,A/G,A/G,A/G,A/G,A/G,A/G,A/G,A/G,A/G,A/G,G/G,G/G
+    Fern,A/A,A/A,A/A,A/A,A/A,A/A,A/G,A/G,A/G,A/G,A/A,A/A
+    Gale,A/G,A/G,A/G,A/G,A/G,A/G,A/A,A/A,A/A,A/A,A/A,A/A
+    """
+  expected = """
+    Checked 3 pedigrees against 5 samples and 12 markers.
+      consistent           0
+      reading errors       0
+      in conflict          2
+      not enough evidence  1
+
+    Explanations (each assumes the first suggestion of those above it)
+      1. Wrong parent or mislabeled sample
+         In conflict: Fern and Gale.
+         The markers rule out Elm. No exchange or other parent explains it.
+         No relative confirms Elm. To tell which it is, sample again.
+
+    Not enough evidence
+      Elm: Old Red has no sample. It agrees with Amber at 10 markers.
+
+    Pedigrees as declared
+      plant  parents                          agree  conflict  verdict
+      Elm    Amber x Old Red, then 1 selfing      0         0  not enough evidence
+      Fern   Elm x Coral                         10         2  in conflict
+      Gale   Elm x Coral                         10         2  in conflict
+
+    """
+  expect_report(declared, calls, expected, exit_code: 1)
+}
