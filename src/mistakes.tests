@@ -134,3 +134,32 @@ test "a parent's tube that was filled from its mate is named, and no sample is m
   expect not found.any(finding => finding.details.any(line => line.contains("Exchange the")))
   expect found.is_empty() or notes_match(found, copied, source)
 }
+
+// X is from A x B, which its sibling confirms, and its sample is a stray.
+fn with_stray_hybrid(seed: u16, allele_count: Size) -> Nursery {
+  var plants = Nursery(seed, marker_count: 200, allele_count)
+  plants.founders("A B C Stranger")
+  plants.cross("X Sibling", "A", "B")
+  plants.mislabel("X", "Stranger")
+  plants.withhold("Stranger")
+  plants
+}
+
+fn expect_new_sample_of(plants: Nursery, name: Str) {
+  found = findings_on(plants)
+  expect found.any(finding => doubts(plants, finding, name))
+  expect found.all(finding => finding.cause is not :wrong_parent)
+}
+
+test "lines selfed from a stray and an unknown plant don't put the blame on the breeder" (
+  seed: u16,
+) {
+  var rng = random.stream(seed, 5), plants = with_stray_hybrid(seed, allele_count: 2)
+  lines = List.filled_by(Size(1 + rng.below(4)), n => "L{n}").join(" ")
+  selfings = Size(1 + rng.below(3))
+  plants.cross(lines, "X", "C", selfings)
+  plants.withhold("C")
+  (first, second) = each(("X", "C"), ("", "X"))
+  plants.declare(lines, first, second, selfings)
+  expect_new_sample_of(plants, "X")
+}

@@ -252,3 +252,17 @@ pub fn Model.fits_for_blank(self, name: Str) -> List<Text> {
 
   fits.sorted_by(fit => fit.0).map(fit => fit.1)
 }
+
+// Whether the plant has a sample, or each of its lines of descent leads back to one.
+fn Model.is_traced(self, name: Str) -> Bool {
+  if @samples.has(name) { return true }
+  some([first, second, _]) = @pedigrees.get(name) else return false
+  @is_traced(first) and @is_traced(second)
+}
+
+// Whether the plant's cross, if it fits, says anything for `sample`, which is the plant's own or is
+// alone on one side.
+pub fn Model.may_confirm(self, name: Str, _sample: Str) -> Bool {
+  (first, second) = @crossed_parents(name)
+  not @is_selfed(name) or (@is_traced(first) and @is_traced(second))
+}

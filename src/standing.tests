@@ -1,4 +1,6 @@
+import random
 import ./fixtures { pedigree_of, study_of, two_families }
+import ./model { Model }
 import ./nursery { Nursery }
 
 fn names_where(plants: Nursery, is_wanted: fn(Standing) -> Bool) -> Text {
@@ -100,4 +102,55 @@ test "grandparents that stand in for a parent aren't confirmed, since either may
   plants.cross("X", "F1", "C")
   plants.withhold("F1")
   expect unconfirmed(plants) == "A B"
+}
+
+// Eight plants, among which selfed lines, backcrosses, absent samples and copies are all common.
+fn close_relatives(seed: u16) -> Nursery {
+  var rng = random.stream(seed, 0), plants = Nursery(seed, marker_count: 60, allele_count: 3)
+  plants.founders("P0 P1 P2")
+  for n in 3..8 {
+    (first, second) = ("P{rng.below(n)}", "P{rng.below(n)}")
+    selfings: Size = match rng.below(3) {
+      0 => 0
+      1 => 1
+      else => 8
+    }
+
+    plants.cross("P{n}", first, second, selfings)
+    if rng.chance(0.2) { plants.mislabel(first, "P{n}") }
+    if rng.chance(0.1) { plants.declare("P{n}", first, "", selfings) }
+  }
+
+  for _ in 0..2 { plants.withhold("P{rng.below(8)}") }
+  plants.misread("P{rng.below(8)}", 0, rng.below(60), "-")
+  plants
+}
+
+test "a sample is confirmed by the crosses that could tell it from a stray, and by no others" (
+  seed: u16,
+) {
+  plants = close_relatives(seed)
+  (names, given) = (pedigree_of(plants).names, study_of(plants))
+  plain = Model(plants.pedigree_file(), plants.marker_file())
+  for plant, standing in of_samples(given, Standard {}) {
+    witnesses = given.crosses.filter(cross => {
+      (cross.child == plant or cross.first == [plant] or cross.second == [plant])
+        and not Standard {}.is_in_conflict(given.evidence[cross.child])
+        and plain.may_confirm(names[cross.child], names[plant])
+    })
+
+    if witnesses.is_empty() { expect not standing.is_confirmed }
+    if witnesses.all(cross => cross.child == plant) {
+      expect not standing.is_confirmed_by_offspring
+    }
+
+    if witnesses.any(cross => given.evidence[cross.child].both.agreed >= 10) {
+      expect standing.is_confirmed or standing.is_accused()
+    }
+
+    // A cross that fits never counts against a sample.
+    for child in standing.accusers.join([]) {
+      expect Standard {}.is_in_conflict(given.evidence[child])
+    }
+  }
 }
