@@ -40,6 +40,8 @@
 - A marker shows a line's parent if it agrees with both parents, and the line has a value there that
   only that parent has. Each parent needs more such markers than the allowance for the markers read
   in all three. Parents that fall short are named in the order of their samples.
+- A selfed line's cross confirms no sample, not even the line's own, if one of its sides is unknown.
+  Unless it's in conflict, it then counts neither for a sample nor against it.
 - Ancestors that stand in for a parent, and a line that doesn't show both parents, change only the
   verdict. Such a pedigree still counts where a sample is confirmed or a cross is repaired.
 - A change repairs a cross only if most of its conflicts become agreements, not missing calls. No

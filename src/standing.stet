@@ -43,6 +43,23 @@ fn parent_stances(standard: Standard, cross: Cross, found: Evidence) -> List<(Pl
   cross.first.map(plant => (plant, first)) + cross.second.map(plant => (plant, second))
 }
 
+// Whether a cross that fits could have told the sample of one of its plants from a stray.
+fn may_confirm(cross: Cross) -> Bool {
+  // Only where a selfed line still has two different values can it conflict with one side alone.
+  not cross.is_selfed or not (cross.first.is_empty() or cross.second.is_empty())
+}
+
+// What the child's cross says about the sample of each plant in it.
+fn stances(current: Study, standard: Standard, child: Plant) -> List<(Plant, Stance)> {
+  (cross, found) = (current.crosses[child], current.evidence[child])
+  var all = [(child, child_stance(standard, found))] + parent_stances(standard, cross, found)
+  for edit (_, stance) in all {
+    if stance is :supports and not may_confirm(cross) { stance = :neutral }
+  }
+
+  all
+}
+
 // What the crosses of one family say about one sample.
 data Votes { accusers: Set<Plant> = Set(), supporters: Set<Plant> = Set() }
 
@@ -106,11 +123,9 @@ pub fn of_samples(current: Study, standard: Standard) -> List<Standing> {
 
   var votes = List.filled(current.rows.size, Map<Family, Votes>())
   for child, cross in current.crosses {
-    found = current.evidence[child]
     family = family_of(cross)
-    votes[child].get_or_insert(family, Votes {}).add(child, child_stance(standard, found))
-    for (parent, stance) in parent_stances(standard, cross, found) {
-      votes[parent].get_or_insert(family, Votes {}).add(child, stance)
+    for (plant, stance) in stances(current, standard, child) {
+      votes[plant].get_or_insert(family, Votes {}).add(child, stance)
     }
   }
 
