@@ -135,11 +135,11 @@ test "a parent's tube that was filled from its mate is named, and no sample is m
   expect found.is_empty() or notes_match(found, copied, source)
 }
 
-// X is from A x B, which its sibling confirms, and its sample is a stray.
-fn with_stray_hybrid(seed: u16, allele_count: Size) -> Nursery {
+// X is from A x B, whose samples its sibling confirms, and X's own sample is a stray.
+fn with_stray_offspring(seed: u16, allele_count: Size, selfings: Size) -> Nursery {
   var plants = Nursery(seed, marker_count: 200, allele_count)
-  plants.founders("A B C Stranger")
-  plants.cross("X Sibling", "A", "B")
+  plants.founders("A B C D Stranger")
+  plants.cross("X Sibling", "A", "B", selfings)
   plants.mislabel("X", "Stranger")
   plants.withhold("Stranger")
   plants
@@ -154,12 +154,24 @@ fn expect_new_sample_of(plants: Nursery, name: Str) {
 test "lines selfed from a stray and an unknown plant don't put the blame on the breeder" (
   seed: u16,
 ) {
-  var rng = random.stream(seed, 5), plants = with_stray_hybrid(seed, allele_count: 2)
+  var rng = random.stream(seed, 5)
+  var plants = with_stray_offspring(seed, allele_count: 2, selfings: 0)
   lines = List.filled_by(Size(1 + rng.below(4)), n => "L{n}").join(" ")
   selfings = Size(1 + rng.below(3))
   plants.cross(lines, "X", "C", selfings)
   plants.withhold("C")
   (first, second) = each(("X", "C"), ("", "X"))
   plants.declare(lines, first, second, selfings)
+  expect_new_sample_of(plants, "X")
+}
+
+test "nor do lines that were crossed back to an inbred stray, and then selfed" (seed: u16) {
+  var rng = random.stream(seed, 6)
+  var plants = with_stray_offspring(seed, allele_count: 4, selfings: 30)
+  plants.cross("Hybrid", "C", "X")
+  if rng.chance(0.5) { plants.cross("Other", "D", "X") }
+  lines = List.filled_by(Size(1 + rng.below(4)), n => "L{n}").join(" ")
+  (first, second) = each(("Hybrid", "X"), ("X", "Hybrid"))
+  plants.cross(lines, first, second, selfings: 30)
   expect_new_sample_of(plants, "X")
 }

@@ -262,7 +262,26 @@ fn Model.is_traced(self, name: Str) -> Bool {
 
 // Whether the plant's cross, if it fits, says anything for `sample`, which is the plant's own or is
 // alone on one side.
-pub fn Model.may_confirm(self, name: Str, _sample: Str) -> Bool {
+pub fn Model.may_confirm(self, name: Str, sample: Str) -> Bool {
   (first, second) = @crossed_parents(name)
-  not @is_selfed(name) or (@is_traced(first) and @is_traced(second))
+  if not @is_selfed(name) { return true }
+  if not @is_traced(first) or not @is_traced(second) { return false }
+  if sample == name or @sampled_for(first) == @sampled_for(second) { return true }
+  is_first = @sampled_for(first).keys() == ["{sample}"]
+  if is_first { @shows(name, first, second) } else { @shows(name, second, first) }
+}
+
+// Whether the line has more values that point to `parent` than reading errors would give it.
+fn Model.shows(self, name: Str, parent: Str, mate: Str) -> Bool {
+  cells = @samples.get(name) else panic("only a sample shows a parent")
+  var compared = 0, showing = 0
+  for marker, cell in cells {
+    call = call_in(cell) else continue
+    if not @is_read(parent, marker) or not @is_read(mate, marker) { continue }
+    compared += 1
+    fits = @could_be_bred(name, marker).has(call)
+    if fits and @points_to(call, parent, mate, marker) { showing += 1 }
+  }
+
+  is_above_allowance(showing, compared)
 }
