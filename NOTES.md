@@ -22,6 +22,7 @@
 11. Each plant that's suggested for a blank parent fits by the same rules as a declared parent.
 12. Suggesting a blank parent changes no verdict, explanation or exit code.
 13. No plant is exchanged with its parent when its two parents' samples match.
+14. A sample is never confirmed by an offspring selfed from two different sides that doesn't show it.
 
 ## Other rules
 - Names and values are compared exactly, with their case, after spaces of any kind are trimmed. But
@@ -42,8 +43,9 @@
   in all three. Parents that fall short are named in the order of their samples.
 - A selfed line's cross confirms no sample, not even the line's own, if one of its sides is unknown.
   Unless it's in conflict, it then counts neither for a sample nor against it.
-- Ancestors that stand in for a parent, and a line that doesn't show both parents, change only the
-  verdict. Such a pedigree still counts where a sample is confirmed or a cross is repaired.
+- A pedigree that lacks evidence because ancestors stand in for a parent, or because a line doesn't
+  show both parents, still counts where a cross is repaired. It can still confirm the plant's own
+  sample, and that of a parent that's alone on its side, apart from rule 14.
 - A change repairs a cross only if most of its conflicts become agreements, not missing calls. No
   suggestion puts another cross in conflict.
 - A selfing is turned into a cross only if both of its new sides can be compared.

@@ -272,12 +272,20 @@ fn is_rejected(current: Study, cross: Cross) -> Bool {
   Standard {}.is_in_conflict(current.evidence[cross.child])
 }
 
-// Whether one of the parent's offspring agrees with it, and all that plant's siblings fit too.
+// Whether the offspring agrees with the parent, in a way that a stray wouldn't have.
+fn is_witness(current: Study, cross: Cross, parent: Plant) -> Bool {
+  found = current.evidence[cross.child]
+  has_to_show = cross.is_selfed and cross.first != cross.second
+  found.both.agreed >= 10
+    and (not has_to_show or Standard {}.is_parent_shown(current.rows, cross, found, parent))
+}
+
+// Whether one of the parent's offspring is a witness for it, and all that plant's siblings fit too.
 fn has_sound_family(current: Study, parent: Plant) -> Bool {
   offspring = offspring_of(current, parent)
   offspring.any(cross => {
     siblings = offspring.filter(other => standing.family_of(other) == standing.family_of(cross))
-    current.evidence[cross.child].both.agreed >= 10
+    is_witness(current, cross, parent)
       and not siblings.any(sibling => is_rejected(current, sibling))
   })
 }
@@ -327,6 +335,8 @@ test "a blamed parent that matches another plant is doubted, unless its offsprin
 }
 
 test "even if a suggestion above it takes those offspring away" { expect_fair_findings(2078) }
+
+test "and an offspring that fits may be no witness" { expect_fair_findings(each(97, 33049)) }
 
 // The names of some of the sampled plants, from a few to nearly all.
 fn some_samples(plants: Nursery, seed: u16) -> List<Text> {

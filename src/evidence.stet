@@ -285,6 +285,28 @@ fn is_shown(rows: [Row], cross: Cross, own: [Plant], other: [Plant], allowance: 
   count > allowance
 }
 
+// Whether the line shows `parent`, which is one side of its cross.
+pub fn Standard.is_parent_shown(
+  self,
+  rows: [Row],
+  cross: Cross,
+  evidence: Evidence,
+  parent: Plant,
+) -> Bool {
+  proved require evidence.is_for(rows, cross)
+
+  claim if cross.first == [parent] { result == @shows(rows, cross, cross.first, cross.second) }
+  claim if cross.first != [parent] { result == @shows(rows, cross, cross.second, cross.first) }
+
+  prove evidence.both.size() == fully_read_count(rows, cross)
+  allowance = @allowance(evidence.both.read())
+  if cross.first == [parent] {
+    is_shown(rows, cross, cross.first, cross.second, allowance)
+  } else {
+    is_shown(rows, cross, cross.second, cross.first, allowance)
+  }
+}
+
 pub fn Standard.shortfall(self, rows: [Row], cross: Cross, evidence: Evidence) -> Shortfall? {
   proved require evidence.is_for(rows, cross)
 

@@ -43,18 +43,25 @@ fn parent_stances(standard: Standard, cross: Cross, found: Evidence) -> List<(Pl
   cross.first.map(plant => (plant, first)) + cross.second.map(plant => (plant, second))
 }
 
-// Whether a cross that fits could have told the sample of one of its plants from a stray.
-fn may_confirm(cross: Cross) -> Bool {
-  // Only where a selfed line still has two different values can it conflict with one side alone.
-  not cross.is_selfed or not (cross.first.is_empty() or cross.second.is_empty())
+// Whether the child's cross, which fits, could have told this plant's sample from a stray.
+fn may_confirm(current: Study, standard: Standard, child: Plant, plant: Plant) -> Bool {
+  // A selfed line can get both of its values from either side, so one side can hide the other.
+  cross = current.crosses[child]
+  if not cross.is_selfed { return true }
+  if cross.first.is_empty() or cross.second.is_empty() { return false }
+  plant == child
+    or cross.first == cross.second
+    or standard.is_parent_shown(current.rows, cross, current.evidence[child], plant)
 }
 
 // What the child's cross says about the sample of each plant in it.
 fn stances(current: Study, standard: Standard, child: Plant) -> List<(Plant, Stance)> {
   (cross, found) = (current.crosses[child], current.evidence[child])
   var all = [(child, child_stance(standard, found))] + parent_stances(standard, cross, found)
-  for edit (_, stance) in all {
-    if stance is :supports and not may_confirm(cross) { stance = :neutral }
+  for edit (plant, stance) in all {
+    if stance is :supports and not may_confirm(current, standard, child, plant) {
+      stance = :neutral
+    }
   }
 
   all
