@@ -1615,3 +1615,43 @@ test "a selfed line that shows its parent still confirms it" with scenarios {
     """
   expect_report(declared, calls, expected, exit_code: 1)
 }
+
+test "a parent's tube that was filled from its offspring isn't confirmed by it" with scenarios {
+  declared = """
+    plant,parent1,parent2,selfings
+    Elm,Amber,Birch,
+    Fern,Amber,Coral,
+    Gale,Amber,Coral,
+    """
+  calls = """
+    sample,m1,m2,m3,m4,m5,m6,m7,m8,m9,m10,m11,m12
+    Amber,1/3,1/3,1/3,1/3,1/3,1/3,1/3,1/3,1/3,1/3,1/3,1/3
+    Birch,3/3,3/3,3/3,3/3,3/3,3/3,3/3,3/3,3/3,3/3,3/3,3/3
+    Coral,4/4,4/4,4/4,4/4,4/4,4/4,4/4,4/4,4/4,4/4,4/4,4/4
+    Elm,1/3,1/3,1/3,1/3,1/3,1/3,1/3,1/3,1/3,1/3,1/3,1/3
+    Fern,2/4,2/4,2/4,2/4,2/4,2/4,1/4,1/4,1/4,1/4,1/4,1/4
+    Gale,1/4,1/4,1/4,1/4,1/4,1/4,2/4,2/4,2/4,2/4,2/4,2/4
+    """
+  expected = """
+    Checked 3 pedigrees against 6 samples and 12 markers.
+      consistent           1
+      reading errors       0
+      in conflict          2
+      not enough evidence  0
+
+    Explanations (each assumes the first suggestion of those above it)
+      1. Wrong parent or mislabeled sample
+         In conflict: Fern and Gale.
+         The markers rule out Amber. No exchange or other parent explains it.
+         No relative confirms Amber. To tell which it is, sample again.
+         The sample of Amber matches Elm, and may be a duplicate.
+
+    Pedigrees as declared
+      plant  parents        agree  conflict  verdict
+      Elm    Amber x Birch     12         0  consistent
+      Fern   Amber x Coral      6         6  in conflict
+      Gale   Amber x Coral      6         6  in conflict
+
+    """
+  expect_report(declared, calls, expected, exit_code: 1)
+}
