@@ -175,3 +175,17 @@ test "nor do lines that were crossed back to an inbred stray, and then selfed" (
   plants.cross(lines, first, second, selfings: 30)
   expect_new_sample_of(plants, "X")
 }
+
+test "a parent's tube that was filled from its offspring is named, and no breeder is blamed" (
+  seed: u16,
+) {
+  var rng = random.stream(seed, 7), plants = two_parents(seed)
+  plants.founders("C")
+  plants.cross("Source", "A", if rng.chance(0.8) { "B" } else { "C" }, selfings: Size(rng.below(3)))
+  plants.cross(List.filled_by(Size(1 + rng.below(5)), n => "K{n}").join(" "), "A", "C")
+  plants.mislabel("A", "Source")
+  plants.misread("A", 0, each(0, 55), "-")
+  found = findings_on(plants)
+  expect found.all(finding => finding.cause is not :wrong_parent)
+  expect found.is_empty() or notes_match(found, "A", "Source")
+}

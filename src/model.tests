@@ -263,6 +263,7 @@ fn Model.is_traced(self, name: Str) -> Bool {
 // Whether the plant's cross, if it fits, says anything for `sample`, which is the plant's own or is
 // alone on one side.
 pub fn Model.may_confirm(self, name: Str, sample: Str) -> Bool {
+  if sample != name and (@matches(name, sample) or @matches(sample, name)) { return false }
   (first, second) = @crossed_parents(name)
   if not @is_selfed(name) { return true }
   if not @is_traced(first) or not @is_traced(second) { return false }
@@ -284,4 +285,22 @@ fn Model.shows(self, name: Str, parent: Str, mate: Str) -> Bool {
   }
 
   is_above_allowance(showing, compared)
+}
+
+// Whether the other sample has most of this one's calls, and differs only by reading errors.
+fn Model.matches(self, name: Str, other: Str) -> Bool {
+  (some(cells), some(others)) =
+    (@samples.get(name), @samples.get(other)) else panic("only samples match")
+  var are_same = List<Bool>(), unread = 0
+  for marker, cell in cells {
+    (a, b) = call_in(cell) else continue
+    if call_in(others[marker]) is some(call) {
+      are_same.push(call == (a, b) or call == (b, a))
+    } else {
+      unread += 1
+    }
+  }
+
+  agreed = are_same.count(is_same => is_same)
+  agreed >= 10 and agreed > unread and not has_too_many_conflicts(are_same)
 }
