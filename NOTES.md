@@ -22,7 +22,8 @@
 11. Each plant that's suggested for a blank parent fits by the same rules as a declared parent.
 12. Suggesting a blank parent changes no verdict, explanation or exit code.
 13. No plant is exchanged with its parent when its two parents' samples match.
-14. A sample is never confirmed by an offspring selfed from two different sides that doesn't show it.
+14. A sample is never confirmed by an offspring that matches it, or by an offspring selfed from two
+    different sides that doesn't show it.
 
 ## Other rules
 - Names and values are compared exactly, with their case, after spaces of any kind are trimmed. But
@@ -54,6 +55,7 @@
 - A swap has to help both with and without the suggestions above it, and has to leave at least one
   of its two plants with a sample that no family rejects. It has to leave both so if a single
   unconfirmed sample would explain all the conflicts that it touches.
+- For rules 13 and 14, two samples match if either would be called a duplicate of the other.
 - Rule 13 is about the two sides of the plant's cross, both as declared and as the suggestions above
   leave them. The samples are as the swaps above leave them.
 - A swapped sample fits its new place if no family rejects it there, and either a relative confirms

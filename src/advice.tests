@@ -277,6 +277,7 @@ fn is_witness(current: Study, cross: Cross, parent: Plant) -> Bool {
   found = current.evidence[cross.child]
   has_to_show = cross.is_selfed and cross.first != cross.second
   found.both.agreed >= 10
+    and not duplicates.are_alike(current.rows[parent], current.rows[cross.child], Standard {})
     and (not has_to_show or Standard {}.is_parent_shown(current.rows, cross, found, parent))
 }
 

@@ -1,5 +1,4 @@
 // Groups the conflicts that no suggestion removes, by the sample or the family that they surround.
-import ./duplicates
 import ./evidence { Evidence, Standard }
 import ./inheritance { Cross, Plant }
 import ./standing { Family, Standing }
@@ -144,7 +143,7 @@ fn in_family(
   })
 
   accused: List<Plant> = if is_whole_family { parents } else { plants + parents }
-  copies = duplicates.among_parents(declared, standard, parents)
+  copies = standing.possible_copies(declared, standard, parents)
   Cluster.family(FamilyCluster {
     plants,
     ruled_out: excluded,

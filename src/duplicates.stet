@@ -1,8 +1,6 @@
 // Finds samples that seem to come from one plant, as when a tube was filled from the wrong pot.
 import ./evidence { Standard, Tally }
 import ./inheritance { Call, Cross, Plant, Row }
-import ./standing
-import ./study { Study }
 
 // A match has to cover most of the sample's calls, or a nearly blank one would match by chance.
 fn is_match(sample: [Call], other: [Call], standard: Standard) -> Bool {
@@ -58,21 +56,6 @@ pub fn of(rows: [Row], plant: Plant, standard: Standard) -> List<Plant> {
   }
 
   matches
-}
-
-// The parents whose samples may be duplicates. A plant's own parents can't tell its sample from a
-// sibling's, so only its offspring or a new sample can clear it. `declared` has no suggested parent
-// in it.
-pub fn among_parents(declared: Study, standard: Standard, parents: [Plant]) -> List<Plant> {
-  claim study.are_unverified(result, declared.verified)
-
-  standings = standing.of_samples(declared, standard)
-  parents.filter(parent => {
-    parent < declared.rows.size
-      and not standings[parent].is_verified
-      and not standings[parent].is_confirmed_by_offspring
-      and not of(declared.rows, parent, standard).is_empty()
-  })
 }
 
 // ## What the claims mean

@@ -171,7 +171,7 @@ pub fn all(family: Pedigree, suggested: Advice, has_resample_file: Bool = false)
   var declared = suggested.given  // This gets each swap, and no new parent.
   for explanation in suggested.explanations {
     var finding = of_explanation(family, explanation, standings)
-    for parent in duplicates.among_parents(declared, standard, finding.blamed) {
+    for parent in standing.possible_copies(declared, standard, finding.blamed) {
       finding.doubtful.push_unique(parent)
     }
 

@@ -176,16 +176,29 @@ test "nor do lines that were crossed back to an inbred stray, and then selfed" (
   expect_new_sample_of(plants, "X")
 }
 
-test "a parent's tube that was filled from its offspring is named, and no breeder is blamed" (
-  seed: u16,
-) {
+fn expect_copy_of_offspring_is_named(seed: u16, unread: Size) {
   var rng = random.stream(seed, 7), plants = two_parents(seed)
   plants.founders("C")
   plants.cross("Source", "A", if rng.chance(0.8) { "B" } else { "C" }, selfings: Size(rng.below(3)))
-  plants.cross(List.filled_by(Size(1 + rng.below(5)), n => "K{n}").join(" "), "A", "C")
+  siblings = List.filled_by(Size(1 + rng.below(5)), n => "K{n}")
+  plants.cross(siblings.join(" "), "A", "C")
   plants.mislabel("A", "Source")
-  plants.misread("A", 0, each(0, 55), "-")
+  plants.misread("A", 0, unread, "-")
   found = findings_on(plants)
   expect found.all(finding => finding.cause is not :wrong_parent)
-  expect found.is_empty() or notes_match(found, "A", "Source")
+
+  // With few markers, another offspring can fit the copy by chance, and so confirm it.
+  if found.sum(finding => finding.plants.size) == siblings.size {
+    expect notes_match(found, "A", "Source")
+  }
+}
+
+test "a parent's tube that was filled from its offspring is named, and no breeder is blamed" (
+  seed: u16,
+) {
+  expect_copy_of_offspring_is_named(seed, unread: each(0, 55))
+}
+
+test "nor is a breeder blamed if a half sibling happens to fit that copy" {
+  expect_copy_of_offspring_is_named(each(394, 575), unread: 55)
 }

@@ -1,5 +1,6 @@
 // What a plant's relatives say about its sample. A wrong parent spoils one family, but a mislabeled
 // sample spoils the plant's own cross and every family that it's a parent of.
+import ./duplicates
 import ./evidence { Evidence, Standard, Tally }
 import ./inheritance { Cross, Plant, Side }
 import ./study { Study }
@@ -45,6 +46,11 @@ fn parent_stances(standard: Standard, cross: Cross, found: Evidence) -> List<(Pl
 
 // Whether the child's cross, which fits, could have told this plant's sample from a stray.
 fn may_confirm(current: Study, standard: Standard, child: Plant, plant: Plant) -> Bool {
+  // A sample always agrees with a copy of itself.
+  if plant != child and duplicates.are_alike(current.rows[plant], current.rows[child], standard) {
+    return false
+  }
+
   // A selfed line can get both of its values from either side, so one side can hide the other.
   cross = current.crosses[child]
   if not cross.is_selfed { return true }
@@ -138,5 +144,20 @@ pub fn of_samples(current: Study, standard: Standard) -> List<Standing> {
 
   current.crosses.map(cross => {
     standing_from(votes[cross.child], family_of(cross), current.verified.has(cross.child))
+  })
+}
+
+// The parents whose samples may be duplicates. A plant's own parents can't tell its sample from a
+// sibling's, so only its offspring or a new sample can clear it. `declared` has no suggested parent
+// in it.
+pub fn possible_copies(declared: Study, standard: Standard, parents: [Plant]) -> List<Plant> {
+  claim study.are_unverified(result, declared.verified)
+
+  standings = of_samples(declared, standard)
+  parents.filter(parent => {
+    parent < declared.rows.size
+      and not standings[parent].is_verified
+      and not standings[parent].is_confirmed_by_offspring
+      and not duplicates.of(declared.rows, parent, standard).is_empty()
   })
 }
