@@ -1,12 +1,13 @@
 // The rules in NOTES.md, tried on small nurseries that are full of mistakes.
 import random
 import ./duplicates
+import ./fault { Fault }
 import ./findings
 import ./fixtures { advice_of, pedigree_of, results_in, study_of }
 import ./inheritance { Cross }
 import ./model { Model }
 import ./nursery { Nursery }
-import ./pedigree
+import ./pedigree { Substitute }
 import ./report { Report }
 import ./standing
 
@@ -428,4 +429,71 @@ test "one search finds any number of swaps between plants that have no offspring
   }
 
   expect conflicts_after_one_search(plants) == 0
+}
+
+// Selfed lines from P0 x P1, on so few markers that sisters and other varieties often fit by
+// chance. P0's sample is a stray, and an exchange may hide a relative's word for P1.
+fn with_stray_parent(seed: u16) -> Nursery {
+  var rng = random.stream(seed, 7), plants = Nursery(seed, marker_count, allele_count: 2)
+  plants.inbred_founders("P0 P1 P2 P3 P4 P5 Stranger")
+  plants.cross(List.filled_by(Size(2 + rng.below(5)), n => "L{n}").join(" "), "P0", "P1", 6)
+  if rng.chance(0.5) {
+    plants.cross("Kid", "P1", "P2")
+    plants.cross("Other", "P3", "P4")
+    if rng.chance(0.5) { plants.exchange("Kid", "Other") }
+  }
+
+  plants.mislabel("P0", "Stranger")
+  plants.withhold("Stranger")
+  plants
+}
+
+// Whether the cross is in conflict, and the parent's mate isn't alone at fault.
+fn rejects(current: Study, cross: Cross, parent: Plant) -> Bool {
+  found = current.evidence[cross.child]
+  (first, second) = (Standard {}.rejects(found.first), Standard {}.rejects(found.second))
+  is_rejected(current, cross)
+    and ((cross.first.has(parent) and (first or not second))
+      or (cross.second.has(parent) and (second or not first)))
+}
+
+// `declared` has the swaps above the choice, and `current` has the new parents too.
+fn expect_fair_replacement(declared: Study, current: Study, choice: Choice) {
+  :reparent(_, Substitute { from, to, .. }) = choice.change else return
+  parent = standing.of_samples(declared, Standard {}).get(from) else return
+  if parent.is_confirmed { return }
+  rejecting = declared.crosses.filter(cross => rejects(declared, cross, from))
+  expect not rejecting.any(cross => cross.child == to)
+
+  after = current.after(choice.change)
+  for _, siblings in rejecting.group_by(cross => standing.family_of(cross)) {
+    repaired = siblings.count(cross => {
+      (before, now) = (current.crosses[cross.child], after.crosses[cross.child])
+      is_rejected(current, before)
+        and Fault(current.rows, before, Standard {}).is_repaired_by(after.rows, now)
+    })
+
+    if 0 < repaired < siblings.size { expect choice.suspects.has(from) }
+  }
+}
+
+fn expect_fair_replacements(plants: Nursery) {
+  suggested = advice_of(plants)
+  var current = suggested.given
+  for explanation in suggested.explanations {
+    declared = Study(current.rows, suggested.given.parentages)
+    for choice in explanation.choices { expect_fair_replacement(declared, current, choice) }
+    current = current.after(explanation.choices[0].change)
+  }
+}
+
+test "an unconfirmed parent gives way to no offspring that rejects it, and stays in doubt" (
+  seed: u16,
+) {
+  expect_fair_replacements(with_stray_parent(seed))
+  expect_fair_replacements(careless_nursery(seed))
+}
+
+test "even if a suggestion above has given that offspring another parent" {
+  expect_fair_replacements(with_stray_parent(each(143, 173, 260, 433)))
 }

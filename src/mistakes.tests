@@ -107,10 +107,7 @@ fn notes_match(found: [Finding], name: Str, other: Str) -> Bool {
 // A and B, which are inbred half of the time.
 fn two_parents(seed: u16) -> Nursery {
   var rng = random.stream(seed, 3), plants = Nursery(seed)
-  selfings: Size = if rng.chance(0.5) { 0 } else { 30 }
-  plants.founders("A B")
-  for name in ["A", "B"] { plants.cross(name, name, name, selfings) }
-  plants.declare("A B", "", "")
+  if rng.chance(0.5) { plants.founders("A B") } else { plants.inbred_founders("A B") }
   plants
 }
 

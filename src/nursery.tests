@@ -35,6 +35,12 @@ pub fn Nursery.founders(edit self, names: Str) {
   }
 }
 
+pub fn Nursery.inbred_founders(edit self, names: Str) {
+  @founders(names)
+  for name in names.words() { @cross(name, name, name, selfings: 30) }
+  @declare(names, "", "")
+}
+
 fn gamete(edit rng: random.Rng, call: (Int, Int)) -> Int {
   if rng.chance(0.5) { call.0 } else { call.1 }
 }
