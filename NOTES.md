@@ -24,6 +24,8 @@
 13. No plant is exchanged with its parent when its two parents' samples match.
 14. A sample is never confirmed by an offspring that matches it, or by an offspring selfed from two
     different sides that doesn't show it.
+15. A parent that no declared relative or new sample confirms is never replaced by an offspring that
+    rejects it.
 
 ## Other rules
 - Names and values are compared exactly, with their case, after spaces of any kind are trimmed. But
@@ -61,7 +63,9 @@
 - A swapped sample fits its new place if no family rejects it there, and either a relative confirms
   it or the sample that it replaces was rejected.
 - A new parent always has a sample, and replaces one declared parent, for one family at a time.
-  An unconfirmed sample isn't replaced by an offspring that rejects it too.
+- An offspring rejects a parent if its cross is in conflict, unless only the other side is ruled out.
+- Rule 15, and the doubt about a parent that's replaced for only some of the siblings that reject
+  it, are about a parent that has a sample. Siblings share both sides of their declared cross.
 - An unverified sample that two families reject and none confirms is suspect. The plant's own cross
   counts as a family. A suspect isn't offered as a parent, and new parents are suggested around it
   only if each of those families has one that fits.

@@ -42,6 +42,7 @@ pub type Advice {
   pub readonly lineage: Ancestry,
   pub readonly given: Study,
   pub readonly corrected: Study,  // The study after the first choice of each explanation.
+  declared: Study,                // The same, with only the swaps, and no new parent.
   pub readonly explanations: List<Explanation>,
 }
   claim every explanation in @explanations {
@@ -50,6 +51,7 @@ pub type Advice {
 
   // No suggestion moves a verified sample, or suspects one.
   claim identical(@corrected.verified, @given.verified)
+  claim identical(@declared.verified, @given.verified)
   claim every explanation in @explanations {
     every choice in explanation.choices { choice.spares(@given.verified) }
   }
@@ -146,7 +148,7 @@ fn Advice.choice_for(edit self, proposal: Proposal) -> Choice? {
 
   claim (old @lineage.links).is_prefix_of(@lineage.links)
 
-  fresh = try search.reassess(@corrected, @standard, proposal)
+  fresh = try search.reassess(@corrected, @declared, @standard, proposal)
   if fresh.repaired != proposal.repaired or not @admit(proposal.change) { return none }
   Choice {
     change: proposal.change,
@@ -181,6 +183,7 @@ fn Advice.consider(edit self, best: Proposal, lesser: [Proposal]) -> Bool {
   })
 
   @corrected = after
+  if best.change is :swap(_, _) { @declared = @declared.after(best.change) }
   true
 }
 
@@ -192,7 +195,7 @@ fn Advice.search_once(edit self) {
   claim (old @lineage.links).is_prefix_of(@lineage.links)
 
   searched = copy @corrected.evidence
-  proposals = search.proposals(@corrected, @standard, @lineage)
+  proposals = search.proposals(@corrected, @declared, @standard, @lineage)
   var waiting = Set<Plant>(), settled = Set<Plant>(), has_swapped = false
   for rank, proposal in proposals {
     if proposal.change is :swap(a, b) and (settled.has(a) or settled.has(b)) { continue }
@@ -217,7 +220,15 @@ pub fn advise(take given: Study, take lineage: Ancestry, standard: Standard) -> 
   claim identical(result.given, old given) and result.standard == standard
   claim (old lineage.links).is_prefix_of(result.lineage.links)
 
-  var advice = Advice { standard, lineage, given, corrected: given, explanations: [] }
+  var advice = Advice {
+    standard,
+    lineage,
+    given,
+    corrected: given,
+    declared: given,
+    explanations: [],
+  }
+
   loop {
     count = advice.explanations.size
     advice.search_once()

@@ -403,6 +403,7 @@ fn conflicts_after_one_search(plants: Nursery) -> Int {
     lineage: pedigree_of(plants).ancestry,
     given,
     corrected: given,
+    declared: given,
     explanations: [],
   }
 

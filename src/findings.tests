@@ -624,3 +624,52 @@ test "a new parent for a line doesn't let it be exchanged with one of two declar
   expect found(plants).contains("Replace A with C as a parent of Line.")
   expect not found(plants).contains("Exchange the samples")
 }
+
+// L1 and L2 are declared from A x B. L1 is really from C x B, and L2 from a plant with no sample.
+fn with_split_family() -> Nursery {
+  var plants = Nursery()
+  plants.founders("A B C D Stranger")
+  plants.cross("L1", "C", "B")
+  plants.cross("L2", "Stranger", "B")
+  plants.cross("K1 K2", "C", "D")
+  plants.declare("L1 L2", "A", "B")
+  plants.withhold("Stranger")
+  plants
+}
+
+const doubted_replacement = """
+  Wrong parent or mislabeled sample
+  In conflict: L1.
+  Replace A with C as a parent of L1.
+  Or the sample of A is a stray, since this doesn't show where it belongs.
+  """
+
+const sure_replacement =
+  "Wrong parent\nIn conflict: L1.\nReplace A with C as a parent of L1.\nWrong"
+
+test "a new parent for only some of the siblings leaves a doubt, unless the old one is verified" {
+  expect found(with_split_family()).starts_with(doubted_replacement)
+  expect found(with_split_family(), verified: "A").starts_with(sure_replacement)
+}
+
+test "the last of those siblings is in the same doubt, though the others have new parents by then" {
+  var plants = with_split_family()
+  plants.cross("L2", "D", "B")
+  plants.declare("L2", "A", "B")
+  expect found(plants).count("Or the sample of A is a stray") == 2
+}
+
+test "an offspring that an exchange above brings back lifts that doubt" {
+  var plants = with_split_family()
+  plants.founders("E")
+  plants.cross("Kid", "A", "E")
+  plants.exchange("Kid", "K1")
+  expect found(plants).contains("Exchange the samples of K1 and Kid.\n{sure_replacement}")
+}
+
+test "but one that was only suggested for the parent doesn't" {
+  var plants = with_split_family()
+  plants.cross("Z1 Z2", "A", "D")
+  plants.declare("Z1 Z2", "C", "D")
+  expect found(plants).contains("Replace C with A as a parent of Z1 and Z2.\n{doubted_replacement}")
+}

@@ -176,16 +176,38 @@ fn swap_proposals(current: Study, standard: Standard, standings: [Standing]) -> 
 }
 
 // A plant has many of its parent's values, so it can pass for that parent among its siblings. If it
-// rejects the parent's sample too, and nothing confirms that sample, a stray explains more.
-fn may_offer(standings: [Standing], substitute: Substitute) -> Bool {
+// rejects the parent's sample too, and nothing confirms that sample, a stray explains more. That's
+// judged `as_declared`, since a new parent that fits by chance would hide who rejects the sample.
+fn may_offer(standings: [Standing], as_declared: [Standing], substitute: Substitute) -> Bool {
   if standings[substitute.to].is_suspect() { return false }
-  replaced = standings.get(substitute.from) else return true  // It has no sample.
+  replaced = as_declared.get(substitute.from) else return true  // It has no sample.
   replaced.is_confirmed or not replaced.is_accused_by_all([substitute.to])
 }
 
+// Whether nothing confirms the parent's sample, and only some of the siblings that reject it are
+// repaired. A stray would explain them all, and another plant can fit a few by chance.
+fn leaves_in_doubt(as_declared: [Standing], parent: Plant, repaired: [Plant]) -> Bool {
+  claim if result {
+    parent < as_declared.size and not as_declared[parent].is_confirmed
+  }
+
+  replaced = as_declared.get(parent) else return false  // It has no sample.
+  not replaced.is_confirmed and replaced.accusers.any(siblings => {
+    0 < siblings.count(plant => repaired.has(plant)) < siblings.size
+  })
+}
+
 // Assesses a proposal again, since the suggestions that were made after the search may have changed
-// what it repairs, or what the relatives say about its samples.
-pub fn reassess(current: Study, standard: Standard, proposal: Proposal) -> Proposal? {
+// what it repairs, or what the relatives say about its samples. `declared` has the same samples as
+// `current`, and the parents before any suggestion, here and below.
+pub fn reassess(
+  current: Study,
+  declared: Study,
+  standard: Standard,
+  proposal: Proposal,
+) -> Proposal? {
+  proved require identical(current.verified, declared.verified)
+
   claim if result is not none { not current.moves_verified(proposal.change) }
   claim if result is not none and proposal.change is :swap(a, b) {
     duplicates.is_fair_swap(current.rows, current.crosses, standard, a, b)
@@ -204,9 +226,15 @@ pub fn reassess(current: Study, standard: Standard, proposal: Proposal) -> Propo
   match proposal.change {
     :swap(a, b) => assess_swap(current, standard, standings, a, b)
     :reparent(_, substitute) => {
-      if not may_offer(standings, substitute) { return none }
+      as_declared = standing.of_samples(declared, standard)
+      if not may_offer(standings, as_declared, substitute) { return none }
       fresh = try assess(current, standard, proposal.change)
-      Proposal { ..fresh, suspects: proposal.suspects }
+      var suspects = copy proposal.suspects
+      if leaves_in_doubt(as_declared, substitute.from, fresh.repaired) {
+        suspects.push_unique(substitute.from)
+      }
+
+      Proposal { ..fresh, suspects }
     }
   }
 }
@@ -297,6 +325,7 @@ fn parent_proposals(
   current: Study,
   standard: Standard,
   standings: [Standing],
+  as_declared: [Standing],
   lineage: Ancestry,
 ) -> List<Proposal> {
   proved require standing.vouch_for(standings, current.verified)
@@ -307,7 +336,7 @@ fn parent_proposals(
   found = parallel.map(children, child => corrections_for(current, standard, lineage, child))
   var suited = Map<(Substitute, List<Plant>), Set<Plant>>()
   for correction in found.flat_map(each => each) {
-    if not may_offer(standings, correction.substitute) { continue }
+    if not may_offer(standings, as_declared, correction.substitute) { continue }
     parents = current.parentages[correction.plant].parents()
     suited.get_or_insert((correction.substitute, parents), Set()).add(correction.plant)
   }
@@ -321,11 +350,17 @@ fn parent_proposals(
 
 // The best come first. They're ranked by the crosses that they repair before the conflicts that
 // they leave, since a few conflicts more or less may be reading errors.
-pub fn proposals(current: Study, standard: Standard, lineage: Ancestry) -> List<Proposal> {
+pub fn proposals(
+  current: Study,
+  declared: Study,
+  standard: Standard,
+  lineage: Ancestry,
+) -> List<Proposal> {
   claim all_spare(result, current.verified)
 
   standings = standing.of_samples(current, standard)
+  as_declared = standing.of_samples(declared, standard)
   found = swap_proposals(current, standard, standings)
-    + parent_proposals(current, standard, standings, lineage)
+    + parent_proposals(current, standard, standings, as_declared, lineage)
   found.sorted_by(proposal => (-proposal.repaired.size, proposal.conflicts_after))
 }
