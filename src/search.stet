@@ -130,19 +130,23 @@ fn swaps_for(current: Study, standard: Standard, plant: Plant) -> List<(Plant, P
 
 // Whether a single stray sample would explain the conflicts of all these plants. That's simpler
 // than a swap which leaves a sample rejected, since it takes a second mistake to explain that.
-fn is_one_stray_enough(standings: [Standing], plants: [Plant]) -> Bool {
-  standings.any(each => not each.is_confirmed and each.is_accused_by_all(plants))
+fn is_one_stray_enough(current: Study, standard: Standard, plants: [Plant]) -> Bool {
+  cross = current.crosses[plants[0]]
+  ([cross.child] + cross.parents()).any(member => {
+    if not plants.all(plant => current.crosses[plant].involves(member)) { return false }
+    stray = standing.of_sample(current, standard, member)
+    not stray.is_confirmed and stray.is_accused_by_all(plants)
+  })
 }
+
+// What a plant's relatives say about the sample that it has before a swap, and the one after it.
+data Move { plant: Plant, before: Standing, after: Standing }
+
+fn Move.clears(self) -> Bool { @before.is_accused() and not @after.is_accused() }
 
 // One of the two plants has to end up with a sample that its relatives no longer reject, or a stray
 // sample would be swapped with any that happens to suit a few of its offspring.
-fn assess_swap(
-  current: Study,
-  standard: Standard,
-  standings: [Standing],
-  a: Plant,
-  b: Plant,
-) -> Proposal? {
+fn assess_swap(current: Study, standard: Standard, a: Plant, b: Plant) -> Proposal? {
   claim if result is some(found) { found.spares(current.verified) }
   claim if result is not none {
     duplicates.is_fair_swap(current.rows, current.crosses, standard, a, b)
@@ -150,48 +154,50 @@ fn assess_swap(
 
   if duplicates.are_hidden_by_swap(current.rows, current.crosses, standard, a, b) { return none }
   proposal = try assess(current, standard, :swap(a, b))
-  after = standing.of_samples(current.after(:swap(a, b)), standard)
-  cleared = [a, b].filter(plant => standings[plant].is_accused() and not after[plant].is_accused())
+  swapped = current.after(:swap(a, b))
+  moves = [a, b].map(plant => Move {
+    plant,
+    before: standing.of_sample(current, standard, plant),
+    after: standing.of_sample(swapped, standard, plant),
+  })
+
+  cleared = moves.filter(move => move.clears()).map(move => move.plant)
   if cleared.is_empty() { return none }
 
-  leaves_one_rejected = after[a].is_accused() or after[b].is_accused()
-  involved = proposal.repaired + (standings[a].accusers + standings[b].accusers).join([])
-  if leaves_one_rejected and is_one_stray_enough(standings, involved) { return none }
+  leaves_one_rejected = moves.any(move => move.after.is_accused())
+  involved = proposal.repaired + moves.flat_map(move => move.before.accusers).join([])
+  if leaves_one_rejected and is_one_stray_enough(current, standard, involved) { return none }
 
   // Unless the cleared plant's old sample is shown to suit its new place, it may belong to neither.
   is_complete =
-    not leaves_one_rejected and [a, b].all(plant => cleared.has(plant) or after[plant].is_confirmed)
+    not leaves_one_rejected and moves.all(move => move.clears() or move.after.is_confirmed)
   Proposal { ..proposal, suspects: if is_complete { [] } else { cleared } }
 }
 
-fn swap_proposals(current: Study, standard: Standard, standings: [Standing]) -> List<Proposal> {
+fn swap_proposals(current: Study, standard: Standard) -> List<Proposal> {
   claim all_spare(result, current.verified)
 
   found = parallel.map(current.in_conflict(standard), plant => swaps_for(current, standard, plant))
   assessed = parallel.map(Set.of(found.flat_map(each => each)).keys(), ((a, b)) => {
-    assess_swap(current, standard, standings, a, b)
+    assess_swap(current, standard, a, b)
   })
 
   assessed.filter_map(proposal => proposal)
 }
 
 // A plant has many of its parent's values, so it can pass for that parent among its siblings. If it
-// rejects the parent's sample too, and nothing confirms that sample, a stray explains more. That's
-// judged `as_declared`, since a new parent that fits by chance would hide who rejects the sample.
-fn may_offer(standings: [Standing], as_declared: [Standing], substitute: Substitute) -> Bool {
-  if standings[substitute.to].is_suspect() { return false }
-  replaced = as_declared.get(substitute.from) else return true  // It has no sample.
-  replaced.is_confirmed or not replaced.is_accused_by_all([substitute.to])
+// rejects the parent's sample too, and nothing confirms that sample, a stray explains more.
+// `replaced` is that sample's standing, if there is one. It's on the declared parents, here and
+// below, since a new parent that fits by chance would hide who rejects the sample.
+fn may_offer(plant: Plant, offered: Standing, replaced: read Standing?) -> Bool {
+  if offered.is_suspect() { return false }
+  parent = replaced else return true
+  parent.is_confirmed or not parent.is_accused_by_all([plant])
 }
 
 // Whether nothing confirms the parent's sample, and only some of the siblings that reject it are
 // repaired. A stray would explain them all, and another plant can fit a few by chance.
-fn leaves_in_doubt(as_declared: [Standing], parent: Plant, repaired: [Plant]) -> Bool {
-  claim if result {
-    parent < as_declared.size and not as_declared[parent].is_confirmed
-  }
-
-  replaced = as_declared.get(parent) else return false  // It has no sample.
+fn leaves_in_doubt(replaced: Standing, repaired: [Plant]) -> Bool {
   not replaced.is_confirmed and replaced.accusers.any(siblings => {
     0 < siblings.count(plant => repaired.has(plant)) < siblings.size
   })
@@ -222,16 +228,20 @@ pub fn reassess(
       and is_improvement(standard, current, fresh.change, fresh.conflicts_after)
   }
 
-  standings = standing.of_samples(current, standard)
   match proposal.change {
-    :swap(a, b) => assess_swap(current, standard, standings, a, b)
-    :reparent(_, substitute) => {
-      as_declared = standing.of_samples(declared, standard)
-      if not may_offer(standings, as_declared, substitute) { return none }
+    :swap(a, b) => assess_swap(current, standard, a, b)
+    :reparent(_, Substitute { from, to, .. }) => {
+      replaced: Standing? = if from < declared.rows.size {
+        standing.of_sample(declared, standard, from)
+      } else {
+        none
+      }
+
+      if not may_offer(to, standing.of_sample(current, standard, to), replaced) { return none }
       fresh = try assess(current, standard, proposal.change)
       var suspects = copy proposal.suspects
-      if leaves_in_doubt(as_declared, substitute.from, fresh.repaired) {
-        suspects.push_unique(substitute.from)
+      if replaced is some(parent) and leaves_in_doubt(parent, fresh.repaired) {
+        suspects.push_unique(from)
       }
 
       Proposal { ..fresh, suspects }
@@ -336,7 +346,8 @@ fn parent_proposals(
   found = parallel.map(children, child => corrections_for(current, standard, lineage, child))
   var suited = Map<(Substitute, List<Plant>), Set<Plant>>()
   for correction in found.flat_map(each => each) {
-    if not may_offer(standings, as_declared, correction.substitute) { continue }
+    Substitute { from, to, .. } = correction.substitute
+    if not may_offer(to, standings[to], as_declared.get(from)) { continue }
     parents = current.parentages[correction.plant].parents()
     suited.get_or_insert((correction.substitute, parents), Set()).add(correction.plant)
   }
@@ -360,7 +371,7 @@ pub fn proposals(
 
   standings = standing.of_samples(current, standard)
   as_declared = standing.of_samples(declared, standard)
-  found = swap_proposals(current, standard, standings)
+  found = swap_proposals(current, standard)
     + parent_proposals(current, standard, standings, as_declared, lineage)
   found.sorted_by(proposal => (-proposal.repaired.size, proposal.conflicts_after))
 }

@@ -1,5 +1,6 @@
 // What a plant's relatives say about its sample. A wrong parent spoils one family, but a mislabeled
 // sample spoils the plant's own cross and every family that it's a parent of.
+import parallel
 import ./duplicates
 import ./evidence { Evidence, Standard, Tally }
 import ./inheritance { Cross, Plant, Side }
@@ -38,12 +39,6 @@ fn parent_stance(
   if is_accepted and side.size == 1 { :supports } else { :neutral }
 }
 
-fn parent_stances(standard: Standard, cross: Cross, found: Evidence) -> List<(Plant, Stance)> {
-  first = parent_stance(standard, found, cross.first, found.first, found.second)
-  second = parent_stance(standard, found, cross.second, found.second, found.first)
-  cross.first.map(plant => (plant, first)) + cross.second.map(plant => (plant, second))
-}
-
 // Whether the child's cross, which fits, could have told this plant's sample from a stray.
 fn may_confirm(current: Study, standard: Standard, child: Plant, plant: Plant) -> Bool {
   // A sample always agrees with a copy of itself.
@@ -60,14 +55,21 @@ fn may_confirm(current: Study, standard: Standard, child: Plant, plant: Plant) -
     or standard.is_parent_shown(current.rows, cross, current.evidence[child], plant)
 }
 
-// What the child's cross says about the sample of each plant in it.
-fn stances(current: Study, standard: Standard, child: Plant) -> List<(Plant, Stance)> {
+// What the child's cross says about the plant's sample, in each place that the plant has in it.
+fn stances(current: Study, standard: Standard, child: Plant, plant: Plant) -> List<Stance> {
   (cross, found) = (current.crosses[child], current.evidence[child])
-  var all = [(child, child_stance(standard, found))] + parent_stances(standard, cross, found)
-  for edit (plant, stance) in all {
-    if stance is :supports and not may_confirm(current, standard, child, plant) {
-      stance = :neutral
-    }
+  var all = List<Stance>()
+  if plant == child { all.push(child_stance(standard, found)) }
+  if cross.first.has(plant) {
+    all.push(parent_stance(standard, found, cross.first, found.first, found.second))
+  }
+
+  if cross.second.has(plant) {
+    all.push(parent_stance(standard, found, cross.second, found.second, found.first))
+  }
+
+  if all.has(:supports) and not may_confirm(current, standard, child, plant) {
+    all.retain(stance => stance is not :supports)
   }
 
   all
@@ -110,8 +112,18 @@ pub fn Standing.is_accused_by_all(self, plants: [Plant]) -> Bool {
 
 pub fn Standing.is_suspect(self) -> Bool { @accusers.size >= 2 and not @is_confirmed }
 
-// `own` is the family that the plant was bred in.
-fn standing_from(families: Map<Family, Votes>, own: Family, is_verified: Bool) -> Standing {
+// `children` are the plants whose crosses this plant is in.
+fn standing_in(current: Study, standard: Standard, plant: Plant, children: [Plant]) -> Standing {
+  claim if current.verified.has(plant) { result.is_verified and result.is_confirmed }
+
+  var families = Map<Family, Votes>()
+  for child in children {
+    edit votes = families.get_or_insert(family_of(current.crosses[child]), Votes {})
+    for stance in stances(current, standard, child, plant) { votes.add(child, stance) }
+  }
+
+  own = family_of(current.crosses[plant])
+  is_verified = current.verified.has(plant)
   against = families.values().filter(votes => votes.is_against())
   Standing {
     accusers: against.map(votes => votes.accusers.keys()),
@@ -119,6 +131,19 @@ fn standing_from(families: Map<Family, Votes>, own: Family, is_verified: Bool) -
     is_confirmed_by_offspring: families.any((family, votes) => family != own and votes.is_for()),
     is_verified,
   }
+}
+
+// A standing compares calls, so a caller that's trying out a change should ask for just those that
+// it needs.
+pub fn of_sample(current: Study, standard: Standard, plant: Plant) -> Standing {
+  claim if current.verified.has(plant) { result.is_verified and result.is_confirmed }
+
+  var children = List<Plant>()
+  for child, cross in current.crosses {
+    if cross.involves(plant) { children.push(child) }
+  }
+
+  standing_in(current, standard, plant, children)
 }
 
 // Whether the standing of each plant in `verified` says so, and is confirmed.
@@ -134,17 +159,15 @@ pub spec fn vouch_for(standings: [Standing], verified: Set<Plant>) -> Bool {
 pub fn of_samples(current: Study, standard: Standard) -> List<Standing> {
   claim vouch_for(result, current.verified)
 
-  var votes = List.filled(current.rows.size, Map<Family, Votes>())
+  var children = List.filled(current.rows.size, List<Plant>())
   for child, cross in current.crosses {
-    family = family_of(cross)
-    for (plant, stance) in stances(current, standard, child) {
-      votes[plant].get_or_insert(family, Votes {}).add(child, stance)
-    }
+    for plant in [child] + cross.parents() { children[plant].push(child) }
   }
 
-  current.crosses.map(cross => {
-    standing_from(votes[cross.child], family_of(cross), current.verified.has(cross.child))
-  })
+  parallel.map(
+    current.crosses,
+    cross => standing_in(current, standard, cross.child, children[cross.child]),
+  )
 }
 
 // The parents whose samples may be duplicates. A plant's own parents can't tell its sample from a
@@ -153,11 +176,11 @@ pub fn of_samples(current: Study, standard: Standard) -> List<Standing> {
 pub fn possible_copies(declared: Study, standard: Standard, parents: [Plant]) -> List<Plant> {
   claim study.are_unverified(result, declared.verified)
 
-  standings = of_samples(declared, standard)
   parents.filter(parent => {
-    parent < declared.rows.size
-      and not standings[parent].is_verified
-      and not standings[parent].is_confirmed_by_offspring
+    if parent >= declared.rows.size { return false }
+    own = of_sample(declared, standard, parent)
+    not own.is_verified
+      and not own.is_confirmed_by_offspring
       and not duplicates.of(declared.rows, parent, standard).is_empty()
   })
 }

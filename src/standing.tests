@@ -154,3 +154,10 @@ test "a sample is confirmed by the crosses that could tell it from a stray, and 
     }
   }
 }
+
+test "a sample has the same standing alone as among all" (seed: u16) {
+  given = study_of(close_relatives(seed))
+  for plant, standing in of_samples(given, Standard {}) {
+    expect of_sample(given, Standard {}, plant) == standing
+  }
+}
