@@ -673,3 +673,15 @@ test "but one that was only suggested for the parent doesn't" {
   plants.declare("Z1 Z2", "C", "D")
   expect found(plants).contains("Replace C with A as a parent of Z1 and Z2.\n{doubted_replacement}")
 }
+
+test "a plant isn't exchanged with a parent that matched its mate until an exchange above" {
+  var plants = Nursery(marker_count: 20)
+  plants.founders("A B Spare")
+  plants.cross("K1 K2", "A", "B")
+  for name in ["A", "B", "K1"] { plants.misread(name, 0, 20, "1/1") }
+  plants.misread("Spare", 0, 20, "1/4")
+  plants.misread("K2", 0, 20, "1/3")
+  for name in ["Spare", "K1", "K2"] { plants.misread(name, 0, 10, "1/2") }
+  expect found(plants).contains("Exchange the samples of A and Spare.")
+  expect not found(plants).contains("Exchange the samples of B and K2.")
+}
