@@ -84,11 +84,11 @@ spec fn Choice.spares(self, verified: Set<Plant>) -> Bool {
     and (if @change is :swap(a, b) { not verified.has(a) and not verified.has(b) } else { true })
 }
 
-// The samples are as the suggestions above leave them, and the parents are either so or as
-// declared.
+// That's without the suggestions above, with only their swaps, and with them all.
 spec fn Choice.hides_no_match(self, given: Study, before: Study, standard: Standard) -> Bool {
   :swap(a, b) = @change else return true
-  duplicates.is_fair_swap(before.rows, given.crosses, standard, a, b)
+  duplicates.is_fair_swap(given.rows, given.crosses, standard, a, b)
+    and duplicates.is_fair_swap(before.rows, given.crosses, standard, a, b)
     and duplicates.is_fair_swap(before.rows, before.crosses, standard, a, b)
 }
 
