@@ -58,8 +58,8 @@
   of its two plants with a sample that no family rejects. It has to leave both so if a single
   unconfirmed sample would explain all the conflicts that it touches.
 - For rules 13 and 14, two samples match if either would be called a duplicate of the other.
-- Rule 13 is about the two sides of the plant's cross, both as declared and as the suggestions above
-  leave them. The samples are as the swaps above leave them.
+- Rule 13 is about the two sides of the plant's cross. It holds without the suggestions above the
+  swap, with only their swaps, and with them all.
 - A swapped sample fits its new place if no family rejects it there, and either a relative confirms
   it or the sample that it replaces was rejected.
 - A new parent always has a sample, and replaces one declared parent, for one family at a time.

@@ -110,12 +110,13 @@ spec fn is_allowed(change: Change, given: Study, links: [Link]) -> Bool {
 }
 
 // Returns whether the change may be suggested, and if so records its links. Nobody has to accept
-// the earlier suggestions, so a swap also has to help without them, and a new parent doesn't excuse
-// a match between the declared ones.
+// the earlier suggestions, so a swap also has to help without them, and none of them excuses a
+// match between the declared parents.
 fn Advice.admit(edit self, change: Change) -> Bool {
   claim if result { is_allowed(change, @given, @lineage.links) }
   claim if result and change is :swap(a, b) {
-    duplicates.is_fair_swap(@corrected.rows, @given.crosses, @standard, a, b)
+    duplicates.is_fair_swap(@given.rows, @given.crosses, @standard, a, b)
+      and duplicates.is_fair_swap(@corrected.rows, @given.crosses, @standard, a, b)
   }
 
   claim (old @lineage.links).is_prefix_of(@lineage.links)
@@ -123,6 +124,7 @@ fn Advice.admit(edit self, change: Change) -> Bool {
   match change {
     :swap(a, b) => {
       @given.after(change).total_conflicts() < @given.total_conflicts()
+        and not duplicates.are_hidden_by_swap(@given.rows, @given.crosses, @standard, a, b)
         and not duplicates.are_hidden_by_swap(@corrected.rows, @given.crosses, @standard, a, b)
     }
     :reparent(plants, substitute) => {
