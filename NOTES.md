@@ -1,10 +1,10 @@
 # Notes
 
 ## Open questions
-- **May two plants each be suggested as the other's blank parent?** Siblings can fit each other. But
-  accepting both would make each its own ancestor, and rule 5 has always covered all of a report's
-  suggestions together. So only one of them names the other, by the last rule below. That can leave
-  a true parent unnamed.
+- **Should rule 15 cover a parent that has no sample?** Say that the inbred Amber's sample is a
+  stray, and three hybrids are declared from Birch and an unsampled selfing of Amber. One hybrid can
+  still be suggested as the other two's parent, though it rejects Amber too. The rule was given for
+  an unconfirmed sample, so it isn't applied to the ancestors that stand in for a parent.
 
 ## Rules that must always hold
 1. A true offspring, read without errors, never conflicts with its parents, even after selfing.
@@ -44,11 +44,9 @@
 - A marker shows a line's parent if it agrees with both parents, and the line has a value there that
   only that parent has. Each parent needs more such markers than the allowance for the markers read
   in all three. Parents that fall short are named in the order of their samples.
-- A selfed line's cross confirms no sample, not even the line's own, if one of its sides is unknown.
-  Unless it's in conflict, it then counts neither for a sample nor against it.
 - A pedigree that lacks evidence because ancestors stand in for a parent, or because a line doesn't
-  show both parents, still counts where a cross is repaired. It can still confirm the plant's own
-  sample, and that of a parent that's alone on its side, apart from rule 14.
+  show both parents, still counts where a cross is repaired. It can also confirm the plant's own
+  sample, and that of a parent that's alone on its side, so long as rule 14 allows.
 - A change repairs a cross only if most of its conflicts become agreements, not missing calls. No
   suggestion puts another cross in conflict.
 - A selfing is turned into a cross only if both of its new sides can be compared.
@@ -63,7 +61,8 @@
 - A swapped sample fits its new place if no family rejects it there, and either a relative confirms
   it or the sample that it replaces was rejected.
 - A new parent always has a sample, and replaces one declared parent, for one family at a time.
-- An offspring rejects a parent if its cross is in conflict, unless only the other side is ruled out.
+- An offspring rejects a parent if its cross is in conflict, unless just the other side is ruled
+  out.
 - Rule 15, and the doubt about a parent that's replaced for only some of the siblings that reject
   it, are about a parent that has a sample. Siblings share both sides of their declared cross.
 - An unverified sample that two families reject and none confirms is suspect. The plant's own cross
@@ -75,7 +74,8 @@
 - The report says that relatives confirm a sample only if they do so without any suggested parent.
   With `--resample` it says "Relatives or new samples", even if no sample was verified.
 - A whole family fails if two or more siblings rule out the same parents, and every other sibling
-  is in conflict too, or shares fewer than `--min-markers` markers with each parent.
+  is in conflict too, or shares fewer than `--min-markers` markers with each parent. So a sibling
+  that fits keeps it from failing, even one whose cross confirms no sample.
 - A doubtful sample that matches another plant's is reported as a possible duplicate, and "Wrong
   parent" then becomes "Wrong parent or mislabeled sample". A match with a plant that the finding
   lists as in conflict counts only for a parent that the next rule covers.

@@ -88,6 +88,22 @@ parent that's ruled out or replaced matches another sample, and no family of its
 it, the report says so. The same goes for each parent of a cross that's ruled out only as a whole,
 if no suggestion explains it. Without a match, the markers can't tell.
 
+One wrong sample can look like other mistakes, so these rules hold a sure answer back. Samples
+match if they differ by no more than reading errors, over most of the calls of either.
+- If the two sides of a plant's cross are two plants whose samples match, the plant isn't exchanged
+  with either. One parent's tube may have been filled from the other.
+- An offspring doesn't confirm a parent whose sample matches its own.
+- A line selfed from two different sides confirms a parent only if it shows values that only that
+  parent has. If one side is unknown, the cross confirms no sample, not even the line's own.
+- A cross that fits but doesn't confirm a sample counts neither for it nor against it.
+- A parent whose sample is unconfirmed isn't replaced by an offspring that rejects it too. If a new
+  parent repairs only some of the siblings that reject it, the finding is "Wrong parent or
+  mislabeled sample", and says that it may be a stray. Both are judged on the declared parents,
+  after the exchanges above that finding.
+
+**A stray can still fit a relative by chance,** most of all with selfed lines or few markers. It
+then counts as confirmed, and a breeder may be blamed. Only a new sample settles it.
+
 A selfed line's wrong parent can pass for reading errors, as with 18 conflicts in 907 markers. So
 set `--error-rate` to the laboratory's own rate.
 
@@ -186,6 +202,8 @@ otherwise the sampled ancestors that stand in for it.
 
 These say that a suggestion fits the markers, and not that it's the mistake that was really made.
 - Each suggested swap lowers the total conflicts in the data as given, counted over every cross.
+- No plant is exchanged with either side of its cross if those are two plants whose samples match,
+  with or without the suggestions above it. Whether two samples match is only tested.
 - Once the first suggestion of each explanation above it is accepted, every suggestion lowers that
   total by the amount that it gives, puts no other cross in conflict, and repairs at least one. A
   repaired cross is out of conflict, more than half of its conflicts have become agreements, and
@@ -222,6 +240,9 @@ These say that a suggestion fits the markers, and not that it's the mistake that
   breeding programs.
 - What relatives say about a sample, and so each explanation's title, and that no suspect sample is
   offered as a parent. Also duplicates, and unreliable markers, which are compared with the model's.
+- Which crosses may confirm a sample, which is compared with the model on random pedigrees. And that
+  an unconfirmed parent isn't replaced by an offspring that rejects it, and stays in doubt where
+  only some siblings are repaired, which is checked on random families with a stray parent.
 - Which lines get a suggestion for a blank, which plants are tried, and which fits are named, in
   what order. Random reports are compared with the model's, which writes each sample into each blank.
 - That the explanations stay the same if calls or parents are written in the other order, or if
@@ -229,7 +250,7 @@ These say that a suggestion fits the markers, and not that it's the mistake that
 
 On four cores, 1,000 samples with 1,000 markers and 30 mistakes take about a second. 5,000 samples
 with 5,000 markers and 150 mistakes take 30 to 60 seconds and 320 MB. Many mistakes in one family
-take longer: 96 swaps between two families of 200, with 1,000 markers, take about 7 seconds.
+take longer: 96 swaps between two families of 200, with 1,000 markers, take about 5 seconds.
 A new sample of each of those 5,000 plants adds about 3 seconds and 450 MB.
 Blank parents add about a second if all of the 1,000 plants have one, and 100 seconds if all of the
 5,000 do.
