@@ -1,11 +1,5 @@
 # Notes
 
-## Open questions
-- **Should rule 15 cover a parent that has no sample?** Say that the inbred Amber's sample is a
-  stray, and three hybrids are declared from Birch and an unsampled selfing of Amber. One hybrid can
-  still be suggested as the other two's parent, though it rejects Amber too. The rule was given for
-  an unconfirmed sample, so it isn't applied to the ancestors that stand in for a parent.
-
 ## Rules that must always hold
 1. A true offspring, read without errors, never conflicts with its parents, even after selfing.
 2. A missing marker never counts as agreement or conflict.
@@ -24,8 +18,8 @@
 13. No plant is exchanged with its parent when its two parents' samples match.
 14. A sample is never confirmed by an offspring that matches it, or by an offspring selfed from two
     different sides that doesn't show it.
-15. A parent that no declared relative or new sample confirms is never replaced by an offspring that
-    rejects it.
+15. A parent that has a sample, which no declared relative or new sample confirms, is never replaced
+    by an offspring that rejects it.
 
 ## Other rules
 - Names and values are compared exactly, with their case, after spaces of any kind are trimmed. But
@@ -63,8 +57,8 @@
 - A new parent always has a sample, and replaces one declared parent, for one family at a time.
 - An offspring rejects a parent if its cross is in conflict, unless just the other side is ruled
   out.
-- Rule 15, and the doubt about a parent that's replaced for only some of the siblings that reject
-  it, are about a parent that has a sample. Siblings share both sides of their declared cross.
+- The doubt about a parent that's replaced for only some of the siblings that reject it is about a
+  parent that has a sample. Siblings share both sides of their declared cross.
 - An unverified sample that two families reject and none confirms is suspect. The plant's own cross
   counts as a family. A suspect isn't offered as a parent, and new parents are suggested around it
   only if each of those families has one that fits.

@@ -104,6 +104,8 @@ match if they differ by no more than reading errors, over most of the calls of e
 **A stray can still fit a relative by chance,** most of all with selfed lines or few markers. It
 then counts as confirmed, and a breeder may be blamed. Only a new sample settles it.
 
+Where a stray stands in for an unsampled parent, a sibling can be suggested in that parent's place.
+
 A selfed line's wrong parent can pass for reading errors, as with 18 conflicts in 907 markers. So
 set `--error-rate` to the laboratory's own rate.
 
