@@ -144,6 +144,24 @@ test "bad input is refused, with its file and line" with scenarios {
   })
 }
 
+test "a loop of ancestors is refused, even through a plant that has no sample" with scenarios {
+  calls = """
+    sample,m1,m2,m3,m4,m5,m6,m7,m8,m9,m10,m11,m12
+    Amber,1/1,1/1,1/1,1/1,1/1,1/1,1/1,1/1,1/1,1/1,1/1,1/1
+    Birch,2/2,2/2,2/2,2/2,2/2,2/2,2/2,2/2,2/2,2/2,2/2,2/2
+    Elm,1/2,1/2,1/2,1/2,1/2,1/2,1/2,1/2,1/2,1/2,1/2,1/2
+    """
+  with_tool(() => {
+    write_file(
+      "p",
+      "plant,parent1,parent2,selfings\nElm,Amber,Birch,\nFern,Elm,Birch,\nAmber,Fern,Coral,\n",
+    )
+    write_file("m", calls)
+    expect run_command("p m")
+      == refusal("p: line 4: Amber is its own ancestor: Amber from Fern from Elm from Amber")
+  })
+}
+
 test "a reader that goes away ends the tool with 141" with scenarios {
   with_tool(() => {
     process = start_command("p m")
@@ -152,7 +170,8 @@ test "a reader that goes away ends the tool with 141" with scenarios {
   })
 }
 
-fn expect_report(
+// Runs the command on these two files, and on any `files` that the options name.
+pub fn expect_report(
   declared: Str,
   calls: Str,
   expected: Str,
