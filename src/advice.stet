@@ -5,6 +5,7 @@ import ./duplicates
 import ./evidence { Standard }
 import ./inheritance { Plant }
 import ./pedigree
+import ./revision { Revision }
 import ./search { Proposal }
 import ./study { Change, Study }
 
@@ -41,8 +42,7 @@ pub type Advice {
   // whichever suggestions the office accepts.
   pub readonly lineage: Ancestry,
   pub readonly given: Study,
-  pub readonly corrected: Study,  // The study after the first choice of each explanation.
-  declared: Study,                // The same, with only the swaps, and no new parent.
+  pub readonly revised: Revision,  // After the first choice of each explanation.
   pub readonly explanations: List<Explanation>,
 }
   claim every explanation in @explanations {
@@ -50,8 +50,7 @@ pub type Advice {
   }
 
   // No suggestion moves a verified sample, or suspects one.
-  claim identical(@corrected.verified, @given.verified)
-  claim identical(@declared.verified, @given.verified)
+  claim identical(@revised.corrected.verified, @given.verified)
   claim every explanation in @explanations {
     every choice in explanation.choices { choice.spares(@given.verified) }
   }
@@ -64,11 +63,11 @@ pub type Advice {
   }
 
   claim pedigree.are_linked(@given.parentages, @lineage.links)
-  claim pedigree.are_linked(@corrected.parentages, @lineage.links)
+  claim pedigree.are_linked(@revised.corrected.parentages, @lineage.links)
 
   // Each explanation starts where the one above it ends, and each choice improves on that.
   claim every explanation in @explanations { explanation.is_sound(@standard) }
-  claim leads_to(@given, @explanations, @corrected)
+  claim leads_to(@given, @explanations, @revised.corrected)
 
 spec fn Explanation.is_sound(self, standard: Standard) -> Bool {
   @conflicts_before == study.total(@before.rows, @before.crosses)
@@ -116,7 +115,7 @@ fn Advice.admit(edit self, change: Change) -> Bool {
   claim if result { is_allowed(change, @given, @lineage.links) }
   claim if result and change is :swap(a, b) {
     duplicates.is_fair_swap(@given.rows, @given.crosses, @standard, a, b)
-      and duplicates.is_fair_swap(@corrected.rows, @given.crosses, @standard, a, b)
+      and duplicates.is_fair_swap(@revised.corrected.rows, @given.crosses, @standard, a, b)
   }
 
   claim (old @lineage.links).is_prefix_of(@lineage.links)
@@ -125,7 +124,9 @@ fn Advice.admit(edit self, change: Change) -> Bool {
     :swap(a, b) => {
       @given.after(change).total_conflicts() < @given.total_conflicts()
         and not duplicates.are_hidden_by_swap(@given.rows, @given.crosses, @standard, a, b)
-        and not duplicates.are_hidden_by_swap(@corrected.rows, @given.crosses, @standard, a, b)
+        and not duplicates.are_hidden_by_swap(
+          @revised.corrected.rows, @given.crosses, @standard, a, b,
+        )
     }
     :reparent(plants, substitute) => {
       links = plants.map(child => Link { child, parent: substitute.to })
@@ -142,15 +143,15 @@ fn Advice.choice_for(edit self, proposal: Proposal) -> Choice? {
 
   claim if result is some(choice) {
     choice.change == proposal.change
-      and choice.improves(@corrected, @standard)
+      and choice.improves(@revised.corrected, @standard)
       and choice.spares(@given.verified)
-      and choice.hides_no_match(@given, @corrected, @standard)
+      and choice.hides_no_match(@given, @revised.corrected, @standard)
       and is_allowed(choice.change, @given, @lineage.links)
   }
 
   claim (old @lineage.links).is_prefix_of(@lineage.links)
 
-  fresh = try search.reassess(@corrected, @declared, @standard, proposal)
+  fresh = try search.reassess(@revised, @standard, proposal)
   if fresh.repaired != proposal.repaired or not @admit(proposal.change) { return none }
   Choice {
     change: proposal.change,
@@ -174,18 +175,17 @@ fn Advice.consider(edit self, best: Proposal, lesser: [Proposal]) -> Bool {
     if other.rivals(best) and @choice_for(other) is some(choice) { choices.push(choice) }
   }
 
-  after = @corrected.after(best.change)
-  plants = @corrected.in_conflict(@standard)
-    .filter(plant => not @standard.is_in_conflict(after.evidence[plant]))
+  after = @revised.after(best.change)
+  plants = @revised.corrected.in_conflict(@standard)
+    .filter(plant => not @standard.is_in_conflict(after.corrected.evidence[plant]))
   @explanations.push(Explanation {
     plants,
-    conflicts_before: @corrected.total_conflicts(),
+    conflicts_before: @revised.corrected.total_conflicts(),
     choices,
-    before: proof_only(@corrected),
+    before: proof_only(@revised.corrected),
   })
 
-  @corrected = after
-  if best.change is :swap(_, _) { @declared = @declared.after(best.change) }
+  @revised = after
   true
 }
 
@@ -196,14 +196,14 @@ fn Advice.consider(edit self, best: Proposal, lesser: [Proposal]) -> Bool {
 fn Advice.search_once(edit self) {
   claim (old @lineage.links).is_prefix_of(@lineage.links)
 
-  searched = copy @corrected.evidence
-  proposals = search.proposals(@corrected, @declared, @standard, @lineage)
+  searched = copy @revised.corrected.evidence
+  proposals = search.proposals(@revised, @standard, @lineage)
   var waiting = Set<Plant>(), settled = Set<Plant>(), has_swapped = false
   for rank, proposal in proposals {
     if proposal.change is :swap(a, b) and (settled.has(a) or settled.has(b)) { continue }
     is_swap = proposal.change is :swap(_, _)
     is_stale = proposal.repaired.any(plant => {
-      waiting.has(plant) or @corrected.evidence[plant] != searched[plant]
+      waiting.has(plant) or @revised.corrected.evidence[plant] != searched[plant]
     })
 
     if is_stale or (has_swapped and not is_swap) {
@@ -222,14 +222,7 @@ pub fn advise(take given: Study, take lineage: Ancestry, standard: Standard) -> 
   claim identical(result.given, old given) and result.standard == standard
   claim (old lineage.links).is_prefix_of(result.lineage.links)
 
-  var advice = Advice {
-    standard,
-    lineage,
-    given,
-    corrected: given,
-    declared: given,
-    explanations: [],
-  }
+  var advice = Advice { standard, lineage, given, revised: Revision(given), explanations: [] }
 
   loop {
     count = advice.explanations.size

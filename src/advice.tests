@@ -53,9 +53,9 @@ fn careless_nursery(seed: u16) -> Nursery {
 
 fn report_on(pedigree_file: Str, marker_file: Str) -> Text {
   results = results_in(marker_file)
-  declared = pedigree.read(pedigree_file, results.samples)
-  suggested = advise(Study(results.rows, declared.parentages), declared.ancestry, Standard {})
-  Report { pedigree: declared, markers: results.markers, advice: suggested }.text()
+  pedigrees = pedigree.read(pedigree_file, results.samples)
+  suggested = advise(Study(results.rows, pedigrees.parentages), pedigrees.ancestry, Standard {})
+  Report { pedigree: pedigrees, markers: results.markers, advice: suggested }.text()
 }
 
 test "true pedigrees never conflict" (seed: u16) {
@@ -294,16 +294,16 @@ fn has_sound_family(current: Study, parent: Plant) -> Bool {
 
 // Both studies have the swaps above the finding, and `corrected` has the new parents too.
 fn expect_fair_blame(
-  declared: Study,
+  swaps_only: Study,
   corrected: Study,
   finding: findings.Finding,
   parent: Plant,
   name: Str,
 ) {
-  is_copy = not duplicates.of(declared.rows, parent, Standard {}).is_empty()
-  is_cleared = has_sound_family(declared, parent) and has_sound_family(corrected, parent)
+  is_copy = not duplicates.of(swaps_only.rows, parent, Standard {}).is_empty()
+  is_cleared = has_sound_family(swaps_only, parent) and has_sound_family(corrected, parent)
   is_noted = finding.details.any(line => line.starts_with("The sample of {name} matches "))
-  if is_copy and offspring_of(declared, parent).all(cross => is_rejected(declared, cross)) {
+  if is_copy and offspring_of(swaps_only, parent).all(cross => is_rejected(swaps_only, cross)) {
     expect is_noted and finding.cause is not :wrong_parent
   } else if not is_copy or (is_cleared and not finding.plants.has(parent)) {
     expect not is_noted
@@ -316,11 +316,11 @@ fn expect_fair_findings(seed: u16) {
   (family, suggested) = (pedigree_of(plants), advice_of(plants))
   var current = suggested.given
   for at, finding in findings.all(family, suggested) {
-    declared = Study(current.rows, family.parentages)
+    swaps_only = Study(current.rows, family.parentages)
     for parent, name in family.names[..family.sample_count] {
       is_in_cross = finding.plants.any(plant => current.crosses[plant].parents().has(parent))
       if is_blamed(finding, name, is_in_cross) {
-        expect_fair_blame(declared, current, finding, parent, name)
+        expect_fair_blame(swaps_only, current, finding, parent, name)
       }
     }
 
@@ -402,13 +402,12 @@ fn conflicts_after_one_search(plants: Nursery) -> Int {
     standard: Standard {},
     lineage: pedigree_of(plants).ancestry,
     given,
-    corrected: given,
-    declared: given,
+    revised: Revision(given),
     explanations: [],
   }
 
   suggested.search_once()
-  suggested.corrected.total_conflicts()
+  suggested.revised.corrected.total_conflicts()
 }
 
 test "one search sorts out two trays that were mixed up" {
@@ -458,12 +457,12 @@ fn rejects(current: Study, cross: Cross, parent: Plant) -> Bool {
       or (cross.second.has(parent) and (second or not first)))
 }
 
-// `declared` has the swaps above the choice, and `current` has the new parents too.
-fn expect_fair_replacement(declared: Study, current: Study, choice: Choice) {
+// `swaps_only` has the swaps above the choice, and `current` has the new parents too.
+fn expect_fair_replacement(swaps_only: Study, current: Study, choice: Choice) {
   :reparent(_, Substitute { from, to, .. }) = choice.change else return
-  parent = standing.of_samples(declared, Standard {}).get(from) else return
+  parent = standing.of_samples(swaps_only, Standard {}).get(from) else return
   if parent.is_confirmed { return }
-  rejecting = declared.crosses.filter(cross => rejects(declared, cross, from))
+  rejecting = swaps_only.crosses.filter(cross => rejects(swaps_only, cross, from))
   expect not rejecting.any(cross => cross.child == to)
 
   after = current.after(choice.change)
@@ -482,8 +481,8 @@ fn expect_fair_replacements(plants: Nursery) {
   suggested = advice_of(plants)
   var current = suggested.given
   for explanation in suggested.explanations {
-    declared = Study(current.rows, suggested.given.parentages)
-    for choice in explanation.choices { expect_fair_replacement(declared, current, choice) }
+    swaps_only = Study(current.rows, suggested.given.parentages)
+    for choice in explanation.choices { expect_fair_replacement(swaps_only, current, choice) }
     current = current.after(explanation.choices[0].change)
   }
 }

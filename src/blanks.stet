@@ -84,9 +84,11 @@ fn ranked_fits(current: Study, standard: Standard, child: Plant, is_barred: [Boo
 
 fn offer_for(suggested: Advice, standings: [Standing], child: Plant) -> Offer {
   claim result.child == child and result.named.is_empty()
-  claim every fit in result.fits { fit.is_true(suggested.corrected, suggested.standard, child) }
+  claim every fit in result.fits {
+    fit.is_true(suggested.revised.corrected, suggested.standard, child)
+  }
 
-  current = suggested.corrected
+  current = suggested.revised.corrected
   if not has_blank(current, child) { return Offer { child, fits: [] } }
   is_in_line = suggested.lineage.line_of(child)
   is_barred =
@@ -115,11 +117,11 @@ pub fn offers(suggested: Advice, plants: [Plant]) -> Offers {
   claim suggested.lineage.links.is_prefix_of(result.lineage.links)
   claim every offer in result.all {
     every parent in offer.named {
-      is_confirmed_with(suggested.corrected, suggested.standard, offer.child, parent)
+      is_confirmed_with(suggested.revised.corrected, suggested.standard, offer.child, parent)
     }
   }
 
-  standings = standing.of_samples(suggested.corrected, suggested.standard)
+  standings = standing.of_samples(suggested.revised.corrected, suggested.standard)
   var lineage = suggested.lineage
   var all = parallel.map(plants, child => offer_for(suggested, standings, child))
 
@@ -153,12 +155,12 @@ spec fn is_open(current: Study, child: Plant) -> Bool {
 }
 
 // The child's cross, with `parent` in the blank, and the named parent and the selfings as they are.
-spec fn cross_with(declared: Parentage, child: Plant, parent: Plant) -> Cross {
+spec fn cross_with(parentage: Parentage, child: Plant, parent: Plant) -> Cross {
   Cross {
     child,
-    first: [declared.first else parent],
-    second: [declared.second else parent],
-    is_selfed: declared.selfings > 0,
+    first: [parentage.first else parent],
+    second: [parentage.second else parent],
+    is_selfed: parentage.selfings > 0,
   }
 }
 

@@ -193,7 +193,7 @@ fn corrected(given: Model, suggested: Advice, names: [Text]) -> Model {
     if explanation.choices[0].change is :swap(a, b) { plain = plain.exchanged(names[a], names[b]) }
   }
 
-  for plant, parentage in suggested.corrected.parentages {
+  for plant, parentage in suggested.revised.corrected.parentages {
     if parentage is Parentage { first: some(first), second: some(second), .. } {
       plain = plain.with_parents(names[plant], names[first], names[second])
     }
@@ -210,7 +210,7 @@ fn expect_blanks_by_hand(seed: u16) -> List<Text> {
   given = Model(plants.pedigree_file(), plants.marker_file())
   plain = corrected(given, suggested, names)
   var suspects = Set<Text>(), seen = List<Text>()
-  for plant, each in standing.of_samples(suggested.corrected, Standard {}) {
+  for plant, each in standing.of_samples(suggested.revised.corrected, Standard {}) {
     if each.is_suspect() { suspects.add(names[plant]) }
   }
 

@@ -1,6 +1,7 @@
 // Groups the conflicts that no suggestion removes, by the sample or the family that they surround.
 import ./evidence { Evidence, Standard }
 import ./inheritance { Cross, Plant }
+import ./revision { Revision }
 import ./standing { Family, Standing }
 import ./study { Study }
 import ./tracing
@@ -119,18 +120,18 @@ fn passes(standard: Standard, found: Evidence) -> Bool {
 
 // `plants` are siblings that rule out the same parents.
 fn in_family(
-  current: Study,
+  revised: Revision,
   standard: Standard,
-  declared: Study,
   is_confirmed: [Bool],
   plants: [Plant],
 ) -> Cluster {
   proved require every plant in 0..is_confirmed.size {
-    if declared.verified.has(plant) { is_confirmed[plant] }
+    if revised.corrected.verified.has(plant) { is_confirmed[plant] }
   }
 
-  claim result.spares(declared.verified)
+  claim result.spares(revised.corrected.verified)
 
+  current = revised.corrected
   cross = current.crosses[plants[0]]
   found = current.evidence[plants[0]]
   excluded = ruled_out(standard, cross, found)
@@ -143,7 +144,7 @@ fn in_family(
   })
 
   accused: List<Plant> = if is_whole_family { parents } else { plants + parents }
-  copies = standing.possible_copies(declared, standard, parents)
+  copies = standing.possible_copies(revised, standard, parents)
   Cluster.family(FamilyCluster {
     plants,
     ruled_out: excluded,
@@ -156,13 +157,11 @@ fn in_family(
   })
 }
 
-// Each cross that's in conflict is in exactly one cluster. `declared` has the same samples as
-// `current`, and the parents before any suggestion.
-pub fn of_conflicts(current: Study, standard: Standard, declared: Study) -> List<Cluster> {
-  proved require identical(current.verified, declared.verified)
+// Each cross that's in conflict is in exactly one cluster.
+pub fn of_conflicts(revised: Revision, standard: Standard) -> List<Cluster> {
+  claim every cluster in result { cluster.spares(revised.corrected.verified) }
 
-  claim every cluster in result { cluster.spares(declared.verified) }
-
+  current = revised.corrected
   standings = standing.of_samples(current, standard)
   var open = Set.of(current.in_conflict(standard))
   clusters = around_samples(standings, edit open).map(cluster => {
@@ -178,11 +177,10 @@ pub fn of_conflicts(current: Study, standard: Standard, declared: Study) -> List
   }
 
   // A new parent was chosen because it fits, so its fit can't also confirm a sample.
-  as_declared = standing.of_samples(declared, standard)
+  with_swaps_only = standing.of_samples(revised.swaps_only, standard)
   is_confirmed = List.filled_by(standings.size, sample => {
-    standings[sample].is_confirmed and as_declared[sample].is_confirmed
+    standings[sample].is_confirmed and with_swaps_only[sample].is_confirmed
   })
 
-  clusters
-    + siblings.map((_, plants) => in_family(current, standard, declared, is_confirmed, plants))
+  clusters + siblings.map((_, plants) => in_family(revised, standard, is_confirmed, plants))
 }

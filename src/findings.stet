@@ -5,6 +5,7 @@ import ./duplicates
 import ./evidence { Standard }
 import ./inheritance { Plant, Row }
 import ./pedigree { Pedigree, Substitute }
+import ./revision { Revision }
 import ./standing { Standing }
 import ./study { Change }
 import ./wording { names }
@@ -168,25 +169,25 @@ pub fn all(family: Pedigree, suggested: Advice, has_resample_file: Bool = false)
   standard = suggested.standard
   standings = standing.of_samples(suggested.given, standard)
   var found = List<Finding>()
-  var declared = suggested.given  // This gets each swap, and no new parent.
+  var revised = Revision(suggested.given)
   for explanation in suggested.explanations {
     var finding = of_explanation(family, explanation, standings)
-    for parent in standing.possible_copies(declared, standard, finding.blamed) {
+    for parent in standing.possible_copies(revised, standard, finding.blamed) {
       finding.doubtful.push_unique(parent)
     }
 
-    finding.note_duplicates(family, declared.rows, standard)
+    finding.note_duplicates(family, revised.corrected.rows, standard)
     found.push(finding)
-    if explanation.choices[0].change is :swap(a, b) { declared = declared.after(:swap(a, b)) }
+    if explanation.choices[0].change is :swap(a, b) { revised = revised.after(:swap(a, b)) }
   }
 
-  for cluster in clusters.of_conflicts(suggested.corrected, standard, declared) {
+  for cluster in clusters.of_conflicts(suggested.revised, standard) {
     var finding = match cluster {
       :sample(around) => of_sample(family, around)
       :family(within) => of_family(family, within, has_resample_file)
     }
 
-    finding.note_duplicates(family, declared.rows, standard)
+    finding.note_duplicates(family, revised.corrected.rows, standard)
     found.push(finding)
   }
 

@@ -33,7 +33,7 @@ test "three samples in a ring take two swaps" {
   plants.exchange("X1", "Y1")
   plants.exchange("Y1", "Z1")
   suggested = advice_of(plants)
-  expect suggested.explanations.size == 2 and suggested.corrected.total_conflicts() == 0
+  expect suggested.explanations.size == 2 and suggested.revised.corrected.total_conflicts() == 0
 }
 
 test "swaps that the markers can't tell apart are all listed" {

@@ -63,11 +63,11 @@ fn load_results(options: Options, standard: Standard) -> Merged {
 fn run(options: Options) -> Bool {
   standard = Standard { error_rate: options.error_rate, min_markers: options.min_markers }
   results = load_results(options, standard)
-  declared = load(options.pedigrees, text => pedigree.read(text, results.samples))
-  given = Study(take results.rows, declared.parentages, results.verified)
-  suggested = advice.advise(given, declared.ancestry, standard)
+  pedigrees = load(options.pedigrees, text => pedigree.read(text, results.samples))
+  given = Study(take results.rows, pedigrees.parentages, results.verified)
+  suggested = advice.advise(given, pedigrees.ancestry, standard)
   outcome = Report {
-    pedigree: declared,
+    pedigree: pedigrees,
     markers: results.markers,
     advice: suggested,
     log: results.log,

@@ -40,12 +40,12 @@ fn Report.verdict(self, plant: Plant) -> Verdict {
 }
 
 // The plants that have a declared parent.
-fn Report.declared(self) -> List<Plant> {
+fn Report.with_parents(self) -> List<Plant> {
   @pedigree.listed.filter(plant => @pedigree.parentages[plant].is_declared())
 }
 
 fn Report.with_verdict(self, verdict: Verdict) -> List<Plant> {
-  @declared().filter(plant => @verdict(plant) == verdict)
+  @with_parents().filter(plant => @verdict(plant) == verdict)
 }
 
 pub fn Report.has_conflicts(self) -> Bool { not @with_verdict(:in_conflict).is_empty() }
@@ -56,7 +56,7 @@ fn section(title: Str, lines: [Text]) -> Text {
 }
 
 fn Report.summary(self) -> Text {
-  pedigrees = @declared().size.with_noun("pedigree", "pedigrees")
+  pedigrees = @with_parents().size.with_noun("pedigree", "pedigrees")
   samples = @pedigree.sample_count.with_noun("sample", "samples")
   counts: List<List<Text>> =
     Verdict.all.map(verdict => { ["  {verdict.text}", "{@with_verdict(verdict).size}"] })
@@ -204,7 +204,7 @@ fn Report.table_row(self, plant: Plant) -> List<Text> {
 
 fn Report.table(self) -> Text {
   var rows: List<List<Text>> = [["plant", "parents", "agree", "conflict", "verdict"]]
-  for plant in @declared() { rows.push(@table_row(plant)) }
+  for plant in @with_parents() { rows.push(@table_row(plant)) }
   if rows.size == 1 { return "" }
   table = unicode.format_table(rows, [:left, :left, :right, :right])
   section("Pedigrees as declared", table.lines().map(line => "{line}"))

@@ -6,6 +6,7 @@ import ./evidence { Standard }
 import ./fault { Fault }
 import ./inheritance { Cross, Plant }
 import ./pedigree { Substitute }
+import ./revision { Revision }
 import ./standing { Standing }
 import ./study { Change, Study }
 import ./tracing
@@ -187,8 +188,7 @@ fn swap_proposals(current: Study, standard: Standard) -> List<Proposal> {
 
 // A plant has many of its parent's values, so it can pass for that parent among its siblings. If it
 // rejects the parent's sample too, and nothing confirms that sample, a stray explains more.
-// `replaced` is that sample's standing, if there is one. It's on the declared parents, here and
-// below, since a new parent that fits by chance would hide who rejects the sample.
+// `replaced` is that sample's standing with only the swaps, if it has a sample.
 fn may_offer(plant: Plant, offered: Standing, replaced: read Standing?) -> Bool {
   if offered.is_suspect() { return false }
   parent = replaced else return true
@@ -204,35 +204,27 @@ fn leaves_in_doubt(replaced: Standing, repaired: [Plant]) -> Bool {
 }
 
 // Assesses a proposal again, since the suggestions that were made after the search may have changed
-// what it repairs, or what the relatives say about its samples. `declared` has the same samples as
-// `current`, and the parents before any suggestion, here and below.
-pub fn reassess(
-  current: Study,
-  declared: Study,
-  standard: Standard,
-  proposal: Proposal,
-) -> Proposal? {
-  proved require identical(current.verified, declared.verified)
-
-  claim if result is not none { not current.moves_verified(proposal.change) }
+// what it repairs, or what the relatives say about its samples.
+pub fn reassess(revised: Revision, standard: Standard, proposal: Proposal) -> Proposal? {
+  spec now = revised.corrected
+  claim if result is not none { not now.moves_verified(proposal.change) }
   claim if result is not none and proposal.change is :swap(a, b) {
-    duplicates.is_fair_swap(current.rows, current.crosses, standard, a, b)
+    duplicates.is_fair_swap(now.rows, now.crosses, standard, a, b)
   }
 
-  claim if result is some(fresh) and proposal.spares(current.verified) {
-    fresh.spares(current.verified)
-  }
+  claim if result is some(fresh) and proposal.spares(now.verified) { fresh.spares(now.verified) }
 
   claim if result is some(fresh) {
     fresh.change == proposal.change
-      and is_improvement(standard, current, fresh.change, fresh.conflicts_after)
+      and is_improvement(standard, now, fresh.change, fresh.conflicts_after)
   }
 
+  current = revised.corrected
   match proposal.change {
     :swap(a, b) => assess_swap(current, standard, a, b)
     :reparent(_, Substitute { from, to, .. }) => {
-      replaced: Standing? = if from < declared.rows.size {
-        standing.of_sample(declared, standard, from)
+      replaced: Standing? = if from < current.rows.size {
+        standing.of_sample(revised.swaps_only, standard, from)
       } else {
         none
       }
@@ -268,10 +260,10 @@ fn corrections_for(
   problem = Fault(current.rows, current.crosses[child], standard)
   var corrections = List<Correction>()
   for plant in tracing.declarations_behind(child, current.parentages, current.rows.size) {
-    declared = current.parentages[plant]
+    parentage = current.parentages[plant]
     is_in_line = lineage.line_of(plant)
-    for from in Set.of(declared.parents()) {
-      for role in declared.roles() {
+    for from in Set.of(parentage.parents()) {
+      for role in parentage.roles() {
         for to in 0..current.rows.size {
           if is_in_line[to] { continue }
           correction = Correction { plant, substitute: Substitute { from, to, role } }
@@ -331,23 +323,18 @@ fn weigh_against_suspects(take found: List<Proposal>, standings: [Standing]) -> 
   found
 }
 
-fn parent_proposals(
-  current: Study,
-  standard: Standard,
-  standings: [Standing],
-  as_declared: [Standing],
-  lineage: Ancestry,
-) -> List<Proposal> {
-  proved require standing.vouch_for(standings, current.verified)
+fn parent_proposals(revised: Revision, standard: Standard, lineage: Ancestry) -> List<Proposal> {
+  claim all_spare(result, revised.corrected.verified)
 
-  claim all_spare(result, current.verified)
-
+  current = revised.corrected
+  standings = standing.of_samples(current, standard)
+  with_swaps_only = standing.of_samples(revised.swaps_only, standard)
   children = current.in_conflict(standard)
   found = parallel.map(children, child => corrections_for(current, standard, lineage, child))
   var suited = Map<(Substitute, List<Plant>), Set<Plant>>()
   for correction in found.flat_map(each => each) {
     Substitute { from, to, .. } = correction.substitute
-    if not may_offer(to, standings[to], as_declared.get(from)) { continue }
+    if not may_offer(to, standings[to], with_swaps_only.get(from)) { continue }
     parents = current.parentages[correction.plant].parents()
     suited.get_or_insert((correction.substitute, parents), Set()).add(correction.plant)
   }
@@ -361,17 +348,9 @@ fn parent_proposals(
 
 // The best come first. They're ranked by the crosses that they repair before the conflicts that
 // they leave, since a few conflicts more or less may be reading errors.
-pub fn proposals(
-  current: Study,
-  declared: Study,
-  standard: Standard,
-  lineage: Ancestry,
-) -> List<Proposal> {
-  claim all_spare(result, current.verified)
+pub fn proposals(revised: Revision, standard: Standard, lineage: Ancestry) -> List<Proposal> {
+  claim all_spare(result, revised.corrected.verified)
 
-  standings = standing.of_samples(current, standard)
-  as_declared = standing.of_samples(declared, standard)
-  found = swap_proposals(current, standard)
-    + parent_proposals(current, standard, standings, as_declared, lineage)
+  found = swap_proposals(revised.corrected, standard) + parent_proposals(revised, standard, lineage)
   found.sorted_by(proposal => (-proposal.repaired.size, proposal.conflicts_after))
 }

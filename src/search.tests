@@ -4,8 +4,7 @@ import ./nursery { Nursery }
 // Describes each proposal, best first.
 fn proposed(plants: Nursery) -> List<Text> {
   names = pedigree_of(plants).names
-  given = study_of(plants)
-  proposals(given, given, Standard {}, pedigree_of(plants).ancestry).map(proposal => {
+  proposals(Revision(study_of(plants)), Standard {}, pedigree_of(plants).ancestry).map(proposal => {
     change = match proposal.change {
       :swap(a, b) => "swap {names[a]} {names[b]}"
       :reparent(_, substitute) => "{names[substitute.to]} for {names[substitute.from]}"

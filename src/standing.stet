@@ -4,6 +4,7 @@ import parallel
 import ./duplicates
 import ./evidence { Evidence, Standard, Tally }
 import ./inheritance { Cross, Plant, Side }
+import ./revision { Revision }
 import ./study { Study }
 
 // Full siblings have the same Family, whichever parent was declared first.
@@ -171,16 +172,16 @@ pub fn of_samples(current: Study, standard: Standard) -> List<Standing> {
 }
 
 // The parents whose samples may be duplicates. A plant's own parents can't tell its sample from a
-// sibling's, so only its offspring or a new sample can clear it. `declared` has no suggested parent
-// in it.
-pub fn possible_copies(declared: Study, standard: Standard, parents: [Plant]) -> List<Plant> {
-  claim study.are_unverified(result, declared.verified)
+// sibling's, so only its offspring or a new sample can clear it.
+pub fn possible_copies(revised: Revision, standard: Standard, parents: [Plant]) -> List<Plant> {
+  claim study.are_unverified(result, revised.corrected.verified)
 
+  swaps_only = revised.swaps_only
   parents.filter(parent => {
-    if parent >= declared.rows.size { return false }
-    own = of_sample(declared, standard, parent)
+    if parent >= swaps_only.rows.size { return false }
+    own = of_sample(swaps_only, standard, parent)
     not own.is_verified
       and not own.is_confirmed_by_offspring
-      and not duplicates.of(declared.rows, parent, standard).is_empty()
+      and not duplicates.of(swaps_only.rows, parent, standard).is_empty()
   })
 }

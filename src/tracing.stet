@@ -16,36 +16,36 @@ spec fn Tree.all(self) -> [Parentage] {
 fn Tree.parentage_of(self, plant: Plant) -> Parentage {
   claim plant < @all().size and result == @all()[plant]
 
-  declared = @parentages[plant]
-  if @trial is some((changed, parentage)) and changed == plant { parentage } else { declared }
+  untried = @parentages[plant]
+  if @trial is some((changed, parentage)) and changed == plant { parentage } else { untried }
 }
 
 // A sampled parent is a side by itself, and an unknown one has none.
-spec fn is_direct(side: [Plant], declared: Plant?, sample_count: Int) -> Bool {
-  parent = declared else return side.is_empty()
+spec fn is_direct(side: [Plant], named: Plant?, sample_count: Int) -> Bool {
+  parent = named else return side.is_empty()
   parent >= sample_count or side == [parent]
 }
 
-spec fn follows(cross: Cross, declared: Parentage, sample_count: Int) -> Bool {
-  if declared.first == declared.second
-      and declared.first is some(parent)
+spec fn follows(cross: Cross, parentage: Parentage, sample_count: Int) -> Bool {
+  if parentage.first == parentage.second
+      and parentage.first is some(parent)
       and parent >= sample_count {
     return true
   }
 
-  is_direct(cross.first, declared.first, sample_count)
-    and is_direct(cross.second, declared.second, sample_count)
-    and cross.is_selfed == (declared.selfings > 0)
+  is_direct(cross.first, parentage.first, sample_count)
+    and is_direct(cross.second, parentage.second, sample_count)
+    and cross.is_selfed == (parentage.selfings > 0)
 }
 
-fn Tree.side_of(self, declared: Plant?) -> Side {
+fn Tree.side_of(self, named: Plant?) -> Side {
   claim every plant in result { plant < @sample_count }
-  claim is_direct(result, declared, @sample_count)
-  claim if declared is some(parent) {
+  claim is_direct(result, named, @sample_count)
+  claim if named is some(parent) {
     every genes: [Genes] { breeding.stands_for(genes, @all(), result, parent) }
   }
 
-  parent = declared else return []
+  parent = named else return []
   if parent < @sample_count { return [parent] }
 
   var side = Side()
