@@ -1,7 +1,8 @@
 // The changes that are suggested to the office to remove conflicts. Only this module can add one,
 // so the rules about what may be suggested are kept here.
 import ./ancestry { Ancestry, Link }
-import ./duplicates
+import ./doubts
+import ./duplicates { Duplicate }
 import ./evidence { Standard }
 import ./inheritance { Plant }
 import ./pedigree
@@ -18,17 +19,24 @@ pub data Explanation {
   plants: List<Plant>,
   conflicts_before: Int,
   choices: List<Choice>,
-  before: ProofOnly<Study>,  // The study after the first choice of each explanation above.
+  doubtful: List<Plant>,        // The samples that were checked for duplicates.
+  duplicates: List<Duplicate>,  // Among the samples as the explanations above leave them.
+  before: ProofOnly<Study>,     // The study after the first choice of each explanation above.
 }
 
 pub fn Explanation.suspects(self) -> List<Plant> {
   Set.of(@choices.flat_map(choice => choice.suspects)).keys()
 }
 
+// Whether the choices are all swaps, and show where both samples belong.
+pub fn are_sure_swaps(choices: [Choice]) -> Bool {
+  choices.all(choice => choice.change is :swap(_, _) and choice.suspects.is_empty())
+}
+
 // The parents that any of the choices replaces, in the order of their numbers.
-pub fn Explanation.replaced(self) -> List<Plant> {
+fn replaced_by(choices: [Choice]) -> List<Plant> {
   var parents = Set<Plant>()
-  for choice in @choices {
+  for choice in choices {
     if choice.change is :reparent(_, substitute) { parents.add(substitute.from) }
   }
 
@@ -53,6 +61,10 @@ pub type Advice {
   claim identical(@revised.corrected.verified, @given.verified)
   claim every explanation in @explanations {
     every choice in explanation.choices { choice.spares(@given.verified) }
+  }
+
+  claim every explanation in @explanations {
+    study.are_unverified(explanation.doubtful, @given.verified)
   }
 
   // No plant is exchanged with its parent when its two parents' samples match.
@@ -178,10 +190,19 @@ fn Advice.consider(edit self, best: Proposal, lesser: [Proposal]) -> Bool {
   after = @revised.after(best.change)
   plants = @revised.corrected.in_conflict(@standard)
     .filter(plant => not @standard.is_in_conflict(after.corrected.evidence[plant]))
+  replaced = replaced_by(choices)
+  doubtful: List<Plant> = if are_sure_swaps(choices) {
+    []
+  } else {
+    doubts.doubtful_samples(@given, @revised, @standard, plants, replaced)
+  }
+
   @explanations.push(Explanation {
     plants,
     conflicts_before: @revised.corrected.total_conflicts(),
     choices,
+    doubtful,
+    duplicates: duplicates.among(@revised.corrected.rows, @standard, doubtful, plants, replaced),
     before: proof_only(@revised.corrected),
   })
 

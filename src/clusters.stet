@@ -1,4 +1,5 @@
 // Groups the conflicts that no suggestion removes, by the sample or the family that they surround.
+import ./duplicates { Duplicate }
 import ./evidence { Evidence, Standard }
 import ./inheritance { Cross, Plant }
 import ./revision { Revision }
@@ -11,13 +12,14 @@ pub data SampleCluster {
   plants: List<Plant>,
   samples: List<Plant>,           // Any one of these would explain all the conflicts.
   misdeclared: List<Plant> = [],  // So would a wrong parent in the cross that these come from.
+  duplicates: List<Duplicate> = [],
 }
 
 pub data FamilyCluster {
   plants: List<Plant>,
   ruled_out: List<Plant>,  // The parents that don't fit, whatever the other parent is.
-  blamed: List<Plant>,     // Those, or each parent if only the cross is ruled out.
   doubtful: List<Plant>,   // The samples that could be to blame, and that no relative confirms.
+  duplicates: List<Duplicate>,
   are_both_sides_ruled_out: Bool,
   is_whole_family: Bool,
 }
@@ -135,7 +137,7 @@ fn in_family(
   cross = current.crosses[plants[0]]
   found = current.evidence[plants[0]]
   excluded = ruled_out(standard, cross, found)
-  parents = if excluded.is_empty() { cross.parents() } else { excluded }
+  blamed = if excluded.is_empty() { cross.parents() } else { excluded }
 
   // If a whole family fails, it's unlikely that each of its samples is mislabeled.
   family = standing.family_of(cross)
@@ -143,13 +145,14 @@ fn in_family(
     standing.family_of(other) == family and passes(standard, current.evidence[other.child])
   })
 
-  accused: List<Plant> = if is_whole_family { parents } else { plants + parents }
-  copies = standing.possible_copies(revised, standard, parents)
+  accused: List<Plant> = if is_whole_family { blamed } else { plants + blamed }
+  copies = standing.possible_copies(revised, standard, blamed)
+  doubtful = accused.filter(plant => not is_confirmed[plant] or copies.has(plant))
   Cluster.family(FamilyCluster {
     plants,
     ruled_out: excluded,
-    blamed: parents,
-    doubtful: accused.filter(plant => not is_confirmed[plant] or copies.has(plant)),
+    doubtful,
+    duplicates: duplicates.among(current.rows, standard, doubtful, plants, blamed),
     are_both_sides_ruled_out: cross.first != cross.second
       and standard.rejects(found.first)
       and standard.rejects(found.second),
@@ -165,8 +168,11 @@ pub fn of_conflicts(revised: Revision, standard: Standard) -> List<Cluster> {
   standings = standing.of_samples(current, standard)
   var open = Set.of(current.in_conflict(standard))
   clusters = around_samples(standings, edit open).map(cluster => {
-    misdeclared = common_cross(current, standard, cluster.plants)
-    Cluster.sample(SampleCluster { ..cluster, misdeclared })
+    Cluster.sample(SampleCluster {
+      ..cluster,
+      misdeclared: common_cross(current, standard, cluster.plants),
+      duplicates: duplicates.among(current.rows, standard, cluster.samples, cluster.plants, []),
+    })
   })
 
   var siblings = Map<(Family, List<Plant>), List<Plant>>()

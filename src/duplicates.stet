@@ -58,6 +58,31 @@ pub fn of(rows: [Row], plant: Plant, standard: Standard) -> List<Plant> {
   matches
 }
 
+// A doubtful sample, and the plants whose samples it matches.
+pub data Duplicate { plant: Plant, matches: List<Plant> }
+
+// The duplicates among the `doubtful` samples of one finding. A match with a plant that the finding
+// has `in_conflict` doesn't count, since sister lines can be that alike. But any match casts doubt
+// on a parent that's `blamed`, by being ruled out or replaced.
+pub fn among(
+  rows: [Row],
+  standard: Standard,
+  doubtful: [Plant],
+  in_conflict: [Plant],
+  blamed: [Plant],
+) -> List<Duplicate> {
+  claim every duplicate in result { doubtful.has(duplicate.plant) }
+
+  var found = List<Duplicate>()
+  for plant in doubtful {
+    matches =
+      of(rows, plant, standard).filter(other => blamed.has(plant) or not in_conflict.has(other))
+    if not matches.is_empty() { found.push(Duplicate { plant, matches }) }
+  }
+
+  found
+}
+
 // ## What the claims mean
 
 // Whether neither plant is one of two parents of the other whose samples match.

@@ -15,3 +15,11 @@ test "a second sample matches despite a few errors, unless it's mostly blank" {
 test "the order of two values doesn't matter" {
   expect is_match([:pair(1, 2)], [:pair(2, 1)], Standard { error_rate: 0, min_markers: 1 })
 }
+
+test "a match with a plant of the same finding counts only against a parent that's blamed" {
+  var plants = two_families()
+  plants.mislabel("A", "X1")
+  blamed: List<Plant> = if each(false, true) { [0] } else { [] }
+  found = among(study_of(plants).rows, Standard {}, doubtful: [0], in_conflict: [4], blamed: blamed)
+  expect found == blamed.map(plant => Duplicate { plant, matches: [4] })
+}

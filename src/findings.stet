@@ -1,12 +1,9 @@
 // Puts each explanation of the conflicts into words.
 import ./advice { Advice, Explanation }
 import ./clusters { FamilyCluster, SampleCluster }
-import ./duplicates
-import ./evidence { Standard }
-import ./inheritance { Plant, Row }
+import ./duplicates { Duplicate }
+import ./inheritance { Plant }
 import ./pedigree { Pedigree, Substitute }
-import ./revision { Revision }
-import ./standing { Standing }
 import ./study { Change }
 import ./wording { names }
 
@@ -23,7 +20,6 @@ pub data Finding {
   plants: List<Plant>,    // The plants whose crosses are in conflict.
   doubtful: List<Plant>,  // The plants whose samples may be mislabeled.
   details: List<Text>,
-  blamed: List<Plant> = [],  // The parents that it rules out, alone or as a pair, or replaces.
 }
 
 fn instruction(family: Pedigree, change: Change) -> Text {
@@ -41,10 +37,28 @@ fn instruction(family: Pedigree, change: Change) -> Text {
   }
 }
 
-fn of_explanation(family: Pedigree, explanation: Explanation, standings: [Standing]) -> Finding {
-  claim every plant in result.doubtful {
-    plant < standings.size and not standings[plant].is_confirmed
+fn duplicate_notes(family: Pedigree, found: [Duplicate]) -> List<Text> {
+  found.map(duplicate => {
+    name = family.names[duplicate.plant]
+    "The sample of {name} matches {names(family, duplicate.matches)}, and may be a duplicate."
+  })
+}
+
+fn cause_of(explanation: Explanation) -> Cause {
+  swaps = explanation.choices.count(choice => choice.change is :swap(_, _))
+  if advice.are_sure_swaps(explanation.choices) {
+    :exchanged_samples
+  } else if swaps == explanation.choices.size {
+    :half_exchanged
+  } else if swaps == 0 and explanation.suspects().is_empty() and explanation.duplicates.is_empty() {
+    :wrong_parent
+  } else {
+    :undecided
   }
+}
+
+fn of_explanation(family: Pedigree, explanation: Explanation) -> Finding {
+  claim result.doubtful == explanation.doubtful
 
   var details = List<Text>()
   has_rivals = explanation.choices.size > 1
@@ -64,21 +78,12 @@ fn of_explanation(family: Pedigree, explanation: Explanation, standings: [Standi
     details.push("Or the sample of {name} is a stray, since this doesn't show where it belongs.")
   }
 
-  swaps = explanation.choices.count(choice => choice.change is :swap(_, _))
-  cause: Cause = if swaps == explanation.choices.size {
-    if explanation.suspects().is_empty() { :exchanged_samples } else { :half_exchanged }
-  } else if swaps == 0 and explanation.suspects().is_empty() {
-    :wrong_parent
-  } else {
-    :undecided
+  Finding {
+    cause: cause_of(explanation),
+    plants: explanation.plants,
+    doubtful: explanation.doubtful,
+    details: details + duplicate_notes(family, explanation.duplicates),
   }
-
-  // A second sample of another plant can pass for that plant's sibling or offspring.
-  doubtful = explanation.plants.filter(plant => {
-    cause is not :exchanged_samples and not standings[plant].is_confirmed
-  })
-
-  Finding { cause, plants: explanation.plants, doubtful, details, blamed: explanation.replaced() }
 }
 
 fn accusation(family: Pedigree, cluster: SampleCluster) -> List<Text> {
@@ -101,14 +106,18 @@ fn accusation(family: Pedigree, cluster: SampleCluster) -> List<Text> {
 }
 
 fn of_sample(family: Pedigree, cluster: SampleCluster) -> Finding {
-  var details = accusation(family, cluster), cause = Cause.mislabeled_sample
+  var details = accusation(family, cluster)
   if not cluster.misdeclared.is_empty() {
     bred = names(family, cluster.misdeclared)
     details.push("Or a parent of {bred} is wrong, since all these conflicts go back to that cross.")
-    cause = :undecided
   }
 
-  Finding { cause, plants: cluster.plants, doubtful: cluster.samples, details }
+  Finding {
+    cause: if cluster.misdeclared.is_empty() { :mislabeled_sample } else { :undecided },
+    plants: cluster.plants,
+    doubtful: cluster.samples,
+    details: details + duplicate_notes(family, cluster.duplicates),
+  }
 }
 
 fn of_family(family: Pedigree, cluster: FamilyCluster, has_resample_file: Bool) -> Finding {
@@ -140,56 +149,21 @@ fn of_family(family: Pedigree, cluster: FamilyCluster, has_resample_file: Bool) 
     cause,
     plants: cluster.plants,
     doubtful: cluster.doubtful,
-    details,
-    blamed: cluster.blamed,
+    details: details + duplicate_notes(family, cluster.duplicates),
   }
 }
 
-// Plants of the same finding aren't counted as duplicates, since sister lines can be that alike.
-// But any match casts doubt on a parent that's blamed.
-fn Finding.note_duplicates(edit self, family: Pedigree, rows: [Row], standard: Standard) {
-  claim @doubtful == old @doubtful
-
-  for plant in @doubtful {
-    matches = duplicates.of(rows, plant, standard)
-      .filter(other => @blamed.has(plant) or not @plants.has(other))
-    if matches.is_empty() { continue }
-    name = family.names[plant]
-    @details.push("The sample of {name} matches {names(family, matches)}, and may be a duplicate.")
-    if @cause is :wrong_parent { @cause = :undecided }
-  }
-}
-
-// A finding's duplicates are among the samples as the suggestions above it leave them.
+// There's a finding for each explanation, in its order, and then one for each cluster that's left.
 pub fn all(family: Pedigree, suggested: Advice, has_resample_file: Bool = false) -> List<Finding> {
   claim every finding in result {
     study.are_unverified(finding.doubtful, suggested.given.verified)
   }
 
-  standard = suggested.standard
-  standings = standing.of_samples(suggested.given, standard)
-  var found = List<Finding>()
-  var revised = Revision(suggested.given)
-  for explanation in suggested.explanations {
-    var finding = of_explanation(family, explanation, standings)
-    for parent in standing.possible_copies(revised, standard, finding.blamed) {
-      finding.doubtful.push_unique(parent)
-    }
+  explained = suggested.explanations.map(explanation => of_explanation(family, explanation))
+  left = clusters.of_conflicts(suggested.revised, suggested.standard).map(cluster => match cluster {
+    :sample(around) => of_sample(family, around)
+    :family(within) => of_family(family, within, has_resample_file)
+  })
 
-    finding.note_duplicates(family, revised.corrected.rows, standard)
-    found.push(finding)
-    if explanation.choices[0].change is :swap(a, b) { revised = revised.after(:swap(a, b)) }
-  }
-
-  for cluster in clusters.of_conflicts(suggested.revised, standard) {
-    var finding = match cluster {
-      :sample(around) => of_sample(family, around)
-      :family(within) => of_family(family, within, has_resample_file)
-    }
-
-    finding.note_duplicates(family, revised.corrected.rows, standard)
-    found.push(finding)
-  }
-
-  found
+  explained + left
 }

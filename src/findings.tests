@@ -528,15 +528,6 @@ test "a plant isn't called a stray on the word of a parent whose sample may be a
     """
 }
 
-test "a match with a plant of the same finding counts only against a parent that's blamed" {
-  var plants = two_families()
-  plants.mislabel("A", "X1")
-  blamed: List<Plant> = if each(false, true) { [0] } else { [] }
-  var finding = Finding { cause: :wrong_parent, plants: [4], doubtful: [0], details: [], blamed }
-  finding.note_duplicates(pedigree_of(plants), advice_of(plants).given.rows, Standard {})
-  expect finding.details.has("The sample of A matches X1, and may be a duplicate.") == blamed.has(0)
-}
-
 test "each parent of a cross that's ruled out as a whole is checked for a duplicate" {
   parent = each("A", "B")
   var plants = Nursery()
