@@ -6,8 +6,9 @@ import ./duplicates { Duplicate }
 import ./evidence { Standard }
 import ./inheritance { Plant }
 import ./pedigree
+import ./proposals { Proposal }
 import ./revision { Revision }
-import ./search { Proposal }
+import ./search
 import ./study { Change, Study }
 
 // The markers don't rule out that one of `suspects` is mislabeled instead.
@@ -87,7 +88,7 @@ spec fn Explanation.is_sound(self, standard: Standard) -> Bool {
 }
 
 spec fn Choice.improves(self, before: Study, standard: Standard) -> Bool {
-  search.is_improvement(standard, before, @change, @conflicts_after)
+  proposals.is_improvement(standard, before, @change, @conflicts_after)
 }
 
 spec fn Choice.spares(self, verified: Set<Plant>) -> Bool {
@@ -175,7 +176,7 @@ fn Advice.choice_for(edit self, proposal: Proposal) -> Choice? {
 // Suggests `best` if it still holds, along with its rivals among the `lesser` proposals. Returns
 // whether it did.
 fn Advice.consider(edit self, best: Proposal, lesser: [Proposal]) -> Bool {
-  proved require best.spares(@given.verified), search.all_spare(lesser, @given.verified)
+  proved require best.spares(@given.verified), proposals.all_spare(lesser, @given.verified)
 
   claim (old @lineage.links).is_prefix_of(@lineage.links)
 
@@ -184,7 +185,7 @@ fn Advice.consider(edit self, best: Proposal, lesser: [Proposal]) -> Bool {
   for other in lesser {
     invariant every choice in choices { is_allowed(choice.change, @given, @lineage.links) }
 
-    if other.rivals(best) and @choice_for(other) is some(choice) { choices.push(choice) }
+    if search.is_rival(other, best) and @choice_for(other) is some(choice) { choices.push(choice) }
   }
 
   after = @revised.after(best.change)
@@ -218,9 +219,9 @@ fn Advice.search_once(edit self) {
   claim (old @lineage.links).is_prefix_of(@lineage.links)
 
   searched = copy @revised.corrected.evidence
-  proposals = search.proposals(@revised, @standard, @lineage)
+  ranked = search.ranked(@revised, @standard, @lineage)
   var waiting = Set<Plant>(), settled = Set<Plant>(), has_swapped = false
-  for rank, proposal in proposals {
+  for rank, proposal in ranked {
     if proposal.change is :swap(a, b) and (settled.has(a) or settled.has(b)) { continue }
     is_swap = proposal.change is :swap(_, _)
     is_stale = proposal.repaired.any(plant => {
@@ -229,7 +230,7 @@ fn Advice.search_once(edit self) {
 
     if is_stale or (has_swapped and not is_swap) {
       waiting.extend(proposal.repaired)
-    } else if @consider(proposal, proposals[rank + 1..]) and proposal.change is :swap(a, b) {
+    } else if @consider(proposal, ranked[rank + 1..]) and proposal.change is :swap(a, b) {
       has_swapped = true
       if proposal.suspects.is_empty() { settled.extend([a, b]) }
     }

@@ -137,7 +137,7 @@ fn in_family(
   cross = current.crosses[plants[0]]
   found = current.evidence[plants[0]]
   excluded = ruled_out(standard, cross, found)
-  blamed = if excluded.is_empty() { cross.parents() } else { excluded }
+  blamed = if excluded.is_empty() { cross.parents() } else { copy excluded }
 
   // If a whole family fails, it's unlikely that each of its samples is mislabeled.
   family = standing.family_of(cross)

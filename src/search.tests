@@ -4,7 +4,7 @@ import ./nursery { Nursery }
 // Describes each proposal, best first.
 fn proposed(plants: Nursery) -> List<Text> {
   names = pedigree_of(plants).names
-  proposals(Revision(study_of(plants)), Standard {}, pedigree_of(plants).ancestry).map(proposal => {
+  ranked(Revision(study_of(plants)), Standard {}, pedigree_of(plants).ancestry).map(proposal => {
     change = match proposal.change {
       :swap(a, b) => "swap {names[a]} {names[b]}"
       :reparent(_, substitute) => "{names[substitute.to]} for {names[substitute.from]}"
@@ -38,7 +38,7 @@ test "a swap isn't proposed if it spoils another cross, even a smaller family's"
   plants.declare("Z1 Z2 Z3 Z4 Z5 Z6", "A", "B")
   given = study_of(plants)
   expect given.after(:swap(1, 2)).total_conflicts() < given.total_conflicts()
-  expect assess(given, Standard {}, :swap(1, 2)) is none
+  expect proposals.assess(given, Standard {}, :swap(1, 2)) is none
 }
 
 test "a swap isn't proposed if it repairs one cross, but adds more conflicts to others" {
@@ -50,7 +50,7 @@ test "a swap isn't proposed if it repairs one cross, but adds more conflicts to 
   given = study_of(plants)
   expect given.after(:swap(2, 3)).in_conflict(Standard {}).size
     < given.in_conflict(Standard {}).size
-  expect assess(given, Standard {}, :swap(2, 3)) is none
+  expect proposals.assess(given, Standard {}, :swap(2, 3)) is none
 }
 
 test "a sample with few calls repairs nothing" {
@@ -89,7 +89,7 @@ test "a swap isn't proposed if neither sample ends up where it belongs" {
   plants.cross("K1 K2", "Loose", "D")
   plants.declare("K1 K2", "X1", "D")
   plants.mislabel("X1", "Stranger")
-  expect assess(study_of(plants), Standard {}, :swap(4, 9)) is not none
+  expect proposals.assess(study_of(plants), Standard {}, :swap(4, 9)) is not none
   expect not proposed(plants).any(line => line.starts_with("swap"))
 }
 
@@ -110,21 +110,6 @@ test "a rival may leave two more conflicts than the best, and three standard dev
     conflicts_after: 9,
   }
 
-  expect Proposal { ..best, conflicts_left: 20 }.rivals(best)
-  expect not Proposal { ..best, conflicts_left: 21 }.rivals(best)
-}
-
-test "a new parent leaves a suspect in doubt only if it answers some of its families, and not all" {
-  (repaired, suspects): (List<Plant>, List<Plant>) = each(([1], [0]), ([1, 2], []))
-  other = Proposal {
-    change: :swap(0, 1),
-    repaired: [2],
-    conflicts_left: 0,
-    errors_expected: 0,
-    conflicts_after: 0,
-  }
-
-  suspect = Standing { accusers: [[1], [2]], is_confirmed: false }
-  weighed = weigh_against_suspects([Proposal { ..other, repaired }, other], [suspect])
-  expect weighed[0].suspects == suspects
+  expect is_rival(Proposal { ..best, conflicts_left: 20 }, best)
+  expect not is_rival(Proposal { ..best, conflicts_left: 21 }, best)
 }

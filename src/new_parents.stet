@@ -1,0 +1,132 @@
+// The rules for proposing another plant in place of a declared parent.
+import parallel
+import ./ancestry { Ancestry }
+import ./evidence { Standard }
+import ./fault { Fault }
+import ./inheritance { Cross, Plant }
+import ./pedigree { Substitute }
+import ./proposals { Proposal }
+import ./revision { Revision }
+import ./standing { Standing }
+import ./study { Study }
+import ./tracing
+
+// A correction to the parents that were declared for `plant`.
+data Correction { plant: Plant, substitute: Substitute }
+
+fn Correction.applied_to(self, current: Study, child: Plant) -> Cross {
+  trial = (@plant, current.parentages[@plant].with_substitute(@substitute))
+  tree = tracing.Tree { parentages: current.parentages, sample_count: current.rows.size, trial }
+  tree.cross_of(child)
+}
+
+// The corrections that would repair the child's cross, whatever they'd do to others.
+fn corrections_for(
+  current: Study,
+  standard: Standard,
+  lineage: Ancestry,
+  child: Plant,
+) -> List<Correction> {
+  problem = Fault(current.rows, current.crosses[child], standard)
+  var corrections = List<Correction>()
+  for plant in tracing.declarations_behind(child, current.parentages, current.rows.size) {
+    parentage = current.parentages[plant]
+    is_in_line = lineage.line_of(plant)
+    for from in Set.of(parentage.parents()) {
+      for role in parentage.roles() {
+        for to in 0..current.rows.size {
+          if is_in_line[to] { continue }
+          correction = Correction { plant, substitute: Substitute { from, to, role } }
+          cross = correction.applied_to(current, child)
+          if problem.is_repaired_by(current.rows, cross) { corrections.push(correction) }
+        }
+      }
+    }
+  }
+
+  corrections
+}
+
+// A plant has many of its parent's values, so it can pass for that parent among its siblings. If it
+// rejects the parent's sample too, and nothing confirms that sample, a stray explains more.
+// `replaced` is that sample's standing with only the swaps, if it has a sample.
+pub fn may_offer(plant: Plant, offered: Standing, replaced: read Standing?) -> Bool {
+  if offered.is_suspect() { return false }
+  parent = replaced else return true
+  parent.is_confirmed or not parent.is_accused_by_all([plant])
+}
+
+// Whether nothing confirms the parent's sample, and only some of the siblings that reject it are
+// repaired. A stray would explain them all, and another plant can fit a few by chance.
+pub fn leaves_in_doubt(replaced: Standing, repaired: [Plant]) -> Bool {
+  not replaced.is_confirmed and replaced.accusers.any(siblings => {
+    0 < siblings.count(plant => repaired.has(plant)) < siblings.size
+  })
+}
+
+// A wrong cross often has many offspring, so a substitute is proposed for all the siblings that it
+// suits at once. Only if that spoils a cross is it tried for each alone.
+fn assess_substitute(
+  current: Study,
+  standard: Standard,
+  plants: [Plant],
+  substitute: Substitute,
+) -> List<Proposal> {
+  claim every proposal in result { proposal.suspects.is_empty() }
+
+  if proposals.assess(current, standard, :reparent(plants, substitute)) is some(proposal) {
+    return [proposal]
+  }
+
+  plants.filter_map(plant => proposals.assess(current, standard, :reparent([plant], substitute)))
+}
+
+// Where new parents would explain only a part of the conflicts around a suspect sample, one
+// mislabeled sample is the simpler explanation. So those proposals are dropped, unless others
+// explain the rest. Then the markers allow either, and the proposals name the suspect.
+fn weigh_against_suspects(take found: List<Proposal>, standings: [Standing]) -> List<Proposal> {
+  claim every verified: Set<Plant> {
+    if proposals.all_spare(old found, verified) and standing.vouch_for(standings, verified) {
+      proposals.all_spare(result, verified)
+    }
+  }
+
+  offered = copy found
+  for sample, suspect in standings {
+    if not suspect.is_suspect() { continue }
+    families = suspect.accusers
+    if not families.all(family => offered.any(proposal => proposal.repairs_any(family))) {
+      found.retain(proposal => not families.any(family => proposal.repairs_any(family)))
+    }
+
+    for edit proposal in found {
+      answered = families.count(family => proposal.repairs_any(family))
+      if 0 < answered < families.size { proposal.suspects.push(sample) }
+    }
+  }
+
+  found
+}
+
+pub fn all(revised: Revision, standard: Standard, lineage: Ancestry) -> List<Proposal> {
+  claim proposals.all_spare(result, revised.corrected.verified)
+
+  current = revised.corrected
+  standings = standing.of_samples(current, standard)
+  with_swaps_only = standing.of_samples(revised.swaps_only, standard)
+  children = current.in_conflict(standard)
+  found = parallel.map(children, child => corrections_for(current, standard, lineage, child))
+  var suited = Map<(Substitute, List<Plant>), Set<Plant>>()
+  for correction in found.flat_map(each => each) {
+    Substitute { from, to, .. } = correction.substitute
+    if not may_offer(to, standings[to], with_swaps_only.get(from)) { continue }
+    parents = current.parentages[correction.plant].parents()
+    suited.get_or_insert((correction.substitute, parents), Set()).add(correction.plant)
+  }
+
+  assessed = parallel.map(suited.entry_list(), entry => {
+    assess_substitute(current, standard, entry.value.keys(), entry.key.0)
+  })
+
+  weigh_against_suspects(assessed.flat_map(each => each), standings)
+}
