@@ -5,14 +5,17 @@ import ./doubts
 import ./duplicates { Duplicate }
 import ./evidence { Standard }
 import ./inheritance { Plant }
+import ./new_parents
 import ./pedigree
 import ./proposals { Proposal }
 import ./revision { Revision }
-import ./search
+import ./search { Search }
+import ./standing { Standing }
 import ./study { Change, Study }
+import ./swaps
 
-// The markers don't rule out that one of `suspects` is mislabeled instead.
-pub data Choice { change: Change, conflicts_after: Int, suspects: List<Plant> }
+// The markers don't rule out that one of `possible_strays` is mislabeled instead.
+pub data Choice { change: Change, conflicts_after: Int, possible_strays: List<Plant> }
 
 // The first choice fits best, and takes `plants` out of conflict. The markers don't rule out the
 // others, which repair as many crosses.
@@ -25,13 +28,13 @@ pub data Explanation {
   before: ProofOnly<Study>,     // The study after the first choice of each explanation above.
 }
 
-pub fn Explanation.suspects(self) -> List<Plant> {
-  Set.of(@choices.flat_map(choice => choice.suspects)).keys()
+pub fn Explanation.possible_strays(self) -> List<Plant> {
+  Set.of(@choices.flat_map(choice => choice.possible_strays)).keys()
 }
 
 // Whether the choices are all swaps, and show where both samples belong.
 pub fn are_sure_swaps(choices: [Choice]) -> Bool {
-  choices.all(choice => choice.change is :swap(_, _) and choice.suspects.is_empty())
+  choices.all(choice => choice.change is :swap(_, _) and choice.possible_strays.is_empty())
 }
 
 // The parents that any of the choices replaces, in the order of their numbers.
@@ -58,7 +61,7 @@ pub type Advice {
     every choice in explanation.choices { is_allowed(choice.change, @given, @lineage.links) }
   }
 
-  // No suggestion moves a verified sample, or suspects one.
+  // No suggestion moves a verified sample, or doubts one.
   claim identical(@revised.corrected.verified, @given.verified)
   claim every explanation in @explanations {
     every choice in explanation.choices { choice.spares(@given.verified) }
@@ -81,45 +84,6 @@ pub type Advice {
   // Each explanation starts where the one above it ends, and each choice improves on that.
   claim every explanation in @explanations { explanation.is_sound(@standard) }
   claim leads_to(@given, @explanations, @revised.corrected)
-
-spec fn Explanation.is_sound(self, standard: Standard) -> Bool {
-  @conflicts_before == study.total(@before.rows, @before.crosses)
-    and every choice in @choices { choice.improves(@before, standard) }
-}
-
-spec fn Choice.improves(self, before: Study, standard: Standard) -> Bool {
-  proposals.is_improvement(standard, before, @change, @conflicts_after)
-}
-
-spec fn Choice.spares(self, verified: Set<Plant>) -> Bool {
-  study.are_unverified(@suspects, verified)
-    and (if @change is :swap(a, b) { not verified.has(a) and not verified.has(b) } else { true })
-}
-
-// That's without the suggestions above, with only their swaps, and with them all.
-spec fn Choice.hides_no_match(self, given: Study, before: Study, standard: Standard) -> Bool {
-  :swap(a, b) = @change else return true
-  duplicates.is_fair_swap(given.rows, given.crosses, standard, a, b)
-    and duplicates.is_fair_swap(before.rows, given.crosses, standard, a, b)
-    and duplicates.is_fair_swap(before.rows, before.crosses, standard, a, b)
-}
-
-spec fn leads_to(given: Study, explanations: [Explanation], corrected: Study) -> Bool {
-  last = explanations.last() else return identical(corrected, given)
-  last.choices.size > 0
-    and last.before.after(last.choices[0].change) returns _
-    and identical(last.before.after(last.choices[0].change), corrected)
-    and leads_to(given, explanations[..explanations.size - 1], last.before)
-}
-
-spec fn is_allowed(change: Change, given: Study, links: [Link]) -> Bool {
-  match change {
-    :swap(a, b) => given.is_helped_by_swap(a, b)
-    :reparent(plants, substitute) => every child in plants {
-      links.has(Link { child, parent: substitute.to })
-    }
-  }
-}
 
 // Returns whether the change may be suggested, and if so records its links. Nobody has to accept
 // the earlier suggestions, so a swap also has to help without them, and none of them excuses a
@@ -149,10 +113,29 @@ fn Advice.admit(edit self, change: Change) -> Bool {
   }
 }
 
+// What the change would do after the suggestions so far, and the possible strays that it leaves.
+// `searched` are the standings that the search saw.
+fn Advice.proposal_with_strays(
+  self,
+  change: Change,
+  searched: [Standing],
+) -> (Proposal, List<Plant>)? {
+  match change {
+    :swap(a, b) => {
+      swap = try swaps.assess(@revised.corrected, @standard, a, b)
+      (swap.proposal, doubts.strays_despite_swap(swap))
+    }
+    :reparent(plants, substitute) => {
+      replacement = try new_parents.assess(@revised, @standard, plants, substitute)
+      (replacement.proposal, doubts.strays_despite_new_parent(replacement, searched))
+    }
+  }
+}
+
 // Returns none if the proposal may not be suggested, or if suggestions that were made since the
 // search have changed what it repairs.
-fn Advice.choice_for(edit self, proposal: Proposal) -> Choice? {
-  proved require proposal.spares(@given.verified)
+fn Advice.choice_for(edit self, proposal: Proposal, searched: [Standing]) -> Choice? {
+  proved require standing.vouch_for(searched, @given.verified)
 
   claim if result is some(choice) {
     choice.change == proposal.change
@@ -164,28 +147,26 @@ fn Advice.choice_for(edit self, proposal: Proposal) -> Choice? {
 
   claim (old @lineage.links).is_prefix_of(@lineage.links)
 
-  fresh = try search.reassess(@revised, @standard, proposal)
+  (fresh, possible_strays) = try @proposal_with_strays(proposal.change, searched)
   if fresh.repaired != proposal.repaired or not @admit(proposal.change) { return none }
-  Choice {
-    change: proposal.change,
-    conflicts_after: fresh.conflicts_after,
-    suspects: fresh.suspects,
-  }
+  Choice { change: proposal.change, conflicts_after: fresh.conflicts_after, possible_strays }
 }
 
 // Suggests `best` if it still holds, along with its rivals among the `lesser` proposals. Returns
 // whether it did.
-fn Advice.consider(edit self, best: Proposal, lesser: [Proposal]) -> Bool {
-  proved require best.spares(@given.verified), proposals.all_spare(lesser, @given.verified)
+fn Advice.consider(edit self, best: Proposal, lesser: [Proposal], searched: [Standing]) -> Bool {
+  proved require standing.vouch_for(searched, @given.verified)
 
   claim (old @lineage.links).is_prefix_of(@lineage.links)
 
-  first = @choice_for(best) else return false
+  first = @choice_for(best, searched) else return false
   var choices: List<Choice> = [first]
   for other in lesser {
     invariant every choice in choices { is_allowed(choice.change, @given, @lineage.links) }
 
-    if search.is_rival(other, best) and @choice_for(other) is some(choice) { choices.push(choice) }
+    if search.is_rival(other, best) and @choice_for(other, searched) is some(choice) {
+      choices.push(choice)
+    }
   }
 
   after = @revised.after(best.change)
@@ -218,21 +199,22 @@ fn Advice.consider(edit self, best: Proposal, lesser: [Proposal]) -> Bool {
 fn Advice.search_once(edit self) {
   claim (old @lineage.links).is_prefix_of(@lineage.links)
 
-  searched = copy @revised.corrected.evidence
-  ranked = search.ranked(@revised, @standard, @lineage)
+  at_first = copy @revised.corrected.evidence
+  Search { ranked, complete_swaps, standings } = Search(@revised, @standard, @lineage)
   var waiting = Set<Plant>(), settled = Set<Plant>(), has_swapped = false
   for rank, proposal in ranked {
     if proposal.change is :swap(a, b) and (settled.has(a) or settled.has(b)) { continue }
     is_swap = proposal.change is :swap(_, _)
     is_stale = proposal.repaired.any(plant => {
-      waiting.has(plant) or @revised.corrected.evidence[plant] != searched[plant]
+      waiting.has(plant) or @revised.corrected.evidence[plant] != at_first[plant]
     })
 
     if is_stale or (has_swapped and not is_swap) {
       waiting.extend(proposal.repaired)
-    } else if @consider(proposal, ranked[rank + 1..]) and proposal.change is :swap(a, b) {
+    } else if @consider(proposal, ranked[rank + 1..], standings)
+        and proposal.change is :swap(a, b) {
       has_swapped = true
-      if proposal.suspects.is_empty() { settled.extend([a, b]) }
+      if complete_swaps.has(proposal.change) { settled.extend([a, b]) }
     }
   }
 }
@@ -250,5 +232,46 @@ pub fn advise(take given: Study, take lineage: Ancestry, standard: Standard) -> 
     count = advice.explanations.size
     advice.search_once()
     if advice.explanations.size == count { return advice }
+  }
+}
+
+// ## What the claims mean
+
+spec fn Explanation.is_sound(self, standard: Standard) -> Bool {
+  @conflicts_before == study.total(@before.rows, @before.crosses)
+    and every choice in @choices { choice.improves(@before, standard) }
+}
+
+spec fn Choice.improves(self, before: Study, standard: Standard) -> Bool {
+  proposals.is_improvement(standard, before, @change, @conflicts_after)
+}
+
+spec fn Choice.spares(self, verified: Set<Plant>) -> Bool {
+  study.are_unverified(@possible_strays, verified)
+    and (if @change is :swap(a, b) { not verified.has(a) and not verified.has(b) } else { true })
+}
+
+// That's without the suggestions above, with only their swaps, and with them all.
+spec fn Choice.hides_no_match(self, given: Study, before: Study, standard: Standard) -> Bool {
+  :swap(a, b) = @change else return true
+  duplicates.is_fair_swap(given.rows, given.crosses, standard, a, b)
+    and duplicates.is_fair_swap(before.rows, given.crosses, standard, a, b)
+    and duplicates.is_fair_swap(before.rows, before.crosses, standard, a, b)
+}
+
+spec fn leads_to(given: Study, explanations: [Explanation], corrected: Study) -> Bool {
+  last = explanations.last() else return identical(corrected, given)
+  last.choices.size > 0
+    and last.before.after(last.choices[0].change) returns _
+    and identical(last.before.after(last.choices[0].change), corrected)
+    and leads_to(given, explanations[..explanations.size - 1], last.before)
+}
+
+spec fn is_allowed(change: Change, given: Study, links: [Link]) -> Bool {
+  match change {
+    :swap(a, b) => given.is_helped_by_swap(a, b)
+    :reparent(plants, substitute) => every child in plants {
+      links.has(Link { child, parent: substitute.to })
+    }
   }
 }

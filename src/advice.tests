@@ -124,7 +124,7 @@ fn expect_sound_choices(seed: u16) {
         :swap(a, b) => {
           after = standing.of_samples(current.after(choice.change), Standard {})
           expect not after[a].is_accused() or not after[b].is_accused()
-          expect choice.suspects.is_empty() == [a, b].all(plant => {
+          expect choice.possible_strays.is_empty() == [a, b].all(plant => {
             not after[plant].is_accused()
               and (standings[plant].is_accused() or after[plant].is_confirmed)
           })
@@ -473,7 +473,7 @@ fn expect_fair_replacement(swaps_only: Study, current: Study, choice: Choice) {
         and Fault(current.rows, before, Standard {}).is_repaired_by(after.rows, now)
     })
 
-    if 0 < repaired < siblings.size { expect choice.suspects.has(from) }
+    if 0 < repaired < siblings.size { expect choice.possible_strays.has(from) }
   }
 }
 

@@ -137,7 +137,7 @@ fn in_family(
   cross = current.crosses[plants[0]]
   found = current.evidence[plants[0]]
   excluded = ruled_out(standard, cross, found)
-  blamed = if excluded.is_empty() { cross.parents() } else { copy excluded }
+  blamed = if excluded.is_empty() { cross.parents() } else { excluded }
 
   // If a whole family fails, it's unlikely that each of its samples is mislabeled.
   family = standing.family_of(cross)
@@ -145,7 +145,7 @@ fn in_family(
     standing.family_of(other) == family and passes(standard, current.evidence[other.child])
   })
 
-  accused: List<Plant> = if is_whole_family { blamed } else { plants + blamed }
+  accused: List<Plant> = if is_whole_family { copy blamed } else { plants + blamed }
   copies = standing.possible_copies(revised, standard, blamed)
   doubtful = accused.filter(plant => not is_confirmed[plant] or copies.has(plant))
   Cluster.family(FamilyCluster {

@@ -46,15 +46,10 @@ fn duplicate_notes(family: Pedigree, found: [Duplicate]) -> List<Text> {
 
 fn cause_of(explanation: Explanation) -> Cause {
   swaps = explanation.choices.count(choice => choice.change is :swap(_, _))
-  if advice.are_sure_swaps(explanation.choices) {
-    :exchanged_samples
-  } else if swaps == explanation.choices.size {
-    :half_exchanged
-  } else if swaps == 0 and explanation.suspects().is_empty() and explanation.duplicates.is_empty() {
-    :wrong_parent
-  } else {
-    :undecided
-  }
+  if advice.are_sure_swaps(explanation.choices) { return :exchanged_samples }
+  if swaps == explanation.choices.size { return :half_exchanged }
+  is_sure = explanation.possible_strays().is_empty() and explanation.duplicates.is_empty()
+  if swaps == 0 and is_sure { :wrong_parent } else { :undecided }
 }
 
 fn of_explanation(family: Pedigree, explanation: Explanation) -> Finding {
@@ -73,8 +68,8 @@ fn of_explanation(family: Pedigree, explanation: Explanation) -> Finding {
     )
   }
 
-  for suspect in explanation.suspects() {
-    name = family.names[suspect]
+  for stray in explanation.possible_strays() {
+    name = family.names[stray]
     details.push("Or the sample of {name} is a stray, since this doesn't show where it belongs.")
   }
 

@@ -50,18 +50,10 @@ fn corrections_for(
 // A plant has many of its parent's values, so it can pass for that parent among its siblings. If it
 // rejects the parent's sample too, and nothing confirms that sample, a stray explains more.
 // `replaced` is that sample's standing with only the swaps, if it has a sample.
-pub fn may_offer(plant: Plant, offered: Standing, replaced: read Standing?) -> Bool {
+fn may_offer(plant: Plant, offered: Standing, replaced: read Standing?) -> Bool {
   if offered.is_suspect() { return false }
   parent = replaced else return true
   parent.is_confirmed or not parent.is_accused_by_all([plant])
-}
-
-// Whether nothing confirms the parent's sample, and only some of the siblings that reject it are
-// repaired. A stray would explain them all, and another plant can fit a few by chance.
-pub fn leaves_in_doubt(replaced: Standing, repaired: [Plant]) -> Bool {
-  not replaced.is_confirmed and replaced.accusers.any(siblings => {
-    0 < siblings.count(plant => repaired.has(plant)) < siblings.size
-  })
 }
 
 // A wrong cross often has many offspring, so a substitute is proposed for all the siblings that it
@@ -72,8 +64,6 @@ fn assess_substitute(
   plants: [Plant],
   substitute: Substitute,
 ) -> List<Proposal> {
-  claim every proposal in result { proposal.suspects.is_empty() }
-
   if proposals.assess(current, standard, :reparent(plants, substitute)) is some(proposal) {
     return [proposal]
   }
@@ -83,36 +73,27 @@ fn assess_substitute(
 
 // Where new parents would explain only a part of the conflicts around a suspect sample, one
 // mislabeled sample is the simpler explanation. So those proposals are dropped, unless others
-// explain the rest. Then the markers allow either, and the proposals name the suspect.
-fn weigh_against_suspects(take found: List<Proposal>, standings: [Standing]) -> List<Proposal> {
-  claim every verified: Set<Plant> {
-    if proposals.all_spare(old found, verified) and standing.vouch_for(standings, verified) {
-      proposals.all_spare(result, verified)
-    }
-  }
+// explain the rest.
+fn weigh_against_suspects(found: [Proposal], standings: [Standing]) -> List<Proposal> {
+  unexplained = standings.filter(sample => {
+    sample.is_suspect()
+      and not sample.accusers.all(family => found.any(proposal => proposal.repairs_any(family)))
+  })
 
-  offered = copy found
-  for sample, suspect in standings {
-    if not suspect.is_suspect() { continue }
-    families = suspect.accusers
-    if not families.all(family => offered.any(proposal => proposal.repairs_any(family))) {
-      found.retain(proposal => not families.any(family => proposal.repairs_any(family)))
-    }
-
-    for edit proposal in found {
-      answered = families.count(family => proposal.repairs_any(family))
-      if 0 < answered < families.size { proposal.suspects.push(sample) }
-    }
-  }
-
-  found
+  found.filter(proposal => {
+    not unexplained.any(suspect => suspect.accusers.any(family => proposal.repairs_any(family)))
+  })
 }
 
-pub fn all(revised: Revision, standard: Standard, lineage: Ancestry) -> List<Proposal> {
-  claim proposals.all_spare(result, revised.corrected.verified)
-
+// The new parents that may be proposed for the crosses in conflict. `standings` are those of the
+// corrected study.
+pub fn all(
+  revised: Revision,
+  standard: Standard,
+  standings: [Standing],
+  lineage: Ancestry,
+) -> List<Proposal> {
   current = revised.corrected
-  standings = standing.of_samples(current, standard)
   with_swaps_only = standing.of_samples(revised.swaps_only, standard)
   children = current.in_conflict(standard)
   found = parallel.map(children, child => corrections_for(current, standard, lineage, child))
@@ -129,4 +110,38 @@ pub fn all(revised: Revision, standard: Standard, lineage: Ancestry) -> List<Pro
   })
 
   weigh_against_suspects(assessed.flat_map(each => each), standings)
+}
+
+// `standing` is that of the replaced `parent` with only the swaps, if it has a sample.
+pub data Replacement { proposal: Proposal, parent: Plant, standing: Standing? }
+
+// Assesses one substitute, on just the two standings that it needs.
+pub fn assess(
+  revised: Revision,
+  standard: Standard,
+  plants: [Plant],
+  substitute: Substitute,
+) -> Replacement? {
+  claim if result is some(Replacement { proposal, .. }) {
+    proposal.change == :reparent(plants, substitute)
+      and proposals.is_improvement(
+        standard, revised.corrected, proposal.change, proposal.conflicts_after,
+      )
+  }
+
+  claim if result is some(Replacement { parent, standing: some(own), .. }) {
+    if revised.corrected.verified.has(parent) { own.is_confirmed }
+  }
+
+  Substitute { from, to, .. } = substitute
+  replaced: Standing? = if from < revised.swaps_only.rows.size {
+    standing.of_sample(revised.swaps_only, standard, from)
+  } else {
+    none
+  }
+
+  offered = standing.of_sample(revised.corrected, standard, to)
+  if not may_offer(to, offered, replaced) { return none }
+  proposal = try proposals.assess(revised.corrected, standard, :reparent(plants, substitute))
+  Replacement { proposal, parent: from, standing: replaced }
 }

@@ -6,11 +6,10 @@ import ./study { Change, Study }
 
 pub data Proposal {
   change: Change,
-  repaired: List<Plant>,       // The plants whose crosses the change would repair.
-  conflicts_left: Int,         // In those crosses.
-  errors_expected: Int,        // In those crosses.
-  conflicts_after: Int,        // In all crosses.
-  suspects: List<Plant> = [],  // Samples that would explain these conflicts and more.
+  repaired: List<Plant>,  // The plants whose crosses the change would repair.
+  conflicts_left: Int,    // In those crosses.
+  errors_expected: Int,   // In those crosses.
+  conflicts_after: Int,   // In all crosses.
 }
 
 pub fn Proposal.repairs_any(self, plants: [Plant]) -> Bool {
@@ -21,10 +20,7 @@ pub fn Proposal.repairs_any(self, plants: [Plant]) -> Bool {
 // verified sample stays where it is.
 pub fn assess(before: Study, standard: Standard, change: Change) -> Proposal? {
   claim if result is not none and change is :swap(a, b) { before.is_helped_by_swap(a, b) }
-  claim if result is some(proposal) {
-    not before.moves_verified(change) and proposal.suspects.is_empty()
-  }
-
+  claim if result is not none { not before.moves_verified(change) }
   claim if result is some(proposal) {
     proposal.change == change and is_improvement(standard, before, change, proposal.conflicts_after)
   }
@@ -57,14 +53,6 @@ pub fn assess(before: Study, standard: Standard, change: Change) -> Proposal? {
 }
 
 // ## What the claims mean
-
-pub spec fn Proposal.spares(self, verified: Set<Plant>) -> Bool {
-  study.are_unverified(@suspects, verified)
-}
-
-pub spec fn all_spare(found: [Proposal], verified: Set<Plant>) -> Bool {
-  every proposal in found { proposal.spares(verified) }
-}
 
 pub spec fn is_in_conflict(standard: Standard, current: Study, plant: Int) -> Bool {
   0 <= plant < current.crosses.size and standard.is_condemned(current.rows, current.crosses[plant])

@@ -4,14 +4,15 @@ import ./nursery { Nursery }
 // Describes each proposal, best first.
 fn proposed(plants: Nursery) -> List<Text> {
   names = pedigree_of(plants).names
-  ranked(Revision(study_of(plants)), Standard {}, pedigree_of(plants).ancestry).map(proposal => {
-    change = match proposal.change {
-      :swap(a, b) => "swap {names[a]} {names[b]}"
-      :reparent(_, substitute) => "{names[substitute.to]} for {names[substitute.from]}"
-    }
+  Search(Revision(study_of(plants)), Standard {}, pedigree_of(plants).ancestry).ranked
+    .map(proposal => {
+      change = match proposal.change {
+        :swap(a, b) => "swap {names[a]} {names[b]}"
+        :reparent(_, substitute) => "{names[substitute.to]} for {names[substitute.from]}"
+      }
 
-    "{change} repairs {proposal.repaired.map(plant => names[plant]).join(" ")}"
-  })
+      "{change} repairs {proposal.repaired.map(plant => names[plant]).join(" ")}"
+    })
 }
 
 test "nothing is proposed for true pedigrees, or for reading errors" {

@@ -8,6 +8,12 @@ import ./proposals { Proposal }
 import ./standing { Standing }
 import ./study { Study }
 
+pub data Swap {
+  proposal: Proposal,
+  cleared: List<Plant>,  // The plants whose samples were rejected before it, and aren't after it.
+  is_complete: Bool,     // Whether each of the two samples is shown to suit its new place.
+}
+
 // The swaps that would repair this plant's cross, whatever they'd do to others.
 fn swaps_for(current: Study, standard: Standard, plant: Plant) -> List<(Plant, Plant)> {
   cross = current.crosses[plant]
@@ -42,10 +48,13 @@ fn Move.clears(self) -> Bool { @before.is_accused() and not @after.is_accused() 
 
 // One of the two plants has to end up with a sample that its relatives no longer reject, or a stray
 // sample would be swapped with any that happens to suit a few of its offspring.
-pub fn assess(current: Study, standard: Standard, a: Plant, b: Plant) -> Proposal? {
-  claim if result is some(found) { found.spares(current.verified) }
-  claim if result is not none {
-    duplicates.is_fair_swap(current.rows, current.crosses, standard, a, b)
+pub fn assess(current: Study, standard: Standard, a: Plant, b: Plant) -> Swap? {
+  claim if result is some(Swap { proposal, cleared, .. }) {
+    proposal.change == :swap(a, b)
+      and proposals.is_improvement(standard, current, proposal.change, proposal.conflicts_after)
+      and study.are_unverified([a, b], current.verified)
+      and study.are_unverified(cleared, current.verified)
+      and duplicates.is_fair_swap(current.rows, current.crosses, standard, a, b)
   }
 
   if duplicates.are_hidden_by_swap(current.rows, current.crosses, standard, a, b) { return none }
@@ -64,19 +73,17 @@ pub fn assess(current: Study, standard: Standard, a: Plant, b: Plant) -> Proposa
   involved = proposal.repaired + moves.flat_map(move => move.before.accusers).join([])
   if leaves_one_rejected and is_one_stray_enough(current, standard, involved) { return none }
 
-  // Unless the cleared plant's old sample is shown to suit its new place, it may belong to neither.
   is_complete =
     not leaves_one_rejected and moves.all(move => move.clears() or move.after.is_confirmed)
-  Proposal { ..proposal, suspects: if is_complete { [] } else { cleared } }
+  Swap { proposal, cleared, is_complete }
 }
 
-pub fn all(current: Study, standard: Standard) -> List<Proposal> {
-  claim proposals.all_spare(result, current.verified)
-
+// The swaps that may be proposed for the crosses in conflict.
+pub fn all(current: Study, standard: Standard) -> List<Swap> {
   found = parallel.map(current.in_conflict(standard), plant => swaps_for(current, standard, plant))
   assessed = parallel.map(Set.of(found.flat_map(each => each)).keys(), ((a, b)) => {
     assess(current, standard, a, b)
   })
 
-  assessed.filter_map(proposal => proposal)
+  assessed.filter_map(swap => swap)
 }
