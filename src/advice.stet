@@ -3,13 +3,13 @@
 import ./ancestry { Ancestry, Link }
 import ./doubts
 import ./duplicates { Duplicate }
-import ./evidence { Standard }
 import ./inheritance { Plant }
 import ./new_parents
 import ./pedigree
 import ./proposals { Proposal }
 import ./revision { Revision }
 import ./search { Search }
+import ./standards { Standard }
 import ./standing { Standing }
 import ./study { Change, Study }
 import ./swaps

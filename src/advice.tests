@@ -9,6 +9,7 @@ import ./model { Model }
 import ./nursery { Nursery }
 import ./pedigree { Substitute }
 import ./report { Report }
+import ./showing
 import ./standing
 
 const plant_count = 12
@@ -279,7 +280,8 @@ fn is_witness(current: Study, cross: Cross, parent: Plant) -> Bool {
   has_to_show = cross.is_selfed and cross.first != cross.second
   found.both.agreed >= 10
     and not duplicates.are_alike(current.rows[parent], current.rows[cross.child], Standard {})
-    and (not has_to_show or Standard {}.is_parent_shown(current.rows, cross, found, parent))
+    and (not has_to_show
+      or showing.is_parent_shown(Standard {}, current.rows, cross, found, parent))
 }
 
 // Whether one of the parent's offspring is a witness for it, and all that plant's siblings fit too.

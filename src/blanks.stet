@@ -3,12 +3,14 @@
 import parallel
 import ./advice { Advice }
 import ./ancestry { Ancestry, Link }
-import ./evidence { Standard }
+import ./evidence
 import ./inheritance { Cross, Plant }
 import ./pedigree { Parentage }
+import ./standards { Standard }
 import ./standing { Standing }
 import ./study { Study }
 import ./tracing
+import ./verdicts
 
 const most_named = 3
 
@@ -50,7 +52,7 @@ fn fit_of(current: Study, standard: Standard, child: Plant, parent: Plant) -> Fi
   tree = tracing.Tree { parentages: current.parentages, sample_count: current.rows.size, trial }
   cross = tree.cross_of(child)
   found = try standard.gather_unless_ruled_out(current.rows, cross)
-  if standard.verdict(current.rows, cross, found) is not :consistent | :reading_errors {
+  if verdicts.of_cross(standard, current.rows, cross, found) is not :consistent | :reading_errors {
     return none
   }
 
@@ -170,7 +172,7 @@ spec fn is_confirmed_with(current: Study, standard: Standard, child: Plant, pare
   cross = cross_with(current.parentages[child], child, parent)
   not standard.is_condemned(current.rows, cross)
     and standard.has_enough(current.rows, cross, :both)
-    and standard.is_telling(current.rows, cross)
+    and verdicts.is_telling(standard, current.rows, cross)
 }
 
 spec fn Fit.is_true(self, current: Study, standard: Standard, child: Plant) -> Bool {

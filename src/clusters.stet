@@ -1,8 +1,9 @@
 // Groups the conflicts that no suggestion removes, by the sample or the family that they surround.
 import ./duplicates { Duplicate }
-import ./evidence { Evidence, Standard }
+import ./evidence { Evidence }
 import ./inheritance { Cross, Plant }
 import ./revision { Revision }
+import ./standards { Standard }
 import ./standing { Family, Standing }
 import ./study { Study }
 import ./tracing

@@ -1,9 +1,9 @@
 // Which samples a suggestion leaves in doubt. A *possible stray* would explain the conflicts in
 // place of one change. It needn't be a suspect, which takes two families that reject it.
-import ./evidence { Standard }
 import ./inheritance { Plant }
 import ./new_parents { Replacement }
 import ./revision { Revision }
+import ./standards { Standard }
 import ./standing { Standing }
 import ./study { Study }
 import ./swaps { Swap }

@@ -1,6 +1,7 @@
 // Finds samples that seem to come from one plant, as when a tube was filled from the wrong pot.
-import ./evidence { Standard, Tally }
+import ./evidence { Tally }
 import ./inheritance { Call, Cross, Plant, Row }
+import ./standards { Standard }
 
 // A match has to cover most of the sample's calls, or a nearly blank one would match by chance.
 fn is_match(sample: [Call], other: [Call], standard: Standard) -> Bool {

@@ -1,7 +1,8 @@
 // A cross that's in conflict, and the test of whether another cross would repair it. Conflicts can
 // also vanish because a sample has few calls, so a repair has to turn them into agreements.
-import ./evidence { Evidence, Standard }
+import ./evidence { Evidence }
 import ./inheritance { Against, Comparison, Cross, Row }
+import ./standards { Standard }
 
 data Conflict { marker: Size, comparison: Comparison }
 
@@ -87,7 +88,7 @@ pub fn Fault.is_repaired_by(self, rows: [Row], cross: Cross) -> Bool {
     is_repair(@standard, @rows, @cross, rows, cross)
   }
 
-  proof evidence.condemned_cross_has_a_conflict(@rows, @cross, @standard)
+  proof standards.condemned_cross_has_a_conflict(@rows, @cross, @standard)
   if not @is_mostly_cleared(rows, cross) { return false }
   after = evidence.gather(rows, cross)
   not @standard.is_in_conflict(after) and @is_answered(after, @has_same_sides(cross))

@@ -1,9 +1,9 @@
 // Loads a nursery's files as the program would.
 import ./advice { Advice }
-import ./evidence { Standard }
 import ./lab
 import ./nursery { Nursery }
 import ./pedigree { Pedigree }
+import ./standards { Standard }
 import ./study { Study }
 
 pub fn results_in(marker_file: Str) -> lab.Results {

@@ -1,8 +1,8 @@
 // Merges the laboratory's later files into its first, and keeps a log for the report.
-import ./evidence { Standard }
 import ./inheritance { Plant, Row }
 import ./lab { Results }
 import ./readings { Outcome, Reading, Sample }
+import ./standards { Standard }
 
 pub data Log {
   left_out: List<Text> = [],

@@ -5,12 +5,12 @@ import cli
 import io
 import system
 import ./advice
-import ./evidence { MarkerCount, Percent, Standard }
 import ./follow_up { FollowUp, Merged }
 import ./lab
 import ./pedigree
 import ./report { Report }
 import ./sheet
+import ./standards { MarkerCount, Percent, Standard }
 import ./study { Study }
 
 // Checks declared parentage against marker results, and explains the conflicts.

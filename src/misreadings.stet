@@ -1,6 +1,7 @@
 // Finds where the scattered conflicts are, and the markers that have more than their share.
-import ./evidence { Evidence, Standard }
+import ./evidence { Evidence }
 import ./inheritance { Cross, Row }
+import ./standards { Standard }
 import ./standing { Family }
 import ./study { Study }
 

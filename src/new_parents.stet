@@ -1,12 +1,12 @@
 // The rules for proposing another plant in place of a declared parent.
 import parallel
 import ./ancestry { Ancestry }
-import ./evidence { Standard }
 import ./fault { Fault }
 import ./inheritance { Cross, Plant }
 import ./pedigree { Substitute }
 import ./proposals { Proposal }
 import ./revision { Revision }
+import ./standards { Standard }
 import ./standing { Standing }
 import ./study { Study }
 import ./tracing

@@ -1,7 +1,7 @@
 // A change that might be suggested, and what it would do to the conflicts.
-import ./evidence { Standard }
 import ./fault { Fault }
 import ./inheritance { Plant }
+import ./standards { Standard }
 import ./study { Change, Study }
 
 pub data Proposal {

@@ -1,6 +1,7 @@
 // All that was read of one plant's sample, and the calls that it comes to.
-import ./evidence { Standard, Tally }
+import ./evidence { Tally }
 import ./inheritance { Call, Row }
+import ./standards { Standard }
 
 // A row of a later file. For each marker of the marker file, `columns` has its place in `cells`.
 // The row isn't padded, since a few markers may be read again in thousands of samples.

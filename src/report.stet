@@ -2,13 +2,14 @@
 import unicode
 import ./advice { Advice }
 import ./blanks { Offer }
-import ./evidence { Tally, Verdict }
+import ./evidence { Tally }
 import ./findings
 import ./follow_up
 import ./inheritance { Plant, Side }
 import ./misreadings { MarkerRecord }
 import ./pedigree { Pedigree }
 import ./readings { Outcome }
+import ./verdicts { Verdict }
 import ./wording { markers, names }
 
 pub data Report {
@@ -31,12 +32,12 @@ fn Report.verdict(self, plant: Plant) -> Verdict {
 
   claim if result is :consistent | :reading_errors {
     @advice.standard.has_enough(given.rows, given.crosses[plant], :both)
-      and @advice.standard.is_telling(given.rows, given.crosses[plant])
+      and verdicts.is_telling(@advice.standard, given.rows, given.crosses[plant])
   }
 
   if not @is_sampled(plant) { return :unproven }
   (cross, found) = (@advice.given.crosses[plant], @advice.given.evidence[plant])
-  @advice.standard.verdict(@advice.given.rows, cross, found)
+  verdicts.of_cross(@advice.standard, @advice.given.rows, cross, found)
 }
 
 // The plants that have a declared parent.
@@ -153,8 +154,12 @@ fn Report.why_few_markers(self, plant: Plant) -> Text {
 fn Report.why_unproven(self, plant: Plant) -> Text {
   if not @is_sampled(plant) { return "it has no sample." }
   given = @advice.given
-  shortfall = @advice.standard.shortfall(given.rows, given.crosses[plant], given.evidence[plant])
-    else panic("a pedigree that lacks evidence has a shortfall")
+  shortfall = verdicts.shortfall(
+    @advice.standard,
+    given.rows,
+    given.crosses[plant],
+    given.evidence[plant],
+  ) else panic("a pedigree that lacks evidence has a shortfall")
   match shortfall {
     :few_markers => @why_few_markers(plant)
     :stand_ins => "it fits, but ancestors stand in for a parent that has no sample."

@@ -1,9 +1,9 @@
 // Looks for single changes that would repair the crosses that are in conflict, and ranks them.
 import ./ancestry { Ancestry }
-import ./evidence { Standard }
 import ./new_parents
 import ./proposals { Proposal }
 import ./revision { Revision }
+import ./standards { Standard }
 import ./standing { Standing }
 import ./study { Change }
 import ./swaps

@@ -2,9 +2,11 @@
 // sample spoils the plant's own cross and every family that it's a parent of.
 import parallel
 import ./duplicates
-import ./evidence { Evidence, Standard, Tally }
+import ./evidence { Evidence, Tally }
 import ./inheritance { Cross, Plant, Side }
 import ./revision { Revision }
+import ./showing
+import ./standards { Standard }
 import ./study { Study }
 
 // Full siblings have the same Family, whichever parent was declared first.
@@ -53,7 +55,7 @@ fn may_confirm(current: Study, standard: Standard, child: Plant, plant: Plant) -
   if cross.first.is_empty() or cross.second.is_empty() { return false }
   plant == child
     or cross.first == cross.second
-    or standard.is_parent_shown(current.rows, cross, current.evidence[child], plant)
+    or showing.is_parent_shown(standard, current.rows, cross, current.evidence[child], plant)
 }
 
 // What the child's cross says about the plant's sample, in each place that the plant has in it.

@@ -1,8 +1,9 @@
 // The samples and the declared parents, with the evidence on each sampled plant's cross.
 import parallel
-import ./evidence { Evidence, Standard }
+import ./evidence { Evidence }
 import ./inheritance { Against, Cross, Outcome, Plant, Row }
 import ./pedigree { Parentage, Substitute }
+import ./standards { Standard }
 import ./tracing
 
 // `crosses` and `evidence` have an item for each sampled plant, as `rows` has.

@@ -1,10 +1,10 @@
 // The rules for proposing that two samples were exchanged.
 import parallel
 import ./duplicates
-import ./evidence { Standard }
 import ./fault { Fault }
 import ./inheritance { Plant }
 import ./proposals { Proposal }
+import ./standards { Standard }
 import ./standing { Standing }
 import ./study { Study }
 
