@@ -40,7 +40,6 @@ pub fn Evidence.most_read(self) -> Size { max(@first.read(), @second.read()) }
 
 pub fn gather(rows: [Row], cross: Cross) -> Evidence {
   claim result.is_for(rows, cross)
-  claim result.conflicts == conflict_count(rows, cross)
   claim result.leaves_out_missing(rows, cross, rows[cross.child].size)
   claim result.both.agreed
     == range_list(0, rows[cross.child].size).count(marker => is_agreement(rows, cross, marker))

@@ -16,28 +16,9 @@ pub type Study {
 }
   // A change gathers evidence again only for the crosses that it affects, and misses none.
   claim @crosses.size == @rows.size and @evidence.size == @crosses.size
-  claim every plant in 0..@crosses.size {
-    @evidence[plant].conflicts == evidence.conflict_count(@rows, @crosses[plant])
-  }
-
   claim every plant in 0..@crosses.size { @evidence[plant].is_for(@rows, @crosses[plant]) }
   claim every plant in 0..@crosses.size { @crosses[plant].child == plant }
   claim @crosses == tracing.crosses(@parentages, @rows.size)
-
-pub spec fn total(rows: [Row], crosses: [Cross]) -> Int {
-  crosses.sum(cross => evidence.conflict_count(rows, cross))
-}
-
-pub spec fn exchanged(rows: [Row], a: Plant, b: Plant) -> [Row] {
-  if a >= rows.size or b >= rows.size { return rows }
-  rows.with_item_at(a, rows[b]).with_item_at(b, rows[a])
-}
-
-// Whether exchanging two samples leaves fewer conflicts, when every cross is counted afresh.
-pub spec fn Study.is_helped_by_swap(self, a: Plant, b: Plant) -> Bool {
-  opaque
-  total(exchanged(@rows, a, b), @crosses) < total(@rows, @crosses)
-}
 
 pub fn Study.new(
   take rows: List<Row>,
@@ -72,42 +53,8 @@ pub fn Study.in_conflict(self, standard: Standard) -> List<Plant> {
 
 pub type Change = swap(Plant, Plant) | reparent(List<Plant>, Substitute)
 
-pub spec fn are_unverified(plants: [Plant], verified: Set<Plant>) -> Bool {
-  every plant in plants { not verified.has(plant) }
-}
-
 pub fn Study.moves_verified(self, change: Change) -> Bool {
   change is :swap(a, b) and (@verified.has(a) or @verified.has(b))
-}
-
-// Whether the only new parent is `parent`, and only `plants` have it.
-pub spec fn gain_only(
-  before: [Parentage],
-  after: [Parentage],
-  plants: [Plant],
-  parent: Plant,
-) -> Bool {
-  after.size == before.size and every child in 0..after.size, named: Plant {
-    if after[child].names(named) {
-      before[child].names(named) or (named == parent and plants.has(child))
-    }
-  }
-}
-
-// Whether each of `plants` has the substitute, and nothing else has changed.
-pub spec fn are_reparented(
-  before: [Parentage],
-  after: [Parentage],
-  plants: [Plant],
-  substitute: Substitute,
-) -> Bool {
-  after.size == before.size and every child in 0..after.size {
-    if plants.has(child) {
-      substitute.leads(before[child], after[child])
-    } else {
-      after[child] == before[child]
-    }
-  }
 }
 
 pub fn Study.after(self, change: Change) -> Study {
@@ -139,9 +86,7 @@ fn Study.swapped(self, a: Plant, b: Plant) -> Study {
   rows.swap(a, b)
   for plant, cross in @crosses {
     // The crosses so far are up to date, whether or not they were gathered again.
-    invariant every i in 0..plant {
-      gathered[i].conflicts == evidence.conflict_count(rows, @crosses[i])
-    }
+    invariant every i in 0..plant { gathered[i].is_for(rows, @crosses[i]) }
 
     if cross.involves(a) or cross.involves(b) {
       gathered[plant] = evidence.gather(rows, cross)
@@ -176,6 +121,57 @@ fn Study.reparented(self, plants: [Plant], substitute: Substitute) -> Study {
   }
 
   Study { rows: copy @rows, parentages, crosses, evidence: gathered, verified: copy @verified }
+}
+
+// ## What the claims mean
+
+pub spec fn total(rows: [Row], crosses: [Cross]) -> Int {
+  crosses.sum(cross => evidence.conflict_count(rows, cross))
+}
+
+pub spec fn exchanged(rows: [Row], a: Plant, b: Plant) -> [Row] {
+  if a >= rows.size or b >= rows.size { return rows }
+  rows.with_item_at(a, rows[b]).with_item_at(b, rows[a])
+}
+
+// Whether exchanging two samples leaves fewer conflicts, when every cross is counted afresh.
+pub spec fn Study.is_helped_by_swap(self, a: Plant, b: Plant) -> Bool {
+  opaque
+  total(exchanged(@rows, a, b), @crosses) < total(@rows, @crosses)
+}
+
+pub spec fn are_unverified(plants: [Plant], verified: Set<Plant>) -> Bool {
+  every plant in plants { not verified.has(plant) }
+}
+
+// Whether the only new parent is `parent`, and only `plants` have it.
+pub spec fn gain_only(
+  before: [Parentage],
+  after: [Parentage],
+  plants: [Plant],
+  parent: Plant,
+) -> Bool {
+  after.size == before.size and every child in 0..after.size, named: Plant {
+    if after[child].names(named) {
+      before[child].names(named) or (named == parent and plants.has(child))
+    }
+  }
+}
+
+// Whether each of `plants` has the substitute, and nothing else has changed.
+pub spec fn are_reparented(
+  before: [Parentage],
+  after: [Parentage],
+  plants: [Plant],
+  substitute: Substitute,
+) -> Bool {
+  after.size == before.size and every child in 0..after.size {
+    if plants.has(child) {
+      substitute.leads(before[child], after[child])
+    } else {
+      after[child] == before[child]
+    }
+  }
 }
 
 proof fn others_are_unaffected(rows: [Row], cross: Cross, a: Plant, b: Plant) {
