@@ -152,6 +152,32 @@ fn Advice.choice_for(edit self, proposal: Proposal, searched: [Standing]) -> Cho
   Choice { change: proposal.change, conflicts_after: fresh.conflicts_after, possible_strays }
 }
 
+// The next explanation. `after` is the study that its first choice leaves.
+fn Advice.explanation_of(self, take choices: List<Choice>, after: Study) -> Explanation {
+  claim result.choices == old choices and identical(result.before, @revised.corrected)
+  claim result.conflicts_before == study.total(result.before.rows, result.before.crosses)
+  claim study.are_unverified(result.doubtful, @given.verified)
+
+  before = @revised.corrected
+  plants = before.in_conflict(@standard)
+    .filter(plant => not @standard.is_in_conflict(after.evidence[plant]))
+  replaced = replaced_by(choices)
+  doubtful: List<Plant> = if are_sure_swaps(choices) {
+    []
+  } else {
+    doubts.doubtful_samples(@given, @revised, @standard, plants, replaced)
+  }
+
+  Explanation {
+    plants,
+    conflicts_before: before.total_conflicts(),
+    choices,
+    doubtful,
+    duplicates: duplicates.among(before.rows, @standard, doubtful, plants, replaced),
+    before: proof_only(before),
+  }
+}
+
 // Suggests `best` if it still holds, along with its rivals among the `lesser` proposals. Returns
 // whether it did.
 fn Advice.consider(edit self, best: Proposal, lesser: [Proposal], searched: [Standing]) -> Bool {
@@ -163,6 +189,10 @@ fn Advice.consider(edit self, best: Proposal, lesser: [Proposal], searched: [Sta
   var choices: List<Choice> = [first]
   for other in lesser {
     invariant every choice in choices { is_allowed(choice.change, @given, @lineage.links) }
+    invariant every choice in choices { choice.spares(@given.verified) }
+    invariant every choice in choices {
+      choice.hides_no_match(@given, @revised.corrected, @standard)
+    }
 
     if search.is_rival(other, best) and @choice_for(other, searched) is some(choice) {
       choices.push(choice)
@@ -170,24 +200,7 @@ fn Advice.consider(edit self, best: Proposal, lesser: [Proposal], searched: [Sta
   }
 
   after = @revised.after(best.change)
-  plants = @revised.corrected.in_conflict(@standard)
-    .filter(plant => not @standard.is_in_conflict(after.corrected.evidence[plant]))
-  replaced = replaced_by(choices)
-  doubtful: List<Plant> = if are_sure_swaps(choices) {
-    []
-  } else {
-    doubts.doubtful_samples(@given, @revised, @standard, plants, replaced)
-  }
-
-  @explanations.push(Explanation {
-    plants,
-    conflicts_before: @revised.corrected.total_conflicts(),
-    choices,
-    doubtful,
-    duplicates: duplicates.among(@revised.corrected.rows, @standard, doubtful, plants, replaced),
-    before: proof_only(@revised.corrected),
-  })
-
+  @explanations.push(@explanation_of(choices, after.corrected))
   @revised = after
   true
 }
