@@ -240,14 +240,14 @@ test "samples are called exchanged only on evidence about both" (seed: u16) {
 
 test "a duplicate matches once the suggestions above it are accepted" (seed: u16) {
   plants = careless_nursery(seed)
-  (family, suggested) = (pedigree_of(plants), advice_of(plants))
+  (pedigrees, suggested) = (pedigree_of(plants), advice_of(plants))
   var current = suggested.given
-  for at, finding in findings.all(family, suggested) {
+  for at, finding in findings.all(pedigrees, suggested) {
     for plant in finding.doubtful {
-      opening = "The sample of {family.names[plant]} matches "
+      opening = "The sample of {pedigrees.names[plant]} matches "
       line = finding.details.first_where(each => each.starts_with(opening)) else continue
       words = line[opening.size..].replace(",", "")
-      matches = duplicates.of(current.rows, plant, Standard {}).map(other => family.names[other])
+      matches = duplicates.of(current.rows, plant, Standard {}).map(other => pedigrees.names[other])
       expect words.words().all(word => not word.starts_with("P") or matches.has(word))
     }
 
@@ -315,11 +315,11 @@ fn expect_fair_blame(
 fn expect_fair_findings(seed: u16) {
   var rng = random.stream(seed, 5), plants = careless_nursery(seed)
   plants.mislabel(plant_below(edit rng, plant_count), plant_below(edit rng, plant_count))
-  (family, suggested) = (pedigree_of(plants), advice_of(plants))
+  (pedigrees, suggested) = (pedigree_of(plants), advice_of(plants))
   var current = suggested.given
-  for at, finding in findings.all(family, suggested) {
-    swaps_only = Study(current.rows, family.parentages)
-    for parent, name in family.names[..family.sample_count] {
+  for at, finding in findings.all(pedigrees, suggested) {
+    swaps_only = Study(current.rows, pedigrees.parentages)
+    for parent, name in pedigrees.names[..pedigrees.sample_count] {
       is_in_cross = finding.plants.any(plant => current.crosses[plant].parents().has(parent))
       if is_blamed(finding, name, is_in_cross) {
         expect_fair_blame(swaps_only, current, finding, parent, name)

@@ -61,9 +61,9 @@ pub fn Ancestry.line_of(self, ancestor: Plant) -> List<Bool> {
 }
 
 test "a link is refused if it closes a loop" {
-  family = Ancestry.of(4, [Link { child: 1, parent: 0 }, Link { child: 2, parent: 1 }])
-  expect family.line_of(1) == [false, true, true, false]
-  expect family.with_links([Link { child: 0, parent: each(0, 1, 2) }]) is none
-  expect family.with_links([Link { child: 0, parent: 3 }]) is not none
-  expect family.with_links([Link { child: 0, parent: 3 }, Link { child: 3, parent: 2 }]) is none
+  lineage = Ancestry.of(4, [Link { child: 1, parent: 0 }, Link { child: 2, parent: 1 }])
+  expect lineage.line_of(1) == [false, true, true, false]
+  expect lineage.with_links([Link { child: 0, parent: each(0, 1, 2) }]) is none
+  expect lineage.with_links([Link { child: 0, parent: 3 }]) is not none
+  expect lineage.with_links([Link { child: 0, parent: 3 }, Link { child: 3, parent: 2 }]) is none
 }

@@ -22,9 +22,9 @@ pub data Finding {
   details: List<Text>,
 }
 
-fn instruction(family: Pedigree, change: Change) -> Text {
+fn instruction(pedigrees: Pedigree, change: Change) -> Text {
   match change {
-    :swap(a, b) => "Exchange the samples of {names(family, [a, b])}."
+    :swap(a, b) => "Exchange the samples of {names(pedigrees, [a, b])}."
     :reparent(plants, Substitute { from, to, role }) => {
       place = match role {
         :parent => "as a parent"
@@ -32,15 +32,15 @@ fn instruction(family: Pedigree, change: Change) -> Text {
         :half_of_selfing => "on one side of the selfing"
       }
 
-      "Replace {family.names[from]} with {family.names[to]} {place} of {names(family, plants)}."
+      "Replace {pedigrees.names[from]} with {pedigrees.names[to]} {place} of {names(pedigrees, plants)}."
     }
   }
 }
 
-fn duplicate_notes(family: Pedigree, found: [Duplicate]) -> List<Text> {
+fn duplicate_notes(pedigrees: Pedigree, found: [Duplicate]) -> List<Text> {
   found.map(duplicate => {
-    name = family.names[duplicate.plant]
-    "The sample of {name} matches {names(family, duplicate.matches)}, and may be a duplicate."
+    name = pedigrees.names[duplicate.plant]
+    "The sample of {name} matches {names(pedigrees, duplicate.matches)}, and may be a duplicate."
   })
 }
 
@@ -52,7 +52,7 @@ fn cause_of(explanation: Explanation) -> Cause {
   if swaps == 0 and is_sure { :wrong_parent } else { :undecided }
 }
 
-fn of_explanation(family: Pedigree, explanation: Explanation) -> Finding {
+fn of_explanation(pedigrees: Pedigree, explanation: Explanation) -> Finding {
   claim result.doubtful == explanation.doubtful
 
   var details = List<Text>()
@@ -64,12 +64,12 @@ fn of_explanation(family: Pedigree, explanation: Explanation) -> Finding {
   for choice in explanation.choices {
     effect = "Total conflicts fall from {explanation.conflicts_before} to {choice.conflicts_after}."
     details.push(
-      "{if has_rivals { "- " } else { "" }}{instruction(family, choice.change)} {effect}"
+      "{if has_rivals { "- " } else { "" }}{instruction(pedigrees, choice.change)} {effect}"
     )
   }
 
   for stray in explanation.possible_strays() {
-    name = family.names[stray]
+    name = pedigrees.names[stray]
     details.push("Or the sample of {name} is a stray, since this doesn't show where it belongs.")
   }
 
@@ -77,12 +77,12 @@ fn of_explanation(family: Pedigree, explanation: Explanation) -> Finding {
     cause: cause_of(explanation),
     plants: explanation.plants,
     doubtful: explanation.doubtful,
-    details: details + duplicate_notes(family, explanation.duplicates),
+    details: details + duplicate_notes(pedigrees, explanation.duplicates),
   }
 }
 
-fn accusation(family: Pedigree, cluster: SampleCluster) -> List<Text> {
-  suspects = names(family, cluster.samples)
+fn accusation(pedigrees: Pedigree, cluster: SampleCluster) -> List<Text> {
+  suspects = names(pedigrees, cluster.samples)
   [sample] = cluster.samples else return [
     "The samples of {suspects} are in all of these crosses, and any one may be mislabeled.",
     "No exchange explains it. Take new samples.",
@@ -100,10 +100,10 @@ fn accusation(family: Pedigree, cluster: SampleCluster) -> List<Text> {
   ]
 }
 
-fn of_sample(family: Pedigree, cluster: SampleCluster) -> Finding {
-  var details = accusation(family, cluster)
+fn of_sample(pedigrees: Pedigree, cluster: SampleCluster) -> Finding {
+  var details = accusation(pedigrees, cluster)
   if not cluster.misdeclared.is_empty() {
-    bred = names(family, cluster.misdeclared)
+    bred = names(pedigrees, cluster.misdeclared)
     details.push("Or a parent of {bred} is wrong, since all these conflicts go back to that cross.")
   }
 
@@ -111,20 +111,20 @@ fn of_sample(family: Pedigree, cluster: SampleCluster) -> Finding {
     cause: if cluster.misdeclared.is_empty() { :mislabeled_sample } else { :undecided },
     plants: cluster.plants,
     doubtful: cluster.samples,
-    details: details + duplicate_notes(family, cluster.duplicates),
+    details: details + duplicate_notes(pedigrees, cluster.duplicates),
   }
 }
 
-fn of_family(family: Pedigree, cluster: FamilyCluster, has_resample_file: Bool) -> Finding {
+fn of_family(pedigrees: Pedigree, cluster: FamilyCluster, has_resample_file: Bool) -> Finding {
   evidence = if cluster.ruled_out.is_empty() {
     "The markers rule out the cross, but neither parent alone."
   } else {
-    "The markers rule out {names(family, cluster.ruled_out)}."
+    "The markers rule out {names(pedigrees, cluster.ruled_out)}."
   }
 
   // One stray sample is likelier than two wrong parents.
   is_stray = cluster.are_both_sides_ruled_out and cluster.doubtful == cluster.plants
-  doubtful = names(family, cluster.doubtful)
+  doubtful = names(pedigrees, cluster.doubtful)
   (cause, conclusion) = if cluster.doubtful.is_empty() and cluster.is_whole_family {
     (
       Cause.wrong_parent,
@@ -144,20 +144,24 @@ fn of_family(family: Pedigree, cluster: FamilyCluster, has_resample_file: Bool) 
     cause,
     plants: cluster.plants,
     doubtful: cluster.doubtful,
-    details: details + duplicate_notes(family, cluster.duplicates),
+    details: details + duplicate_notes(pedigrees, cluster.duplicates),
   }
 }
 
 // There's a finding for each explanation, in its order, and then one for each cluster that's left.
-pub fn all(family: Pedigree, suggested: Advice, has_resample_file: Bool = false) -> List<Finding> {
+pub fn all(
+  pedigrees: Pedigree,
+  suggested: Advice,
+  has_resample_file: Bool = false,
+) -> List<Finding> {
   claim every finding in result {
     study.are_unverified(finding.doubtful, suggested.given.verified)
   }
 
-  explained = suggested.explanations.map(explanation => of_explanation(family, explanation))
+  explained = suggested.explanations.map(explanation => of_explanation(pedigrees, explanation))
   left = clusters.of_conflicts(suggested.revised, suggested.standard).map(cluster => match cluster {
-    :sample(around) => of_sample(family, around)
-    :family(within) => of_family(family, within, has_resample_file)
+    :sample(around) => of_sample(pedigrees, around)
+    :family(within) => of_family(pedigrees, within, has_resample_file)
   })
 
   explained + left

@@ -3,10 +3,11 @@ import ./nursery { Nursery }
 
 // Each finding's title and details, one to a line, without the numbers of conflicts.
 fn found(plants: Nursery, verified: Str = "") -> Text {
-  family = pedigree_of(plants)
-  all(family, advice_of(plants, verified), has_resample_file: not verified.is_empty())
+  pedigrees = pedigree_of(plants)
+  all(pedigrees, advice_of(plants, verified), has_resample_file: not verified.is_empty())
     .flat_map(finding => {
-      ["{finding.cause.title}", "In conflict: {names(family, finding.plants)}."] + finding.details
+      ["{finding.cause.title}", "In conflict: {names(pedigrees, finding.plants)}."]
+        + finding.details
     })
     .map(line => line.cut_text(" Total conflicts").0)
     .join("\n")

@@ -1,13 +1,13 @@
 // Merges the laboratory's later files into its first, and keeps a log for the report.
 import ./inheritance { Plant, Row }
 import ./lab { Results }
-import ./readings { Outcome, Reading, Sample }
+import ./readings { Reading, Resampling, Sample }
 import ./standards { Standard }
 
 pub data Log {
   left_out: List<Text> = [],
   has_resample_file: Bool = false,
-  new_samples: List<(Text, Outcome)> = [],
+  new_samples: List<(Text, Resampling)> = [],
   disputed: List<(Text, List<Size>)> = [],  // The markers whose readings have no majority.
 }
 
@@ -47,14 +47,14 @@ pub fn FollowUp.resample(edit self, later: Results, standard: Standard) {
   @log.has_resample_file = true
   readings = @readings_in(later)
   for at, name in later.samples {
-    outcome: Outcome = if edit @samples.get(name) is some(sample) {
+    resampling: Resampling = if edit @samples.get(name) is some(sample) {
       sample.resample(readings[at], standard)
     } else {
       @samples[name] = Sample(readings[at].row())
       :first_sample
     }
 
-    @log.new_samples.push((name, outcome))
+    @log.new_samples.push((name, resampling))
   }
 }
 

@@ -66,18 +66,18 @@ fn run(options: Options) -> Bool {
   pedigrees = load(options.pedigrees, text => pedigree.read(text, results.samples))
   given = Study(take results.rows, pedigrees.parentages, results.verified)
   suggested = advice.advise(given, pedigrees.ancestry, standard)
-  outcome = Report {
+  checked = Report {
     pedigree: pedigrees,
     markers: results.markers,
     advice: suggested,
     log: results.log,
   }
 
-  io.with_stdout(add => add(outcome.text())) catch e {
+  io.with_stdout(add => add(checked.text())) catch e {
     fail Failure.lost_output("the report is incomplete: {e.text()}")
   }
 
-  outcome.has_conflicts()
+  checked.has_conflicts()
 }
 
 fn report_error(exit_code: u8, message: Str) -> u8 {

@@ -25,25 +25,26 @@ fn MarkerRecord.is_failing(self) -> Bool {
   @conflicting >= 3 and 2 * @conflicting > @checked
 }
 
-type Showing = unchecked | clean | conflicting
+// How one marker fares in one family.
+type MarkerResult = unchecked | clean | conflicting
 
-fn family_showing(rows: [Row], crosses: [Cross], marker_count: Size) -> List<Showing> {
-  var showing = List.filled(marker_count, Showing.unchecked)
+fn results_in_family(rows: [Row], crosses: [Cross], marker_count: Size) -> List<MarkerResult> {
+  var results = List.filled(marker_count, MarkerResult.unchecked)
   for cross in crosses {
-    for marker, edit shown in showing {
+    for marker, edit found in results {
       comparison = inheritance.compare(rows, cross, marker)
       if comparison.has_conflict() {
-        shown = :conflicting
-      } else if shown is :unchecked and comparison.both is :agrees {
-        shown = :clean
+        found = :conflicting
+      } else if found is :unchecked and comparison.both is :agrees {
+        found = :clean
       }
     }
   }
 
-  showing
+  results
 }
 
-// Returns a record for each marker, of what it shows in these crosses.
+// Returns a record for each marker, of how it fares in these crosses.
 fn records_of(rows: [Row], counted: [Cross], marker_count: Size) -> List<MarkerRecord> {
   var families = Map<Family, List<Cross>>()
   for cross in counted {
@@ -52,9 +53,9 @@ fn records_of(rows: [Row], counted: [Cross], marker_count: Size) -> List<MarkerR
 
   var records = List.filled_by(marker_count, marker => MarkerRecord { marker })
   for _, crosses in families {
-    for marker, shown in family_showing(rows, crosses, marker_count) {
-      if shown is not :unchecked { records[marker].checked += 1 }
-      if shown is :conflicting { records[marker].conflicting += 1 }
+    for marker, found in results_in_family(rows, crosses, marker_count) {
+      if found is not :unchecked { records[marker].checked += 1 }
+      if found is :conflicting { records[marker].conflicting += 1 }
     }
   }
 

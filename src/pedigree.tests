@@ -6,10 +6,10 @@ fn mistake(text: Str) -> Text {
 const header = "plant,parent1,parent2,selfings\n"
 
 test "sampled plants come first, and a parent needs no row" {
-  family = read("Notes,Parent2,Parent1,Plant\nnew,Bo,Ada,Cy\n,,Cy,Di\n", ["Di", "Bo"])
-  expect family.names == ["Di", "Bo", "Cy", "Ada"]
-  expect family.listed == [2, 0]
-  expect family.parentages
+  pedigrees = read("Notes,Parent2,Parent1,Plant\nnew,Bo,Ada,Cy\n,,Cy,Di\n", ["Di", "Bo"])
+  expect pedigrees.names == ["Di", "Bo", "Cy", "Ada"]
+  expect pedigrees.listed == [2, 0]
+  expect pedigrees.parentages
     == [Parentage { first: 2 }, Parentage {}, Parentage { first: 3, second: 1 }, Parentage {}]
 }
 
@@ -18,9 +18,9 @@ test "a plant's number doesn't depend on its column" {
 }
 
 test "selfings may be left blank" {
-  family = read("{header}Cy,Ada,Bo,5\nDi,Cy,Cy,\n", ["Cy", "Di"])
-  expect family.parentages[0].selfings == 5 and family.parentages[0].selfed_parent() is none
-  expect family.parentages[1].selfings == 0 and family.parentages[1].selfed_parent() == 0
+  pedigrees = read("{header}Cy,Ada,Bo,5\nDi,Cy,Cy,\n", ["Cy", "Di"])
+  expect pedigrees.parentages[0].selfings == 5 and pedigrees.parentages[0].selfed_parent() is none
+  expect pedigrees.parentages[1].selfings == 0 and pedigrees.parentages[1].selfed_parent() == 0
 }
 
 test "a plant can't be declared as its own ancestor" {

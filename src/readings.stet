@@ -89,14 +89,14 @@ pub fn Sample.reread(edit self, take reading: Reading) {
 
 // What became of a sample that was taken afresh. The last two couldn't be compared with the old
 // one.
-pub type Outcome =
+pub type Resampling =
   | first_sample
   | verifies(agreed: Size)
   | differs(differing: Size, compared: Size)
   | has_more_calls
   | unused
 
-pub fn Sample.resample(edit self, take reading: Reading, standard: Standard) -> Outcome {
+pub fn Sample.resample(edit self, take reading: Reading, standard: Standard) -> Resampling {
   spec before = old self
   spec taken = old reading
   spec cells = taken.spread()

@@ -8,7 +8,7 @@ import ./follow_up
 import ./inheritance { Plant, Side }
 import ./misreadings { MarkerRecord }
 import ./pedigree { Pedigree }
-import ./readings { Outcome }
+import ./readings { Resampling }
 import ./verdicts { Verdict }
 import ./wording { markers, names }
 
@@ -65,8 +65,8 @@ fn Report.summary(self) -> Text {
   "Checked {pedigrees} against {samples} and {markers(@markers.size)}.\n{table}"
 }
 
-fn new_sample(outcome: Outcome) -> Text {
-  match outcome {
+fn new_sample(resampling: Resampling) -> Text {
+  match resampling {
     :first_sample => "this is its first sample."
     :verifies(agreed) => "a new sample agrees at {markers(agreed)}, and verifies it."
     :differs(differing, compared) => {
@@ -80,7 +80,7 @@ fn new_sample(outcome: Outcome) -> Text {
 fn Report.follow_up(self) -> Text {
   var lines = List<Text>()
   if not @log.left_out.is_empty() { lines.push("Left out {wording.listed(@log.left_out)}.") }
-  for (name, outcome) in @log.new_samples { lines.push("{name}: {new_sample(outcome)}") }
+  for (name, resampling) in @log.new_samples { lines.push("{name}: {new_sample(resampling)}") }
   for (name, disputed) in @log.disputed {
     named = wording.listed(disputed.map(marker => @markers[marker]))
     lines.push("{name}: its readings disagree, so it has no call at {named}.")
@@ -185,7 +185,7 @@ fn Report.unproven(self) -> Text {
 }
 
 // These are often misspellings of a name in the other file.
-fn Report.stray_samples(self) -> Text {
+fn Report.unnamed_samples(self) -> Text {
   var named = Set.of(@pedigree.listed)
   for link in @pedigree.ancestry.links { named.add(link.parent) }
   var lines = List<Text>()
@@ -223,6 +223,6 @@ pub fn Report.text(self) -> Text {
     + @reading_errors()
     + @unreliable_markers(failing)
     + @unproven()
-    + @stray_samples()
+    + @unnamed_samples()
     + @table()
 }

@@ -149,7 +149,7 @@ pub fn crosses(parentages: [Parentage], sample_count: Size) -> List<Cross> {
 
 // If every plant was bred as it's declared, and the calls that were read are right, then no cross
 // conflicts, however many plants it was traced through.
-pub proof fn true_family_never_conflicts(
+pub proof fn true_pedigrees_never_conflict(
   parentages: [Parentage],
   genes: [Genes],
   rows: [Row],

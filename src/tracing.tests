@@ -2,8 +2,8 @@ import ./pedigree
 
 // Returns the cross of the plant X. Only X, A, B and C have samples, and they're numbered so.
 fn traced(rows: Str) -> Cross {
-  family = pedigree.read("plant,parent1,parent2,selfings\n{rows}", ["X", "A", "B", "C"])
-  crosses(family.parentages, 4)[0]
+  pedigrees = pedigree.read("plant,parent1,parent2,selfings\n{rows}", ["X", "A", "B", "C"])
+  crosses(pedigrees.parentages, 4)[0]
 }
 
 test "sampled parents are the sides" {
@@ -30,7 +30,7 @@ test "a side with an unknown ancestor is empty" {
 
 test "the declarations behind a cross stop at samples, and at a side that's unknown" {
   rows = "X,F2,F2\nF2,F1,Old\nF1,A,B\nOld,C,\nA,B,C"
-  family = pedigree.read("plant,parent1,parent2\n{rows}", ["X", "A", "B", "C"])
-  behind = declarations_behind(0, family.parentages, 4)
-  expect behind.map(plant => family.names[plant]) == ["X", "F2", "F1"]
+  pedigrees = pedigree.read("plant,parent1,parent2\n{rows}", ["X", "A", "B", "C"])
+  behind = declarations_behind(0, pedigrees.parentages, 4)
+  expect behind.map(plant => pedigrees.names[plant]) == ["X", "F2", "F1"]
 }

@@ -8,19 +8,19 @@ pub fn listed(items: [Text]) -> Text {
   if items.size == 1 { last } else { "{items[..items.size - 1].join(", ")} and {last}" }
 }
 
-pub fn names(family: Pedigree, plants: [Plant]) -> Text {
-  listed(plants.map(plant => family.names[plant]))
+pub fn names(pedigrees: Pedigree, plants: [Plant]) -> Text {
+  listed(plants.map(plant => pedigrees.names[plant]))
 }
 
-fn parent_name(family: Pedigree, parent: Plant?) -> Str {
-  if parent is some(plant) { family.names[plant] } else { "?" }
+fn parent_name(pedigrees: Pedigree, parent: Plant?) -> Str {
+  if parent is some(plant) { pedigrees.names[plant] } else { "?" }
 }
 
-pub fn parents(family: Pedigree, parentage: Parentage) -> Text {
+pub fn parents(pedigrees: Pedigree, parentage: Parentage) -> Text {
   cross = if parentage.selfed_parent() is some(parent) {
-    "{family.names[parent]} selfed"
+    "{pedigrees.names[parent]} selfed"
   } else {
-    "{parent_name(family, parentage.first)} x {parent_name(family, parentage.second)}"
+    "{parent_name(pedigrees, parentage.first)} x {parent_name(pedigrees, parentage.second)}"
   }
 
   if parentage.selfings == 0 { return cross }
