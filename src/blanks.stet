@@ -9,7 +9,6 @@ import ./pedigree { Parentage }
 import ./standards { Standard }
 import ./standing { Standing }
 import ./study { Study }
-import ./tracing
 import ./verdicts
 
 const most_named = 3
@@ -49,8 +48,7 @@ fn fit_of(current: Study, standard: Standard, child: Plant, parent: Plant) -> Fi
   }
 
   trial = (child, current.parentages[child].filled_with(parent))
-  tree = tracing.Tree { parentages: current.parentages, sample_count: current.rows.size, trial }
-  cross = tree.cross_of(child)
+  cross = current.tree(trial).cross_of(child)
   found = try standard.gather_unless_ruled_out(current.rows, cross)
   if verdicts.of_cross(standard, current.rows, cross, found) is not :consistent | :reading_errors {
     return none

@@ -6,7 +6,6 @@ import ./revision { Revision }
 import ./standards { Standard }
 import ./standing { Family, Standing }
 import ./study { Study }
-import ./tracing
 
 // `plants` are those whose crosses are in conflict, here and below.
 pub data SampleCluster {
@@ -85,8 +84,8 @@ fn doubtful_declarations(
   child: Plant,
 ) -> List<(Plant, Family)> {
   (cross, found) = (current.crosses[child], current.evidence[child])
-  tree = tracing.Tree { parentages: current.parentages, sample_count: current.rows.size }
-  tracing.declarations_behind(child, current.parentages, current.rows.size)
+  tree = current.tree()
+  tree.declarations_behind(child)
     .map(plant => (plant, standing.family_of(tree.cross_of(plant))))
     .filter(((_, family)) => {
       ancestors = Set.of(family.0 + family.1)

@@ -8,11 +8,13 @@ fn is_match(sample: [Call], other: [Call], standard: Standard) -> Bool {
   allowance = standard.allowance(sample.size)
   var tally = Tally {}, unread = 0
   for marker, call in sample {
-    :pair(a, b) = call else continue
-    match other[marker] {
-      :missing => unread += 1
-      :pair(x, y) if (x, y) == (a, b) or (x, y) == (b, a) => tally.agreed += 1
-      :pair(_, _) => tally.conflicts += 1
+    if call is :missing { continue }
+    if other[marker] is :missing {
+      unread += 1
+    } else if call.is_same_as(other[marker]) {
+      tally.agreed += 1
+    } else {
+      tally.conflicts += 1
     }
 
     if tally.conflicts > allowance { return false }

@@ -9,6 +9,14 @@ pub type Allele = u32
 // What the laboratory read for one sample at one marker.
 pub type Call = missing | pair(Allele, Allele)
 
+// Whether both were read, and have the same two values in either order.
+pub fn Call.is_same_as(self, other: Call) -> Bool {
+  claim result == agree(self, other)
+
+  (:pair(a, b), :pair(x, y)) = (self, other) else return false
+  (a == x and b == y) or (a == y and b == x)
+}
+
 // A sample's calls, one for each marker. They're shared, so that trying out a swap copies none.
 pub type Row = Frozen<List<Call>>
 
@@ -130,6 +138,11 @@ pub fn shows(rows: [Row], cross: Cross, own: [Plant], other: [Plant], marker: Si
 }
 
 // ## What the claims mean
+
+// Whether both were read, and have the same two values.
+pub spec fn agree(one: Call, other: Call) -> Bool {
+  one is :pair(a, b) and other is :pair(x, y) and min(a, b) == min(x, y) and max(a, b) == max(x, y)
+}
 
 pub spec fn call_at(rows: [Row], plant: Int, marker: Int) -> Call {
   if 0 <= plant < rows.size and 0 <= marker < rows[plant].size {

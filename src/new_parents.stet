@@ -9,15 +9,13 @@ import ./revision { Revision }
 import ./standards { Standard }
 import ./standing { Standing }
 import ./study { Study }
-import ./tracing
 
 // A correction to the parents that were declared for `plant`.
 data Correction { plant: Plant, substitute: Substitute }
 
 fn Correction.applied_to(self, current: Study, child: Plant) -> Cross {
   trial = (@plant, current.parentages[@plant].with_substitute(@substitute))
-  tree = tracing.Tree { parentages: current.parentages, sample_count: current.rows.size, trial }
-  tree.cross_of(child)
+  current.tree(trial).cross_of(child)
 }
 
 // The corrections that would repair the child's cross, whatever they'd do to others.
@@ -29,7 +27,7 @@ fn corrections_for(
 ) -> List<Correction> {
   problem = Fault(current.rows, current.crosses[child], standard)
   var corrections = List<Correction>()
-  for plant in tracing.declarations_behind(child, current.parentages, current.rows.size) {
+  for plant in current.tree().declarations_behind(child) {
     parentage = current.parentages[plant]
     is_in_line = lineage.line_of(plant)
     for from in Set.of(parentage.parents()) {

@@ -1,6 +1,6 @@
 // All that was read of one plant's sample, and the calls that it comes to.
 import ./evidence { Tally }
-import ./inheritance { Call, Row }
+import ./inheritance { Call, Row, agree }
 import ./standards { Standard }
 
 // A row of a later file. For each marker of the marker file, `columns` has its place in `cells`.
@@ -20,13 +20,6 @@ pub fn Reading.row(self) -> Row {
   Frozen.of(List.filled_by(@columns.size, marker => @at(marker)))
 }
 
-fn is_same(one: Call, other: Call) -> Bool {
-  claim result == agree(one, other)
-
-  (:pair(a, b), :pair(x, y)) = (one, other) else return false
-  (a == x and b == y) or (a == y and b == x)
-}
-
 fn call_count(calls: [Call]) -> Size { calls.count(call => call is not :missing) }
 
 fn compare(calls: [Call], fresh: [Call]) -> Tally {
@@ -36,7 +29,7 @@ fn compare(calls: [Call], fresh: [Call]) -> Tally {
   var tally = Tally {}
   for marker, call in calls {
     if call is :missing or fresh[marker] is :missing { continue }
-    if is_same(call, fresh[marker]) { tally.agreed += 1 } else { tally.conflicts += 1 }
+    if call.is_same_as(fresh[marker]) { tally.agreed += 1 } else { tally.conflicts += 1 }
   }
 
   tally
@@ -47,7 +40,7 @@ fn majority(votes: [Call]) -> Call {
 
   cast = call_count(votes)
   for candidate in votes {
-    if 2 * votes.count(vote => is_same(vote, candidate)) > cast { return candidate }
+    if 2 * votes.count(vote => vote.is_same_as(candidate)) > cast { return candidate }
   }
 
   :missing
@@ -79,7 +72,7 @@ pub fn Sample.reread(edit self, take reading: Reading) {
 
   calls = List.filled_by(@first.size, marker => {
     (call, vote) = (@calls[marker], reading.at(marker))
-    if vote is :missing or is_same(vote, call) { return call }
+    if vote is :missing or vote.is_same_as(call) { return call }
     majority([@first[marker]] + @further.map(earlier => earlier.at(marker)) + [vote])
   })
 
@@ -160,11 +153,6 @@ spec fn Reading.cell_for(self, marker: Int) -> Call {
 
 spec fn Reading.spread(self) -> [Call] {
   range_list(0, @columns.size).map(marker => @cell_for(marker))
-}
-
-// Whether both were read, and have the same two values.
-spec fn agree(one: Call, other: Call) -> Bool {
-  one is :pair(a, b) and other is :pair(x, y) and min(a, b) == min(x, y) and max(a, b) == max(x, y)
 }
 
 spec fn differ(one: Call, other: Call) -> Bool {

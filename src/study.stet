@@ -4,7 +4,7 @@ import ./evidence { Evidence }
 import ./inheritance { Against, Cross, Outcome, Plant, Row }
 import ./pedigree { Parentage, Substitute }
 import ./standards { Standard }
-import ./tracing
+import ./tracing { Tree }
 
 // `crosses` and `evidence` have an item for each sampled plant, as `rows` has.
 pub type Study {
@@ -34,6 +34,11 @@ pub fn Study.new(
   crosses = tracing.crosses(parentages, rows.size)
   gathered = parallel.map(crosses, cross => evidence.gather(rows, cross))
   Study { rows, parentages, crosses, evidence: gathered, verified }
+}
+
+// The pedigrees for tracing a cross, perhaps with a trial parentage for one plant.
+pub fn Study.tree(self, trial: (Plant, Parentage)? = none) -> Tree {
+  Tree { parentages: @parentages, sample_count: @rows.size, trial }
 }
 
 pub fn Study.total_conflicts(self) -> Int {

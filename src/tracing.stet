@@ -114,16 +114,12 @@ pub fn Tree.cross_of(self, child: Plant) -> Cross {
 }
 
 // Returns the plants whose declared parents went into the child's cross, starting with the child.
-pub fn declarations_behind(
-  child: Plant,
-  parentages: [Parentage],
-  sample_count: Size,
-) -> List<Plant> {
-  tree = Tree { parentages, sample_count }
+pub fn Tree.declarations_behind(self, child: Plant) -> List<Plant> {
   behind = graph.reachable([child], plant => {
-    is_selfing = parentages[plant].selfed_parent() is not none
-    parentages[plant].parents().filter(parent => {
-      parent >= sample_count and (is_selfing or not tree.side_of(parent).is_empty())
+    parentage = @parentage_of(plant)
+    is_selfing = parentage.selfed_parent() is not none
+    parentage.parents().filter(parent => {
+      parent >= @sample_count and (is_selfing or not @side_of(parent).is_empty())
     })
   })
 

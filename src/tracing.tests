@@ -31,6 +31,6 @@ test "a side with an unknown ancestor is empty" {
 test "the declarations behind a cross stop at samples, and at a side that's unknown" {
   rows = "X,F2,F2\nF2,F1,Old\nF1,A,B\nOld,C,\nA,B,C"
   pedigrees = pedigree.read("plant,parent1,parent2\n{rows}", ["X", "A", "B", "C"])
-  behind = declarations_behind(0, pedigrees.parentages, 4)
+  behind = Tree { parentages: pedigrees.parentages, sample_count: 4 }.declarations_behind(0)
   expect behind.map(plant => pedigrees.names[plant]) == ["X", "F2", "F1"]
 }
