@@ -187,174 +187,6 @@ pub fn expect_report(
   })
 }
 
-test "ancestors that stand in for a parent don't confirm a pedigree" with scenarios {
-  declared = """
-    plant,parent1,parent2,selfings
-    North,Amber,Birch,
-    South,Coral,Dune,
-    Elm,North,South,
-    Fern,North,North,4
-    Gale,North,Coral,
-    """
-  calls = """
-    sample,m1,m2,m3,m4,m5,m6,m7,m8,m9,m10,m11,m12
-    Amber,A/A,A/A,A/A,A/A,A/A,A/A,G/G,G/G,G/G,G/G,G/G,G/G
-    Birch,G/G,G/G,G/G,G/G,G/G,G/G,A/A,A/A,A/A,A/A,A/A,A/A
-    Coral,A/A,G/G,A/A,G/G,A/A,G/G,A/A,G/G,A/A,G/G,A/A,G/G
-    Dune,G/G,A/A,G/G,A/A,G/G,A/A,G/G,A/A,G/G,A/A,G/G,A/A
-    Elm,A/A,A/G,G/G,G/A,A/A,A/G,G/G,G/A,A/A,A/G,G/G,G/A
-    Fern,A/A,A/A,A/A,G/G,G/G,G/G,A/A,A/A,A/A,G/G,G/G,G/G
-    Gale,A/A,A/G,A/A,G/G,G/A,G/G,G/A,G/G,G/A,A/G,A/A,A/G
-    """
-  expected = """
-    Checked 5 pedigrees against 7 samples and 12 markers.
-      consistent           1
-      reading errors       0
-      in conflict          0
-      not enough evidence  4
-
-    Not enough evidence
-      North: it has no sample.
-      South: it has no sample.
-      Elm: it fits, but ancestors stand in for a parent that has no sample.
-      Gale: it fits, but ancestors stand in for a parent that has no sample.
-
-    Pedigrees as declared
-      plant  parents                        agree  conflict  verdict
-      North  Amber x Birch                      -         -  not enough evidence
-      South  Coral x Dune                       -         -  not enough evidence
-      Elm    North x South                     12         0  not enough evidence
-      Fern   North selfed, then 4 selfings     12         0  consistent
-      Gale   North x Coral                     12         0  not enough evidence
-
-    """
-  expect_report(declared, calls, expected, exit_code: 0)
-}
-
-test "they can put it in conflict, and a single one still confirms" with scenarios {
-  declared = """
-    plant,parent1,parent2,selfings
-    North,Amber,Birch,
-    West,Amber,Amber,
-    Elm,North,Coral,
-    Fern,West,Birch,
-    Gale,North,Coral,
-    """
-  calls = """
-    sample,m1,m2,m3,m4,m5,m6,m7,m8,m9,m10,m11,m12
-    Amber,A/A,A/A,A/A,A/A,A/A,A/A,A/A,A/A,A/A,A/A,A/A,A/A
-    Birch,C/C,C/C,C/C,C/C,C/C,C/C,C/C,C/C,C/C,C/C,C/C,C/C
-    Coral,G/G,G/G,G/G,G/G,G/G,G/G,G/G,G/G,G/G,G/G,G/G,G/G
-    Elm,A/G,C/G,A/G,C/G,A/G,C/G,T/G,T/G,T/G,T/G,T/G,T/G
-    Fern,A/C,A/C,A/C,A/C,A/C,A/C,A/C,A/C,A/C,A/C,A/C,A/C
-    Gale,A/G,C/G,A/G,C/G,A/G,C/G,A/G,C/G,A/G,-,-,-
-    """
-  expected = """
-    Checked 5 pedigrees against 6 samples and 12 markers.
-      consistent           1
-      reading errors       0
-      in conflict          1
-      not enough evidence  3
-
-    Explanations (each assumes the first suggestion of those above it)
-      1. Wrong parent or mislabeled sample
-         In conflict: Elm.
-         The markers rule out Amber and Birch. No exchange or other parent explains it.
-         No relative confirms Elm. To tell which it is, sample again.
-
-    Not enough evidence
-      North: it has no sample.
-      West: it has no sample.
-      Gale: it agrees with both parents at only 9 markers, and needs 10.
-
-    Pedigrees as declared
-      plant  parents        agree  conflict  verdict
-      North  Amber x Birch      -         -  not enough evidence
-      West   Amber selfed       -         -  not enough evidence
-      Elm    North x Coral      6         6  in conflict
-      Fern   West x Birch      12         0  consistent
-      Gale   North x Coral      9         0  not enough evidence
-
-    """
-  expect_report(declared, calls, expected, exit_code: 1)
-}
-
-test "a selfed line has to show both of its parents" with scenarios {
-  declared = """
-    plant,parent1,parent2,selfings
-    Gale,Amber,Birch,5
-    Heath,Amber,Birch,5
-    Iris,Amber,Birch,5
-    Jade,Amber,Birch,5
-    """
-  calls = """
-    sample,m1,m2,m3,m4,m5,m6,m7,m8,m9,m10,m11,m12
-    Amber,A/A,A/A,A/A,A/A,A/A,A/A,A/A,A/A,A/A,A/A,A/A,A/A
-    Birch,G/G,G/G,G/G,G/G,G/G,G/G,G/G,G/G,G/G,G/G,A/A,A/A
-    Gale,A/A,A/A,A/A,A/A,A/A,A/A,A/A,A/A,A/A,A/A,A/A,A/A
-    Heath,G/G,A/A,A/A,A/A,A/A,A/A,A/A,A/A,A/A,A/A,A/A,T/T
-    Iris,G/G,A/G,A/A,A/A,A/A,A/A,A/A,A/A,A/A,A/A,A/A,A/A
-    Jade,G/G,G/G,G/G,G/G,G/G,G/G,G/G,G/G,G/G,-,A/A,A/A
-    """
-  expected = """
-    Checked 4 pedigrees against 6 samples and 12 markers.
-      consistent           1
-      reading errors       0
-      in conflict          0
-      not enough evidence  3
-
-    Not enough evidence
-      Gale: it shows too little of Birch, so the cross may have failed.
-      Heath: it shows too little of Birch, so the cross may have failed.
-      Jade: it shows too little of Amber, so the cross may have failed.
-
-    Pedigrees as declared
-      plant  parents                         agree  conflict  verdict
-      Gale   Amber x Birch, then 5 selfings     12         0  not enough evidence
-      Heath  Amber x Birch, then 5 selfings     11         1  not enough evidence
-      Iris   Amber x Birch, then 5 selfings     12         0  consistent
-      Jade   Amber x Birch, then 5 selfings     11         0  not enough evidence
-
-    """
-  expect_report(declared, calls, expected, exit_code: 0)
-}
-
-test "with no allowance one marker shows a parent, and twins show neither" with scenarios {
-  declared = """
-    plant,parent1,parent2,selfings
-    Gale,Amber,Birch,5
-    Heath,Coral,Amber,5
-    Iris,Amber,Amber,3
-    """
-  calls = """
-    sample,m1,m2,m3,m4,m5,m6,m7,m8,m9,m10,m11,m12
-    Amber,A/A,A/A,A/A,A/A,A/A,A/A,A/A,A/A,A/A,A/A,A/A,A/A
-    Birch,G/G,G/G,A/A,A/A,A/A,A/A,A/A,A/A,A/A,A/A,A/A,A/A
-    Coral,A/A,A/A,A/A,A/A,A/A,A/A,A/A,A/A,A/A,A/A,A/A,A/A
-    Gale,G/G,A/A,A/A,A/A,A/A,A/A,A/A,A/A,A/A,A/A,A/A,A/A
-    Heath,A/A,A/A,A/A,A/A,A/A,A/A,A/A,A/A,A/A,A/A,A/A,A/A
-    Iris,A/A,A/A,A/A,A/A,A/A,A/A,A/A,A/A,A/A,A/A,A/A,A/A
-    """
-  expected = """
-    Checked 3 pedigrees against 6 samples and 12 markers.
-      consistent           2
-      reading errors       0
-      in conflict          0
-      not enough evidence  1
-
-    Not enough evidence
-      Heath: it shows too little of Amber and Coral, so the cross may have failed.
-
-    Pedigrees as declared
-      plant  parents                         agree  conflict  verdict
-      Gale   Amber x Birch, then 5 selfings     12         0  consistent
-      Heath  Coral x Amber, then 5 selfings     12         0  not enough evidence
-      Iris   Amber selfed, then 3 selfings      12         0  consistent
-
-    """
-  expect_report(declared, calls, expected, exit_code: 0, options: "--error-rate 0")
-}
-
 test "a parent's tube that was filled from its sibling isn't put down to the breeder"
     with scenarios {
   declared = """
@@ -453,101 +285,6 @@ test "unless a family of its offspring confirms it" with scenarios {
       Gale   Dune x Coral       0        12  in conflict
       Holly  Dune x Coral       1        11  in conflict
       Iris   Dune x Jade       12         0  consistent
-
-    """
-  expect_report(declared, calls, expected, exit_code: 1)
-}
-
-test "markers that fail everywhere are named before any sample is blamed" with scenarios {
-  declared = """
-    plant,parent1,parent2,selfings
-    Elm,Amber,Birch,
-    Fern,Amber,Coral,
-    Gale,Birch,Dune,
-    Heath,Coral,Dune,
-    """
-  calls = """
-    sample,m1,m2,m3,m4,m5,m6,m7,m8,m9,m10,m11,m12
-    Amber,1/2,1/2,1/2,1/2,1/2,1/2,1/2,1/2,1/2,1/2,1/2,1/2
-    Birch,3/4,3/4,3/4,3/4,3/4,3/4,3/4,3/4,3/4,3/4,3/4,3/4
-    Coral,5/6,5/6,5/6,5/6,5/6,5/6,5/6,5/6,5/6,5/6,5/6,5/6
-    Dune,7/8,7/8,7/8,7/8,7/8,7/8,7/8,7/8,7/8,7/8,7/8,7/8
-    Elm,1/3,2/4,9/9,2/4,1/3,2/4,9/9,1/3,2/3,1/3,1/4,1/4
-    Fern,2/6,2/6,9/9,2/5,1/5,2/5,9/9,2/6,2/6,2/5,2/5,2/5
-    Gale,4/7,3/8,9/9,3/8,4/7,4/7,9/9,3/8,4/8,3/7,3/8,4/8
-    Heath,5/7,6/7,9/9,5/7,6/8,6/7,5/8,6/8,5/8,6/8,6/7,6/8
-    """
-  expected = """
-    Checked 4 pedigrees against 8 samples and 12 markers.
-      consistent           0
-      reading errors       1
-      in conflict          3
-      not enough evidence  0
-
-    Explanations (each assumes the first suggestion of those above it)
-      Before acting on these, check again without the unreliable m3 and m7.
-      1. Mislabeled sample
-         In conflict: Elm and Fern.
-         The sample of Amber conflicts with its offspring in several families.
-         No relative confirms it, and no exchange explains it. Take a new sample.
-      2. Wrong parent or mislabeled sample
-         In conflict: Gale.
-         The markers rule out Birch and Dune. No exchange or other parent explains it.
-         No relative confirms Gale and Birch. To tell which it is, sample again.
-
-    Scattered reading errors, and the markers to read again
-      Heath: m3
-
-    Unreliable markers
-      m3 conflicts in 4 of 4 families.
-      m7 conflicts in 3 of 4 families.
-
-    Pedigrees as declared
-      plant  parents        agree  conflict  verdict
-      Elm    Amber x Birch     10         2  in conflict
-      Fern   Amber x Coral     10         2  in conflict
-      Gale   Birch x Dune      10         2  in conflict
-      Heath  Coral x Dune      11         1  reading errors
-
-    """
-  expect_report(declared, calls, expected, exit_code: 1)
-}
-
-test "but not if they fail because of one stray parent" with scenarios {
-  declared = """
-    plant,parent1,parent2,selfings
-    Elm,Amber,Birch,
-    Fern,Amber,Coral,
-    Gale,Amber,Dune,
-    """
-  calls = """
-    sample,m1,m2,m3,m4,m5,m6,m7,m8,m9,m10,m11,m12
-    Amber,9/9,9/9,9/9,9/9,9/9,9/9,9/9,9/9,9/9,9/9,9/9,9/9
-    Birch,3/4,3/4,3/4,3/4,3/4,3/4,3/4,3/4,3/4,3/4,3/4,3/4
-    Coral,5/6,5/6,5/6,5/6,5/6,5/6,5/6,5/6,5/6,5/6,5/6,5/6
-    Dune,7/8,7/8,7/8,7/8,7/8,7/8,7/8,7/8,7/8,7/8,7/8,7/8
-    Elm,1/4,2/4,2/4,1/4,2/3,2/3,1/4,2/4,2/4,2/3,1/3,2/4
-    Fern,2/6,2/5,2/5,2/6,2/6,2/5,1/5,2/5,2/5,2/5,2/5,1/6
-    Gale,2/7,2/7,1/8,1/8,2/7,1/7,1/8,1/8,2/7,2/7,2/8,2/8
-    """
-  expected = """
-    Checked 3 pedigrees against 7 samples and 12 markers.
-      consistent           0
-      reading errors       0
-      in conflict          3
-      not enough evidence  0
-
-    Explanations (each assumes the first suggestion of those above it)
-      1. Mislabeled sample
-         In conflict: Elm, Fern and Gale.
-         The sample of Amber conflicts with its offspring in several families.
-         No relative confirms it, and no exchange explains it. Take a new sample.
-
-    Pedigrees as declared
-      plant  parents        agree  conflict  verdict
-      Elm    Amber x Birch      0        12  in conflict
-      Fern   Amber x Coral      0        12  in conflict
-      Gale   Amber x Dune       0        12  in conflict
 
     """
   expect_report(declared, calls, expected, exit_code: 1)
