@@ -148,3 +148,49 @@ test "a verified parent is replaced for one sibling without a doubt" with scenar
     ("s", resample),
   ])
 }
+
+test "a chance fit for one line doesn't make its sisters each other's parents" with scenarios {
+  pedigrees = """
+    plant,parent1,parent2,selfings
+    Elm,Amber,Birch,6
+    Fern,Amber,Birch,6
+    Gale,Amber,Birch,6
+    """
+  calls = """
+    sample,m1,m2,m3,m4,m5,m6,m7,m8,m9,m10,m11,m12
+    Amber,2/2,2/2,2/2,2/2,2/2,2/2,2/2,2/2,3/3,3/3,3/3,3/3
+    Birch,2/2,2/2,2/2,2/2,2/2,2/2,2/2,2/2,2/2,2/2,2/2,2/2
+    Coral,1/1,1/1,1/1,1/1,4/4,4/4,4/4,4/4,4/4,4/4,4/4,4/4
+    Elm,1/1,1/1,1/1,1/1,2/2,2/2,2/2,2/2,2/2,2/2,2/2,2/2
+    Fern,2/2,2/2,2/2,2/2,2/2,2/2,2/2,2/2,2/2,2/2,1/1,1/1
+    Gale,2/2,2/2,2/2,2/2,1/1,1/1,1/1,1/1,2/2,2/2,1/1,1/1
+    """
+  expected = """
+    Checked 3 pedigrees against 6 samples and 12 markers.
+      consistent           0
+      reading errors       0
+      in conflict          3
+      not enough evidence  0
+
+    Explanations (each assumes the first suggestion of those above it)
+      1. Wrong parent or mislabeled sample
+         In conflict: Elm.
+         Replace Amber with Coral as a parent of Elm. Total conflicts fall from 12 to 8.
+         Or the sample of Amber is a stray, since this doesn't show where it belongs.
+      2. Wrong parent or mislabeled sample
+         In conflict: Fern and Gale.
+         The markers rule out the cross, but neither parent alone. No exchange or other parent explains it.
+         No relative confirms Amber and Birch. To tell which it is, sample again.
+
+    Samples that no pedigree names
+      Coral
+
+    Pedigrees as declared
+      plant  parents                         agree  conflict  verdict
+      Elm    Amber x Birch, then 6 selfings      8         4  in conflict
+      Fern   Amber x Birch, then 6 selfings     10         2  in conflict
+      Gale   Amber x Birch, then 6 selfings      6         6  in conflict
+
+    """
+  expect_report(pedigrees, calls, expected, exit_code: 1)
+}
