@@ -1,10 +1,8 @@
-// These tests run the real main on a simulated machine.
-import random
+// The command's options, refusals and exit codes, with the real main on a simulated machine. Whole
+// reports are in reports/, by subject.
 import server/scenarios { CommandResult, run_command, start_command, write_file }
-import ./merging { Merge }
-import ./nursery { Nursery }
 
-const pedigrees = """
+const usual_pedigrees = """
   plant,parent1,parent2,selfings
   Hybrid,Ada,Bo,
   Line,Ada,Bo,5
@@ -15,7 +13,7 @@ const pedigrees = """
   Unsent,Ada,Bo,
   """
 
-const markers = """
+const usual_markers = """
   sample,m1,m2,m3
   Ada,A/A,C/C,G/G
   Bo,T/T,G/G,G/G
@@ -28,13 +26,38 @@ const markers = """
   Spare,A/A,C/C,C/C
   """
 
-fn with_tool(scene: fn()) {
-  scenarios.run(main, autostart: false, files: [("p", pedigrees), ("m", markers)], scene)
+// The machine starts with those two files, as p and m.
+pub fn with_tool(scene: fn()) {
+  scenarios.run(
+    main,
+    autostart: false,
+    files: [("p", usual_pedigrees), ("m", usual_markers)],
+    scene,
+  )
+}
+
+// Runs the command on these two files, and on any `files` that the options name.
+pub fn expect_report(
+  pedigrees: Str,
+  calls: Str,
+  expected: Str,
+  exit_code: u8,
+  options: Str = "",
+  files: [(Str, Str)] = [],
+) {
+  with_tool(() => {
+    for (name, text) in files { write_file("./{name}", text) }
+    write_file("p", pedigrees)
+    write_file("m", calls)
+    expect run_command("p m {options}") == CommandResult { exit_code, stdout: expected }
+  })
 }
 
 fn refusal(message: Str) -> CommandResult {
   CommandResult { exit_code: 2, stderr: "pedigree-check: {message}\n" }
 }
+
+// ## Output and exit codes
 
 test "a report without conflicts says which pedigrees lack evidence" with scenarios {
   expected = """
@@ -70,31 +93,19 @@ test "a report without conflicts says which pedigrees lack evidence" with scenar
   })
 }
 
-const example_pedigrees: [u8] = embed "../example/pedigrees.csv"
-const example_markers: [u8] = embed "../example/markers.csv"
-const example_report: [u8] = embed "../example/report.txt"
-
-test "the example tells a swap, a wrong parent, a stray sample and a misreading apart"
-    with scenarios {
+test "a file with no pedigrees has no table" with scenarios {
   with_tool(() => {
-    write_file("p", example_pedigrees)
-    write_file("m", example_markers)
-    expect run_command("p m") == CommandResult { exit_code: 1, stdout: example_report.utf8_lossy() }
+    write_file("p", "plant,parent1,parent2\n")
+    outcome = run_command("p m")
+    expect outcome.exit_code == 0 and outcome.stdout.ends_with("  Spare\n")
   })
 }
 
-const example_reread: [u8] = embed "../example/reread.csv"
-const example_resample: [u8] = embed "../example/resample.csv"
-const example_follow_up: [u8] = embed "../example/follow-up.txt"
-
-test "the example's follow-up leaves only the wrong parent" with scenarios {
+test "scattered conflicts are listed by marker" with scenarios {
   with_tool(() => {
-    write_file("p", example_pedigrees)
-    write_file("m", example_markers)
-    write_file("r", example_reread)
-    write_file("s", example_resample)
-    expect run_command("p m --without M30 --reread r --resample s")
-      == CommandResult { exit_code: 1, stdout: example_follow_up.utf8_lossy() }
+    write_file("p", "plant,parent1,parent2\nLine,Ada,Bo\n")
+    expect run_command("p m --error-rate 50 --min-markers 1").stdout
+      .contains("again\n  Line: m1 and m2\n")
   })
 }
 
@@ -116,21 +127,15 @@ test "a parent is ruled out in either column, where the other is unknown" with s
   })
 }
 
-test "scattered conflicts are listed by marker" with scenarios {
+test "a reader that goes away ends the tool with 141" with scenarios {
   with_tool(() => {
-    write_file("p", "plant,parent1,parent2\nLine,Ada,Bo\n")
-    expect run_command("p m --error-rate 50 --min-markers 1").stdout
-      .contains("again\n  Line: m1 and m2\n")
+    process = start_command("p m")
+    process.close_output()
+    expect process.wait_for_exit(1m) == 141
   })
 }
 
-test "a file with no pedigrees has no table" with scenarios {
-  with_tool(() => {
-    write_file("p", "plant,parent1,parent2\n")
-    outcome = run_command("p m")
-    expect outcome.exit_code == 0 and outcome.stdout.ends_with("  Spare\n")
-  })
-}
+// ## Refusals
 
 test "bad input is refused, with its file and line" with scenarios {
   with_tool(() => {
@@ -162,30 +167,7 @@ test "a loop of ancestors is refused, even through a plant that has no sample" w
   })
 }
 
-test "a reader that goes away ends the tool with 141" with scenarios {
-  with_tool(() => {
-    process = start_command("p m")
-    process.close_output()
-    expect process.wait_for_exit(1m) == 141
-  })
-}
-
-// Runs the command on these two files, and on any `files` that the options name.
-pub fn expect_report(
-  declared: Str,
-  calls: Str,
-  expected: Str,
-  exit_code: u8,
-  options: Str = "",
-  files: [(Str, Str)] = [],
-) {
-  with_tool(() => {
-    for (name, text) in files { write_file("./{name}", text) }
-    write_file("p", declared)
-    write_file("m", calls)
-    expect run_command("p m {options}") == CommandResult { exit_code, stdout: expected }
-  })
-}
+// ## The options for a follow-up
 
 test "markers are left out, and named in the file's order" with scenarios {
   with_tool(() => {
@@ -237,102 +219,5 @@ test "a resample file may bring a sample, which a later one verifies, but no mar
     write_file("s", "sample,m4\n")
     expect run_command("p m --resample s")
       == refusal("s: line 1: the marker m4 isn't in the marker file")
-  })
-}
-
-// Some of the file's rows and columns in any order, with gaps, slips and values in the other order.
-// A few rows have another plant's sample.
-fn later_file(edit rng: random.Rng, marker_file: Str) -> Text {
-  rows = marker_file.lines().map(line => line.split(',').map(cell => "{cell}"))
-  var columns = List.filled_by(rows[0].size - 1, at => at + 1)
-  var chosen = List.filled_by(rows.size - 1, at => at + 1)
-  rng.shuffle(edit columns)
-  rng.shuffle(edit chosen)
-  columns.truncate(rng.between(1, columns.size))
-  var text = "sample,{columns.map(column => rows[0][column]).join(",")}\n"
-  for plant in chosen[..rng.between(0, chosen.size)] {
-    source = if rng.chance(0.15) { chosen[0] } else { plant }
-    text.add(rows[plant][0])
-    for column in columns {
-      cell = rows[source][column]
-      match rng.below(12) {
-        0 => text.add(",-")
-        1 => text.add(",{rng.below(2)}/9")
-        2..=6 if cell.cut('/') is (a, some(b)) => text.add(",{b}/{a}")
-        else => text.add(",{cell}")
-      }
-    }
-
-    text.add("\n")
-  }
-
-  text
-}
-
-// Runs a drawn follow-up of a nursery with a swap, and returns the section that it printed.
-fn expect_merge_by_hand(seed: u16) -> Text {
-  var rng = random.stream(seed, 0), plants = Nursery(seed, marker_count: 12)
-  plants.founders("A B C D")
-  plants.cross("X1 X2", "A", "B")
-  plants.cross("Y1 Y2", "C", "D")
-  in_the_field = plants.marker_file()
-  plants.exchange("X1", "Y1")
-  plants.withhold("B")
-  plants.misread("X2", 0, rng.below(13), "-")
-  write_file("p", plants.pedigree_file())
-  write_file("m", plants.marker_file())
-
-  without = List.filled_by(Size(rng.below(4)), _ => "m{rng.below(12)}")
-  var merge = Merge(plants.marker_file(), without)
-  var options = without.map(marker => "--without {marker}")
-  for n in 0..rng.below(4) {
-    file = later_file(edit rng, plants.marker_file())
-    write_file("./r{n}", file)
-    merge.reread(file)
-    options.insert(0, "--reread r{n}")
-  }
-
-  // The kinds of option are given in the opposite order to the one in which they apply.
-  for n in 0..rng.below(4) {
-    file = later_file(edit rng, if rng.chance(0.5) { in_the_field } else { plants.marker_file() })
-    write_file("./s{n}", file)
-    merge.resample(file, min_markers: 4)
-    options.insert(n, "--resample s{n}")
-  }
-
-  write_file("merged", merge.marker_file())
-  outcome = run_command("p m --min-markers 4 {options.join(" ")}")
-  by_hand = run_command("p merged --min-markers 4")
-  (summary, some(rest)) = by_hand.stdout.cut_text("\n\n") else panic("a table follows the summary")
-  expect outcome.exit_code == by_hand.exit_code and outcome.stderr == ""
-
-  // A verified sample changes the explanations, and nothing else.
-  printed = outcome.stdout.replace("Relatives or new samples", "Relatives")
-  expected = "{summary}\n{merge.section()}\n{rest}"
-  expect without_explanations(printed) == without_explanations(expected)
-  if merge.verified.is_empty() { expect printed == expected }
-  for name in ["X1", "Y1"] {
-    if merge.verified.has(name) { expect not printed.contains("samples of X1 and Y1.") }
-  }
-
-  merge.section()
-}
-
-fn without_explanations(printed: Str) -> Text {
-  printed.split_text("\n\n").filter(part => not part.starts_with("Explanations")).join("\n\n")
-}
-
-test "a follow-up gives the report on the files as the model merges them" (seed: u16)
-    with scenarios {
-  set_time_limit(120s)
-  with_tool(() => { _ = expect_merge_by_hand(seed) })
-}
-
-test "those follow-ups have every kind of line" with scenarios {
-  with_tool(() => {
-    var lines = ""
-    for seed in 0..40 { lines.add(expect_merge_by_hand(u16(seed))) }
-    kinds = ["Left", "first", "verifies", "differs", "compared, and rep", "isn't used", "disagree"]
-    for kind in kinds { expect lines.count(kind) >= 3 }
   })
 }
