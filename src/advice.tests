@@ -147,7 +147,7 @@ test "each choice keeps the rules about samples and parents" (seed: u16) {
   expect_sound_choices(seed)
 }
 
-test "even if a suggestion above it has changed what the relatives say" {
+test "a choice keeps the rules even if a suggestion above it has changed what the relatives say" {
   expect_sound_choices(each(1166, 1819, 11651, 14049))
 }
 
@@ -199,7 +199,7 @@ test "markers that are missing everywhere change only the report's first line" (
     == report_on(plants.pedigree_file(), plants.marker_file()).lines()[1..]
 }
 
-test "those nurseries get suggestions of both kinds" {
+test "the careless nurseries get both swaps and new parents" {
   var changes = List<Change>()
   for seed in 0..40 {
     explanations = advice_of(careless_nursery(u16(seed))).explanations
@@ -338,9 +338,13 @@ test "a blamed parent that matches another plant is doubted, unless its offsprin
   expect_fair_findings(seed)
 }
 
-test "even if a suggestion above it takes those offspring away" { expect_fair_findings(2078) }
+test "a blamed parent's match is judged fairly if a suggestion above takes its offspring away" {
+  expect_fair_findings(2078)
+}
 
-test "and an offspring that fits may be no witness" { expect_fair_findings(each(97, 33049)) }
+test "an offspring that fits a blamed parent doesn't always clear its match" {
+  expect_fair_findings(each(97, 33049))
+}
 
 // The names of some of the sampled plants, from a few to nearly all.
 fn some_samples(plants: Nursery, seed: u16) -> List<Text> {
@@ -496,6 +500,6 @@ test "an unconfirmed parent gives way to no offspring that rejects it, and stays
   expect_fair_replacements(careless_nursery(seed))
 }
 
-test "even if a suggestion above has given that offspring another parent" {
+test "an offspring that rejects a parent doesn't replace it, even after getting a new parent" {
   expect_fair_replacements(with_stray_parent(each(143, 173, 260, 433)))
 }

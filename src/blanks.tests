@@ -43,7 +43,7 @@ test "a descendant isn't offered or counted, even through a plant that has no sa
     == if parent == "A" { "C, T1 and T2, among others." } else { "C, T2 and T3." }
 }
 
-test "nor is a plant that an explanation makes a descendant" {
+test "a plant that an explanation makes a descendant isn't offered for a blank" {
   var plants = open_pollinated()
   plants.cross("Kid", "Open", "D")
   plants.declare("Kid", "B", "D")
@@ -254,7 +254,7 @@ test "the suggestions are those that the model gets by filling each blank by han
   _ = expect_blanks_by_hand(seed)
 }
 
-test "those nurseries have every reason to name a plant or leave it out" {
+test "the nurseries with blanks have every reason to name a plant or leave it out" {
   set_time_limit(120s)
   var seen = List<Text>()
   for seed in 0..60 { seen.extend(expect_blanks_by_hand(u16(seed))) }

@@ -12,7 +12,7 @@ test "a second sample matches despite a few errors, unless it's mostly blank" {
   expect of(study_of(plants).rows, 0, Standard {}) == [1]
 }
 
-test "the order of two values doesn't matter" {
+test "samples match whatever the order of a call's two values" {
   expect is_match([:pair(1, 2)], [:pair(2, 1)], Standard { error_rate: 0, min_markers: 1 })
 }
 

@@ -408,7 +408,7 @@ test "a stray parent isn't exchanged with an offspring, which would then be blam
     """
 }
 
-test "nor is a stray founder" {
+test "a stray founder isn't exchanged with an offspring" {
   var plants = with_stray_line()
   plants.declare("Line", "", "")
   plants.withhold("A")
@@ -548,7 +548,7 @@ test "each parent of a cross that's ruled out as a whole is checked for a duplic
     """
 }
 
-test "but if a new parent fits that cross, only the one that it replaces is" {
+test "if a new parent fits a cross, only the one that it replaces is checked for a duplicate" {
   parent = each("A", "B")
   var plants = Nursery()
   plants.founders("A B C Twin")
@@ -644,14 +644,14 @@ test "a new parent for only some of the siblings leaves a doubt, unless the old 
   expect found(with_split_family(), verified: "A").starts_with(sure_replacement)
 }
 
-test "the last of those siblings is in the same doubt, though the others have new parents by then" {
+test "a replaced parent is doubted for the last sibling too, though the others have new parents" {
   var plants = with_split_family()
   plants.cross("L2", "D", "B")
   plants.declare("L2", "A", "B")
   expect found(plants).count("Or the sample of A is a stray") == 2
 }
 
-test "an offspring that an exchange above brings back lifts that doubt" {
+test "an offspring that an exchange above brings back lifts the doubt about a replaced parent" {
   var plants = with_split_family()
   plants.founders("E")
   plants.cross("Kid", "A", "E")
@@ -659,7 +659,7 @@ test "an offspring that an exchange above brings back lifts that doubt" {
   expect found(plants).contains("Exchange the samples of K1 and Kid.\n{sure_replacement}")
 }
 
-test "but one that was only suggested for the parent doesn't" {
+test "an offspring that was only suggested for a replaced parent doesn't lift the doubt about it" {
   var plants = with_split_family()
   plants.cross("Z1 Z2", "A", "D")
   plants.declare("Z1 Z2", "C", "D")

@@ -22,11 +22,11 @@ test "equal values get equal numbers" {
   }
 }
 
-test "the ways to write two values" {
+test "two values can have a slash, a bar or a colon between them, or be two letters" {
   expect only_call(each("A/G", "A|G", "A:G", "AG", "Aa", "0/1")) == :pair(0, 1)
 }
 
-test "the ways to write a missing call, or half of one" {
+test "a call is missing if it, or either value, has a code for that" {
   cell = each("", "-", "--", "?", "./.", "NA", "n/a", "NN", "#N/A", "A/-", "/G", "A?")
   expect only_call(cell) == :missing
   expect only_call(each("0", "0/0", "152/0"), ["0"]) == :missing
@@ -43,7 +43,7 @@ test "a cell needs exactly two values" {
     == "2: m should have two values, such as A/G, but has \"{cell}\""
 }
 
-test "a mistake comes with its line" {
+test "a mistake in the marker file comes with its line" {
   expect mistake("") == "1: expected a header row"
   expect mistake("plant,m\n") == `1: expected the column "sample", and then one for each marker`
   expect mistake("sample,m,m\n") == "1: the marker m has two columns"

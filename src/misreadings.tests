@@ -17,7 +17,7 @@ test "a marker is unreliable once it conflicts in three families" {
   expect unreliable_markers(study_of(plants), Standard {}, 100, []).is_empty()
 }
 
-test "and in a fifth of those that checked it" {
+test "a marker is unreliable only if it conflicts in a fifth of the families that checked it" {
   expect MarkerRecord { marker: 0, checked: 15, conflicting: 3 }.is_unreliable()
   expect not MarkerRecord { marker: 0, checked: 16, conflicting: 3 }.is_unreliable()
 }
@@ -49,7 +49,7 @@ test "failing markers count only if more than half of the conflicting pedigrees 
   expect failing_count(plants) == 0
 }
 
-test "a pedigree fits without them only if enough markers are left" {
+test "a pedigree fits without the failing markers only if enough others are left" {
   (left, expected) = each((10, 5), (9, 0))
   var plants = with_failing_markers()
   plants.misread("A", Size(5 + left), 100, "-")

@@ -80,12 +80,14 @@ test "no sample is blamed for the conflicts that one wrong parent spreads" (seed
   expect_no_sample_is_blamed(seed)
 }
 
-test "even if an exchange would repair a part of them" {
+test "no good sample is blamed, even if an exchange would repair a part of the conflicts" {
   expect_stray_is_blamed(256, "A")
   expect_no_sample_is_blamed(each(8501, 47149))
 }
 
-test "even if a selfed line happens to confirm the stray" { expect_stray_is_blamed(12020, "B") }
+test "a stray is blamed even if a selfed line happens to confirm it" {
+  expect_stray_is_blamed(12020, "B")
+}
 
 test "a stray parent of one family isn't put down to a wrong parent" (seed: u16) {
   var rng = random.stream(seed, 2), plants = Nursery(seed)
@@ -162,7 +164,9 @@ test "lines selfed from a stray and an unknown plant don't put the blame on the 
   expect_new_sample_of(plants, "X")
 }
 
-test "nor do lines that were crossed back to an inbred stray, and then selfed" (seed: u16) {
+test "lines that were crossed back to an inbred stray, and selfed, don't blame the breeder" (
+  seed: u16,
+) {
   var rng = random.stream(seed, 6)
   var plants = with_stray_offspring(seed, allele_count: 4, selfings: 30)
   plants.cross("Hybrid", "C", "X")
@@ -196,6 +200,6 @@ test "a parent's tube that was filled from its offspring is named, and no breede
   expect_copy_of_offspring_is_named(seed, unread: each(0, 55))
 }
 
-test "nor is a breeder blamed if a half sibling happens to fit that copy" {
+test "no breeder is blamed if a half sibling happens to fit a copy in its parent's tube" {
   expect_copy_of_offspring_is_named(each(394, 575), unread: 55)
 }

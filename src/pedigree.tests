@@ -29,7 +29,7 @@ test "a plant can't be declared as its own ancestor" {
     == "2: Ada is its own ancestor: Ada from Bo from Cy from Ada"
 }
 
-test "a mistake comes with its line" {
+test "a mistake in the pedigree file comes with its line" {
   expect mistake("plant,parent1\n") == "1: expected the columns plant, parent1 and parent2"
   expect mistake("plant,parent1,parent2,selfing\n")
     == `1: the column "selfing" isn't one of plant, parent1, parent2, selfings, notes`

@@ -46,14 +46,14 @@ test "a new sample that agrees verifies the old one, and its calls are votes" {
   expect sample.is_verified and sample.calls == row("AC AA -- TT GG")
 }
 
-test "one that differs replaces it, with its readings and its verification" {
+test "a new sample that differs replaces the old one, with its readings and its verification" {
   var sample = sample_of("AA AA AA AA GG TT", ["AA AA AA AA GG CC"])
   expect sample.resample(reading("AA AA -- -- -- --"), standard) == :verifies(2)
   expect sample.resample(reading("AA AA CC CC -- --"), standard) == :differs(2, 4)
   expect sample == sample_of("AA AA CC CC -- --", [])
 }
 
-test "one that can't be compared is used only if it has more calls" {
+test "a new sample that can't be compared is used only if it has more calls" {
   var sample = sample_of("AA AA -- -- --", [])
   expect sample.resample(reading("AA AA -- -- --"), standard) == :verifies(2)
   before = sample

@@ -120,7 +120,7 @@ test "the report names the unreliable markers that the model does" (seed: u16) {
   }
 }
 
-test "those nurseries have markers of both kinds, and conflicts that no marker explains" {
+test "the nurseries with bad markers have both kinds, and conflicts that no marker explains" {
   var with_failing = 0, with_scattered = 0, with_unexplained = 0
   for seed in 0..60 {
     plants = with_bad_markers(u16(seed))
