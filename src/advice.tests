@@ -29,7 +29,7 @@ fn honest_nursery(seed: u16) -> Nursery {
 
   for _ in 0..2 {
     plants.withhold(plant_below(edit rng, plant_count))
-    plants.misread(plant_below(edit rng, plant_count), 0, rng.below(marker_count + 1), "-")
+    plants.leave_unread(plant_below(edit rng, plant_count), 0, rng.below(marker_count + 1))
   }
 
   plants
@@ -449,8 +449,7 @@ fn with_stray_parent(seed: u16) -> Nursery {
     if rng.chance(0.5) { plants.exchange("Kid", "Other") }
   }
 
-  plants.mislabel("P0", "Stranger")
-  plants.withhold("Stranger")
+  plants.put_only_sample_in("P0", "Stranger")
   plants
 }
 

@@ -26,18 +26,12 @@ fn open_pollinated() -> Nursery {
   plants
 }
 
-// Adds a plant with the same sample as `source`, and no declared parent.
-fn add_twin(edit plants: Nursery, name: Str, source: Str) {
-  plants.founders(name)
-  plants.mislabel(name, source)
-}
-
 test "a descendant isn't offered or counted, even through a plant that has no sample" {
   parent = each("Open", "Between", "A")
   var plants = open_pollinated()
   plants.cross("Between", "Open", "Open")
   plants.withhold("Between")
-  for name in ["T1", "T2", "T3"] { add_twin(edit plants, name, "Open") }
+  for name in ["T1", "T2", "T3"] { plants.add_twin(name, "Open") }
   plants.declare("T1", parent, "Lost")
   expect suggested_in(report_on(plants), "Open")
     == if parent == "A" { "C, T1 and T2, among others." } else { "C, T2 and T3." }
@@ -47,12 +41,12 @@ test "a plant that an explanation makes a descendant isn't offered for a blank" 
   var plants = open_pollinated()
   plants.cross("Kid", "Open", "D")
   plants.declare("Kid", "B", "D")
-  add_twin(edit plants, "Late", "C")
-  plants.misread("Late", 12, 100, "-")
+  plants.add_twin("Late", "C")
+  plants.leave_unread("Late", 12, 100)
   expect suggested_in(report_on(plants), "Open") == "C and Late."
 
   // Kid's gaps keep it from being compared with Late.
-  plants.misread("Kid", 0, 12, "-")
+  plants.leave_unread("Kid", 0, 12)
   plants.declare("Late", "Kid", "Lost")
   printed = report_on(plants)
   expect printed.contains("Replace B with Open as a parent of Kid.")
@@ -61,7 +55,7 @@ test "a plant that an explanation makes a descendant isn't offered for a blank" 
 
 test "plants that fit each other's blanks aren't suggested in a loop" {
   var plants = open_pollinated()
-  for name in ["Second", "Third"] { add_twin(edit plants, name, "Open") }
+  for name in ["Second", "Third"] { plants.add_twin(name, "Open") }
   plants.declare("Second Third", "A", "")
   printed = report_on(plants)
   expect suggested_in(printed, "Open") == "C, Second and Third."
@@ -71,9 +65,9 @@ test "plants that fit each other's blanks aren't suggested in a loop" {
 
 test "a line's best fit isn't lost to the second best of a line above it" {
   var plants = open_pollinated()
-  add_twin(edit plants, "Kid", "Open")
+  plants.add_twin("Kid", "Open")
   plants.declare("Kid", "C", "")
-  plants.misread("A", 0, 1, "Y/Y")  // So Open fits Kid's blank better than A does.
+  plants.set_calls("A", 0, 1, "Y/Y")  // So Open fits Kid's blank better than A does.
   printed = report_on(plants)
   expect suggested_in(printed, "Open") == "C."
   expect suggested_in(printed, "Kid") == "Open and A."
@@ -81,8 +75,8 @@ test "a line's best fit isn't lost to the second best of a line above it" {
 
 test "a plant that's only among the others can still have the first as its parent" {
   var plants = open_pollinated()
-  for name in ["T1", "T2"] { add_twin(edit plants, name, "C") }
-  add_twin(edit plants, "Second", "Open")
+  for name in ["T1", "T2"] { plants.add_twin(name, "C") }
+  plants.add_twin("Second", "Open")
   plants.declare("Second", "A", "")
   printed = report_on(plants)
   expect suggested_in(printed, "Open") == "C, T1 and T2, among others."
@@ -95,8 +89,7 @@ test "a suspect sample isn't offered, unless a new one has verified it" {
   plants.cross("Z", "B", "C")
   plants.cross("Open", "A", "Stranger")
   plants.declare("Open", "A", "")
-  plants.mislabel("C", "Stranger")
-  plants.withhold("Stranger")
+  plants.put_only_sample_in("C", "Stranger")
   expect report_on(plants).contains("The sample of C conflicts with its offspring in several")
   expect suggested_in(report_on(plants), "Open") == ""
   expect suggested_in(report_on(plants, verified: "C"), "Open") == "C."
@@ -141,8 +134,8 @@ test "a plant fits with as many conflicts as reading errors explain, and no more
   errors: Size = each(4, 5)
   var plants = open_pollinated()
   plants.misread("C", 0, errors)
-  plants.misread("Open", 0, errors, "Y/Y")
-  plants.misread("A", 0, errors, "Y/Y")
+  plants.set_calls("Open", 0, errors, "Y/Y")
+  plants.set_calls("A", 0, errors, "Y/Y")
   plants.withhold("X1 X2 Y1 Y2")
   expect suggested_in(report_on(plants), "Open") == if errors == 4 { "C." } else { "" }
 }
@@ -166,7 +159,7 @@ fn with_blanks(seed: u16) -> Nursery {
 
   // A stray that two families reject, and that would fit as a parent wherever its source does.
   if rng.chance(0.3) {
-    add_twin(edit plants, "Stray", "P{rng.below(12)}")
+    plants.add_twin("Stray", "P{rng.below(12)}")
     for (name, mate) in [("K0", "P0"), ("K1", "P1")] {
       plants.cross(name, "Stray", mate, selfings: 1)
       plants.misread(name, 0, 6)
@@ -176,7 +169,7 @@ fn with_blanks(seed: u16) -> Nursery {
   if rng.chance(0.4) { plants.exchange("P{rng.below(12)}", "P{rng.below(12)}") }
   if rng.chance(0.3) { plants.mislabel("P{rng.below(12)}", "P{rng.below(12)}") }
   if rng.chance(0.3) { plants.withhold("P{rng.below(12)}") }
-  plants.misread("P{rng.below(12)}", 0, rng.below(7), "-")
+  plants.leave_unread("P{rng.below(12)}", 0, rng.below(7))
   plants.misread("P{rng.below(12)}", 13, 14)
   plants
 }

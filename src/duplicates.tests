@@ -8,7 +8,7 @@ test "a second sample matches despite a few errors, unless it's mostly blank" {
   plants.mislabel("D", "A")
   plants.misread("B", 0, 4)
   plants.misread("C", 0, 5)
-  plants.misread("D", 0, 50, "-")
+  plants.leave_unread("D", 0, 50)
   expect of(study_of(plants).rows, 0, Standard {}) == [1]
 }
 

@@ -142,13 +142,11 @@ test "two suggestions don't make a loop between them" {
   expect lines.contains("with Q as a parent of P") != lines.contains("with P as a parent of Q")
 }
 
-// Two families with a grandchild of both. Stranger is unrelated to all, and has no sample.
+// Two families with a grandchild of both, and an unrelated plant's sample under this name.
 fn with_stranger_as(name: Str) -> Nursery {
   var plants = two_families()
   plants.cross("Kid", "X1", "Y1")
-  plants.founders("Stranger")
-  plants.mislabel(name, "Stranger")
-  plants.withhold("Stranger")
+  plants.put_stranger_in(name)
   plants
 }
 
@@ -181,11 +179,10 @@ test "a parent with one family can't be told from its sample" {
 
 test "confirmed samples show a wrong parent, even if the true one has no sample" {
   var plants = two_families()
-  plants.founders("Stranger")
+  plants.unsampled_founders("Stranger")
   plants.cross("Z", "A", "Stranger")
   plants.cross("Kid", "Z", "Z")
   plants.declare("Z", "A", "B")
-  plants.withhold("Stranger")
   expect found(plants) == """
     Wrong parent
     In conflict: Z.
@@ -211,10 +208,9 @@ test "a second sample of a half sibling isn't taken for a wrong parent" {
 test "a parent that fits clearly worse isn't listed beside the best" {
   (misread, is_listed) = each((2, true), (3, false))
   var plants = two_families()
-  plants.founders("Twin")
+  plants.add_twin("Twin", "C")
   plants.cross("Z", "A", "C")
   plants.declare("Z", "A", "B")
-  plants.mislabel("Twin", "C")
   plants.misread("Twin", 0, Size(misread))
   expect found(plants).contains("Replace B with C")
   expect found(plants).contains("Replace B with Twin") == is_listed
@@ -234,11 +230,11 @@ test "a parent that was wrongly declared twice is replaced twice, with a word of
 
 test "a parent that leaves only the usual reading errors is listed, however good the best" {
   var plants = Nursery(marker_count: 1000)
-  plants.founders("A B C Twin")
+  plants.founders("A B C")
+  plants.add_twin("Twin", "C")
   plants.cross("X", "A", "B")
   plants.cross("Z", "A", "C")
   plants.declare("Z", "A", "B")
-  plants.mislabel("Twin", "C")
   plants.misread("Twin", 0, 10)
   expect found(plants).contains("Replace B with Twin")
 }
@@ -256,10 +252,9 @@ test "a swap that repairs only one of its two plants comes with a word of doubt"
 test "a plant that fits one of its parents isn't taken for a stray, on either side" {
   (first, second) = each(("A", "B"), ("B", "A"))
   var plants = two_families()
-  plants.founders("Stranger")
+  plants.unsampled_founders("Stranger")
   plants.cross("Z", "A", "Stranger")
   plants.declare("Z", first, second)
-  plants.withhold("Stranger")
   expect found(plants) == """
     Wrong parent or mislabeled sample
     In conflict: Z.
@@ -271,10 +266,9 @@ test "a plant that fits one of its parents isn't taken for a stray, on either si
 test "siblings' samples are doubted if the rest of their family fits, and not if it all fails" {
   has_true_siblings = each(true, false)
   var plants = two_families()
-  plants.founders("Stranger")
+  plants.unsampled_founders("Stranger")
   plants.cross("Z1 Z2", "A", "Stranger")
   plants.declare("Z1 Z2", "A", "D")
-  plants.withhold("Stranger")
   if has_true_siblings { plants.cross("T1 T2 T3 T4 T5 T6 T7", "A", "D") }
   expect found(plants).ends_with(
     if has_true_siblings {
@@ -294,8 +288,7 @@ test "a lone plant's sample is doubted, though it's the whole of its family" {
 
 test "a sample isn't called a duplicate if an exchange or its offspring account for it" {
   var plants = two_families()
-  plants.founders("Copy")
-  plants.mislabel("Copy", "X1")
+  plants.add_twin("Copy", "X1")
   plants.withhold("X2")
   if each(true, false) {
     plants.cross("Kid", "X1", "X1")
@@ -371,12 +364,11 @@ test "conflicts that all go back to one unsampled hybrid don't single out one of
 
 test "a line and the parent that it was crossed back to are both doubted" {
   var plants = Nursery()
-  plants.founders("A B Stranger")
+  plants.founders("A B")
   plants.cross("Line", "A", "B", selfings: 30)
   plants.cross("Back", "Line", "A", selfings: 30)
   plants.cross("Other", "B", "B")
-  plants.mislabel(each("A", "Line"), "Stranger")
-  plants.withhold("Stranger")
+  plants.put_stranger_in(each("A", "Line"))
   expect found(plants) == """
     Mislabeled sample
     In conflict: Line and Back.
@@ -388,12 +380,11 @@ test "a line and the parent that it was crossed back to are both doubted" {
 // Line is inbred from A, and its sample is a stray. Any of its hybrids could pass for it.
 fn with_stray_line() -> Nursery {
   var plants = Nursery()
-  plants.founders("A B C Stranger")
+  plants.founders("A B C")
   plants.cross("Line", "A", "A", selfings: 30)
   plants.cross("K1 K2", "Line", "B")
   plants.cross("K3 K4", "Line", "C")
-  plants.mislabel("Line", "Stranger")
-  plants.withhold("Stranger")
+  plants.put_stranger_in("Line")
   plants
 }
 
@@ -439,12 +430,12 @@ test "a stray isn't confirmed by another that it was only suggested as the paren
 
 test "a family isn't given one of its own plants as a parent, if the declared one may be a stray" {
   var plants = Nursery()
-  plants.founders("A B Stranger")
+  plants.founders("A B")
   plants.cross("Line", "A", "A", selfings: 30)
   plants.cross("K1 K2 K3", "Line", "B")
   plants.declare("Line", "", "")
-  plants.mislabel("Line", "Stranger")
-  plants.withhold("A Stranger")
+  plants.put_stranger_in("Line")
+  plants.withhold("A")
   expect found(plants) == """
     Wrong parent or mislabeled sample
     In conflict: K1, K2 and K3.
@@ -455,11 +446,9 @@ test "a family isn't given one of its own plants as a parent, if the declared on
 
 test "a sample that nothing can check in its new place isn't said to have been exchanged" {
   var plants = two_families()
-  plants.founders("Stranger")
+  plants.put_stranger_in("X1")
   plants.cross("Loose", "A", "B")
   plants.declare("Loose", "", "")
-  plants.mislabel("X1", "Stranger")
-  plants.withhold("Stranger")
   expect found(plants) == """
     Exchanged or mislabeled samples
     In conflict: X1.
@@ -470,8 +459,7 @@ test "a sample that nothing can check in its new place isn't said to have been e
 
 test "a duplicate is described before the finding's own exchange, and not after it" {
   var plants = two_families()
-  plants.founders("Loose")
-  plants.mislabel("Loose", "X2")
+  plants.add_twin("Loose", "X2")
   plants.mislabel("X1", "Y1")
   expect found(plants) == """
     Exchanged or mislabeled samples
@@ -486,9 +474,9 @@ test "a duplicate is described before the finding's own exchange, and not after 
 fn with_twinned_parent() -> Nursery {
   var plants = two_families()
   plants.cross("Z", "A", "C")
-  plants.founders("Spare Twin")
+  plants.founders("Spare")
+  plants.add_twin("Twin", "Spare")
   plants.declare("Z", "A", "Spare")
-  plants.mislabel("Twin", "Spare")
   plants
 }
 
@@ -532,10 +520,10 @@ test "a plant isn't called a stray on the word of a parent whose sample may be a
 test "each parent of a cross that's ruled out as a whole is checked for a duplicate" {
   parent = each("A", "B")
   var plants = Nursery()
-  plants.founders("A B Twin")
+  plants.founders("A B")
+  plants.add_twin("Twin", parent)
   plants.cross("L1 L2", "A", "B", selfings: 30)
   plants.cross("Kid", "A", "B")
-  plants.mislabel("Twin", parent)
   for name in ["L1", "L2"] { plants.misread(name, 0, 10) }
   plants.declare("A B", "Kid", "")  // A parent confirms them, but no offspring does.
   plants.declare("Kid", "", "")
@@ -551,10 +539,10 @@ test "each parent of a cross that's ruled out as a whole is checked for a duplic
 test "if a new parent fits a cross, only the one that it replaces is checked for a duplicate" {
   parent = each("A", "B")
   var plants = Nursery()
-  plants.founders("A B C Twin")
+  plants.founders("A B C")
+  plants.add_twin("Twin", parent)
   plants.cross("L1 L2", "A", "C", selfings: 30)
   plants.declare("L1 L2", "A", "B", selfings: 30)
-  plants.mislabel("Twin", parent)
   lines = found(plants)
   expect lines.contains("Replace B with C as a parent of L1 and L2.")
   expect lines.contains("The sample of {parent} matches Twin") == (parent == "B")
@@ -575,13 +563,12 @@ test "a verified sample that all its relatives reject has wrong parents on both 
 
 test "a verified sample isn't named beside a suspect, though more families reject it" {
   var plants = Nursery()
-  plants.founders("A B C Stranger")
+  plants.founders("A B C")
   plants.cross("Line", "A", "B", selfings: 30)
   plants.cross("Back", "Line", "A", selfings: 30)
   plants.cross("Third", "A", "C")
   plants.cross("Other", "B", "B")
-  plants.mislabel("A", "Stranger")
-  plants.withhold("Stranger")
+  plants.put_stranger_in("A")
   expect found(plants).contains("The sample of A conflicts with")
   expect found(plants, verified: "A").contains("Back.\nThe sample of Line conflicts with")
 }
@@ -606,13 +593,11 @@ test "a new parent for a line doesn't let it be exchanged with one of two declar
   plants.cross("Line Kid", "A", "B")
   plants.cross("Witness", "C", "C")
   plants.declare("Line", "A", "B", selfings: 6)
-  for name in ["A", "B"] { plants.misread(name, 0, 20, "1/1") }
-  plants.misread("C", 0, 20, "2/3")
-  plants.misread("Witness", 0, 20, "3/3")
-  plants.misread("Line", 0, 20, "1/1")
-  plants.misread("Line", 0, 10, "2/2")
-  plants.misread("Kid", 0, 20, "1/1")
-  plants.misread("Kid", 0, 10, "1/2")
+  for name in ["A", "B"] { plants.set_sample(name, [("1/1", 20)]) }
+  plants.set_sample("C", [("2/3", 20)])
+  plants.set_sample("Witness", [("3/3", 20)])
+  plants.set_sample("Line", [("2/2", 10), ("1/1", 10)])
+  plants.set_sample("Kid", [("1/2", 10), ("1/1", 10)])
   expect found(plants).contains("Replace A with C as a parent of Line.")
   expect not found(plants).contains("Exchange the samples")
 }
@@ -620,12 +605,12 @@ test "a new parent for a line doesn't let it be exchanged with one of two declar
 // L1 and L2 are declared from A x B. L1 is really from C x B, and L2 from a plant with no sample.
 fn with_split_family() -> Nursery {
   var plants = Nursery()
-  plants.founders("A B C D Stranger")
+  plants.founders("A B C D")
+  plants.unsampled_founders("Stranger")
   plants.cross("L1", "C", "B")
   plants.cross("L2", "Stranger", "B")
   plants.cross("K1 K2", "C", "D")
   plants.declare("L1 L2", "A", "B")
-  plants.withhold("Stranger")
   plants
 }
 
@@ -670,10 +655,10 @@ test "a plant isn't exchanged with a parent that matched its mate until an excha
   var plants = Nursery(marker_count: 20)
   plants.founders("A B Spare")
   plants.cross("K1 K2", "A", "B")
-  for name in ["A", "B", "K1"] { plants.misread(name, 0, 20, "1/1") }
-  plants.misread("Spare", 0, 20, "1/4")
-  plants.misread("K2", 0, 20, "1/3")
-  for name in ["Spare", "K1", "K2"] { plants.misread(name, 0, 10, "1/2") }
+  for name in ["A", "B"] { plants.set_sample(name, [("1/1", 20)]) }
+  plants.set_sample("Spare", [("1/2", 10), ("1/4", 10)])
+  plants.set_sample("K1", [("1/2", 10), ("1/1", 10)])
+  plants.set_sample("K2", [("1/2", 10), ("1/3", 10)])
   expect found(plants).contains("Exchange the samples of A and Spare.")
   expect not found(plants).contains("Exchange the samples of B and K2.")
 }

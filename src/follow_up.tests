@@ -47,7 +47,7 @@ fn expect_merge_by_hand(seed: u16) -> Text {
   in_the_field = plants.marker_file()
   plants.exchange("X1", "Y1")
   plants.withhold("B")
-  plants.misread("X2", 0, rng.below(13), "-")
+  plants.leave_unread("X2", 0, rng.below(13))
   write_file("p", plants.pedigree_file())
   write_file("m", plants.marker_file())
 

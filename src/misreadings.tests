@@ -52,6 +52,6 @@ test "failing markers count only if more than half of the conflicting pedigrees 
 test "a pedigree fits without the failing markers only if enough others are left" {
   (left, expected) = each((10, 5), (9, 0))
   var plants = with_failing_markers()
-  plants.misread("A", Size(5 + left), 100, "-")
+  plants.leave_unread("A", Size(5 + left), 100)
   expect failing_count(plants) == expected
 }

@@ -29,7 +29,7 @@ test "a stray is doubted if a sibling fits, whatever is known of the second pare
   plants.cross("Witness", "A", "C")
   plants.declare("{siblings} {strays}", "A", if mate is :unknown { "" } else { "B" }, selfings)
   if mate is not :sampled { plants.withhold("B") }
-  for name in strays.words() { plants.misread(name, 0, 20, "X/Y") }
+  for name in strays.words() { plants.set_calls(name, 0, 20, "X/Y") }
 
   found = findings_on(plants)
   for name in strays.words() { expect found.any(finding => doubts(plants, finding, name)) }
@@ -60,7 +60,7 @@ fn blaming_a_sample(plants: Nursery) -> List<Finding> {
 
 fn expect_stray_is_blamed(seed: u16, stray: Str) {
   var plants = breeding_program(seed)
-  plants.misread(stray, 0, 100, "X/Y")
+  plants.set_sample(stray, [("X/Y", 100)])
   plants.withhold("Stranger")
   for finding in blaming_a_sample(plants) { expect doubts(plants, finding, stray) }
 }
@@ -97,7 +97,7 @@ test "a stray parent of one family isn't put down to a wrong parent" (seed: u16)
   plants.cross(siblings, "Line", "B")
   plants.declare("Line", "", "")
   plants.withhold("A")
-  plants.misread("Line", 0, 100, "X/Y")
+  plants.set_sample("Line", [("X/Y", 100)])
   expect findings_on(plants).all(finding => finding.cause is :undecided)
 }
 
@@ -127,7 +127,7 @@ test "a parent's tube that was filled from its mate is named, and no sample is m
   // A copy with few calls matches the full sample, but the full one doesn't match it.
   (copied, source) = each(("A", "B"), ("B", "A"))
   plants.mislabel(copied, source)
-  plants.misread(copied, 0, each(0, 55), "-")
+  plants.leave_unread(copied, 0, each(0, 55))
   found = findings_on(plants)
   expect found.all(finding => finding.cause is :undecided and doubts(plants, finding, copied))
   expect not found.any(finding => finding.details.any(line => line.contains("Exchange the")))
@@ -139,8 +139,7 @@ fn with_stray_offspring(seed: u16, allele_count: Size, selfings: Size) -> Nurser
   var plants = Nursery(seed, marker_count: 200, allele_count)
   plants.founders("A B C D Stranger")
   plants.cross("X Sibling", "A", "B", selfings)
-  plants.mislabel("X", "Stranger")
-  plants.withhold("Stranger")
+  plants.put_only_sample_in("X", "Stranger")
   plants
 }
 
@@ -184,7 +183,7 @@ fn expect_copy_of_offspring_is_named(seed: u16, unread: Size) {
   siblings = List.filled_by(Size(1 + rng.below(5)), n => "K{n}")
   plants.cross(siblings.join(" "), "A", "C")
   plants.mislabel("A", "Source")
-  plants.misread("A", 0, unread, "-")
+  plants.leave_unread("A", 0, unread)
   found = findings_on(plants)
   expect found.all(finding => finding.cause is not :wrong_parent)
 

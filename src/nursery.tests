@@ -3,7 +3,7 @@
 import random
 
 // `calls` are the plant's real values, and `sample` is what the laboratory reports under its name.
-type Specimen { calls: List<(Int, Int)>, declared: Text, sample: List<Text>? }
+type Specimen { calls: List<(Int, Int)>, parentage: Text, sample: List<Text>? }
 
 pub type Nursery {
   rng: random.Rng,
@@ -18,21 +18,30 @@ pub fn Nursery.new(seed: Int = 1, marker_count: Size = 100, allele_count: Size =
 
 fn Nursery.plant(self, name: Str) -> edit Specimen { @plants.get(name) else panic("no {name}") }
 
-fn Nursery.add(edit self, name: Str, take calls: List<(Int, Int)>, declared: Str) {
-  sample = calls.map(((a, b)) => "{a}/{b}")
-  @plants[name] = Specimen { calls, declared, sample }
+fn read_right(calls: [(Int, Int)]) -> List<Text> { calls.map(((a, b)) => "{a}/{b}") }
+
+fn Nursery.add(edit self, name: Str, take calls: List<(Int, Int)>, parentage: Str) {
+  sample = read_right(calls)
+  @plants[name] = Specimen { calls, parentage, sample }
+}
+
+fn Nursery.unrelated_calls(edit self) -> List<(Int, Int)> {
+  var calls = List<(Int, Int)>()
+  for _ in 0..@marker_count {
+    calls.push((@rng.below(@allele_count), @rng.below(@allele_count)))
+  }
+
+  calls
 }
 
 // `names` are separated by spaces, here and below.
 pub fn Nursery.founders(edit self, names: Str) {
-  for name in names.words() {
-    var calls = List<(Int, Int)>()
-    for _ in 0..@marker_count {
-      calls.push((@rng.below(@allele_count), @rng.below(@allele_count)))
-    }
+  for name in names.words() { @add(name, @unrelated_calls(), ",,") }
+}
 
-    @add(name, calls, ",,")
-  }
+pub fn Nursery.unsampled_founders(edit self, names: Str) {
+  @founders(names)
+  @withhold(names)
 }
 
 pub fn Nursery.inbred_founders(edit self, names: Str) {
@@ -60,7 +69,7 @@ pub fn Nursery.cross(edit self, names: Str, first: Str, second: Str, selfings: S
 }
 
 pub fn Nursery.declare(edit self, names: Str, first: Str, second: Str, selfings: Size = 0) {
-  for name in names.words() { @plant(name).declared = "{first},{second},{selfings}" }
+  for name in names.words() { @plant(name).parentage = "{first},{second},{selfings}" }
 }
 
 pub fn Nursery.withhold(edit self, names: Str) {
@@ -72,21 +81,56 @@ pub fn Nursery.mislabel(edit self, name: Str, source: Str) {
   @plant(name).sample = copy @plant(source).sample
 }
 
+// Puts a sample of an unrelated plant, which is in neither file, in the tube that's labeled `name`.
+pub fn Nursery.put_stranger_in(edit self, name: Str) {
+  sample = read_right(@unrelated_calls())
+  @plant(name).sample = sample
+}
+
+// Puts the only sample of `source` in the tube that's labeled `name`.
+pub fn Nursery.put_only_sample_in(edit self, name: Str, source: Str) {
+  @mislabel(name, source)
+  @withhold(source)
+}
+
+// Adds a plant with the same sample as `source`, and no declared parent.
+pub fn Nursery.add_twin(edit self, name: Str, source: Str) {
+  @founders(name)
+  @mislabel(name, source)
+}
+
 pub fn Nursery.exchange(edit self, a: Str, b: Str) {
   kept = copy @plant(a).sample
   @mislabel(a, b)
   @plant(b).sample = kept
 }
 
-// Overwrites the sample's cells for the markers `from..to`.
-pub fn Nursery.misread(edit self, name: Str, from: Size, to: Size, cell: Str = "X/X") {
+// Writes `cell` in the sample at the markers `from..to`.
+pub fn Nursery.set_calls(edit self, name: Str, from: Size, to: Size, cell: Str) {
   if edit @plant(name).sample is some(cells) {
     for marker in from..to { cells[marker] = cell }
   }
 }
 
+// Reads these markers as a value that no plant has.
+pub fn Nursery.misread(edit self, name: Str, from: Size, to: Size) {
+  @set_calls(name, from, to, "X/X")
+}
+
+pub fn Nursery.leave_unread(edit self, name: Str, from: Size, to: Size) {
+  @set_calls(name, from, to, "-")
+}
+
+// Writes the whole sample by hand, as runs of one cell.
+pub fn Nursery.set_sample(edit self, name: Str, runs: [(Str, Int)]) {
+  var cells = List<Text>()
+  for (cell, count) in runs { cells.grow_by(count, "{cell}") }
+  expect cells.size == @marker_count
+  @plant(name).sample = cells
+}
+
 pub fn Nursery.pedigree_file(self) -> Text {
-  rows = @plants.map((name, plant) => "{name},{plant.declared}\n")
+  rows = @plants.map((name, plant) => "{name},{plant.parentage}\n")
   "plant,parent1,parent2,selfings\n{rows.join("")}"
 }
 

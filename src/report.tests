@@ -13,8 +13,8 @@ test "reading errors and gaps are for the samples as given, and not as exchanged
   plants.cross("Slip Half", "Y1", "Y1")
   plants.declare("Slip", "X1", "X1")
   plants.declare("Half", "X1", "")
-  plants.misread("X1", 0, 12, "-")
-  for name in ["Slip", "Half"] { plants.misread(name, 12, 100, "-") }
+  plants.leave_unread("X1", 0, 12)
+  for name in ["Slip", "Half"] { plants.leave_unread(name, 12, 100) }
   plants.misread("Slip", 3, 4)
   plants.exchange("X1", "Y1")
 
@@ -97,7 +97,7 @@ fn with_bad_markers(seed: u16) -> Nursery {
       if rng.chance(0.3 + share) { plants.misread("P{n}", marker, marker + 1) }
     }
 
-    if rng.chance(0.2) { plants.misread("P{n}", 0, rng.below(6), "-") }
+    if rng.chance(0.2) { plants.leave_unread("P{n}", 0, rng.below(6)) }
   }
 
   if rng.chance(0.4) { plants.misread("F0", 0, rng.below(marker_count)) }

@@ -59,8 +59,8 @@ test "a sample with few calls repairs nothing" {
   plants.founders("Blank Stranger")
   plants.cross("Faint", "A", "B")
   plants.declare("Faint", "", "")
-  plants.misread("Blank", 0, 100, "-")
-  plants.misread("Faint", 15, 100, "-")
+  plants.leave_unread("Blank", 0, 100)
+  plants.leave_unread("Faint", 15, 100)
   plants.mislabel("X1", "Stranger")
   expect proposed(plants).is_empty()
 }
@@ -77,8 +77,7 @@ test "a plant's own offspring isn't proposed as its parent, though it fits" {
 test "a sample that its offspring also reject gets no new parent, though one fits" {
   var plants = two_families()
   plants.cross("Stray", "A", "C")
-  plants.mislabel("X1", "Stray")
-  plants.withhold("Stray")
+  plants.put_only_sample_in("X1", "Stray")
   expect proposed(plants) == ["C for B repairs X1"]
   plants.cross("Kid", "X1", "D")
   expect proposed(plants).is_empty()

@@ -91,7 +91,7 @@ test "missing calls confirm no sample" {
   var plants = Nursery()
   plants.founders("A B")
   plants.cross("X", "A", "B")
-  plants.misread("X", 0, Size(missing), "-")
+  plants.leave_unread("X", 0, Size(missing))
   expect unconfirmed(plants) == expected
 }
 
@@ -122,7 +122,7 @@ fn close_relatives(seed: u16) -> Nursery {
   }
 
   for _ in 0..2 { plants.withhold("P{rng.below(8)}") }
-  plants.misread("P{rng.below(8)}", 0, rng.below(60), "-")
+  plants.leave_unread("P{rng.below(8)}", 0, rng.below(60))
   plants
 }
 
