@@ -3,12 +3,13 @@ import random
 import ./duplicates
 import ./fault { Fault }
 import ./findings
-import ./fixtures { advice_of, pedigree_of, results_in, study_of }
+import ./fixtures {
+  advice_of, pedigree_of, report_on, report_on_files, results_in, study_before, study_of,
+}
 import ./inheritance { Cross }
 import ./model { Model }
 import ./nursery { Nursery }
 import ./pedigree { Substitute }
-import ./report { Report }
 import ./showing
 import ./standing
 
@@ -52,13 +53,6 @@ fn careless_nursery(seed: u16) -> Nursery {
   plants
 }
 
-fn report_on(pedigree_file: Str, marker_file: Str) -> Text {
-  results = results_in(marker_file)
-  pedigrees = pedigree.read(pedigree_file, results.samples)
-  suggested = advise(Study(results.rows, pedigrees.parentages), pedigrees.ancestry, Standard {})
-  Report { pedigree: pedigrees, markers: results.markers, advice: suggested }.text()
-}
-
 test "true pedigrees never conflict" (seed: u16) {
   expect advice_of(honest_nursery(seed)).given.total_conflicts() == 0
 }
@@ -86,7 +80,7 @@ test "the report's table has the model's numbers and verdicts" (seed: u16) {
   set_time_limit(120s)
   plants = careless_nursery(seed)
   plain = Model(plants.pedigree_file(), plants.marker_file())
-  printed = report_on(plants.pedigree_file(), plants.marker_file())
+  printed = report_on(plants)
   (_, some(table)) = printed.cut_text("verdict\n") else panic("the report ends with a table")
   expect table.lines().size
     == plain.pedigrees.count((_, cells) => not cells[0].is_empty() or not cells[1].is_empty())
@@ -117,8 +111,8 @@ test "accepting every suggested parent makes no plant its own ancestor" (seed: u
 // Each choice is judged on the study that the explanations above it leave.
 fn expect_sound_choices(seed: u16) {
   suggested = advice_of(careless_nursery(seed))
-  var current = suggested.given
-  for explanation in suggested.explanations {
+  for at, explanation in suggested.explanations {
+    current = study_before(suggested, at)
     standings = standing.of_samples(current, Standard {})
     for choice in explanation.choices {
       match choice.change {
@@ -138,8 +132,6 @@ fn expect_sound_choices(seed: u16) {
         }
       }
     }
-
-    current = current.after(explanation.choices[0].change)
   }
 }
 
@@ -170,8 +162,7 @@ test "reversing calls doesn't change the report" (seed: u16) {
     lines.push(cells.join(","))
   }
 
-  expect report_on(plants.pedigree_file(), lines.join("\n"))
-    == report_on(plants.pedigree_file(), plants.marker_file())
+  expect report_on_files(plants.pedigree_file(), lines.join("\n")) == report_on(plants)
 }
 
 // The table at the end is left out, since it shows the parents as they were written.
@@ -183,8 +174,8 @@ test "reversing parents doesn't change the report" (seed: u16) {
     lines.push(if at > 0 and rng.chance(0.5) { "{name},{second},{first},{selfings}" } else { line })
   }
 
-  expect report_on(lines.join("\n"), plants.marker_file()).cut_text("Pedigrees as declared").0
-    == report_on(plants.pedigree_file(), plants.marker_file()).cut_text("Pedigrees as declared").0
+  expect report_on_files(lines.join("\n"), plants.marker_file()).cut_text("Pedigrees as declared").0
+    == report_on(plants).cut_text("Pedigrees as declared").0
 }
 
 test "markers that are missing everywhere change only the report's first line" (seed: u16) {
@@ -195,8 +186,8 @@ test "markers that are missing everywhere change only the report's first line" (
     padded.add("{line},{extra.join(",")}\n")
   }
 
-  expect report_on(plants.pedigree_file(), padded).lines()[1..]
-    == report_on(plants.pedigree_file(), plants.marker_file()).lines()[1..]
+  expect report_on_files(plants.pedigree_file(), padded).lines()[1..]
+    == report_on(plants).lines()[1..]
 }
 
 test "the careless nurseries get both swaps and new parents" {
@@ -222,8 +213,8 @@ test "samples are called exchanged only on evidence about both" (seed: u16) {
   plants = careless_nursery(seed)
   suggested = advice_of(plants)
   found = findings.all(pedigree_of(plants), suggested)
-  var current = suggested.given
   for at, explanation in suggested.explanations {
+    current = study_before(suggested, at)
     for choice in explanation.choices {
       if found[at].cause is not :exchanged_samples { continue }
       :swap(a, b) = choice.change else panic("only swaps get this title")
@@ -233,26 +224,20 @@ test "samples are called exchanged only on evidence about both" (seed: u16) {
         expect before[plant].is_accused() or fits_a_relative(after, plant)
       }
     }
-
-    current = current.after(explanation.choices[0].change)
   }
 }
 
 test "a duplicate matches once the suggestions above it are accepted" (seed: u16) {
   plants = careless_nursery(seed)
   (pedigrees, suggested) = (pedigree_of(plants), advice_of(plants))
-  var current = suggested.given
   for at, finding in findings.all(pedigrees, suggested) {
+    current = study_before(suggested, at)
     for plant in finding.doubtful {
       opening = "The sample of {pedigrees.names[plant]} matches "
       line = finding.details.first_where(each => each.starts_with(opening)) else continue
       words = line[opening.size..].replace(",", "")
       matches = duplicates.of(current.rows, plant, Standard {}).map(other => pedigrees.names[other])
       expect words.words().all(word => not word.starts_with("P") or matches.has(word))
-    }
-
-    if suggested.explanations.get(at) is some(explanation) {
-      current = current.after(explanation.choices[0].change)
     }
   }
 }
@@ -316,18 +301,14 @@ fn expect_fair_findings(seed: u16) {
   var rng = random.stream(seed, 5), plants = careless_nursery(seed)
   plants.mislabel(plant_below(edit rng, plant_count), plant_below(edit rng, plant_count))
   (pedigrees, suggested) = (pedigree_of(plants), advice_of(plants))
-  var current = suggested.given
   for at, finding in findings.all(pedigrees, suggested) {
+    current = study_before(suggested, at)
     swaps_only = Study(current.rows, pedigrees.parentages)
     for parent, name in pedigrees.names[..pedigrees.sample_count] {
       is_in_cross = finding.plants.any(plant => current.crosses[plant].parents().has(parent))
       if is_blamed(finding, name, is_in_cross) {
         expect_fair_blame(swaps_only, current, finding, parent, name)
       }
-    }
-
-    if suggested.explanations.get(at) is some(explanation) {
-      current = current.after(explanation.choices[0].change)
     }
   }
 }
@@ -484,11 +465,10 @@ fn expect_fair_replacement(swaps_only: Study, current: Study, choice: Choice) {
 
 fn expect_fair_replacements(plants: Nursery) {
   suggested = advice_of(plants)
-  var current = suggested.given
-  for explanation in suggested.explanations {
+  for at, explanation in suggested.explanations {
+    current = study_before(suggested, at)
     swaps_only = Study(current.rows, suggested.given.parentages)
     for choice in explanation.choices { expect_fair_replacement(swaps_only, current, choice) }
-    current = current.after(explanation.choices[0].change)
   }
 }
 

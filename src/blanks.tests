@@ -1,15 +1,9 @@
 import random
-import ./fixtures { advice_of, pedigree_of, results_in, two_families }
+import ./fixtures { advice_of, pedigree_of, report_on, two_families }
 import ./model { Model }
 import ./nursery { Nursery }
 import ./pedigree { Parentage }
-import ./report { Report }
 import ./wording
-
-fn report_on(plants: Nursery, verified: Str = "") -> Text {
-  markers = results_in(plants.marker_file()).markers
-  Report { pedigree: pedigree_of(plants), markers, advice: advice_of(plants, verified) }.text()
-}
 
 // What the plant's line under "Not enough evidence" suggests, or "" if it suggests nothing.
 fn suggested_in(printed: Str, name: Str) -> Text {

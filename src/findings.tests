@@ -1,10 +1,10 @@
-import ./fixtures { advice_of, pedigree_of, two_families }
+import ./fixtures { advice_of, findings_on, pedigree_of, two_families }
 import ./nursery { Nursery }
 
 // Each finding's title and details, one to a line, without the numbers of conflicts.
 fn found(plants: Nursery, verified: Str = "") -> Text {
   pedigrees = pedigree_of(plants)
-  all(pedigrees, advice_of(plants, verified), has_resample_file: not verified.is_empty())
+  findings_on(plants, verified)
     .flat_map(finding => {
       ["{finding.cause.title}", "In conflict: {names(pedigrees, finding.plants)}."]
         + finding.details

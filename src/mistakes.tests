@@ -2,12 +2,8 @@
 // send the office after the wrong thing.
 import random
 import ./findings { Finding }
-import ./fixtures { advice_of, pedigree_of }
+import ./fixtures { findings_on, pedigree_of }
 import ./nursery { Nursery }
-
-fn findings_on(plants: Nursery) -> List<Finding> {
-  findings.all(pedigree_of(plants), advice_of(plants))
-}
 
 fn doubts(plants: Nursery, finding: Finding, name: Str) -> Bool {
   names = pedigree_of(plants).names

@@ -1,12 +1,7 @@
 import random
-import ./fixtures { advice_of, pedigree_of, results_in, two_families }
+import ./fixtures { report_on, two_families }
 import ./model { Model }
 import ./nursery { Nursery }
-
-fn report_on(plants: Nursery) -> Text {
-  markers = results_in(plants.marker_file()).markers
-  Report { pedigree: pedigree_of(plants), markers, advice: advice_of(plants) }.text()
-}
 
 test "reading errors and gaps are for the samples as given, and not as exchanged" {
   var plants = two_families()
