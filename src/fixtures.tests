@@ -1,6 +1,7 @@
 // Loads a nursery's files as the program would.
 import ./advice { Advice }
 import ./findings { Finding }
+import ./inheritance { Cross }
 import ./lab
 import ./nursery { Nursery }
 import ./pedigree { Pedigree }
@@ -60,6 +61,10 @@ pub fn study_before(suggested: Advice, at: Size) -> Study {
   }
 
   current
+}
+
+pub fn is_rejected(current: Study, cross: Cross) -> Bool {
+  Standard {}.is_in_conflict(current.evidence[cross.child])
 }
 
 // The founders A, B, C and D, with X1 and X2 from A x B, and Y1 and Y2 from C x D.

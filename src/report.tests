@@ -1,5 +1,6 @@
 import random
-import ./fixtures { report_on, two_families }
+import ./careless { careless_nursery }
+import ./fixtures { report_on, report_on_files, two_families }
 import ./model { Model }
 import ./nursery { Nursery }
 
@@ -128,4 +129,58 @@ test "the nurseries with bad markers have both kinds, and conflicts that no mark
   }
 
   expect with_failing >= 5 and with_scattered >= 5 and with_unexplained >= 5
+}
+
+test "the report's table has the model's numbers and verdicts" (seed: u16) {
+  set_time_limit(120s)
+  plants = careless_nursery(seed)
+  plain = Model(plants.pedigree_file(), plants.marker_file())
+  printed = report_on(plants)
+  (_, some(table)) = printed.cut_text("verdict\n") else panic("the report ends with a table")
+  expect table.lines().size
+    == plain.pedigrees.count((_, cells) => not cells[0].is_empty() or not cells[1].is_empty())
+  for line in table.lines() {
+    words = line.words().list()
+    expect words.join(" ").ends_with(" {plain.judged(words[0])}")
+  }
+}
+
+test "reversing calls doesn't change the report" (seed: u16) {
+  plants = careless_nursery(seed)
+  var rng = random.stream(seed, 2), lines = List<Text>()
+  for line in plants.marker_file().lines() {
+    var cells = List<Text>()
+    for cell in line.split(',') {
+      cells.push(if cell.cut('/') is (a, some(b)) and rng.chance(0.5) { "{b}/{a}" } else { cell })
+    }
+
+    lines.push(cells.join(","))
+  }
+
+  expect report_on_files(plants.pedigree_file(), lines.join("\n")) == report_on(plants)
+}
+
+// The table at the end is left out, since it shows the parents as they were written.
+test "reversing parents doesn't change the report" (seed: u16) {
+  plants = careless_nursery(seed)
+  var rng = random.stream(seed, 3), lines = List<Text>()
+  for at, line in plants.pedigree_file().lines() {
+    [name, first, second, selfings] = line.split(',').list() else panic("a row has four cells")
+    lines.push(if at > 0 and rng.chance(0.5) { "{name},{second},{first},{selfings}" } else { line })
+  }
+
+  expect report_on_files(lines.join("\n"), plants.marker_file()).cut_text("Pedigrees as declared").0
+    == report_on(plants).cut_text("Pedigrees as declared").0
+}
+
+test "markers that are missing everywhere change only the report's first line" (seed: u16) {
+  plants = careless_nursery(seed)
+  var padded = ""
+  for at, line in plants.marker_file().lines() {
+    extra = List.filled_by(100, n => if at == 0 { "extra{n}" } else { "-" })
+    padded.add("{line},{extra.join(",")}\n")
+  }
+
+  expect report_on_files(plants.pedigree_file(), padded).lines()[1..]
+    == report_on(plants).lines()[1..]
 }
