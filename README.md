@@ -1,7 +1,12 @@
 # pedigree-check
 
-Checks breeders' declared parentage against laboratory marker results. It tells a wrong parent from
-a mislabeled sample or scattered reading errors, and says which pedigrees lack enough evidence.
+A variety testing office gets family trees from plant breeders, and marker results from a
+laboratory. This command checks the one against the other. Where they conflict, it tells a wrong
+parent from a mislabeled sample or scattered reading errors. It also says which pedigrees lack
+enough evidence.
+
+## Running it
+Build the command, and give it a file of pedigrees and a file of marker results.
 
     stet release -o out/pedigree-check
     out/pedigree-check example/pedigrees.csv example/markers.csv
@@ -32,8 +37,8 @@ That prints the following, and then a table of every pedigree (see example/repor
     Not enough evidence
       Nettle: Old Red has no sample. It agrees with Amber at 29 markers.
 
-It exits with 0 if no pedigree is in conflict, 1 if one is, 2 for bad input, and 3 if the report
-couldn't be written. It never changes a file.
+The command exits with 0 if no pedigree is in conflict, 1 if one is, 2 for bad input, and 3 if the
+report couldn't be written. It never changes a file.
 
 | Option | Default | Meaning |
 |-|-|-|
@@ -44,95 +49,104 @@ couldn't be written. It never changes a file.
 | `--reread FILE` | | Further readings of the marker file's samples |
 | `--resample FILE` | | Samples taken afresh from the plants |
 
-The last four can be repeated.
+The last four options can be repeated.
 
 ## The files
-Both are UTF-8 CSV with a header row, separated by commas, semicolons or tabs.
+Both files are UTF-8 CSV with a header row, separated by commas, semicolons or tabs.
 
-**Pedigrees** have these columns, in any order. `selfings` is optional, and so is a `notes` column.
+**The pedigree file** has a row for each plant, and these columns in any order. `selfings` is
+optional, and so is a `notes` column.
 
     plant,parent1,parent2,selfings
     Ember,Amber,Birch,
     Gale,Amber,Birch,5
     Lark,Kestrel,Kestrel,
 
-Name a parent twice if it was bred with itself, and leave an unknown one blank. `selfings` counts
-the generations of selfing after the cross, so the F6 line Gale has 5. A parent needs no row, and
-no sample: one without a sample is checked through its own parents.
+Name a parent twice if it was *selfed*, which means bred with itself, and leave an unknown one
+blank. `selfings` counts the generations of selfing after the cross, so the F6 line Gale has 5. A
+parent needs no row and no sample, since one without a sample is checked through its own parents.
 
-**Markers** have a row for each sample, under its plant's name, and a column for each marker.
+**The marker file** has a row for each sample, under its plant's name, and a column for each marker.
 
     sample,M01,M02,M03
     Amber,C/C,G/T,152/156
     Birch,TC,-,156/160
 
-A call is two values with `/`, `|` or `:` between them, or two letters. A call is missing if it, or
-either value, is blank, `-`, `.`, `?`, `N`, `NA` or `#N/A`.
+Each cell is a *call*, which is two values with `/`, `|` or `:` between them, or two letters. A call
+is missing if it, or either value, is blank, `-`, `.`, `?`, `N`, `NA` or `#N/A`.
+
+## Words that are used here
+- A cross has two **sides**, one for each parent. A side is the parent itself if that has a sample.
+  Otherwise it's the nearest sampled ancestors, which *stand in* for the parent.
+- A marker **agrees** if the sides could have given the plant its two values, and **conflicts** if
+  they couldn't. A missing call does neither.
+- A **family** is a set of full siblings. A plant's own cross counts as one of its families.
+- A selfed line **shows** a parent if it has enough values that only that parent has.
+- A **stray** is a sample that didn't come from the plant on its label.
+- Two samples **match** if they differ by no more than reading errors, over most of the calls of
+  either. One may then be a *duplicate*, whose tube was filled from the other's plant.
+- A relative **confirms** a sample if their cross fits at enough markers, and could have told it
+  from a stray. A relative **rejects** a sample if their cross has too many conflicts, and the other
+  parent isn't alone at fault.
+- A sample is **suspect** if two families reject it, and nothing confirms it.
+- A sample is **verified** if a new sample of the same plant agrees with it.
 
 ## Reading the report
-A pedigree is **in conflict** if it has more conflicts than the error rate explains. By default that
-is more than 1 in 20 markers, 4 in 100, or 19 in 1,000. Each such pedigree is in one explanation.
+### Verdicts
+Each pedigree gets one of four verdicts. The last two confirm it. Verdicts and reading errors are
+for the data as given, without any suggestion.
+- It is **in conflict** if it has more conflicts than the error rate explains. By default that is
+  more than 1 in 20 markers, 4 in 100, or 19 in 1,000.
+- Otherwise it has **not enough evidence** if too few markers agree with both parents. So has one
+  where two or more sampled ancestors stand in for a parent, since nearly any sample would fit them.
+  A side that traces to a single sampled plant is enough, as in a line selfed from an unsampled
+  hybrid of two sampled plants. But a line selfed from two different plants has to show both, since
+  one from a failed cross conflicts nowhere either.
+- Otherwise it has **reading errors** if any marker conflicts.
+- Otherwise it is **consistent**.
 
-- **Exchanged samples:** two samples fit each other's places.
-- **Exchanged or mislabeled samples:** one sample fits another's place, but that one's isn't shown
-  to fit anywhere.
-- **Wrong parent:** another sampled plant fits as the parent, or relatives confirm all the samples,
-  or they confirm the parents' and a whole family fails.
-- **Mislabeled sample:** the conflicts surround one sample, and no relative confirms it.
-- **Wrong parent or mislabeled sample:** the markers can't tell which.
+### Explanations
+Each pedigree in conflict is in one explanation, which has one of these titles.
+- **Exchanged samples** means that two samples fit each other's places.
+- **Exchanged or mislabeled samples** means that one sample fits another's place, but that one's
+  isn't shown to fit anywhere.
+- **Wrong parent** means that another sampled plant fits as the parent, or that relatives confirm
+  all the samples, or that they confirm the parents' and a whole family fails.
+- **Mislabeled sample** means that the conflicts surround one sample, and no relative confirms it.
+- **Wrong parent or mislabeled sample** means that the markers can't tell which.
 
-Markers can rule a parent out, but can't prove one. A close relative may fit too, most of all for a
-selfed line. And if a plant has no sampled offspring, a stray sample from an untested half sibling
-looks just like a wrong parent. So can a parent's sample that came from a close relative. If a
-parent that's ruled out or replaced matches another sample, and no family of its offspring confirms
-it, the report says so. The same goes for each parent of a cross that's ruled out only as a whole,
-if no suggestion explains it. Without a match, the markers can't tell.
-
-One wrong sample can look like other mistakes, so these rules hold a sure answer back. Samples
-match if they differ by no more than reading errors, over most of the calls of either.
+One wrong sample can look like other mistakes, so these rules hold a sure answer back.
+- If a parent that's ruled out or replaced matches another sample, and no family of its offspring
+  confirms it, the report says that it may be a duplicate. The same goes for each parent of a cross
+  that's ruled out only as a whole, if no suggestion explains it.
 - If the two sides of a plant's cross are two plants whose samples match, the plant isn't exchanged
   with either. One parent's tube may have been filled from the other.
 - An offspring doesn't confirm a parent whose sample matches its own.
-- A line selfed from two different sides confirms a parent only if it shows values that only that
-  parent has. If one side is unknown, the cross confirms no sample, not even the line's own.
+- A line selfed from two different sides confirms a parent only if it shows that parent. If one side
+  is unknown, the cross confirms no sample, not even the line's own.
 - A cross that fits but doesn't confirm a sample counts neither for it nor against it.
 - A parent whose sample is unconfirmed isn't replaced by an offspring that rejects it too. If a new
-  parent repairs only some of the siblings that reject it, the finding is "Wrong parent or
-  mislabeled sample", and says that it may be a stray. Both are judged on the declared parents,
-  after the exchanges above that finding.
+  parent repairs only some of the siblings that reject it, the title is "Wrong parent or mislabeled
+  sample", and the report says that it may be a stray. Both are judged on the declared parents,
+  after the exchanges above that explanation.
 
-**A stray can still fit a relative by chance,** most of all with selfed lines or few markers. It
-then counts as confirmed, and a breeder may be blamed. Only a new sample settles it.
-
-Where a stray stands in for an unsampled parent, a sibling can be suggested in that parent's place.
-
-A selfed line's wrong parent can pass for reading errors, as with 18 conflicts in 907 markers. So
-set `--error-rate` to the laboratory's own rate.
-
-A pedigree that isn't in conflict has **not enough evidence** if too few markers agree with both
-parents. So has one where two or more sampled ancestors stand in for a parent, since nearly any
-sample would fit them. A side that traces to a single sampled plant does confirm, as in a line
-selfed from an unsampled hybrid of two sampled plants. But a line selfed from two different plants
-has to show values of each, since one from a failed cross conflicts nowhere either.
-
-**A blank parent** is suggested under "Not enough evidence", if the plant and its named parent both
-have samples.
+### Blank parents
+If a plant has one blank parent, and it and its named parent both have samples, the other parent is
+suggested under "Not enough evidence".
 
     Elm: one parent is unknown. It agrees with Amber at 12 markers. Suggested as the other parent: Dune, Coral and Birch.
 
 Every other sampled plant is tried in the blank, even the named parent, with the samples and parents
-as the first suggestion of every explanation leaves them. One fits if the pedigree would then be
-"consistent" or have "reading errors". Those that leave the fewest conflicts come first, and ties go
-in the order of the samples. Three are named at most, and if more fit, the sentence ends ", among
-others." If none fits, there's no sentence. It changes no verdict, explanation or exit code.
+as the first suggestion of every explanation leaves them. A suspect sample isn't offered, and nor is
+the plant's own descendant. A plant fits if the pedigree would then be "consistent" or have "reading
+errors". Those that leave the fewest conflicts come first, and ties go in the order of the samples.
+Three are named at most, and if more fit, the sentence ends ", among others." If none fits, there's
+no sentence. A suggestion for a blank changes no verdict, explanation or exit code.
 
-A fit doesn't prove a parent: **a close relative, such as a sibling, can fit too, and with few
-markers many plants will.** A suspect sample isn't offered, and nor is a plant's own descendant. Of
-two plants that fit each other's blanks, only one names the other, and it may be the wrong way up.
-
-**Unreliable markers** conflict in many families. If those that fail in most families account for
-most of the pedigrees in conflict, the explanations begin by naming them. They still count, so check
-again with `--without` before you act.
+### Unreliable markers
+The report lists the markers that conflict in many families. If those that fail in most families
+account for most of the pedigrees in conflict, the explanations begin by naming them. They still
+count, so check again with `--without` before you act.
 
 ## Following a report up
 Give the laboratory's later results along with its first. They have the marker file's form, with any
@@ -172,16 +186,51 @@ Replacing drops any verification and all earlier readings, even where the new sa
 A verified sample counts as confirmed. It's never exchanged, called mislabeled, a stray or a
 duplicate, or asked for again, so its conflicts get another explanation. Its verdict is unchanged.
 
-**A new sample from the same mislabeled plant verifies it too.** Verifying rules out a mix-up of
-tubes, but not a wrong label in the field, which is then likely to be reported as a wrong parent.
+## Limits
+**What markers can't tell**
+- Markers can rule a parent out, but can't prove one. A close relative may fit too, most of all for
+  a selfed line.
+- If a plant has no sampled offspring, a stray from an untested half sibling looks just like a wrong
+  parent. So can a parent's sample that came from a close relative, if it matches no other sample.
+- A stray can fit a relative by chance, most of all with selfed lines or few markers. It then counts
+  as confirmed, and a breeder may be blamed. Only a new sample settles it.
+- Where a stray stands in for an unsampled parent, a sibling can be suggested in that parent's
+  place.
+- A selfed line's wrong parent can pass for reading errors, as with 18 conflicts in 907 markers. So
+  set `--error-rate` to the laboratory's own rate.
+- A misread parent shows only as reading errors in its offspring, so read the parents again too.
+- A true backcross line, which comes from a hybrid and one of its own parents, can be told that its
+  cross may have failed.
+- The order of the rows settles ties, and so can decide which sample is blamed.
+
+**Suggestions for a blank**
+- A close relative, such as a sibling, can fit a blank too, and with few markers many plants will.
+- A nearly empty, duplicate or mislabeled sample can be suggested.
+- Of two plants that fit each other's blanks, only one names the other, and it may be the wrong way
+  up.
+
+**Files and follow-ups**
+- `?` in the pedigree file is a name, and not a blank. In the marker file, a code such as `0` or
+  `-9` is a value unless `--missing` gives it.
+- A new sample from the same mislabeled plant verifies it too. Verifying rules out a mix-up of
+  tubes, but not a wrong label in the field, which is then likely to be reported as a wrong parent.
+- Giving the marker file as `--resample` verifies its samples against themselves.
+
+**Time and memory,** on four cores
+- 1,000 samples with 1,000 markers and 30 mistakes take about a second. 5,000 samples with 5,000
+  markers and 150 mistakes take 30 to 60 seconds and 320 MB.
+- A new sample of each of those 5,000 plants adds about 3 seconds and 450 MB.
+- Blank parents add about a second if all of the 1,000 plants have one, and 100 seconds if all of
+  the 5,000 do.
+- Many mistakes in one family take longer: 96 swaps between two families of 200, with 1,000 markers,
+  take about 5 seconds.
+- A run can take many minutes where nearly everything conflicts, or through many unsampled
+  generations.
 
 ## What's proved
 The proofs start from the calls and the parents once the files are read, and end before the results
 are put into the report. They cover the runs that finish: indexes and arithmetic are checked at run
 time. After a follow-up, "the data as given" means the resulting calls.
-
-A cross has two *sides*, one for each parent. A side is the parent itself if that has a sample, and
-otherwise the sampled ancestors that stand in for it.
 
 **Verdicts**
 - If every plant was bred as it's declared and read correctly, no marker conflicts, even after
@@ -231,28 +280,39 @@ These say that a suggestion fits the markers, and not that it's the mistake that
   That the report's wording keeps to this is only tested.
 
 ## What's only tested
-- Reading the files, including which cells are missing. Wording the report, including the reason
-  that it gives for a lack of evidence, and the exit code.
-- Leaving markers out, matching a later file's rows and columns to the marker file's, passing the
-  resulting calls and verified samples on, and the "Follow-up" section. Random follow-ups are
+- Reading the files is only tested, including which cells are missing. So are the exit code and the
+  report's wording, including the reason that it gives for a lack of evidence.
+- So are leaving markers out, matching a later file's rows and columns to the marker file's, passing
+  the resulting calls and verified samples on, and the "Follow-up" section. Random follow-ups are
   compared with a plain merge of the files.
-- That tracing past an unsampled parent finds its nearest sampled ancestors, and no others. The
-  report's table is compared with a plain model's on random breeding programs.
-- That the search finds the right explanation, or any. The tests plant known mistakes in simulated
-  breeding programs.
-- What relatives say about a sample, and so each explanation's title, and that no suspect sample is
-  offered as a parent. Also duplicates, and unreliable markers, which are compared with the model's.
-- Which crosses may confirm a sample, which is compared with the model on random pedigrees. And that
-  an unconfirmed parent isn't replaced by an offspring that rejects it, and stays in doubt where
-  only some siblings are repaired, which is checked on random families with a stray parent.
-- Which lines get a suggestion for a blank, which plants are tried, and which fits are named, in
-  what order. Random reports are compared with the model's, which writes each sample into each blank.
-- That the explanations stay the same if calls or parents are written in the other order, or if
-  markers are added that are missing everywhere.
+- It isn't proved that tracing past an unsampled parent finds its nearest sampled ancestors, and no
+  others. The report's table is compared with a slow, plain model's on random breeding programs.
+- It isn't proved that the search finds the right explanation, or any. The tests plant known
+  mistakes in simulated breeding programs.
+- What relatives say about a sample is only tested. So are each explanation's title, duplicates, and
+  the rule that no suspect sample is offered as a parent.
+- Unreliable markers, and which crosses may confirm a sample, are compared with the model's on
+  random pedigrees.
+- Random families with a stray parent test that an unconfirmed parent isn't replaced by an offspring
+  that rejects it, and that it stays in doubt where only some siblings are repaired.
+- Which lines get a suggestion for a blank, which plants are tried, and which fits are named in what
+  order, are compared on random reports with the model, which writes each sample into each blank.
+- Random tests check that the explanations stay the same if calls or parents are written in the
+  other order, or if markers are added that are missing everywhere.
 
-On four cores, 1,000 samples with 1,000 markers and 30 mistakes take about a second. 5,000 samples
-with 5,000 markers and 150 mistakes take 30 to 60 seconds and 320 MB. Many mistakes in one family
-take longer: 96 swaps between two families of 200, with 1,000 markers, take about 5 seconds.
-A new sample of each of those 5,000 plants adds about 3 seconds and 450 MB.
-Blank parents add about a second if all of the 1,000 plants have one, and 100 seconds if all of the
-5,000 do.
+## Working on it
+`stet prove` proves the claims, and `stet test --scripts` runs the tests. NOTES.md has the rules
+that must always hold, and the finer ones that this page leaves out.
+
+| Job | Modules in src/ |
+|-|-|
+| Reading the files | main, sheet, pedigree, ancestry, lab, readings, follow_up |
+| Judging a cross | inheritance, breeding, tracing, evidence, standards, showing, verdicts, study |
+| Judging a sample | standing, duplicates |
+| Finding changes | fault, proposals, swaps, new_parents, search |
+| Choosing what to suggest | advice, revision, doubts, clusters, blanks, misreadings |
+| Wording the report | findings, wording, report |
+
+A module's tests are in the .tests file beside it, and src/reports/ has whole reports by subject.
+Tests grow their plants with nursery.tests, and load them with fixtures.tests. The slow models are
+model.tests and merging.tests, which have to stay apart from the code that they check.
