@@ -52,8 +52,8 @@ pub fn strays_despite_new_parent(replacement: Replacement, searched: [Standing])
   strays
 }
 
-// The samples that may be second samples of other plants, in an explanation that takes `plants`
-// out of conflict and replaces these parents. Such a sample can pass for that plant's sibling or
+// The samples to check for duplicates, in an explanation that takes `plants` out of conflict and
+// replaces these parents. A second sample of another plant can pass for that plant's sibling or
 // offspring.
 pub fn doubtful_samples(
   given: Study,
@@ -65,6 +65,9 @@ pub fn doubtful_samples(
   proved require identical(revised.corrected.verified, given.verified)
 
   claim study.are_unverified(result, given.verified)
+  claim every plant in result {
+    replaced.has(plant) or not standing.of_sample(given, standard, plant).is_confirmed
+  }
 
   var doubtful = plants.filter(plant => not standing.of_sample(given, standard, plant).is_confirmed)
   for parent in standing.possible_copies(revised, standard, replaced) {

@@ -82,9 +82,9 @@ fn of_explanation(pedigrees: Pedigree, explanation: Explanation) -> Finding {
 }
 
 fn accusation(pedigrees: Pedigree, cluster: SampleCluster) -> List<Text> {
-  suspects = names(pedigrees, cluster.samples)
+  named = names(pedigrees, cluster.samples)
   [sample] = cluster.samples else return [
-    "The samples of {suspects} are in all of these crosses, and any one may be mislabeled.",
+    "The samples of {named} are in all of these crosses, and any one may be mislabeled.",
     "No exchange explains it. Take new samples.",
   ]
 
@@ -95,7 +95,7 @@ fn accusation(pedigrees: Pedigree, cluster: SampleCluster) -> List<Text> {
   }
 
   [
-    "The sample of {suspects} conflicts with {relatives}.",
+    "The sample of {named} conflicts with {relatives}.",
     "No relative confirms it, and no exchange explains it. Take a new sample.",
   ]
 }

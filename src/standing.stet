@@ -177,6 +177,7 @@ pub fn of_samples(current: Study, standard: Standard) -> List<Standing> {
 // sibling's, so only its offspring or a new sample can clear it.
 pub fn possible_copies(revised: Revision, standard: Standard, parents: [Plant]) -> List<Plant> {
   claim study.are_unverified(result, revised.corrected.verified)
+  claim every parent in result { parents.has(parent) }
 
   swaps_only = revised.swaps_only
   parents.filter(parent => {
